@@ -1,0 +1,64 @@
+fn anyone(fish: FishId) -> Volunteer { Volunteer { fish, standard: -100 } }
+
+fn choosy(fish: FishId) -> Volunteer { Volunteer { fish, standard: 0 } }
+
+// The asker takes the first turn at lump 0. In `moves`, "a" advances and "h" holds.
+fn Society.inspect(edit self, asker: FishId, asked: FishId, moves: Str, nature: Nature) {
+  if not @pair_up(0, anyone(asker), anyone(asked)) { panic("they didn't pair up") }
+  for letter in moves.chars {
+    _ = @take_turn(0, if letter == 'a' { :advance } else { :hold }, nature)
+  }
+}
+
+test "partners rate each other, and a bystander rates neither" {
+  var society = Society()
+  society.inspect(1, 2, "aaahh", Nature.sponge())
+  expect (society.rating(1, 2), society.rating(2, 1)) == (-25, 20)
+  expect society.bond(3, 1).is_stranger() and society.bond(3, 2).is_stranger()
+  expect society.pairs.is_empty()
+}
+
+test "hanging back from a frogfish costs the most" {
+  var society = Society()
+  society.inspect(1, 2, "ahaha", Nature.frogfish(3))
+  expect (society.rating(1, 2), society.rating(2, 1)) == (-50, 40)
+}
+
+test "either fish can refuse the other" {
+  var society = Society()
+  society.inspect(1, 2, "aaahh", Nature.sponge())
+  expect not society.pair_up(0, choosy(1), anyone(2))
+  expect not society.pair_up(0, anyone(2), choosy(1))
+  expect society.pair_up(0, choosy(2), anyone(1))
+}
+
+test "a fish can't pair with itself, join a second pair or crowd a lump" {
+  var society = Society()
+  expect not society.pair_up(0, anyone(1), anyone(1))
+  expect society.pair_up(0, anyone(1), anyone(2))
+  expect not society.pair_up(5, anyone(3), anyone(2))
+  expect not society.pair_up(0, anyone(3), anyone(4))
+}
+
+test "a fish seeks out a reliable partner, and prefers a stranger to a shirker" {
+  var society = Society()
+  society.inspect(1, 2, "aaahh", Nature.sponge())
+  society.inspect(1, 4, "aaaaaaaa", Nature.sponge())
+  expect society.best_partner(anyone(1), [anyone(2), anyone(3), anyone(4)]) == anyone(4)
+  expect society.best_partner(anyone(1), [anyone(2), anyone(3)]) == anyone(3)
+  expect society.best_partner(choosy(1), [anyone(2)]) is none
+}
+
+test "nobody is rated for an inspection that's called off" {
+  var society = Society()
+  society.inspect(1, 2, "aha", Nature.sponge())
+  society.forget_lump(0)
+  expect not society.is_paired(1) and society.bond(1, 2).is_stranger()
+}
+
+test "a newcomer inherits no friends and no grudges" {
+  var society = Society()
+  society.inspect(1, 2, "aaahh", Nature.sponge())
+  society.replace_fish(2)
+  expect society.bond(1, 2).is_stranger() and society.bond(2, 1).is_stranger()
+}

@@ -1,12 +1,14 @@
-// Who trusts whom, and who is inspecting with whom. The fields are private, so the rules here hold
-// whatever the rest of the program does.
-import ./ids { FishId, LumpId, shoal_size }
-import ./inspection { Inspection, Move, Nature, Volunteer }
+// Who trusts whom, who is inspecting with whom, and who knows what. Other modules can't write the
+// fields, so the rules here hold whatever the rest of the program does.
+import ./belief { Belief }
+import ./ids { FishId, LumpId, most_lumps, shoal_size }
+import ./inspection { Inspection, Move, Nature, Verdict, Volunteer }
 import ./trust { Bond, Rating }
 
 // `bonds[a][b]` is what a remembers of b. Only one pair inspects a lump at a time.
 pub type Society {
   bonds: [[Bond; shoal_size]; shoal_size],
+  beliefs: [[Belief?; most_lumps]; shoal_size],
   pub readonly pairs: Map<LumpId, Inspection> = Map(),
 }
   // Every pair is two different fish, each of which accepts the other.
@@ -25,13 +27,25 @@ pub type Society {
   }
   // Only a turn of an inspection changes a rating, until a fish is replaced by a stranger.
   claim every method except [take_turn, replace_fish] { @bonds == old @bonds }
+  // Only inspecting or seeing a reaction teaches a fish anything.
+  claim every method except [take_turn, see_reaction, see_catch] {
+    every fish: FishId {
+      every lump: LumpId {
+        @verdict(fish, lump) is none or @verdict(fish, lump) == (old self).verdict(fish, lump)
+      }
+    }
+  }
 
 pub fn Society.new() -> Society {
   claim every a: FishId {
     every b: FishId { result.bond(a, b) == Bond() }
   }
 
-  Society { bonds: [[Bond(); shoal_size]; shoal_size] }
+  claim every fish: FishId {
+    every lump: LumpId { result.belief(fish, lump) is none }
+  }
+
+  Society { bonds: [[Bond(); shoal_size]; shoal_size], beliefs: [[none; most_lumps]; shoal_size] }
 }
 
 pub fn Society.bond(self, fish: FishId, partner: FishId) -> Bond { @bonds[fish][partner] }
@@ -42,6 +56,12 @@ pub fn Society.rating(self, fish: FishId, partner: FishId) -> Rating {
 
 pub fn Society.is_paired(self, fish: FishId) -> Bool {
   @pairs.any((_, pair) => pair.includes(fish))
+}
+
+pub fn Society.belief(self, fish: FishId, lump: LumpId) -> Belief? { @beliefs[fish][lump] }
+
+pub fn Society.verdict(self, fish: FishId, lump: LumpId) -> Verdict? {
+  @beliefs[fish][lump]?.verdict
 }
 
 // ## Pairing
@@ -91,8 +111,8 @@ pub fn Society.pair_up(edit self, lump: LumpId, asker: Volunteer, asked: Volunte
 
 // ## Inspecting
 
-// Returns the inspection as it stands after the turn. If it's over, the two rate each other and
-// part.
+// Returns the inspection as it stands after the turn. If it's over, the two rate each other, keep
+// any verdict that they reached, and part.
 pub fn Society.take_turn(edit self, lump: LumpId, move: Move, nature: Nature) -> Inspection {
   require @pairs.has(lump)
   claim (old @pairs).get(lump) is some(pair) and result == pair.after(move, nature)
@@ -121,6 +141,17 @@ pub fn Society.take_turn(edit self, lump: LumpId, move: Move, nature: Nature) ->
     }
   }
 
+  // The two partners learn their verdict on this lump, and nobody learns anything else.
+  claim every fish: FishId {
+    every other: LumpId {
+      if other == lump and result.includes(fish) and result.outcome is :judged(verdict) {
+        @belief(fish, other) == Belief { verdict, source: :inspected }
+      } else {
+        @belief(fish, other) == (old self).belief(fish, other)
+      }
+    }
+  }
+
   pair = (@pairs.get(lump) else panic("nobody is inspecting it")).after(move, nature)
   if pair.outcome == :underway {
     @pairs[lump] = pair
@@ -131,21 +162,76 @@ pub fn Society.take_turn(edit self, lump: LumpId, move: Move, nature: Nature) ->
   (a, b, mattered) = (pair.mover, pair.waiter, pair.outcome == :judged(:dangerous))
   @bonds[a.fish][b.fish] = @bonds[a.fish][b.fish].after(b.conduct(), mattered)
   @bonds[b.fish][a.fish] = @bonds[b.fish][a.fish].after(a.conduct(), mattered)
+  if pair.outcome is :judged(verdict) {
+    @beliefs[a.fish][lump] = Belief { verdict, source: :inspected }
+    @beliefs[b.fish][lump] = Belief { verdict, source: :inspected }
+  }
+
   pair
+}
+
+// ## Watching
+
+spec fn Society.only_taught(self, before: Society, pupil: FishId, subject: LumpId) -> Bool {
+  every fish: FishId {
+    every lump: LumpId {
+      (fish == pupil and lump == subject) or @belief(fish, lump) == before.belief(fish, lump)
+    }
+  }
+}
+
+// The watcher sees how another fish behaves toward a lump. Returns whether it took that in. What it
+// learns is no fresher than what the other knew, so a rumor can't keep itself alive.
+pub fn Society.see_reaction(edit self, watcher: FishId, reactor: FishId, lump: LumpId) -> Bool {
+  spec shown = (old self).belief(reactor, lump)
+  claim result == (shown is some(news) and news.outweighs((old self).belief(watcher, lump)))
+  claim if result and shown is some(news) {
+    @belief(watcher, lump) == Belief { ..news, source: :saw_react(reactor) }
+  } else {
+    identical(self, old self)
+  }
+
+  claim @only_taught(old self, watcher, lump)
+
+  seen = @beliefs[reactor][lump] else return false
+  if not seen.outweighs(@beliefs[watcher][lump]) { return false }
+  @beliefs[watcher][lump] = Belief { ..seen, source: :saw_react(reactor) }
+  true
+}
+
+// The watcher sees another fish caught by a lump.
+pub fn Society.see_catch(edit self, watcher: FishId, victim: FishId, lump: LumpId) {
+  claim @belief(watcher, lump) == Belief { verdict: :dangerous, source: :saw_caught(victim) }
+  claim @only_taught(old self, watcher, lump)
+
+  @beliefs[watcher][lump] = Belief { verdict: :dangerous, source: :saw_caught(victim) }
+}
+
+pub fn Society.pass_second(edit self) {
+  for edit known in @beliefs {
+    for edit held in known {
+      held = if held is some(belief) { belief.faded() } else { none }
+    }
+  }
 }
 
 // ## Comings and goings
 
-// A lump has gone or moved, so its inspection is called off, and nobody is rated for it.
+// A lump has gone or moved, so what was known of it no longer applies. Its inspection is called
+// off, and nobody is rated for that.
 pub fn Society.forget_lump(edit self, lump: LumpId) {
   claim not @pairs.has(lump)
+  claim every fish: FishId { @belief(fish, lump) is none }
 
   _ = @pairs.swap_remove(lump)
+  for edit known in @beliefs { known[lump] = none }
 }
 
-// A fish has been eaten. Its number goes to a newcomer, who is a stranger to everyone.
+// A fish has been eaten. Its number goes to a newcomer, who is a stranger to everyone and
+// knows nothing.
 pub fn Society.replace_fish(edit self, fish: FishId) {
   claim not @is_paired(fish)
+  claim every lump: LumpId { @belief(fish, lump) is none }
   claim every a: FishId {
     every b: FishId {
       @bond(a, b) == (if a == fish or b == fish { Bond() } else { (old self).bond(a, b) })
@@ -153,6 +239,7 @@ pub fn Society.replace_fish(edit self, fish: FishId) {
   }
 
   @pairs.retain((_, pair) => not pair.includes(fish))
+  @beliefs[fish] = [none; most_lumps]
   @bonds[fish] = [Bond(); shoal_size]
   for edit row in @bonds { row[fish] = Bond() }
 }

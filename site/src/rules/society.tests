@@ -62,3 +62,41 @@ test "a newcomer inherits no friends and no grudges" {
   society.replace_fish(2)
   expect society.bond(1, 2).is_stranger() and society.bond(2, 1).is_stranger()
 }
+
+test "both partners learn the verdict, and a pair that gives up learns nothing" {
+  var society = Society()
+  society.inspect(1, 2, "aaahh", Nature.frogfish(5))
+  expect society.verdict(1, 0) is none and society.verdict(2, 0) is none
+  society.inspect(1, 2, "aaaaa", Nature.frogfish(5))
+  expect society.verdict(1, 0) == :dangerous and society.verdict(2, 0) == :dangerous
+  expect society.verdict(3, 0) is none and society.verdict(1, 1) is none
+}
+
+test "news passes from fish to fish, but not from one that knows nothing" {
+  var society = Society()
+  society.inspect(1, 2, "aaaaaaaa", Nature.sponge())
+  expect not society.see_reaction(4, 3, 0)
+  expect society.see_reaction(3, 1, 0) and society.see_reaction(4, 3, 0)
+  expect society.belief(4, 0) == Belief { verdict: :harmless, source: :saw_react(3) }
+}
+
+test "a rumor dies when the inspection behind it goes stale, however often it's repeated" {
+  var society = Society()
+  society.inspect(1, 2, "aaaaaaaa", Nature.sponge())
+  for _ in 0..70 {
+    _ = society.see_reaction(3, 1, 0)
+    _ = society.see_reaction(1, 3, 0)
+    expect society.verdict(3, 0) == :harmless
+    society.pass_second()
+  }
+
+  expect society.verdict(1, 0) is none and society.verdict(3, 0) is none
+}
+
+test "a fish that saw a catch warns the fooled, and they can't reassure it" {
+  var society = Society()
+  society.inspect(1, 2, "aaaaahh", Nature.frogfish(8))
+  society.see_catch(3, 9, 0)
+  expect not society.see_reaction(3, 1, 0)
+  expect society.see_reaction(1, 3, 0) and society.verdict(1, 0) == :dangerous
+}

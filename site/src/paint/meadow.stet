@@ -1,0 +1,68 @@
+// The sand, and the weed that stands on it wherever it hasn't been grazed.
+import gpu
+import graphics { Fragment, Grid }
+import shading { Quad, Rgb, Rgba, Vec2, direction, mix, noise, random, rgb, sin, smoothstep, vec2 }
+import ../life/turf { Turf }
+import ./water { Water }
+
+// The weed goes on this far past the reef's edge.
+const overhang: F32 = 14
+const blade_count = 30_000
+
+// The turf's heights, where shaders can read them.
+pub type Meadow { heights: Grid<F32>, size: Vec2 }
+
+pub fn Meadow.new(from: Turf) -> Meadow {
+  var heights = Grid.filled(from.columns, from.rows, F32(0))
+  heights.cells = gpu.Buffer.of(from.heights)
+  Meadow { heights, size: vec2(F32(from.columns), F32(from.rows)) * turf.cell_size }
+}
+
+fn Meadow.height_at(self, at: Vec2) -> F32 { @heights.sample(at / @size, mix) }
+
+pub fn Meadow.floor_color(self, at: Vec2) -> Rgb {
+  mottle = noise(at * 0.9) * 0.6 + noise(at * 2.7) * 0.4
+  height = @height_at(at) + (mottle - 0.5) * 0.35
+  stubble = sand_color(at).mix(rgb(0.16, 0.24, 0.07), smoothstep(0.1, 0.5, height) * 0.8)
+  stubble.mix(weed_color(at) * (0.35 + mottle * 0.25), smoothstep(0.3, 0.8, height))
+}
+
+fn sand_color(at: Vec2) -> Rgb {
+  ripple = sin(at.x * 2.3 + at.y * 1.2 + noise(at * 0.22) * 9)
+  grain = noise(at * 7) - 0.5
+  rgb(0.74, 0.6, 0.38) * (0.92 + ripple * 0.06 + grain * 0.14)
+}
+
+// The meadow is a patchwork of blue-green and olive.
+fn weed_color(at: Vec2) -> Rgb {
+  olive = noise(at.rotate(vec2(0.03, 0.025))) * 0.7 + noise(at * 0.13) * 0.3
+  rgb(0.008, 0.095, 0.09).mix(rgb(0.04, 0.135, 0.05), smoothstep(0.25, 0.85, olive))
+}
+
+// `lean` is where its tip would be in still water, from its root.
+pub data Blade { root: Vec2, lean: Vec2, color: Rgb }
+
+// Later blades are drawn on top, so they catch more light.
+pub fn blades(reef_size: Vec2) -> gpu.Buffer<Blade> {
+  margin = vec2(overhang, overhang)
+  gpu.Buffer.of(List.filled_by(blade_count, k => {
+    root = vec2(random(k * 4), random(k * 4 + 1)) * (reef_size + margin * 2) - margin
+    lean = direction(random(k * 4 + 2) * 6.283) * (0.3 + random(k * 4 + 3) * 0.9)
+    Blade { root, lean, color: weed_color(root) * (0.45 + F32(k) / blade_count * 0.85) }
+  }))
+}
+
+pub fn Blade.quad(self, meadow: Meadow, water: Water) -> Quad {
+  growth = smoothstep(0.2, 1, meadow.height_at(@root))
+  half = (@lean + water.surge(@root) * 2.1) * (growth * 0.6)
+  Quad { center: @root + half, across: half, down: half.normalize_or_zero().perpendicular() * 0.42 }
+}
+
+pub fn Blade.color_at(self, pixel: Fragment, water: Water) -> Rgba {
+  along = pixel.uv.x
+  bow = (along - 0.5).powi(2) * @lean.x - @lean.x * 0.12
+  off_center = (pixel.uv.y - 0.5 - bow).abs() * 0.84
+  half_width = 0.19 * (1 - along.powi(4))
+  color = @color.mix(@color * 1.5 + rgb(0.012, 0.025, 0), along)
+  color.with_alpha(water.coverage(off_center - half_width) * smoothstep(0, 0.35, along))
+}

@@ -1,0 +1,44 @@
+// Draws the reef from the floor up.
+import browser
+import gpu
+import graphics { Frame, RenderPass }
+import shading { Camera2d, Rgb, Vec2, black, exp, transparent, vec2 }
+import ../life/reef { Reef }
+import ./meadow { Blade, Meadow }
+import ./water { Water }
+
+// What never changes, and so stays on the GPU.
+pub type Scenery { blades: gpu.Buffer<Blade> }
+
+pub fn Scenery.new(reef_size: Vec2) -> Scenery { Scenery { blades: meadow.blades(reef_size) } }
+
+pub fn Scenery.draw(self, canvas: HTMLCanvasElement, reef: Reef, camera: Camera2d) {
+  var frame = Frame.new(canvas)
+  pixel = camera.size.y / F32(frame.height)
+  water = Water { time: reef.seconds(), reef_size: reef.size, camera, pixel }
+  picture = frame.render_to_texture(frame.width, frame.height, transparent, (edit pass) => {
+    pass.camera = camera
+    @draw_floor(edit pass, reef, water)
+    pass.fill_with_alpha(:multiply, at => water.sunlight(at.position_2d()).opaque())
+  })
+
+  frame.render_to_screen(black, (edit pass) => {
+    pass.fill(at => develop(at.sample(picture, at.uv).rgb()))
+  })
+}
+
+fn Scenery.draw_floor(self, edit pass: RenderPass, reef: Reef, water: Water) {
+  weed = Meadow(reef.turf)
+  pass.fill(pixel => weed.floor_color(pixel.position_2d()))
+  pass.draw_quads(
+    @blades,
+    :alpha,
+    blade => blade.quad(weed, water),
+    (pixel, blade) => blade.color_at(pixel, water),
+  )
+}
+
+// Adds the blue of the water overhead, and lets bright colors fade gently to white.
+fn develop(light: Rgb) -> Rgb {
+  (light + Rgb { r: 0, g: 0.008, b: 0.018 }).map(amount => 1 - exp(amount * -1.45))
+}

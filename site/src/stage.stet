@@ -2,14 +2,18 @@
 import browser
 import gpu
 import graphics
+import shading { Camera2d, Vec2, vec2 }
+import widgets/toasts
 import ./lens
-import ./life/reef { Reef, tick_seconds }
+import ./life/reef { Reef, Refusal, tick_seconds }
 import ./paint/scene { Scenery }
+
+pub const seed = 1
 
 pub var has_gpu: Bool? = none
 
 var screen: HTMLCanvasElement? = none
-var world = Reef(window_aspect())
+var world = Reef(seed, window_aspect())
 
 fn window_aspect() -> F32 {
   (width, height) = Window.size()
@@ -17,6 +21,28 @@ fn window_aspect() -> F32 {
 }
 
 pub fn show_on(canvas: HTMLCanvasElement) { @screen = canvas }
+
+fn camera() -> Camera2d { lens.overview(@world.size, window_aspect()) }
+
+// ## What the viewer does
+
+fn place_under(event: PointerEvent) -> Vec2 {
+  across = vec2(F32(event.x / max(event.width, 1.0)), F32(event.y / max(event.height, 1.0)))
+  camera().top_left + across * camera().size
+}
+
+table excuse(refusal: Refusal) -> Str {
+  :crowded => "There's no room for a sponge just there."
+  :full    => "The reef is full. Tap a sponge to pull it up."
+}
+
+pub fn tap(event: PointerEvent) {
+  at = place_under(event)
+  if @world.uproot(at) { return }
+  @world.plant(at) catch refusal { toasts.show(excuse(refusal)) }
+}
+
+// ## Running
 
 // A browser may take its GPU away, as after a long sleep, and then have none for a while. The reef
 // is kept on the CPU, so it carries on from where it was.
@@ -49,6 +75,6 @@ task play {
     }
 
     graphics.resize_to_display(canvas)
-    scenery.draw(canvas, @world, lens.overview(@world.size, window_aspect()))
+    scenery.draw(canvas, @world, camera())
   }
 }

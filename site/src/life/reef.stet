@@ -1,25 +1,90 @@
 // The whole reef, seen from above. Its corner is at (0, 0), y runs down, and a fish is about 4
 // long.
 import shading { Vec2, clamp, sqrt, vec2 }
+import ../rules/ids { LumpId, most_lumps }
+import ./dice { Dice }
+import ./lump { Lump }
+import ./sponge { Hue, Sponge }
 import ./turf { Turf }
 
 pub const ticks_per_second = 60
 pub const tick_seconds: F32 = 1.0 / 60.0
 
 const area: F32 = 16_000
+const first_sponges = 8
 
-pub type Reef { pub readonly size: Vec2, pub readonly turf: Turf, pub readonly ticks: Int = 0 }
+// Lump 0 is kept for the frogfish.
+const most_sponges = most_lumps - 1
+
+// A new sponge's center has to be this far from the edge of any other lump.
+const elbow_room: F32 = 6
+
+pub type Refusal = crowded | full
+
+pub type Reef {
+  pub readonly size: Vec2,
+  pub readonly turf: Turf,
+  pub readonly sponges: List<Sponge> = [],
+  pub readonly ticks: Int = 0,
+  dice: Dice,
+}
 
 // `aspect` is the window's width over its height. The reef takes that shape, and keeps its area.
-pub fn Reef.new(aspect: F32) -> Reef {
+pub fn Reef.new(seed: Int, aspect: F32) -> Reef {
   shape = clamp(aspect, 0.45, 2.2)
   size = vec2(sqrt(area * shape), sqrt(area / shape))
-  Reef { size, turf: Turf(size) }
+  var reef = Reef { size, turf: Turf(size), dice: Dice(seed) }
+  for id in 1..=first_sponges { reef.add_sponge(id, reef.roomy_place(), -10) }
+
+  reef
 }
 
 pub fn Reef.seconds(self) -> F32 { F32(@ticks) * tick_seconds }
 
+pub fn Reef.lumps(self) -> List<Lump> { @sponges.map(sponge => sponge.lump()) }
+
 pub fn Reef.step(edit self) {
   @ticks += 1
   if @ticks % 10 == 0 { @turf.grow(10 * tick_seconds) }
+}
+
+// ## Sponges
+
+pub fn Reef.plant(edit self, wanted: Vec2) {
+  at = lump.within_reef(wanted, @size)
+  if @room_at(at) < elbow_room { fail Refusal.crowded }
+  for id in 1..=most_sponges {
+    if @sponges.any(sponge => sponge.id == id) { continue }
+    @add_sponge(id, at, @seconds())
+    return
+  }
+
+  fail Refusal.full
+}
+
+// Pulls up the sponge at a place. Returns false if there's none.
+pub fn Reef.uproot(edit self, at: Vec2) -> Bool {
+  index = @sponges.find_where(sponge => sponge.lump().gap_to(at) < 0.5) else return false
+  _ = @sponges.remove(index)
+  true
+}
+
+fn Reef.add_sponge(edit self, id: LumpId, at: Vec2, planted_at: F32) {
+  (radius, shape) = (@dice.between(4, 5.4), @dice.between(0, 1000).to_int_clamped(0, 1000))
+  @sponges.push(Sponge { id, at, radius, hue: Hue.all[id % Hue.all.size], shape, planted_at })
+}
+
+// The distance to the edge of the nearest lump.
+fn Reef.room_at(self, at: Vec2) -> F32 { @lumps().map(other => other.gap_to(at)).min() else 999 }
+
+// Taking the best of a few tries spreads sponges out, without putting them in rows.
+fn Reef.roomy_place(edit self) -> Vec2 {
+  inset = vec2(20, 19)
+  var best = @dice.place(inset, @size - inset)
+  for _ in 0..14 {
+    other = @dice.place(inset, @size - inset)
+    if @room_at(other) > @room_at(best) { best = other }
+  }
+
+  best
 }

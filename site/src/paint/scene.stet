@@ -5,6 +5,7 @@ import graphics { Frame, RenderPass }
 import shading { Camera2d, Rgb, Vec2, black, exp, transparent, vec2 }
 import ../life/reef { Reef }
 import ./meadow { Blade, Meadow }
+import ./sponges
 import ./water { Water }
 
 // What never changes, and so stays on the GPU.
@@ -19,6 +20,7 @@ pub fn Scenery.draw(self, canvas: HTMLCanvasElement, reef: Reef, camera: Camera2
   picture = frame.render_to_texture(frame.width, frame.height, transparent, (edit pass) => {
     pass.camera = camera
     @draw_floor(edit pass, reef, water)
+    sponges.draw(edit pass, reef.sponges, water)
     pass.fill_with_alpha(:multiply, at => water.sunlight(at.position_2d()).opaque())
   })
 

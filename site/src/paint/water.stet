@@ -1,6 +1,6 @@
 // The water and its light, which every shader shares.
 import shading {
-  Camera2d, Rgb, Vec2, cos, direction, floor, fract, noise, rgb, sin, smoothstep, vec2,
+  Camera2d, Rgb, Rgba, Vec2, cos, direction, floor, fract, noise, rgb, sin, smoothstep, vec2,
 }
 
 // Shadows fall this way, for each unit of height.
@@ -13,6 +13,9 @@ pub data Water { time: F32, reef_size: Vec2, camera: Camera2d, pixel: F32 }
 pub fn Water.coverage(self, outside: F32) -> F32 {
   smoothstep(@pixel * 0.7, @pixel * -0.7, outside)
 }
+
+// What to multiply the floor by, where `amount` of the sun is blocked.
+pub fn shadow(amount: F32) -> Rgba { rgb(1, 1, 1).mix(rgb(0.26, 0.38, 0.52), amount).opaque() }
 
 // The swell rolls across the reef, and pushes the weed back and forth.
 pub fn Water.surge(self, at: Vec2) -> Vec2 {

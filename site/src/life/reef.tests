@@ -1,0 +1,37 @@
+fn bare_reef() -> Reef {
+  var reef = Reef(1, 1.6)
+  reef.sponges = []
+  reef
+}
+
+test "a reef of any shape starts with sponges that don't touch" (seed: u8, shape: u8) {
+  reef = Reef(seed, F32(shape) / 50)
+  expect reef.sponges.size == first_sponges
+  for a in reef.sponges {
+    expect reef.sponges.all(b => a.id == b.id or a.lump().gap_to(b.at) > b.radius)
+  }
+}
+
+test "a sponge is planted where it's asked for, or just inside the edge" {
+  var reef = bare_reef()
+  reef.plant(vec2(50, 40))
+  reef.plant(vec2(-5, 300))
+  expect reef.sponges.map(sponge => sponge.at) == [vec2(50, 40), vec2(12, 88)]
+}
+
+test "a sponge needs room, and the reef has room for only so many" {
+  var reef = bare_reef()
+  reef.plant(vec2(20, 20))
+  expect reef.plant(vec2(26, 20)) fails Refusal.crowded
+  for k in 1..most_sponges { reef.plant(vec2(F32(20 + k % 5 * 20), F32(20 + k / 5 * 20))) }
+  expect reef.plant(vec2(140, 80)) fails Refusal.full
+}
+
+test "pulling up a sponge leaves the others" {
+  var reef = bare_reef()
+  reef.plant(vec2(20, 20))
+  reef.plant(vec2(60, 20))
+  expect not reef.uproot(vec2(40, 20))
+  expect reef.uproot(vec2(22, 21))
+  expect reef.sponges.map(sponge => sponge.at) == [vec2(60, 20)]
+}

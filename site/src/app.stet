@@ -2,6 +2,7 @@
 import browser
 import extra/gestures
 import widgets/toasts
+import ./controls { Toolbar }
 import ./stage
 
 view Page() {
@@ -21,6 +22,7 @@ view Page() {
       <h1>"Is That Rock Alive"</h1>
       if stage.has_gpu == false { <p role="alert">"This reef needs a browser with WebGPU."</p> }
     </header>
+    <Toolbar/>
     <toasts.ToastList/>
   </main>
 }

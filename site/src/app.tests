@@ -1,10 +1,17 @@
-import shading { Vec2, vec2 }
+import shading { Vec2, direction, vec2 }
 import test_tabs { BrowserTab, TestColor, css, open_blank_tab, open_tab, wait }
+import ./life/fish { Temperament }
+import ./life/reef { Reef }
 
 with test_tabs
 
+// The reef that the page opens with, so that a test knows where to look.
+fn opening() -> Reef { Reef(stage.seed, 1.6) }
+
+// The page starts paused for someone who has asked for less motion.
 fn open_reef() -> BrowserTab {
   tab = open_blank_tab()
+  tab.set_reduced_motion(true)
   tab.add_gpu()
   tab.resize(800, 500)
   tab.set_gpu_drawing(false)
@@ -29,25 +36,65 @@ fn color_at(tab: BrowserTab, place: Vec2) -> TestColor {
   tab.color_at(css("canvas"), F64(place.x) * 5.0, F64(place.y) * 5.0)
 }
 
+// Eight colors from a circle, since any one pixel of a sponge may be in a hole.
+fn colors_around(tab: BrowserTab, center: Vec2, radius: F32) -> List<TestColor> {
+  List.filled_by(8, k => color_at(tab, center + direction(F32(k) * 0.785) * radius))
+}
+
 fn tap(tab: BrowserTab, place: Vec2) {
   tab.point_at(css("canvas"), F64(place.x) * 5.0, F64(place.y) * 5.0)
   tab.pointer_down()
   tab.pointer_up()
 }
 
+fn play(tab: BrowserTab, time: Duration) {
+  tab.click("Pause")
+  wait(time)
+  tab.click("Pause")
+}
+
+fn looks(color: TestColor, temperament: Temperament) -> Bool {
+  match temperament {
+    :bold => color.r > 200 and color.b < 150
+    :steady => color.r > 200 and color.g > 200
+    :timid => color.b > 200 and color.r < 200
+  }
+}
+
+test "each fish is drawn where it is, in the colors of its temperament" {
+  set_time_limit(3m)
+  (tab, reef) = (open_reef(), opening())
+  draw(tab)
+  alone = reef.shoal.fish.filter(
+    one => reef.shoal.fish.count(other => other.distance_to(one.at) < 5) == 1
+  )
+  for temperament in Temperament.all {
+    one = alone.last_where(other => other.temperament == temperament) else panic("none is alone")
+    expect looks(color_at(tab, one.at + one.forward() * 0.8), temperament)
+  }
+}
+
+// The place that's farthest from any lump or fish, away from the edges and the page's own words.
+fn open_meadow(reef: Reef) -> Vec2 {
+  places = List.filled_by(300, k => vec2(F32(25 + k % 25 * 9 / 2), F32(25 + k / 25 * 4)))
+  things = reef.lumps().map(lump => lump.at) + reef.shoal.fish.map(one => one.at)
+  places.max_by(place => things.map(thing => (thing - place).length()).min() else 0)
+    else panic("there are no places")
+}
+
 test "a tap plants a sponge in the weed, and another pulls it up" {
   set_time_limit(3m)
   tab = open_reef()
   draw(tab)
-  (place, flank) = (vec2(147, 50), vec2(146, 49))
-  expect is_weed(color_at(tab, flank))
+  place = open_meadow(opening())
+  expect colors_around(tab, place, 2).all(is_weed)
   tap(tab, place)
-  wait(1s)
+  play(tab, 1s)
   draw(tab)
-  expect is_sponge(color_at(tab, flank))
+  expect colors_around(tab, place, 2).count(is_sponge) >= 4
   tap(tab, place)
   draw(tab)
-  expect is_weed(color_at(tab, flank))
+  expect colors_around(tab, place, 2).all(is_weed)
 }
 
 test "a browser without WebGPU is told so" {

@@ -11,6 +11,8 @@ import ./paint/scene { Scenery }
 pub const seed = 1
 
 pub var has_gpu: Bool? = none
+pub var is_paused = Window.matches_media("(prefers-reduced-motion: reduce)")
+pub var is_hurried = false
 
 var screen: HTMLCanvasElement? = none
 var world = Reef(seed, window_aspect())
@@ -42,7 +44,15 @@ pub fn tap(event: PointerEvent) {
   @world.plant(at) catch refusal { toasts.show(excuse(refusal)) }
 }
 
+pub fn toggle_pause() { @is_paused = not @is_paused }
+
+pub fn toggle_hurry() { @is_hurried = not @is_hurried }
+
 // ## Running
+
+fn pace() -> F32 {
+  if @is_paused { 0 } else if @is_hurried { 4 } else { 1 }
+}
 
 // A browser may take its GPU away, as after a long sleep, and then have none for a while. The reef
 // is kept on the CPU, so it carries on from where it was.
@@ -67,7 +77,7 @@ task play {
     now = await Window.next_frame()
 
     // Ticks are all the same length. A hidden tab gets no frames, so the gap is limited.
-    unspent += F32(min(now - last_frame, 100.0) / 1000.0)
+    unspent += F32(min(now - last_frame, 100.0) / 1000.0) * pace()
     last_frame = now
     while unspent >= tick_seconds {
       @world.step()

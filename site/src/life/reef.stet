@@ -4,6 +4,7 @@ import shading { Vec2, clamp, sqrt, vec2 }
 import ../rules/ids { LumpId, most_lumps }
 import ./dice { Dice }
 import ./lump { Lump }
+import ./shoal { Shoal }
 import ./sponge { Hue, Sponge }
 import ./turf { Turf }
 
@@ -25,6 +26,7 @@ pub type Reef {
   pub readonly size: Vec2,
   pub readonly turf: Turf,
   pub readonly sponges: List<Sponge> = [],
+  pub readonly shoal: Shoal,
   pub readonly ticks: Int = 0,
   dice: Dice,
 }
@@ -33,7 +35,7 @@ pub type Reef {
 pub fn Reef.new(seed: Int, aspect: F32) -> Reef {
   shape = clamp(aspect, 0.45, 2.2)
   size = vec2(sqrt(area * shape), sqrt(area / shape))
-  var reef = Reef { size, turf: Turf(size), dice: Dice(seed) }
+  var reef = Reef { size, turf: Turf(size), shoal: Shoal(seed, size), dice: Dice(seed + 1000) }
   for id in 1..=first_sponges { reef.add_sponge(id, reef.roomy_place(), -10) }
 
   reef
@@ -45,6 +47,7 @@ pub fn Reef.lumps(self) -> List<Lump> { @sponges.map(sponge => sponge.lump()) }
 
 pub fn Reef.step(edit self) {
   @ticks += 1
+  @shoal.step(@lumps(), tick_seconds)
   if @ticks % 10 == 0 { @turf.grow(10 * tick_seconds) }
 }
 

@@ -4,6 +4,7 @@ import gpu
 import graphics { Frame, RenderPass }
 import shading { Camera2d, Rgb, Vec2, black, exp, transparent, vec2 }
 import ../life/reef { Reef }
+import ./fishes
 import ./meadow { Blade, Meadow }
 import ./sponges
 import ./water { Water }
@@ -21,7 +22,9 @@ pub fn Scenery.draw(self, canvas: HTMLCanvasElement, reef: Reef, camera: Camera2
     pass.camera = camera
     @draw_floor(edit pass, reef, water)
     sponges.draw(edit pass, reef.sponges, water)
+    fishes.draw_shadows(edit pass, reef.shoal.fish)
     pass.fill_with_alpha(:multiply, at => water.sunlight(at.position_2d()).opaque())
+    fishes.draw(edit pass, reef.shoal.fish, water)
   })
 
   frame.render_to_screen(black, (edit pass) => {

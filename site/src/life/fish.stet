@@ -1,0 +1,65 @@
+// One little fish: its character, and how its body moves.
+import math { tau }
+import shading { Vec2, clamp, direction, modulo }
+import extra/space
+import ../rules/ids { FishId }
+import ./dice { Dice }
+
+// `nerve` is the chance of taking a turn forward, before fear and trust are counted.
+pub table Temperament | label: Str | nerve: F32 {
+  bold                | "bold"     | 1.2
+  steady              | "steady"   | 1.0
+  timid               | "timid"    | 0.72
+}
+
+const names: List<Text> = [
+  "Pip", "Wren", "Moss", "Juno", "Bix", "Tansy", "Odo", "Fern", "Kit", "Sable", "Nib", "Lark",
+  "Dot", "Quill", "Miso", "Remy", "Zest", "Ivy", "Gus", "Opal", "Tuck", "Nori", "Cleo", "Finch",
+  "Yuzu", "Hob", "Pearl", "Ash", "Bean", "Lumi", "Sprat", "Vesper", "Eddy", "Clove", "Minnow",
+  "Rue", "Basil", "Wisp", "Taro", "Jinx", "Poppy", "Skip", "Una", "Briny", "Mabel", "Ziggy",
+]
+
+// `stroke` is how far the tail is through its beat, and `bend` is how hard the body is turning.
+pub data Fish {
+  id: FishId,
+  name: Text,
+  temperament: Temperament,
+  at: Vec2,
+  heading: F32,
+  velocity: Vec2 = Vec2.zero(),
+  stroke: F32 = 0,
+  bend: F32 = 0,
+}
+
+// `birth` counts the fish that came before it. When the names run out, they're used again with a
+// number.
+pub fn Fish.new(id: FishId, birth: Size, at: Vec2, edit luck: Dice) -> Fish {
+  (name, generation) = (names[birth % names.size], birth / names.size + 1)
+  Fish {
+    id,
+    name: if generation == 1 { name } else { "{name} {generation}" },
+    temperament: Temperament.all[birth % Temperament.all.size],
+    at,
+    heading: luck.between(0, tau),
+    stroke: luck.between(0, tau),
+  }
+}
+
+pub fn Fish.forward(self) -> Vec2 { direction(@heading) }
+
+pub fn Fish.distance_to(self, place: Vec2) -> F32 { (place - @at).length() }
+
+// `wanted` is a velocity, and `agility` is how quickly the fish takes it up.
+pub data Urge { wanted: Vec2, agility: F32 = 2.5, facing: Vec2? = none }
+
+pub fn Fish.swim(edit self, urge: Urge, seconds: F32) {
+  @velocity = @velocity.mix(urge.wanted, urge.agility * seconds)
+  @at += @velocity * seconds
+
+  // A fish that's barely moving holds its heading, and doesn't spin with each nudge.
+  facing = urge.facing else @velocity + @forward()
+  turn = clamp(space.signed_angle_between(@forward(), facing) * urge.agility * 3, -14, 14)
+  @heading = modulo(@heading + turn * seconds, tau)
+  @bend += (clamp(turn * 0.3, -1, 1) - @bend) * (10 * seconds)
+  @stroke = modulo(@stroke + (5 + @velocity.length() * 1.1) * seconds, tau)
+}

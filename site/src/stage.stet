@@ -5,7 +5,8 @@ import graphics
 import shading { Camera2d, Vec2, vec2 }
 import widgets/toasts
 import ./lens
-import ./life/reef { Reef, Refusal, tick_seconds }
+import ./life/clock { tick_seconds }
+import ./life/reef { Reef, Refusal }
 import ./paint/scene { Scenery }
 
 pub const seed = 1

@@ -2,7 +2,7 @@
 import math { tau }
 import shading { Vec2, clamp, direction, modulo }
 import extra/space
-import ../rules/ids { FishId }
+import ../rules/ids { FishId, LumpId }
 import ./dice { Dice }
 
 // `nerve` is the chance of taking a turn forward, before fear and trust are counted.
@@ -19,7 +19,10 @@ const names: List<Text> = [
   "Rue", "Basil", "Wisp", "Taro", "Jinx", "Poppy", "Skip", "Una", "Briny", "Mabel", "Ziggy",
 ]
 
+pub type Activity = cruising | inspecting(LumpId)
+
 // `stroke` is how far the tail is through its beat, and `bend` is how hard the body is turning.
+// `belly` runs from 0.0 to 1.0, and `rest` is the seconds until it will inspect again.
 pub data Fish {
   id: FishId,
   name: Text,
@@ -29,6 +32,9 @@ pub data Fish {
   velocity: Vec2 = Vec2.zero(),
   stroke: F32 = 0,
   bend: F32 = 0,
+  activity: Activity = :cruising,
+  belly: F32 = 0.5,
+  rest: F32 = 0,
 }
 
 // `birth` counts the fish that came before it. When the names run out, they're used again with a
@@ -55,10 +61,11 @@ pub data Urge { wanted: Vec2, agility: F32 = 2.5, facing: Vec2? = none }
 pub fn Fish.swim(edit self, urge: Urge, seconds: F32) {
   @velocity = @velocity.mix(urge.wanted, urge.agility * seconds)
   @at += @velocity * seconds
+  @rest = max(@rest - seconds, 0)
 
   // A fish that's barely moving holds its heading, and doesn't spin with each nudge.
   facing = urge.facing else @velocity + @forward()
-  turn = clamp(space.signed_angle_between(@forward(), facing) * urge.agility * 3, -14, 14)
+  turn = clamp(space.signed_angle_between(@forward(), facing) * min(urge.agility * 3, 13), -14, 14)
   @heading = modulo(@heading + turn * seconds, tau)
   @bend += (clamp(turn * 0.3, -1, 1) - @bend) * (10 * seconds)
   @stroke = modulo(@stroke + (5 + @velocity.length() * 1.1) * seconds, tau)

@@ -2,14 +2,12 @@
 // long.
 import shading { Vec2, clamp, sqrt, vec2 }
 import ../rules/ids { LumpId, most_lumps }
+import ./clock { tick_seconds }
 import ./dice { Dice }
 import ./lump { Lump }
 import ./shoal { Shoal }
 import ./sponge { Hue, Sponge }
 import ./turf { Turf }
-
-pub const ticks_per_second = 60
-pub const tick_seconds: F32 = 1.0 / 60.0
 
 const area: F32 = 16_000
 const first_sponges = 8
@@ -47,7 +45,7 @@ pub fn Reef.lumps(self) -> List<Lump> { @sponges.map(sponge => sponge.lump()) }
 
 pub fn Reef.step(edit self) {
   @ticks += 1
-  @shoal.step(@lumps(), tick_seconds)
+  @shoal.step(@lumps())
   if @ticks % 10 == 0 { @turf.grow(10 * tick_seconds) }
 }
 
@@ -68,7 +66,7 @@ pub fn Reef.plant(edit self, wanted: Vec2) {
 // Pulls up the sponge at a place. Returns false if there's none.
 pub fn Reef.uproot(edit self, at: Vec2) -> Bool {
   index = @sponges.find_where(sponge => sponge.lump().gap_to(at) < 0.5) else return false
-  _ = @sponges.remove(index)
+  @shoal.lose_track_of(@sponges.remove(index).id)
   true
 }
 

@@ -1,10 +1,13 @@
 // The little fish, and what each decides to do.
 import shading { Vec2, direction, noise, vec2 }
-import ../rules/ids { LumpId, shoal_size }
+import ../rules/ids { FishId, LumpId, shoal_size }
 import ../rules/society { Society }
+import ./clock { tick_seconds, ticks_per_second }
 import ./dice { Dice }
+import ./event { Event }
 import ./fish { Fish, Urge }
 import ./lump { Lump }
+import ./outing { Outing }
 import ./steering
 
 const cruising_speed: F32 = 8.5
@@ -12,8 +15,17 @@ const cruising_speed: F32 = 8.5
 // How far a fish keeps from a lump that it knows nothing about.
 pub const wary_distance: F32 = 9
 
-// A fish's id is its place in the list.
-pub data Shoal { fish: List<Fish>, society: Society, reef_size: Vec2, luck: Dice, time: F32 = 0 }
+// A fish's id is its place in the list. There's an outing for each of the society's pairs, and
+// `events` has what happened in the latest tick.
+pub data Shoal {
+  fish: List<Fish>,
+  society: Society,
+  reef_size: Vec2,
+  luck: Dice,
+  outings: Map<LumpId, Outing> = Map(),
+  events: List<Event> = [],
+  ticks: Size = 0,
+}
 
 pub fn Shoal.new(seed: Int, reef_size: Vec2) -> Shoal {
   var luck = Dice(seed), newborn = List<Fish>()
@@ -25,17 +37,41 @@ pub fn Shoal.new(seed: Int, reef_size: Vec2) -> Shoal {
   Shoal { fish: newborn, society: Society(), reef_size, luck }
 }
 
-pub fn Shoal.step(edit self, lumps: [Lump], seconds: F32) {
-  @time += seconds
+pub fn Shoal.step(edit self, lumps: [Lump]) {
+  @events.clear()
+  @ticks += 1
+  if @ticks % ticks_per_second == 0 { @society.pass_second() }
+
+  // One fish thinks in each tick, so each does twice a second, and news travels at a visible pace.
+  @think(@ticks % shoal_size, lumps)
+  for target in lumps { outing.carry_on(edit self, target, tick_seconds) }
   for id in 0..shoal_size {
-    urge = @cruise(@fish[id], lumps)
-    @fish[id].swim(urge, seconds)
+    urge = @urge(@fish[id], lumps)
+    @fish[id].swim(urge, tick_seconds)
+  }
+}
+
+// A lump has gone or moved.
+pub fn Shoal.lose_track_of(edit self, gone: LumpId) {
+  outing.call_off(edit self, gone)
+  @society.forget_lump(gone)
+}
+
+fn Shoal.think(edit self, id: FishId, lumps: [Lump]) {
+  if @fish[id].activity != :cruising { return }
+  if @luck.chance(@fish[id].temperament.nerve * 0.08) { outing.propose(edit self, id, lumps) }
+}
+
+fn Shoal.urge(self, me: Fish, lumps: [Lump]) -> Urge {
+  match me.activity {
+    :cruising => @cruise(me, lumps)
+    :inspecting(target) => outing.urge(self, me, target, lumps)
   }
 }
 
 // A fish with nothing to do keeps company with the rest, and drifts toward whatever it's unsure of.
 fn Shoal.cruise(self, me: Fish, lumps: [Lump]) -> Urge {
-  whim = direction(noise(vec2(F32(me.id) * 3.7, @time * 0.15)) * 14) * 2.5
+  whim = direction(noise(vec2(F32(me.id) * 3.7, F32(@ticks) * 0.0025)) * 14) * 2.5
   curiosity = if @nearest_mystery(me, lumps) is some(mystery) {
     steering.arrive(me.at, mystery.at, 3.5)
   } else {

@@ -170,6 +170,13 @@ pub fn Society.take_turn(edit self, lump: LumpId, move: Move, nature: Nature) ->
   pair
 }
 
+// Nobody is rated for an inspection that's called off, and nobody learns from it.
+pub fn Society.call_off(edit self, lump: LumpId) {
+  claim not @pairs.has(lump)
+
+  _ = @pairs.swap_remove(lump)
+}
+
 // ## Watching
 
 spec fn Society.only_taught(self, before: Society, pupil: FishId, subject: LumpId) -> Bool {
@@ -217,13 +224,12 @@ pub fn Society.pass_second(edit self) {
 
 // ## Comings and goings
 
-// A lump has gone or moved, so what was known of it no longer applies. Its inspection is called
-// off, and nobody is rated for that.
+// A lump has gone or moved, so what was known of it no longer applies.
 pub fn Society.forget_lump(edit self, lump: LumpId) {
   claim not @pairs.has(lump)
   claim every fish: FishId { @belief(fish, lump) is none }
 
-  _ = @pairs.swap_remove(lump)
+  @call_off(lump)
   for edit known in @beliefs { known[lump] = none }
 }
 

@@ -1,0 +1,170 @@
+// An inspection as it's swum. The rules only count paces, and this has each fish really get there
+// before its turn is counted.
+import shading { Vec2, direction }
+import ../rules/ids { FishId, LumpId }
+import ../rules/inspection { Inspection, Move, Pace, Volunteer, last_pace }
+import ./courage
+import ./fish { Fish, Urge }
+import ./lump { Lump }
+import ./shoal { Shoal }
+import ./steering
+
+const most_outings = 3
+const noticing_distance: F32 = 22
+const calling_distance: F32 = 48
+const patience_seconds: F32 = 15
+const rest_seconds: F32 = 7
+
+// At the last pace, a fish's middle is this far from the lump's edge.
+const nose_length: F32 = 2.7
+const pace_length: F32 = 1.7
+const lane_offset: F32 = 1.5
+
+// `approach` points from the lump to where the pair starts. `move` is the turn that's being swum,
+// and is none while they gather. `seconds` is how long that has taken so far.
+pub data Outing {
+  target: Lump,
+  approach: Vec2,
+  left_lane: FishId,
+  move: Move? = none,
+  seconds: F32 = 0,
+}
+
+pub fn Outing.place(self, swimmer: FishId, pace: Pace) -> Vec2 {
+  out = @target.radius + nose_length + F32(last_pace - pace) * pace_length
+  aside = if swimmer == @left_lane { -lane_offset } else { lane_offset }
+  @target.at + @approach * out + @approach.perpendicular() * aside
+}
+
+// Where one of the pair is, or is on its way to.
+fn Outing.station(self, pair: Inspection, swimmer: FishId) -> Vec2 {
+  if swimmer == pair.waiter.fish { return @place(swimmer, pair.waiter.pace) }
+  @place(swimmer, if @move == :advance { pair.front() + 1 } else { pair.mover.pace })
+}
+
+fn Outing.is_balking(self, pair: Inspection, swimmer: FishId) -> Bool {
+  @move == :hold and swimmer == pair.mover.fish and pair.mover.pace <= pair.waiter.pace
+}
+
+// ## Setting out
+
+// A fish that has noticed a strange lump calls for a partner.
+pub fn propose(edit group: Shoal, asker: FishId, lumps: [Lump]) {
+  me = group.fish[asker]
+  if me.rest > 0 or group.outings.size >= most_outings { return }
+  target = group.nearest_mystery(me, lumps) else return
+  if target.gap_to(me.at) > noticing_distance { return }
+
+  others = group.fish
+    .filter(other => would_hear(group, other, target))
+    .sorted_by(other => other.distance_to(me.at))
+  asked = group.society.best_partner(volunteer(me), others.map(volunteer)) else return
+  if not group.society.pair_up(target.id, volunteer(me), asked) { return }
+
+  partner = group.fish[asked.fish]
+  approach = best_approach(target, me.at.mix(partner.at, 0.5), lumps, group.reef_size)
+  left_lane = if (partner.at - me.at).dot(approach.perpendicular()) > 0 {
+    asker
+  } else {
+    asked.fish
+  }
+
+  group.outings[target.id] = Outing { target, approach, left_lane }
+  for id in [asker, asked.fish] { group.fish[id].activity = :inspecting(target.id) }
+}
+
+fn would_hear(group: Shoal, other: Fish, target: Lump) -> Bool {
+  other.activity == :cruising
+    and other.rest <= 0
+    and target.gap_to(other.at) < calling_distance
+    and group.society.verdict(other.id, target.id) is none
+}
+
+fn volunteer(one: Fish) -> Volunteer {
+  Volunteer { fish: one.id, standard: courage.standard(one.belly) }
+}
+
+// The side of the lump that's nearest the pair, unless the edge or another lump is in the way.
+fn best_approach(target: Lump, from: Vec2, lumps: [Lump], reef_size: Vec2) -> Vec2 {
+  sides = List.filled_by(16, k => direction(F32(k) * 0.3927))
+  best = sides.min_by(side => {
+    (middle, start) = (target.at + side * 12, target.at + side * 21)
+    blocked = lumps
+      .filter(other => other.id != target.id)
+      .sum(other => max(8 - min(other.gap_to(middle), other.gap_to(start)), 0))
+    (start - from).length() + blocked * 20 + steering.stay_on_reef(start, reef_size).length() * 10
+  })
+
+  best else panic("there are 16 sides")
+}
+
+// ## Taking turns
+
+pub fn carry_on(edit group: Shoal, target: Lump, seconds: F32) {
+  var trip = group.outings.get(target.id) else return
+  pair = group.society.pairs.get(target.id) else panic("an outing has a pair")
+  trip.seconds += seconds
+  group.outings[target.id] = trip
+  if trip.seconds > patience_seconds { return call_off(edit group, target.id) }
+
+  has_arrived = [pair.mover.fish, pair.waiter.fish].all(
+    id => group.fish[id].distance_to(trip.station(pair, id)) < 0.6
+  )
+  if not has_arrived or trip.seconds < 0.95 { return }
+
+  next = if trip.move is some(move) {
+    group.society.take_turn(target.id, move, target.nature)
+  } else {
+    pair
+  }
+
+  if next.outcome != :underway { return conclude(edit group, target, next) }
+
+  trip = Outing { ..trip, move: choose_move(edit group, next), seconds: 0 }
+  if trip.is_balking(next, next.mover.fish) { group.events.push(:hung_back(next.mover.fish)) }
+  group.outings[target.id] = trip
+}
+
+fn choose_move(edit group: Shoal, pair: Inspection) -> Move {
+  trust = group.society.rating(pair.mover.fish, pair.waiter.fish)
+  chance = courage.chance_of_advancing(pair, group.fish[pair.mover.fish].temperament, trust)
+  if group.luck.chance(chance) { :advance } else { :hold }
+}
+
+fn conclude(edit group: Shoal, target: Lump, ended: Inspection) {
+  disband(edit group, target.id)
+  group.events.push(:concluded(target.id, ended))
+}
+
+pub fn call_off(edit group: Shoal, target: LumpId) {
+  group.society.call_off(target)
+  disband(edit group, target)
+}
+
+fn disband(edit group: Shoal, target: LumpId) {
+  _ = group.outings.swap_remove(target)
+  for edit one in group.fish {
+    if one.activity == :inspecting(target) { (one.activity, one.rest) = (:cruising, rest_seconds) }
+  }
+}
+
+// An inspector darts to its station and hangs there, facing the lump. One that has lost its nerve
+// turns aside.
+pub fn urge(group: Shoal, me: Fish, target: LumpId, lumps: [Lump]) -> Urge {
+  trip = group.outings.get(target) else panic("an inspector has an outing")
+  pair = group.society.pairs.get(target) else panic("an outing has a pair")
+  station = trip.station(pair, me.id)
+  var wanted = steering.arrive(me.at, station, 17)
+  if trip.move is none and me.distance_to(station) > 2.5 {
+    for obstacle in lumps {
+      berth = min(obstacle.gap_to(station) - 4, 7)
+      wanted = steering.skirt(wanted, me.at, obstacle, berth)
+    }
+
+    return Urge { wanted, agility: 5 }
+  }
+
+  aside = trip.approach.perpendicular() * (if me.id == trip.left_lane { -1 } else { 1 })
+  facing = if trip.is_balking(pair, me.id) { aside + trip.approach * 0.4 } else { -trip.approach }
+  Urge { wanted, agility: 11, facing }
+}

@@ -6,7 +6,7 @@ import ./life/reef { Reef }
 with test_tabs
 
 // The reef that the page opens with, so that a test knows where to look.
-fn opening() -> Reef { Reef(stage.seed, 1.6) }
+fn opening() -> Reef { Reef.lived_in(stage.seed, 1.6) }
 
 // The page starts paused for someone who has asked for less motion.
 fn open_reef() -> BrowserTab {
@@ -29,7 +29,7 @@ fn draw(tab: BrowserTab) {
 
 fn is_weed(color: TestColor) -> Bool { color.g > 40 and color.g > color.r + 25 and color.r < 110 }
 
-fn is_sponge(color: TestColor) -> Bool { color.r > 130 and color.r > color.g }
+fn is_sponge(color: TestColor) -> Bool { color.r > 130 and color.r > min(color.g, color.b) + 55 }
 
 // The window shows the reef at five pixels to the unit.
 fn color_at(tab: BrowserTab, place: Vec2) -> TestColor {
@@ -82,7 +82,24 @@ fn open_meadow(reef: Reef) -> Vec2 {
     else panic("there are no places")
 }
 
-test "a tap plants a sponge in the weed, and another pulls it up" {
+fn is_sand(color: TestColor) -> Bool { color.r > 130 and color.g > 130 and color.r > color.b + 15 }
+
+fn is_in_view(reef: Reef, place: Vec2) -> Bool {
+  reef.lumps().all(lump => lump.gap_to(place) > 3.5)
+    and reef.shoal.fish.all(one => one.distance_to(place) > 5)
+}
+
+test "sand shows where the weed has been grazed" {
+  set_time_limit(3m)
+  (tab, reef) = (open_reef(), opening())
+  draw(tab)
+  places = List.filled_by(6000, k => vec2(F32(30 + k % 100), F32(20 + k / 100)))
+  bare = places.filter(place => reef.turf.height_at(place) < 0.03 and is_in_view(reef, place))
+  expect bare.size >= 10
+  expect List.filled_by(10, k => color_at(tab, bare[k * bare.size / 10])).count(is_sand) >= 8
+}
+
+test "a tap plants a sponge in the weed, and another pulls it up and leaves bare sand" {
   set_time_limit(3m)
   tab = open_reef()
   draw(tab)
@@ -94,7 +111,7 @@ test "a tap plants a sponge in the weed, and another pulls it up" {
   expect colors_around(tab, place, 2).count(is_sponge) >= 4
   tap(tab, place)
   draw(tab)
-  expect colors_around(tab, place, 2).all(is_weed)
+  expect colors_around(tab, place, 2).all(is_sand)
 }
 
 test "a browser without WebGPU is told so" {

@@ -16,7 +16,7 @@ pub var is_paused = Window.matches_media("(prefers-reduced-motion: reduce)")
 pub var is_hurried = false
 
 var screen: HTMLCanvasElement? = none
-var world = Reef(seed, window_aspect())
+var world = Reef.lived_in(seed, window_aspect())
 
 fn window_aspect() -> F32 {
   (width, height) = Window.size()

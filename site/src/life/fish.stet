@@ -4,6 +4,7 @@ import shading { Vec2, clamp, direction, modulo }
 import extra/space
 import ../rules/ids { FishId, LumpId }
 import ./dice { Dice }
+import ./lump { Lump }
 
 // `nerve` is the chance of taking a turn forward, before fear and trust are counted.
 pub table Temperament | label: Str | nerve: F32 {
@@ -19,7 +20,13 @@ const names: List<Text> = [
   "Rue", "Basil", "Wisp", "Taro", "Jinx", "Poppy", "Skip", "Una", "Briny", "Mabel", "Ziggy",
 ]
 
-pub type Activity = cruising | inspecting(LumpId)
+const seconds_to_empty: F32 = 55
+
+// `spent` is the seconds since the fish chose it, and `chewed` is those since it got there.
+pub data Meal { shelter: LumpId, at: Vec2, spent: F32 = 0, chewed: F32 = 0 }
+pub data Fright { threat: LumpId, from: Vec2, seconds_left: F32 = 1.5 }
+
+pub type Activity = cruising | inspecting(LumpId) | grazing(Meal) | bolting(Fright)
 
 // `stroke` is how far the tail is through its beat, and `bend` is how hard the body is turning.
 // `belly` runs from 0.0 to 1.0, and `rest` is the seconds until it will inspect again.
@@ -33,7 +40,7 @@ pub data Fish {
   stroke: F32 = 0,
   bend: F32 = 0,
   activity: Activity = :cruising,
-  belly: F32 = 0.5,
+  belly: F32,
   rest: F32 = 0,
 }
 
@@ -48,6 +55,7 @@ pub fn Fish.new(id: FishId, birth: Size, at: Vec2, edit luck: Dice) -> Fish {
     at,
     heading: luck.between(0, tau),
     stroke: luck.between(0, tau),
+    belly: luck.between(0.3, 0.9),
   }
 }
 
@@ -55,13 +63,35 @@ pub fn Fish.forward(self) -> Vec2 { direction(@heading) }
 
 pub fn Fish.distance_to(self, place: Vec2) -> F32 { (place - @at).length() }
 
+// The lump that an onlooker could learn about from this fish. One that's still on its way to a meal
+// shows nothing.
+pub fn Fish.reacting_to(self) -> LumpId? {
+  match @activity {
+    :grazing(meal) if @distance_to(meal.at) < 8 => meal.shelter
+    :bolting(fright) => fright.threat
+    else => none
+  }
+}
+
+pub fn Fish.bolt_from(edit self, threat: Lump) {
+  @activity = :bolting(Fright { threat: threat.id, from: threat.at })
+}
+
+pub fn Fish.age(edit self, seconds: F32) {
+  @rest = max(@rest - seconds, 0)
+  @belly = max(@belly - seconds / seconds_to_empty, 0)
+  if @activity is :bolting(fright) {
+    calmer = Fright { ..fright, seconds_left: fright.seconds_left - seconds }
+    @activity = if calmer.seconds_left > 0 { :bolting(calmer) } else { :cruising }
+  }
+}
+
 // `wanted` is a velocity, and `agility` is how quickly the fish takes it up.
 pub data Urge { wanted: Vec2, agility: F32 = 2.5, facing: Vec2? = none }
 
 pub fn Fish.swim(edit self, urge: Urge, seconds: F32) {
   @velocity = @velocity.mix(urge.wanted, urge.agility * seconds)
   @at += @velocity * seconds
-  @rest = max(@rest - seconds, 0)
 
   // A fish that's barely moving holds its heading, and doesn't spin with each nudge.
   facing = urge.facing else @velocity + @forward()

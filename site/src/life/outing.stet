@@ -54,9 +54,10 @@ pub fn propose(edit group: Shoal, asker: FishId, lumps: [Lump]) {
   if me.rest > 0 or group.outings.size >= most_outings { return }
   target = group.nearest_mystery(me, lumps) else return
   if target.gap_to(me.at) > noticing_distance { return }
+  if group.fish.any(other => other.reacting_to() == target.id) { return }
 
   others = group.fish
-    .filter(other => would_hear(group, other, target))
+    .filter(other => is_worth_asking(group, asker, other, target))
     .sorted_by(other => other.distance_to(me.at))
   asked = group.society.best_partner(volunteer(me), others.map(volunteer)) else return
   if not group.society.pair_up(target.id, volunteer(me), asked) { return }
@@ -73,11 +74,15 @@ pub fn propose(edit group: Shoal, asker: FishId, lumps: [Lump]) {
   for id in [asker, asked.fish] { group.fish[id].activity = :inspecting(target.id) }
 }
 
-fn would_hear(group: Shoal, other: Fish, target: Lump) -> Bool {
-  other.activity == :cruising
+// Strangers are only asked if they're nearby and just as curious. A friend is fetched from farther
+// away, even if it has already made up its mind that the lump is harmless.
+fn is_worth_asking(group: Shoal, asker: FishId, other: Fish, target: Lump) -> Bool {
+  trust = max(group.society.rating(asker, other.id), 0)
+  verdict = group.society.verdict(other.id, target.id)
+  other.activity is :cruising | :grazing(_)
     and other.rest <= 0
-    and target.gap_to(other.at) < calling_distance
-    and group.society.verdict(other.id, target.id) is none
+    and target.gap_to(other.at) < calling_distance + F32(trust)
+    and (verdict is none or (verdict == :harmless and trust > 0))
 }
 
 fn volunteer(one: Fish) -> Volunteer {
@@ -133,6 +138,12 @@ fn choose_move(edit group: Shoal, pair: Inspection) -> Move {
 
 fn conclude(edit group: Shoal, target: Lump, ended: Inspection) {
   disband(edit group, target.id)
+  for id in [ended.mover.fish, ended.waiter.fish] {
+    // Inspecting is hungry work, so the pair feeds at once, and onlookers see that it's safe.
+    if ended.outcome == :judged(:harmless) { group.fish[id].belly = min(group.fish[id].belly, 0.5) }
+    if ended.outcome == :judged(:dangerous) { group.fish[id].bolt_from(target) }
+  }
+
   group.events.push(:concluded(target.id, ended))
 }
 

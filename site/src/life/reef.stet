@@ -2,7 +2,7 @@
 // long.
 import shading { Vec2, clamp, sqrt, vec2 }
 import ../rules/ids { LumpId, most_lumps }
-import ./clock { tick_seconds }
+import ./clock { tick_seconds, ticks_per_second }
 import ./dice { Dice }
 import ./lump { Lump }
 import ./shoal { Shoal }
@@ -11,6 +11,7 @@ import ./turf { Turf }
 
 const area: F32 = 16_000
 const first_sponges = 8
+const head_start_seconds = 40
 
 // Lump 0 is kept for the frogfish.
 const most_sponges = most_lumps - 1
@@ -39,14 +40,27 @@ pub fn Reef.new(seed: Int, aspect: F32) -> Reef {
   reef
 }
 
+// A reef whose shoal has had time to make its first clearings and its first friends.
+pub fn Reef.lived_in(seed: Int, aspect: F32) -> Reef {
+  var reef = Reef(seed, aspect)
+  for _ in 0..head_start_seconds * ticks_per_second { reef.step() }
+
+  reef
+}
+
 pub fn Reef.seconds(self) -> F32 { F32(@ticks) * tick_seconds }
 
 pub fn Reef.lumps(self) -> List<Lump> { @sponges.map(sponge => sponge.lump()) }
 
 pub fn Reef.step(edit self) {
   @ticks += 1
-  @shoal.step(@lumps())
-  if @ticks % 10 == 0 { @turf.grow(10 * tick_seconds) }
+  @shoal.step(@lumps(), edit @turf)
+  if @ticks % 10 == 0 { @grow_weed(10 * tick_seconds) }
+}
+
+fn Reef.grow_weed(edit self, seconds: F32) {
+  @turf.grow(seconds)
+  for one in @sponges { @turf.smother(one.at, one.radius * 0.85) }
 }
 
 // ## Sponges

@@ -6,9 +6,12 @@ import ./clock { tick_seconds, ticks_per_second }
 import ./dice { Dice }
 import ./event { Event }
 import ./fish { Fish, Urge }
+import ./grazing
 import ./lump { Lump }
 import ./outing { Outing }
 import ./steering
+import ./turf { Turf }
+import ./watching
 
 const cruising_speed: F32 = 8.5
 
@@ -37,15 +40,17 @@ pub fn Shoal.new(seed: Int, reef_size: Vec2) -> Shoal {
   Shoal { fish: newborn, society: Society(), reef_size, luck }
 }
 
-pub fn Shoal.step(edit self, lumps: [Lump]) {
+pub fn Shoal.step(edit self, lumps: [Lump], edit weed: Turf) {
   @events.clear()
   @ticks += 1
   if @ticks % ticks_per_second == 0 { @society.pass_second() }
 
   // One fish thinks in each tick, so each does twice a second, and news travels at a visible pace.
-  @think(@ticks % shoal_size, lumps)
+  @think(@ticks % shoal_size, lumps, weed)
   for target in lumps { outing.carry_on(edit self, target, tick_seconds) }
   for id in 0..shoal_size {
+    grazing.carry_on(edit self, id, lumps, edit weed, tick_seconds)
+    @fish[id].age(tick_seconds)
     urge = @urge(@fish[id], lumps)
     @fish[id].swim(urge, tick_seconds)
   }
@@ -57,15 +62,21 @@ pub fn Shoal.lose_track_of(edit self, gone: LumpId) {
   @society.forget_lump(gone)
 }
 
-fn Shoal.think(edit self, id: FishId, lumps: [Lump]) {
+fn Shoal.think(edit self, id: FishId, lumps: [Lump], weed: Turf) {
+  if @fish[id].activity is :inspecting(_) { return }
+  watching.look_around(edit self, id, lumps)
+  watching.shy_away(edit self, id, lumps)
+  if @fish[id].activity == :cruising { grazing.look_for_food(edit self, id, lumps, weed) }
   if @fish[id].activity != :cruising { return }
-  if @luck.chance(@fish[id].temperament.nerve * 0.08) { outing.propose(edit self, id, lumps) }
+  if @luck.chance(@fish[id].temperament.nerve * 0.2) { outing.propose(edit self, id, lumps) }
 }
 
 fn Shoal.urge(self, me: Fish, lumps: [Lump]) -> Urge {
   match me.activity {
     :cruising => @cruise(me, lumps)
     :inspecting(target) => outing.urge(self, me, target, lumps)
+    :grazing(meal) => grazing.urge(self, me, meal, lumps)
+    :bolting(fright) => watching.urge(self, me, fright, lumps)
   }
 }
 
@@ -78,8 +89,21 @@ fn Shoal.cruise(self, me: Fish, lumps: [Lump]) -> Urge {
     steering.arrive(me.at, @reef_size / 2, 1)
   }
 
-  drift = me.forward() * 3 + whim + curiosity + steering.school(me, @fish)
+  drift = me.forward() * 3 + whim + curiosity + steering.school(me, @fish) + @loyalty(me)
   Urge { wanted: @safely(me, drift.normalize_or_zero() * cruising_speed, lumps) }
+}
+
+// Friends drift together, and more strongly the more they're trusted.
+fn Shoal.loyalty(self, me: Fish) -> Vec2 {
+  var pull = Vec2.zero(), total: F32 = 60
+  for other in @fish {
+    trust = F32(@society.rating(me.id, other.id))
+    if trust <= 0 or me.distance_to(other.at) < 9 { continue }
+    pull += (other.at - me.at).normalize_or_zero() * trust
+    total += trust
+  }
+
+  pull * (5 / total)
 }
 
 pub fn Shoal.nearest_mystery(self, me: Fish, lumps: [Lump]) -> Lump? {

@@ -5,10 +5,10 @@ const reef_size = vec2(160, 100)
 fn sponge_at(id: LumpId, at: Vec2) -> Lump { Lump { id, at, radius: 5, nature: Nature.sponge() } }
 
 test "the fish stay on the reef, and keep swimming" {
-  var shoal = Shoal(3, reef_size)
+  var shoal = Shoal(3, reef_size), weed = Turf(reef_size)
   lumps = [sponge_at(1, vec2(12, 12)), sponge_at(2, vec2(80, 50))]
   for _ in 0..1800 {
-    shoal.step(lumps)
+    shoal.step(lumps, edit weed)
     expect shoal.fish.all(one => -2 < one.at.x < 162 and -2 < one.at.y < 102)
   }
 
@@ -16,10 +16,10 @@ test "the fish stay on the reef, and keep swimming" {
 }
 
 test "a pair is really close to a lump when it reaches a verdict" {
-  var shoal = Shoal(5, reef_size), verdicts = 0
+  var shoal = Shoal(5, reef_size), weed = Turf(reef_size), verdicts = 0
   lumps = [sponge_at(0, vec2(12, 12)), sponge_at(1, vec2(80, 50)), sponge_at(2, vec2(92, 50))]
-  for _ in 0..3600 {
-    shoal.step(lumps)
+  for _ in 0..10_800 {
+    shoal.step(lumps, edit weed)
     for event in shoal.events {
       if event is :concluded(target, ended) and ended.outcome is :judged(_) {
         expect lumps[target].gap_to(shoal.fish[ended.leader().fish].at) < wary_distance
@@ -32,14 +32,71 @@ test "a pair is really close to a lump when it reaches a verdict" {
 }
 
 test "the fish that are out inspecting are exactly those that the society has paired" {
-  var shoal = Shoal(6, reef_size)
+  var shoal = Shoal(6, reef_size), weed = Turf(reef_size)
   lumps = [sponge_at(1, vec2(50, 50)), sponge_at(2, vec2(110, 50))]
   for tick in 1..3600 {
-    shoal.step(lumps)
+    shoal.step(lumps, edit weed)
     if tick % 500 == 0 { shoal.lose_track_of(1) }
     expect shoal.outings.size == shoal.society.pairs.size
     expect shoal.fish.all(
       one => (one.activity is :inspecting(_)) == shoal.society.is_paired(one.id)
     )
   }
+}
+
+test "a clearing spreads around a lump once it's judged harmless, and nowhere else" {
+  var shoal = Shoal(7, reef_size), weed = Turf(reef_size)
+  lumps = [sponge_at(1, vec2(80, 50))]
+  while not shoal.events.any(event => event is :concluded(_, ended) and ended.outcome != :gave_up) {
+    expect weed.heights.all(height => height == 1) and shoal.ticks < 3600
+    shoal.step(lumps, edit weed)
+  }
+
+  for _ in 0..2400 { shoal.step(lumps, edit weed) }
+  expect ring(vec2(80, 50), 8).count(place => weed.height_at(place) < 0.45) >= 14
+  expect ring(vec2(80, 50), 22).all(place => weed.height_at(place) == 1)
+}
+
+fn ring(center: Vec2, radius: F32) -> List<Vec2> {
+  List.filled_by(16, k => center + direction(F32(k) * 0.3927) * radius)
+}
+
+test "until a pair is close enough to tell, the shoal treats a frogfish just like a sponge" {
+  seed = each(1, 2, 3)
+  sponge = sponge_at(1, vec2(80, 50))
+  frogfish = Lump { ..sponge, nature: Nature.frogfish(6) }
+  var calm = Shoal(seed, reef_size), calm_weed = Turf(reef_size)
+  var hunted = Shoal(seed, reef_size), hunted_weed = Turf(reef_size)
+  while calm.fish == hunted.fish {
+    expect calm.ticks < 30_000
+    calm.step([sponge], edit calm_weed)
+    hunted.step([frogfish], edit hunted_weed)
+  }
+
+  expect hunted.events.any(event => event is :concluded(1, ended) and ended.front() == 6)
+}
+
+test "a fish learns only from its own inspection, or from a reaction that it can see" {
+  var shoal = Shoal(8, reef_size), weed = Turf(reef_size), lessons = 0
+  frogfish = Lump { ..sponge_at(0, vec2(110, 50)), nature: Nature.frogfish(4) }
+  lumps = [frogfish, sponge_at(1, vec2(50, 50))]
+  for _ in 0..5000 {
+    before = copy shoal
+    shoal.step(lumps, edit weed)
+    for pupil in before.fish {
+      for subject in lumps {
+        belief = shoal.society.belief(pupil.id, subject.id) else continue
+        if belief.verdict == before.society.verdict(pupil.id, subject.id) { continue }
+        lessons += 1
+        if belief.source is :saw_react(reactor) {
+          expect before.fish[reactor].reacting_to() == subject.id
+          expect before.fish[reactor].distance_to(pupil.at) <= 19
+        } else {
+          expect belief.source == :inspected and pupil.activity == :inspecting(subject.id)
+        }
+      }
+    }
+  }
+
+  expect lessons > 40
 }

@@ -3,7 +3,7 @@ import shading { Vec2, smoothstep, vec2 }
 
 pub const cell_size: F32 = 1.25
 
-const bite_radius: F32 = 2.3
+const bite_radius: F32 = 3.3
 
 // The cells come in rows from the top.
 pub type Turf { pub readonly columns: Int, pub readonly rows: Int, pub readonly heights: List<F32> }
@@ -26,14 +26,20 @@ pub fn Turf.height_at(self, at: Vec2) -> F32 {
 }
 
 // Crops the weed around a place, and most closely at its center.
-pub fn Turf.bite(edit self, at: Vec2) {
-  reach = vec2(bite_radius, bite_radius)
+pub fn Turf.bite(edit self, at: Vec2) { @crop(at, 0, bite_radius) }
+
+// Nothing grows under a sponge.
+pub fn Turf.smother(edit self, at: Vec2, radius: F32) { @crop(at, radius - 1.2, radius) }
+
+// Leaves no weed within `inner` of a place, and all of it beyond `outer`.
+fn Turf.crop(edit self, at: Vec2, inner: F32, outer: F32) {
+  reach = vec2(outer, outer)
   (left, top) = @cell_at(at - reach)
   (right, bottom) = @cell_at(at + reach)
   for row in top..=bottom {
     for column in left..=right {
       center = vec2(F32(column) + 0.5, F32(row) + 0.5) * cell_size
-      @heights[row * @columns + column] *= smoothstep(0.6, bite_radius, (center - at).length())
+      @heights[row * @columns + column] *= smoothstep(inner, outer, (center - at).length())
     }
   }
 }

@@ -1,7 +1,7 @@
 test "a bite bares the sand under it, and leaves the rest" {
   var turf = Turf(vec2(40, 20))
   turf.bite(vec2(30.5, 5.5))
-  expect turf.height_at(vec2(30.5, 5.5)) == 0
+  expect turf.height_at(vec2(30.5, 5.5)) < 0.01
   expect turf.height_at(vec2(34.5, 5.5)) == 1 and turf.height_at(vec2(5.5, 15.5)) == 1
 }
 

@@ -6,25 +6,24 @@ import ../life/fish { Fish, Temperament }
 import ./water { Water }
 
 // The shapes below run from the tail at x = -1 to the nose at x = 1, and are scaled by `size`.
-data Swimmer { at: Vec2, forward: Vec2, size: F32, stroke: F32, bend: F32, body: Rgb, fins: Rgb }
+data Swimmer { at: Vec2, forward: Vec2, size: F32, stroke: F32, bend: F32, coat: Coat }
 
-// A body color and a fin color.
-table colors_of(temperament: Temperament) -> (Rgb, Rgb) {
-  :bold   => (rgb(2.6, 0.3, 0.02), rgb(2.8, 0.85, 0.08))
-  :steady => (rgb(2.0, 1.9, 1.6), rgb(2.4, 1.6, 0.12))
-  :timid  => (rgb(0.06, 0.32, 2.6), rgb(0.35, 1.1, 2.8))
+data Coat { body: Rgb, fins: Rgb, bars: F32 = 0 }
+
+table coat_of(temperament: Temperament) -> Coat {
+  :bold   => Coat { body: rgb(2.6, 0.3, 0.02), fins: rgb(2.8, 0.85, 0.08) }
+  :steady => Coat { body: rgb(2, 2, 1.8), fins: rgb(2.4, 1.6, 0.12), bars: 1 }
+  :timid  => Coat { body: rgb(0.06, 0.32, 2.6), fins: rgb(0.35, 1.1, 2.8) }
 }
 
 fn Swimmer.new(swimmer: Fish) -> Swimmer {
-  (body, fins) = colors_of(swimmer.temperament)
   Swimmer {
     at: swimmer.at,
     forward: swimmer.forward(),
     size: 2.35,
     stroke: swimmer.stroke,
     bend: swimmer.bend,
-    body,
-    fins,
+    coat: coat_of(swimmer.temperament),
   }
 }
 
@@ -70,7 +69,7 @@ fn Swimmer.color_at(self, pixel: Fragment, sea: Water) -> Rgba {
   // A dark fringe keeps a pale fish distinct from the sand.
   fringe = smoothstep(0.22, -0.05, min(body, fins + 0.1)) * 0.6
   on_fins = sea.coverage(fins) * 0.9
-  color = (@fins * on_fins).mix(@skin(place, sea), on_body)
+  color = (@coat.fins * on_fins).mix(@skin(place, sea), on_body)
   color.with_alpha(max(max(on_body, on_fins), fringe))
 }
 
@@ -78,7 +77,9 @@ fn Swimmer.skin(self, place: Vec2, sea: Water) -> Rgb {
   flank = saturate(place.y.abs() / (half_width(place.x) + 0.01))
   ridge = smoothstep(0.3, 0.1, flank) * smoothstep(0.55, 0.35, place.x)
   gill = smoothstep(0.05, 0, (place.x - 0.5 + flank * flank * -0.08).abs()) * flank
-  scales = @body.mix(@fins, ridge * 0.85) * ((1 - flank * flank * 0.62) * (1 - gill * 0.5))
+  bar = smoothstep(0.1, 0.5, sin(place.x * 14 + 0.6)) * smoothstep(0.3, 0.25, place.x) * @coat.bars
+  pattern = @coat.body.mix(@coat.fins, ridge * 0.85).mix(rgb(0.01, 0.015, 0.04), bar)
+  scales = pattern * ((1 - flank * flank * 0.62) * (1 - gill * 0.5))
 
   from_eye = (vec2(place.x, place.y.abs()) - vec2(0.72, 0.165)).length()
   scales

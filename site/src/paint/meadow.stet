@@ -23,14 +23,14 @@ fn Meadow.height_at(self, at: Vec2) -> F32 { @heights.sample(at / @size, mix) }
 pub fn Meadow.floor_color(self, at: Vec2) -> Rgb {
   mottle = noise(at * 0.9) * 0.6 + noise(at * 2.7) * 0.4
   height = @height_at(at) + (mottle - 0.5) * 0.35
-  stubble = sand_color(at).mix(rgb(0.16, 0.24, 0.07), smoothstep(0.1, 0.5, height) * 0.8)
-  stubble.mix(weed_color(at) * (0.35 + mottle * 0.25), smoothstep(0.3, 0.8, height))
+  stubble = sand_color(at).mix(rgb(0.13, 0.21, 0.05), smoothstep(0, 0.5, height) * 0.85)
+  stubble.mix(weed_color(at) * (0.35 + mottle * 0.25), smoothstep(0.35, 0.9, height))
 }
 
 fn sand_color(at: Vec2) -> Rgb {
   ripple = sin(at.x * 2.3 + at.y * 1.2 + noise(at * 0.22) * 9)
   grain = noise(at * 7) - 0.5
-  rgb(0.74, 0.6, 0.38) * (0.92 + ripple * 0.06 + grain * 0.14)
+  rgb(0.72, 0.49, 0.25) * (0.88 + ripple * 0.09 + grain * 0.2)
 }
 
 // The meadow is a patchwork of blue-green and olive.
@@ -55,7 +55,8 @@ pub fn blades(reef_size: Vec2) -> gpu.Buffer<Blade> {
 pub fn Blade.quad(self, meadow: Meadow, water: Water) -> Quad {
   growth = smoothstep(0.2, 1, meadow.height_at(@root))
   half = (@lean + water.surge(@root) * 2.1) * (growth * 0.6)
-  Quad { center: @root + half, across: half, down: half.normalize_or_zero().perpendicular() * 0.42 }
+  down = half.normalize_or_zero().perpendicular() * (0.42 * min(growth * 3, 1))
+  Quad { center: @root + half, across: half, down }
 }
 
 pub fn Blade.color_at(self, pixel: Fragment, water: Water) -> Rgba {

@@ -1,0 +1,105 @@
+// Feeding. A fish only eats in the shelter of a lump that it thinks is harmless, and takes the
+// nearest weed first, so a clearing spreads outward.
+import shading { Vec2 }
+import ../rules/ids { FishId }
+import ../rules/society { Society }
+import ./fish { Fish, Meal, Urge }
+import ./lump { Lump }
+import ./shoal { Shoal, wary_distance }
+import ./steering
+import ./turf { Turf }
+
+const shelter_distance: F32 = 13
+const hungry_below: F32 = 0.65
+const chewing_seconds: F32 = 0.9
+const mouthful: F32 = 0.085
+
+// A fish's mouth is this far ahead of its middle.
+const mouth_offset: F32 = 2
+
+// A fish won't feed near any lump that it has doubts about, even under the shelter of another.
+pub fn dares_feed(known: Society, eater: FishId, place: Vec2, lumps: [Lump]) -> Bool {
+  claim if result {
+    every other in lumps {
+      not (other.gap_to(place) < wary_distance) or known.verdict(eater, other.id) == :harmless
+    }
+  }
+
+  is_trusted_near = lumps.any(other => {
+    known.verdict(eater, other.id) == :harmless and other.gap_to(place) < shelter_distance
+  })
+
+  is_trusted_near and not lumps.any(other => {
+    known.verdict(eater, other.id) != :harmless and other.gap_to(place) < wary_distance
+  })
+}
+
+// A hungry fish tries the lumps that it trusts, from the nearest.
+pub fn look_for_food(edit group: Shoal, id: FishId, lumps: [Lump], weed: Turf) {
+  if group.fish[id].belly > hungry_below { return }
+  from = group.fish[id].at
+  trusted = lumps.filter(other => group.society.verdict(id, other.id) == :harmless)
+  for shelter in trusted.sorted_by(other => other.gap_to(from)) {
+    if find_meal(edit group, id, shelter, lumps, weed) is some(meal) {
+      group.fish[id].activity = :grazing(meal)
+      return
+    }
+  }
+}
+
+fn find_meal(edit group: Shoal, id: FishId, shelter: Lump, lumps: [Lump], weed: Turf) -> Meal? {
+  var places = List<Vec2>()
+  for _ in 0..12 {
+    out = shelter.radius + group.luck.between(0.8, shelter_distance)
+    places.push(shelter.at + group.luck.heading() * out)
+  }
+
+  places.retain(place => {
+    weed.height_at(place) > 0.45
+      and steering.stay_on_reef(place, group.reef_size).length() < 8
+      and lumps.all(other => other.gap_to(place) > 0.5)
+      and dares_feed(group.society, id, place, lumps)
+  })
+
+  at = try places.min_by(place => shelter.gap_to(place) + group.fish[id].distance_to(place) * 0.3)
+  Meal { shelter: shelter.id, at }
+}
+
+// Swims to the meal, chews, takes the bite and looks for the next.
+pub fn carry_on(edit group: Shoal, id: FishId, lumps: [Lump], edit weed: Turf, seconds: F32) {
+  :grazing(was) = group.fish[id].activity else return
+  group.fish[id].activity = :cruising
+  shelter = lumps.first_where(other => other.id == was.shelter) else return
+  if group.society.verdict(id, shelter.id) != :harmless { return }
+  if not dares_feed(group.society, id, was.at, lumps) { return }
+
+  is_there = group.fish[id].distance_to(was.at) < mouth_offset + 1
+  meal = Meal {
+    ..was,
+    chewed: was.chewed + (if is_there { seconds } else { 0 }),
+    spent: was.spent + seconds,
+  }
+
+  if meal.chewed < chewing_seconds {
+    // A meal that's hemmed in by strange lumps may be out of reach.
+    if meal.spent < 12 { group.fish[id].activity = :grazing(meal) }
+    return
+  }
+
+  weed.bite(meal.at)
+  group.events.push(:bit(id, meal.at))
+  group.fish[id].belly = min(group.fish[id].belly + mouthful, 1)
+  if group.fish[id].belly < 1 and find_meal(edit group, id, shelter, lumps, weed) is some(next) {
+    group.fish[id].activity = :grazing(next)
+  }
+}
+
+pub fn urge(group: Shoal, me: Fish, meal: Meal, lumps: [Lump]) -> Urge {
+  toward = (meal.at - me.at).normalize_or_zero()
+  wanted = steering.arrive(me.at, meal.at - toward * mouth_offset, 11)
+  if me.distance_to(meal.at) > 6 {
+    return Urge { wanted: group.safely(me, wanted, lumps), agility: 3.5 }
+  }
+
+  Urge { wanted: wanted + steering.give_way(me, group.fish) * 0.3, agility: 6, facing: toward }
+}

@@ -1,0 +1,50 @@
+// Learning from the neighbors, and taking fright.
+import shading { Vec2 }
+import ../rules/ids { FishId }
+import ./fish { Fish, Fright, Urge }
+import ./lump { Lump }
+import ./shoal { Shoal, wary_distance }
+import ./steering
+
+pub const sight_distance: F32 = 19
+
+const bolting_speed: F32 = 30
+
+// A fish takes in what the others in sight are showing. If that's fear, it bolts too, so alarm
+// runs through the shoal as a wave.
+pub fn look_around(edit group: Shoal, id: FishId, lumps: [Lump]) {
+  at = group.fish[id].at
+  shown = group.fish.filter_map(other => {
+    if other.distance_to(at) > sight_distance { return none }
+    (other.id, try other.reacting_to())
+  })
+
+  for (reactor, subject) in shown {
+    before = group.society.verdict(id, subject)
+    if not group.society.see_reaction(id, reactor, subject) { continue }
+    verdict = group.society.verdict(id, subject) else panic("it has just learned one")
+    if verdict == before { continue }
+
+    group.events.push(:learned(id, reactor, verdict))
+    if verdict == :dangerous and lumps.first_where(other => other.id == subject) is some(threat) {
+      group.fish[id].bolt_from(threat)
+    }
+  }
+}
+
+// A fish that strays near a lump that it fears shies away, which warns anyone who's looking.
+pub fn shy_away(edit group: Shoal, id: FishId, lumps: [Lump]) {
+  for threat in lumps {
+    is_near = threat.gap_to(group.fish[id].at) < wary_distance + 3
+    if is_near and group.society.verdict(id, threat.id) == :dangerous {
+      group.fish[id].bolt_from(threat)
+    }
+  }
+}
+
+pub fn urge(group: Shoal, me: Fish, fright: Fright, lumps: [Lump]) -> Urge {
+  away: Vec2 = (me.at - fright.from).normalize_or_zero()
+  speed = bolting_speed * min(0.3 + fright.seconds_left * 0.6, 1)
+  wanted = away * speed + steering.stay_on_reef(me.at, group.reef_size) * 2
+  Urge { wanted: group.safely(me, wanted, lumps), agility: 7 }
+}

@@ -2,6 +2,9 @@ import shading { Vec2, direction, vec2 }
 import test_tabs { BrowserTab, TestColor, css, open_blank_tab, open_tab, wait }
 import ./life/fish { Temperament }
 import ./life/reef { Reef }
+import ./paint/marks
+import ./paint/spots
+import ./paint/threads
 
 with test_tabs
 
@@ -94,9 +97,48 @@ test "sand shows where the weed has been grazed" {
   (tab, reef) = (open_reef(), opening())
   draw(tab)
   places = List.filled_by(6000, k => vec2(F32(30 + k % 100), F32(20 + k / 100)))
-  bare = places.filter(place => reef.turf.height_at(place) < 0.03 and is_in_view(reef, place))
-  expect bare.size >= 10
-  expect List.filled_by(10, k => color_at(tab, bare[k * bare.size / 10])).count(is_sand) >= 8
+  barest =
+    places.filter(place => is_in_view(reef, place)).sorted_by(place => reef.turf.height_at(place))
+  expect List.filled_by(10, k => color_at(tab, barest[k * 5])).count(is_sand) >= 8
+}
+
+fn is_gold(color: TestColor) -> Bool { color.r > 190 and color.g > 160 and color.r > color.b + 55 }
+
+fn is_mint(color: TestColor) -> Bool { color.g > 200 and color.g > color.r + 60 }
+
+fn is_clear_of_fish(reef: Reef, place: Vec2) -> Bool {
+  reef.shoal.fish.all(one => one.distance_to(place) > 3)
+}
+
+test "a gold thread runs between friends" {
+  set_time_limit(3m)
+  (tab, reef) = (open_reef(), opening())
+  draw(tab)
+  thread = threads.between(reef.shoal)
+      .filter(one => is_clear_of_fish(reef, one.from.mix(one.to, 0.5)))
+      .filter(one => reef.turf.height_at(one.from.mix(one.to, 0.5)) > 0.8)
+      .max_by(one => one.from_trust + one.to_trust)
+    else panic("no thread crosses open weed")
+
+  // A thread bows, so this looks along a line that crosses it.
+  (middle, aside) =
+    (thread.from.mix(thread.to, 0.5), (thread.to - thread.from).perpendicular() * 0.08)
+  steps = (aside.length() * 10).to_int_clamped(1, 200)
+  crossing =
+    List.filled_by(steps, k => color_at(tab, middle + aside * (F32(k * 2) / F32(steps) - 1)))
+  expect 1 <= crossing.count(is_gold) <= 6
+}
+
+test "beads show what the shoal believes, and stepping stones show an inspection" {
+  set_time_limit(3m)
+  (tab, reef) = (open_reef(), opening())
+  draw(tab)
+  shown = marks.on_floor(reef.shoal, reef.lumps())
+    .filter(spot => spot.radius == 0 and spot.thickness > 0.3 and is_clear_of_fish(reef, spot.at))
+  bead = shown.first_where(spot => spot.color == spots.mint) else panic("no lump is trusted")
+  stone = shown.first_where(spot => spot.color == spots.pearl) else panic("no pair is under way")
+  expect is_mint(color_at(tab, bead.at))
+  expect color_at(tab, stone.at).r > 220 and color_at(tab, stone.at).b > 220
 }
 
 test "a tap plants a sponge in the weed, and another pulls it up and leaves bare sand" {

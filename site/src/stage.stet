@@ -7,6 +7,7 @@ import widgets/toasts
 import ./lens
 import ./life/clock { tick_seconds }
 import ./life/reef { Reef, Refusal }
+import ./paint/effects { Effects }
 import ./paint/scene { Scenery }
 
 pub const seed = 1
@@ -73,6 +74,7 @@ task play {
   run while @has_gpu == true and @screen is some(canvas)
 
   scenery = Scenery(@world.size)
+  var flourishes = Effects()
   var last_frame = await Window.next_frame(), unspent = tick_seconds / 4
   loop {
     now = await Window.next_frame()
@@ -82,10 +84,11 @@ task play {
     last_frame = now
     while unspent >= tick_seconds {
       @world.step()
+      flourishes.follow(@world)
       unspent -= tick_seconds
     }
 
     graphics.resize_to_display(canvas)
-    scenery.draw(canvas, @world, camera())
+    scenery.draw(canvas, @world, flourishes, camera())
   }
 }

@@ -9,7 +9,7 @@ import ./lump { Lump }
 // `nerve` is the chance of taking a turn forward, before fear and trust are counted.
 pub table Temperament | label: Str | nerve: F32 {
   bold                | "bold"     | 1.2
-  steady              | "steady"   | 1.0
+  steady              | "steady"   | 1.08
   timid               | "timid"    | 0.72
 }
 

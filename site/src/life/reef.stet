@@ -11,7 +11,7 @@ import ./turf { Turf }
 
 const area: F32 = 16_000
 const first_sponges = 8
-const head_start_seconds = 40
+const head_start_seconds = 120
 
 // Lump 0 is kept for the frogfish.
 const most_sponges = most_lumps - 1

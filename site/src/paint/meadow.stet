@@ -20,17 +20,19 @@ pub fn Meadow.new(from: Turf) -> Meadow {
 
 fn Meadow.height_at(self, at: Vec2) -> F32 { @heights.sample(at / @size, mix) }
 
+// Weed comes back as specks of stubble, which join up into a mat.
 pub fn Meadow.floor_color(self, at: Vec2) -> Rgb {
-  mottle = noise(at * 0.9) * 0.6 + noise(at * 2.7) * 0.4
-  height = @height_at(at) + (mottle - 0.5) * 0.35
-  stubble = sand_color(at).mix(rgb(0.13, 0.21, 0.05), smoothstep(0, 0.5, height) * 0.85)
-  stubble.mix(weed_color(at) * (0.35 + mottle * 0.25), smoothstep(0.35, 0.9, height))
+  specks = noise(at.rotate(vec2(2.6, 1.9))) * 0.6 + noise(at * 1.1) * 0.4
+  height = @height_at(at)
+  damp_sand = sand_color(at).mix(rgb(0.36, 0.4, 0.17), smoothstep(0.2, 0.7, height) * 0.7)
+  stubble = rgb(0.09, 0.24, 0.05).mix(weed_color(at) * 0.55, smoothstep(0.45, 0.85, height))
+  damp_sand.mix(stubble, smoothstep(0.5, 0.62, height + (specks - 0.5) * 0.75))
 }
 
 fn sand_color(at: Vec2) -> Rgb {
   ripple = sin(at.x * 2.3 + at.y * 1.2 + noise(at * 0.22) * 9)
   grain = noise(at * 7) - 0.5
-  rgb(0.72, 0.49, 0.25) * (0.88 + ripple * 0.09 + grain * 0.2)
+  rgb(0.98, 0.68, 0.4) * (0.88 + ripple * 0.09 + grain * 0.2)
 }
 
 // The meadow is a patchwork of blue-green and olive.
@@ -53,7 +55,7 @@ pub fn blades(reef_size: Vec2) -> gpu.Buffer<Blade> {
 }
 
 pub fn Blade.quad(self, meadow: Meadow, water: Water) -> Quad {
-  growth = smoothstep(0.2, 1, meadow.height_at(@root))
+  growth = smoothstep(0.35, 1, meadow.height_at(@root))
   half = (@lean + water.surge(@root) * 2.1) * (growth * 0.6)
   down = half.normalize_or_zero().perpendicular() * (0.42 * min(growth * 3, 1))
   Quad { center: @root + half, across: half, down }

@@ -4,7 +4,11 @@ import gpu
 import graphics { Frame, RenderPass }
 import shading { Camera2d, Rgb, Vec2, black, exp, transparent, vec2 }
 import ../life/reef { Reef }
+import ./effects { Effects }
 import ./fishes
+import ./marks
+import ./spots
+import ./threads
 import ./meadow { Blade, Meadow }
 import ./sponges
 import ./water { Water }
@@ -14,7 +18,13 @@ pub type Scenery { blades: gpu.Buffer<Blade> }
 
 pub fn Scenery.new(reef_size: Vec2) -> Scenery { Scenery { blades: meadow.blades(reef_size) } }
 
-pub fn Scenery.draw(self, canvas: HTMLCanvasElement, reef: Reef, camera: Camera2d) {
+pub fn Scenery.draw(
+  self,
+  canvas: HTMLCanvasElement,
+  reef: Reef,
+  flourishes: Effects,
+  camera: Camera2d,
+) {
   var frame = Frame.new(canvas)
   pixel = camera.size.y / F32(frame.height)
   water = Water { time: reef.seconds(), reef_size: reef.size, camera, pixel }
@@ -24,7 +34,10 @@ pub fn Scenery.draw(self, canvas: HTMLCanvasElement, reef: Reef, camera: Camera2
     sponges.draw(edit pass, reef.sponges, water)
     fishes.draw_shadows(edit pass, reef.shoal.fish)
     pass.fill_with_alpha(:multiply, at => water.sunlight(at.position_2d()).opaque())
+    spots.draw(edit pass, marks.on_floor(reef.shoal, reef.lumps()), water)
+    threads.draw(edit pass, threads.between(reef.shoal), water)
     fishes.draw(edit pass, reef.shoal.fish, water)
+    spots.draw(edit pass, flourishes.spots(reef), water)
   })
 
   frame.render_to_screen(black, (edit pass) => {

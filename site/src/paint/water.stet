@@ -27,7 +27,7 @@ pub fn Water.surge(self, at: Vec2) -> Vec2 {
 pub fn Water.sunlight(self, at: Vec2) -> Rgb {
   dapple = noise(at * 0.028 + vec2(@time * 0.03, @time * -0.02))
   shallows = rgb(0.72, 0.93, 0.98) * (0.72 + dapple * 0.4)
-    + rgb(1, 0.98, 0.75) * (@caustics(at) * (0.45 + dapple * dapple * 1.7))
+    + rgb(0.85, 1, 1.05) * (@caustics(at) * (0.45 + dapple * dapple * 1.7))
   shallows.mix(rgb(0.1, 0.26, 0.5), @depth(at))
 }
 
@@ -41,7 +41,7 @@ fn Water.depth(self, at: Vec2) -> F32 {
 // between two wandering points' territories.
 fn Water.caustics(self, at: Vec2) -> F32 {
   wobble = vec2(sin(at.y * 0.42 + @time * 0.8), cos(at.x * 0.37 - @time * 0.7))
-  place = at * 0.115 + wobble * 0.11 + vec2(0.03, 0.015) * @time
+  place = at * 0.15 + wobble * 0.17 + vec2(0.03, 0.015) * @time
   var nearest: F32 = 9, second: F32 = 9
   for k in 0..9 {
     cell = place.map(floor) + vec2(F32(k % 3) - 1, F32(k / 3) - 1)

@@ -1,0 +1,55 @@
+// Marks on the floor that show what the fish think, and how far each inspector has dared to go.
+import math { tau }
+import shading { direction, smoothstep }
+import ../life/lump { Lump }
+import ../life/outing { Outing }
+import ../life/shoal { Shoal }
+import ../rules/belief { Belief }
+import ../rules/ids { shoal_size }
+import ../rules/inspection { Inspector, last_pace }
+import ./spots { Spot }
+
+pub fn on_floor(group: Shoal, lumps: [Lump]) -> List<Spot> {
+  var found = lumps.flat_map(lump => beads(group, lump))
+  for id, trip in group.outings {
+    pair = group.society.pairs.get(id) else continue
+    found.append(lane(trip, pair.mover) + lane(trip, pair.waiter))
+  }
+
+  found
+}
+
+// A bead for each fish, around a lump. They're sorted, so the ring fills clockwise as news spreads.
+pub fn beads(group: Shoal, lump: Lump) -> List<Spot> {
+  beliefs = group.fish.map(one => group.society.belief(one.id, lump.id)).sorted_by(rank)
+  List.filled_by(shoal_size, k => {
+    at = lump.at + direction((F32(k) / shoal_size - 0.25) * tau) * (lump.radius + 2.2)
+    belief = beliefs[k] else return Spot { at, color: spots.pearl, thickness: 0.15, opacity: 0.6 }
+
+    // A bead shrinks as the memory fades.
+    thickness = 0.16 + smoothstep(0, 30, F32(belief.seconds_left)) * 0.17
+    Spot { at, color: spots.color_of(belief.verdict), thickness, glow: 0.06 }
+  })
+}
+
+fn rank(held: Belief?) -> (Int, Int) {
+  belief = held else return (2, 0)
+  (if belief.verdict == :dangerous { 0 } else { 1 }, -belief.seconds_left)
+}
+
+// A stepping stone for each pace, which lights up once the fish has passed it.
+fn lane(trip: Outing, swimmer: Inspector) -> List<Spot> {
+  List.filled_by(last_pace + 1, pace => {
+    at = trip.place(swimmer.fish, pace)
+    if pace > swimmer.pace {
+      return Spot { at, color: spots.pearl, thickness: 0.06, radius: 0.36, opacity: 0.6 }
+    }
+
+    Spot {
+      at,
+      color: if swimmer.balks > 0 { spots.alarm } else { spots.pearl },
+      thickness: 0.38,
+      glow: 0.2,
+    }
+  })
+}

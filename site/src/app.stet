@@ -14,7 +14,7 @@ view Page() {
       aria-label="A reef, seen from above."
       on.mount={stage.show_on(element)}
       on.pointerdown={@pointers.press(event)}
-      on.pointermove={_ = @pointers.move(event)}
+      on.pointermove={if @pointers.move(event) is not none { stage.drag(event) }}
       on.pointerup={if @pointers.lift(event) { stage.tap(event) }}
       on.pointercancel={@pointers.cancel(event)}
     ></canvas>

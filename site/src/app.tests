@@ -156,6 +156,32 @@ test "a tap plants a sponge in the weed, and another pulls it up and leaves bare
   expect colors_around(tab, place, 2).all(is_sand)
 }
 
+fn drag_to(tab: BrowserTab, place: Vec2) {
+  tab.point_at(css("canvas"), 400.0, 480.0)
+  tab.pointer_down()
+  tab.point_at(css("canvas"), F64(place.x) * 5.0, F64(place.y) * 5.0)
+  tab.pointer_up()
+}
+
+test "a drag walks the frogfish there, and plants nothing" {
+  set_time_limit(3m)
+  (tab, reef) = (open_reef(), opening())
+  place = open_meadow(reef)
+  drag_to(tab, place)
+  draw(tab)
+  expect colors_around(tab, reef.hunter.at, 1.5).count(is_sponge) >= 4
+  expect colors_around(tab, place, 3).count(is_sponge) <= 1
+
+  // The test's own reef tells it how long the walk takes.
+  var rehearsal = copy reef
+  rehearsal.lead_frogfish(place)
+  while rehearsal.hunter.goal is not none { rehearsal.step() }
+  play(tab, 1s * ((rehearsal.ticks - reef.ticks) / 60 + 3))
+  draw(tab)
+  expect colors_around(tab, place, 1.5).count(is_sponge) >= 4
+  expect colors_around(tab, reef.hunter.at, 1.5).count(is_sponge) <= 1
+}
+
 test "a browser without WebGPU is told so" {
   tab = open_tab("/")
   wait(50ms)

@@ -46,6 +46,8 @@ pub fn tap(event: PointerEvent) {
   @world.plant(at) catch refusal { toasts.show(excuse(refusal)) }
 }
 
+pub fn drag(event: PointerEvent) { @world.lead_frogfish(place_under(event)) }
+
 pub fn toggle_pause() { @is_paused = not @is_paused }
 
 pub fn toggle_hurry() { @is_hurried = not @is_hurried }

@@ -4,6 +4,7 @@ import shading { Vec2, clamp, sqrt, vec2 }
 import ../rules/ids { LumpId, most_lumps }
 import ./clock { tick_seconds, ticks_per_second }
 import ./dice { Dice }
+import ./frogfish { Frogfish }
 import ./lump { Lump }
 import ./shoal { Shoal }
 import ./sponge { Hue, Sponge }
@@ -25,6 +26,7 @@ pub type Reef {
   pub readonly size: Vec2,
   pub readonly turf: Turf,
   pub readonly sponges: List<Sponge> = [],
+  pub readonly hunter: Frogfish,
   pub readonly shoal: Shoal,
   pub readonly ticks: Int = 0,
   dice: Dice,
@@ -34,7 +36,14 @@ pub type Reef {
 pub fn Reef.new(seed: Int, aspect: F32) -> Reef {
   shape = clamp(aspect, 0.45, 2.2)
   size = vec2(sqrt(area * shape), sqrt(area / shape))
-  var reef = Reef { size, turf: Turf(size), shoal: Shoal(seed, size), dice: Dice(seed + 1000) }
+  var reef = Reef {
+    size,
+    turf: Turf(size),
+    hunter: Frogfish { at: size / 2 },
+    shoal: Shoal(seed, size),
+    dice: Dice(seed + 1000),
+  }
+
   for id in 1..=first_sponges { reef.add_sponge(id, reef.roomy_place(), -10) }
 
   reef
@@ -50,10 +59,12 @@ pub fn Reef.lived_in(seed: Int, aspect: F32) -> Reef {
 
 pub fn Reef.seconds(self) -> F32 { F32(@ticks) * tick_seconds }
 
-pub fn Reef.lumps(self) -> List<Lump> { @sponges.map(sponge => sponge.lump()) }
+pub fn Reef.lumps(self) -> List<Lump> { @sponges.map(sponge => sponge.lump()) + [@hunter.lump()] }
 
 pub fn Reef.step(edit self) {
   @ticks += 1
+  if @hunter.goal is none and @hunter.patience <= 0 { @lead_frogfish(@hiding_place()) }
+  @hunter.step(@sponges, @size, tick_seconds)
   @shoal.step(@lumps(), edit @turf)
   if @ticks % 10 == 0 { @grow_weed(10 * tick_seconds) }
 }
@@ -61,6 +72,27 @@ pub fn Reef.step(edit self) {
 fn Reef.grow_weed(edit self, seconds: F32) {
   @turf.grow(seconds)
   for one in @sponges { @turf.smother(one.at, one.radius * 0.85) }
+}
+
+// ## The frogfish
+
+// Wherever it ends up, it's a new lump there, and the shoal has to find out all over again.
+pub fn Reef.lead_frogfish(edit self, to: Vec2) {
+  @hunter.set_off(lump.within_reef(to, @size))
+  @shoal.lose_track_of(frogfish.id)
+}
+
+// Left to itself, it moves a fair way, and sidles up to a sponge.
+fn Reef.hiding_place(edit self) -> Vec2 {
+  var places = List<Vec2>()
+  for _ in 0..24 { places.push(@dice.place(vec2(16, 16), @size - vec2(16, 16))) }
+
+  best = places.min_by(place => {
+    room = @sponges.map(sponge => sponge.lump().gap_to(place)).min() else 0
+    (room - 11).abs() * 4 + ((place - @hunter.at).length() - 45).abs()
+  })
+
+  best else panic("there are 24 places")
 }
 
 // ## Sponges

@@ -1,6 +1,6 @@
 fn bare_reef() -> Reef {
   var reef = Reef(1, 1.6)
-  reef.sponges = []
+  (reef.sponges, reef.hunter.at) = ([], vec2(148, 12))
   reef
 }
 
@@ -34,4 +34,26 @@ test "pulling up a sponge leaves the others" {
   expect not reef.uproot(vec2(40, 20))
   expect reef.uproot(vec2(22, 21))
   expect reef.sponges.map(sponge => sponge.at) == [vec2(60, 20)]
+}
+
+test "a frogfish that walks off is a stranger again, and its inspectors go home" {
+  var reef = Reef(2, 1.6)
+  while not reef.shoal.outings.has(0)
+      or reef.shoal.fish.all(one => reef.shoal.society.verdict(one.id, 0) is none) {
+    expect reef.ticks < 60_000
+    reef.step()
+  }
+
+  for lap in 0..6 {
+    reef.lead_frogfish(if lap % 2 == 0 { vec2(15, 15) } else { vec2(145, 85) })
+    expect_unknown_while_walking(edit reef)
+  }
+}
+
+fn expect_unknown_while_walking(edit reef: Reef) {
+  while reef.hunter.goal is not none {
+    expect not reef.shoal.outings.has(0)
+    expect reef.shoal.fish.all(one => reef.shoal.society.verdict(one.id, 0) is none)
+    reef.step()
+  }
 }

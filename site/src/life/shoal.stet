@@ -106,9 +106,10 @@ fn Shoal.loyalty(self, me: Fish) -> Vec2 {
   pull * (5 / total)
 }
 
+// A lump that's on the move is kept away from, but can't be inspected until it stops.
 pub fn Shoal.nearest_mystery(self, me: Fish, lumps: [Lump]) -> Lump? {
   lumps
-    .filter(other => @society.verdict(me.id, other.id) is none)
+    .filter(other => other.is_still and @society.verdict(me.id, other.id) is none)
     .min_by(other => other.gap_to(me.at))
 }
 

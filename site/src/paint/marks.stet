@@ -1,22 +1,39 @@
 // Marks on the floor that show what the fish think, and how far each inspector has dared to go.
 import math { tau }
 import shading { direction, smoothstep }
+import ../life/frogfish { Frogfish }
 import ../life/lump { Lump }
 import ../life/outing { Outing }
 import ../life/shoal { Shoal }
 import ../rules/belief { Belief }
 import ../rules/ids { shoal_size }
 import ../rules/inspection { Inspector, last_pace }
+import ./hide
 import ./spots { Spot }
 
 pub fn on_floor(group: Shoal, lumps: [Lump]) -> List<Spot> {
-  var found = lumps.flat_map(lump => beads(group, lump))
+  var found = lumps.filter(lump => lump.is_still).flat_map(lump => beads(group, lump))
   for id, trip in group.outings {
     pair = group.society.pairs.get(id) else continue
     found.append(lane(trip, pair.mover) + lane(trip, pair.waiter))
   }
 
   found
+}
+
+// A dotted line to where the frogfish is going.
+pub fn trail(hunter: Frogfish) -> List<Spot> {
+  goal = hunter.goal else return []
+  back = hunter.at - goal
+  count = ((back.length() - frogfish.radius) / 2.5).to_int_clamped(0, 100)
+  color = hide.color_of(hunter.hue) * 1.5
+  dots = List.filled_by(count, k => Spot {
+    at: goal + back.normalize_or_zero() * (F32(k) * 2.5),
+    color,
+    thickness: 0.22,
+  })
+
+  dots + [Spot { at: goal, color, thickness: 0.14, radius: 1.4, glow: 0.2 }]
 }
 
 // A bead for each fish, around a lump. They're sorted, so the ring fills clockwise as news spreads.

@@ -32,7 +32,7 @@ pub fn Meadow.floor_color(self, at: Vec2) -> Rgb {
 fn sand_color(at: Vec2) -> Rgb {
   ripple = sin(at.x * 2.3 + at.y * 1.2 + noise(at * 0.22) * 9)
   grain = noise(at * 7) - 0.5
-  rgb(0.98, 0.68, 0.4) * (0.88 + ripple * 0.09 + grain * 0.2)
+  rgb(0.8, 0.56, 0.32) * (0.88 + ripple * 0.09 + grain * 0.2)
 }
 
 // The meadow is a patchwork of blue-green and olive.

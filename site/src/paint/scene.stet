@@ -6,6 +6,7 @@ import shading { Camera2d, Rgb, Vec2, black, exp, transparent, vec2 }
 import ../life/reef { Reef }
 import ./effects { Effects }
 import ./fishes
+import ./hunter
 import ./marks
 import ./spots
 import ./threads
@@ -32,9 +33,14 @@ pub fn Scenery.draw(
     pass.camera = camera
     @draw_floor(edit pass, reef, water)
     sponges.draw(edit pass, reef.sponges, water)
+    hunter.draw(edit pass, reef.hunter, water)
     fishes.draw_shadows(edit pass, reef.shoal.fish)
     pass.fill_with_alpha(:multiply, at => water.sunlight(at.position_2d()).opaque())
-    spots.draw(edit pass, marks.on_floor(reef.shoal, reef.lumps()), water)
+    spots.draw(
+      edit pass,
+      marks.on_floor(reef.shoal, reef.lumps()) + marks.trail(reef.hunter),
+      water,
+    )
     threads.draw(edit pass, threads.between(reef.shoal), water)
     fishes.draw(edit pass, reef.shoal.fish, water)
     spots.draw(edit pass, flourishes.spots(reef), water)

@@ -1,0 +1,111 @@
+// The frogfish, which walks on its fins to a likely spot and then pretends to be a sponge.
+import math { tau }
+import shading { Vec2, clamp, direction, modulo, saturate, sin }
+import extra/space
+import ../rules/ids { LumpId }
+import ../rules/inspection { Nature, Pace, close_enough, last_pace }
+import ./lump { Lump }
+import ./sponge { Hue, Sponge }
+import ./steering
+
+pub const id: LumpId = 0
+pub const radius: F32 = 4.7
+
+const walking_speed: F32 = 8.5
+const seconds_to_blend_in: F32 = 12
+const seconds_to_change_hue: F32 = 5
+const patience_seconds: F32 = 100
+
+// A sponge gives cover if its edge is this near.
+const cover_distance: F32 = 17
+
+// `still_for` and `hue_age` are in seconds, as is `patience`, after which it tries somewhere else.
+// `sprawl` goes from 0.0 when it's tucked up to 1.0 when it's on its feet. `cover` counts the
+// sponges around it.
+pub data Frogfish {
+  at: Vec2,
+  heading: F32 = 0,
+  goal: Vec2? = none,
+  stride: F32 = 0,
+  sprawl: F32 = 0,
+  still_for: F32 = 0,
+  stuck_for: F32 = 0,
+  patience: F32 = 0,
+  cover: Size = 0,
+  hue: Hue = :orange,
+  old_hue: Hue = :orange,
+  hue_age: F32 = 0,
+}
+
+pub fn Frogfish.forward(self) -> Vec2 { direction(@heading) }
+
+pub fn Frogfish.blended_in(self) -> F32 { saturate(@still_for / seconds_to_blend_in) }
+
+pub fn Frogfish.hue_change(self) -> F32 { saturate(@hue_age / seconds_to_change_hue) }
+
+// Alone in the open, it can't fool anyone who comes close enough to judge.
+table best_disguise(cover: Size) -> Pace {
+  0    => close_enough
+  1    => last_pace - 1
+  else => last_pace
+}
+
+// The pace at which an inspector sees through it.
+pub fn Frogfish.shows_from(self) -> Pace {
+  (2 + @blended_in() * F32(best_disguise(@cover) - 2)).to_int_clamped(2, last_pace)
+}
+
+pub fn Frogfish.lump(self) -> Lump {
+  Lump { id, at: @at, radius, nature: Nature.frogfish(@shows_from()), is_still: @goal is none }
+}
+
+pub fn Frogfish.set_off(edit self, goal: Vec2) { (@goal, @still_for, @stuck_for) = (goal, 0, 0) }
+
+pub fn Frogfish.step(edit self, sponges: [Sponge], reef_size: Vec2, seconds: F32) {
+  @sprawl += ((if @goal is none { 0 } else { 1 }) - @sprawl) * (seconds * 2.5)
+  @hue_age += seconds
+  @cover = sponges.count(sponge => sponge.lump().gap_to(@at) < cover_distance)
+  if @goal is some(goal) { return @walk(goal, sponges, reef_size, seconds) }
+
+  @still_for += seconds
+  @patience -= seconds
+  if sponges.min_by(sponge => sponge.lump().gap_to(@at)) is some(model) and model.hue != @hue {
+    (@old_hue, @hue, @hue_age) = (@hue, model.hue, 0)
+  }
+}
+
+pub fn Frogfish.turn_toward(edit self, way: Vec2, most: F32) {
+  turn = space.signed_angle_between(@forward(), way)
+  @heading = modulo(@heading + clamp(turn, -most, most), tau)
+}
+
+// It heaves itself forward on one fin and then the other, and stops when it arrives or is blocked.
+fn Frogfish.walk(edit self, goal: Vec2, sponges: [Sponge], reef_size: Vec2, seconds: F32) {
+  var way = (goal - @at).normalize_or_zero()
+  for sponge in sponges {
+    if (sponge.at - @at).length() > (goal - @at).length() { continue }
+    way = steering.skirt(way * 9, @at, sponge.lump(), radius).normalize_or_zero()
+  }
+
+  @turn_toward(way, 3.2 * seconds)
+  @stride = modulo(@stride + 6.5 * seconds, tau)
+  speed =
+    walking_speed * (1 + sin(@stride * 2) * 0.45) * (0.25 + saturate(@forward().dot(way)) * 0.75)
+  before = @at
+  @at = lump.within_reef(clear_of(sponges, @at + way * (speed * seconds)), reef_size)
+
+  if (goal - before).length() - (goal - @at).length() < seconds { @stuck_for += seconds }
+  if (goal - @at).length() < 0.5 or @stuck_for > 2.5 {
+    (@goal, @patience) = (none, patience_seconds)
+  }
+}
+
+fn clear_of(sponges: [Sponge], wanted: Vec2) -> Vec2 {
+  var at = wanted
+  for sponge in sponges {
+    overlap = radius - sponge.lump().gap_to(at)
+    if overlap > 0 { at += (at - sponge.at).normalize_or_zero() * overlap }
+  }
+
+  at
+}

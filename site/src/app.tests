@@ -123,10 +123,10 @@ test "a gold thread runs between friends" {
   // A thread bows, so this looks along a line that crosses it.
   (middle, aside) =
     (thread.from.mix(thread.to, 0.5), (thread.to - thread.from).perpendicular() * 0.08)
-  steps = (aside.length() * 10).to_int_clamped(1, 200)
+  steps = (aside.length() * 15).to_int_clamped(1, 200)
   crossing =
     List.filled_by(steps, k => color_at(tab, middle + aside * (F32(k * 2) / F32(steps) - 1)))
-  expect 1 <= crossing.count(is_gold) <= 6
+  expect 1 <= crossing.count(is_gold) <= 9
 }
 
 test "beads show what the shoal believes, and stepping stones show an inspection" {

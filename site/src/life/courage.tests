@@ -7,8 +7,8 @@ fn after(moves: [Move]) -> Inspection {
   pair
 }
 
-test "a fish is braver beside a partner that it trusts" {
-  pair = after([:advance, :advance, :advance])
+test "a fish is braver near the lump beside a partner that it trusts" {
+  pair = after([Move.advance; 6])
   expect chance_of_advancing(pair, :steady, 60) > chance_of_advancing(pair, :steady, 0)
   expect chance_of_advancing(pair, :steady, 0) > chance_of_advancing(pair, :steady, -60)
 }

@@ -8,3 +8,5 @@ pub type Event =
   | concluded(LumpId, Inspection)
   | learned(watcher: FishId, reactor: FishId, verdict: Verdict)
   | bit(FishId, Vec2)
+  | caught(FishId)
+  | joined(FishId)

@@ -21,12 +21,14 @@ const names: List<Text> = [
 ]
 
 const seconds_to_empty: F32 = 55
+const gulp_seconds: F32 = 0.35
 
 // `spent` is the seconds since the fish chose it, and `chewed` is those since it got there.
 pub data Meal { shelter: LumpId, at: Vec2, spent: F32 = 0, chewed: F32 = 0 }
 pub data Fright { threat: LumpId, from: Vec2, seconds_left: F32 = 1.5 }
+pub data Gulp { throat: Vec2, seconds_left: F32 = gulp_seconds }
 
-pub type Activity = cruising | inspecting(LumpId) | grazing(Meal) | bolting(Fright)
+pub type Activity = cruising | inspecting(LumpId) | grazing(Meal) | bolting(Fright) | caught(Gulp)
 
 // `stroke` is how far the tail is through its beat, and `bend` is how hard the body is turning.
 // `belly` runs from 0.0 to 1.0, and `rest` is the seconds until it will inspect again.
@@ -73,6 +75,9 @@ pub fn Fish.reacting_to(self) -> LumpId? {
   }
 }
 
+// An inspector has eyes only for its lump.
+pub fn Fish.is_watchful(self) -> Bool { @activity is not :inspecting(_) | :caught(_) }
+
 pub fn Fish.bolt_from(edit self, threat: Lump) {
   @activity = :bolting(Fright { threat: threat.id, from: threat.at })
 }
@@ -84,6 +89,15 @@ pub fn Fish.age(edit self, seconds: F32) {
     calmer = Fright { ..fright, seconds_left: fright.seconds_left - seconds }
     @activity = if calmer.seconds_left > 0 { :bolting(calmer) } else { :cruising }
   }
+
+  if @activity is :caught(gulp) {
+    @activity = :caught(Gulp { ..gulp, seconds_left: max(gulp.seconds_left - seconds, 0) })
+  }
+}
+
+// How much of it is still outside the frogfish, from 0.0 to 1.0.
+pub fn Fish.uneaten(self) -> F32 {
+  if @activity is :caught(gulp) { gulp.seconds_left / gulp_seconds } else { 1 }
 }
 
 // `wanted` is a velocity, and `agility` is how quickly the fish takes it up.

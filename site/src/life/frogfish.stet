@@ -12,7 +12,7 @@ pub const id: LumpId = 0
 pub const radius: F32 = 4.7
 
 const walking_speed: F32 = 8.5
-const seconds_to_blend_in: F32 = 12
+const seconds_to_blend_in: F32 = 8
 const seconds_to_change_hue: F32 = 5
 const patience_seconds: F32 = 100
 
@@ -21,7 +21,8 @@ const cover_distance: F32 = 17
 
 // `still_for` and `hue_age` are in seconds, as is `patience`, after which it tries somewhere else.
 // `sprawl` goes from 0.0 when it's tucked up to 1.0 when it's on its feet. `cover` counts the
-// sponges around it.
+// sponges around it. `trusted_for` is how long fish have been feeding in its shelter, and `lure` is
+// how far out that is.
 pub data Frogfish {
   at: Vec2,
   heading: F32 = 0,
@@ -35,13 +36,28 @@ pub data Frogfish {
   hue: Hue = :orange,
   old_hue: Hue = :orange,
   hue_age: F32 = 0,
+  trusted_for: F32 = 0,
+  lure: F32 = 0,
+  since_strike: F32 = 99,
+  digesting: F32 = 0,
+  is_found_out: Bool = false,
+  meals: Int = 0,
 }
 
 pub fn Frogfish.forward(self) -> Vec2 { direction(@heading) }
 
+pub fn Frogfish.is_hungry(self) -> Bool { @digesting <= 0 }
+
+// Where its lure dangles when that's all the way out.
+pub fn Frogfish.bait(self) -> Vec2 { @at + @forward() * (radius + 2.6) }
+
 pub fn Frogfish.blended_in(self) -> F32 { saturate(@still_for / seconds_to_blend_in) }
 
 pub fn Frogfish.hue_change(self) -> F32 { saturate(@hue_age / seconds_to_change_hue) }
+
+pub fn cover_at(place: Vec2, sponges: [Sponge]) -> Size {
+  sponges.count(sponge => sponge.lump().gap_to(place) < cover_distance)
+}
 
 // Alone in the open, it can't fool anyone who comes close enough to judge.
 table best_disguise(cover: Size) -> Pace {
@@ -56,15 +72,32 @@ pub fn Frogfish.shows_from(self) -> Pace {
 }
 
 pub fn Frogfish.lump(self) -> Lump {
-  Lump { id, at: @at, radius, nature: Nature.frogfish(@shows_from()), is_still: @goal is none }
+  Lump {
+    id,
+    at: @at,
+    radius,
+    nature: Nature.frogfish(@shows_from()),
+    is_still: @goal is none,
+    bait: if @lure > 0.5 { @bait() } else { none },
+  }
 }
 
-pub fn Frogfish.set_off(edit self, goal: Vec2) { (@goal, @still_for, @stuck_for) = (goal, 0, 0) }
+pub fn Frogfish.set_off(edit self, goal: Vec2) {
+  (@goal, @still_for, @stuck_for, @trusted_for, @is_found_out) = (goal, 0, 0, 0, false)
+}
+
+// A strike spoils its disguise.
+pub fn Frogfish.strike_at(edit self, prey: Vec2) {
+  @turn_toward(prey - @at, tau)
+  (@since_strike, @still_for, @sprawl) = (0, 0, 1)
+}
 
 pub fn Frogfish.step(edit self, sponges: [Sponge], reef_size: Vec2, seconds: F32) {
   @sprawl += ((if @goal is none { 0 } else { 1 }) - @sprawl) * (seconds * 2.5)
   @hue_age += seconds
-  @cover = sponges.count(sponge => sponge.lump().gap_to(@at) < cover_distance)
+  @since_strike += seconds
+  @digesting -= seconds
+  @cover = cover_at(@at, sponges)
   if @goal is some(goal) { return @walk(goal, sponges, reef_size, seconds) }
 
   @still_for += seconds
@@ -74,7 +107,7 @@ pub fn Frogfish.step(edit self, sponges: [Sponge], reef_size: Vec2, seconds: F32
   }
 }
 
-pub fn Frogfish.turn_toward(edit self, way: Vec2, most: F32) {
+fn Frogfish.turn_toward(edit self, way: Vec2, most: F32) {
   turn = space.signed_angle_between(@forward(), way)
   @heading = modulo(@heading + clamp(turn, -most, most), tau)
 }

@@ -48,6 +48,12 @@ pub fn look_for_food(edit group: Shoal, id: FishId, lumps: [Lump], weed: Turf) {
 }
 
 fn find_meal(edit group: Shoal, id: FishId, shelter: Lump, lumps: [Lump], weed: Turf) -> Meal? {
+  if shelter.bait is some(worm)
+      and dares_feed(group.society, id, worm, lumps)
+      and group.luck.chance(0.3) {
+    return Meal { shelter: shelter.id, at: worm }
+  }
+
   var places = List<Vec2>()
   for _ in 0..12 {
     out = shelter.radius + group.luck.between(0.8, shelter_distance)
@@ -58,6 +64,9 @@ fn find_meal(edit group: Shoal, id: FishId, shelter: Lump, lumps: [Lump], weed: 
     weed.height_at(place) > 0.45
       and steering.stay_on_reef(place, group.reef_size).length() < 8
       and lumps.all(other => other.gap_to(place) > 0.5)
+      and not group.fish.any(
+        other => other.activity is :grazing(meal) and (meal.at - place).length() < 4
+      )
       and dares_feed(group.society, id, place, lumps)
   })
 
@@ -101,5 +110,5 @@ pub fn urge(group: Shoal, me: Fish, meal: Meal, lumps: [Lump]) -> Urge {
     return Urge { wanted: group.safely(me, wanted, lumps), agility: 3.5 }
   }
 
-  Urge { wanted: wanted + steering.give_way(me, group.fish) * 0.3, agility: 6, facing: toward }
+  Urge { wanted: wanted + steering.give_way(me, group.fish) * 0.5, agility: 6, facing: toward }
 }

@@ -6,7 +6,15 @@ import ../rules/inspection { Nature }
 // Lumps keep this far from the reef's edge, so that there's room to swim around them.
 const margin: F32 = 12
 
-pub data Lump { id: LumpId, at: Vec2, radius: F32, nature: Nature, is_still: Bool = true }
+// `bait` is where something that looks like a worm is wriggling beside it.
+pub data Lump {
+  id: LumpId,
+  at: Vec2,
+  radius: F32,
+  nature: Nature,
+  is_still: Bool = true,
+  bait: Vec2? = none,
+}
 
 // How far a place is from the lump's edge.
 pub fn Lump.gap_to(self, place: Vec2) -> F32 { (place - @at).length() - @radius }

@@ -5,6 +5,7 @@ import ../rules/ids { LumpId, most_lumps }
 import ./clock { tick_seconds, ticks_per_second }
 import ./dice { Dice }
 import ./frogfish { Frogfish }
+import ./hunting
 import ./lump { Lump }
 import ./shoal { Shoal }
 import ./sponge { Hue, Sponge }
@@ -66,6 +67,7 @@ pub fn Reef.step(edit self) {
   if @hunter.goal is none and @hunter.patience <= 0 { @lead_frogfish(@hiding_place()) }
   @hunter.step(@sponges, @size, tick_seconds)
   @shoal.step(@lumps(), edit @turf)
+  hunting.step(edit @hunter, edit @shoal, tick_seconds)
   if @ticks % 10 == 0 { @grow_weed(10 * tick_seconds) }
 }
 
@@ -89,7 +91,8 @@ fn Reef.hiding_place(edit self) -> Vec2 {
 
   best = places.min_by(place => {
     room = @sponges.map(sponge => sponge.lump().gap_to(place)).min() else 0
-    (room - 11).abs() * 4 + ((place - @hunter.at).length() - 45).abs()
+    detour = ((place - @hunter.at).length() - 45).abs()
+    (room - 12).abs() * 4 + detour - F32(frogfish.cover_at(place, @sponges)) * 25
   })
 
   best else panic("there are 24 places")

@@ -57,3 +57,19 @@ fn expect_unknown_while_walking(edit reef: Reef) {
     reef.step()
   }
 }
+
+test "left alone, the frogfish gets some meals, and each is replaced by a stranger" {
+  var reef = Reef(3, 1.6), newcomers = 0
+  for _ in 0..20 * 60 * 60 {
+    reef.step()
+    for event in reef.shoal.events {
+      :joined(id) = event else continue
+      newcomers += 1
+      expect reef.shoal.fish.count(one => one.name == reef.shoal.fish[id].name) == 1
+      expect reef.shoal.fish.all(one => reef.shoal.society.bond(one.id, id).is_stranger())
+      expect reef.lumps().all(other => reef.shoal.society.verdict(id, other.id) is none)
+    }
+  }
+
+  expect 2 <= newcomers <= 20 and newcomers == reef.hunter.meals
+}

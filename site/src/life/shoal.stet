@@ -5,7 +5,7 @@ import ../rules/society { Society }
 import ./clock { tick_seconds, ticks_per_second }
 import ./dice { Dice }
 import ./event { Event }
-import ./fish { Fish, Urge }
+import ./fish { Fish, Gulp, Urge }
 import ./grazing
 import ./lump { Lump }
 import ./outing { Outing }
@@ -27,6 +27,7 @@ pub data Shoal {
   luck: Dice,
   outings: Map<LumpId, Outing> = Map(),
   events: List<Event> = [],
+  births: Size = shoal_size,
   ticks: Size = 0,
 }
 
@@ -53,6 +54,7 @@ pub fn Shoal.step(edit self, lumps: [Lump], edit weed: Turf) {
     @fish[id].age(tick_seconds)
     urge = @urge(@fish[id], lumps)
     @fish[id].swim(urge, tick_seconds)
+    if @fish[id].uneaten() == 0 { @welcome_newcomer(id) }
   }
 }
 
@@ -62,8 +64,30 @@ pub fn Shoal.lose_track_of(edit self, gone: LumpId) {
   @society.forget_lump(gone)
 }
 
+// A fish has been caught. Whoever sees it struggle learns what the lump is, and bolts.
+pub fn Shoal.lose(edit self, victim: FishId, killer: Lump) {
+  outing.call_off(edit self, killer.id)
+  @fish[victim].activity = :caught(Gulp { throat: killer.at })
+  @society.replace_fish(victim)
+  @events.push(:caught(victim))
+  for id in 0..shoal_size {
+    is_in_sight = @fish[id].distance_to(@fish[victim].at) <= watching.sight_distance
+    if not is_in_sight or not @fish[id].is_watchful() { continue }
+    @society.see_catch(id, victim, killer.id)
+    @fish[id].bolt_from(killer)
+  }
+}
+
+// It swims in from the open water on one side or the other.
+fn Shoal.welcome_newcomer(edit self, id: FishId) {
+  x = if @luck.chance(0.5) { -40 } else { @reef_size.x + 40 }
+  @fish[id] = Fish(id, @births, vec2(x, @luck.between(0, @reef_size.y)), edit @luck)
+  @births += 1
+  @events.push(:joined(id))
+}
+
 fn Shoal.think(edit self, id: FishId, lumps: [Lump], weed: Turf) {
-  if @fish[id].activity is :inspecting(_) { return }
+  if not @fish[id].is_watchful() { return }
   watching.look_around(edit self, id, lumps)
   watching.shy_away(edit self, id, lumps)
   if @fish[id].activity == :cruising { grazing.look_for_food(edit self, id, lumps, weed) }
@@ -77,6 +101,7 @@ fn Shoal.urge(self, me: Fish, lumps: [Lump]) -> Urge {
     :inspecting(target) => outing.urge(self, me, target, lumps)
     :grazing(meal) => grazing.urge(self, me, meal, lumps)
     :bolting(fright) => watching.urge(self, me, fright, lumps)
+    :caught(gulp) => Urge { wanted: (gulp.throat - me.at) * 6, agility: 30 }
   }
 }
 

@@ -37,7 +37,8 @@ pub fn school(me: Fish, others: [Fish]) -> Vec2 {
 
 pub fn stay_on_reef(at: Vec2, reef_size: Vec2) -> Vec2 {
   inset = vec2(7, 7)
-  (at.max(inset).min(reef_size - inset) - at) * 2.5
+  back = at.max(inset).min(reef_size - inset) - at
+  back.normalize_or_zero() * min(back.length() * 2.5, 16)
 }
 
 // Bends a velocity so that it passes `berth` from a lump's edge. What was headed into the lump goes

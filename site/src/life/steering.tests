@@ -18,5 +18,5 @@ test "a fish that finds itself too near a lump backs off" {
 
 test "only a fish near the edge is turned back" {
   expect stay_on_reef(vec2(80, 50), vec2(160, 100)) == Vec2.zero()
-  expect stay_on_reef(vec2(1, 99), vec2(160, 100)) == vec2(15, -15)
+  expect stay_on_reef(vec2(50, 99), vec2(160, 100)) == vec2(0, -15)
 }

@@ -2,6 +2,7 @@
 import shading { Rgb, Vec2, direction, random, rgb, sin, sqrt }
 import ../life/event { Event }
 import ../life/reef { Reef }
+import ../life/watching
 import ../rules/ids { FishId }
 import ./spots { Spot }
 
@@ -27,6 +28,8 @@ fn effect_of(event: Event, reef: Reef) -> Effect? {
     :hung_back(id) => (:ripple(reef.shoal.fish[id].at, 4.5), spots.alarm, 0.9)
     :bit(_, at) => (:dust(at), rgb(0.75, 0.9, 0.45), 1.3)
     :learned(watcher, reactor, verdict) => (:spark(reactor, watcher), spots.color_of(verdict), 0.55)
+    :caught(id) => (:ripple(reef.shoal.fish[id].at, watching.sight_distance), spots.alarm, 0.8)
+    :joined(_) => return none
     :concluded(id, ended) => {
       :judged(verdict) = ended.outcome else return none
       target = try reef.lumps().first_where(lump => lump.id == id)

@@ -20,7 +20,7 @@ fn Swimmer.new(swimmer: Fish) -> Swimmer {
   Swimmer {
     at: swimmer.at,
     forward: swimmer.forward(),
-    size: 2.35,
+    size: 2.35 * (0.3 + swimmer.uneaten() * 0.7),
     stroke: swimmer.stroke,
     bend: swimmer.bend,
     coat: coat_of(swimmer.temperament),

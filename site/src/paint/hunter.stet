@@ -21,21 +21,29 @@ const walking_lobes: [Vec3; lobe_count] = [
   vec3(2.1, -0.8, 1.3),
 ]
 
-// `showing` goes from 0.0 in full disguise to 1.0 on its feet.
-data Figure { body: Hide, forward: Vec2, stride: F32, showing: F32 }
+// `showing` goes from 0.0 in full disguise to 1.0 on its feet, and `gape` to 1.0 in a strike.
+data Figure { body: Hide, forward: Vec2, stride: F32, showing: F32, gape: F32, lure: F32 }
 
 fn Figure.new(hunter: Frogfish) -> Figure {
   showing = max(hunter.sprawl, (1 - hunter.blended_in()).powi(2) * 0.6)
   forward = direction(hunter.heading + sin(hunter.stride) * 0.13 * hunter.sprawl)
+  gape = smoothstep(0, 0.06, hunter.since_strike) * smoothstep(0.75, 0.25, hunter.since_strike)
+  swell = 1 + gape * 0.3 + saturate(hunter.digesting / 30) * 0.12
   var lobes = hide.cluster(44, frogfish.radius)
   for k, walking in walking_lobes {
-    lobe = lobes[k].mix(walking, showing)
+    lobe = lobes[k].mix(walking, showing) * swell
     lobes[k] = Vec3.of(lobe.xy().rotate(forward), lobe.z)
   }
 
   color = hide.color_of(hunter.old_hue).mix(hide.color_of(hunter.hue), hunter.hue_change())
-  body = Hide { at: hunter.at, lobes, color, sharpness: mix(4, 1.7, showing) }
-  Figure { body, forward, stride: hunter.stride, showing }
+  body = Hide {
+    at: hunter.at + forward * (gape * 2.6),
+    lobes,
+    color,
+    sharpness: mix(4, 1.7, showing),
+  }
+
+  Figure { body, forward, stride: hunter.stride, showing, gape, lure: hunter.lure }
 }
 
 fn Figure.color_at(self, place: Vec2, sea: Water) -> Rgba {
@@ -44,7 +52,8 @@ fn Figure.color_at(self, place: Vec2, sea: Water) -> Rgba {
   mirrored = vec2(local.x, local.y.abs())
   skin = @body.color_at(place, sea, 1 - @showing)
   limbs = over(@foot(mirrored, side, sea), @tail(local, sea))
-  over(@eye(mirrored, sea), over(premultiplied(skin), limbs))
+  face = over(@fishing_rod(local, sea), over(@eye(mirrored, sea), @mouth(local, sea)))
+  over(face, over(premultiplied(skin), limbs))
 }
 
 fn premultiplied(color: Rgba) -> Rgba { (color.rgb() * color.a).with_alpha(color.a) }
@@ -85,11 +94,42 @@ fn Figure.fan(self, place: Vec2, way: Vec2, full_length: F32, sea: Water) -> Rgb
 // In disguise, its eyes narrow to specks that might be pores.
 fn Figure.eye(self, place: Vec2, sea: Water) -> Rgba {
   size = mix(0.3, 0.66, @showing)
-  offset = place - vec2(2.35, 1.45)
+  offset = place - vec2(2.2 - @gape * 0.8, 1.45 + @gape * 0.9)
   pupil = sea.coverage((offset - vec2(0.22, 0.05) * size).length() - size * 0.52)
   iris: Rgb =
     rgb(2.2, 1.9, 1.0).mix(@body.color * 0.25, smoothstep(0.75, 1, offset.length() / size))
   premultiplied(iris.mix(rgb(0, 0, 0.01), pupil).with_alpha(sea.coverage(offset.length() - size)))
+}
+
+// Its mouth points upward, so from above it's a long frown that opens into a pit.
+fn Figure.mouth(self, place: Vec2, sea: Water) -> Rgba {
+  ahead = place.x - 3.2 - @gape * 0.9 + place.y * place.y * 0.13 * (1 - @gape)
+  half_size = vec2(0.11 + @gape * 1.9, 1.6 + @gape * 0.9)
+  outside = ((vec2(ahead, place.y) / half_size).length() - 1) * half_size.x
+  lips = @body.color * 0.8 + rgb(0.5, 0.3, 0.3)
+  color = lips.mix(rgb(0.03, 0, 0.005), sea.coverage(outside))
+  premultiplied(
+    color.with_alpha(sea.coverage(outside - 0.1 - @gape * 0.3) * smoothstep(0.1, 0.4, @showing))
+  )
+}
+
+// A spine on its forehead, with a scrap of flesh at the tip that wriggles like a worm.
+fn Figure.fishing_rod(self, place: Vec2, sea: Water) -> Rgba {
+  root = vec2(2.6, 0)
+  tip = root + direction(sin(sea.time * 3.1) * 0.22) * (4.3 * @lure)
+  rod = sea.coverage(distance_to_line(place, root, tip) - 0.07)
+  along = place - tip
+  worm = distance_to_line(
+    vec2(along.x - sin(along.y * 3.5 + sea.time * 11) * 0.24, along.y),
+    vec2(0, -0.8),
+    vec2(0, 0.8),
+  )
+  glow = rgb(1.2, 0.5, 0.6) * smoothstep(2, 0, along.length()).powi(2)
+  drawn = over(
+    premultiplied(rgb(3, 1.3, 1.5).with_alpha(sea.coverage(worm - 0.22))),
+    premultiplied(rgb(0.1, 0.04, 0.04).with_alpha(rod)),
+  )
+  (drawn + glow.with_alpha(0)) * saturate(@lure * 3)
 }
 
 fn distance_to_line(place: Vec2, start: Vec2, end: Vec2) -> F32 {

@@ -54,13 +54,15 @@ fn Thread.color_at(self, pixel: Fragment, sea: Water) -> Rgba {
   // A long thread thins out in the middle, or the reef would vanish under them.
   trust = mix(@from_trust, @to_trust, along)
   from_end = min(along, 1 - along) * @length()
-  presence = mix(1, 0.22 + trust * 0.6, smoothstep(5, 26, from_end))
+  presence = mix(1, 0.45 + trust * 0.5, smoothstep(5, 26, from_end))
   pulse = saturate(sin(along * @length() * 0.35 - sea.time * 2.2 + @phase)).powi(12)
 
-  core = sea.coverage(off_line - 0.04 - trust * 0.12) * (0.4 + trust * 0.6) * presence
+  core = sea.coverage(off_line - 0.07 - trust * 0.13) * (0.7 + trust * 0.3) * presence
   halo = exp(off_line * -2.2) * smoothstep(2, 1, off_line) * trust * presence * (0.16 + pulse * 0.4)
-  light: Rgb = gold * (core * (0.6 + trust * 0.7 + pulse) + halo)
-  light.with_alpha(core)
+  light: Rgb = gold * (core * (0.45 + trust * trust * 1.3 + pulse) + halo)
+
+  // Shading the floor beside it keeps it visible over pale sand.
+  light.with_alpha(max(core, smoothstep(0.5, 0.1, off_line) * presence * 0.45))
 }
 
 pub fn draw(edit pass: RenderPass, threads: [Thread], sea: Water) {

@@ -1,0 +1,62 @@
+// How the frogfish gets a meal. It lures a grazer that has been fooled, or snaps at an inspector.
+import ../rules/inspection { Inspection }
+import ./fish { Fish }
+import ./frogfish { Frogfish }
+import ./shoal { Shoal }
+
+// It lets a clearing get started before it fishes, so that more come.
+const seconds_before_luring: F32 = 7
+const digesting_seconds: F32 = 30
+const seconds_before_leaving: F32 = 16
+
+// It can reach an inspector from this pace on.
+const striking_pace = 6
+
+// A partner that's this many paces behind is too far off to be any help.
+const abandoned_by = 2
+
+// Call this after each of the shoal's ticks.
+pub fn step(edit hunter: Frogfish, edit group: Shoal, seconds: F32) {
+  for event in copy group.events {
+    if event is :concluded(target, ended)
+        and target == frogfish.id
+        and ended.outcome == :judged(:dangerous) {
+      face_inspectors(edit hunter, edit group, ended)
+    }
+  }
+
+  grazers = group.fish.filter(one => one.activity is :grazing(meal) and meal.shelter == frogfish.id)
+  if not grazers.is_empty() and hunter.is_hungry() { hunter.trusted_for += seconds }
+  is_luring = hunter.trusted_for > seconds_before_luring
+  hunter.lure += ((if is_luring { 1 } else { 0 }) - hunter.lure) * (seconds * 1.5)
+
+  if not is_luring or hunter.lure < 0.9 { return }
+  prey = grazers.first_where(one => one.distance_to(hunter.bait()) < 3) else return
+  swallow(edit hunter, edit group, prey)
+}
+
+// Two fish side by side always get away. It's the one that was left to go on alone that's caught.
+fn face_inspectors(edit hunter: Frogfish, edit group: Shoal, ended: Inspection) {
+  give_up_hiding(edit hunter)
+  if not hunter.is_hungry() or ended.front() < striking_pace { return }
+
+  leader = copy group.fish[ended.leader().fish]
+  if ended.front() - ended.follower().pace >= abandoned_by {
+    swallow(edit hunter, edit group, leader)
+  } else {
+    hunter.strike_at(leader.at)
+  }
+}
+
+fn swallow(edit hunter: Frogfish, edit group: Shoal, prey: Fish) {
+  hunter.strike_at(prey.at)
+  hunter.digesting = digesting_seconds
+  hunter.meals += 1
+  give_up_hiding(edit hunter)
+  group.lose(prey.id, hunter.lump())
+}
+
+fn give_up_hiding(edit hunter: Frogfish) {
+  (hunter.is_found_out, hunter.trusted_for) = (true, 0)
+  hunter.patience = min(hunter.patience, seconds_before_leaving)
+}

@@ -12,3 +12,18 @@ canvas { position: fixed; inset: 0; width: 100%; height: 100%; touch-action: non
 
 .glass { background: #04222ecc; border: 1px solid #bff5ea22; border-radius: 12px; backdrop-filter: blur(6px); }
 .toolbar { position: fixed; top: 1rem; right: 1rem; display: flex; gap: 2px; padding: 4px; }
+
+.masthead p { margin: 0.1rem 0 0; font-size: 0.9rem; }
+.masthead .hint { color: #b5dcd6; font-size: 0.82rem; }
+.masthead b { color: #ffd98a; font-weight: 600; }
+
+.journal { position: fixed; left: 1rem; bottom: 1rem; margin: 0; padding: 0; max-width: calc(100% - 2rem); display: grid; justify-items: start; gap: 3px; list-style: none; font-size: 0.82rem; pointer-events: none; }
+.journal li { margin: 0; padding: 0.15rem 0.7rem 0.15rem 0.6rem; opacity: 0.6; transition: opacity 1s; }
+.journal li::before { content: ""; display: inline-block; width: 0.5em; height: 0.5em; margin: 0 0.6em 0.1em 0; border-radius: 50%; background: #9db8bd; }
+.journal li:nth-last-child(2) { opacity: 0.8; }
+.journal li:last-child { opacity: 1; }
+.journal .tone-safe::before { background: #3cf0b4; }
+.journal .tone-alarming::before { background: #ff6458; }
+
+.tag { position: fixed; translate: -50% 0; padding: 0 0.45rem; border-radius: 1rem; background: #04222e99; font-size: 0.72rem; white-space: nowrap; pointer-events: none; }
+.tag.above { translate: -50% -100%; }

@@ -2,7 +2,8 @@
 import browser
 import extra/gestures
 import widgets/toasts
-import ./controls { Toolbar }
+import ./page/captions { Journal, PairTags }
+import ./page/controls { Toolbar }
 import ./stage
 
 view Page() {
@@ -18,10 +19,19 @@ view Page() {
       on.pointerup={if @pointers.lift(event) { stage.tap(event) }}
       on.pointercancel={@pointers.cancel(event)}
     ></canvas>
+    if stage.has_gpu == true { <PairTags/> }
     <header class="masthead">
       <h1>"Is That Rock Alive"</h1>
-      if stage.has_gpu == false { <p role="alert">"This reef needs a browser with WebGPU."</p> }
+      if stage.has_gpu == false {
+        <p role="alert">"This reef needs a browser with WebGPU."</p>
+      } else {
+        <p class="hunch">
+          "One of these sponges is a frogfish. It {captions.frogfish_status(stage.world.hunter)}."
+        </p>
+        <p class="hint"><b>"Drag"</b>" to walk it. "<b>"Tap"</b>" to plant or pull up a sponge."</p>
+      }
     </header>
+    if stage.has_gpu == true { <Journal/> }
     <Toolbar/>
     <toasts.ToastList/>
   </main>

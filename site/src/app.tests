@@ -182,6 +182,21 @@ test "a drag walks the frogfish there, and plants nothing" {
   expect colors_around(tab, reef.hunter.at, 1.5).count(is_sponge) <= 1
 }
 
+test "the page tells what has happened, who is inspecting, and what the frogfish is up to" {
+  set_time_limit(3m)
+  (tab, reef) = (open_reef(), opening())
+  expect tab.texts(css(".journal li")) == reef.journal.entries.map(entry => entry.text)
+  expect tab.count(css(".journal li")) == 4
+  expect tab.count(css(".tag")) == reef.shoal.outings.size > 0
+  for one in reef.shoal.fish {
+    is_named = tab.texts(css(".tag")).any(tag => tag.split_text(" & ").has(one.name))
+    expect is_named == reef.shoal.society.is_paired(one.id)
+  }
+
+  drag_to(tab, vec2(80, 50))
+  expect tab.is_visible("One of these sponges is a frogfish. It is walking on its fins.")
+}
+
 test "a browser without WebGPU is told so" {
   tab = open_tab("/")
   wait(50ms)

@@ -2,7 +2,7 @@
 import browser
 import gpu
 import graphics
-import shading { Camera2d, Vec2, vec2 }
+import shading { Vec2, vec2 }
 import widgets/toasts
 import ./lens
 import ./life/clock { tick_seconds }
@@ -17,7 +17,8 @@ pub var is_paused = Window.matches_media("(prefers-reduced-motion: reduce)")
 pub var is_hurried = false
 
 var screen: HTMLCanvasElement? = none
-var world = Reef.lived_in(seed, window_aspect())
+pub var world = Reef.lived_in(seed, window_aspect())
+var camera = lens.overview(@world.size, window_aspect())
 
 fn window_aspect() -> F32 {
   (width, height) = Window.size()
@@ -26,13 +27,14 @@ fn window_aspect() -> F32 {
 
 pub fn show_on(canvas: HTMLCanvasElement) { @screen = canvas }
 
-fn camera() -> Camera2d { lens.overview(@world.size, window_aspect()) }
+// Where a place on the reef is shown, from (0, 0) at the window's top left to (1, 1).
+pub fn share_of_window(place: Vec2) -> Vec2 { (place - @camera.top_left) / @camera.size }
 
 // ## What the viewer does
 
 fn place_under(event: PointerEvent) -> Vec2 {
   across = vec2(F32(event.x / max(event.width, 1.0)), F32(event.y / max(event.height, 1.0)))
-  camera().top_left + across * camera().size
+  @camera.top_left + across * @camera.size
 }
 
 table excuse(refusal: Refusal) -> Str {
@@ -91,6 +93,7 @@ task play {
     }
 
     graphics.resize_to_display(canvas)
-    scenery.draw(canvas, @world, flourishes, camera())
+    @camera = lens.overview(@world.size, window_aspect())
+    scenery.draw(canvas, @world, flourishes, @camera)
   }
 }

@@ -6,6 +6,7 @@ import ./clock { tick_seconds, ticks_per_second }
 import ./dice { Dice }
 import ./frogfish { Frogfish }
 import ./hunting
+import ./journal { Journal }
 import ./lump { Lump }
 import ./shoal { Shoal }
 import ./sponge { Hue, Sponge }
@@ -29,6 +30,7 @@ pub type Reef {
   pub readonly sponges: List<Sponge> = [],
   pub readonly hunter: Frogfish,
   pub readonly shoal: Shoal,
+  pub readonly journal: Journal = Journal(),
   pub readonly ticks: Int = 0,
   dice: Dice,
 }
@@ -68,6 +70,7 @@ pub fn Reef.step(edit self) {
   @hunter.step(@sponges, @size, tick_seconds)
   @shoal.step(@lumps(), edit @turf)
   hunting.step(edit @hunter, edit @shoal, tick_seconds)
+  for event in @shoal.events { @journal.record(event, @shoal.fish, @sponges) }
   if @ticks % 10 == 0 { @grow_weed(10 * tick_seconds) }
 }
 

@@ -1,7 +1,7 @@
 // The buttons in the corner.
 import icons { Icon }
 import widgets/tooltips
-import ./stage
+import ../stage
 
 pub view Toolbar() {
   <div class="toolbar glass" role="group" aria-label="Controls">

@@ -1,0 +1,60 @@
+// The last few things that happened, in words.
+import ../rules/ids { LumpId }
+import ../rules/inspection { Inspection }
+import ./event { Event }
+import ./fish { Fish }
+import ./frogfish
+import ./sponge { Sponge }
+
+const most_entries = 4
+
+pub type Tone = plain | safe | alarming
+pub data Entry { key number: Int, text: Text, tone: Tone }
+
+// The oldest comes first.
+pub type Journal { pub readonly entries: List<Entry> = [], written: Int = 0 }
+
+pub fn Journal.new() -> Journal { Journal {} }
+
+pub fn Journal.record(edit self, event: Event, shoal: [Fish], sponges: [Sponge]) {
+  (text, tone): (Text, Tone) = match event {
+    :concluded(target, ended) => {
+      (outcome, mood) = outcome_of(ended, target, shoal, sponges)
+      (outcome + blame(ended, shoal), mood)
+    }
+    :caught(id) => ("The frogfish swallowed {shoal[id].name}.", :alarming)
+    :joined(id) =>
+      ("{shoal[id].name}, a {shoal[id].temperament.label} stranger, is joining the shoal.", :plain)
+    else => return
+  }
+
+  @written += 1
+  @entries.push(Entry { number: @written, text, tone })
+  if @entries.size > most_entries { _ = @entries.remove(0) }
+}
+
+pub fn lump_name(id: LumpId, sponges: [Sponge]) -> Text {
+  found = sponges.first_where(sponge => sponge.id == id) else return "the frogfish"
+  "the {found.hue.name} sponge"
+}
+
+fn outcome_of(ended: Inspection, target: LumpId, shoal: [Fish], sponges: [Sponge]) -> (Text, Tone) {
+  pair = "{shoal[ended.leader().fish].name} and {shoal[ended.follower().fish].name}"
+  match ended.outcome {
+    :judged(:dangerous) => ("{pair} unmasked the frogfish.", :alarming)
+    :judged(:harmless) if target == frogfish.id =>
+      ("{pair} took the frogfish for a sponge.", :alarming)
+    :judged(:harmless) => ("{pair} found {lump_name(target, sponges)} harmless.", :safe)
+    else => ("{pair} turned back from {lump_name(target, sponges)}.", :plain)
+  }
+}
+
+fn blame(ended: Inspection, shoal: [Fish]) -> Text {
+  shirkers = [ended.mover, ended.waiter].filter(one => one.conduct() == :hung_back)
+  occasion = if ended.outcome == :judged(:dangerous) { " when it mattered" } else { "" }
+  match shirkers {
+    [] => ""
+    [one] => " {shoal[one.fish].name} hung back{occasion}."
+    else => " Both hung back{occasion}."
+  }
+}

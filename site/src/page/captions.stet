@@ -1,0 +1,54 @@
+// The words that tell the viewer what's going on.
+import ../life/frogfish { Frogfish }
+import ../life/shoal { Shoal }
+import ../stage
+
+pub view Journal() {
+  live entries = stage.world.journal.entries
+
+  <ol class="journal" aria-label="What has just happened">
+    for entry in @entries { <li class="glass tone-{entry.tone.name}">{entry.text}</li> }
+  </ol>
+}
+
+pub fn frogfish_status(hunter: Frogfish) -> Str {
+  if hunter.goal is not none { return "is walking on its fins" }
+  if not hunter.is_hungry() { return "is digesting" }
+  if hunter.is_found_out { return "has been found out" }
+  if hunter.lure > 0.1 { return "is waving its lure" }
+  if hunter.blended_in() < 1 { return "is blending in" }
+  match hunter.cover {
+    0 => "looks odd, so far from any sponge"
+    1 => "could fool a nervous pair"
+    else => "could fool all but the bravest"
+  }
+}
+
+// `left` and `top` are percentages of the window.
+data Tag { key lump: Int, text: Text, left: F32, top: F32, is_above: Bool }
+
+fn tags(group: Shoal) -> List<Tag> {
+  var found = List<Tag>()
+  for lump, trip in group.outings {
+    pair = group.society.pairs.get(lump) else continue
+    (a, b) = (min(pair.mover.fish, pair.waiter.fish), max(pair.mover.fish, pair.waiter.fish))
+
+    // The tag sits behind the start of the lanes, where it doesn't hide the pair.
+    at = stage.share_of_window(trip.place(a, 0).mix(trip.place(b, 0), 0.5) + trip.approach * 2)
+      * 100
+    text = "{group.fish[a].name} & {group.fish[b].name}"
+    found.push(Tag { lump, text, left: at.x, top: at.y, is_above: trip.approach.y < 0 })
+  }
+
+  found
+}
+
+pub view PairTags() {
+  live shown = tags(stage.world.shoal)
+
+  for tag in @shown {
+    <span class="tag" class.above={tag.is_above} style.left="{tag.left}%" style.top="{tag.top}%">
+      {tag.text}
+    </span>
+  }
+}

@@ -3,6 +3,7 @@ import browser
 import extra/gestures
 import widgets/toasts
 import ./page/captions { Journal, PairTags }
+import ./page/card { FishCard }
 import ./page/controls { Toolbar }
 import ./stage
 
@@ -28,10 +29,13 @@ view Page() {
         <p class="hunch">
           "One of these sponges is a frogfish. It {captions.frogfish_status(stage.world.hunter)}."
         </p>
-        <p class="hint"><b>"Drag"</b>" to walk it. "<b>"Tap"</b>" to plant or pull up a sponge."</p>
+        <p class="hint">
+          <b>"Drag"</b>" to walk it. "<b>"Tap"</b>" to plant a sponge, or to follow a fish."
+        </p>
       }
     </header>
     if stage.has_gpu == true { <Journal/> }
+    if stage.followed is some(id) { <FishCard id={id}/> }
     <Toolbar/>
     <toasts.ToastList/>
   </main>

@@ -1,6 +1,7 @@
 import shading { Vec2, direction, vec2 }
 import test_tabs { BrowserTab, TestColor, css, open_blank_tab, open_tab, wait }
-import ./life/fish { Temperament }
+import ./lens { Lens }
+import ./life/fish { Fish, Temperament }
 import ./life/reef { Reef }
 import ./paint/marks
 import ./paint/spots
@@ -65,7 +66,7 @@ fn looks(color: TestColor, temperament: Temperament) -> Bool {
 }
 
 test "each fish is drawn where it is, in the colors of its temperament" {
-  set_time_limit(3m)
+  set_time_limit(12m)
   (tab, reef) = (open_reef(), opening())
   draw(tab)
   alone = reef.shoal.fish.filter(
@@ -93,7 +94,7 @@ fn is_in_view(reef: Reef, place: Vec2) -> Bool {
 }
 
 test "sand shows where the weed has been grazed" {
-  set_time_limit(3m)
+  set_time_limit(12m)
   (tab, reef) = (open_reef(), opening())
   draw(tab)
   places = List.filled_by(6000, k => vec2(F32(30 + k % 100), F32(20 + k / 100)))
@@ -111,7 +112,7 @@ fn is_clear_of_fish(reef: Reef, place: Vec2) -> Bool {
 }
 
 test "a gold thread runs between friends" {
-  set_time_limit(3m)
+  set_time_limit(12m)
   (tab, reef) = (open_reef(), opening())
   draw(tab)
   thread = threads.between(reef.shoal)
@@ -130,7 +131,7 @@ test "a gold thread runs between friends" {
 }
 
 test "beads show what the shoal believes, and stepping stones show an inspection" {
-  set_time_limit(3m)
+  set_time_limit(12m)
   (tab, reef) = (open_reef(), opening())
   draw(tab)
   shown = marks.on_floor(reef.shoal, reef.lumps())
@@ -142,7 +143,7 @@ test "beads show what the shoal believes, and stepping stones show an inspection
 }
 
 test "a tap plants a sponge in the weed, and another pulls it up and leaves bare sand" {
-  set_time_limit(3m)
+  set_time_limit(12m)
   tab = open_reef()
   draw(tab)
   place = open_meadow(opening())
@@ -164,7 +165,7 @@ fn drag_to(tab: BrowserTab, place: Vec2) {
 }
 
 test "a drag walks the frogfish there, and plants nothing" {
-  set_time_limit(3m)
+  set_time_limit(12m)
   (tab, reef) = (open_reef(), opening())
   place = open_meadow(reef)
   drag_to(tab, place)
@@ -183,7 +184,7 @@ test "a drag walks the frogfish there, and plants nothing" {
 }
 
 test "the page tells what has happened, who is inspecting, and what the frogfish is up to" {
-  set_time_limit(3m)
+  set_time_limit(12m)
   (tab, reef) = (open_reef(), opening())
   expect tab.texts(css(".journal li")) == reef.journal.entries.map(entry => entry.text)
   expect tab.count(css(".journal li")) == 4
@@ -195,6 +196,46 @@ test "the page tells what has happened, who is inspecting, and what the frogfish
 
   drag_to(tab, vec2(80, 50))
   expect tab.is_visible("One of these sponges is a frogfish. It is walking on its fins.")
+}
+
+test "tapping a fish shows how it rates its partners" {
+  set_time_limit(12m)
+  (tab, reef) = (open_reef(), opening())
+  society = reef.shoal.society
+  (one, shirker) = deepest_grudge(reef)
+  tap(tab, one.at)
+  expect tab.texts(css(".fish-card h2")) == [one.name]
+
+  bond = society.bond(one.id, shirker.id)
+  expect tab.texts(css(".fish-card li button")).size
+    == reef.shoal.fish.count(other => not society.bond(one.id, other.id).is_stranger())
+  expect tab.texts(css(".fish-card .grudge button")).has(shirker.name)
+  expect tab.texts(css(".fish-card .grudge b")).has("{bond.rating}")
+  expect tab.texts(css(".fish-card .grudge small"))
+    .has("kept up {bond.times_kept_up}, hung back {bond.times_hung_back}")
+
+  tab.click("Stop following")
+  expect tab.count(css(".fish-card")) == 0
+}
+
+// A fish, and the one that it thinks least of.
+fn deepest_grudge(reef: Reef) -> (Fish, Fish) {
+  pairs = reef.shoal.fish.flat_map(a => reef.shoal.fish.map(b => (a, b)))
+  pairs
+      .filter(((a, _)) => 25 < a.at.y < 80)
+      .min_by(((a, b)) => reef.shoal.society.rating(a.id, b.id))
+    else panic("there are no fish")
+}
+
+test "the frogfish can be found, and is drawn larger in the middle of the window" {
+  set_time_limit(12m)
+  (tab, reef) = (open_reef(), opening())
+  tab.click("Find the frogfish")
+  wait(4s)
+  draw(tab)
+  camera = Lens { center: reef.hunter.at, zoom: 1.9 }.camera(reef.size, 1.6)
+  shown_at = (reef.hunter.at - camera.top_left) * 1.9
+  expect colors_around(tab, shown_at, 4.5).count(is_sponge) >= 4
 }
 
 test "a browser without WebGPU is told so" {

@@ -4,21 +4,29 @@ import gpu
 import graphics
 import shading { Vec2, vec2 }
 import widgets/toasts
-import ./lens
+import ./lens { Lens }
 import ./life/clock { tick_seconds }
 import ./life/reef { Reef, Refusal }
 import ./paint/effects { Effects }
 import ./paint/scene { Scenery }
+import ./rules/ids { FishId }
 
 pub const seed = 1
+
+// What the window is showing.
+pub type Subject = reef | frogfish | fish(FishId)
 
 pub var has_gpu: Bool? = none
 pub var is_paused = Window.matches_media("(prefers-reduced-motion: reduce)")
 pub var is_hurried = false
+pub var subject = Subject.reef
 
 var screen: HTMLCanvasElement? = none
 pub var world = Reef.lived_in(seed, window_aspect())
-var camera = lens.overview(@world.size, window_aspect())
+var view_finder = Lens { center: @world.size / 2 }
+var camera = @view_finder.camera(@world.size, window_aspect())
+
+pub live followed: FishId? = if @subject is :fish(id) { id } else { none }
 
 fn window_aspect() -> F32 {
   (width, height) = Window.size()
@@ -44,11 +52,19 @@ table excuse(refusal: Refusal) -> Str {
 
 pub fn tap(event: PointerEvent) {
   at = place_under(event)
+  if @world.fish_near(at) is some(id) { return watch(:fish(id)) }
+  if @world.hunter.lump().gap_to(at) < 0.5 { return toggle_frogfish() }
   if @world.uproot(at) { return }
   @world.plant(at) catch refusal { toasts.show(excuse(refusal)) }
 }
 
 pub fn drag(event: PointerEvent) { @world.lead_frogfish(place_under(event)) }
+
+pub fn watch(chosen: Subject) { @subject = chosen }
+
+pub fn toggle_frogfish() {
+  @subject = if @subject == :frogfish { :reef } else { :frogfish }
+}
 
 pub fn toggle_pause() { @is_paused = not @is_paused }
 
@@ -83,17 +99,36 @@ task play {
   loop {
     now = await Window.next_frame()
 
-    // Ticks are all the same length. A hidden tab gets no frames, so the gap is limited.
-    unspent += F32(min(now - last_frame, 100.0) / 1000.0) * pace()
+    // A hidden tab gets no frames, so the gap is limited.
+    seconds = F32(min(now - last_frame, 100.0) / 1000.0)
     last_frame = now
+    unspent += seconds * pace()
     while unspent >= tick_seconds {
-      @world.step()
+      tick()
       flourishes.follow(@world)
       unspent -= tick_seconds
     }
 
+    aim_camera(seconds)
     graphics.resize_to_display(canvas)
-    @camera = lens.overview(@world.size, window_aspect())
-    scenery.draw(canvas, @world, flourishes, @camera)
+    scenery.draw(canvas, @world, flourishes, @followed, @camera)
   }
+}
+
+fn tick() {
+  @world.step()
+
+  // A fish's number goes to a stranger once it's eaten, so the view turns to what ate it.
+  if @followed is some(id) and @world.shoal.events.has(:caught(id)) { @subject = :frogfish }
+}
+
+fn aim_camera(seconds: F32) {
+  target: Vec2? = match @subject {
+    :reef => none
+    :frogfish => @world.hunter.at
+    :fish(id) => @world.shoal.fish[id].at
+  }
+
+  @view_finder.track(target, seconds)
+  @camera = @view_finder.camera(@world.size, window_aspect())
 }

@@ -1,7 +1,7 @@
 // The whole reef, seen from above. Its corner is at (0, 0), y runs down, and a fish is about 4
 // long.
 import shading { Vec2, clamp, sqrt, vec2 }
-import ../rules/ids { LumpId, most_lumps }
+import ../rules/ids { FishId, LumpId, most_lumps }
 import ./clock { tick_seconds, ticks_per_second }
 import ./dice { Dice }
 import ./frogfish { Frogfish }
@@ -63,6 +63,12 @@ pub fn Reef.lived_in(seed: Int, aspect: F32) -> Reef {
 pub fn Reef.seconds(self) -> F32 { F32(@ticks) * tick_seconds }
 
 pub fn Reef.lumps(self) -> List<Lump> { @sponges.map(sponge => sponge.lump()) + [@hunter.lump()] }
+
+// The nearest fish to a place, if one is near enough to be pointed at.
+pub fn Reef.fish_near(self, at: Vec2) -> FishId? {
+  near = @shoal.fish.filter(one => one.distance_to(at) < 3.2 and one.activity is not :caught(_))
+  near.min_by(one => one.distance_to(at))?.id
+}
 
 pub fn Reef.step(edit self) {
   @ticks += 1

@@ -7,6 +7,15 @@ pub view Toolbar() {
   <div class="toolbar glass" role="group" aria-label="Controls">
     <button
       class="ghost icon"
+      aria-label="Find the frogfish"
+      data-tip="Find the frogfish"
+      aria-pressed={stage.subject == :frogfish}
+      on.click={stage.toggle_frogfish()}
+    >
+      <Icon name={icons.scan_eye}/>
+    </button>
+    <button
+      class="ghost icon"
       aria-label="Pause"
       data-tip="Pause"
       aria-pressed={stage.is_paused}

@@ -6,7 +6,7 @@ import ../life/lump { Lump }
 import ../life/outing { Outing }
 import ../life/shoal { Shoal }
 import ../rules/belief { Belief }
-import ../rules/ids { shoal_size }
+import ../rules/ids { FishId, shoal_size }
 import ../rules/inspection { Inspector, last_pace }
 import ./hide
 import ./spots { Spot }
@@ -19,6 +19,17 @@ pub fn on_floor(group: Shoal, lumps: [Lump]) -> List<Spot> {
   }
 
   found
+}
+
+// A ring around one fish, and around each lump in the color of that fish's own verdict.
+pub fn outlook(group: Shoal, id: FishId, lumps: [Lump]) -> List<Spot> {
+  verdicts = lumps.filter_map(lump => {
+    color = spots.color_of(try group.society.verdict(id, lump.id))
+    Spot { at: lump.at, color, thickness: 0.12, radius: lump.radius + 3.2, glow: 0.2 }
+  })
+
+  verdicts
+    + [Spot { at: group.fish[id].at, color: spots.pearl, thickness: 0.07, radius: 3.2, glow: 0.1 }]
 }
 
 // A dotted line to where the frogfish is going.

@@ -4,6 +4,7 @@ import gpu
 import graphics { Frame, RenderPass }
 import shading { Camera2d, Rgb, Vec2, black, exp, transparent, vec2 }
 import ../life/reef { Reef }
+import ../rules/ids { FishId }
 import ./effects { Effects }
 import ./fishes
 import ./hunter
@@ -24,24 +25,22 @@ pub fn Scenery.draw(
   canvas: HTMLCanvasElement,
   reef: Reef,
   flourishes: Effects,
+  followed: FishId?,
   camera: Camera2d,
 ) {
   var frame = Frame.new(canvas)
   pixel = camera.size.y / F32(frame.height)
-  water = Water { time: reef.seconds(), reef_size: reef.size, camera, pixel }
+  water = Water { time: reef.seconds(), reef_size: reef.size, pixel }
   picture = frame.render_to_texture(frame.width, frame.height, transparent, (edit pass) => {
     pass.camera = camera
     @draw_floor(edit pass, reef, water)
     sponges.draw(edit pass, reef.sponges, water)
     hunter.draw(edit pass, reef.hunter, water)
     fishes.draw_shadows(edit pass, reef.shoal.fish)
+
+    // What's drawn after this is left unshaded, so that it stands out.
     pass.fill_with_alpha(:multiply, at => water.sunlight(at.position_2d()).opaque())
-    spots.draw(
-      edit pass,
-      marks.on_floor(reef.shoal, reef.lumps()) + marks.trail(reef.hunter),
-      water,
-    )
-    threads.draw(edit pass, threads.between(reef.shoal), water)
+    draw_thoughts(edit pass, reef, followed, water)
     fishes.draw(edit pass, reef.shoal.fish, water)
     spots.draw(edit pass, flourishes.spots(reef), water)
   })
@@ -49,6 +48,15 @@ pub fn Scenery.draw(
   frame.render_to_screen(black, (edit pass) => {
     pass.fill(at => develop(at.sample(picture, at.uv).rgb()))
   })
+}
+
+// While a fish is followed, the threads are its own opinions, and not the whole shoal's.
+fn draw_thoughts(edit pass: RenderPass, reef: Reef, followed: FishId?, water: Water) {
+  (group, lumps) = (reef.shoal, reef.lumps())
+  outlook = if followed is some(id) { marks.outlook(group, id, lumps) } else { [] }
+  bonds = if followed is some(id) { threads.held_by(group, id) } else { threads.between(group) }
+  spots.draw(edit pass, marks.on_floor(group, lumps) + marks.trail(reef.hunter) + outlook, water)
+  threads.draw(edit pass, bonds, water)
 }
 
 fn Scenery.draw_floor(self, edit pass: RenderPass, reef: Reef, water: Water) {

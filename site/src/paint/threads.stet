@@ -1,13 +1,21 @@
 // Threads of trust. Each end is as bright as that fish's rating of the other.
 import gpu
 import graphics { Fragment, RenderPass }
-import shading { Quad, Rgb, Rgba, Vec2, exp, mix, rgb, saturate, sin, smoothstep }
+import shading { Quad, Rgba, Vec2, exp, mix, rgb, saturate, sin, smoothstep }
 import ../life/shoal { Shoal }
-import ../rules/ids { shoal_size }
+import ../rules/ids { FishId, shoal_size }
+import ./spots
 import ./water { Water }
 
-// Each trust is from 0.0 to 1.0.
-pub data Thread { from: Vec2, to: Vec2, from_trust: F32, to_trust: F32, phase: F32 }
+// Each trust is from 0.0 to 1.0. A grudge is drawn in red dashes, and its "trust" is its depth.
+pub data Thread {
+  from: Vec2,
+  to: Vec2,
+  from_trust: F32,
+  to_trust: F32,
+  phase: F32,
+  is_grudge: Bool = false,
+}
 
 const gold = rgb(2.6, 1.15, 0.14)
 
@@ -29,6 +37,23 @@ pub fn between(group: Shoal) -> List<Thread> {
   }
 
   found
+}
+
+// How one fish rates the others, whatever they think of it.
+pub fn held_by(group: Shoal, id: FishId) -> List<Thread> {
+  group.fish.filter_map(other => {
+    rating = group.society.rating(id, other.id)
+    if rating == 0 { return none }
+    strength = F32(rating.abs()) / 100
+    Thread {
+      from: group.fish[id].at,
+      to: other.at,
+      from_trust: strength,
+      to_trust: strength,
+      phase: F32(other.id * 3),
+      is_grudge: rating < 0,
+    }
+  })
 }
 
 fn Thread.length(self) -> F32 { (@to - @from).length() }
@@ -55,11 +80,16 @@ fn Thread.color_at(self, pixel: Fragment, sea: Water) -> Rgba {
   trust = mix(@from_trust, @to_trust, along)
   from_end = min(along, 1 - along) * @length()
   presence = mix(1, 0.45 + trust * 0.5, smoothstep(5, 26, from_end))
+  if @is_grudge {
+    dash = smoothstep(-0.2, 0.2, sin(along * @length() * 3.2))
+    return spots.alarm.opaque() * (sea.coverage(off_line - 0.05 - trust * 0.12) * dash * presence)
+  }
+
   pulse = saturate(sin(along * @length() * 0.35 - sea.time * 2.2 + @phase)).powi(12)
 
   core = sea.coverage(off_line - 0.07 - trust * 0.13) * (0.7 + trust * 0.3) * presence
   halo = exp(off_line * -2.2) * smoothstep(2, 1, off_line) * trust * presence * (0.16 + pulse * 0.4)
-  light: Rgb = gold * (core * (0.45 + trust * trust * 1.3 + pulse) + halo)
+  light = gold * (core * (0.45 + trust * trust * 1.3 + pulse) + halo)
 
   // Shading the floor beside it keeps it visible over pale sand.
   light.with_alpha(max(core, smoothstep(0.5, 0.1, off_line) * presence * 0.45))

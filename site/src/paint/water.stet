@@ -1,13 +1,11 @@
 // The water and its light, which every shader shares.
-import shading {
-  Camera2d, Rgb, Rgba, Vec2, cos, direction, floor, fract, noise, rgb, sin, smoothstep, vec2,
-}
+import shading { Rgb, Rgba, Vec2, cos, direction, floor, fract, noise, rgb, sin, smoothstep, vec2 }
 
 // Shadows fall this way, for each unit of height.
 pub const shadow_slant = vec2(0.45, 0.8)
 
 // `pixel` is the width of one pixel, in the reef's units.
-pub data Water { time: F32, reef_size: Vec2, camera: Camera2d, pixel: F32 }
+pub data Water { time: F32, reef_size: Vec2, pixel: F32 }
 
 // How much of a pixel a shape covers, given how far outside the shape that pixel is.
 pub fn Water.coverage(self, outside: F32) -> F32 {

@@ -27,3 +27,19 @@ canvas { position: fixed; inset: 0; width: 100%; height: 100%; touch-action: non
 
 .tag { position: fixed; translate: -50% 0; padding: 0 0.45rem; border-radius: 1rem; background: #04222e99; font-size: 0.72rem; white-space: nowrap; pointer-events: none; }
 .tag.above { translate: -50% -100%; }
+
+dialog { color: #eefaf6; background: #062733; }
+dialog h2 { font-style: italic; font-weight: 500; }
+dialog.roster { width: min(46rem, 100% - 2rem); max-width: none; }
+dialog.guide { width: min(36rem, 100% - 2rem); max-width: none; }
+.toolbar button { color: #eefaf6; }
+.toolbar button[aria-pressed="true"] { color: #04222e; background: #ffd98a; }
+
+@media (max-width: 640px) {
+  .masthead { top: 0.6rem; left: 0.8rem; right: 0.8rem; }
+  .masthead h1 { font-size: 1.35rem; }
+  .masthead p, .masthead .hint { font-size: 0.78rem; }
+  .toolbar { inset: auto auto 0.5rem 50%; translate: -50% 0; }
+  .journal { left: 0.5rem; bottom: 4rem; font-size: 0.75rem; }
+  .journal li:not(:last-child), main:has(.fish-card) .journal { display: none; }
+}

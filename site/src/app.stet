@@ -1,42 +1,47 @@
 // The page: a canvas that fills the window, with a few words and controls over it.
 import browser
 import extra/gestures
+import widgets/shortcuts
 import widgets/toasts
-import ./page/captions { Journal, PairTags }
+import ./page/captions { Journal, Masthead, PairTags }
 import ./page/card { FishCard }
+import ./page/commands
 import ./page/controls { Toolbar }
+import ./page/guide { Guide }
+import ./page/roster { Roster }
 import ./stage
 
 view Page() {
-  var pointers = gestures.Pointers.new()
+  var keys = shortcuts.Listener()
 
-  <main class="dark">
-    <canvas
-      role="img"
-      aria-label="A reef, seen from above."
-      on.mount={stage.show_on(element)}
-      on.pointerdown={@pointers.press(event)}
-      on.pointermove={if @pointers.move(event) is not none { stage.drag(event) }}
-      on.pointerup={if @pointers.lift(event) { stage.tap(event) }}
-      on.pointercancel={@pointers.cancel(event)}
-    ></canvas>
-    if stage.has_gpu == true { <PairTags/> }
-    <header class="masthead">
-      <h1>"Is That Rock Alive"</h1>
-      if stage.has_gpu == false {
-        <p role="alert">"This reef needs a browser with WebGPU."</p>
-      } else {
-        <p class="hunch">
-          "One of these sponges is a frogfish. It {captions.frogfish_status(stage.world.hunter)}."
-        </p>
-        <p class="hint">
-          <b>"Drag"</b>" to walk it. "<b>"Tap"</b>" to plant a sponge, or to follow a fish."
-        </p>
-      }
-    </header>
-    if stage.has_gpu == true { <Journal/> }
+  <main
+    class="dark"
+    on.keydown={if @keys.press(event, commands.all) is some(action) { commands.run(action) }}
+  >
+    <ReefCanvas/>
+    <Masthead/>
+    if stage.has_gpu == true {
+      <PairTags/>
+      <Journal/>
+      <Toolbar/>
+    }
     if stage.followed is some(id) { <FishCard id={id}/> }
-    <Toolbar/>
+    if commands.open_panel == :roster { <Roster on.close={commands.close_panel()}/> }
+    if commands.open_panel == :guide { <Guide on.close={commands.close_panel()}/> }
     <toasts.ToastList/>
   </main>
+}
+
+view ReefCanvas() {
+  var pointers = gestures.Pointers.new()
+
+  <canvas
+    role="img"
+    aria-label="A reef from above, where pairs of little fish inspect sponges, one of which is a frogfish."
+    on.mount={stage.show_on(element)}
+    on.pointerdown={@pointers.press(event)}
+    on.pointermove={if @pointers.move(event) is not none { stage.drag(event) }}
+    on.pointerup={if @pointers.lift(event) { stage.tap(event) }}
+    on.pointercancel={@pointers.cancel(event)}
+  ></canvas>
 }

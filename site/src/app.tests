@@ -3,6 +3,7 @@ import test_tabs { BrowserTab, TestColor, css, open_blank_tab, open_tab, wait }
 import ./lens { Lens }
 import ./life/fish { Fish, Temperament }
 import ./life/reef { Reef }
+import ./page/roster
 import ./paint/marks
 import ./paint/spots
 import ./paint/threads
@@ -19,15 +20,16 @@ fn open_reef() -> BrowserTab {
   tab.add_gpu()
   tab.resize(800, 500)
   tab.set_gpu_drawing(false)
+  tab.set_frame_rate(10)
   tab.visit("/")
-  wait(100ms)
+  wait(300ms)
   tab
 }
 
 // Drawing is slow in a test, so it's only turned on for the frames that are looked at.
 fn draw(tab: BrowserTab) {
   tab.set_gpu_drawing(true)
-  wait(34ms)
+  wait(200ms)
   tab.set_gpu_drawing(false)
 }
 
@@ -236,6 +238,57 @@ test "the frogfish can be found, and is drawn larger in the middle of the window
   camera = Lens { center: reef.hunter.at, zoom: 1.9 }.camera(reef.size, 1.6)
   shown_at = (reef.hunter.at - camera.top_left) * 1.9
   expect colors_around(tab, shown_at, 4.5).count(is_sponge) >= 4
+}
+
+test "the roster ranks the shoal by reputation, and leads to any fish" {
+  set_time_limit(12m)
+  (tab, reef) = (open_reef(), opening())
+  best = roster.rows(reef.shoal).sorted_by(row => -row.reputation)[0]
+  tab.click("Meet the shoal")
+  expect tab.texts(css(".roster tbody td"))[..5]
+    == [best.name, best.temperament, "+{best.reputation}", "{best.kept_up}", "{best.hung_back}"]
+
+  tab.click(best.name)
+  expect tab.count(css(".roster")) == 0 and tab.texts(css(".fish-card h2")) == [best.name]
+}
+
+test "the keys walk the frogfish, plant sponges and open the guide" {
+  set_time_limit(12m)
+  tab = open_reef()
+  tab.press("left")
+  expect tab.is_visible("One of these sponges is a frogfish. It is walking on its fins.")
+  tab.press("s")
+  tab.press("s")
+  expect tab.is_visible("There's no room for a sponge just there.")
+  tab.press("?")
+  expect tab.texts(css("dialog h2")) == ["Field guide"]
+  tab.click("Back to the reef")
+  expect tab.count(css("dialog")) == 0
+}
+
+test "the reef stands still while it's paused, and Hurry runs it four times as fast" {
+  set_time_limit(12m)
+  tab = open_reef()
+  var reef = opening()
+  wait(10s)
+  expect tab.texts(css(".journal li")) == reef.journal.entries.map(entry => entry.text)
+
+  tab.click("Hurry")
+  play(tab, 10s)
+  for _ in 0..40 * 60 { reef.step() }
+  expect tab.texts(css(".journal li")) == reef.journal.entries.map(entry => entry.text)
+}
+
+test "the reef is drawn again as it was, after the browser takes its GPU away" {
+  set_time_limit(12m)
+  (tab, reef) = (open_reef(), opening())
+  place = open_meadow(reef)
+  tap(tab, place)
+  play(tab, 1s)
+  tab.lose_gpu()
+  wait(10s)
+  draw(tab)
+  expect colors_around(tab, place, 2).count(is_sponge) >= 4
 }
 
 test "a browser without WebGPU is told so" {

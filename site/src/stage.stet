@@ -55,8 +55,16 @@ pub fn tap(event: PointerEvent) {
   if @world.fish_near(at) is some(id) { return watch(:fish(id)) }
   if @world.hunter.lump().gap_to(at) < 0.5 { return toggle_frogfish() }
   if @world.uproot(at) { return }
+  plant(at)
+}
+
+fn plant(at: Vec2) {
   @world.plant(at) catch refusal { toasts.show(excuse(refusal)) }
 }
+
+pub fn plant_by_frogfish() { plant(@world.hunter.at + @world.hunter.forward() * 13) }
+
+pub fn nudge_frogfish(way: Vec2) { @world.lead_frogfish(@world.hunter.at + way * 8) }
 
 pub fn drag(event: PointerEvent) { @world.lead_frogfish(place_under(event)) }
 

@@ -3,6 +3,22 @@ import ../life/frogfish { Frogfish }
 import ../life/shoal { Shoal }
 import ../stage
 
+pub view Masthead() {
+  live status = frogfish_status(stage.world.hunter)
+
+  <header class="masthead">
+    <h1>"Is That Rock Alive"</h1>
+    if stage.has_gpu == false {
+      <p role="alert">"This reef needs a browser with WebGPU."</p>
+    } else {
+      <p>"One of these sponges is a frogfish. It {@status}."</p>
+      <p class="hint">
+        <b>"Drag"</b>" to walk it. "<b>"Tap"</b>" to plant a sponge, or to follow a fish."
+      </p>
+    }
+  </header>
+}
+
 pub view Journal() {
   live entries = stage.world.journal.entries
 
@@ -11,7 +27,7 @@ pub view Journal() {
   </ol>
 }
 
-pub fn frogfish_status(hunter: Frogfish) -> Str {
+fn frogfish_status(hunter: Frogfish) -> Text {
   if hunter.goal is not none { return "is walking on its fins" }
   if not hunter.is_hungry() { return "is digesting" }
   if hunter.is_found_out { return "has been found out" }

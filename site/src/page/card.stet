@@ -3,6 +3,7 @@ import icons { Icon }
 import ../life/fish { Fish }
 import ../life/journal
 import ../life/reef { Reef }
+import ../life/shoal { Shoal }
 import ../rules/ids { FishId }
 import ../rules/trust { Bond }
 import ../stage
@@ -10,12 +11,12 @@ import ../stage
 pub data Partner { key id: FishId, name: Text, bond: Bond }
 
 // Those that it has inspected with, from the most trusted.
-pub fn partners(reef: Reef, id: FishId) -> List<Partner> {
-  reef.shoal.fish
+pub fn partners(group: Shoal, id: FishId) -> List<Partner> {
+  group.fish
     .map(other => Partner {
       id: other.id,
       name: other.name,
-      bond: reef.shoal.society.bond(id, other.id),
+      bond: group.society.bond(id, other.id),
     })
     .filter(partner => not partner.bond.is_stranger())
     .sorted_by(partner => -partner.bond.rating)
@@ -44,7 +45,7 @@ pub fn signed(rating: Int) -> Text {
 
 pub view FishCard(id: FishId) {
   live one = stage.world.shoal.fish[id]
-  live known = partners(stage.world, id)
+  live known = partners(stage.world.shoal, id)
 
   <aside class="fish-card glass" aria-label="The fish that you're following">
     <header>

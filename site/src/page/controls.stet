@@ -2,36 +2,32 @@
 import icons { Icon }
 import widgets/tooltips
 import ../stage
+import ./commands { Action }
 
 pub view Toolbar() {
   <div class="toolbar glass" role="group" aria-label="Controls">
-    <button
-      class="ghost icon"
-      aria-label="Find the frogfish"
-      data-tip="Find the frogfish"
-      aria-pressed={stage.subject == :frogfish}
-      on.click={stage.toggle_frogfish()}
-    >
-      <Icon name={icons.scan_eye}/>
-    </button>
-    <button
-      class="ghost icon"
-      aria-label="Pause"
-      data-tip="Pause"
-      aria-pressed={stage.is_paused}
-      on.click={stage.toggle_pause()}
-    >
-      <Icon name={if stage.is_paused { icons.play } else { icons.pause }}/>
-    </button>
-    <button
-      class="ghost icon"
-      aria-label="Hurry"
-      data-tip="Four times as fast"
-      aria-pressed={stage.is_hurried}
-      on.click={stage.toggle_hurry()}
-    >
-      <Icon name={icons.fast_forward}/>
-    </button>
+    <Tool action={:find} is_on={stage.subject == :frogfish}><Icon name={icons.scan_eye}/></Tool>
+    <Tool action={:roster}><Icon name={icons.fish}/></Tool>
+    <Tool action={:pause} is_on={stage.is_paused}><Icon name={icons.pause}/></Tool>
+    <Tool action={:hurry} is_on={stage.is_hurried}><Icon name={icons.fast_forward}/></Tool>
+    <Tool action={:guide}><Icon name={icons.book_open}/></Tool>
   </div>
   <tooltips.Tooltips/>
+}
+
+// `is_on` is none for a button that isn't a switch.
+view Tool(action: Action, is_on: Bool? = none, children: view()) {
+  command =
+    commands.all.first_where(one => one.id == action) else panic("every action has a command")
+
+  <button
+    class="ghost icon"
+    aria-label={command.label}
+    aria-pressed={is_on}
+    data-tip={command.label}
+    data-tip-keys={command.keys.upper_ascii()}
+    on.click={commands.run(action)}
+  >
+    children()
+  </button>
 }

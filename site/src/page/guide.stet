@@ -1,0 +1,50 @@
+// What everything on the reef means, and what the viewer can do.
+import widgets/dialog
+import widgets/shortcuts
+import ./commands
+
+pub view Guide(on.close) {
+  <dialog.Dialog class="guide" aria-label="Field guide" on.close={on.close()}>
+    <h2>"Field guide"</h2>
+    <p>
+      "The shoal can't feed by a lump until somebody has checked it. So two fish edge up to it by turns, and each remembers whether the other kept up. A verdict lasts about a minute."
+    </p>
+    <ul class="legend">
+      <li>
+        <i class="bold"></i>
+        <i class="steady"></i>
+        <i class="timid"></i>
+        "Orange fish are bold, striped ones steady and blue ones timid."
+      </li>
+      <li>
+        <i class="thread"></i>
+        "A gold thread joins two that trust each other, and brightens as they do."
+      </li>
+      <li>
+        <i class="safe"></i>
+        <i class="danger"></i>
+        <i class="unsure"></i>
+        "Around each lump is a bead for each fish: harmless, dangerous or no idea."
+      </li>
+      <li>
+        <i class="stone"></i>
+        <i class="stone"></i>
+        <i class="danger"></i>
+        "Stepping stones light up as an inspector dares them, in red once it has hung back."
+      </li>
+    </ul>
+    <p>
+      <b>"Drag"</b>
+      " to walk the frogfish. It hides best between two sponges, where a pair that stops short will take it for a third. "
+      <b>"Tap"</b>
+      " the floor to plant a sponge, a sponge to pull it up, or a fish to follow it and see its grudges."
+    </p>
+    <details>
+      <summary>"Keys"</summary>
+      <shortcuts.Sheet commands={commands.all}/>
+    </details>
+    <footer>
+      <button class="primary" autofocus on.click={on.close()}>"Back to the reef"</button>
+    </footer>
+  </dialog.Dialog>
+}

@@ -8,6 +8,7 @@ main { color: #eefaf6; }
 canvas { position: fixed; inset: 0; width: 100%; height: 100%; touch-action: none; }
 
 .masthead { position: fixed; top: 1rem; left: 1.25rem; pointer-events: none; text-shadow: 0 1px 6px #001a24; }
+.masthead::before { content: ""; position: absolute; inset: -2.5rem -1.5rem -0.8rem -3rem; z-index: -1; border-radius: 2rem; background: #03202ee0; filter: blur(16px); }
 .masthead h1 { margin: 0; font-size: 1.7rem; font-style: italic; font-weight: 500; }
 
 .glass { background: #04222ecc; border: 1px solid #bff5ea22; border-radius: 12px; backdrop-filter: blur(6px); }
@@ -18,9 +19,9 @@ canvas { position: fixed; inset: 0; width: 100%; height: 100%; touch-action: non
 .masthead b { color: #ffd98a; font-weight: 600; }
 
 .journal { position: fixed; left: 1rem; bottom: 1rem; margin: 0; padding: 0; max-width: calc(100% - 2rem); display: grid; justify-items: start; gap: 3px; list-style: none; font-size: 0.82rem; pointer-events: none; }
-.journal li { margin: 0; padding: 0.15rem 0.7rem 0.15rem 0.6rem; opacity: 0.6; transition: opacity 1s; }
+.journal li { margin: 0; padding: 0.15rem 0.7rem 0.15rem 0.6rem; opacity: 0.75; transition: opacity 1s; }
 .journal li::before { content: ""; display: inline-block; width: 0.5em; height: 0.5em; margin: 0 0.6em 0.1em 0; border-radius: 50%; background: #9db8bd; }
-.journal li:nth-last-child(2) { opacity: 0.8; }
+.journal li:nth-last-child(2) { opacity: 0.88; }
 .journal li:last-child { opacity: 1; }
 .journal .tone-safe::before { background: #3cf0b4; }
 .journal .tone-alarming::before { background: #ff6458; }
@@ -28,8 +29,8 @@ canvas { position: fixed; inset: 0; width: 100%; height: 100%; touch-action: non
 .tag { position: fixed; translate: -50% 0; padding: 0 0.45rem; border-radius: 1rem; background: #04222e99; font-size: 0.72rem; white-space: nowrap; pointer-events: none; }
 .tag.above { translate: -50% -100%; }
 
-dialog { color: #eefaf6; background: #062733; }
-dialog h2 { font-style: italic; font-weight: 500; }
+dialog { --background: #062733; --card: #062733; --popover: #062733; --row-background: #062733; color: #eefaf6; background: #062733; }
+dialog h2, .fish-card h2 { font: italic 500 1.4rem var(--font-heading); }
 dialog.roster { width: min(46rem, 100% - 2rem); max-width: none; }
 dialog.guide { width: min(36rem, 100% - 2rem); max-width: none; }
 .toolbar button { color: #eefaf6; }

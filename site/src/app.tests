@@ -291,6 +291,14 @@ test "the reef is drawn again as it was, after the browser takes its GPU away" {
   expect colors_around(tab, place, 2).count(is_sponge) >= 4
 }
 
+test "corals fringe the reef" {
+  set_time_limit(12m)
+  tab = open_reef()
+  draw(tab)
+  edge = List.filled_by(40, k => color_at(tab, vec2(158, F32(20 + k * 2))))
+  expect edge.count(color => color.r > 100 and color.r > color.g) >= 4
+}
+
 test "a browser without WebGPU is told so" {
   tab = open_tab("/")
   wait(50ms)

@@ -1,6 +1,6 @@
 .fish-card { position: fixed; top: 4.5rem; right: 1rem; width: 16.5rem; max-height: calc(100% - 5.5rem); overflow: auto; padding: 0.6rem 0.9rem 0.8rem; font-size: 0.85rem; }
 header { display: flex; align-items: center; justify-content: space-between; }
-h2 { margin: 0; font-size: 1.35rem; font-style: italic; font-weight: 500; }
+h2 { margin: 0; }
 p { margin: 0.25rem 0; color: #c4e4df; }
 ul { margin: 0; padding: 0; list-style: none; }
 li { display: grid; grid-template-columns: 4.6rem 1fr 2.3rem; align-items: center; gap: 0 0.4rem; margin: 0.45rem 0 0; }

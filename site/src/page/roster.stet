@@ -41,12 +41,12 @@ pub fn rows(group: Shoal) -> List<Row> {
 pub view Roster(on.close) {
   var census = rows(stage.world.shoal)
   live columns = [
-    data_table.column("name", "Fish"),
-    data_table.column("temperament", "Nature"),
+    data_table.column("name", "Fish", width: 100),
+    data_table.column("temperament", "Nature", width: 90),
     data_table.column("reputation", "Reputation", numeric: true),
     data_table.column("kept_up", "Kept up", numeric: true),
     data_table.column("hung_back", "Hung back", numeric: true),
-    data_table.column("best_friend", "Trusts most"),
+    data_table.column("best_friend", "Trusts most", width: 130),
   ]
   live table = data_table.table(
     @census,

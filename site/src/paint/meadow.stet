@@ -1,7 +1,10 @@
 // The sand, and the weed that stands on it wherever it hasn't been grazed.
 import gpu
 import graphics { Fragment, Grid }
-import shading { Quad, Rgb, Rgba, Vec2, direction, mix, noise, random, rgb, sin, smoothstep, vec2 }
+import shading {
+  Quad, Rgb, Rgba, Vec2, direction, floor, fract, mix, noise, random, rgb, sin, smoothstep, step,
+  vec2,
+}
 import ../life/turf { Turf }
 import ./water { Water }
 
@@ -24,7 +27,8 @@ fn Meadow.height_at(self, at: Vec2) -> F32 { @heights.sample(at / @size, mix) }
 pub fn Meadow.floor_color(self, at: Vec2) -> Rgb {
   specks = noise(at.rotate(vec2(2.6, 1.9))) * 0.6 + noise(at * 1.1) * 0.4
   height = @height_at(at)
-  damp_sand = sand_color(at).mix(rgb(0.36, 0.4, 0.17), smoothstep(0.2, 0.7, height) * 0.7)
+  damp_sand =
+    with_starfish(sand_color(at), at).mix(rgb(0.36, 0.4, 0.17), smoothstep(0.2, 0.7, height) * 0.7)
   stubble = rgb(0.09, 0.24, 0.05).mix(weed_color(at) * 0.55, smoothstep(0.45, 0.85, height))
   damp_sand.mix(stubble, smoothstep(0.5, 0.62, height + (specks - 0.5) * 0.75))
 }
@@ -33,6 +37,30 @@ fn sand_color(at: Vec2) -> Rgb {
   ripple = sin(at.x * 2.3 + at.y * 1.2 + noise(at * 0.22) * 9)
   grain = noise(at * 7) - 0.5
   rgb(0.8, 0.56, 0.32) * (0.88 + ripple * 0.09 + grain * 0.2)
+}
+
+// Starfish and shells lie all over the floor, and only show once the weed above them is eaten.
+fn with_starfish(sand: Rgb, at: Vec2) -> Rgb {
+  cell = (at / 7).map(floor)
+  luck = water.scatter(cell)
+  offset = at - (cell + luck * 0.6 + vec2(0.2, 0.2)) * 7
+  kind = fract(luck.x * 13)
+  angle = offset.y.atan2(offset.x + 0.0001) + luck.y * 20
+  arms = 0.36 + 0.75 * (1 - sin(angle * 2.5).abs()).powi(2)
+  (radius, color) = if kind < 0.16 {
+    (arms, rgb(0.9, 0.13, 0.05).mix(rgb(0.1, 0.2, 0.75), step(0.1, kind)))
+  } else {
+    (
+      0.12 + kind * 0.25 + sin(angle * 2) * 0.05,
+      rgb(1.1, 0.85, 0.7).mix(rgb(0.4, 0.3, 0.24), luck.y),
+    )
+  }
+
+  shadow = smoothstep(radius + 0.25, radius - 0.2, (offset - water.shadow_slant * 0.15).length())
+  (sand * (1 - shadow * 0.45)).mix(
+    color * (1.15 - offset.length() * 0.4),
+    smoothstep(0.06, -0.06, offset.length() - radius),
+  )
 }
 
 // The meadow is a patchwork of blue-green and olive.

@@ -5,6 +5,7 @@ import graphics { Frame, RenderPass }
 import shading { Camera2d, Rgb, Vec2, black, exp, transparent, vec2 }
 import ../life/reef { Reef }
 import ../rules/ids { FishId }
+import ./corals { Branch }
 import ./effects { Effects }
 import ./fishes
 import ./hunter
@@ -16,9 +17,11 @@ import ./sponges
 import ./water { Water }
 
 // What never changes, and so stays on the GPU.
-pub type Scenery { blades: gpu.Buffer<Blade> }
+pub type Scenery { blades: gpu.Buffer<Blade>, branches: gpu.Buffer<Branch> }
 
-pub fn Scenery.new(reef_size: Vec2) -> Scenery { Scenery { blades: meadow.blades(reef_size) } }
+pub fn Scenery.new(reef_size: Vec2) -> Scenery {
+  Scenery { blades: meadow.blades(reef_size), branches: corals.branches(reef_size) }
+}
 
 pub fn Scenery.draw(
   self,
@@ -34,6 +37,7 @@ pub fn Scenery.draw(
   picture = frame.render_to_texture(frame.width, frame.height, transparent, (edit pass) => {
     pass.camera = camera
     @draw_floor(edit pass, reef, water)
+    corals.draw(edit pass, @branches, water)
     sponges.draw(edit pass, reef.sponges, water)
     hunter.draw(edit pass, reef.hunter, water)
     fishes.draw_shadows(edit pass, reef.shoal.fish)

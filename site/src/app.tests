@@ -1,5 +1,5 @@
-import shading { Vec2, direction, vec2 }
-import test_tabs { BrowserTab, TestColor, css, open_blank_tab, open_tab, wait }
+import shading { vec2 }
+import test_tabs { css, open_tab, wait }
 import ./lens { Lens }
 import ./life/fish { Fish, Temperament }
 import ./life/reef { Reef }
@@ -7,65 +7,12 @@ import ./page/roster
 import ./paint/marks
 import ./paint/spots
 import ./paint/threads
+import ./probes {
+  color_at, colors_around, drag_to, draw, is_clear_of_fish, is_gold, is_in_view, is_mint, is_red,
+  is_sand, is_sponge, is_weed, looks, open_meadow, open_reef, opening, play, play_until, tap,
+}
 
 with test_tabs
-
-// The reef that the page opens with, so that a test knows where to look.
-fn opening() -> Reef { Reef.lived_in(stage.seed, 1.6) }
-
-// The page starts paused for someone who has asked for less motion.
-fn open_reef() -> BrowserTab {
-  tab = open_blank_tab()
-  tab.set_reduced_motion(true)
-  tab.add_gpu()
-  tab.resize(800, 500)
-  tab.set_gpu_drawing(false)
-  tab.set_frame_rate(10)
-  tab.visit("/")
-  wait(300ms)
-  tab
-}
-
-// Drawing is slow in a test, so it's only turned on for the frames that are looked at.
-fn draw(tab: BrowserTab) {
-  tab.set_gpu_drawing(true)
-  wait(200ms)
-  tab.set_gpu_drawing(false)
-}
-
-fn is_weed(color: TestColor) -> Bool { color.g > 40 and color.g > color.r + 25 and color.r < 110 }
-
-fn is_sponge(color: TestColor) -> Bool { color.r > 130 and color.r > min(color.g, color.b) + 55 }
-
-// The window shows the reef at five pixels to the unit.
-fn color_at(tab: BrowserTab, place: Vec2) -> TestColor {
-  tab.color_at(css("canvas"), F64(place.x) * 5.0, F64(place.y) * 5.0)
-}
-
-// Eight colors from a circle, since any one pixel of a sponge may be in a hole.
-fn colors_around(tab: BrowserTab, center: Vec2, radius: F32) -> List<TestColor> {
-  List.filled_by(8, k => color_at(tab, center + direction(F32(k) * 0.785) * radius))
-}
-
-fn tap(tab: BrowserTab, place: Vec2) {
-  tab.point_at(css("canvas"), F64(place.x) * 5.0, F64(place.y) * 5.0)
-  tab.pointer_down()
-  tab.pointer_up()
-}
-
-fn play(tab: BrowserTab, time: Duration) {
-  tab.click("Pause")
-  wait(time)
-  tab.click("Pause")
-}
-
-fn looks(color: TestColor, temperament: Temperament) -> Bool {
-  match temperament {
-    :bold => color.r > 200 and color.b < 150
-    :steady => color.r > 200 and color.g > 200
-    :timid => color.b > 200 and color.r < 200
-  }
-}
 
 test "each fish is drawn where it is, in the colors of its temperament" {
   set_time_limit(12m)
@@ -80,21 +27,6 @@ test "each fish is drawn where it is, in the colors of its temperament" {
   }
 }
 
-// The place that's farthest from any lump or fish, away from the edges and the page's own words.
-fn open_meadow(reef: Reef) -> Vec2 {
-  places = List.filled_by(300, k => vec2(F32(25 + k % 25 * 9 / 2), F32(25 + k / 25 * 4)))
-  things = reef.lumps().map(lump => lump.at) + reef.shoal.fish.map(one => one.at)
-  places.max_by(place => things.map(thing => (thing - place).length()).min() else 0)
-    else panic("there are no places")
-}
-
-fn is_sand(color: TestColor) -> Bool { color.r > 130 and color.g > 130 and color.r > color.b + 15 }
-
-fn is_in_view(reef: Reef, place: Vec2) -> Bool {
-  reef.lumps().all(lump => lump.gap_to(place) > 3.5)
-    and reef.shoal.fish.all(one => one.distance_to(place) > 5)
-}
-
 test "sand shows where the weed has been grazed" {
   set_time_limit(12m)
   (tab, reef) = (open_reef(), opening())
@@ -103,14 +35,6 @@ test "sand shows where the weed has been grazed" {
   barest =
     places.filter(place => is_in_view(reef, place)).sorted_by(place => reef.turf.height_at(place))
   expect List.filled_by(10, k => color_at(tab, barest[k * 5])).count(is_sand) >= 8
-}
-
-fn is_gold(color: TestColor) -> Bool { color.r > 190 and color.g > 160 and color.r > color.b + 55 }
-
-fn is_mint(color: TestColor) -> Bool { color.g > 200 and color.g > color.r + 60 }
-
-fn is_clear_of_fish(reef: Reef, place: Vec2) -> Bool {
-  reef.shoal.fish.all(one => one.distance_to(place) > 3)
 }
 
 test "a gold thread runs between friends" {
@@ -159,13 +83,6 @@ test "a tap plants a sponge in the weed, and another pulls it up and leaves bare
   expect colors_around(tab, place, 2).all(is_sand)
 }
 
-fn drag_to(tab: BrowserTab, place: Vec2) {
-  tab.point_at(css("canvas"), 400.0, 480.0)
-  tab.pointer_down()
-  tab.point_at(css("canvas"), F64(place.x) * 5.0, F64(place.y) * 5.0)
-  tab.pointer_up()
-}
-
 test "a drag walks the frogfish there, and plants nothing" {
   set_time_limit(12m)
   (tab, reef) = (open_reef(), opening())
@@ -200,7 +117,16 @@ test "the page tells what has happened, who is inspecting, and what the frogfish
   expect tab.is_visible("One of these sponges is a frogfish. It is walking on its fins.")
 }
 
-test "tapping a fish shows how it rates its partners" {
+// A fish, and the one that it thinks least of.
+fn deepest_grudge(reef: Reef) -> (Fish, Fish) {
+  pairs = reef.shoal.fish.flat_map(a => reef.shoal.fish.map(b => (a, b)))
+  pairs
+      .filter(((a, _)) => 25 < a.at.y < 80)
+      .min_by(((a, b)) => reef.shoal.society.rating(a.id, b.id))
+    else panic("there are no fish")
+}
+
+test "tapping a fish shows how it rates its partners, and draws its grudge in red" {
   set_time_limit(12m)
   (tab, reef) = (open_reef(), opening())
   society = reef.shoal.society
@@ -216,17 +142,19 @@ test "tapping a fish shows how it rates its partners" {
   expect tab.texts(css(".fish-card .grudge small"))
     .has("kept up {bond.times_kept_up}, hung back {bond.times_hung_back}")
 
+  // The grudge is a dashed line that may bow, so this looks at a patch on the way to the shirker.
+  wait(4s)
+  draw(tab)
+  camera = Lens { center: one.at, zoom: 1.9 }.camera(reef.size, 1.6)
+  way = (shirker.at - one.at).normalize_or_zero()
+  patch = List.filled_by(
+    60,
+    k => one.at + way * (4 + F32(k / 20) * 0.6) + way.perpendicular() * (F32(k % 20) * 0.15 - 1.5),
+  )
+  expect patch.any(place => is_red(color_at(tab, (place - camera.top_left) * 1.9)))
+
   tab.click("Stop following")
   expect tab.count(css(".fish-card")) == 0
-}
-
-// A fish, and the one that it thinks least of.
-fn deepest_grudge(reef: Reef) -> (Fish, Fish) {
-  pairs = reef.shoal.fish.flat_map(a => reef.shoal.fish.map(b => (a, b)))
-  pairs
-      .filter(((a, _)) => 25 < a.at.y < 80)
-      .min_by(((a, b)) => reef.shoal.society.rating(a.id, b.id))
-    else panic("there are no fish")
 }
 
 test "the frogfish can be found, and is drawn larger in the middle of the window" {
@@ -238,6 +166,40 @@ test "the frogfish can be found, and is drawn larger in the middle of the window
   camera = Lens { center: reef.hunter.at, zoom: 1.9 }.camera(reef.size, 1.6)
   shown_at = (reef.hunter.at - camera.top_left) * 1.9
   expect colors_around(tab, shown_at, 4.5).count(is_sponge) >= 4
+}
+
+test "a strike shows a gaping mouth, and a red ripple spreads from it" {
+  set_time_limit(12m)
+  tab = open_reef()
+  var reef = opening()
+  play_until(tab, edit reef, now => 0.12 < now.hunter.since_strike < 0.25)
+  draw(tab)
+
+  // The ripple crosses the mouth, so only part of that is dark.
+  throat = List.filled_by(8, k => reef.hunter.at + reef.hunter.forward() * (4.6 + F32(k) * 0.4))
+  expect throat.map(place => color_at(tab, place)).any(color => color.g < color.r < 110)
+
+  play_until(tab, edit reef, now => now.hunter.since_strike > 0.55)
+  draw(tab)
+  behind = List.filled_by(40, k => reef.hunter.at - reef.hunter.forward() * (8.5 + F32(k) * 0.15))
+  expect behind.any(place => color_at(tab, place).r > 190 and color_at(tab, place).g < 160)
+}
+
+test "a frogfish that's trusted dangles a pink lure" {
+  set_time_limit(12m)
+  tab = open_reef()
+  var reef = opening()
+  play_until(
+    tab,
+    edit reef,
+    now => now.hunter.lure > 0.98 and is_clear_of_fish(now, now.hunter.bait()),
+  )
+  draw(tab)
+  expect tab.is_visible("One of these sponges is a frogfish. It is waving its lure.")
+  near_tip = List.filled_by(25, k => vec2(F32(k % 5) - 2, F32(k / 5) - 2) * 0.35)
+  expect near_tip
+    .map(offset => color_at(tab, reef.hunter.bait() - reef.hunter.forward() * 0.5 + offset))
+    .any(color => color.r > 220 and color.b > color.g + 15)
 }
 
 test "the roster ranks the shoal by reputation, and leads to any fish" {

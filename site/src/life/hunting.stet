@@ -4,8 +4,9 @@ import ./fish { Fish }
 import ./frogfish { Frogfish }
 import ./shoal { Shoal }
 
-// It lets a clearing get started before it fishes, so that more come.
-const seconds_before_luring: F32 = 7
+// It lets a clearing get started before it fishes, and lets a crowd gather before it strikes.
+const seconds_before_luring: F32 = 5
+const seconds_before_striking: F32 = 11
 const digesting_seconds: F32 = 30
 const seconds_before_leaving: F32 = 16
 
@@ -30,7 +31,7 @@ pub fn step(edit hunter: Frogfish, edit group: Shoal, seconds: F32) {
   is_luring = hunter.trusted_for > seconds_before_luring
   hunter.lure += ((if is_luring { 1 } else { 0 }) - hunter.lure) * (seconds * 1.5)
 
-  if not is_luring or hunter.lure < 0.9 { return }
+  if hunter.trusted_for < seconds_before_striking { return }
   prey = grazers.first_where(one => one.distance_to(hunter.bait()) < 3) else return
   swallow(edit hunter, edit group, prey)
 }

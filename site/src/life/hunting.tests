@@ -52,8 +52,8 @@ test "it takes a fooled grazer at the lure, but only once it has waited" {
   group.fish[4].at = hunter.bait()
   group.fish[5].at = hunter.bait()
   group.fish[5].activity = :grazing(Meal { shelter: 0, at: hunter.bait() })
-  for _ in 0..70 { step(edit hunter, edit group, 0.1) }
-  expect hunter.meals == 0
+  for _ in 0..100 { step(edit hunter, edit group, 0.1) }
+  expect hunter.meals == 0 and hunter.lump().bait is not none
 
   for _ in 0..30 { step(edit hunter, edit group, 0.1) }
   expect hunter.meals == 1 and group.fish[5].activity is :caught(_)

@@ -25,7 +25,7 @@ const walking_lobes: [Vec3; lobe_count] = [
 data Figure { body: Hide, forward: Vec2, stride: F32, showing: F32, gape: F32, lure: F32 }
 
 fn Figure.new(hunter: Frogfish) -> Figure {
-  showing = max(hunter.sprawl, (1 - hunter.blended_in()).powi(2) * 0.6)
+  showing = max(hunter.sprawl, (1 - hunter.blended_in()).powi(2) * 0.85)
   forward = direction(hunter.heading + sin(hunter.stride) * 0.13 * hunter.sprawl)
   gape = smoothstep(0, 0.06, hunter.since_strike) * smoothstep(0.75, 0.25, hunter.since_strike)
   swell = 1 + gape * 0.3 + saturate(hunter.digesting / 30) * 0.12
@@ -94,7 +94,7 @@ fn Figure.fan(self, place: Vec2, way: Vec2, full_length: F32, sea: Water) -> Rgb
 // In disguise, its eyes narrow to specks that might be pores.
 fn Figure.eye(self, place: Vec2, sea: Water) -> Rgba {
   size = mix(0.3, 0.66, @showing)
-  offset = place - vec2(2.2 - @gape * 0.8, 1.45 + @gape * 0.9)
+  offset = place - vec2(2.2 - @gape * 1.2, 1.45 + @gape * 0.9)
   pupil = sea.coverage((offset - vec2(0.22, 0.05) * size).length() - size * 0.52)
   iris: Rgb =
     rgb(2.2, 1.9, 1.0).mix(@body.color * 0.25, smoothstep(0.75, 1, offset.length() / size))
@@ -103,10 +103,10 @@ fn Figure.eye(self, place: Vec2, sea: Water) -> Rgba {
 
 // Its mouth points upward, so from above it's a long frown that opens into a pit.
 fn Figure.mouth(self, place: Vec2, sea: Water) -> Rgba {
-  ahead = place.x - 3.2 - @gape * 0.9 + place.y * place.y * 0.13 * (1 - @gape)
+  ahead = place.x - 3.2 - @gape * 0.3 + place.y * place.y * 0.13 * (1 - @gape)
   half_size = vec2(0.11 + @gape * 1.9, 1.6 + @gape * 0.9)
   outside = ((vec2(ahead, place.y) / half_size).length() - 1) * half_size.x
-  lips = @body.color * 0.8 + rgb(0.5, 0.3, 0.3)
+  lips = @body.color * 0.8 + rgb(0.2, 0.06, 0.06)
   color = lips.mix(rgb(0.03, 0, 0.005), sea.coverage(outside))
   premultiplied(
     color.with_alpha(sea.coverage(outside - 0.1 - @gape * 0.3) * smoothstep(0.1, 0.4, @showing))
@@ -124,9 +124,9 @@ fn Figure.fishing_rod(self, place: Vec2, sea: Water) -> Rgba {
     vec2(0, -0.8),
     vec2(0, 0.8),
   )
-  glow = rgb(1.2, 0.5, 0.6) * smoothstep(2, 0, along.length()).powi(2)
+  glow = rgb(1.2, 0.2, 0.5) * smoothstep(2, 0, along.length()).powi(2)
   drawn = over(
-    premultiplied(rgb(3, 1.3, 1.5).with_alpha(sea.coverage(worm - 0.22))),
+    premultiplied(rgb(3, 0.2, 0.7).with_alpha(sea.coverage(worm - 0.22))),
     premultiplied(rgb(0.1, 0.04, 0.04).with_alpha(rod)),
   )
   (drawn + glow.with_alpha(0)) * saturate(@lure * 3)

@@ -1,0 +1,124 @@
+// Helpers for the tests of the page.
+import shading { Vec2, direction, vec2 }
+import test_tabs { BrowserTab, TestColor, css, open_blank_tab, wait }
+import ./life/fish { Temperament }
+import ./life/reef { Reef }
+import ./stage
+
+// ## Driving the page
+
+// The reef that the page opens with, so that a test knows where to look.
+pub fn opening() -> Reef { Reef.lived_in(stage.seed, 1.6) }
+
+// The page starts paused for someone who has asked for less motion.
+pub fn open_reef() -> BrowserTab {
+  tab = open_blank_tab()
+  tab.set_reduced_motion(true)
+  tab.add_gpu()
+  tab.resize(800, 500)
+  tab.set_gpu_drawing(false)
+  tab.set_frame_rate(10)
+  tab.visit("/")
+  wait(300ms)
+  tab
+}
+
+// Drawing is slow in a test, so it's only turned on for the frames that are looked at.
+pub fn draw(tab: BrowserTab) {
+  tab.set_gpu_drawing(true)
+  wait(200ms)
+  tab.set_gpu_drawing(false)
+}
+
+pub fn play(tab: BrowserTab, time: Duration) {
+  tab.click("Pause")
+  wait(time)
+  tab.click("Pause")
+}
+
+// Plays the page and the test's own reef together, a tenth of a second at a time, until the reef
+// shows what the test is waiting for.
+pub fn play_until(tab: BrowserTab, edit reef: Reef, is_ready: fn(Reef) -> Bool) {
+  var frames = 0
+  while not is_ready(reef) {
+    if frames == 3000 { panic("it didn't happen within five minutes") }
+    for _ in 0..6 { reef.step() }
+    frames += 1
+  }
+
+  play(tab, 100ms * frames)
+}
+
+pub fn tap(tab: BrowserTab, place: Vec2) {
+  tab.point_at(css("canvas"), F64(place.x) * 5.0, F64(place.y) * 5.0)
+  tab.pointer_down()
+  tab.pointer_up()
+}
+
+pub fn drag_to(tab: BrowserTab, place: Vec2) {
+  tab.point_at(css("canvas"), 400.0, 480.0)
+  tab.pointer_down()
+  tab.point_at(css("canvas"), F64(place.x) * 5.0, F64(place.y) * 5.0)
+  tab.pointer_up()
+}
+
+// ## Choosing where to look
+
+// The place that's farthest from any lump or fish, away from the edges and the page's own words.
+pub fn open_meadow(reef: Reef) -> Vec2 {
+  places = List.filled_by(300, k => vec2(F32(25 + k % 25 * 9 / 2), F32(25 + k / 25 * 4)))
+  things = reef.lumps().map(lump => lump.at) + reef.shoal.fish.map(one => one.at)
+  places.max_by(place => things.map(thing => (thing - place).length()).min() else 0)
+    else panic("there are no places")
+}
+
+pub fn is_in_view(reef: Reef, place: Vec2) -> Bool {
+  reef.lumps().all(lump => lump.gap_to(place) > 3.5)
+    and reef.shoal.fish.all(one => one.distance_to(place) > 5)
+}
+
+pub fn is_clear_of_fish(reef: Reef, place: Vec2) -> Bool {
+  reef.shoal.fish.all(one => one.distance_to(place) > 3)
+}
+
+// ## Reading the picture
+
+// The window shows the reef at five pixels to the unit.
+pub fn color_at(tab: BrowserTab, place: Vec2) -> TestColor {
+  tab.color_at(css("canvas"), F64(place.x) * 5.0, F64(place.y) * 5.0)
+}
+
+// Eight colors from a circle, since any one pixel of a sponge may be in a hole.
+pub fn colors_around(tab: BrowserTab, center: Vec2, radius: F32) -> List<TestColor> {
+  List.filled_by(8, k => color_at(tab, center + direction(F32(k) * 0.785) * radius))
+}
+
+pub fn is_weed(color: TestColor) -> Bool {
+  color.g > 40 and color.g > color.r + 25 and color.r < 110
+}
+
+pub fn is_sand(color: TestColor) -> Bool {
+  color.r > 130 and color.g > 130 and color.r > color.b + 15
+}
+
+pub fn is_sponge(color: TestColor) -> Bool {
+  color.r > 130 and color.r > min(color.g, color.b) + 55
+}
+
+pub fn is_gold(color: TestColor) -> Bool {
+  color.r > 190 and color.g > 160 and color.r > color.b + 55
+}
+
+pub fn is_mint(color: TestColor) -> Bool { color.g > 200 and color.g > color.r + 60 }
+
+pub fn is_red(color: TestColor) -> Bool {
+  color.r > 190 and color.r > color.g + 60 and color.r > color.b + 60
+}
+
+pub fn looks(color: TestColor, temperament: Temperament) -> Bool {
+  match temperament {
+    :bold => color.r > 200 and color.b < 150
+    :steady => color.r > 200 and color.g > 200
+    :timid => color.b > 200 and color.r < 200
+  }
+}

@@ -49,6 +49,9 @@ pub type Inspection {
 
 pub fn Inspection.new(asker: Volunteer, asked: Volunteer) -> Inspection {
   proved require asker.fish != asked.fish
+  claim (result.mover.fish, result.mover.standard) == (asker.fish, asker.standard)
+  claim (result.waiter.fish, result.waiter.standard) == (asked.fish, asked.standard)
+  claim result.front() == 0 and result.mover.balks == 0 and result.waiter.balks == 0
 
   Inspection {
     mover: Inspector { fish: asker.fish, standard: asker.standard },
@@ -60,6 +63,8 @@ pub fn Inspection.new(asker: Volunteer, asked: Volunteer) -> Inspection {
 pub fn Inspection.front(self) -> Pace { max(@mover.pace, @waiter.pace) }
 
 pub fn Inspection.includes(self, fish: FishId) -> Bool {
+  claim result == [@mover.fish, @waiter.fish].has(fish)
+
   @mover.fish == fish or @waiter.fish == fish
 }
 

@@ -73,6 +73,14 @@ fn Society.accepts(self, volunteer: Volunteer, partner: FishId) -> Bool {
 }
 
 pub fn Society.both_accept(self, a: Volunteer, b: Volunteer) -> Bool {
+  spec are_free = every _, pair in @pairs {
+    not pair.includes(a.fish) and not pair.includes(b.fish)
+  }
+
+  spec are_content =
+    @bonds[a.fish][b.fish].rating >= a.standard and @bonds[b.fish][a.fish].rating >= b.standard
+  claim result == (a.fish != b.fish and are_free and are_content)
+
   @accepts(a, b.fish) and @accepts(b, a.fish)
 }
 

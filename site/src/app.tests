@@ -92,6 +92,9 @@ test "a drag walks the frogfish there, and plants nothing" {
   expect colors_around(tab, reef.hunter.at, 1.5).count(is_sponge) >= 4
   expect colors_around(tab, place, 3).count(is_sponge) <= 1
 
+  // A ring in the frogfish's color marks where it's going.
+  expect colors_around(tab, place, 1.4).count(is_sponge) >= 4
+
   // The test's own reef tells it how long the walk takes.
   var rehearsal = copy reef
   rehearsal.lead_frogfish(place)

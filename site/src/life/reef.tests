@@ -36,6 +36,18 @@ test "pulling up a sponge leaves the others" {
   expect reef.sponges.map(sponge => sponge.at) == [vec2(60, 20)]
 }
 
+test "a new sponge inherits nothing that was known of one that was pulled up" {
+  var reef = Reef.lived_in(1, 1.6)
+  known = reef.sponges.first_where(sponge => {
+    reef.shoal.fish.any(one => reef.shoal.society.verdict(one.id, sponge.id) == :harmless)
+  }) else panic("no sponge is trusted")
+
+  expect reef.uproot(known.at)
+  reef.plant(known.at)
+  expect reef.sponges.last()?.id == known.id
+  expect reef.shoal.fish.all(one => reef.shoal.society.verdict(one.id, known.id) is none)
+}
+
 test "a frogfish that walks off is a stranger again, and its inspectors go home" {
   var reef = Reef(2, 1.6)
   while not reef.shoal.outings.has(0)

@@ -1,0 +1,77 @@
+import shading { vec2 }
+import ../rules/inspection { Nature }
+
+const rock = Lump { id: 1, at: vec2(50, 50), radius: 5, nature: Nature.sponge() }
+
+// Fish 0, 1 and 2 are in a row beside the rock, and the rest are too far away to ask.
+fn three_by_the_rock() -> Shoal {
+  var group = Shoal(1, vec2(300, 100))
+  for edit one in group.fish {
+    (one.at, one.belly) =
+      (if one.id < 3 { vec2(70, F32(50 + one.id * 4)) } else { vec2(290, 50) }, 0.7)
+  }
+
+  group
+}
+
+// The first fish has the first turn, at some other lump.
+fn share_a_past(edit group: Shoal, a: FishId, b: FishId, moves: [Move]) {
+  _ = group.society.pair_up(
+    9,
+    Volunteer { fish: a, standard: -100 },
+    Volunteer { fish: b, standard: -100 },
+  )
+  for move in moves { _ = group.society.take_turn(9, move, Nature.sponge()) }
+}
+
+fn partners_at_the_rock(group: Shoal) -> List<FishId> {
+  group.fish.filter(one => one.activity == :inspecting(rock.id)).map(one => one.id)
+}
+
+test "a fish asks the nearest stranger, unless it has a friend" {
+  var strangers = three_by_the_rock(), friends = three_by_the_rock()
+  share_a_past(edit friends, 0, 2, [Move.advance; 8])
+  propose(edit strangers, 0, [rock])
+  propose(edit friends, 0, [rock])
+  expect partners_at_the_rock(strangers) == [0, 1] and partners_at_the_rock(friends) == [0, 2]
+}
+
+test "nobody goes with a fish that has let them down, until they're hungry enough" {
+  var group = three_by_the_rock()
+  share_a_past(edit group, 1, 0, [:advance, :hold, :hold])
+  share_a_past(edit group, 2, 0, [:advance, :hold, :hold])
+  propose(edit group, 0, [rock])
+  expect partners_at_the_rock(group).is_empty()
+
+  group.fish[2].belly = 0.1
+  propose(edit group, 0, [rock])
+  expect partners_at_the_rock(group) == [0, 2]
+}
+
+test "a pair that never reaches its places takes no turn, and is called off" {
+  var group = three_by_the_rock()
+  propose(edit group, 0, [rock])
+  for _ in 0..15 {
+    carry_on(edit group, rock, 1)
+    expect group.outings.get(rock.id) is some(trip) and trip.move is none
+  }
+
+  carry_on(edit group, rock, 1)
+  expect partners_at_the_rock(group).is_empty() and group.society.bond(0, 1).is_stranger()
+}
+
+test "a fish's courage goes by its own rating of its partner, and not the partner's of it" {
+  var group = three_by_the_rock()
+  for _ in 0..5 { share_a_past(edit group, 0, 1, [:advance, :hold, :hold]) }
+  (group.fish[0].temperament, group.fish[1].temperament) = (:timid, :timid)
+
+  wronged = Inspection(volunteer(group.fish[0]), volunteer(group.fish[1]))
+  trusting = Inspection(volunteer(group.fish[1]), volunteer(group.fish[0]))
+  var lead = 0
+  for _ in 0..1000 {
+    if choose_move(edit group, trusting) == :advance { lead += 1 }
+    if choose_move(edit group, wronged) == :advance { lead -= 1 }
+  }
+
+  expect 200 < lead < 400
+}

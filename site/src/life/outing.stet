@@ -36,6 +36,8 @@ pub fn Outing.place(self, swimmer: FishId, pace: Pace) -> Vec2 {
   @target.at + @approach * out + @approach.perpendicular() * aside
 }
 
+pub fn Outing.middle(self) -> Vec2 { @target.at + @approach * (@target.radius + 10) }
+
 // Where one of the pair is, or is on its way to.
 fn Outing.station(self, pair: Inspection, swimmer: FishId) -> Vec2 {
   if swimmer == pair.waiter.fish { return @place(swimmer, pair.waiter.pace) }

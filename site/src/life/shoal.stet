@@ -138,9 +138,11 @@ pub fn Shoal.nearest_mystery(self, me: Fish, lumps: [Lump]) -> Lump? {
     .min_by(other => other.gap_to(me.at))
 }
 
-// Adjusts a velocity to keep clear of lumps, of other fish and of the reef's edge.
+// Adjusts a velocity to keep clear of lumps, of other fish and of the reef's edge. Onlookers also
+// leave a pair some room, so that the viewer can see it.
 pub fn Shoal.safely(self, me: Fish, wanted: Vec2, lumps: [Lump]) -> Vec2 {
   var safe = wanted + steering.give_way(me, @fish) + steering.stay_on_reef(me.at, @reef_size)
+  for _, trip in @outings { safe = steering.skirt_circle(safe, me.at, trip.middle(), 8) }
   for obstacle in lumps {
     safe = steering.skirt(safe, me.at, obstacle, @berth(me, obstacle.id))
   }

@@ -100,3 +100,20 @@ test "a fish learns only from its own inspection, or from a reaction that it can
 
   expect lessons > 40
 }
+
+test "onlookers mostly keep out of a pair's way" {
+  var shoal = Shoal(4, reef_size), weed = Turf(reef_size), underway = 0, crowded = 0
+  lumps = [sponge_at(1, vec2(50, 50)), sponge_at(2, vec2(110, 50))]
+  for _ in 0..20_000 {
+    shoal.step(lumps, edit weed)
+    for _, trip in shoal.outings {
+      if trip.move is none { continue }
+      underway += 1
+      if shoal.fish.any(one => one.activity == :cruising and one.distance_to(trip.middle()) < 4) {
+        crowded += 1
+      }
+    }
+  }
+
+  expect underway > 2000 and crowded * 10 < underway
+}

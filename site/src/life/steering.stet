@@ -41,13 +41,17 @@ pub fn stay_on_reef(at: Vec2, reef_size: Vec2) -> Vec2 {
   back.normalize_or_zero() * min(back.length() * 2.5, 16)
 }
 
-// Bends a velocity so that it passes `berth` from a lump's edge. What was headed into the lump goes
-// around it instead, so a fish never stalls behind one.
+// Bends a velocity so that it passes `berth` from a lump's edge.
 pub fn skirt(wanted: Vec2, at: Vec2, obstacle: Lump, berth: F32) -> Vec2 {
-  gap = obstacle.gap_to(at) - berth
+  skirt_circle(wanted, at, obstacle.at, obstacle.radius + berth)
+}
+
+// What was headed into the circle goes around it instead, so a fish never stalls behind one.
+pub fn skirt_circle(wanted: Vec2, at: Vec2, center: Vec2, radius: F32) -> Vec2 {
+  gap = (at - center).length() - radius
   if gap > 4 { return wanted }
 
-  away = (at - obstacle.at).normalize_or_zero()
+  away = (at - center).normalize_or_zero()
   inward = max(-wanted.dot(away), 0) * smoothstep(4, 0, gap)
   around = away.perpendicular() * sign(wanted.dot(away.perpendicular()) + 0.001)
   wanted + (away + around * 0.7) * inward + away * (smoothstep(0, -4, gap) * 9)

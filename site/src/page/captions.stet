@@ -1,4 +1,5 @@
 // The words that tell the viewer what's going on.
+import shading { vec2 }
 import ../life/frogfish { Frogfish }
 import ../life/shoal { Shoal }
 import ../stage
@@ -49,11 +50,12 @@ fn tags(group: Shoal) -> List<Tag> {
     pair = group.society.pairs.get(lump) else continue
     (a, b) = (min(pair.mover.fish, pair.waiter.fish), max(pair.mover.fish, pair.waiter.fish))
 
-    // The tag sits behind the start of the lanes, where it doesn't hide the pair.
-    at = stage.share_of_window(trip.place(a, 0).mix(trip.place(b, 0), 0.5) + trip.approach * 2)
-      * 100
+    // The tag sits above or below the start of the lanes, where it doesn't hide the pair.
+    is_above = trip.approach.y < 0
+    start = trip.place(a, 0).mix(trip.place(b, 0), 0.5)
+    at = stage.share_of_window(start + vec2(0, if is_above { -2.8 } else { 2.8 })) * 100
     text = "{group.fish[a].name} & {group.fish[b].name}"
-    found.push(Tag { lump, text, left: at.x, top: at.y, is_above: trip.approach.y < 0 })
+    found.push(Tag { lump, text, left: at.x, top: at.y, is_above })
   }
 
   found

@@ -1,5 +1,3 @@
-import shading { vec2 }
-
 const hidden = Frogfish { at: vec2(50, 50), still_for: 30, cover: 2 }
 
 expect frogfish_status(hidden) == "could fool all but the bravest"

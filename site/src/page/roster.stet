@@ -44,9 +44,9 @@ pub view Roster(on.close) {
     data_table.column("name", "Fish", width: 100),
     data_table.column("temperament", "Nature", width: 90),
     data_table.column("reputation", "Reputation", numeric: true),
-    data_table.column("kept_up", "Kept up", numeric: true),
+    data_table.column("kept_up", "Kept up", width: 100, numeric: true),
     data_table.column("hung_back", "Hung back", numeric: true),
-    data_table.column("best_friend", "Trusts most", width: 130),
+    data_table.column("best_friend", "Best friend", width: 150),
   ]
   live table = data_table.table(
     @census,

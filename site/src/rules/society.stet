@@ -25,6 +25,14 @@ pub type Society {
         or not (other.includes(pair.mover.fish) or other.includes(pair.waiter.fish))
     }
   }
+  // Only `pair_up` makes a pair, and only a turn moves one along.
+  claim every method except [pair_up, take_turn] {
+    every lump, pair in @pairs { (old @pairs).get(lump) == pair }
+  }
+  // A pair lasts until it finishes, is called off, or loses its lump or one of its fish.
+  claim every method except [take_turn, call_off, forget_lump, replace_fish] {
+    every lump, pair in old @pairs { @pairs.get(lump) == pair }
+  }
   // Only a turn of an inspection changes a rating, until a fish is replaced by a stranger.
   claim every method except [take_turn, replace_fish] { @bonds == old @bonds }
   // Only inspecting or seeing a reaction teaches a fish anything.
@@ -37,6 +45,7 @@ pub type Society {
   }
 
 pub fn Society.new() -> Society {
+  claim result.pairs.is_empty()
   claim every a: FishId {
     every b: FishId { result.bond(a, b) == Bond() }
   }
@@ -55,6 +64,8 @@ pub fn Society.rating(self, fish: FishId, partner: FishId) -> Rating {
 }
 
 pub fn Society.is_paired(self, fish: FishId) -> Bool {
+  claim result == any _, pair in @pairs { pair.mover.fish == fish or pair.waiter.fish == fish }
+
   @pairs.any((_, pair) => pair.includes(fish))
 }
 
@@ -65,6 +76,12 @@ pub fn Society.verdict(self, fish: FishId, lump: LumpId) -> Verdict? {
 }
 
 // ## Pairing
+
+spec fn Society.other_pairs_kept(self, before: Society, lump: LumpId) -> Bool {
+  every other: LumpId {
+    other == lump or @pairs.get(other) == before.pairs.get(other)
+  }
+}
 
 fn Society.accepts(self, volunteer: Volunteer, partner: FishId) -> Bool {
   partner != volunteer.fish
@@ -108,9 +125,7 @@ pub fn Society.pair_up(edit self, lump: LumpId, asker: Volunteer, asked: Volunte
     identical(self, old self)
   }
 
-  claim every other: LumpId {
-    other == lump or @pairs.get(other) == (old @pairs).get(other)
-  }
+  claim @other_pairs_kept(old self, lump)
 
   if @pairs.has(lump) or not @both_accept(asker, asked) { return false }
   @pairs[lump] = Inspection(asker, asked)
@@ -125,6 +140,7 @@ pub fn Society.take_turn(edit self, lump: LumpId, move: Move, nature: Nature) ->
   require @pairs.has(lump)
   claim (old @pairs).get(lump) is some(pair) and result == pair.after(move, nature)
   claim @pairs.get(lump) == (if result.outcome == :underway { some(result) } else { none })
+  claim @other_pairs_kept(old self, lump)
 
   // The two partners are rated by what they did, and by nobody else.
   claim every a: FishId {
@@ -180,7 +196,7 @@ pub fn Society.take_turn(edit self, lump: LumpId, move: Move, nature: Nature) ->
 
 // Nobody is rated for an inspection that's called off, and nobody learns from it.
 pub fn Society.call_off(edit self, lump: LumpId) {
-  claim not @pairs.has(lump)
+  claim not @pairs.has(lump) and @other_pairs_kept(old self, lump)
 
   _ = @pairs.swap_remove(lump)
 }
@@ -234,7 +250,7 @@ pub fn Society.pass_second(edit self) {
 
 // A lump has gone or moved, so what was known of it no longer applies.
 pub fn Society.forget_lump(edit self, lump: LumpId) {
-  claim not @pairs.has(lump)
+  claim not @pairs.has(lump) and @other_pairs_kept(old self, lump)
   claim every fish: FishId { @belief(fish, lump) is none }
 
   @call_off(lump)
@@ -245,6 +261,7 @@ pub fn Society.forget_lump(edit self, lump: LumpId) {
 // knows nothing.
 pub fn Society.replace_fish(edit self, fish: FishId) {
   claim not @is_paired(fish)
+  claim every lump, pair in old @pairs { pair.includes(fish) or @pairs.get(lump) == pair }
   claim every lump: LumpId { @belief(fish, lump) is none }
   claim every a: FishId {
     every b: FishId {

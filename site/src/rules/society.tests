@@ -100,3 +100,19 @@ test "a fish that saw a catch warns the fooled, and they can't reassure it" {
   expect not society.see_reaction(3, 1, 0)
   expect society.see_reaction(1, 3, 0) and society.verdict(1, 0) == :dangerous
 }
+
+test "a pair carries on while others form, finish, are called off or lose a fish" {
+  var society = Society()
+  for lump in 1..=4 {
+    expect society.pair_up(lump, anyone(lump * 2), anyone(lump * 2 + 1))
+  }
+
+  underway = society.take_turn(4, :advance, Nature.sponge())
+
+  society.inspect(10, 11, "aaaaaaaa", Nature.sponge())
+  society.call_off(1)
+  society.forget_lump(2)
+  society.replace_fish(6)
+  society.pass_second()
+  expect society.pairs.keys() == [4] and society.pairs.get(4) == underway
+}

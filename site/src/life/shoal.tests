@@ -117,3 +117,12 @@ test "onlookers mostly keep out of a pair's way" {
 
   expect underway > 2000 and crowded * 10 < underway
 }
+
+test "a shoal forgets a warning after 70 seconds of ticks" {
+  var shoal = Shoal(1, reef_size), weed = Turf(reef_size)
+  shoal.society.see_catch(3, 9, 0)
+  for _ in 1..70 * 60 { shoal.step([], edit weed) }
+  expect shoal.society.verdict(3, 0) == :dangerous
+  shoal.step([], edit weed)
+  expect shoal.society.verdict(3, 0) is none
+}

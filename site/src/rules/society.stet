@@ -1,6 +1,6 @@
 // Who trusts whom, who is inspecting with whom, and who knows what. Other modules can't write the
 // fields, so the rules here hold whatever the rest of the program does.
-import ./belief { Belief }
+import ./belief { Belief, Source }
 import ./ids { FishId, LumpId, most_lumps, shoal_size }
 import ./inspection { Inspection, Move, Nature, Verdict, Volunteer }
 import ./trust { Bond, Rating }
@@ -43,6 +43,15 @@ pub type Society {
       }
     }
   }
+  // Nothing else renews a belief, and only time or a departure takes one away.
+  claim every method except [
+    take_turn,
+    see_reaction,
+    see_catch,
+    pass_second,
+    forget_lump,
+    replace_fish,
+  ] { @beliefs == old @beliefs }
 
 pub fn Society.new() -> Society {
   claim result.pairs.is_empty()
@@ -72,6 +81,8 @@ pub fn Society.is_paired(self, fish: FishId) -> Bool {
 pub fn Society.belief(self, fish: FishId, lump: LumpId) -> Belief? { @beliefs[fish][lump] }
 
 pub fn Society.verdict(self, fish: FishId, lump: LumpId) -> Verdict? {
+  claim result == @belief(fish, lump)?.verdict
+
   @beliefs[fish][lump]?.verdict
 }
 
@@ -238,11 +249,43 @@ pub fn Society.see_catch(edit self, watcher: FishId, victim: FishId, lump: LumpI
   @beliefs[watcher][lump] = Belief { verdict: :dangerous, source: :saw_caught(victim) }
 }
 
+// What's left of a belief that nothing renews.
+pub spec fn aged(held: Belief?, seconds: Size) -> Belief? {
+  if held is some(belief) and belief.seconds_left > seconds {
+    Belief { ..belief, seconds_left: belief.seconds_left - seconds }
+  } else {
+    none
+  }
+}
+
+// A verdict lasts for just 70 seconds, and none lasts longer.
+pub proof fn verdicts_last_70_seconds(
+  verdict: Verdict,
+  source: Source,
+  held: Belief?,
+  seconds: u32,
+) {
+  claim aged(aged(held, seconds), 1) == aged(held, seconds + 1)
+  claim (aged(Belief { verdict, source }, seconds) is none) == (seconds >= 70)
+  claim aged(held, 70) is none
+}
+
+// Every belief grows a second older, whatever its verdict and wherever it came from.
 pub fn Society.pass_second(edit self) {
-  for edit known in @beliefs {
-    for edit held in known {
-      held = if held is some(belief) { belief.faded() } else { none }
+  claim every fish: FishId {
+    every lump: LumpId {
+      @belief(fish, lump) == aged((old self).belief(fish, lump), 1)
     }
+  }
+
+  for edit known in @beliefs { fade(edit known) }
+}
+
+fn fade(edit known: [Belief?; most_lumps]) {
+  claim every lump: LumpId { known[lump] == aged(old known[lump], 1) }
+
+  for edit held in known {
+    held = if held is some(belief) { belief.faded() } else { none }
   }
 }
 
@@ -251,7 +294,11 @@ pub fn Society.pass_second(edit self) {
 // A lump has gone or moved, so what was known of it no longer applies.
 pub fn Society.forget_lump(edit self, lump: LumpId) {
   claim not @pairs.has(lump) and @other_pairs_kept(old self, lump)
-  claim every fish: FishId { @belief(fish, lump) is none }
+  claim every fish: FishId {
+    every other: LumpId {
+      @belief(fish, other) == (if other == lump { none } else { (old self).belief(fish, other) })
+    }
+  }
 
   @call_off(lump)
   for edit known in @beliefs { known[lump] = none }
@@ -262,7 +309,12 @@ pub fn Society.forget_lump(edit self, lump: LumpId) {
 pub fn Society.replace_fish(edit self, fish: FishId) {
   claim not @is_paired(fish)
   claim every lump, pair in old @pairs { pair.includes(fish) or @pairs.get(lump) == pair }
-  claim every lump: LumpId { @belief(fish, lump) is none }
+  claim every other: FishId {
+    every lump: LumpId {
+      @belief(other, lump) == (if other == fish { none } else { (old self).belief(other, lump) })
+    }
+  }
+
   claim every a: FishId {
     every b: FishId {
       @bond(a, b) == (if a == fish or b == fish { Bond() } else { (old self).bond(a, b) })

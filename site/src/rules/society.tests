@@ -116,3 +116,14 @@ test "a pair carries on while others form, finish, are called off or lose a fish
   society.pass_second()
   expect society.pairs.keys() == [4] and society.pairs.get(4) == underway
 }
+
+test "a warning is forgotten after 70 seconds, whether it was found out, passed on or seen" {
+  var society = Society()
+  society.inspect(1, 2, "aaaaa", Nature.frogfish(5))
+  expect society.see_reaction(3, 1, 0)
+  society.see_catch(4, 9, 0)
+  for _ in 0..69 { society.pass_second() }
+  expect [1, 2, 3, 4].all(fish => society.verdict(fish, 0) == :dangerous)
+  society.pass_second()
+  expect [1, 2, 3, 4].all(fish => society.verdict(fish, 0) is none)
+}

@@ -1,7 +1,9 @@
 import shading { vec2 }
 import ../rules/inspection { Nature }
 
-const rock = Lump { id: 1, at: vec2(50, 50), radius: 5, nature: Nature.sponge() }
+fn rock() -> Lump {
+  Lump { id: 1, at: vec2(50, 50), radius: 5, nature: Nature.sponge() }
+}
 
 // Fish 0, 1 and 2 are in a row beside the rock, and the rest are too far away to ask.
 fn three_by_the_rock() -> Shoal {
@@ -25,14 +27,14 @@ fn share_a_past(edit group: Shoal, a: FishId, b: FishId, moves: [Move]) {
 }
 
 fn partners_at_the_rock(group: Shoal) -> List<FishId> {
-  group.fish.filter(one => one.activity == :inspecting(rock.id)).map(one => one.id)
+  group.fish.filter(one => one.activity == :inspecting(rock().id)).map(one => one.id)
 }
 
 test "a fish asks the nearest stranger, unless it has a friend" {
   var strangers = three_by_the_rock(), friends = three_by_the_rock()
   share_a_past(edit friends, 0, 2, [Move.advance; 8])
-  propose(edit strangers, 0, [rock])
-  propose(edit friends, 0, [rock])
+  propose(edit strangers, 0, [rock()])
+  propose(edit friends, 0, [rock()])
   expect partners_at_the_rock(strangers) == [0, 1] and partners_at_the_rock(friends) == [0, 2]
 }
 
@@ -40,23 +42,23 @@ test "nobody goes with a fish that has let them down, until they're hungry enoug
   var group = three_by_the_rock()
   share_a_past(edit group, 1, 0, [:advance, :hold, :hold])
   share_a_past(edit group, 2, 0, [:advance, :hold, :hold])
-  propose(edit group, 0, [rock])
+  propose(edit group, 0, [rock()])
   expect partners_at_the_rock(group).is_empty()
 
   group.fish[2].belly = 0.1
-  propose(edit group, 0, [rock])
+  propose(edit group, 0, [rock()])
   expect partners_at_the_rock(group) == [0, 2]
 }
 
 test "a pair that never reaches its places takes no turn, and is called off" {
   var group = three_by_the_rock()
-  propose(edit group, 0, [rock])
+  propose(edit group, 0, [rock()])
   for _ in 0..15 {
-    carry_on(edit group, rock, 1)
-    expect group.outings.get(rock.id) is some(trip) and trip.move is none
+    carry_on(edit group, rock(), 1)
+    expect group.outings.get(rock().id) is some(trip) and trip.move is none
   }
 
-  carry_on(edit group, rock, 1)
+  carry_on(edit group, rock(), 1)
   expect partners_at_the_rock(group).is_empty() and group.society.bond(0, 1).is_stranger()
 }
 

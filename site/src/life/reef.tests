@@ -131,7 +131,8 @@ fn expect_careful_bites(reef: Reef) {
     :bit(eater, at) = event else continue
     trusted = reef.lumps().filter(other => reef.shoal.society.verdict(eater, other.id) == :harmless)
     expect trusted.any(other => other.gap_to(at) < 13)
-    expect reef.lumps().all(other => trusted.has(other) or other.gap_to(at) >= 9)
+    expect reef.lumps()
+      .all(other => trusted.any(one => one.id == other.id) or other.gap_to(at) >= 9)
   }
 }
 

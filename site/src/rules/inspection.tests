@@ -41,7 +41,8 @@ test "a partner that never had a turn is untried" {
   expect play("a", Nature.frogfish(1)).follower().conduct() == :untried
 }
 
-test "every inspection ends within 16 turns" (moves: [Move; 16], nature: Nature) {
+test "every inspection ends within 16 turns" (moves: [Move; 16], shows_from: Pace?) {
+  nature = if shows_from is some(pace) { Nature.frogfish(pace) } else { Nature.sponge() }
   var inspection = play("", nature)
   for move in moves {
     if inspection.outcome == :underway { inspection = inspection.after(move, nature) }

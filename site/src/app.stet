@@ -3,13 +3,18 @@ import browser
 import extra/gestures
 import widgets/shortcuts
 import widgets/toasts
+import ./life/outing
 import ./page/captions { Journal, Masthead, PairTags }
 import ./page/card { FishCard }
 import ./page/commands
 import ./page/controls { Toolbar }
 import ./page/guide { Guide }
 import ./page/roster { Roster }
+import ./rules/society { Society }
 import ./stage
+
+// Each of these has one way in, whose claims say when it's taken and for which fish.
+claim never uses Society.pair_up except [outing.propose]
 
 view Page() {
   var keys = shortcuts.Listener()

@@ -50,8 +50,22 @@ fn Outing.is_balking(self, pair: Inspection, swimmer: FishId) -> Bool {
 
 // ## Setting out
 
+// The fish rates this partner as highly as its own hunger demands.
+spec fn is_content(group: Shoal, chooser: FishId, partner: FishId) -> Bool {
+  any one in group.fish {
+    one.id == chooser and group.society.rating(chooser, partner) >= courage.standard(one.belly)
+  }
+}
+
 // A fish that has noticed a strange lump calls for a partner.
 pub fn propose(edit group: Shoal, asker: FishId, lumps: [Lump]) {
+  // Neither the asker nor the asked goes with a partner that it wouldn't accept.
+  claim every target, pair in group.society.pairs {
+    (old group.society.pairs).get(target) == pair
+      or (is_content(old group, pair.mover.fish, pair.waiter.fish)
+        and is_content(old group, pair.waiter.fish, pair.mover.fish))
+  }
+
   me = group.fish[asker]
   if me.rest > 0 or group.outings.size >= most_outings { return }
   target = group.nearest_mystery(me, lumps) else return

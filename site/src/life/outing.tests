@@ -50,6 +50,19 @@ test "nobody goes with a fish that has let them down, until they're hungry enoug
   expect partners_at_the_rock(group) == [0, 2]
 }
 
+test "a fish won't ask those that have let it down, until it's hungry enough" {
+  var group = three_by_the_rock()
+  share_a_past(edit group, 0, 1, [:advance, :hold, :hold])
+  share_a_past(edit group, 0, 2, [:advance, :hold, :hold])
+  (group.fish[1].belly, group.fish[2].belly) = (0, 0)
+  propose(edit group, 0, [rock()])
+  expect partners_at_the_rock(group).is_empty()
+
+  group.fish[0].belly = 0.1
+  propose(edit group, 0, [rock()])
+  expect partners_at_the_rock(group) == [0, 1]
+}
+
 test "a pair that never reaches its places takes no turn, and is called off" {
   var group = three_by_the_rock()
   propose(edit group, 0, [rock()])

@@ -75,6 +75,8 @@ pub fn Fish.reacting_to(self) -> LumpId? {
   }
 }
 
+pub fn Fish.looks_afraid(self) -> Bool { @activity is :bolting(_) }
+
 // An inspector has eyes only for its lump.
 pub fn Fish.is_watchful(self) -> Bool { @activity is not :inspecting(_) | :caught(_) }
 

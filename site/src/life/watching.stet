@@ -16,10 +16,13 @@ pub fn look_around(edit group: Shoal, id: FishId, lumps: [Lump]) {
   at = group.fish[id].at
   shown = group.fish.filter_map(other => {
     if other.distance_to(at) > sight_distance { return none }
-    (other.id, try other.reacting_to())
+    (other.id, try other.reacting_to(), other.looks_afraid())
   })
 
-  for (reactor, subject) in shown {
+  for (reactor, subject, looks_afraid) in shown {
+    // A fish may change its mind while it's still fleeing, and an onlooker can't see that.
+    if looks_afraid != (group.society.verdict(reactor, subject) == :dangerous) { continue }
+
     before = group.society.verdict(id, subject)
     if not group.society.see_reaction(id, reactor, subject) { continue }
     verdict = group.society.verdict(id, subject) else panic("it has just learned one")

@@ -4,6 +4,8 @@ import extra/gestures
 import widgets/shortcuts
 import widgets/toasts
 import ./life/outing
+import ./life/shoal { Shoal }
+import ./life/watching
 import ./page/captions { Journal, Masthead, PairTags }
 import ./page/card { FishCard }
 import ./page/commands
@@ -15,6 +17,9 @@ import ./stage
 
 // Each of these has one way in, whose claims say when it's taken and for which fish.
 claim never uses Society.pair_up except [outing.propose]
+claim never uses Society.see_reaction except [watching.look_around]
+claim never uses Society.see_catch except [Shoal.lose]
+claim never uses Society.replace_fish except [Shoal.lose]
 
 view Page() {
   var keys = shortcuts.Listener()

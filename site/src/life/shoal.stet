@@ -66,6 +66,16 @@ pub fn Shoal.lose_track_of(edit self, gone: LumpId) {
 
 // A fish has been caught. Whoever sees it struggle learns what the lump is, and bolts.
 pub fn Shoal.lose(edit self, victim: FishId, killer: Lump) {
+  // Only the victim is replaced, and only those in sight of it learn what caught it.
+  claim before Society.replace_fish(_, replaced) { replaced == victim }
+  claim Society.replace_fish called
+  claim before Society.see_catch(_, watcher, caught, subject) {
+    caught == victim
+      and subject == killer.id
+      and watcher != victim
+      and (old @fish)[watcher].distance_to((old @fish)[victim].at) <= 19
+  }
+
   outing.call_off(edit self, killer.id)
   @fish[victim].activity = :caught(Gulp { throat: killer.at })
   @society.replace_fish(victim)

@@ -1,6 +1,8 @@
 // Learning from the neighbors, and taking fright.
 import shading { Vec2 }
-import ../rules/ids { FishId }
+import ../rules/ids { FishId, LumpId }
+import ../rules/inspection { Verdict }
+import ../rules/society { Society }
 import ./fish { Fish, Fright, Urge }
 import ./lump { Lump }
 import ./shoal { Shoal, wary_distance }
@@ -10,12 +12,31 @@ pub const sight_distance: F32 = 19
 
 const bolting_speed: F32 = 30
 
+// Feeding by a lump shows that it's harmless, and fleeing from it shows that it's dangerous.
+spec fn is_showing(one: Fish, subject: LumpId, verdict: Verdict) -> Bool {
+  match one.activity {
+    :grazing(meal) =>
+      meal.shelter == subject and one.distance_to(meal.at) < 8 and verdict == :harmless
+    :bolting(fright) => fright.threat == subject and verdict == :dangerous
+    else => false
+  }
+}
+
 // A fish takes in what the others in sight are showing. If that's fear, it bolts too, so alarm
 // runs through the shoal as a wave.
 pub fn look_around(edit group: Shoal, id: FishId, lumps: [Lump]) {
+  // Only this fish learns, and only what another that's in sight of it is showing.
+  claim before Society.see_reaction(known, watcher, teacher, topic) {
+    watcher == id and any other in old group.fish {
+      other.id == teacher
+        and other.distance_to(old group.fish[id].at) <= 19
+        and (known.verdict(teacher, topic) is not some(lesson) or is_showing(other, topic, lesson))
+    }
+  }
+
   at = group.fish[id].at
   shown = group.fish.filter_map(other => {
-    if other.distance_to(at) > sight_distance { return none }
+    if not (other.distance_to(at) <= sight_distance) { return none }
     (other.id, try other.reacting_to(), other.looks_afraid())
   })
 

@@ -3,8 +3,10 @@ import browser
 import extra/gestures
 import widgets/shortcuts
 import widgets/toasts
+import ./life/grazing
 import ./life/outing
 import ./life/shoal { Shoal }
+import ./life/turf { Turf }
 import ./life/watching
 import ./page/captions { Journal, Masthead, PairTags }
 import ./page/card { FishCard }
@@ -12,14 +14,21 @@ import ./page/commands
 import ./page/controls { Toolbar }
 import ./page/guide { Guide }
 import ./page/roster { Roster }
+import ./rules/inspection { Inspection, Nature }
 import ./rules/society { Society }
 import ./stage
 
 // Each of these has one way in, whose claims say when it's taken and for which fish.
 claim never uses Society.pair_up except [outing.propose]
+claim never uses Society.take_turn except [outing.carry_on]
 claim never uses Society.see_reaction except [watching.look_around]
 claim never uses Society.see_catch except [Shoal.lose]
 claim never uses Society.replace_fish except [Shoal.lose]
+claim never uses Turf.bite except [grazing.carry_on]
+
+// Nothing but a real turn looks inside a lump.
+claim never uses Inspection.after except [Society.take_turn]
+claim never uses Nature.unmasked_at except [Inspection.after]
 
 view Page() {
   var keys = shortcuts.Listener()

@@ -17,6 +17,16 @@ const mouthful: F32 = 0.085
 // A fish's mouth is this far ahead of its middle.
 const mouth_offset: F32 = 2
 
+spec fn is_safe_to_feed(known: Society, eater: FishId, place: Vec2, lumps: [Lump]) -> Bool {
+  is_sheltered = any one in lumps {
+    known.verdict(eater, one.id) == :harmless and one.gap_to(place) < 13
+  }
+
+  is_sheltered and every one in lumps {
+    known.verdict(eater, one.id) == :harmless or not (one.gap_to(place) < 9)
+  }
+}
+
 // A fish won't feed near any lump that it has doubts about, even under the shelter of another.
 pub fn dares_feed(known: Society, eater: FishId, place: Vec2, lumps: [Lump]) -> Bool {
   claim if result {
@@ -24,6 +34,9 @@ pub fn dares_feed(known: Society, eater: FishId, place: Vec2, lumps: [Lump]) -> 
       not (other.gap_to(place) < wary_distance) or known.verdict(eater, other.id) == :harmless
     }
   }
+
+  // It refuses nothing else that a trusted lump shelters.
+  claim result == is_safe_to_feed(known, eater, place, lumps)
 
   is_trusted_near = lumps.any(other => {
     known.verdict(eater, other.id) == :harmless and other.gap_to(place) < shelter_distance
@@ -76,6 +89,8 @@ fn find_meal(edit group: Shoal, id: FishId, shelter: Lump, lumps: [Lump], weed: 
 
 // Swims to the meal, chews, takes the bite and looks for the next.
 pub fn carry_on(edit group: Shoal, id: FishId, lumps: [Lump], edit weed: Turf, seconds: F32) {
+  claim before Turf.bite(_, place) { is_safe_to_feed(old group.society, id, place, lumps) }
+
   :grazing(was) = group.fish[id].activity else return
   group.fish[id].activity = :cruising
   shelter = lumps.first_where(other => other.id == was.shelter) else return

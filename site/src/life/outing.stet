@@ -2,7 +2,8 @@
 // before its turn is counted.
 import shading { Vec2, direction }
 import ../rules/ids { FishId, LumpId }
-import ../rules/inspection { Inspection, Move, Pace, Volunteer, last_pace }
+import ../rules/inspection { Inspection, Inspector, Move, Pace, Volunteer, last_pace }
+import ../rules/society { Society }
 import ./courage
 import ./fish { Fish, Urge }
 import ./lump { Lump }
@@ -121,7 +122,25 @@ fn best_approach(target: Lump, from: Vec2, lumps: [Lump], reef_size: Vec2) -> Ve
 
 // ## Taking turns
 
+spec fn has_swum(group: Shoal, target: LumpId, one: Inspector) -> Bool {
+  group.outings.get(target) is some(trip)
+    and group.fish[one.fish].distance_to(trip.place(one.fish, one.pace)) < 0.6
+}
+
 pub fn carry_on(edit group: Shoal, target: Lump, seconds: F32) {
+  // There's one look at the lump, by the shoal's own pair, and so no peeking with a made-up one.
+  claim Society.take_turn.calls.size <= 1
+  claim before Society.take_turn(known, subject, _, nature) {
+    identical(known, old group.society)
+      and subject == target.id
+      and identical(nature, target.nature)
+  }
+
+  // A turn only counts once both fish have swum to the paces that it leaves them at.
+  claim every Society.take_turn(_, _, _, _) returned counted {
+    has_swum(old group, target.id, counted.mover) and has_swum(old group, target.id, counted.waiter)
+  }
+
   var trip = group.outings.get(target.id) else return
   pair = group.society.pairs.get(target.id) else panic("an outing has a pair")
   trip.seconds += seconds
@@ -139,6 +158,8 @@ pub fn carry_on(edit group: Shoal, target: Lump, seconds: F32) {
     pair
   }
 
+  prove trip.move is none or has_swum(old group, target.id, next.mover)
+  prove trip.move is none or has_swum(old group, target.id, next.waiter)
   if next.outcome != :underway { return conclude(edit group, target, next) }
 
   trip = Outing { ..trip, move: choose_move(edit group, next), seconds: 0 }

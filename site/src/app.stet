@@ -4,7 +4,9 @@ import extra/gestures
 import widgets/shortcuts
 import widgets/toasts
 import ./life/grazing
+import ./life/hunting
 import ./life/outing
+import ./life/reef { Reef }
 import ./life/shoal { Shoal }
 import ./life/turf { Turf }
 import ./life/watching
@@ -24,7 +26,11 @@ claim never uses Society.take_turn except [outing.carry_on]
 claim never uses Society.see_reaction except [watching.look_around]
 claim never uses Society.see_catch except [Shoal.lose]
 claim never uses Society.replace_fish except [Shoal.lose]
+claim never uses Shoal.lose except [hunting.step]
 claim never uses Turf.bite except [grazing.carry_on]
+
+// Nobody swaps the society for a blank one, or makes one up.
+claim never uses Society.new except [Reef.new]
 
 // Nothing but a real turn looks inside a lump.
 claim never uses Inspection.after except [Society.take_turn]

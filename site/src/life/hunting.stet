@@ -18,6 +18,10 @@ const abandoned_by = 2
 
 // Call this after each of the shoal's ticks.
 pub fn step(edit hunter: Frogfish, edit group: Shoal, seconds: F32) {
+  // This sees both the frogfish and the shoal, and tells the shoal nothing unless a fish is caught.
+  claim Shoal.lose called or identical(group, old group)
+  claim before Shoal.lose(_, _, killer) { killer.id == frogfish.id }
+
   for event in copy group.events {
     if event is :concluded(target, ended)
         and target == frogfish.id
@@ -38,6 +42,10 @@ pub fn step(edit hunter: Frogfish, edit group: Shoal, seconds: F32) {
 
 // Two fish side by side always get away. It's the one that was left to go on alone that's caught.
 fn face_inspectors(edit hunter: Frogfish, edit group: Shoal, ended: Inspection) {
+  claim before Shoal.lose(_, victim, _) {
+    victim == (old group.fish)[ended.leader().fish].id and ended.follower().conduct() == :hung_back
+  }
+
   give_up_hiding(edit hunter)
   if not hunter.is_hungry() or ended.front() < striking_pace { return }
 

@@ -34,6 +34,10 @@ pub type Reef {
   pub readonly ticks: Int = 0,
   dice: Dice,
 }
+  // No two lumps share a number, so what's known of one is never taken for another.
+  claim every i, sponge in @sponges {
+    sponge.id != frogfish.id and every j, other in @sponges { i == j or sponge.id != other.id }
+  }
 
 // `aspect` is the window's width over its height. The reef takes that shape, and keeps its area.
 pub fn Reef.new(seed: Int, aspect: F32) -> Reef {
@@ -89,6 +93,8 @@ fn Reef.grow_weed(edit self, seconds: F32) {
 
 // Wherever it ends up, it's a new lump there, and the shoal has to find out all over again.
 pub fn Reef.lead_frogfish(edit self, to: Vec2) {
+  claim @shoal.knows_nothing_of(frogfish.id)
+
   @hunter.set_off(lump.within_reef(to, @size))
   @shoal.lose_track_of(frogfish.id)
 }
@@ -123,12 +129,18 @@ pub fn Reef.plant(edit self, wanted: Vec2) {
 
 // Pulls up the sponge at a place. Returns false if there's none.
 pub fn Reef.uproot(edit self, at: Vec2) -> Bool {
+  claim every sponge in old @sponges {
+    @sponges.any(left => left.id == sponge.id) or @shoal.knows_nothing_of(sponge.id)
+  }
+
   index = @sponges.find_where(sponge => sponge.lump().gap_to(at) < 0.5) else return false
   @shoal.lose_track_of(@sponges.remove(index).id)
   true
 }
 
 fn Reef.add_sponge(edit self, id: LumpId, at: Vec2, planted_at: F32) {
+  proved require id != frogfish.id and not @sponges.any(sponge => sponge.id == id)
+
   (radius, shape) = (@dice.between(4, 5.4), @dice.between(0, 1000).to_int_clamped(0, 1000))
   @sponges.push(Sponge { id, at, radius, hue: Hue.all[id % Hue.all.size], shape, planted_at })
 }

@@ -58,8 +58,14 @@ pub fn Shoal.step(edit self, lumps: [Lump], edit weed: Turf) {
   }
 }
 
+pub spec fn Shoal.knows_nothing_of(self, subject: LumpId) -> Bool {
+  not @society.pairs.has(subject) and every id: FishId { @society.belief(id, subject) is none }
+}
+
 // A lump has gone or moved.
 pub fn Shoal.lose_track_of(edit self, gone: LumpId) {
+  claim @knows_nothing_of(gone)
+
   outing.call_off(edit self, gone)
   @society.forget_lump(gone)
 }

@@ -63,6 +63,9 @@ pub type Inspection {
   claim @mover.fish != @waiter.fish
   claim @outcome != :underway or @front() < last_pace
   claim @outcome != :judged(:harmless) or @front() >= close_enough
+  // A fish only falls behind by hanging back.
+  claim @mover.pace <= @waiter.pace or @waiter.balks > 0
+  claim @waiter.pace <= @mover.pace + 1 or @mover.balks > 0
   // Two holds in a row end it, so nobody can stall for long.
   claim @outcome != :underway
     or @mover.balks + @waiter.balks <= @front() + (if @waiter_held { 1 } else { 0 })

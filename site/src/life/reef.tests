@@ -85,73 +85,3 @@ test "left alone, the frogfish gets some meals, and each is replaced by a strang
 
   expect 2 <= newcomers <= 20 and newcomers == reef.hunter.meals
 }
-
-// ## The rules, under a viewer who does anything at all
-
-type Whim = plant(x: u8, y: u8) | uproot(which: u8) | lead(x: u8, y: u8) | watch
-
-test "the rules hold on the whole reef, whatever the viewer does" (seed: u8, whims: [Whim; 8]) {
-  set_time_limit(10m)
-  var reef = Reef(seed, 1.6)
-  for whim in whims {
-    match whim {
-      :plant(x, y) => reef.plant(vec2(F32(x), F32(y))) catch _ {}
-      :uproot(which) => _ = reef.uproot(reef.lumps()[which % reef.lumps().size].at)
-      :lead(x, y) => reef.lead_frogfish(vec2(F32(x), F32(y)))
-      :watch => for _ in 0..600 { step_by_the_rules(edit reef) }
-    }
-
-    for _ in 0..200 { step_by_the_rules(edit reef) }
-  }
-}
-
-test "the rules hold through five minutes of a frogfish's hunting" {
-  set_time_limit(10m)
-  var reef = Reef(1, 1.6)
-  for _ in 0..5 * 60 * 60 { step_by_the_rules(edit reef) }
-  expect reef.hunter.meals >= 2
-}
-
-fn step_by_the_rules(edit reef: Reef) {
-  before = copy reef.shoal
-  reef.step()
-  expect_careful_bites(reef)
-  expect_fair_ratings(before, reef.shoal)
-  for one in reef.shoal.fish {
-    expect one.at.is_finite()
-    expect (one.activity is :inspecting(_)) == reef.shoal.society.is_paired(one.id)
-  }
-}
-
-// A bite is taken in a trusted lump's shelter, and never within 9 of any other kind. A catch can
-// change the eater's mind in the same tick, so that tick is left out.
-fn expect_careful_bites(reef: Reef) {
-  if reef.shoal.events.any(event => event is :caught(_)) { return }
-  for event in reef.shoal.events {
-    :bit(eater, at) = event else continue
-    trusted = reef.lumps().filter(other => reef.shoal.society.verdict(eater, other.id) == :harmless)
-    expect trusted.any(other => other.gap_to(at) < 13)
-    expect reef.lumps()
-      .all(other => trusted.any(one => one.id == other.id) or other.gap_to(at) >= 9)
-  }
-}
-
-// A rating moves only as the two finish an inspection, and never up for one that balked.
-fn expect_fair_ratings(before: Shoal, after: Shoal) {
-  for a in before.fish {
-    for b in before.fish {
-      (was, now) = (before.society.rating(a.id, b.id), after.society.rating(a.id, b.id))
-      if was == now or after.events.has(:caught(a.id)) or after.events.has(:caught(b.id)) {
-        continue
-      }
-
-      expect a.activity is :inspecting(_) and a.activity == b.activity
-      expect after.events.any(event => {
-        event is :concluded(_, ended)
-          and [ended.mover, ended.waiter].any(
-            one => one.fish == b.id and (one.balks == 0 or now < was)
-          )
-      })
-    }
-  }
-}

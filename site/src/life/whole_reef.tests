@@ -1,0 +1,197 @@
+// The rules, checked at every tick of a whole reef, under a viewer who does anything at all.
+import shading { vec2 }
+import ../rules/belief { Belief, Source }
+import ../rules/ids { FishId, LumpId, most_lumps, shoal_size }
+import ./fish { Fish }
+import ./reef { Reef }
+import ./shoal { Shoal }
+
+type Whim = plant(x: u8, y: u8) | uproot(which: u8) | lead(x: u8, y: u8) | watch
+
+test "the rules hold on the whole reef, whatever the viewer does" (
+  seed: u8,
+  is_lived_in: Bool,
+  whims: [Whim; 8],
+) {
+  set_time_limit(10m)
+  var reef = if is_lived_in { Reef.lived_in(seed, 1.6) } else { Reef(seed, 1.6) }
+  for whim in whims {
+    meddle_by_the_rules(edit reef, whim)
+    for _ in 0..(if whim == :watch { 800 } else { 200 }) { _ = step_by_the_rules(edit reef) }
+  }
+}
+
+test "the rules hold through five minutes of a frogfish's hunting" {
+  set_time_limit(10m)
+  var reef = Reef(1, 1.6), lessons = List<Source>()
+  for _ in 0..5 * 60 * 60 { lessons.append(step_by_the_rules(edit reef)) }
+  expect reef.hunter.meals >= 2
+  expect lessons.count(source => source is :inspected) > 20
+  expect lessons.count(source => source is :saw_react(_)) > 200
+  expect lessons.count(source => source is :saw_caught(_)) > 2
+}
+
+// The viewer changes no rating and teaches nothing. Only a lump that goes or moves is forgotten.
+fn meddle_by_the_rules(edit reef: Reef, whim: Whim) {
+  before = copy reef.shoal.society
+  var gone: LumpId? = none
+  match whim {
+    :plant(x, y) => reef.plant(vec2(F32(x), F32(y))) catch _ {}
+    :uproot(which) => {
+      chosen = reef.lumps()[which % reef.lumps().size]
+      if reef.uproot(chosen.at) { gone = chosen.id }
+    }
+    :lead(x, y) => {
+      reef.lead_frogfish(vec2(F32(x), F32(y)))
+      gone = 0
+    }
+    :watch => {}
+  }
+
+  after = reef.shoal.society
+  for a in 0..shoal_size {
+    for b in 0..shoal_size { expect after.bond(a, b) == before.bond(a, b) }
+    for subject in 0..most_lumps {
+      expect after.belief(a, subject)
+        == (if subject == gone { none } else { before.belief(a, subject) })
+    }
+  }
+}
+
+// Returns the source of each belief that was gained or renewed.
+fn step_by_the_rules(edit reef: Reef) -> List<Source> {
+  (before, hunter) = (copy reef.shoal, reef.hunter)
+  reef.step()
+  expect_careful_bites(reef)
+  expect_fair_ratings(before, reef.shoal)
+  expect_willing_pairs(before, reef.shoal)
+  for id, one in reef.shoal.fish {
+    expect one.id == id and one.at.is_finite()
+    expect (one.activity is :inspecting(_)) == reef.shoal.society.is_paired(one.id)
+  }
+
+  expect_earned_beliefs(before, reef, has_set_off: hunter.goal is none and hunter.patience <= 0)
+}
+
+// A bite is taken in a trusted lump's shelter, and never within 9 of any other kind. A catch can
+// change the eater's mind in the same tick, so that tick is left out.
+fn expect_careful_bites(reef: Reef) {
+  if reef.shoal.events.any(event => event is :caught(_)) { return }
+  for event in reef.shoal.events {
+    :bit(eater, at) = event else continue
+    trusted = reef.lumps().filter(other => reef.shoal.society.verdict(eater, other.id) == :harmless)
+    expect trusted.any(other => other.gap_to(at) < 13)
+    expect reef.lumps()
+      .all(other => trusted.any(one => one.id == other.id) or other.gap_to(at) >= 9)
+  }
+}
+
+// A rating moves only as the two finish an inspection, and never up for one that balked.
+fn expect_fair_ratings(before: Shoal, after: Shoal) {
+  for a in before.fish {
+    for b in before.fish {
+      (was, now) = (before.society.rating(a.id, b.id), after.society.rating(a.id, b.id))
+      if was == now or after.events.has(:caught(a.id)) or after.events.has(:caught(b.id)) {
+        continue
+      }
+
+      expect a.activity is :inspecting(_) and a.activity == b.activity
+      expect after.events.any(event => {
+        event is :concluded(_, ended)
+          and [ended.mover, ended.waiter].any(
+            one => one.fish == b.id and (one.balks == 0 or now < was)
+          )
+      })
+    }
+  }
+}
+
+// Just its two members are out at a pair's lump, and each was hungry enough to put up with the
+// other.
+fn expect_willing_pairs(before: Shoal, after: Shoal) {
+  for target, pair in after.society.pairs {
+    (a, b) = (pair.mover.fish, pair.waiter.fish)
+    out = after.fish.filter(one => one.activity == :inspecting(target)).map(one => one.id)
+    expect out == [min(a, b), max(a, b)]
+    if before.society.pairs.get(target) is some(was) and was.includes(a) and was.includes(b) {
+      continue
+    }
+
+    for (chooser, partner) in [(a, b), (b, a)] {
+      expect F32(before.society.rating(chooser, partner)) > before.fish[chooser].belly * 85 - 71
+    }
+  }
+}
+
+// Every belief either just grew older, or can be traced to something that happened in this tick.
+fn expect_earned_beliefs(before: Shoal, reef: Reef, has_set_off: Bool = false) -> List<Source> {
+  var lessons = List<Source>()
+  lumps = reef.lumps()
+  for pupil in before.fish {
+    for subject in 0..most_lumps {
+      now = reef.shoal.society.belief(pupil.id, subject)
+      is_there = lumps.any(one => one.id == subject and one.is_still)
+      if not is_there
+          or (subject == 0 and has_set_off)
+          or reef.shoal.events.has(:caught(pupil.id)) {
+        expect now is none
+      } else if now != remembered(before, pupil.id, subject) {
+        learned = now else panic("a belief was lost before its time")
+        expect is_earned(learned, pupil, subject, before, reef)
+        lessons.push(learned.source)
+      }
+    }
+  }
+
+  lessons
+}
+
+// What the fish would believe after the next tick, if it learned nothing.
+fn remembered(group: Shoal, id: FishId, subject: LumpId) -> Belief? {
+  held = try group.society.belief(id, subject)
+  if (group.ticks + 1) % 60 != 0 { return held }
+  if held.seconds_left == 1 { return none }
+  Belief { ..held, seconds_left: held.seconds_left - 1 }
+}
+
+fn is_earned(learned: Belief, pupil: Fish, subject: LumpId, before: Shoal, reef: Reef) -> Bool {
+  // No sponge is ever feared.
+  if learned.verdict == :dangerous and subject != 0 { return false }
+
+  match learned.source {
+    :inspected => pupil.activity == :inspecting(subject) and reef.shoal.events.any(event => {
+      event is :concluded(target, ended)
+        and target == subject
+        and ended.includes(pupil.id)
+        and ended.outcome == :judged(learned.verdict)
+        and [ended.mover, ended.waiter].all(
+          one => is_at_pace(before.fish[one.fish], one.pace, subject, reef)
+        )
+    })
+    :saw_react(reactor) => {
+      teacher = before.fish[reactor]
+      is_shown = match teacher.activity {
+        :grazing(meal) => meal.shelter == subject and learned.verdict == :harmless
+        :bolting(fright) => fright.threat == subject and learned.verdict == :dangerous
+        else => false
+      }
+
+      is_shown
+        and (teacher.at - pupil.at).length() <= 19
+        and pupil.activity is not :inspecting(_) | :caught(_)
+        and remembered(before, reactor, subject) is some(known)
+        and (known.verdict, known.seconds_left) == (learned.verdict, learned.seconds_left)
+    }
+    :saw_caught(victim) => learned.verdict == :dangerous
+      and reef.shoal.events.has(:caught(victim))
+      and (reef.shoal.fish[victim].at - reef.hunter.at).length() < 16
+      and (reef.shoal.fish[victim].at - reef.shoal.fish[pupil.id].at).length() <= 19
+  }
+}
+
+// A fish starts 16.3 from the lump's edge, and each pace takes it 1.7 closer.
+fn is_at_pace(one: Fish, pace: Int, subject: LumpId, reef: Reef) -> Bool {
+  reef.lumps().any(target => {
+    target.id == subject and (target.gap_to(one.at) - (16.3 - F32(pace) * 1.7)).abs() < 0.8
+  })
+}

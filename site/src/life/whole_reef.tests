@@ -60,7 +60,8 @@ fn meddle_by_the_rules(edit reef: Reef, whim: Whim) {
 
 // Returns the source of each belief that was gained or renewed.
 fn step_by_the_rules(edit reef: Reef) -> List<Source> {
-  (before, hunter) = (copy reef.shoal, reef.hunter)
+  var before = copy reef.shoal
+  will_set_off = reef.hunter.goal is none and reef.hunter.patience <= 0
   reef.step()
   expect_careful_bites(reef)
   expect_fair_ratings(before, reef.shoal)
@@ -70,7 +71,9 @@ fn step_by_the_rules(edit reef: Reef) -> List<Source> {
     expect (one.activity is :inspecting(_)) == reef.shoal.society.is_paired(one.id)
   }
 
-  expect_earned_beliefs(before, reef, has_set_off: hunter.goal is none and hunter.patience <= 0)
+  // The frogfish sets off before any fish thinks, which frees its inspectors to look around.
+  if will_set_off { before.lose_track_of(0) }
+  expect_earned_beliefs(before, reef)
 }
 
 // A bite is taken in a trusted lump's shelter, and never within 9 of any other kind. A catch can
@@ -124,16 +127,14 @@ fn expect_willing_pairs(before: Shoal, after: Shoal) {
 }
 
 // Every belief either just grew older, or can be traced to something that happened in this tick.
-fn expect_earned_beliefs(before: Shoal, reef: Reef, has_set_off: Bool = false) -> List<Source> {
+fn expect_earned_beliefs(before: Shoal, reef: Reef) -> List<Source> {
   var lessons = List<Source>()
   lumps = reef.lumps()
   for pupil in before.fish {
     for subject in 0..most_lumps {
       now = reef.shoal.society.belief(pupil.id, subject)
       is_there = lumps.any(one => one.id == subject and one.is_still)
-      if not is_there
-          or (subject == 0 and has_set_off)
-          or reef.shoal.events.has(:caught(pupil.id)) {
+      if not is_there or reef.shoal.events.has(:caught(pupil.id)) {
         expect now is none
       } else if now != remembered(before, pupil.id, subject) {
         learned = now else panic("a belief was lost before its time")

@@ -38,6 +38,17 @@ test "a fish asks the nearest stranger, unless it has a friend" {
   expect partners_at_the_rock(strangers) == [0, 1] and partners_at_the_rock(friends) == [0, 2]
 }
 
+// Fish 5 is the only one that's free, and it's 60 from the rock. Both are hungry enough for anyone.
+test "a fish fetches a distant partner only if it trusts that one itself" {
+  (reliable, shirker) = each((5, 0), (0, 5))
+  var group = three_by_the_rock()
+  share_a_past(edit group, reliable, shirker, [:advance, :hold, :hold])
+  (group.fish[1].rest, group.fish[2].rest, group.fish[5].at) = (5, 5, vec2(115, 50))
+  (group.fish[0].belly, group.fish[5].belly) = (0, 0)
+  propose(edit group, 0, [rock()])
+  expect partners_at_the_rock(group).has(5) == (reliable == 5)
+}
+
 test "nobody goes with a fish that has let them down, until they're hungry enough" {
   var group = three_by_the_rock()
   share_a_past(edit group, 1, 0, [:advance, :hold, :hold])

@@ -75,6 +75,16 @@ pub fn Reef.fish_near(self, at: Vec2) -> FishId? {
 }
 
 pub fn Reef.step(edit self) {
+  // The reef knows which lump is the frogfish, and doesn't tip the shoal off. It only changes the
+  // shoal by a step, by a catch, or by having it forget a lump that has moved.
+  claim before Shoal.step(group, _, _) {
+    identical(group, old @shoal)
+      or any Shoal.lose_track_of(left, _) returned _ { identical(group, left) }
+  }
+
+  claim before Shoal.lose_track_of(group, _) { identical(group, old @shoal) }
+  claim any Shoal.step(group, _, _) returned _ { Shoal.lose called or identical(@shoal, group) }
+
   @ticks += 1
   if @hunter.goal is none and @hunter.patience <= 0 { @lead_frogfish(@hiding_place()) }
   @hunter.step(@sponges, @size, tick_seconds)

@@ -33,7 +33,7 @@ test "the rules hold through five minutes of a frogfish's hunting" {
 
 // The viewer changes no rating and teaches nothing. Only a lump that goes or moves is forgotten.
 fn meddle_by_the_rules(edit reef: Reef, whim: Whim) {
-  before = copy reef.shoal.society
+  (before, swimmers) = (copy reef.shoal.society, copy reef.shoal.fish)
   var gone: LumpId? = none
   match whim {
     :plant(x, y) => reef.plant(vec2(F32(x), F32(y))) catch _ {}
@@ -46,6 +46,11 @@ fn meddle_by_the_rules(edit reef: Reef, whim: Whim) {
       gone = 0
     }
     :watch => {}
+  }
+
+  for one in swimmers {
+    is_sent_home = one.activity is :inspecting(target) and target == gone
+    expect is_sent_home or reef.shoal.fish[one.id] == one
   }
 
   after = reef.shoal.society

@@ -97,10 +97,14 @@ pub fn Inspection.includes(self, fish: FishId) -> Bool {
 }
 
 pub fn Inspection.leader(self) -> Inspector {
+  claim [@mover, @waiter].has(result) and result.pace == @front()
+
   if @mover.pace >= @waiter.pace { @mover } else { @waiter }
 }
 
 pub fn Inspection.follower(self) -> Inspector {
+  claim [@mover, @waiter].has(result) and result.fish != @leader().fish
+
   if @mover.pace >= @waiter.pace { @waiter } else { @mover }
 }
 

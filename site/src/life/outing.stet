@@ -77,6 +77,7 @@ pub fn propose(edit group: Shoal, asker: FishId, lumps: [Lump]) {
     .filter(other => is_worth_asking(group, asker, other, target))
     .sorted_by(other => other.distance_to(me.at))
   asked = group.society.best_partner(volunteer(me), others.map(volunteer)) else return
+  prove any one in group.fish { volunteer(one) == asked }
   if not group.society.pair_up(target.id, volunteer(me), asked) { return }
 
   partner = group.fish[asked.fish]

@@ -20,34 +20,62 @@ It's written in Stet, and needs a browser with WebGPU.
 
 ## The rules
 
-Ratings, pairs and beliefs are whole numbers and cases in site/src/rules. The simulation keeps one
-`Society`, and can only edit it through its methods. The proofs are about those methods. That the
-simulation calls them at the right moments, and for the right fish, is only tested.
+Ratings, pairs and beliefs are whole numbers and cases in site/src/rules, kept in a `Society`. One
+layer of proofs says what each of its methods does. A second, in site/src/life, says when the
+simulation may call them, and for which fish. The claims at the top of site/src/app.stet have the
+compiler refuse any other way to pair, take a turn, learn, replace a fish or bite.
 
 **A fish rates a partner only from inspections they shared, and hanging back never improves that
 rating.** This is proved. Every fish starts as a stranger. A rating changes only when those two
-finish an inspection together, or when a stranger takes the place of one of them. It falls for a
-partner that hung back, even one that then caught up, and rises for one that kept up, until it
-reaches -100 or 100. To hang back is to let a turn pass when you aren't in the lead.
+finish an inspection together, or when one of them is caught and a stranger takes its place. It
+falls for a partner that hung back, even one that then caught up, and rises for one that kept up,
+until it reaches -100 or 100. To hang back is to let a turn pass when you aren't in the lead. How
+far it moves is only tested.
 
-**Every pair has exactly two members, who both accepted.** This is proved. A pair forms just when
-two different fish are both free, each rates the other at its own standard or better, and nobody else
-is at that lump. No fish is in two pairs. Of the willing fish that it asks, a fish picks the one that
-it rates highest. Which fish it asks, and how hunger sets a standard, are only tested.
+**Every pair has exactly two members, who both accepted.** This is proved. A pair forms only when
+one is proposed, and a proposal succeeds just when two different fish are both free, nobody else is
+at that lump, and each rates the other at its own standard or better. Neither the asker nor the
+asked ever goes with a partner that it rates lower than its hunger demands. No fish is in two pairs.
+A pair ends only when it finishes, is called off, or loses its lump or a fish, and that leaves every
+other pair as it was. Of the willing fish in a list, the one that's picked is the one that the asker
+rates highest. These are only tested: which fish go in that list, that the one picked is the one
+proposed, how much a hunger demands, when an outing is called off, and that the two fish seen
+swimming out are the pair's members.
 
-**No fish knows what a lump is without inspecting it or seeing another's reaction.** It's proved that
-a belief comes only from the fish's own inspection, from the reaction of a fish that holds that
-belief, or from seeing a fish caught, and that hearsay is no fresher than its source. That the
-watcher was really in sight of a reaction or a catch is only tested. So is that the shoal treats a
-frogfish exactly like a sponge until a pair is close enough to tell.
+**No fish knows what a lump is without inspecting it or seeing another's reaction.** It's proved
+that:
+
+- A belief comes only from the fish's own inspection, from seeing a fish caught, or from a fish that
+  holds it and is showing it, by feeding if it's "harmless" and by fleeing if it's "dangerous". The
+  watcher is within 19 of that fish, and hearsay is no fresher than its source.
+- Each of the society's seconds ages every belief, and one that isn't renewed is gone after 70.
+  That such a second passes every 60 ticks is only tested.
+- A lump is forgotten when it's pulled up or sets off, and no two lumps share a number.
+- What a lump really is only gets looked at in a real pair's turn. It's sealed, so code outside
+  inspection.stet can't read it or compare it. Until a pair is close enough to tell, a turn at a
+  frogfish ends just as it would at a sponge.
+- The reef and the hunting code do know the frogfish. In a tick with no catch, they change nothing
+  in the shoal themselves, but for having it forget a lump that sets off.
+
+A lump also has a number, a place in a list, a size and perhaps a lure, which the shoal's code can
+read. It's only tested that the number and the place make no difference, the latter for lumps that
+stand apart, and that a lure means nothing to a fish that hasn't judged the lump. Fish do see that
+a lump is walking, and one that's fooled goes for the lure.
 
 **Inspectors advance by turns.** It's proved that turns alternate, that no lump is judged harmless
-before the fifth of eight paces, that a sponge never raises the alarm, and that a frogfish never
-fools a pair that goes all the way. That the fish really swim those paces is only tested.
+before the fifth of eight paces, that a sponge never raises the alarm, and that a frogfish raises it
+just when a fish reaches the pace at which it shows, so it never fools a pair that goes all the way.
+A turn counts only once both fish are within 0.6 of their stations. Where those stations lie, and
+that the reef hands over each sponge as a sponge, are only tested.
 
-**A fish doesn't feed near a lump that it hasn't judged harmless.** It's proved that the check for
-this refuses every such place. That each bite passes the check is only tested, on whole reefs with a
-viewer who plants, uproots and leads at random.
+**A fish doesn't feed near a lump that it hasn't judged harmless.** It's proved that every bite is
+within 13 of a lump that the eater trusts, and 9 or more from any other in the list that it's given.
+That the list has every lump, and that fish do get to feed, are only tested.
+
+**Where the proofs stop.** They take the code's own measure of distance on trust. Nor do they rule
+out code that puts back an earlier copy of the society. So site/src/life/whole_reef.tests runs whole
+reefs under a viewer who plants, uproots and leads at random. At every tick it traces each belief to
+its source, and checks each rating, pair and bite.
 
 The proofs are about calls that return. Motion, courage, hunting, the page and the picture are only
 tested. site/src/app.tests looks in the picture for weed, sand, sponges, corals, each kind of fish,
@@ -60,7 +88,9 @@ checks the sparks, the dust or the starfish, and the frame rate hasn't been meas
 - A frogfish that's walking is given a wide berth, but teaches the fish nothing.
 - Conduct counts double when the lump is unmasked as the frogfish. Nobody is rated for an inspection
   that's called off, as when the lump walks away.
-- A pair that keeps together always escapes a strike. A leader left two paces ahead may not.
+- A pair that keeps together always escapes a strike. A leader left two paces ahead may not. It's
+  proved that a strike at a pair only ever catches a leader whose partner hung back.
+- A fish that changes its mind while it's still fleeing teaches nobody until it has calmed down.
 - The reef takes the window's shape when the page loads, and opens two minutes into its story. It
   starts paused for anyone who has asked for reduced motion.
 
@@ -75,5 +105,5 @@ checks the sparks, the dust or the starfish, and the frame rate hasn't been meas
 | stage.stet | The page's state, and the loop that steps and draws |
 
 The page uses Stet's look, icons, dialogs, toasts, tooltips, shortcuts, data table and gestures. It
-leaves out extra/zoomable, since a drag here leads the frogfish and can't also pan, and a close-up is
-drawn by the shaders at full sharpness.
+leaves out extra/zoomable, since a drag here leads the frogfish and can't also pan, and a close-up
+is drawn by the shaders at full sharpness.

@@ -75,8 +75,8 @@ pub fn Reef.fish_near(self, at: Vec2) -> FishId? {
 }
 
 pub fn Reef.step(edit self) {
-  // The reef knows which lump is the frogfish, and doesn't tip the shoal off. It only changes the
-  // shoal by a step, by a catch, or by having it forget a lump that has moved.
+  // The reef knows which lump is the frogfish, and doesn't tip the shoal off. Unless there's a
+  // catch, it only changes the shoal by a step, or by having it forget a lump that has moved.
   claim before Shoal.step(group, _, _) {
     identical(group, old @shoal)
       or any Shoal.lose_track_of(left, _) returned _ { identical(group, left) }

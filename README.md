@@ -60,7 +60,8 @@ that:
 A lump also has a number, a place in a list, a size and perhaps a lure, which the shoal's code can
 read. It's only tested that the number and the place make no difference, the latter for lumps that
 stand apart, and that a lure means nothing to a fish that hasn't judged the lump. Fish do see that
-a lump is walking, and one that's fooled goes for the lure.
+a lump is walking, and one that's fooled goes for the lure. The frogfish's size is one that a sponge
+could have, and nothing checks that the shoal doesn't single that size out.
 
 **Inspectors advance by turns.** It's proved that turns alternate, that no lump is judged harmless
 before the fifth of eight paces, that a sponge never raises the alarm, and that a frogfish raises it
@@ -77,10 +78,11 @@ out code that puts back an earlier copy of the society. So site/src/life/whole_r
 reefs under a viewer who plants, uproots and leads at random. At every tick it traces each belief to
 its source, and checks each rating, pair and bite.
 
-The proofs are about calls that return. Motion, courage, hunting, the page and the picture are only
-tested. site/src/app.tests looks in the picture for weed, sand, sponges, corals, each kind of fish,
-threads, grudges, beads, stepping stones, and the frogfish with its lure and its strike. Nothing
-checks the sparks, the dust or the starfish, and the frame rate hasn't been measured on a real GPU.
+The proofs are about calls that return. Motion, courage, most of hunting, the page and the picture
+are only tested. site/src/app.tests looks in the picture for weed, sand, sponges, corals, each kind
+of fish, threads, grudges, beads, stepping stones, and the frogfish with its lure and its strike.
+Nothing checks the sparks, the dust or the starfish, and the frame rate hasn't been measured on a
+real GPU.
 
 ## Where the brief was silent
 

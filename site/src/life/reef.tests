@@ -1,3 +1,5 @@
+import ./outing { Outing }
+
 fn bare_reef() -> Reef {
   var reef = Reef(1, 1.6)
   (reef.sponges, reef.hunter.at) = ([], vec2(148, 12))
@@ -67,6 +69,47 @@ fn expect_unknown_while_walking(edit reef: Reef) {
     expect not reef.shoal.outings.has(0)
     expect reef.shoal.fish.all(one => reef.shoal.society.verdict(one.id, 0) is none)
     reef.step()
+  }
+}
+
+// A pair has just begun its turns at the reef's only sponge, and the frogfish is off to one side.
+fn pair_under_way() -> (Reef, Outing) {
+  var reef = bare_reef()
+  reef.hunter.patience = 999
+  reef.plant(vec2(80, 50))
+  loop {
+    expect reef.ticks < 60_000
+    reef.step()
+    if reef.shoal.outings.get(1) is some(trip) and trip.move is not none {
+      reef.hunter.at = trip.middle() + trip.approach.perpendicular() * 20
+      return (copy reef, trip)
+    }
+  }
+}
+
+test "a pair gives way to a frogfish that's walked into its lanes, and nobody is rated" {
+  (start, trip) = pair_under_way()
+  var reef = copy start
+  reef.lead_frogfish(trip.middle())
+  while reef.hunter.goal is not none {
+    reef.step()
+    expect reef.shoal.fish.all(one => reef.hunter.lump().gap_to(one.at) > 0)
+  }
+
+  pair = start.shoal.society.pairs.get(1) else panic("an outing has a pair")
+  (a, b) = (pair.mover.fish, pair.waiter.fish)
+  expect not reef.shoal.society.is_paired(a) and not reef.shoal.society.is_paired(b)
+  expect reef.shoal.society.bond(a, b) == start.shoal.society.bond(a, b)
+}
+
+test "a pair doesn't swim over a strange sponge that's planted in its lanes" {
+  (start, trip) = pair_under_way()
+  var reef = copy start
+  at = trip.target.at + trip.approach * (trip.target.radius + 7)
+  reef.plant(at)
+  for _ in 0..8 * 60 {
+    reef.step()
+    expect reef.shoal.fish.all(one => one.distance_to(at) > 4)
   }
 }
 

@@ -1,12 +1,23 @@
 // The rules, checked at every tick of a whole reef, under a viewer who does anything at all.
-import shading { vec2 }
+import shading { Vec2, vec2 }
 import ../rules/belief { Belief, Source }
 import ../rules/ids { FishId, LumpId, most_lumps, shoal_size }
 import ./fish { Fish }
 import ./reef { Reef }
 import ./shoal { Shoal }
 
-type Whim = plant(x: u8, y: u8) | uproot(which: u8) | lead(x: u8, y: u8) | watch
+type Place = anywhere(x: u8, y: u8) | by_a_pair(which: u8)
+type Whim = plant(Place) | uproot(which: u8) | lead(Place) | watch
+
+fn Place.on(self, reef: Reef) -> Vec2 {
+  match self {
+    :anywhere(x, y) => vec2(F32(x), F32(y))
+    :by_a_pair(which) => {
+      lanes = reef.shoal.outings.values().map(trip => trip.middle())
+      if lanes.is_empty() { reef.size / 2 } else { lanes[which % lanes.size] }
+    }
+  }
+}
 
 test "the rules hold on the whole reef, whatever the viewer does" (
   seed: u8,
@@ -36,13 +47,13 @@ fn meddle_by_the_rules(edit reef: Reef, whim: Whim) {
   (before, swimmers) = (copy reef.shoal.society, copy reef.shoal.fish)
   var gone: LumpId? = none
   match whim {
-    :plant(x, y) => reef.plant(vec2(F32(x), F32(y))) catch _ {}
+    :plant(place) => reef.plant(place.on(reef)) catch _ {}
     :uproot(which) => {
       chosen = reef.lumps()[which % reef.lumps().size]
       if reef.uproot(chosen.at) { gone = chosen.id }
     }
-    :lead(x, y) => {
-      reef.lead_frogfish(vec2(F32(x), F32(y)))
+    :lead(place) => {
+      reef.lead_frogfish(place.on(reef))
       gone = 0
     }
     :watch => {}
@@ -71,6 +82,7 @@ fn step_by_the_rules(edit reef: Reef) -> List<Source> {
   expect_careful_bites(reef)
   expect_fair_ratings(before, reef.shoal)
   expect_willing_pairs(before, reef.shoal)
+  expect_wary_inspectors(reef)
   for id, one in reef.shoal.fish {
     expect one.id == id and one.at.is_finite()
     expect (one.activity is :inspecting(_)) == reef.shoal.society.is_paired(one.id)
@@ -127,6 +139,19 @@ fn expect_willing_pairs(before: Shoal, after: Shoal) {
 
     for (chooser, partner) in [(a, b), (b, a)] {
       expect F32(before.society.rating(chooser, partner)) > before.fish[chooser].belly * 85 - 71
+    }
+  }
+}
+
+// A fish that's taking turns is never over a lump that it doesn't trust, nor near one that's
+// walking.
+fn expect_wary_inspectors(reef: Reef) {
+  for one in reef.shoal.fish {
+    :inspecting(target) = one.activity else continue
+    if reef.shoal.outings.get(target)?.move is none { continue }
+    for other in reef.lumps() {
+      if reef.shoal.society.verdict(one.id, other.id) == :harmless { continue }
+      expect other.gap_to(one.at) > (if other.is_still { 0 } else { 7 })
     }
   }
 }

@@ -88,6 +88,8 @@ real GPU.
 
 - A verdict is forgotten after 70 seconds, and at once if the lump moves. Ratings never fade.
 - A frogfish that's walking is given a wide berth, but teaches the fish nothing.
+- A pair won't swim lanes that cross another lump, unless both think that one harmless. It's called
+  off if a lump walks up to its lanes, or is planted in them.
 - Conduct counts double when the lump is unmasked as the frogfish. Nobody is rated for an inspection
   that's called off, as when the lump walks away.
 - A pair that keeps together always escapes a strike. A leader left two paces ahead may not. It's

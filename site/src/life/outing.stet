@@ -1,13 +1,13 @@
 // An inspection as it's swum. The rules only count paces, and this has each fish really get there
 // before its turn is counted.
-import shading { Vec2, direction }
+import shading { Vec2, clamp, direction }
 import ../rules/ids { FishId, LumpId }
 import ../rules/inspection { Inspection, Inspector, Move, Pace, Volunteer, last_pace }
 import ../rules/society { Society }
 import ./courage
 import ./fish { Fish, Urge }
 import ./lump { Lump }
-import ./shoal { Shoal }
+import ./shoal { Shoal, wary_distance }
 import ./steering
 
 const most_outings = 3
@@ -20,6 +20,9 @@ const rest_seconds: F32 = 7
 const nose_length: F32 = 2.7
 const pace_length: F32 = 1.7
 const lane_offset: F32 = 1.5
+
+// The lanes pass this far from a strange lump that's keeping still.
+const clearance: F32 = 1.5
 
 // `approach` points from the lump to where the pair starts. `move` is the turn that's being swum,
 // and is none while they gather. `seconds` is how long that has taken so far.
@@ -47,6 +50,25 @@ fn Outing.station(self, pair: Inspection, swimmer: FishId) -> Vec2 {
 
 fn Outing.is_balking(self, pair: Inspection, swimmer: FishId) -> Bool {
   @move == :hold and swimmer == pair.mover.fish and pair.mover.pace <= pair.waiter.pace
+}
+
+// Two fish only swim lanes that pass clear of every other lump, unless both think it harmless.
+fn are_lanes_clear(
+  known: Society,
+  swimmers: [FishId],
+  target: Lump,
+  approach: Vec2,
+  lumps: [Lump],
+) -> Bool {
+  nose = target.radius + nose_length
+  lumps.all(other => {
+    if other.id == target.id { return true }
+    if swimmers.all(id => known.verdict(id, other.id) == :harmless) { return true }
+
+    along = clamp((other.at - target.at).dot(approach), nose, nose + last_pace * pace_length)
+    gap = other.gap_to(target.at + approach * along) - lane_offset
+    gap >= (if other.is_still { clearance } else { wary_distance })
+  })
 }
 
 // ## Setting out
@@ -78,10 +100,10 @@ pub fn propose(edit group: Shoal, asker: FishId, lumps: [Lump]) {
     .sorted_by(other => other.distance_to(me.at))
   asked = group.society.best_partner(volunteer(me), others.map(volunteer)) else return
   prove any one in group.fish { volunteer(one) == asked }
+  partner = group.fish[asked.fish]
+  approach = best_approach(group, me, partner, target, lumps) else return
   if not group.society.pair_up(target.id, volunteer(me), asked) { return }
 
-  partner = group.fish[asked.fish]
-  approach = best_approach(target, me.at.mix(partner.at, 0.5), lumps, group.reef_size)
   left_lane = if (partner.at - me.at).dot(approach.perpendicular()) > 0 {
     asker
   } else {
@@ -107,18 +129,20 @@ fn volunteer(one: Fish) -> Volunteer {
   Volunteer { fish: one.id, standard: courage.standard(one.belly) }
 }
 
-// The side of the lump that's nearest the pair, unless the edge or another lump is in the way.
-fn best_approach(target: Lump, from: Vec2, lumps: [Lump], reef_size: Vec2) -> Vec2 {
-  sides = List.filled_by(16, k => direction(F32(k) * 0.3927))
-  best = sides.min_by(side => {
+// The side of the lump that's nearest the pair, unless the edge or another lump is in the way. It's
+// none if the lump is hemmed in by others that they have doubts about.
+fn best_approach(group: Shoal, a: Fish, b: Fish, target: Lump, lumps: [Lump]) -> Vec2? {
+  sides = List
+    .filled_by(16, k => direction(F32(k) * 0.3927))
+    .filter(side => are_lanes_clear(group.society, [a.id, b.id], target, side, lumps))
+  sides.min_by(side => {
     (middle, start) = (target.at + side * 12, target.at + side * 21)
     blocked = lumps
       .filter(other => other.id != target.id)
       .sum(other => max(8 - min(other.gap_to(middle), other.gap_to(start)), 0))
-    (start - from).length() + blocked * 20 + steering.stay_on_reef(start, reef_size).length() * 10
+    off_reef = steering.stay_on_reef(start, group.reef_size).length()
+    (start - a.at.mix(b.at, 0.5)).length() + blocked * 20 + off_reef * 10
   })
-
-  best else panic("there are 16 sides")
 }
 
 // ## Taking turns
@@ -183,6 +207,17 @@ fn conclude(edit group: Shoal, target: Lump, ended: Inspection) {
   }
 
   group.events.push(:concluded(target.id, ended))
+}
+
+// A pair gives up if a lump walks up to its lanes, or is planted in them.
+pub fn call_off_blocked(edit group: Shoal, lumps: [Lump]) {
+  for target, trip in copy group.outings {
+    pair = group.society.pairs.get(target) else panic("an outing has a pair")
+    swimmers = [pair.mover.fish, pair.waiter.fish]
+    if not are_lanes_clear(group.society, swimmers, trip.target, trip.approach, lumps) {
+      call_off(edit group, target)
+    }
+  }
 }
 
 pub fn call_off(edit group: Shoal, target: LumpId) {

@@ -48,6 +48,7 @@ pub fn Shoal.step(edit self, lumps: [Lump], edit weed: Turf) {
 
   // One fish thinks in each tick, so each does twice a second, and news travels at a visible pace.
   @think(@ticks % shoal_size, lumps, weed)
+  outing.call_off_blocked(edit self, lumps)
   for target in lumps { outing.carry_on(edit self, target, tick_seconds) }
   for id in 0..shoal_size {
     grazing.carry_on(edit self, id, lumps, edit weed, tick_seconds)

@@ -59,8 +59,19 @@ pub fn Shoal.step(edit self, lumps: [Lump], edit weed: Turf) {
   }
 }
 
+// No fish has a belief about the lump, is inspecting it or is grazing by it.
 pub spec fn Shoal.knows_nothing_of(self, subject: LumpId) -> Bool {
-  not @society.pairs.has(subject) and every id: FishId { @society.belief(id, subject) is none }
+  is_left_alone = every one in @fish {
+    match one.activity {
+      :inspecting(target) => target != subject
+      :grazing(meal) => meal.shelter != subject
+      else => true
+    }
+  }
+
+  is_left_alone
+    and not @society.pairs.has(subject)
+    and every id: FishId { @society.belief(id, subject) is none }
 }
 
 // A lump has gone or moved.

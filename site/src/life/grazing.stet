@@ -1,7 +1,7 @@
 // Feeding. A fish only eats in the shelter of a lump that it thinks is harmless, and takes the
 // nearest weed first, so a clearing spreads outward.
 import shading { Vec2 }
-import ../rules/ids { FishId }
+import ../rules/ids { FishId, LumpId }
 import ../rules/society { Society }
 import ./fish { Fish, Meal, Urge }
 import ./lump { Lump }
@@ -93,7 +93,8 @@ pub fn carry_on(edit group: Shoal, id: FishId, lumps: [Lump], edit weed: Turf, s
 
   :grazing(was) = group.fish[id].activity else return
   group.fish[id].activity = :cruising
-  shelter = lumps.first_where(other => other.id == was.shelter) else return
+  shelter = lumps.first_where(other => other.id == was.shelter)
+    else panic("a grazer leaves with its shelter")
   if group.society.verdict(id, shelter.id) != :harmless { return }
   if not dares_feed(group.society, id, was.at, lumps) { return }
 
@@ -115,6 +116,13 @@ pub fn carry_on(edit group: Shoal, id: FishId, lumps: [Lump], edit weed: Turf, s
   group.fish[id].belly = min(group.fish[id].belly + mouthful, 1)
   if group.fish[id].belly < 1 and find_meal(edit group, id, shelter, lumps, weed) is some(next) {
     group.fish[id].activity = :grazing(next)
+  }
+}
+
+// A shelter has gone or moved, so those that were grazing by it stop.
+pub fn call_off(edit swimmers: List<Fish>, gone: LumpId) {
+  for edit one in swimmers {
+    if one.activity is :grazing(meal) and meal.shelter == gone { one.activity = :cruising }
   }
 }
 

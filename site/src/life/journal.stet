@@ -34,7 +34,8 @@ pub fn Journal.record(edit self, event: Event, shoal: [Fish], sponges: [Sponge])
 }
 
 pub fn lump_name(id: LumpId, sponges: [Sponge]) -> Text {
-  found = sponges.first_where(sponge => sponge.id == id) else return "the frogfish"
+  if id == frogfish.id { return "the frogfish" }
+  found = sponges.first_where(sponge => sponge.id == id) else panic("that sponge has gone")
   "the {found.hue.name} sponge"
 }
 

@@ -221,6 +221,8 @@ pub fn call_off_blocked(edit group: Shoal, lumps: [Lump]) {
 }
 
 pub fn call_off(edit group: Shoal, target: LumpId) {
+  claim every one in group.fish { one.activity != :inspecting(target) }
+
   group.society.call_off(target)
   disband(edit group, target)
 }

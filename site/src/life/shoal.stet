@@ -80,6 +80,7 @@ pub fn Shoal.lose_track_of(edit self, gone: LumpId) {
 
   outing.call_off(edit self, gone)
   @society.forget_lump(gone)
+  grazing.call_off(edit @fish, gone)
 }
 
 // A fish has been caught. Whoever sees it struggle learns what the lump is, and bolts.

@@ -61,7 +61,9 @@ fn meddle_by_the_rules(edit reef: Reef, whim: Whim) {
 
   for one in swimmers {
     is_sent_home = one.activity is :inspecting(target) and target == gone
-    expect is_sent_home or reef.shoal.fish[one.id] == one
+    is_unsheltered = one.activity is :grazing(meal) and meal.shelter == gone
+    expected = if is_unsheltered { Fish { ..one, activity: :cruising } } else { one }
+    expect is_sent_home or reef.shoal.fish[one.id] == expected
   }
 
   after = reef.shoal.society

@@ -8,8 +8,9 @@ import ./paint/marks
 import ./paint/spots
 import ./paint/threads
 import ./probes {
-  color_at, colors_around, drag_to, draw, is_clear_of_fish, is_gold, is_in_view, is_mint, is_red,
-  is_sand, is_sponge, is_weed, looks, open_meadow, open_reef, opening, play, play_until, tap,
+  color_at, colors_around, drag_to, draw, frames_until, is_clear_of_fish, is_gold, is_in_view,
+  is_mint, is_red, is_sand, is_sponge, is_weed, looks, open_meadow, open_reef, opening, play,
+  play_until, tap,
 }
 
 with test_tabs
@@ -215,6 +216,22 @@ test "the roster ranks the shoal by reputation, and leads to any fish" {
 
   tab.click(best.name)
   expect tab.count(css(".roster")) == 0 and tab.texts(css(".fish-card h2")) == [best.name]
+}
+
+test "choosing a fish that was eaten while the roster was open doesn't follow its replacement" {
+  set_time_limit(12m)
+  tab = open_reef()
+  var reef = opening()
+  (listed, births) = (copy reef.shoal.fish, copy reef.shoal.births)
+  frames = frames_until(edit reef, now => now.shoal.births > births)
+  eaten = listed.first_where(one => reef.shoal.fish[one.id].name != one.name) else panic("none was")
+  tab.click("Pause")
+  tab.click("Meet the shoal")
+  wait(100ms * (frames + 1))
+  tab.click(eaten.name)
+  expect tab.texts(css(".fish-card h2")) == []
+  expect tab.is_visible("The frogfish has swallowed {eaten.name}.")
+  expect tab.attribute("Find the frogfish", "aria-pressed") == "true"
 }
 
 test "the keys walk the frogfish, plant sponges and open the guide" {

@@ -36,9 +36,13 @@ pub fn play(tab: BrowserTab, time: Duration) {
   tab.click("Pause")
 }
 
-// Plays the page and the test's own reef together, a tenth of a second at a time, until the reef
-// shows what the test is waiting for.
+// Plays the page and the test's own reef together, until the reef shows what the test is waiting for.
 pub fn play_until(tab: BrowserTab, edit reef: Reef, is_ready: fn(Reef) -> Bool) {
+  play(tab, 100ms * frames_until(edit reef, is_ready))
+}
+
+// Plays the test's own reef, a tenth of a second at a time.
+pub fn frames_until(edit reef: Reef, is_ready: fn(Reef) -> Bool) -> Int {
   var frames = 0
   while not is_ready(reef) {
     if frames == 3000 { panic("it didn't happen within five minutes") }
@@ -46,7 +50,7 @@ pub fn play_until(tab: BrowserTab, edit reef: Reef, is_ready: fn(Reef) -> Bool) 
     frames += 1
   }
 
-  play(tab, 100ms * frames)
+  frames
 }
 
 pub fn tap(tab: BrowserTab, place: Vec2) {

@@ -13,8 +13,9 @@ import ./rules/ids { FishId }
 
 pub const seed = 1
 
-// What the window is showing.
-pub type Subject = reef | frogfish | fish(FishId)
+// What the window is showing. A fish goes by its name, since its number passes to a stranger once
+// it's eaten.
+pub type Subject = reef | frogfish | fish(name: Text)
 
 pub var has_gpu: Bool? = none
 pub var is_paused = Window.matches_media("(prefers-reduced-motion: reduce)")

@@ -59,6 +59,16 @@ pub fn Shoal.step(edit self, lumps: [Lump], edit weed: Turf) {
   }
 }
 
+// The fish with this name, unless it has been caught. A name is never used twice.
+pub fn Shoal.survivor(self, name: Str) -> FishId? {
+  claim (result is none) == every one in @fish { one.name != name or one.activity is :caught(_) }
+  claim if result is some(id) {
+    any one in @fish { one.id == id and one.name == name and one.activity is not :caught(_) }
+  }
+
+  @fish.first_where(one => one.name == name and one.activity is not :caught(_))?.id
+}
+
 // No fish has a belief about the lump, is inspecting it or is grazing by it.
 pub spec fn Shoal.knows_nothing_of(self, subject: LumpId) -> Bool {
   is_left_alone = every one in @fish {

@@ -234,6 +234,21 @@ test "choosing a fish that was eaten while the roster was open doesn't follow it
   expect tab.attribute("Find the frogfish", "aria-pressed") == "true"
 }
 
+test "the view turns to the frogfish when it eats the fish that's being followed" {
+  set_time_limit(12m)
+  tab = open_reef()
+  var reef = opening()
+  frames = frames_until(edit reef, now => now.shoal.fish.any(one => one.activity is :caught(_)))
+  victim = reef.shoal.fish.first_where(one => one.activity is :caught(_)) else panic("none is")
+  tab.click("Meet the shoal")
+  tab.click(victim.name)
+  play(tab, 100ms * (frames - 2))
+  expect tab.texts(css(".fish-card h2")) == [victim.name]
+  play(tab, 400ms)
+  expect tab.count(css(".fish-card")) == 0
+  expect tab.attribute("Find the frogfish", "aria-pressed") == "true"
+}
+
 test "the keys walk the frogfish, plant sponges and open the guide" {
   set_time_limit(12m)
   tab = open_reef()

@@ -27,7 +27,7 @@ pub var world = Reef.lived_in(seed, window_aspect())
 var view_finder = Lens { center: @world.size / 2 }
 var camera = @view_finder.camera(@world.size, window_aspect())
 
-pub live followed: FishId? = if @subject is :fish(id) { id } else { none }
+pub live followed: FishId? = if @subject is :fish(name) { @world.shoal.survivor(name) } else { none }
 
 fn window_aspect() -> F32 {
   (width, height) = Window.size()
@@ -53,7 +53,7 @@ table excuse(refusal: Refusal) -> Str {
 
 pub fn tap(event: PointerEvent) {
   at = place_under(event)
-  if @world.fish_near(at) is some(id) { return watch(:fish(id)) }
+  if @world.fish_near(at) is some(id) { return follow(@world.shoal.fish[id].name) }
   if @world.hunter.lump().gap_to(at) < 0.5 { return toggle_frogfish() }
   if @world.uproot(at) { return }
   plant(at)
@@ -70,6 +70,13 @@ pub fn nudge_frogfish(way: Vec2) { @world.lead_frogfish(@world.hunter.at + way *
 pub fn drag(event: PointerEvent) { @world.lead_frogfish(place_under(event)) }
 
 pub fn watch(chosen: Subject) { @subject = chosen }
+
+// The roster may have been open for a while, so the fish may be gone.
+pub fn follow(name: Str) {
+  if @world.shoal.survivor(name) is not none { return watch(:fish(name)) }
+  toasts.show("The frogfish has swallowed {name}.")
+  watch(:frogfish)
+}
 
 pub fn toggle_frogfish() {
   @subject = if @subject == :frogfish { :reef } else { :frogfish }
@@ -127,15 +134,15 @@ task play {
 fn tick() {
   @world.step()
 
-  // A fish's number goes to a stranger once it's eaten, so the view turns to what ate it.
-  if @followed is some(id) and @world.shoal.events.has(:caught(id)) { @subject = :frogfish }
+  // Once a fish is eaten, the view turns to what ate it.
+  if @subject is :fish(_) and @followed is none { @subject = :frogfish }
 }
 
 fn aim_camera(seconds: F32) {
   target: Vec2? = match @subject {
     :reef => none
     :frogfish => @world.hunter.at
-    :fish(id) => @world.shoal.fish[id].at
+    :fish(_) => @followed.map(id => @world.shoal.fish[id].at)
   }
 
   @view_finder.track(target, seconds)

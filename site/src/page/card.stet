@@ -67,7 +67,7 @@ view PartnerRow(partner: Partner) {
   bond = partner.bond
 
   <li class.grudge={bond.rating < 0}>
-    <button class="link" on.click={stage.watch(:fish(partner.id))}>{partner.name}</button>
+    <button class="link" on.click={stage.follow(partner.name)}>{partner.name}</button>
     <span class="gauge"><span style.width="{bond.rating.abs() / 2}%"></span></span>
     <b>{signed(bond.rating)}</b>
     <small>"kept up {bond.times_kept_up}, hung back {bond.times_hung_back}"</small>

@@ -56,8 +56,8 @@ pub view Roster(on.close) {
     is_paged: false,
   )
 
-  fn follow(id: FishId) {
-    stage.watch(:fish(id))
+  fn follow(name: Str) {
+    stage.follow(name)
     on.close()
   }
 
@@ -69,7 +69,7 @@ pub view Roster(on.close) {
     <data_table.Table table={@table} label="Fish" style.max-height="55vh">
       view cell(row, field) {
         match field {
-          "name" => <button class="link" on.click={follow(row.id)}>{row.name}</button>
+          "name" => <button class="link" on.click={follow(row.name)}>{row.name}</button>
           "reputation" => "{card.signed(row.reputation)}"
           else => "{@table.cell_text(row, field)}"
         }

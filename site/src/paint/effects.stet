@@ -20,6 +20,11 @@ pub fn Effects.follow(edit self, reef: Reef) {
   @playing.retain(effect => reef.seconds() < effect.began + effect.seconds)
   for event in reef.shoal.events {
     if effect_of(event, reef) is some(effect) { @playing.push(effect) }
+
+    // Its number is about to go to a newcomer, far off the reef.
+    if event is :caught(victim) {
+      @playing.retain(effect => not (effect.shape is :spark(from, to) and [from, to].has(victim)))
+    }
   }
 }
 

@@ -1,5 +1,5 @@
 import shading { vec2 }
-import test_tabs { css, open_tab, wait }
+import test_tabs { BrowserTab, css, open_tab, wait }
 import ./lens { Lens }
 import ./life/fish { Fish, Temperament }
 import ./life/reef { Reef }
@@ -82,6 +82,24 @@ test "a tap plants a sponge in the weed, and another pulls it up and leaves bare
   tap(tab, place)
   draw(tab)
   expect colors_around(tab, place, 2).all(is_sand)
+}
+
+// A fish's card says how many lumps there are.
+fn count_lumps(tab: BrowserTab, reef: Reef) -> Int {
+  tab.click("Meet the shoal")
+  tab.click(reef.shoal.fish[0].name)
+  words = tab.texts(css(".fish-card p"))[1].words().list()
+  tab.click("Stop following")
+  words[4].to_int() else panic("the card gives no count")
+}
+
+test "only the main button plants a sponge" {
+  set_time_limit(12m)
+  (tab, reef) = (open_reef(), opening())
+  tab.right_click(css("canvas"))
+  expect count_lumps(tab, reef) == 9
+  tab.click(css("canvas"))
+  expect count_lumps(tab, reef) == 10
 }
 
 test "a drag walks the frogfish there, and plants nothing" {

@@ -64,7 +64,7 @@ view ReefCanvas() {
     role="img"
     aria-label="A reef from above, where pairs of little fish inspect sponges, one of which is a frogfish."
     on.mount={stage.show_on(element)}
-    on.pointerdown={@pointers.press(event)}
+    on.pointerdown={if event.button == 0 { @pointers.press(event) }}
     on.pointermove={if @pointers.move(event) is not none { stage.drag(event) }}
     on.pointerup={if @pointers.lift(event) { stage.tap(event) }}
     on.pointercancel={@pointers.cancel(event)}

@@ -281,6 +281,14 @@ test "the keys walk the frogfish, plant sponges and open the guide" {
   expect tab.count(css("dialog")) == 0
 }
 
+test "holding P down unpauses the reef once" {
+  set_time_limit(12m)
+  tab = open_reef()
+  tab.key_down("p")
+  tab.key_repeat("p")
+  expect tab.attribute("Pause", "aria-pressed") == "false"
+}
+
 test "the reef stands still while it's paused, and Hurry runs it four times as fast" {
   set_time_limit(12m)
   tab = open_reef()

@@ -3,6 +3,7 @@ import test_tabs { BrowserTab, css, open_tab, wait }
 import ./lens { Lens }
 import ./life/fish { Fish, Temperament }
 import ./life/reef { Reef }
+import ./page/commands
 import ./page/roster
 import ./paint/marks
 import ./paint/spots
@@ -287,6 +288,28 @@ test "holding P down unpauses the reef once" {
   tab.key_down("p")
   tab.key_repeat("p")
   expect tab.attribute("Pause", "aria-pressed") == "false"
+}
+
+test "a key that's held keeps the frogfish walking, and repeats nothing else" {
+  set_time_limit(12m)
+  tab = open_reef()
+  walking = "One of these sponges is a frogfish. It is walking on its fins."
+  for command in commands.all {
+    tab.key_down(command.keys)
+    if command.id is :up | :down | :left | :right {
+      play(tab, 5s)
+      expect not tab.is_visible(walking)
+      tab.key_repeat(command.keys)
+      expect tab.is_visible(walking)
+    } else {
+      pressed = tab.screen()
+      tab.key_repeat(command.keys)
+      expect tab.screen() == pressed
+    }
+
+    tab.key_up(command.keys)
+    tab.press("escape")
+  }
 }
 
 test "the reef stands still while it's paused, and Hurry runs it four times as fast" {

@@ -41,7 +41,9 @@ view Page() {
 
   <main
     class="dark"
-    on.keydown={if @keys.press(event, commands.all) is some(action) { commands.run(action) }}
+    on.keydown={
+      if @keys.press(event, commands.all) is some(action) { commands.press(action, event) }
+    }
   >
     <ReefCanvas/>
     <Masthead/>

@@ -50,4 +50,9 @@ pub fn run(action: Action) {
   }
 }
 
+// A key that's held down keeps the frogfish walking, and does anything else just once.
+pub fn press(action: Action, event: KeyEvent) {
+  if not event.repeat or action is :up | :down | :left | :right { run(action) }
+}
+
 pub fn close_panel() { @open_panel = none }

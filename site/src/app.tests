@@ -282,6 +282,20 @@ test "the keys walk the frogfish, plant sponges and open the guide" {
   expect tab.count(css("dialog")) == 0
 }
 
+test "the keys alone can pull up every sponge, and plant another" {
+  set_time_limit(12m)
+  (tab, reef) = (open_reef(), opening())
+  for left in reverse 0..8 {
+    tab.press("u")
+    expect count_lumps(tab, reef) == left + 1
+  }
+
+  tab.press("u")
+  expect tab.is_visible("There are no sponges left to pull up.")
+  tab.press("s")
+  expect count_lumps(tab, reef) == 2
+}
+
 test "holding P down unpauses the reef once" {
   set_time_limit(12m)
   tab = open_reef()

@@ -296,6 +296,16 @@ test "the keys alone can pull up every sponge, and plant another" {
   expect count_lumps(tab, reef) == 2
 }
 
+test "the sponge that a key pulls up is the one nearest the frogfish" {
+  set_time_limit(12m)
+  (tab, reef) = (open_reef(), opening())
+  sponges = reef.sponges.sorted_by(sponge => sponge.lump().gap_to(reef.hunter.at))
+  tab.press("u")
+  draw(tab)
+  expect colors_around(tab, sponges[0].at, 2).count(is_sponge) <= 1
+  expect colors_around(tab, sponges[1].at, 2).count(is_sponge) >= 4
+}
+
 test "holding P down unpauses the reef once" {
   set_time_limit(12m)
   tab = open_reef()

@@ -65,6 +65,12 @@ fn plant(at: Vec2) {
 
 pub fn plant_by_frogfish() { plant(@world.hunter.at + @world.hunter.forward() * 13) }
 
+pub fn uproot_by_frogfish() {
+  nearest = @world.sponges.min_by(sponge => sponge.lump().gap_to(@world.hunter.at))?.at
+    else return toasts.show("There are no sponges left to pull up.")
+  _ = @world.uproot(nearest)
+}
+
 pub fn nudge_frogfish(way: Vec2) { @world.lead_frogfish(@world.hunter.at + way * 8) }
 
 pub fn drag(event: PointerEvent) { @world.lead_frogfish(place_under(event)) }

@@ -9,6 +9,7 @@ pub type Action =
   | left
   | right
   | plant
+  | uproot
   | find
   | overview
   | pause
@@ -26,6 +27,7 @@ pub const all: List<Command<Action>> = [
   Command { id: :left, label: "Walk it left", keys: "left" },
   Command { id: :right, label: "Walk it right", keys: "right" },
   Command { id: :plant, label: "Plant a sponge ahead of it", keys: "s" },
+  Command { id: :uproot, label: "Pull up the sponge nearest it", keys: "u" },
   Command { id: :find, label: "Find the frogfish", keys: "f" },
   Command { id: :overview, label: "Show the whole reef", keys: "escape" },
   Command { id: :pause, label: "Pause", keys: "p" },
@@ -41,6 +43,7 @@ pub fn run(action: Action) {
     :left => stage.nudge_frogfish(vec2(-1, 0))
     :right => stage.nudge_frogfish(vec2(1, 0))
     :plant => stage.plant_by_frogfish()
+    :uproot => stage.uproot_by_frogfish()
     :find => stage.toggle_frogfish()
     :overview => stage.watch(:reef)
     :pause => stage.toggle_pause()

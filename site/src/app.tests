@@ -7,7 +7,7 @@ import ./page/commands
 import ./page/roster
 import ./paint/marks
 import ./paint/spots
-import ./paint/threads
+import ./paint/threads { Thread }
 import ./probes {
   color_at, colors_around, drag_to, draw, frames_until, is_clear_of_fish, is_gold, is_in_view,
   is_mint, is_red, is_sand, is_sponge, is_weed, looks, open_meadow, open_reef, opening, play,
@@ -39,15 +39,24 @@ test "sand shows where the weed has been grazed" {
   expect List.filled_by(10, k => color_at(tab, barest[k * 5])).count(is_sand) >= 8
 }
 
+// A thread that crosses open weed, between fish that have kept up with each other at least twice.
+// After just once, it's meant to be faint.
+fn bright_thread(reef: Reef) -> Thread? {
+  threads.between(reef.shoal).first_where(one => {
+    middle = one.from.mix(one.to, 0.5)
+    min(one.from_trust, one.to_trust) >= 0.4
+      and is_clear_of_fish(reef, middle)
+      and reef.turf.height_at(middle) > 0.8
+  })
+}
+
 test "a gold thread runs between friends" {
   set_time_limit(12m)
-  (tab, reef) = (open_reef(), opening())
+  tab = open_reef()
+  var reef = opening()
+  play_until(tab, edit reef, now => bright_thread(now) is not none)
   draw(tab)
-  thread = threads.between(reef.shoal)
-      .filter(one => is_clear_of_fish(reef, one.from.mix(one.to, 0.5)))
-      .filter(one => reef.turf.height_at(one.from.mix(one.to, 0.5)) > 0.8)
-      .max_by(one => one.from_trust + one.to_trust)
-    else panic("no thread crosses open weed")
+  thread = bright_thread(reef) else panic("there's one by now")
 
   // A thread bows, so this looks along a line that crosses it.
   (middle, aside) =

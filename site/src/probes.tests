@@ -36,7 +36,8 @@ pub fn play(tab: BrowserTab, time: Duration) {
   tab.click("Pause")
 }
 
-// Plays the page and the test's own reef together, until the reef shows what the test is waiting for.
+// Plays the page and the test's own reef together, until the reef shows what the test is waiting
+// for.
 pub fn play_until(tab: BrowserTab, edit reef: Reef, is_ready: fn(Reef) -> Bool) {
   play(tab, 100ms * frames_until(edit reef, is_ready))
 }

@@ -27,7 +27,10 @@ pub var world = Reef.lived_in(seed, window_aspect())
 var view_finder = Lens { center: @world.size / 2 }
 var camera = @view_finder.camera(@world.size, window_aspect())
 
-pub live followed: FishId? = if @subject is :fish(name) { @world.shoal.survivor(name) } else { none }
+pub live followed: FishId? = match @subject {
+  :fish(name) => @world.shoal.survivor(name)
+  else => none
+}
 
 fn window_aspect() -> F32 {
   (width, height) = Window.size()

@@ -63,21 +63,23 @@ test "a lump's number makes no difference, whether it's unjudged, trusted or fea
   expect bites > 20 and warnings > 5
 }
 
-// The frogfish always comes last in the reef's list. The order does decide which of two pairs rolls
-// the dice first, and which of two close lumps is skirted first, so neither is compared here.
-test "a lump's place in the list makes no difference" {
-  var world = World(2, [sponge_at(1, vec2(50, 50)), settled_frogfish(vec2(110, 50))]), compared = 0
+// It's where it hides best, between two sponges.
+fn huddle() -> List<Lump> {
+  [sponge_at(1, vec2(65, 50)), sponge_at(2, vec2(95, 50)), settled_frogfish(vec2(80, 50))]
+}
+
+// The frogfish always comes last in the reef's list.
+test "a lump's place in the list makes no difference, even among close neighbors" {
+  order = each([2, 1, 0], [0, 2, 1])
+  var world = World(2, huddle()), shuffled = World(2, order.map(k => huddle()[k])), busy = 0
   for _ in 0..60 * 60 {
-    var mirror = World { ..world, lumps: world.lumps.reversed() }
-    has_two_pairs = world.group.outings.size == 2
     world.step()
-    mirror.step()
-    if has_two_pairs { continue }
-    expect mirror.group.fish == world.group.fish and mirror.group.society == world.group.society
-    compared += 1
+    shuffled.step()
+    expect shuffled.group.fish == world.group.fish and shuffled.group.society == world.group.society
+    if world.group.outings.size > 1 { busy += 1 }
   }
 
-  expect compared > 2000
+  expect busy > 300
 }
 
 test "a lure tells nothing to a fish that hasn't judged the lump" {

@@ -41,7 +41,10 @@ pub fn Shoal.new(seed: Int, reef_size: Vec2) -> Shoal {
   Shoal { fish: newborn, society: Society(), reef_size, luck }
 }
 
-pub fn Shoal.step(edit self, lumps: [Lump], edit weed: Turf) {
+pub fn Shoal.step(edit self, given: [Lump], edit weed: Turf) {
+  // The fish take the lumps from left to right, so that a place in the list can't single one out.
+  lumps = given.sorted_by(one => (one.at.x, one.at.y))
+
   @events.clear()
   @ticks += 1
   if @ticks % ticks_per_second == 0 { @society.pass_second() }
@@ -63,7 +66,9 @@ pub fn Shoal.step(edit self, lumps: [Lump], edit weed: Turf) {
 pub fn Shoal.survivor(self, name: Str) -> FishId? {
   claim (result is none) == every one in @fish { one.name != name or one.activity is :caught(_) }
   claim if result is some(id) {
-    any one in @fish { one.id == id and one.name == name and one.activity is not :caught(_) }
+    any one in @fish {
+      one.id == id and one.name == name and one.activity is not :caught(_)
+    }
   }
 
   @fish.first_where(one => one.name == name and one.activity is not :caught(_))?.id

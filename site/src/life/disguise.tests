@@ -82,6 +82,28 @@ test "a lump's place in the list makes no difference, even among close neighbors
   expect busy > 300
 }
 
+// Every frogfish is the same size. The least change in that would grow with time, so each tick
+// starts the two shoals from the same place.
+test "the frogfish's exact size makes no difference" {
+  lumps = [Lump { ..sponge_at(1, vec2(65, 50)), radius: 5 }, settled_frogfish(vec2(90, 50))]
+  resized = [lumps[0], Lump { ..lumps[1], radius: frogfish.radius + 0.000002 }]
+  var world = World(2, lumps), warnings = 0, bites = 0
+  for _ in 0..90 * 60 {
+    var twin = World { ..world, lumps: resized }
+    world.step()
+    twin.step()
+    expect twin.group.society == world.group.society
+    for one in world.group.fish {
+      expect (twin.group.fish[one.id].velocity - one.velocity).length() < 0.001
+    }
+
+    bites += world.group.events.count(event => event is :bit(_, _))
+    warnings += world.group.events.count(event => event is :learned(_, _, :dangerous))
+  }
+
+  expect bites > 20 and warnings > 5
+}
+
 test "a lure tells nothing to a fish that hasn't judged the lump" {
   hunter = settled_frogfish(vec2(80, 50))
   var plain = World(1, [hunter]), luring = World(1, [Lump { ..hunter, bait: vec2(87, 50) }])

@@ -81,8 +81,9 @@ fn step_by_the_rules(edit reef: Reef) -> List<Source> {
   var before = copy reef.shoal
   will_set_off = reef.hunter.goal is none and reef.hunter.patience <= 0
   reef.step()
-  expect_careful_bites(reef)
+  expect_careful_bites(before, reef)
   expect_fair_ratings(before, reef.shoal)
+  expect_inspections_remembered(before, reef.shoal)
   expect_willing_pairs(before, reef.shoal)
   expect_wary_inspectors(reef)
   for id, one in reef.shoal.fish {
@@ -95,12 +96,13 @@ fn step_by_the_rules(edit reef: Reef) -> List<Source> {
   expect_earned_beliefs(before, reef)
 }
 
-// A bite is taken in a trusted lump's shelter, and never within 9 of any other kind. A catch can
-// change the eater's mind in the same tick, so that tick is left out.
-fn expect_careful_bites(reef: Reef) {
+// A bite is taken within the eater's reach, in a trusted lump's shelter, and never within 9 of any
+// other kind. A catch can change the eater's mind in the same tick, so that tick is left out.
+fn expect_careful_bites(before: Shoal, reef: Reef) {
   if reef.shoal.events.any(event => event is :caught(_)) { return }
   for event in reef.shoal.events {
     :bit(eater, at) = event else continue
+    expect (before.fish[eater].at - at).length() < 3
     trusted = reef.lumps().filter(other => reef.shoal.society.verdict(eater, other.id) == :harmless)
     expect trusted.any(other => other.gap_to(at) < 13)
     expect reef.lumps()
@@ -124,6 +126,19 @@ fn expect_fair_ratings(before: Shoal, after: Shoal) {
             one => one.fish == b.id and (one.balks == 0 or now < was)
           )
       })
+    }
+  }
+}
+
+// Two fish that finish an inspection both remember it, unless one is caught.
+fn expect_inspections_remembered(before: Shoal, after: Shoal) {
+  for event in after.events {
+    :concluded(_, ended) = event else continue
+    if after.events.any(other => other is :caught(id) and ended.includes(id)) { continue }
+    for (rater, rated) in [(ended.mover, ended.waiter), (ended.waiter, ended.mover)] {
+      expect after.society.bond(rater.fish, rated.fish)
+        == before.society.bond(rater.fish, rated.fish)
+          .after(rated.conduct(), ended.outcome == :judged(:dangerous))
     }
   }
 }

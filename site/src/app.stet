@@ -3,6 +3,7 @@ import browser
 import extra/gestures
 import widgets/shortcuts
 import widgets/toasts
+import ./life/frogfish { Frogfish }
 import ./life/grazing
 import ./life/hunting
 import ./life/outing
@@ -28,6 +29,7 @@ claim never uses Society.see_catch except [Shoal.lose]
 claim never uses Society.replace_fish except [Shoal.lose]
 claim never uses Shoal.lose except [hunting.step]
 claim never uses Turf.bite except [grazing.carry_on]
+claim never uses Frogfish.set_off except [Reef.lead_frogfish]
 
 // Nobody swaps the society for a blank one, or makes one up.
 claim never uses Society.new except [Reef.new]

@@ -93,6 +93,9 @@ pub fn Frogfish.strike_at(edit self, prey: Vec2) {
 }
 
 pub fn Frogfish.step(edit self, sponges: [Sponge], reef_size: Vec2, seconds: F32) {
+  // It stays put until it's set off, which is when the shoal forgets it.
+  claim if (old @goal) is none { @goal is none and identical(@at, old @at) }
+
   @sprawl += ((if @goal is none { 0 } else { 1 }) - @sprawl) * (seconds * 2.5)
   @hue_age += seconds
   @since_strike += seconds

@@ -22,11 +22,25 @@ pub fn step(edit hunter: Frogfish, edit group: Shoal, seconds: F32) {
   claim Shoal.lose called or identical(group, old group)
   claim before Shoal.lose(_, _, killer) { killer.id == frogfish.id }
 
+  // It only catches an abandoned inspector or a fooled grazer, and does so from where it stands.
+  claim never uses Shoal.lose except [face_inspectors, lure_grazers]
+  claim identical(hunter.at, old hunter.at) and identical(hunter.goal, old hunter.goal)
+
   for event in copy group.events {
     if event is :concluded(target, ended)
         and target == frogfish.id
         and ended.outcome == :judged(:dangerous) {
       face_inspectors(edit hunter, edit group, ended)
+    }
+  }
+
+  lure_grazers(edit hunter, edit group, seconds)
+}
+
+fn lure_grazers(edit hunter: Frogfish, edit group: Shoal, seconds: F32) {
+  claim before Shoal.lose(_, victim, _) {
+    any one in old group.fish {
+      one.id == victim and one.activity is :grazing(meal) and meal.shelter == frogfish.id
     }
   }
 

@@ -18,12 +18,27 @@ It's written in Stet, and needs a browser with WebGPU.
     stet prove    # proves the claims
     stet test     # runs the tests, some of them in Chromium
 
+## Questions for the owner
+
+- **Should there be more than one frogfish?** The brief says "some of the sponges" are, and also that
+  the viewer walks "a frogfish". There's one.
+- **Should a shirker keep its record when its partner is eaten?** What the victim thought dies with
+  it. So a fish that abandons its partner to the frogfish isn't rated for that, and the roster drops
+  that partner's earlier marks too, which can raise its reputation. The roster could keep a tally of
+  its own.
+- **Should a fish have to see the frogfish leave?** The whole shoal forgets it the moment that it
+  sets off, even if it's only pushed against the reef's edge and gets nowhere. A fish also holds off
+  inspecting a lump while any other is feeding by it or fleeing it, even out of sight. Neither tells
+  a fish what a lump is.
+- **May a pair inspect from beyond the reef's edge?** When sponges are packed into a corner it does,
+  out of view. Otherwise some of them would have to wait longer for a clear way in.
+
 ## The rules
 
 Ratings, pairs and beliefs are whole numbers and cases in site/src/rules, kept in a `Society`. One
 layer of proofs says what each of its methods does. A second, in site/src/life, says when the
 simulation may call them, and for which fish. The claims at the top of site/src/app.stet have the
-compiler refuse any other way to pair, take a turn, learn, replace a fish or bite.
+compiler refuse any other call that would pair, take a turn, teach, replace a fish or bite.
 
 **A fish rates a partner only from inspections they shared, and hanging back never improves that
 rating.** This is proved. Every fish starts as a stranger. A rating changes only when those two
@@ -50,7 +65,9 @@ that:
   watcher is within 19 of that fish, and hearsay is no fresher than its source.
 - Each of the society's seconds ages every belief, and one that isn't renewed is gone after 70.
   That such a second passes every 60 ticks is only tested.
-- A lump is forgotten when it's pulled up or sets off, and no two lumps share a number.
+- A lump is forgotten when it's pulled up or sets off, and no fish goes on inspecting it or grazing
+  by it. The frogfish's own step and its hunting never move it once it has settled. No two lumps
+  share a number.
 - What a lump really is only gets looked at in a real pair's turn. It's sealed, so code outside
   inspection.stet can't read it or compare it. Until a pair is close enough to tell, a turn at a
   frogfish ends just as it would at a sponge.
@@ -58,43 +75,47 @@ that:
   in the shoal themselves, but for having it forget a lump that sets off.
 
 A lump also has a number, a place in a list, a size and perhaps a lure, which the shoal's code can
-read. It's only tested that the number and the place make no difference, the latter for lumps that
-stand apart, and that a lure means nothing to a fish that hasn't judged the lump. Fish do see that
-a lump is walking, and one that's fooled goes for the lure. The frogfish's size is one that a sponge
-could have, and nothing checks that the shoal doesn't single that size out.
+read. It's only tested that the number, the place and the frogfish's exact size make no difference,
+and that a lure means nothing to a fish that hasn't judged the lump. Fish do see that a lump is
+walking, and one that's fooled goes for the lure.
 
 **Inspectors advance by turns.** It's proved that turns alternate, that no lump is judged harmless
 before the fifth of eight paces, that a sponge never raises the alarm, and that a frogfish raises it
 just when a fish reaches the pace at which it shows, so it never fools a pair that goes all the way.
-A turn counts only once both fish are within 0.6 of their stations. Where those stations lie, and
-that the reef hands over each sponge as a sponge, are only tested.
+A turn counts only once both fish are within 0.6 of their stations. Where those stations lie, that
+they're clear of other lumps, and that the reef hands over each sponge as a sponge, are only tested.
 
 **A fish doesn't feed near a lump that it hasn't judged harmless.** It's proved that every bite is
 within 13 of a lump that the eater trusts, and 9 or more from any other in the list that it's given.
-That the list has every lump, and that fish do get to feed, are only tested.
+That the list has every lump, that the fish is where it bites, and that fish do get to feed, are
+only tested.
 
 **Where the proofs stop.** They take the code's own measure of distance on trust. Nor do they rule
 out code that puts back an earlier copy of the society. So site/src/life/whole_reef.tests runs whole
 reefs under a viewer who plants, uproots and leads at random. At every tick it traces each belief to
-its source, and checks each rating, pair and bite.
+its source, checks each rating, pair and bite, and checks that a finished inspection is remembered.
 
 The proofs are about calls that return. Motion, courage, most of hunting, the page and the picture
 are only tested. site/src/app.tests looks in the picture for weed, sand, sponges, corals, each kind
 of fish, threads, grudges, beads, stepping stones, and the frogfish with its lure and its strike.
-Nothing checks the sparks, the dust or the starfish, and the frame rate hasn't been measured on a
-real GPU.
+Those tests follow one seeded story, so a change to the simulation can upset them. Sparks and dust
+are only tested for where they're put, and starfish not at all. The frame rate hasn't been measured
+on a real GPU.
 
 ## Where the brief was silent
 
-- A verdict is forgotten after 70 seconds, and at once if the lump moves. Ratings never fade.
+- A verdict is forgotten after 70 seconds, and at once if the lump sets off. Ratings never fade.
 - A frogfish that's walking is given a wide berth, but teaches the fish nothing.
 - A pair won't swim lanes that cross another lump, unless both think that one harmless. It's called
   off if a lump walks up to its lanes, or is planted in them.
 - Conduct counts double when the lump is unmasked as the frogfish. Nobody is rated for an inspection
   that's called off, as when the lump walks away.
 - A pair that keeps together always escapes a strike. A leader left two paces ahead may not. It's
-  proved that a strike at a pair only ever catches a leader whose partner hung back.
+  proved that the frogfish only catches a leader whose partner hung back, or a fish that's grazing in
+  its shelter.
 - A fish that changes its mind while it's still fleeing teaches nobody until it has calmed down.
+- The roster shows the shoal as it was when it was opened. Choosing a fish that has been eaten since
+  says so, and turns to the frogfish.
 - The reef takes the window's shape when the page loads, and opens two minutes into its story. It
   starts paused for anyone who has asked for reduced motion.
 

@@ -1,7 +1,9 @@
 import shading { vec2 }
 import ../life/frogfish { Frogfish }
+import ../life/reef { Reef }
 import ../life/turf { Turf }
-import ../rules/inspection { Move, Nature, Pace, Volunteer }
+import ../rules/inspection { Inspection, Move, Nature, Pace, Volunteer }
+import ../rules/trust { Conduct }
 
 const pip = 0
 const kit = 8
@@ -10,16 +12,26 @@ const dot = 12
 const together = [Move.advance; 8]
 const second_hangs_back: List<Move> = [:advance, :hold, :hold]
 
-// The first fish has the first turn. The lump is a sponge, unless there's a pace that it shows
-// from.
-fn inspect(edit group: Shoal, a: FishId, b: FishId, moves: [Move], shows_from: Pace? = none) {
-  nature = if shows_from is some(pace) { Nature.frogfish(pace) } else { Nature.sponge() }
-  _ = group.society.pair_up(
-    0,
-    Volunteer { fish: a, standard: -100 },
-    Volunteer { fish: b, standard: -100 },
-  )
-  for move in moves { _ = group.society.take_turn(0, move, nature) }
+// The first fish has the first turn. Returns the inspection if it's over by the last of the moves.
+fn take_turns(
+  edit group: Shoal,
+  a: FishId,
+  b: FishId,
+  moves: [Move],
+  nature: Nature,
+) -> Inspection? {
+  (asker, asked) = (Volunteer { fish: a, standard: -100 }, Volunteer { fish: b, standard: -100 })
+  if not group.society.pair_up(0, asker, asked) { return none }
+  for move in moves {
+    pair = group.society.take_turn(0, move, nature)
+    if pair.outcome != :underway { return pair }
+  }
+
+  none
+}
+
+fn inspect(edit group: Shoal, a: FishId, b: FishId, moves: [Move]) {
+  expect take_turns(edit group, a, b, moves, Nature.sponge()) is not none
 }
 
 fn seize(edit group: Shoal, victim: FishId) {
@@ -55,7 +67,7 @@ test "a fish that abandons its partner to the frogfish keeps that on its record"
   inspect(edit group, pip, dot, together)
   expect figures(group, dot) == (20, 1, 0)
 
-  inspect(edit group, pip, dot, [:advance, :hold, :advance], shows_from: 2)
+  _ = take_turns(edit group, pip, dot, [:advance, :hold, :advance], Nature.frogfish(2))
   swallow(edit group, pip)
   expect figures(group, dot) == (-30, 1, 1)
   expect card.partners(group, dot).is_empty() and rows(group)[dot].best_friend == ""
@@ -90,4 +102,104 @@ test "a fish's own row stands while it's in the frogfish's jaws" {
   inspect(edit group, pip, dot, second_hangs_back)
   seize(edit group, dot)
   expect rows(group)[dot].name == "Dot" and figures(group, dot) == (-25, 0, 1)
+}
+
+// Few fish, so that the same ones meet again, often enough to reach the ends of the scale.
+type Few = Int where 0 <= it < 3
+type Repeats = Int where 1 <= it <= 6
+
+type Deed =
+  | outing(a: Few, b: Few, turns: [Move; 16], shows_from: Pace?, times: Repeats)
+  | called_off(a: Few, b: Few, turn: Move)
+  | meal(Few)
+
+// What one fish last thought of another. It goes by their names, and so outlives them both.
+data Opinion { rating: Int = 0, kept_up: Int = 0, hung_back: Int = 0 }
+type Opinions = Map<(Text, Text), Opinion>
+
+fn remember(edit opinions: Opinions, group: Shoal, ended: Inspection) {
+  weight = if ended.outcome == :judged(:dangerous) { 2 } else { 1 }
+  for (rater, rated) in [(ended.mover, ended.waiter), (ended.waiter, ended.mover)] {
+    names = (group.fish[rater.fish].name, group.fish[rated.fish].name)
+    edit opinion = opinions.get_or_insert(names, Opinion {})
+    if rated.balks > 0 {
+      opinion.rating = max(opinion.rating - 25 * weight, -100)
+      opinion.hung_back += 1
+    } else if rated.pace > 0 {
+      opinion.rating = min(opinion.rating + 20 * weight, 100)
+      opinion.kept_up += 1
+    }
+  }
+}
+
+fn expect_sums(group: Shoal, opinions: Opinions) {
+  for one in group.fish[..4] {
+    held = opinions.filter((names, _) => names.1 == one.name).values()
+    expect figures(group, one.id)
+      == (held.sum(it => it.rating), held.sum(it => it.kept_up), held.sum(it => it.hung_back))
+  }
+}
+
+test "a row adds up what all of a fish's partners last thought of it, living or swallowed" (
+  deeds: [Deed; 12],
+) {
+  var group = Shoal(1, vec2(160, 100)), opinions: Opinions = Map()
+  for deed in deeds {
+    match deed {
+      :outing(a, b, turns, shows_from, times) => for _ in 0..times {
+        nature = if shows_from is some(pace) { Nature.frogfish(pace) } else { Nature.sponge() }
+        if take_turns(edit group, a, b, turns, nature) is some(ended) {
+          remember(edit opinions, group, ended)
+        }
+      }
+      :called_off(a, b, turn) => {
+        _ = take_turns(edit group, a, b, [turn], Nature.sponge())
+        group.lose_track_of(0)
+      }
+      :meal(victim) => swallow(edit group, victim)
+    }
+
+    expect_sums(group, opinions)
+  }
+}
+
+// A row only moves as its fish finishes an inspection, and then the way that its conduct points.
+test "on a whole reef, only a fish's own conduct moves its reputation" {
+  set_time_limit(5m)
+  var reef = Reef(1, 1.6), before = rows(reef.shoal)
+  while reef.hunter.meals < 4 {
+    expect reef.ticks < 100_000
+    reef.step()
+    if reef.shoal.events.is_empty() and reef.ticks % 60 != 0 { continue }
+    after = rows(reef.shoal)
+    for id, now in after {
+      was = before[id]
+      change =
+        (now.reputation - was.reputation, now.kept_up - was.kept_up, now.hung_back - was.hung_back)
+      if now.name != was.name {
+        expect (now.reputation, now.kept_up, now.hung_back) == (0, 0, 0)
+        continue
+      }
+
+      match conduct_shown(reef.shoal, id) {
+        :hung_back => expect change.0 <= 0 and (change.1, change.2) == (0, 1)
+        :kept_up => expect change.0 >= 0 and (change.1, change.2) == (1, 0)
+        :untried => expect change == (0, 0, 0)
+      }
+    }
+
+    before = after
+  }
+}
+
+// It's `untried` too if the fish finished no inspection in the latest tick.
+fn conduct_shown(group: Shoal, id: FishId) -> Conduct {
+  for event in group.events {
+    :concluded(_, ended) = event else continue
+    for one in [ended.mover, ended.waiter] {
+      if one.fish == id { return one.conduct() }
+    }
+  }
+
+  :untried
 }

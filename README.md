@@ -22,10 +22,6 @@ It's written in Stet, and needs a browser with WebGPU.
 
 - **Should there be more than one frogfish?** The brief says "some of the sponges" are, and also that
   the viewer walks "a frogfish". There's one.
-- **Should a shirker keep its record when its partner is eaten?** What the victim thought dies with
-  it. So a fish that abandons its partner to the frogfish isn't rated for that, and the roster drops
-  that partner's earlier marks too, which can raise its reputation. The roster could keep a tally of
-  its own.
 - **Should a fish have to see the frogfish leave?** The whole shoal forgets it the moment that it
   sets off, even if it's only pushed against the reef's edge and gets nowhere. A fish also holds off
   inspecting a lump while any other is feeding by it or fleeing it, even out of sight. Neither tells
@@ -46,6 +42,18 @@ finish an inspection together, or when one of them is caught and a stranger take
 falls for a partner that hung back, even one that then caught up, and rises for one that kept up,
 until it reaches -100 or 100. To hang back is to let a turn pass when you aren't in the lead. How
 far it moves is only tested.
+
+**Hanging back never raises a fish's reputation, keeping up never lowers it, and nothing else changes
+it.** A reputation is the sum of the ratings from all of a fish's partners, living or swallowed. A
+swallowed partner's rating and counts stay as they last stood, with the fatal inspection included,
+and a newcomer starts at 0, 0 and 0. It's proved that a fish's record moves only when it finishes an
+inspection, and then by just as much as its partner's opinion of it, until it's cleared for a
+newcomer. That it's only cleared once the fish has been swallowed, and that the roster's row shows
+it, are only tested.
+
+**What the roster keeps of a swallowed fish never sways a living one.** The compiler refuses any code
+but the roster's that reads a record's figures. A test also runs two reefs side by side, one with its
+records wiped. Cards, threads and "Best friend" show only the living.
 
 **Every pair has exactly two members, who both accepted.** This is proved. A pair forms only when
 one is proposed, and a proposal succeeds just when two different fish are both free, nobody else is

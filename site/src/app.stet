@@ -18,6 +18,7 @@ import ./page/controls { Toolbar }
 import ./page/guide { Guide }
 import ./page/roster { Roster }
 import ./rules/inspection { Inspection, Nature }
+import ./rules/records { Records }
 import ./rules/society { Society }
 import ./stage
 
@@ -27,6 +28,7 @@ claim never uses Society.take_turn except [outing.carry_on]
 claim never uses Society.see_reaction except [watching.look_around]
 claim never uses Society.see_catch except [Shoal.lose]
 claim never uses Society.replace_fish except [Shoal.lose]
+claim never uses Society.clear_record except [Shoal.welcome_newcomer]
 claim never uses Shoal.lose except [hunting.step]
 claim never uses Turf.bite except [grazing.carry_on]
 claim never uses Frogfish.set_off except [Reef.lead_frogfish]
@@ -37,6 +39,9 @@ claim never uses Society.new except [Reef.new]
 // Nothing but a real turn looks inside a lump.
 claim never uses Inspection.after except [Society.take_turn]
 claim never uses Nature.unmasked_at except [Inspection.after]
+
+// Only the roster reads a fish's record.
+claim never uses Records.standing except [roster.rows]
 
 view Page() {
   var keys = shortcuts.Listener()

@@ -2,6 +2,7 @@
 // long.
 import shading { Vec2, clamp, sqrt, vec2 }
 import ../rules/ids { FishId, LumpId, most_lumps }
+import ../rules/records { Records }
 import ./clock { tick_seconds, ticks_per_second }
 import ./dice { Dice }
 import ./frogfish { Frogfish }
@@ -84,6 +85,9 @@ pub fn Reef.step(edit self) {
 
   claim before Shoal.lose_track_of(group, _) { identical(group, old @shoal) }
   claim any Shoal.step(group, _, _) returned _ { Shoal.lose called or identical(@shoal, group) }
+
+  // What the roster keeps never sways a fish.
+  claim never uses Records.standing
 
   @ticks += 1
   if @hunter.goal is none and @hunter.patience <= 0 { @lead_frogfish(@hiding_place()) }

@@ -128,3 +128,17 @@ test "left alone, the frogfish gets some meals, and each is replaced by a strang
 
   expect 2 <= newcomers <= 20 and newcomers == reef.hunter.meals
 }
+
+test "the fish do just the same if the roster's records are wiped" {
+  set_time_limit(5m)
+  var reef = Reef(1, 1.6), wiped = Reef(1, 1.6)
+  while reef.hunter.meals < 3 {
+    expect reef.ticks < 60_000
+    for one in reef.shoal.fish { wiped.shoal.society.clear_record(one.id) }
+    reef.step()
+    wiped.step()
+    expect wiped.shoal.fish == reef.shoal.fish
+  }
+
+  expect wiped.shoal.society.records != reef.shoal.society.records
+}

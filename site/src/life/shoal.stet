@@ -124,6 +124,11 @@ pub fn Shoal.lose(edit self, victim: FishId, killer: Lump) {
 
 // It swims in from the open water on one side or the other.
 fn Shoal.welcome_newcomer(edit self, id: FishId) {
+  // It inherits no record, and nobody else loses one.
+  claim Society.clear_record called
+  claim before Society.clear_record(_, cleared) { cleared == id }
+
+  @society.clear_record(id)
   x = if @luck.chance(0.5) { -40 } else { @reef_size.x + 40 }
   @fish[id] = Fish(id, @births, vec2(x, @luck.between(0, @reef_size.y)), edit @luck)
   @births += 1

@@ -7,7 +7,7 @@ import ../rules/ids { FishId }
 import ../stage
 import ./card
 
-// `reputation` is the average rating that its partners give it.
+// `reputation` is the sum of the ratings from all of its partners, living or swallowed.
 pub data Row {
   id: FishId,
   name: Text,
@@ -22,17 +22,15 @@ pub Row is fields.Fields
 
 pub fn rows(group: Shoal) -> List<Row> {
   group.fish.map(one => {
-    opinions = group.fish
-      .map(other => group.society.bond(other.id, one.id))
-      .filter(bond => not bond.is_stranger())
+    standing = group.society.records.standing(one.id)
     friend = card.partners(group, one.id).first_where(partner => partner.bond.rating > 0)
     Row {
       id: one.id,
       name: one.name,
       temperament: one.temperament.label,
-      reputation: opinions.sum(bond => bond.rating) / max(opinions.size, 1),
-      kept_up: opinions.sum(bond => bond.times_kept_up),
-      hung_back: opinions.sum(bond => bond.times_hung_back),
+      reputation: standing.reputation,
+      kept_up: standing.times_kept_up,
+      hung_back: standing.times_hung_back,
       best_friend: friend?.name else "",
     }
   })
@@ -64,7 +62,7 @@ pub view Roster(on.close) {
   <dialog.Dialog class="roster" aria-label="The shoal" on.close={on.close()}>
     <h2>"The shoal"</h2>
     <p class="muted">
-      "A reputation is the average rating from a fish's partners. No fish sees this table. Choose one to follow it."
+      "A reputation is the sum of the ratings from all of a fish's partners, living or swallowed. A swallowed partner's rating and counts stay as they last stood. No fish sees this table. Choose one to follow it."
     </p>
     <data_table.Table table={@table} label="Fish" style.max-height="55vh">
       view cell(row, field) {

@@ -57,7 +57,7 @@ test "a row gives what a fish's partners think of it, and whom it trusts most" {
   inspect(edit group, 2, 0, [:advance, :hold, :hold])
 
   found = rows(group)
-  expect (found[0].reputation, found[0].kept_up, found[0].hung_back) == ((60 - 25) / 2, 3, 1)
+  expect (found[0].reputation, found[0].kept_up, found[0].hung_back) == (60 - 25, 3, 1)
   expect (found[0].best_friend, found[2].best_friend) == ("Wren", "")
   expect (found[2].reputation, found[3].reputation) == (20, 0)
 }

@@ -3,6 +3,7 @@
 import ./belief { Belief, Source }
 import ./ids { FishId, LumpId, most_lumps, shoal_size }
 import ./inspection { Inspection, Move, Nature, Verdict, Volunteer }
+import ./records { Records, Standing }
 import ./trust { Bond, Rating }
 
 // `bonds[a][b]` is what a remembers of b. Only one pair inspects a lump at a time.
@@ -10,6 +11,7 @@ pub type Society {
   bonds: [[Bond; shoal_size]; shoal_size],
   beliefs: [[Belief?; most_lumps]; shoal_size],
   pub readonly pairs: Map<LumpId, Inspection> = Map(),
+  pub readonly records: Records = Records(),
 }
   // Every pair is two different fish, each of which accepts the other.
   claim every _, pair in @pairs {
@@ -35,6 +37,8 @@ pub type Society {
   }
   // Only a turn of an inspection changes a rating, until a fish is replaced by a stranger.
   claim every method except [take_turn, replace_fish] { @bonds == old @bonds }
+  // Only a turn of an inspection changes a fish's record. It outlasts any partner that's swallowed.
+  claim every method except [take_turn, clear_record] { @records == old @records }
   // Only inspecting or seeing a reaction teaches a fish anything.
   claim every method except [take_turn, see_reaction, see_catch] {
     every fish: FishId {
@@ -55,6 +59,7 @@ pub type Society {
 
 pub fn Society.new() -> Society {
   claim result.pairs.is_empty()
+  claim every fish: FishId { result.records.standing(fish) == Standing {} }
   claim every a: FishId {
     every b: FishId { result.bond(a, b) == Bond() }
   }
@@ -145,6 +150,15 @@ pub fn Society.pair_up(edit self, lump: LumpId, asker: Volunteer, asked: Volunte
 
 // ## Inspecting
 
+// The fish's record has moved by just as much as this partner's opinion of it.
+spec fn Society.has_recorded(self, before: Society, partner: FishId, fish: FishId) -> Bool {
+  (had, has) = (before.records.standing(fish), @records.standing(fish))
+  (was, now) = (before.bond(partner, fish), @bond(partner, fish))
+  has.reputation - had.reputation == now.rating - was.rating
+    and has.times_kept_up - had.times_kept_up == now.times_kept_up - was.times_kept_up
+    and has.times_hung_back - had.times_hung_back == now.times_hung_back - was.times_hung_back
+}
+
 // Returns the inspection as it stands after the turn. If it's over, the two rate each other, keep
 // any verdict that they reached, and part.
 pub fn Society.take_turn(edit self, lump: LumpId, move: Move, nature: Nature) -> Inspection {
@@ -176,6 +190,27 @@ pub fn Society.take_turn(edit self, lump: LumpId, move: Move, nature: Nature) ->
     }
   }
 
+  // The two partners' records follow their ratings, and nobody else's changes.
+  claim @has_recorded(old self, result.mover.fish, result.waiter.fish)
+  claim @has_recorded(old self, result.waiter.fish, result.mover.fish)
+  claim every fish: FishId {
+    result.includes(fish) or @records.standing(fish) == (old @records).standing(fish)
+  }
+
+  // Hanging back never raises a reputation, keeping up never lowers it, and nothing else moves it.
+  claim every one in [result.mover, result.waiter] {
+    gain = @records.standing(one.fish).reputation - (old @records).standing(one.fish).reputation
+    if result.outcome == :underway {
+      gain == 0
+    } else {
+      match one.conduct() {
+        :hung_back => gain <= 0
+        :kept_up => gain >= 0
+        :untried => gain == 0
+      }
+    }
+  }
+
   // The two partners learn their verdict on this lump, and nobody learns anything else.
   claim every fish: FishId {
     every other: LumpId {
@@ -195,8 +230,11 @@ pub fn Society.take_turn(edit self, lump: LumpId, move: Move, nature: Nature) ->
 
   _ = @pairs.swap_remove(lump)
   (a, b, mattered) = (pair.mover, pair.waiter, pair.outcome == :judged(:dangerous))
-  @bonds[a.fish][b.fish] = @bonds[a.fish][b.fish].after(b.conduct(), mattered)
-  @bonds[b.fish][a.fish] = @bonds[b.fish][a.fish].after(a.conduct(), mattered)
+  (of_b, of_a) = (@bonds[a.fish][b.fish], @bonds[b.fish][a.fish])
+  @bonds[a.fish][b.fish] = of_b.after(b.conduct(), mattered)
+  @bonds[b.fish][a.fish] = of_a.after(a.conduct(), mattered)
+  @records.revise(b.fish, of_b, @bonds[a.fish][b.fish])
+  @records.revise(a.fish, of_a, @bonds[b.fish][a.fish])
   if pair.outcome is :judged(verdict) {
     @beliefs[a.fish][lump] = Belief { verdict, source: :inspected }
     @beliefs[b.fish][lump] = Belief { verdict, source: :inspected }
@@ -325,4 +363,13 @@ pub fn Society.replace_fish(edit self, fish: FishId) {
   @beliefs[fish] = [none; most_lumps]
   @bonds[fish] = [Bond(); shoal_size]
   for edit row in @bonds { row[fish] = Bond() }
+}
+
+// The newcomer has arrived. Until now, the roster still listed the fish that was eaten.
+pub fn Society.clear_record(edit self, fish: FishId) {
+  claim every other: FishId {
+    @records.standing(other) == (if other == fish { Standing {} } else { (old @records).standing(other) })
+  }
+
+  @records.clear(fish)
 }

@@ -142,3 +142,32 @@ test "the fish do just the same if the roster's records are wiped" {
 
   expect wiped.shoal.society.records != reef.shoal.society.records
 }
+
+// The frogfish is as far down as it can go, some fish have judged it, and a pair is at it.
+fn settled_at_the_bottom() -> Reef {
+  var reef = Reef(2, 1.6)
+  reef.lead_frogfish(vec2(80, 100))
+  while not reef.shoal.outings.has(0)
+      or reef.shoal.fish.all(one => reef.shoal.society.verdict(one.id, 0) is none) {
+    expect reef.ticks < 60_000
+    reef.hunter.patience = 999
+    reef.step()
+  }
+
+  expect reef.hunter.at.y > 87.5
+  reef
+}
+
+test "a frogfish that's led down from the bottom edge stays as it is, but walks if it's led up" {
+  var reef = settled_at_the_bottom()
+  before = copy reef
+  for way in [vec2(0, 8), vec2(2, -3)] {
+    reef.lead_frogfish(reef.hunter.at + way)
+    expect reef.hunter == before.hunter
+    expect reef.shoal.society == before.shoal.society and reef.shoal.fish == before.shoal.fish
+  }
+
+  reef.lead_frogfish(reef.hunter.at + vec2(0, -8))
+  expect reef.hunter.goal is not none and not reef.shoal.outings.has(0)
+  expect reef.shoal.fish.all(one => reef.shoal.society.verdict(one.id, 0) is none)
+}

@@ -105,9 +105,15 @@ fn Reef.grow_weed(edit self, seconds: F32) {
 
 // ## The frogfish
 
-// Wherever it ends up, it's a new lump there, and the shoal has to find out all over again.
+// Wherever it ends up, it's a new lump there, and the shoal has to find out all over again. Once it
+// has settled, it doesn't get up for a place that's under its own body.
 pub fn Reef.lead_frogfish(edit self, to: Vec2) {
-  claim @shoal.knows_nothing_of(frogfish.id)
+  spec place = lump.within_reef(to, old @size)
+  claim if (old @hunter.goal) is none and (old @hunter).lump().gap_to(place) <= 0 {
+    identical(self, old self)
+  } else {
+    identical(@hunter.goal, some(place)) and @shoal.knows_nothing_of(frogfish.id)
+  }
 
   @hunter.set_off(lump.within_reef(to, @size))
   @shoal.lose_track_of(frogfish.id)

@@ -6,12 +6,14 @@ import ./fish { Fish }
 import ./reef { Reef }
 import ./shoal { Shoal }
 
-type Place = anywhere(x: u8, y: u8) | by_a_pair(which: u8)
+type Offset = Int where -6 <= it <= 6
+type Place = anywhere(x: u8, y: u8) | by_a_pair(which: u8) | by_the_frogfish(x: Offset, y: Offset)
 type Whim = plant(Place) | uproot(which: u8) | lead(Place) | watch
 
 fn Place.on(self, reef: Reef) -> Vec2 {
   match self {
     :anywhere(x, y) => vec2(F32(x), F32(y))
+    :by_the_frogfish(x, y) => reef.hunter.at + vec2(F32(x), F32(y))
     :by_a_pair(which) => {
       lanes = reef.shoal.outings.values().map(trip => trip.middle())
       if lanes.is_empty() { reef.size / 2 } else { lanes[which % lanes.size] }
@@ -53,8 +55,15 @@ fn meddle_by_the_rules(edit reef: Reef, whim: Whim) {
       if reef.uproot(chosen.at) { gone = chosen.id }
     }
     :lead(place) => {
-      reef.lead_frogfish(place.on(reef))
-      gone = 0
+      (hunter, wanted) = (copy reef.hunter, place.on(reef))
+      goal = wanted.max(vec2(12, 12)).min(reef.size - vec2(12, 12))
+      reef.lead_frogfish(wanted)
+      if hunter.goal is none and (goal - hunter.at).length() <= 4.7 {
+        expect reef.hunter == hunter and reef.shoal.society == before
+      } else {
+        expect reef.hunter.goal == goal
+        gone = 0
+      }
     }
     :watch => {}
   }
@@ -79,7 +88,7 @@ fn meddle_by_the_rules(edit reef: Reef, whim: Whim) {
 // Returns the source of each belief that was gained or renewed.
 fn step_by_the_rules(edit reef: Reef) -> List<Source> {
   var before = copy reef.shoal
-  will_set_off = reef.hunter.goal is none and reef.hunter.patience <= 0
+  was_settled = reef.hunter.goal is none
   reef.step()
   expect_careful_bites(before, reef)
   expect_fair_ratings(before, reef.shoal)
@@ -92,7 +101,7 @@ fn step_by_the_rules(edit reef: Reef) -> List<Source> {
   }
 
   // The frogfish sets off before any fish thinks, which frees its inspectors to look around.
-  if will_set_off { before.lose_track_of(0) }
+  if was_settled and reef.hunter.goal is not none { before.lose_track_of(0) }
   expect_earned_beliefs(before, reef)
 }
 

@@ -23,7 +23,7 @@ It's written in Stet, and needs a browser with WebGPU.
 - **Should there be more than one frogfish?** The brief says "some of the sponges" are, and also that
   the viewer walks "a frogfish". There's one.
 - **Should a fish have to see the frogfish leave?** The whole shoal forgets it the moment that it
-  sets off, even if it's only pushed against the reef's edge and gets nowhere. A fish also holds off
+  sets off. A fish also holds off
   inspecting a lump while any other is feeding by it or fleeing it, even out of sight. Neither tells
   a fish what a lump is.
 - **May a pair inspect from beyond the reef's edge?** When sponges are packed into a corner it does,
@@ -113,6 +113,9 @@ on a real GPU.
 ## Where the brief was silent
 
 - A verdict is forgotten after 70 seconds, and at once if the lump sets off. Ratings never fade.
+- A settled frogfish ignores being led to a place under its own body, judged once that place is
+  brought within the reef. It's proved that such a lead changes nothing, so it keeps its disguise,
+  its verdicts, its grazers and any pair at it, and that any other lead sets it off.
 - A frogfish that's walking is given a wide berth, but teaches the fish nothing.
 - A pair won't swim lanes that cross another lump, unless both think that one harmless. It's called
   off if a lump walks up to its lanes, or is planted in them.

@@ -134,6 +134,23 @@ test "a drag walks the frogfish there, and plants nothing" {
   expect colors_around(tab, reef.hunter.at, 1.5).count(is_sponge) <= 1
 }
 
+test "a frogfish at the bottom edge ignores the down arrow and a short drag, but not the up arrow" {
+  set_time_limit(12m)
+  tab = open_reef()
+  walking = "One of these sponges is a frogfish. It is walking on its fins."
+  var reef = opening()
+  drag_to(tab, vec2(100, 99))
+  reef.lead_frogfish(vec2(100, 99))
+  play_until(tab, edit reef, now => now.hunter.still_for > 1)
+  expect reef.hunter.at.y > 87.5
+
+  tab.press("down")
+  drag_to(tab, reef.hunter.at + vec2(3, -2), from: reef.hunter.at)
+  expect not tab.is_visible(walking)
+  tab.press("up")
+  expect tab.is_visible(walking)
+}
+
 test "the page tells what has happened, who is inspecting, and what the frogfish is up to" {
   set_time_limit(12m)
   (tab, reef) = (open_reef(), opening())

@@ -60,8 +60,8 @@ pub fn tap(tab: BrowserTab, place: Vec2) {
   tab.pointer_up()
 }
 
-pub fn drag_to(tab: BrowserTab, place: Vec2) {
-  tab.point_at(css("canvas"), 400.0, 480.0)
+pub fn drag_to(tab: BrowserTab, place: Vec2, from: Vec2 = vec2(80, 96)) {
+  tab.point_at(css("canvas"), F64(from.x) * 5.0, F64(from.y) * 5.0)
   tab.pointer_down()
   tab.point_at(css("canvas"), F64(place.x) * 5.0, F64(place.y) * 5.0)
   tab.pointer_up()

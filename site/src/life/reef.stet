@@ -115,7 +115,9 @@ pub fn Reef.lead_frogfish(edit self, to: Vec2) {
     identical(@hunter.goal, some(place)) and @shoal.knows_nothing_of(frogfish.id)
   }
 
-  @hunter.set_off(lump.within_reef(to, @size))
+  goal = lump.within_reef(to, @size)
+  if @hunter.goal is none and @hunter.lump().gap_to(goal) <= 0 { return }
+  @hunter.set_off(goal)
   @shoal.lose_track_of(frogfish.id)
 }
 

@@ -171,3 +171,24 @@ test "a frogfish that's led down from the bottom edge stays as it is, but walks 
   expect reef.hunter.goal is not none and not reef.shoal.outings.has(0)
   expect reef.shoal.fish.all(one => reef.shoal.society.verdict(one.id, 0) is none)
 }
+
+// In a window of 1280 by 800, they're at (1184, 704), (1088, 704) and (1184, 608).
+test "three sponges packed in a corner are each inspected, and never from off the reef" {
+  set_time_limit(5m)
+  var reef = Reef.lived_in(1, 1.6), inspected = Set<LumpId>()
+  for at in [vec2(148, 88), vec2(136, 88), vec2(148, 76)] { reef.plant(at) }
+  for _ in 0..10 * 60 * 60 {
+    reef.step()
+    for one in reef.shoal.fish {
+      if one.activity is :inspecting(target) and reef.shoal.outings.get(target)?.move is not none {
+        expect 0 <= one.at.x <= 160 and 0 <= one.at.y <= 100
+      }
+    }
+
+    for event in reef.shoal.events {
+      if event is :concluded(target, ended) and ended.outcome != :gave_up { inspected.add(target) }
+    }
+  }
+
+  expect reef.sponges[first_sponges..].all(sponge => inspected.has(sponge.id))
+}

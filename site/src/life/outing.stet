@@ -40,6 +40,16 @@ pub fn Outing.place(self, swimmer: FishId, pace: Pace) -> Vec2 {
   @target.at + @approach * out + @approach.perpendicular() * aside
 }
 
+// A fish may be up to 0.6 from its station when a turn counts, so there's that much to spare.
+spec fn Outing.is_on_reef(self, reef_size: Vec2) -> Bool {
+  every swimmer: FishId {
+    every pace: Pace {
+      at = @place(swimmer, pace)
+      0.6 <= at.x <= reef_size.x - 0.6 and 0.6 <= at.y <= reef_size.y - 0.6
+    }
+  }
+}
+
 pub fn Outing.middle(self) -> Vec2 { @target.at + @approach * (@target.radius + 10) }
 
 // Where one of the pair is, or is on its way to.
@@ -87,6 +97,11 @@ pub fn propose(edit group: Shoal, asker: FishId, lumps: [Lump]) {
     (old group.society.pairs).get(target) == pair
       or (is_content(old group, pair.mover.fish, pair.waiter.fish)
         and is_content(old group, pair.waiter.fish, pair.mover.fish))
+  }
+
+  // They only set out along lanes whose every station is on the reef.
+  claim every target, trip in group.outings {
+    identical((old group.outings).get(target), some(trip)) or trip.is_on_reef(group.reef_size)
   }
 
   me = group.fish[asker]

@@ -34,6 +34,27 @@ test "the rules hold on the whole reef, whatever the viewer does" (
   }
 }
 
+type Corner = Int where 0 <= it < 4
+type Spacing = Int where 12 <= it <= 18
+
+test "the rules hold with sponges packed into any corner, on a reef of any shape" (
+  seed: u8,
+  shape: u8,
+  corner: Corner,
+  spacing: (Spacing, Spacing),
+) {
+  set_time_limit(10m)
+  var reef = Reef(seed, F32(shape) / 100)
+  side = vec2(F32(corner % 2), F32(corner / 2))
+  heart = side * (reef.size - vec2(24, 24)) + vec2(12, 12)
+  inward = (vec2(1, 1) - side * 2) * vec2(F32(spacing.0), F32(spacing.1))
+
+  // With no other sponges, the shoal comes to these soon.
+  for sponge in copy reef.sponges { _ = reef.uproot(sponge.at) }
+  for step in [vec2(0, 0), vec2(1, 0), vec2(0, 1)] { reef.plant(heart + inward * step) }
+  for _ in 0..60 * 60 { _ = step_by_the_rules(edit reef) }
+}
+
 test "the rules hold through five minutes of a frogfish's hunting" {
   set_time_limit(10m)
   var reef = Reef(1, 1.6), lessons = List<Source>()
@@ -169,12 +190,13 @@ fn expect_willing_pairs(before: Shoal, after: Shoal) {
   }
 }
 
-// A fish that's taking turns is never over a lump that it doesn't trust, nor near one that's
-// walking.
+// A fish that's taking turns is on the reef. It's never over a lump that it doesn't trust, nor near
+// one that's walking.
 fn expect_wary_inspectors(reef: Reef) {
   for one in reef.shoal.fish {
     :inspecting(target) = one.activity else continue
     if reef.shoal.outings.get(target)?.move is none { continue }
+    expect 0 <= one.at.x <= reef.size.x and 0 <= one.at.y <= reef.size.y
     for other in reef.lumps() {
       if reef.shoal.society.verdict(one.id, other.id) == :harmless { continue }
       expect other.gap_to(one.at) > (if other.is_still { 0 } else { 7 })

@@ -26,8 +26,6 @@ It's written in Stet, and needs a browser with WebGPU.
   sets off. A fish also holds off
   inspecting a lump while any other is feeding by it or fleeing it, even out of sight. Neither tells
   a fish what a lump is.
-- **May a pair inspect from beyond the reef's edge?** When sponges are packed into a corner it does,
-  out of view. Otherwise some of them would have to wait longer for a clear way in.
 
 ## The rules
 
@@ -92,6 +90,11 @@ before the fifth of eight paces, that a sponge never raises the alarm, and that 
 just when a fish reaches the pace at which it shows, so it never fools a pair that goes all the way.
 A turn counts only once both fish are within 0.6 of their stations. Where those stations lie, that
 they're clear of other lumps, and that the reef hands over each sponge as a sponge, are only tested.
+
+**Every turn of an inspection is taken on the reef.** It's proved that a pair only sets out along
+lanes whose every station is on the reef, with that 0.6 to spare. A sponge that's hemmed in waits
+until there's such a way. That the lanes then stay put, that the fish stay on the reef between
+stations, and that sponges packed in a corner do get inspected, are only tested.
 
 **A fish doesn't feed near a lump that it hasn't judged harmless.** It's proved that every bite is
 within 13 of a lump that the eater trusts, and 9 or more from any other in the list that it's given.

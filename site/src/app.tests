@@ -256,7 +256,10 @@ test "the roster ranks the shoal by reputation, and leads to any fish" {
   (tab, reef) = (open_reef(), opening())
   best = roster.rows(reef.shoal).sorted_by(row => -row.reputation)[0]
   tab.click("Meet the shoal")
-  expect tab.has_text(css(".roster p"), "the sum of the ratings from all of a fish's partners, living or swallowed")
+  expect tab.has_text(
+    css(".roster p"),
+    "the sum of the ratings from all of a fish's partners, living or swallowed",
+  )
   expect tab.texts(css(".roster tbody td"))[..5]
     == [best.name, best.temperament, "+{best.reputation}", "{best.kept_up}", "{best.hung_back}"]
 

@@ -21,6 +21,9 @@ const nose_length: F32 = 2.7
 const pace_length: F32 = 1.7
 const lane_offset: F32 = 1.5
 
+// A fish has reached its station once it's this near.
+const arrival_distance: F32 = 0.6
+
 // The lanes pass this far from a strange lump that's keeping still.
 const clearance: F32 = 1.5
 
@@ -34,19 +37,24 @@ pub data Outing {
   seconds: F32 = 0,
 }
 
+fn place_in_lane(target: Lump, approach: Vec2, is_left: Bool, pace: Pace) -> Vec2 {
+  out = target.radius + nose_length + F32(last_pace - pace) * pace_length
+  aside = if is_left { -lane_offset } else { lane_offset }
+  target.at + approach * out + approach.perpendicular() * aside
+}
+
 pub fn Outing.place(self, swimmer: FishId, pace: Pace) -> Vec2 {
-  out = @target.radius + nose_length + F32(last_pace - pace) * pace_length
-  aside = if swimmer == @left_lane { -lane_offset } else { lane_offset }
-  @target.at + @approach * out + @approach.perpendicular() * aside
+  place_in_lane(@target, @approach, swimmer == @left_lane, pace)
 }
 
 // A fish may be up to 0.6 from its station when a turn counts, so there's that much to spare.
+spec fn is_on_reef(at: Vec2, reef_size: Vec2) -> Bool {
+  0.6 <= at.x <= reef_size.x - 0.6 and 0.6 <= at.y <= reef_size.y - 0.6
+}
+
 spec fn Outing.is_on_reef(self, reef_size: Vec2) -> Bool {
   every swimmer: FishId {
-    every pace: Pace {
-      at = @place(swimmer, pace)
-      0.6 <= at.x <= reef_size.x - 0.6 and 0.6 <= at.y <= reef_size.y - 0.6
-    }
+    every pace: Pace { is_on_reef(@place(swimmer, pace), reef_size) }
   }
 }
 
@@ -60,6 +68,20 @@ fn Outing.station(self, pair: Inspection, swimmer: FishId) -> Vec2 {
 
 fn Outing.is_balking(self, pair: Inspection, swimmer: FishId) -> Bool {
   @move == :hold and swimmer == pair.mover.fish and pair.mover.pace <= pair.waiter.pace
+}
+
+fn is_lane_on_reef(target: Lump, approach: Vec2, is_left: Bool, reef_size: Vec2) -> Bool {
+  claim result == every pace: Pace {
+    is_on_reef(place_in_lane(target, approach, is_left, pace), reef_size)
+  }
+
+  for pace in 0..=last_pace {
+    at = place_in_lane(target, approach, is_left, pace)
+    if not (arrival_distance <= at.x <= reef_size.x - arrival_distance) { return false }
+    if not (arrival_distance <= at.y <= reef_size.y - arrival_distance) { return false }
+  }
+
+  true
 }
 
 // Two fish only swim lanes that pass clear of every other lump, unless both think it harmless.
@@ -125,7 +147,9 @@ pub fn propose(edit group: Shoal, asker: FishId, lumps: [Lump]) {
     asked.fish
   }
 
-  group.outings[target.id] = Outing { target, approach, left_lane }
+  trip = Outing { target, approach, left_lane }
+  prove trip.is_on_reef(group.reef_size)
+  group.outings[target.id] = trip
   for id in [asker, asked.fish] { group.fish[id].activity = :inspecting(target.id) }
 }
 
@@ -145,10 +169,17 @@ fn volunteer(one: Fish) -> Volunteer {
 }
 
 // The side of the lump that's nearest the pair, unless the edge or another lump is in the way. It's
-// none if the lump is hemmed in by others that they have doubts about.
+// none if the lump is hemmed in, by the edge and by others that they have doubts about.
 fn best_approach(group: Shoal, a: Fish, b: Fish, target: Lump, lumps: [Lump]) -> Vec2? {
+  claim if result is some(side) {
+    every is_left: Bool { is_lane_on_reef(target, side, is_left, group.reef_size) }
+  }
+
   sides = List
     .filled_by(16, k => direction(F32(k) * 0.3927))
+    .filter(
+      side => [true, false].all(is_left => is_lane_on_reef(target, side, is_left, group.reef_size))
+    )
     .filter(side => are_lanes_clear(group.society, [a.id, b.id], target, side, lumps))
   sides.min_by(side => {
     (middle, start) = (target.at + side * 12, target.at + side * 21)
@@ -188,7 +219,7 @@ pub fn carry_on(edit group: Shoal, target: Lump, seconds: F32) {
   if trip.seconds > patience_seconds { return call_off(edit group, target.id) }
 
   has_arrived = [pair.mover.fish, pair.waiter.fish].all(
-    id => group.fish[id].distance_to(trip.station(pair, id)) < 0.6
+    id => group.fish[id].distance_to(trip.station(pair, id)) < arrival_distance
   )
   if not has_arrived or trip.seconds < 0.95 { return }
 

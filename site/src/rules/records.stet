@@ -2,7 +2,8 @@
 import ./ids { FishId, shoal_size }
 import ./trust { Bond }
 
-// The sums of what all of a fish's partners last thought of it, whether they're living or swallowed.
+// The sums of what all of a fish's partners last thought of it, whether they're living or
+// swallowed.
 pub data Standing { reputation: Int = 0, times_kept_up: Int = 0, times_hung_back: Int = 0 }
 
 // The sums are kept as they go, since a bond is wiped when either fish is swallowed.

@@ -368,7 +368,8 @@ pub fn Society.replace_fish(edit self, fish: FishId) {
 // The newcomer has arrived. Until now, the roster still listed the fish that was eaten.
 pub fn Society.clear_record(edit self, fish: FishId) {
   claim every other: FishId {
-    @records.standing(other) == (if other == fish { Standing {} } else { (old @records).standing(other) })
+    @records.standing(other)
+      == (if other == fish { Standing {} } else { (old @records).standing(other) })
   }
 
   @records.clear(fish)

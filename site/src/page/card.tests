@@ -1,3 +1,25 @@
+import shading { Vec2, vec2 }
+import ../life/fish { Meal }
+
+// The place is in the pixels of a window of 1280 by 800.
+fn grazing_near(reef: Reef, pixel: Vec2) -> Text {
+  sponge = reef.sponges.first_where(one => (one.at * 8 - pixel).length() < 2)
+    else panic("there's no sponge there")
+  meal = Meal { shelter: sponge.id, at: sponge.at }
+  doing(reef, Fish { ..reef.shoal.fish[0], activity: :grazing(meal) })
+}
+
+test "a card says which of two sponges of one color is meant, until one is pulled up" {
+  var reef = Reef.lived_in(1, 1.6)
+  expect grazing_near(reef, vec2(483, 235)) == "grazing by the left rose sponge"
+  expect grazing_near(reef, vec2(874, 315)) == "grazing by the right rose sponge"
+  expect grazing_near(reef, vec2(1074, 162)) == "grazing by the upper yellow sponge"
+  expect grazing_near(reef, vec2(1119, 418)) == "grazing by the lower yellow sponge"
+  expect grazing_near(reef, vec2(326, 631)) == "grazing by the red sponge"
+  expect reef.uproot(vec2(483, 235) / 8)
+  expect grazing_near(reef, vec2(874, 315)) == "grazing by the rose sponge"
+}
+
 test "a fish whose sponge is pulled up while the reef is paused isn't said to graze there" {
   var reef = Reef.lived_in(1, 1.6)
   for one in copy reef.shoal.fish {

@@ -1,5 +1,6 @@
-import shading { vec2 }
+import shading { Vec2, vec2 }
 import ../rules/inspection { Nature, Volunteer }
+import ./reef { Reef }
 import ./shoal { Shoal }
 
 // Pip has the first turn and Wren the second. In `moves`, "a" advances and "h" holds.
@@ -36,4 +37,47 @@ test "the journal keeps only the latest entries" {
     "The frogfish swallowed Bix.",
     "Tansy, a timid stranger, is joining the shoal.",
   ]
+}
+
+// The grid is coarse, so that sponges often line up.
+type Cell = Int where 0 <= it < 5
+
+fn spread(numbers: [F32]) -> F32 { (numbers.max() else 0) - (numbers.min() else 0) }
+
+// Whether a viewer who sees sponges of one color at `all` would use the word for the one `at`.
+fn is_apt(word: Str, at: Vec2, all: [Vec2]) -> Bool {
+  is_tall = spread(all.map(one => one.y)) > spread(all.map(one => one.x))
+  to_left = all.count(one => one.x < at.x or (one.x == at.x and one.y < at.y))
+  above = all.count(one => one.y < at.y or (one.y == at.y and one.x < at.x))
+  match word {
+    "left" => not is_tall and to_left == 0
+    "right" => not is_tall and to_left == all.size - 1
+    "upper" => is_tall and above == 0
+    "lower" => is_tall and above == all.size - 1
+    "middle" => all.size == 3 and (if is_tall { above } else { to_left }) == 1
+    else => false
+  }
+}
+
+test "every sponge has a name of its own, which says where it is among those of its color" (
+  taps: [(Cell, Cell); 30],
+) {
+  var reef = Reef(1, 1.6)
+  for sponge in copy reef.sponges { _ = reef.uproot(sponge.at) }
+  for (column, row) in taps {
+    at = vec2(F32(column), F32(row)) * 12 + vec2(12, 12)
+    if not reef.uproot(at) {
+      reef.plant(at) catch _ {}
+    }
+
+    expect Set.of(reef.lumps().map(one => lump_name(one.id, reef.sponges))).size
+      == reef.lumps().size
+    for sponge in reef.sponges {
+      alike = reef.sponges.filter(other => other.hue == sponge.hue).map(other => other.at)
+      words = lump_name(sponge.id, reef.sponges).words().list()
+      expect words.size == (if alike.size == 1 { 3 } else { 4 })
+      expect words[0] == "the" and words[words.size - 2..] == [sponge.hue.name, "sponge"]
+      expect alike.size == 1 or is_apt(words[1], sponge.at, alike)
+    }
+  }
 }

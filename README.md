@@ -128,6 +128,9 @@ on a real GPU.
   proved that the frogfish only catches a leader whose partner hung back, or a fish that's grazing in
   its shelter.
 - A fish that changes its mind while it's still fleeing teaches nobody until it has calmed down.
+- Sponges that share a color are "left", "middle" and "right", or "upper", "middle" and "lower" if
+  their centers are spread more in height than in width. That goes by the window, and a tie goes by
+  the other direction. The frogfish doesn't count. A line in the journal keeps the words it had.
 - The roster shows the shoal as it was when it was opened. Choosing a fish that has been eaten since
   says so, and turns to the frogfish.
 - The reef takes the window's shape when the page loads, and opens two minutes into its story. It

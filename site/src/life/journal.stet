@@ -1,4 +1,5 @@
 // The last few things that happened, in words.
+import shading { Vec2 }
 import ../rules/ids { LumpId }
 import ../rules/inspection { Inspection }
 import ./event { Event }
@@ -36,7 +37,21 @@ pub fn Journal.record(edit self, event: Event, shoal: [Fish], sponges: [Sponge])
 pub fn lump_name(id: LumpId, sponges: [Sponge]) -> Text {
   if id == frogfish.id { return "the frogfish" }
   found = sponges.first_where(sponge => sponge.id == id) else panic("that sponge has gone")
-  "the {found.hue.name} sponge"
+  alike = sponges.filter(sponge => sponge.hue == found.hue).map(sponge => sponge.at)
+  if alike.size == 1 { return "the {found.hue.name} sponge" }
+  "the {position_among(alike, found.at)} {found.hue.name} sponge"
+}
+
+// Which one of two or three places this is. No more sponges than that share a color.
+fn position_among(places: [Vec2], at: Vec2) -> Text {
+  var low = at, high = at
+  for place in places { (low, high) = (low.min(place), high.max(place)) }
+
+  is_tall = high.y - low.y > high.x - low.x
+  in_order =
+    places.sorted_by(place => if is_tall { (place.y, place.x) } else { (place.x, place.y) })
+  (first, last) = if is_tall { ("upper", "lower") } else { ("left", "right") }
+  if in_order.first() == at { first } else if in_order.last() == at { last } else { "middle" }
 }
 
 fn outcome_of(ended: Inspection, target: LumpId, shoal: [Fish], sponges: [Sponge]) -> (Text, Tone) {

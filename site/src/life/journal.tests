@@ -1,4 +1,4 @@
-import shading { Vec2, vec2 }
+import shading { vec2 }
 import ../rules/inspection { Nature, Volunteer }
 import ./reef { Reef }
 import ./shoal { Shoal }
@@ -38,6 +38,26 @@ test "the journal keeps only the latest entries" {
     "Tansy, a timid stranger, is joining the shoal.",
   ]
 }
+
+fn named(places: [Vec2]) -> List<Text> {
+  sponges = List.filled_by(places.size, k => Sponge {
+    id: k + 1,
+    at: places[k],
+    radius: 4,
+    hue: :red,
+    shape: 0,
+    planted_at: 0,
+  })
+
+  sponges.map(sponge => lump_name(sponge.id, sponges).words().list()[1])
+}
+
+expect named([vec2(60, 20), vec2(20, 30), vec2(40, 50)]) == ["right", "left", "middle"]
+expect named([vec2(60, 20), vec2(40, 70), vec2(50, 50)]) == ["upper", "lower", "middle"]
+
+// A tie goes by the other direction. The first three are spread just as much in height as in width.
+expect named([vec2(20, 60), vec2(20, 20), vec2(60, 40)]) == ["middle", "left", "right"]
+expect named([vec2(40, 70), vec2(20, 70), vec2(30, 20)]) == ["lower", "middle", "upper"]
 
 // The grid is coarse, so that sponges often line up.
 type Cell = Int where 0 <= it < 5

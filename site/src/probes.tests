@@ -8,14 +8,16 @@ import ./stage
 // ## Driving the page
 
 // The reef that the page opens with, so that a test knows where to look.
-pub fn opening() -> Reef { Reef.lived_in(stage.seed, 1.6) }
+pub fn opening(width: Int = 800, height: Int = 500) -> Reef {
+  Reef.lived_in(stage.seed, F32(width) / F32(height))
+}
 
 // The page starts paused for someone who has asked for less motion.
-pub fn open_reef() -> BrowserTab {
+pub fn open_reef(width: Int = 800, height: Int = 500) -> BrowserTab {
   tab = open_blank_tab()
   tab.set_reduced_motion(true)
   tab.add_gpu()
-  tab.resize(800, 500)
+  tab.resize(width, height)
   tab.set_gpu_drawing(false)
   tab.set_frame_rate(10)
   tab.visit("/")

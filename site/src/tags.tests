@@ -1,0 +1,72 @@
+// The names that hang over the pairs.
+import test_tabs { BoundingBox, BrowserTab, css, wait }
+import ./life/reef { Reef }
+import ./probes { open_reef, opening, play_until }
+import ./rules/ids { LumpId }
+
+with test_tabs
+
+fn names_at(reef: Reef, target: LumpId) -> Text {
+  reef.shoal.fish
+    .filter(one => one.activity == :inspecting(target))
+    .map(one => one.name)
+    .join(" & ")
+}
+
+// How many of the pair are at the start of their lanes.
+fn arrivals(reef: Reef, target: LumpId) -> Int {
+  trip = reef.shoal.outings.get(target) else return 0
+  reef.shoal.fish.count(
+    one => one.activity == :inspecting(target) and one.distance_to(trip.place(one.id, 0)) < 0.6
+  )
+}
+
+// A pair that's well away from the page's words, where one of the two is waiting for the other.
+fn half_gathered(reef: Reef) -> LumpId? {
+  reef.shoal.outings.keys().first_where(target => {
+    reef.shoal.outings.get(target) is some(trip)
+      and trip.move is none
+      and 35 < trip.middle().y < 60
+      and arrivals(reef, target) == 1
+  })
+}
+
+fn words_on(tab: BrowserTab) -> List<BoundingBox> {
+  tab.bounding_boxes(css(".masthead, .toolbar, .journal, .fish-card"))
+}
+
+fn covers_words(tab: BrowserTab) -> Bool {
+  words = words_on(tab)
+  tab.bounding_boxes(css(".tag")).any(tag => words.any(box => box.overlaps(tag)))
+}
+
+test "a pair has no tag until both have reached their lanes" {
+  set_time_limit(12m)
+  tab = open_reef()
+  var reef = opening()
+  play_until(tab, edit reef, now => half_gathered(now) is not none)
+  target = half_gathered(reef) else panic("there's one by now")
+  expect not tab.texts(css(".tag")).has(names_at(reef, target))
+  play_until(
+    tab,
+    edit reef,
+    now => arrivals(now, target) == 2 or now.shoal.outings.get(target)?.move is not none,
+  )
+  expect tab.texts(css(".tag")).has(names_at(reef, target))
+}
+
+test "no tag covers any words while a fish is followed for two minutes on a phone" {
+  set_time_limit(12m)
+  (tab, reef) = (open_reef(width: 390, height: 800), opening(width: 390, height: 800))
+  tab.click("Meet the shoal")
+  tab.click(reef.shoal.fish[0].name)
+  tab.click("Pause")
+  var tagged = 0
+  for _ in 0..1200 {
+    wait(100ms)
+    expect not covers_words(tab)
+    if not tab.texts(css(".tag")).is_empty() { tagged += 1 }
+  }
+
+  expect tagged > 300 and tab.texts(css(".fish-card h2")) == [reef.shoal.fish[0].name]
+}

@@ -1,5 +1,6 @@
 // The names that hang over the pairs.
 import test_tabs { BoundingBox, BrowserTab, css, wait }
+import ./life/outing { Outing }
 import ./life/reef { Reef }
 import ./probes { open_reef, opening, play_until }
 import ./rules/ids { LumpId }
@@ -40,6 +41,10 @@ fn covers_words(tab: BrowserTab) -> Bool {
   tab.bounding_boxes(css(".tag")).any(tag => words.any(box => box.overlaps(tag)))
 }
 
+fn has_gathered(reef: Reef, target: LumpId) -> Bool {
+  arrivals(reef, target) == 2 or reef.shoal.outings.get(target)?.move is not none
+}
+
 test "a pair has no tag until both have reached their lanes" {
   set_time_limit(12m)
   tab = open_reef()
@@ -47,11 +52,7 @@ test "a pair has no tag until both have reached their lanes" {
   play_until(tab, edit reef, now => half_gathered(now) is not none)
   target = half_gathered(reef) else panic("there's one by now")
   expect not tab.texts(css(".tag")).has(names_at(reef, target))
-  play_until(
-    tab,
-    edit reef,
-    now => arrivals(now, target) == 2 or now.shoal.outings.get(target)?.move is not none,
-  )
+  play_until(tab, edit reef, now => has_gathered(now, target))
   expect tab.texts(css(".tag")).has(names_at(reef, target))
 }
 
@@ -69,4 +70,42 @@ test "no tag covers any words while a fish is followed for two minutes on a phon
   }
 
   expect tagged > 300 and tab.texts(css(".fish-card h2")) == [reef.shoal.fish[0].name]
+}
+
+// A box that's larger than any tag of the pair's, while the whole reef is shown.
+fn room_for_tag(trip: Outing, pixels_per_unit: F32) -> BoundingBox {
+  (start, reach) = (trip.place(0, 0) * pixels_per_unit, F64(pixels_per_unit) * 4.5 + 20.0)
+  BoundingBox { x: F64(start.x) - 80.0, y: F64(start.y) - reach, width: 160.0, height: reach * 2.0 }
+}
+
+test "at every frame, a tag shows just if its pair is at its lanes and it has room" {
+  set_time_limit(12m)
+  (width, height) = each((390, 800), (800, 390), (1280, 800))
+  tab = open_reef(width: width, height: height)
+  var reef = opening(width: width, height: height), in_the_open = 0
+  tab.click("Pause")
+  for frame in 0..600 {
+    // After twenty seconds of the whole reef, it looks closely at one inspector after another.
+    if frame >= 200
+        and frame % 50 == 0
+        and reef.shoal.fish.first_where(one => one.activity is :inspecting(_)) is some(one) {
+      tab.click("Meet the shoal")
+      tab.click(one.name)
+    }
+
+    wait(100ms)
+    for _ in 0..6 { reef.step() }
+    (shown, words) = (tab.texts(css(".tag")), words_on(tab))
+    gathered = reef.shoal.outings.filter((target, _) => has_gathered(reef, target))
+    expect shown.all(tag => gathered.any((target, _) => names_at(reef, target) == tag))
+    expect not covers_words(tab)
+    for target, trip in gathered {
+      room = room_for_tag(trip, F32(width) / reef.size.x)
+      if frame >= 200 or words.any(box => box.overlaps(room)) { continue }
+      expect shown.has(names_at(reef, target))
+      in_the_open += 1
+    }
+  }
+
+  expect in_the_open > 20
 }

@@ -131,6 +131,8 @@ on a real GPU.
 - Sponges that share a color are "left", "middle" and "right", or "upper", "middle" and "lower" if
   their centers are spread more in height than in width. That goes by the window, and a tie goes by
   the other direction. The frogfish doesn't count. A line in the journal keeps the words it had.
+- A pair's name tag shows once both have reached their lanes. It's hidden while it would overlap the
+  heading, the buttons, the journal or the card.
 - The roster shows the shoal as it was when it was opened. Choosing a fish that has been eaten since
   says so, and turns to the frogfish.
 - The reef takes the window's shape when the page loads, and opens two minutes into its story. It

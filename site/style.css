@@ -28,6 +28,7 @@ canvas { position: fixed; inset: 0; width: 100%; height: 100%; touch-action: non
 
 .tag { position: fixed; translate: -50% 0; padding: 0 0.45rem; border-radius: 1rem; background: #04222e99; font-size: 0.72rem; white-space: nowrap; pointer-events: none; }
 .tag.above { translate: -50% -100%; }
+.tag.crowded { visibility: hidden; }
 
 dialog { --background: #062733; --card: #062733; --popover: #062733; --row-background: #062733; color: #eefaf6; background: #062733; }
 dialog h2, .fish-card h2 { font: italic 500 1.4rem var(--font-heading); }

@@ -22,6 +22,9 @@ pub var is_paused = Window.matches_media("(prefers-reduced-motion: reduce)")
 pub var is_hurried = false
 pub var subject = Subject.reef
 
+// It counts the frames that have been drawn, even while the reef is paused.
+pub var frames = 0
+
 var screen: HTMLCanvasElement? = none
 pub var world = Reef.lived_in(seed, window_aspect())
 var view_finder = Lens { center: @world.size / 2 }
@@ -137,6 +140,7 @@ task play {
     aim_camera(seconds)
     graphics.resize_to_display(canvas)
     scenery.draw(canvas, @world, flourishes, @followed, @camera)
+    @frames += 1
   }
 }
 

@@ -37,6 +37,7 @@ fn words_on(tab: BrowserTab) -> List<BoundingBox> {
 }
 
 fn covers_words(tab: BrowserTab) -> Bool {
+  if tab.texts(css(".tag")).is_empty() { return false }
   words = words_on(tab)
   tab.bounding_boxes(css(".tag")).any(tag => words.any(box => box.overlaps(tag)))
 }

@@ -66,6 +66,17 @@ fn Outing.station(self, pair: Inspection, swimmer: FishId) -> Vec2 {
   @place(swimmer, if @move == :advance { pair.front() + 1 } else { pair.mover.pace })
 }
 
+fn Outing.have_arrived(self, pair: Inspection, swimmers: [Fish]) -> Bool {
+  [pair.mover.fish, pair.waiter.fish].all(
+    id => swimmers[id].distance_to(@station(pair, id)) < arrival_distance
+  )
+}
+
+// Whether both fish have reached their lanes.
+pub fn Outing.has_gathered(self, pair: Inspection, swimmers: [Fish]) -> Bool {
+  @move is not none or @have_arrived(pair, swimmers)
+}
+
 fn Outing.is_balking(self, pair: Inspection, swimmer: FishId) -> Bool {
   @move == :hold and swimmer == pair.mover.fish and pair.mover.pace <= pair.waiter.pace
 }
@@ -218,10 +229,7 @@ pub fn carry_on(edit group: Shoal, target: Lump, seconds: F32) {
   group.outings[target.id] = trip
   if trip.seconds > patience_seconds { return call_off(edit group, target.id) }
 
-  has_arrived = [pair.mover.fish, pair.waiter.fish].all(
-    id => group.fish[id].distance_to(trip.station(pair, id)) < arrival_distance
-  )
-  if not has_arrived or trip.seconds < 0.95 { return }
+  if not trip.have_arrived(pair, group.fish) or trip.seconds < 0.95 { return }
 
   next = if trip.move is some(move) {
     group.society.take_turn(target.id, move, target.nature)

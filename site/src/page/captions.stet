@@ -1,4 +1,5 @@
 // The words that tell the viewer what's going on.
+import page
 import shading { vec2 }
 import ../life/frogfish { Frogfish }
 import ../life/shoal { Shoal }
@@ -48,6 +49,7 @@ fn tags(group: Shoal) -> List<Tag> {
   var found = List<Tag>()
   for lump, trip in group.outings {
     pair = group.society.pairs.get(lump) else continue
+    if not trip.has_gathered(pair, group.fish) { continue }
     (a, b) = (min(pair.mover.fish, pair.waiter.fish), max(pair.mover.fish, pair.waiter.fish))
 
     // The tag sits above or below the start of the lanes, where it doesn't hide the pair.
@@ -61,11 +63,28 @@ fn tags(group: Shoal) -> List<Tag> {
   found
 }
 
-pub view PairTags() {
-  live shown = tags(stage.world.shoal)
+// Whether the tag, as it's laid out now, is clear of the page's other words and its buttons.
+fn has_room(tag: Tag) -> Bool {
+  box = page.rect("#tag-{tag.lump}") else return false
+  not [".masthead", ".toolbar", ".journal", ".fish-card"].any(
+    selector => page.rect(selector) is some(other) and other.overlaps(box)
+  )
+}
 
-  for tag in @shown {
-    <span class="tag" class.above={tag.is_above} style.left="{tag.left}%" style.top="{tag.top}%">
+pub view PairTags() {
+  live wanted = tags(stage.world.shoal)
+  var with_room: List<Int> = []
+
+  // A hidden tag is still laid out, so each can be measured before the browser shows the frame.
+  task find_room {
+    restart on stage.frames
+
+    await next_draw()
+    @with_room = @wanted.filter(tag => has_room(tag)).map(tag => tag.lump)
+  }
+
+  for tag in @wanted {
+    <span id="tag-{tag.lump}" class="tag" class.crowded={not @with_room.has(tag.lump)} class.above={tag.is_above} style.left="{tag.left}%" style.top="{tag.top}%">
       {tag.text}
     </span>
   }

@@ -1,9 +1,12 @@
 // A window that changes shape after the page has opened.
 import shading { Vec2, direction, vec2 }
 import test_tabs { BrowserTab, css, wait }
+import ./life/journal
 import ./life/reef { Reef }
+import ./life/sponge { Sponge }
 import ./page/roster
 import ./probes { draw, is_sponge, open_meadow, open_reef, opening, play, play_until }
+import ./rules/ids { LumpId }
 
 with test_tabs
 
@@ -83,4 +86,86 @@ test "a phone that's turned shows the reef turned, and it's upright again when t
   tall = reshape(tab, reef, 390, 800)
   draw(tab)
   expect shows_lump(tab, tall, place)
+}
+
+// A tap on the frogfish finds it, so it tells whether the page has it where the test does.
+fn finds_frogfish(tab: BrowserTab, fit: Fit, reef: Reef) -> Bool {
+  tap(tab, fit, reef.hunter.at)
+  is_found = tab.attribute("Find the frogfish", "aria-pressed") == "true"
+  tab.press("escape")
+  is_found
+}
+
+fn name_in_window(fit: Fit, reef: Reef, id: LumpId) -> Text {
+  journal.lump_name(id, reef.sponges.map(one => Sponge { ..one, at: fit.pixel_of(one.at) }))
+}
+
+fn is_one_of_several(reef: Reef, id: LumpId) -> Bool {
+  reef.sponges.any(one => one.id == id and reef.sponges.count(other => other.hue == one.hue) > 1)
+}
+
+// A sponge that a pair is about to finish with, and which needs a word to tell it from another.
+fn nearly_judged(reef: Reef) -> LumpId? {
+  reef.shoal.society.pairs
+    .filter((target, pair) => pair.front() >= 6 and is_one_of_several(reef, target))
+    .keys()
+    .first()
+}
+
+test "whatever shape the window takes, keys, taps, drags, tags and names all go by the window" {
+  set_time_limit(12m)
+  (opened, reshaped) = each(
+    ((390, 800), (800, 390)),
+    ((800, 500), (480, 520)),
+    ((800, 500), (520, 480)),
+    ((390, 800), (500, 500)),
+  )
+  tab = open_reef(width: opened.0, height: opened.1)
+  var reef = opening(width: opened.0, height: opened.1)
+  fit = reshape(tab, reef, reshaped.0, reshaped.1)
+
+  play_until(tab, edit reef, now => nearly_judged(now) is not none)
+  target = nearly_judged(reef) else panic("there's one by now")
+  trip = reef.shoal.outings.get(target) else panic("a pair has an outing")
+  inspector = reef.shoal.fish[trip.left_lane].name
+  expect_tags_by_their_lanes(tab, fit, reef)
+  tab.click("Meet the shoal")
+  tab.click(inspector)
+  expect tab.has_text(css(".fish-card"), "inspecting {name_in_window(fit, reef, target)}.")
+  tab.click("Stop following")
+  play_until(tab, edit reef, now => not now.shoal.outings.has(target))
+  expect tab.has_text(css(".journal li:last-child"), name_in_window(fit, reef, target))
+
+  for (key, way) in [
+    ("right", vec2(8, 0)),
+    ("down", vec2(0, 8)),
+    ("left", vec2(-8, 0)),
+    ("up", vec2(0, -8)),
+  ] {
+    tab.press(key)
+    reef.lead_frogfish(reef.hunter.at + fit.on_reef(way))
+    play_until(tab, edit reef, now => now.hunter.goal is none)
+    expect finds_frogfish(tab, fit, reef)
+  }
+
+  place = open_meadow(reef)
+  point(tab, fit, reef.hunter.at)
+  tab.pointer_down()
+  point(tab, fit, place)
+  tab.pointer_up()
+  reef.lead_frogfish(place)
+  play_until(tab, edit reef, now => now.hunter.goal is none)
+  expect finds_frogfish(tab, fit, reef)
+}
+
+// A tag is just above or below the start of its lanes, on the side that's away from the lump.
+fn expect_tags_by_their_lanes(tab: BrowserTab, fit: Fit, reef: Reef) {
+  for tag in tab.bounding_boxes(css(".tag")) {
+    middle = vec2(F32(tag.x + tag.width / 2.0), F32(tag.y + tag.height / 2.0))
+    expect tag.width > tag.height and reef.shoal.outings.any((_, trip) => {
+      start = fit.pixel_of(trip.target.at + trip.approach * (trip.target.radius + 16.3))
+      (offset, outward) = (middle - start, start - fit.pixel_of(trip.target.at))
+      offset.x.abs() < 1 and 10 < offset.y.abs() < 25 and offset.y * outward.y > -1
+    })
+  }
 }

@@ -137,6 +137,9 @@ on a real GPU.
   says so, and turns to the frogfish.
 - The reef takes the window's shape when the page loads, and opens two minutes into its story. It
   starts paused for anyone who has asked for reduced motion.
+- Whenever turning the reef a quarter would show it larger, it's shown turned clockwise, and its story
+  goes on. Words stay upright, and taps, drags and arrow keys go where they point on the screen. In a
+  window under 500 high, the journal shows only its newest line.
 
 ## The code
 

@@ -45,3 +45,7 @@ dialog.guide { width: min(36rem, 100% - 2rem); max-width: none; }
   .journal { left: 0.5rem; bottom: 4rem; font-size: 0.75rem; }
   .journal li:not(:last-child), main:has(.fish-card) .journal { display: none; }
 }
+
+@media (height < 500px) {
+  .journal li:not(:last-child) { display: none; }
+}

@@ -73,7 +73,8 @@ pub fn drag_to(tab: BrowserTab, place: Vec2, from: Vec2 = vec2(80, 96)) {
 
 // The place that's farthest from any lump or fish, away from the edges and the page's own words.
 pub fn open_meadow(reef: Reef) -> Vec2 {
-  places = List.filled_by(300, k => vec2(F32(25 + k % 25 * 9 / 2), F32(25 + k / 25 * 4)))
+  places = List
+    .filled_by(300, k => vec2(F32(25 + k % 25 * 9 / 2), F32(25 + k / 25 * 4)))
     .map(place => place / vec2(160, 100) * reef.size)
   things = reef.lumps().map(lump => lump.at) + reef.shoal.fish.map(one => one.at)
   places.max_by(place => things.map(thing => (thing - place).length()).min() else 0)

@@ -28,7 +28,7 @@ pub var frames = 0
 var screen: HTMLCanvasElement? = none
 pub var world = Reef.lived_in(seed, window_aspect())
 var view_finder = Lens { center: @world.size / 2 }
-var camera = @view_finder.camera(@world.size, window_aspect())
+pub var shot = @view_finder.shot(@world.size, window_aspect())
 
 pub live followed: FishId? = match @subject {
   :fish(name) => @world.shoal.survivor(name)
@@ -42,14 +42,11 @@ fn window_aspect() -> F32 {
 
 pub fn show_on(canvas: HTMLCanvasElement) { @screen = canvas }
 
-// Where a place on the reef is shown, from (0, 0) at the window's top left to (1, 1).
-pub fn share_of_window(place: Vec2) -> Vec2 { (place - @camera.top_left) / @camera.size }
-
 // ## What the viewer does
 
 fn place_under(event: PointerEvent) -> Vec2 {
   across = vec2(F32(event.x / max(event.width, 1.0)), F32(event.y / max(event.height, 1.0)))
-  @camera.top_left + across * @camera.size
+  @shot.place_at(across)
 }
 
 table excuse(refusal: Refusal) -> Str {
@@ -77,7 +74,10 @@ pub fn uproot_by_frogfish() {
   _ = @world.uproot(nearest)
 }
 
-pub fn nudge_frogfish(way: Vec2) { @world.lead_frogfish(@world.hunter.at + way * 8) }
+// `way` is a direction in the window.
+pub fn nudge_frogfish(way: Vec2) {
+  @world.lead_frogfish(@world.hunter.at + @shot.orientation.to_reef(way) * 8)
+}
 
 pub fn drag(event: PointerEvent) { @world.lead_frogfish(place_under(event)) }
 
@@ -139,13 +139,13 @@ task play {
 
     aim_camera(seconds)
     graphics.resize_to_display(canvas)
-    scenery.draw(canvas, @world, flourishes, @followed, @camera)
+    scenery.draw(canvas, @world, flourishes, @followed, @shot)
     @frames += 1
   }
 }
 
 fn tick() {
-  @world.step()
+  @world.step(shown: @shot.orientation)
 
   // Once a fish is eaten, the view turns to what ate it.
   if @subject is :fish(_) and @followed is none { @subject = :frogfish }
@@ -159,5 +159,5 @@ fn aim_camera(seconds: F32) {
   }
 
   @view_finder.track(target, seconds)
-  @camera = @view_finder.camera(@world.size, window_aspect())
+  @shot = @view_finder.shot(@world.size, window_aspect())
 }

@@ -97,7 +97,11 @@ fn finds_frogfish(tab: BrowserTab, fit: Fit, reef: Reef) -> Bool {
 }
 
 fn name_in_window(fit: Fit, reef: Reef, id: LumpId) -> Text {
-  journal.lump_name(id, reef.sponges.map(one => Sponge { ..one, at: fit.pixel_of(one.at) }))
+  journal.lump_name(
+    id,
+    reef.sponges.map(one => Sponge { ..one, at: fit.pixel_of(one.at) }),
+    :upright,
+  )
 }
 
 fn is_one_of_several(reef: Reef, id: LumpId) -> Bool {
@@ -168,4 +172,12 @@ fn expect_tags_by_their_lanes(tab: BrowserTab, fit: Fit, reef: Reef) {
       offset.x.abs() < 1 and 10 < offset.y.abs() < 25 and offset.y * outward.y > -1
     })
   }
+}
+
+test "the journal shows only its newest line in a window that's under 500 high" {
+  set_time_limit(12m)
+  (tab, reef) = (open_reef(), opening())
+  expect tab.texts(css(".journal li")).size == 4
+  _ = reshape(tab, reef, 800, 499)
+  expect tab.texts(css(".journal li")) == [reef.journal.entries[3].text]
 }

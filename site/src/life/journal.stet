@@ -5,6 +5,7 @@ import ../rules/inspection { Inspection }
 import ./event { Event }
 import ./fish { Fish }
 import ./frogfish
+import ./orientation { Orientation }
 import ./sponge { Sponge }
 
 const most_entries = 4
@@ -17,10 +18,16 @@ pub type Journal { pub readonly entries: List<Entry> = [], written: Int = 0 }
 
 pub fn Journal.new() -> Journal { Journal {} }
 
-pub fn Journal.record(edit self, event: Event, shoal: [Fish], sponges: [Sponge]) {
+pub fn Journal.record(
+  edit self,
+  event: Event,
+  shoal: [Fish],
+  sponges: [Sponge],
+  shown: Orientation,
+) {
   (text, tone): (Text, Tone) = match event {
     :concluded(target, ended) => {
-      (outcome, mood) = outcome_of(ended, target, shoal, sponges)
+      (outcome, mood) = outcome_of(ended, target, shoal, lump_name(target, sponges, shown))
       (outcome + blame(ended, shoal), mood)
     }
     :caught(id) => ("The frogfish swallowed {shoal[id].name}.", :alarming)
@@ -34,12 +41,13 @@ pub fn Journal.record(edit self, event: Event, shoal: [Fish], sponges: [Sponge])
   if @entries.size > most_entries { _ = @entries.remove(0) }
 }
 
-pub fn lump_name(id: LumpId, sponges: [Sponge]) -> Text {
+pub fn lump_name(id: LumpId, sponges: [Sponge], shown: Orientation) -> Text {
   if id == frogfish.id { return "the frogfish" }
   found = sponges.first_where(sponge => sponge.id == id) else panic("that sponge has gone")
-  alike = sponges.filter(sponge => sponge.hue == found.hue).map(sponge => sponge.at)
+  alike =
+    sponges.filter(sponge => sponge.hue == found.hue).map(sponge => shown.to_window(sponge.at))
   if alike.size == 1 { return "the {found.hue.name} sponge" }
-  "the {position_among(alike, found.at)} {found.hue.name} sponge"
+  "the {position_among(alike, shown.to_window(found.at))} {found.hue.name} sponge"
 }
 
 // Which one of two or three places this is. No more sponges than that share a color.
@@ -54,14 +62,14 @@ fn position_among(places: [Vec2], at: Vec2) -> Text {
   if in_order.first() == at { first } else if in_order.last() == at { last } else { "middle" }
 }
 
-fn outcome_of(ended: Inspection, target: LumpId, shoal: [Fish], sponges: [Sponge]) -> (Text, Tone) {
+fn outcome_of(ended: Inspection, target: LumpId, shoal: [Fish], name: Str) -> (Text, Tone) {
   pair = "{shoal[ended.leader().fish].name} and {shoal[ended.follower().fish].name}"
   match ended.outcome {
     :judged(:dangerous) => ("{pair} unmasked the frogfish.", :alarming)
     :judged(:harmless) if target == frogfish.id =>
       ("{pair} took the frogfish for a sponge.", :alarming)
-    :judged(:harmless) => ("{pair} found {lump_name(target, sponges)} harmless.", :safe)
-    else => ("{pair} turned back from {lump_name(target, sponges)}.", :plain)
+    :judged(:harmless) => ("{pair} found {name} harmless.", :safe)
+    else => ("{pair} turned back from {name}.", :plain)
   }
 }
 

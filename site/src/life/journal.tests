@@ -13,7 +13,7 @@ fn told(target: LumpId, moves: Str) -> Text {
 
   var journal = Journal()
   sponge = Sponge { id: 4, at: vec2(0, 0), radius: 4, hue: :violet, shape: 0, planted_at: 0 }
-  journal.record(:concluded(target, pair), Shoal(1, vec2(160, 100)).fish, [sponge])
+  journal.record(:concluded(target, pair), Shoal(1, vec2(160, 100)).fish, [sponge], :upright)
   journal.entries[0].text
 }
 
@@ -28,9 +28,9 @@ expect told(0, "aaaaahaha")
 test "the journal keeps only the latest entries" {
   var journal = Journal()
   shoal = Shoal(1, vec2(160, 100)).fish
-  for id in 0..5 { journal.record(:caught(id), shoal, []) }
-  journal.record(:hung_back(3), shoal, [])
-  journal.record(:joined(5), shoal, [])
+  for id in 0..5 { journal.record(:caught(id), shoal, [], :upright) }
+  journal.record(:hung_back(3), shoal, [], :upright)
+  journal.record(:joined(5), shoal, [], :upright)
   expect journal.entries.map(entry => entry.text) == [
     "The frogfish swallowed Moss.",
     "The frogfish swallowed Juno.",
@@ -49,7 +49,7 @@ fn named(places: [Vec2]) -> List<Text> {
     planted_at: 0,
   })
 
-  sponges.map(sponge => lump_name(sponge.id, sponges).words().list()[1])
+  sponges.map(sponge => lump_name(sponge.id, sponges, :upright).words().list()[1])
 }
 
 expect named([vec2(60, 20), vec2(20, 30), vec2(40, 50)]) == ["right", "left", "middle"]
@@ -61,6 +61,10 @@ expect named([vec2(40, 70), vec2(20, 70), vec2(30, 20)]) == ["lower", "middle", 
 
 // The grid is coarse, so that sponges often line up.
 type Cell = Int where 0 <= it < 5
+
+fn in_window(at: Vec2, shown: Orientation) -> Vec2 {
+  if shown == :turned { vec2(100 - at.y, at.x) } else { at }
+}
 
 fn spread(numbers: [F32]) -> F32 { (numbers.max() else 0) - (numbers.min() else 0) }
 
@@ -81,6 +85,7 @@ fn is_apt(word: Str, at: Vec2, all: [Vec2]) -> Bool {
 
 test "every sponge has a name of its own, which says where it is among those of its color" (
   taps: [(Cell, Cell); 30],
+  shown: Orientation,
 ) {
   var reef = Reef(1, 1.6)
   for sponge in copy reef.sponges { _ = reef.uproot(sponge.at) }
@@ -90,14 +95,16 @@ test "every sponge has a name of its own, which says where it is among those of 
       reef.plant(at) catch _ {}
     }
 
-    expect Set.of(reef.lumps().map(one => lump_name(one.id, reef.sponges))).size
+    expect Set.of(reef.lumps().map(one => lump_name(one.id, reef.sponges, shown))).size
       == reef.lumps().size
     for sponge in reef.sponges {
-      alike = reef.sponges.filter(other => other.hue == sponge.hue).map(other => other.at)
-      words = lump_name(sponge.id, reef.sponges).words().list()
+      alike = reef.sponges
+        .filter(other => other.hue == sponge.hue)
+        .map(other => in_window(other.at, shown))
+      words = lump_name(sponge.id, reef.sponges, shown).words().list()
       expect words.size == (if alike.size == 1 { 3 } else { 4 })
       expect words[0] == "the" and words[words.size - 2..] == [sponge.hue.name, "sponge"]
-      expect alike.size == 1 or is_apt(words[1], sponge.at, alike)
+      expect alike.size == 1 or is_apt(words[1], in_window(sponge.at, shown), alike)
     }
   }
 }

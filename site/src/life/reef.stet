@@ -9,6 +9,7 @@ import ./frogfish { Frogfish }
 import ./hunting
 import ./journal { Journal }
 import ./lump { Lump }
+import ./orientation { Orientation }
 import ./shoal { Shoal }
 import ./sponge { Hue, Sponge }
 import ./turf { Turf }
@@ -75,7 +76,8 @@ pub fn Reef.fish_near(self, at: Vec2) -> FishId? {
   near.min_by(one => one.distance_to(at))?.id
 }
 
-pub fn Reef.step(edit self) {
+// `shown` only decides the journal's words for left and right.
+pub fn Reef.step(edit self, shown: Orientation = :upright) {
   // The reef knows which lump is the frogfish, and doesn't tip the shoal off. Unless there's a
   // catch, it only changes the shoal by a step, or by having it forget a lump that has moved.
   claim before Shoal.step(group, _, _) {
@@ -94,7 +96,7 @@ pub fn Reef.step(edit self) {
   @hunter.step(@sponges, @size, tick_seconds)
   @shoal.step(@lumps(), edit @turf)
   hunting.step(edit @hunter, edit @shoal, tick_seconds)
-  for event in @shoal.events { @journal.record(event, @shoal.fish, @sponges) }
+  for event in @shoal.events { @journal.record(event, @shoal.fish, @sponges, shown) }
   if @ticks % 10 == 0 { @grow_weed(10 * tick_seconds) }
 }
 

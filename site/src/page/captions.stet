@@ -1,6 +1,7 @@
 // The words that tell the viewer what's going on.
 import page
 import shading { vec2 }
+import ../lens { Shot }
 import ../life/frogfish { Frogfish }
 import ../life/shoal { Shoal }
 import ../stage
@@ -45,7 +46,7 @@ fn frogfish_status(hunter: Frogfish) -> Text {
 // `left` and `top` are percentages of the window.
 data Tag { key lump: Int, text: Text, left: F32, top: F32, is_above: Bool }
 
-fn tags(group: Shoal) -> List<Tag> {
+fn tags(group: Shoal, shot: Shot) -> List<Tag> {
   var found = List<Tag>()
   for lump, trip in group.outings {
     pair = group.society.pairs.get(lump) else continue
@@ -53,9 +54,10 @@ fn tags(group: Shoal) -> List<Tag> {
     (a, b) = (min(pair.mover.fish, pair.waiter.fish), max(pair.mover.fish, pair.waiter.fish))
 
     // The tag sits above or below the start of the lanes, where it doesn't hide the pair.
-    is_above = trip.approach.y < 0
+    is_above = shot.orientation.to_window(trip.approach).y < 0
     start = trip.place(a, 0).mix(trip.place(b, 0), 0.5)
-    at = stage.share_of_window(start + vec2(0, if is_above { -2.8 } else { 2.8 })) * 100
+    offset = shot.orientation.to_reef(vec2(0, if is_above { -2.8 } else { 2.8 }))
+    at = shot.share_of_window(start + offset) * 100
     text = "{group.fish[a].name} & {group.fish[b].name}"
     found.push(Tag { lump, text, left: at.x, top: at.y, is_above })
   }
@@ -72,7 +74,7 @@ fn has_room(tag: Tag) -> Bool {
 }
 
 pub view PairTags() {
-  live wanted = tags(stage.world.shoal)
+  live wanted = tags(stage.world.shoal, stage.shot)
   var with_room: List<Int> = []
 
   // A hidden tag is still laid out, so each can be measured before the browser shows the frame.
@@ -84,7 +86,14 @@ pub view PairTags() {
   }
 
   for tag in @wanted {
-    <span id="tag-{tag.lump}" class="tag" class.crowded={not @with_room.has(tag.lump)} class.above={tag.is_above} style.left="{tag.left}%" style.top="{tag.top}%">
+    <span
+      id="tag-{tag.lump}"
+      class="tag"
+      class.crowded={not @with_room.has(tag.lump)}
+      class.above={tag.is_above}
+      style.left="{tag.left}%"
+      style.top="{tag.top}%"
+    >
       {tag.text}
     </span>
   }

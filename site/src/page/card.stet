@@ -2,6 +2,7 @@
 import icons { Icon }
 import ../life/fish { Fish }
 import ../life/journal
+import ../life/orientation { Orientation }
 import ../life/reef { Reef }
 import ../life/shoal { Shoal }
 import ../rules/ids { FishId }
@@ -22,11 +23,11 @@ pub fn partners(group: Shoal, id: FishId) -> List<Partner> {
     .sorted_by(partner => -partner.bond.rating)
 }
 
-fn doing(reef: Reef, one: Fish) -> Text {
+fn doing(reef: Reef, one: Fish, shown: Orientation) -> Text {
   match one.activity {
     :cruising => "cruising"
-    :inspecting(lump) => "inspecting {journal.lump_name(lump, reef.sponges)}"
-    :grazing(meal) => "grazing by {journal.lump_name(meal.shelter, reef.sponges)}"
+    :inspecting(lump) => "inspecting {journal.lump_name(lump, reef.sponges, shown)}"
+    :grazing(meal) => "grazing by {journal.lump_name(meal.shelter, reef.sponges, shown)}"
     :bolting(_) => "bolting"
     :caught(_) => "caught"
   }
@@ -54,7 +55,7 @@ pub view FishCard(id: FishId) {
         <Icon name={icons.x}/>
       </button>
     </header>
-    <p>"A {@one.temperament.label} fish, {doing(stage.world, @one)}."</p>
+    <p>"A {@one.temperament.label} fish, {doing(stage.world, @one, stage.shot.orientation)}."</p>
     <p>{knowledge(stage.world, id)}</p>
     if @known.is_empty() { <p>"Hasn't rated anyone yet."</p> }
     <ul>

@@ -6,7 +6,7 @@ fn grazing_near(reef: Reef, pixel: Vec2) -> Text {
   sponge = reef.sponges.first_where(one => (one.at * 8 - pixel).length() < 2)
     else panic("there's no sponge there")
   meal = Meal { shelter: sponge.id, at: sponge.at }
-  doing(reef, Fish { ..reef.shoal.fish[0], activity: :grazing(meal) })
+  doing(reef, Fish { ..reef.shoal.fish[0], activity: :grazing(meal) }, :upright)
 }
 
 test "a card says which of two sponges of one color is meant, until one is pulled up" {
@@ -25,9 +25,10 @@ test "a fish whose sponge is pulled up while the reef is paused isn't said to gr
   for one in copy reef.shoal.fish {
     :grazing(meal) = one.activity else continue
     sponge = reef.sponges.first_where(other => other.id == meal.shelter) else continue
-    expect doing(reef, one) == "grazing by {journal.lump_name(sponge.id, reef.sponges)}"
+    expect doing(reef, one, :upright)
+      == "grazing by {journal.lump_name(sponge.id, reef.sponges, :upright)}"
     expect reef.uproot(sponge.at)
-    expect doing(reef, reef.shoal.fish[one.id]) == "cruising"
+    expect doing(reef, reef.shoal.fish[one.id], :upright) == "cruising"
     return
   }
 

@@ -2,7 +2,8 @@
 import browser
 import gpu
 import graphics { Frame, RenderPass }
-import shading { Camera2d, Rgb, Vec2, black, exp, transparent, vec2 }
+import shading { Rgb, Vec2, black, exp, transparent, vec2 }
+import ../lens { Shot }
 import ../life/reef { Reef }
 import ../rules/ids { FishId }
 import ./corals { Branch }
@@ -29,13 +30,18 @@ pub fn Scenery.draw(
   reef: Reef,
   flourishes: Effects,
   followed: FishId?,
-  camera: Camera2d,
+  shot: Shot,
 ) {
   var frame = Frame.new(canvas)
-  pixel = camera.size.y / F32(frame.height)
+  (width, height) = match shot.orientation {
+    :upright => (frame.width, frame.height)
+    :turned => (frame.height, frame.width)
+  }
+
+  pixel = shot.camera.size.y / F32(height)
   water = Water { time: reef.seconds(), reef_size: reef.size, pixel }
-  picture = frame.render_to_texture(frame.width, frame.height, transparent, (edit pass) => {
-    pass.camera = camera
+  picture = frame.render_to_texture(width, height, transparent, (edit pass) => {
+    pass.camera = shot.camera
     @draw_floor(edit pass, reef, water)
     corals.draw(edit pass, @branches, water)
     sponges.draw(edit pass, reef.sponges, water)
@@ -50,7 +56,7 @@ pub fn Scenery.draw(
   })
 
   frame.render_to_screen(black, (edit pass) => {
-    pass.fill(at => develop(at.sample(picture, at.uv).rgb()))
+    pass.fill(at => develop(at.sample(picture, shot.share_of_picture(at.uv)).rgb()))
   })
 }
 

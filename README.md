@@ -18,21 +18,13 @@ It's written in Stet, and needs a browser with WebGPU.
     stet prove    # proves the claims
     stet test     # runs the tests, some of them in Chromium
 
-## Questions for the owner
-
-- **Should there be more than one frogfish?** The brief says "some of the sponges" are, and also that
-  the viewer walks "a frogfish". There's one.
-- **Should a fish have to see the frogfish leave?** The whole shoal forgets it the moment that it
-  sets off. A fish also holds off
-  inspecting a lump while any other is feeding by it or fleeing it, even out of sight. Neither tells
-  a fish what a lump is.
-
 ## The rules
 
 Ratings, pairs and beliefs are whole numbers and cases in site/src/rules, kept in a `Society`. One
 layer of proofs says what each of its methods does. A second, in site/src/life, says when the
 simulation may call them, and for which fish. The claims at the top of site/src/app.stet have the
-compiler refuse any other call that would pair, take a turn, teach, replace a fish or bite.
+compiler refuse any other call that would pair, take a turn, teach, replace a fish, clear a record
+or bite.
 
 **A fish rates a partner only from inspections they shared, and hanging back never improves that
 rating.** This is proved. Every fish starts as a stranger. A rating changes only when those two
@@ -41,17 +33,18 @@ falls for a partner that hung back, even one that then caught up, and rises for 
 until it reaches -100 or 100. To hang back is to let a turn pass when you aren't in the lead. How
 far it moves is only tested.
 
-**Hanging back never raises a fish's reputation, keeping up never lowers it, and nothing else changes
-it.** A reputation is the sum of the ratings from all of a fish's partners, living or swallowed. A
-swallowed partner's rating and counts stay as they last stood, with the fatal inspection included,
-and a newcomer starts at 0, 0 and 0. It's proved that a fish's record moves only when it finishes an
-inspection, and then by just as much as its partner's opinion of it, until it's cleared for a
-newcomer. That it's only cleared once the fish has been swallowed, and that the roster's row shows
-it, are only tested.
+**Hanging back never raises a fish's reputation, keeping up never lowers it, and nothing else
+changes it.** A reputation is the sum of the ratings from all of a fish's partners, living or
+swallowed. A swallowed partner's rating and counts stay as they last stood, with the fatal
+inspection included, and a newcomer starts at 0, 0 and 0. It's proved that a fish's record moves
+only when it finishes an inspection, and then by just as much as its partner's opinion of it, until
+it's cleared for a newcomer. That it's only cleared once the fish has been swallowed, and that the
+roster's row shows it, are only tested.
 
-**What the roster keeps of a swallowed fish never sways a living one.** The compiler refuses any code
-but the roster's that reads a record's figures. A test also runs two reefs side by side, one with its
-records wiped. Cards, threads and "Best friend" show only the living.
+**What the roster keeps of a swallowed fish never sways a living one.** The compiler refuses any
+call but the roster's that asks for a record's figures. That records make no difference in any other
+way is only tested, on two reefs side by side, one of which has them wiped. Cards, threads and "Best
+friend" show only the living.
 
 **Every pair has exactly two members, who both accepted.** This is proved. A pair forms only when
 one is proposed, and a proposal succeeds just when two different fish are both free, nobody else is
@@ -106,16 +99,20 @@ out code that puts back an earlier copy of the society. So site/src/life/whole_r
 reefs under a viewer who plants, uproots and leads at random. At every tick it traces each belief to
 its source, checks each rating, pair and bite, and checks that a finished inspection is remembered.
 
-The proofs are about calls that return. Motion, courage, most of hunting, the page and the picture
-are only tested. site/src/app.tests looks in the picture for weed, sand, sponges, corals, each kind
-of fish, threads, grudges, beads, stepping stones, and the frogfish with its lure and its strike.
-Those tests follow one seeded story, so a change to the simulation can upset them. Sparks and dust
-are only tested for where they're put, and starfish not at all. The frame rate hasn't been measured
-on a real GPU.
+The proofs are about calls that return. Motion, courage, most of hunting, the sponges' names, the
+tags, the turning of the reef, the page and the picture are only tested. site/src/app.tests looks in
+the picture for weed, sand, sponges, corals, each kind of fish, threads, grudges, beads, stepping
+stones, and the frogfish with its lure and its strike. Those tests follow one seeded story, so a
+change to the simulation can upset them. Sparks and dust are only tested for where they're put, and
+starfish not at all. The frame rate hasn't been measured on a real GPU.
 
 ## Where the brief was silent
 
-- A verdict is forgotten after 70 seconds, and at once if the lump sets off. Ratings never fade.
+- There's one frogfish for now.
+- A verdict is forgotten after 70 seconds. The whole shoal forgets the frogfish as soon as it sets
+  off, whether they see it go or not. Ratings never fade.
+- A fish holds off inspecting a lump while any other is feeding by it or fleeing it, even out of
+  sight. That doesn't tell it what the lump is.
 - A settled frogfish ignores being led to a place under its own body, judged once that place is
   brought within the reef. It's proved that such a lead changes nothing, so it keeps its disguise,
   its verdicts, its grazers and any pair at it, and that any other lead sets it off.
@@ -125,8 +122,8 @@ on a real GPU.
 - Conduct counts double when the lump is unmasked as the frogfish. Nobody is rated for an inspection
   that's called off, as when the lump walks away.
 - A pair that keeps together always escapes a strike. A leader left two paces ahead may not. It's
-  proved that the frogfish only catches a leader whose partner hung back, or a fish that's grazing in
-  its shelter.
+  proved that the frogfish only catches a leader whose partner hung back, or a fish that's grazing
+  in its shelter.
 - A fish that changes its mind while it's still fleeing teaches nobody until it has calmed down.
 - Sponges that share a color are "left", "middle" and "right", or "upper", "middle" and "lower" if
   their centers are spread more in height than in width. That goes by the window, and a tie goes by
@@ -134,21 +131,22 @@ on a real GPU.
 - A pair's name tag shows once both have reached their lanes. It's hidden while it would overlap the
   heading, the buttons, the journal or the card.
 - The roster shows the shoal as it was when it was opened. Choosing a fish that has been eaten since
-  says so, and turns to the frogfish.
+  says so, and turns to the frogfish. A fish that's caught keeps its row until the newcomer arrives.
 - The reef takes the window's shape when the page loads, and opens two minutes into its story. It
   starts paused for anyone who has asked for reduced motion.
-- Whenever turning the reef a quarter would show it larger, it's shown turned clockwise, and its story
-  goes on. Words stay upright, and taps, drags and arrow keys go where they point on the screen. In a
-  window under 500 high, the journal shows only its newest line.
+- Whenever turning the reef a quarter would show it larger, it's shown turned clockwise, and its
+  story goes on. Words stay upright, and taps, drags and arrow keys go where they point on the
+  screen. In a window under 500 high, the journal shows only its newest line.
 
 ## The code
 
 | In site/src | |
 |-|-|
-| rules/ | Trust, inspections and beliefs, with their claims. Start with society.stet |
+| rules/ | Trust, records, inspections and beliefs, with their claims. Start with society.stet |
 | life/ | The simulation, on the CPU. Start with reef.stet |
 | paint/ | The shaders. Start with scene.stet |
 | page/ | The journal, the fish's card, the roster, the guide and the keys |
+| lens.stet | Which part of the reef the window shows, and which way up |
 | stage.stet | The page's state, and the loop that steps and draws |
 
 The page uses Stet's look, icons, dialogs, toasts, tooltips, shortcuts, data table and gestures. It

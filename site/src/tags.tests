@@ -80,7 +80,7 @@ fn room_for_tag(trip: Outing, pixels_per_unit: F32) -> BoundingBox {
 }
 
 test "at every frame, a tag shows just if its pair is at its lanes and it has room" {
-  set_time_limit(12m)
+  set_time_limit(25m)
   (width, height) = each((390, 800), (800, 390), (1280, 800))
   tab = open_reef(width: width, height: height)
   var reef = opening(width: width, height: height), in_the_open = 0

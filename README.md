@@ -10,13 +10,28 @@ of sand spread around the lumps that they judge harmless. Sometimes they judge w
   Left to itself, it hunts on its own.
 - **Tap** the floor to plant a sponge, or a sponge to pull it up.
 - **Tap a fish** to follow it, and see whom it trusts, whom it resents and what it believes.
-- The buttons find the frogfish, list the shoal, pause, hurry, and open a field guide with the keys.
+- **Hide wild frogfish**, or press W, to race the shoal to find three of them among ten new lumps.
+- The other buttons find your frogfish, list the shoal, pause, hurry, and open a field guide with
+  the keys.
 
 It's written in Stet, and needs a browser with WebGPU.
 
     stet run      # serves it at http://127.0.0.1:8080
     stet prove    # proves the claims
     stet test     # runs the tests, some of them in Chromium
+
+## The race
+
+A round clears the reef of sponges and wild frogfish, regrows the weed, and spreads ten new lumps.
+Three are hidden wild frogfish, which pass for sponges in every way but two: each opens its eyes for
+half a second every 3 to 6 seconds, and waves its lure when yours would. It only shows to a pair at
+the eighth pace, and it hunts as yours does.
+
+You find one by trying to pull it up, and the shoal finds one when a pair unmasks it or it swallows
+a fish. Pulling up one of the round's seven sponges is a miss. A found one drops its disguise, and
+sets off at once if you found it, or else after 16 seconds or at a tap. It's off the reef within a
+minute, and holds one of the 15 places for sponges until then. When none is hidden the score
+freezes, and you win if your finds outnumber the shoal's finds and your misses together.
 
 ## The rules
 
@@ -94,6 +109,14 @@ within 13 of a lump that the eater trusts, and 9 or more from any other in the l
 That the list has every lump, that the fish is where it bites, and that fish do get to feed, are
 only tested.
 
+**Nothing tells a hidden frogfish from a sponge, but its eyes, its lure and the fish that go for
+that.**
+
+**Each wild frogfish is found once at most, so hidden, yours and the shoal's add up to three.**
+
+**Starting a round, a find of yours and a miss never change a rating or a record, or give any fish a
+verdict.**
+
 **Where the proofs stop.** They take the code's own measure of distance on trust. Nor do they rule
 out code that puts back an earlier copy of the society. So site/src/life/whole_reef.tests runs whole
 reefs under a viewer who plants, uproots and leads at random. At every tick it traces each belief to
@@ -108,7 +131,6 @@ starfish not at all. The frame rate hasn't been measured on a real GPU.
 
 ## Where the brief was silent
 
-- There's one frogfish for now.
 - A verdict is forgotten after 70 seconds. The whole shoal forgets the frogfish as soon as it sets
   off, whether they see it go or not. Ratings never fade.
 - A fish holds off inspecting a lump while any other is feeding by it or fleeing it, even out of

@@ -8,5 +8,5 @@ pub type Event =
   | concluded(LumpId, Inspection)
   | learned(watcher: FishId, reactor: FishId, verdict: Verdict)
   | bit(FishId, Vec2)
-  | caught(FishId)
+  | caught(victim: FishId, killer: LumpId)
   | joined(FishId)

@@ -1,4 +1,4 @@
-// The frogfish, which walks on its fins to a likely spot and then pretends to be a sponge.
+// A frogfish, which walks on its fins to a likely spot and then pretends to be a sponge.
 import math { tau }
 import shading { Vec2, clamp, direction, modulo, saturate, sin }
 import extra/space
@@ -8,6 +8,7 @@ import ./lump { Lump }
 import ./sponge { Hue, Sponge }
 import ./steering
 
+// These are the number and the size of the viewer's own.
 pub const id: LumpId = 0
 pub const radius: F32 = 4.7
 
@@ -22,9 +23,12 @@ const cover_distance: F32 = 17
 // `still_for` and `hue_age` are in seconds, as is `patience`, after which it tries somewhere else.
 // `sprawl` goes from 0.0 when it's tucked up to 1.0 when it's on its feet. `cover` counts the
 // sponges around it. `trusted_for` is how long fish have been feeding in its shelter, and `lure` is
-// how far out that is.
+// how far out that is. `shape` is a seed for its lobes, as a sponge's is.
 pub data Frogfish {
+  id: LumpId = id,
   at: Vec2,
+  radius: F32 = radius,
+  shape: Int = 44,
   heading: F32 = 0,
   goal: Vec2? = none,
   stride: F32 = 0,
@@ -49,7 +53,7 @@ pub fn Frogfish.forward(self) -> Vec2 { direction(@heading) }
 pub fn Frogfish.is_hungry(self) -> Bool { @digesting <= 0 }
 
 // Where its lure dangles when that's all the way out.
-pub fn Frogfish.bait(self) -> Vec2 { @at + @forward() * (radius + 2.6) }
+pub fn Frogfish.bait(self) -> Vec2 { @at + @forward() * (@radius + 2.6) }
 
 pub fn Frogfish.blended_in(self) -> F32 { saturate(@still_for / seconds_to_blend_in) }
 
@@ -73,9 +77,9 @@ pub fn Frogfish.shows_from(self) -> Pace {
 
 pub fn Frogfish.lump(self) -> Lump {
   Lump {
-    id,
+    id: @id,
     at: @at,
-    radius,
+    radius: @radius,
     nature: Nature.frogfish(@shows_from()),
     is_still: @goal is none,
     bait: if @lure > 0.5 { @bait() } else { none },

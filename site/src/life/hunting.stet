@@ -1,4 +1,4 @@
-// How the frogfish gets a meal. It lures a grazer that has been fooled, or snaps at an inspector.
+// How a frogfish gets a meal. It lures a grazer that has been fooled, or snaps at an inspector.
 import ../rules/inspection { Inspection }
 import ./fish { Fish }
 import ./frogfish { Frogfish }
@@ -20,7 +20,7 @@ const abandoned_by = 2
 pub fn step(edit hunter: Frogfish, edit group: Shoal, seconds: F32) {
   // This sees both the frogfish and the shoal, and tells the shoal nothing unless a fish is caught.
   claim Shoal.lose called or identical(group, old group)
-  claim before Shoal.lose(_, _, killer) { killer.id == frogfish.id }
+  claim before Shoal.lose(_, _, killer) { killer.id == old hunter.id }
 
   // It only catches an abandoned inspector or a fooled grazer, and does so from where it stands.
   claim never uses Shoal.lose except [face_inspectors, lure_grazers]
@@ -28,7 +28,7 @@ pub fn step(edit hunter: Frogfish, edit group: Shoal, seconds: F32) {
 
   for event in copy group.events {
     if event is :concluded(target, ended)
-        and target == frogfish.id
+        and target == hunter.id
         and ended.outcome == :judged(:dangerous) {
       face_inspectors(edit hunter, edit group, ended)
     }
@@ -40,11 +40,11 @@ pub fn step(edit hunter: Frogfish, edit group: Shoal, seconds: F32) {
 fn lure_grazers(edit hunter: Frogfish, edit group: Shoal, seconds: F32) {
   claim before Shoal.lose(_, victim, _) {
     any one in old group.fish {
-      one.id == victim and one.activity is :grazing(meal) and meal.shelter == frogfish.id
+      one.id == victim and one.activity is :grazing(meal) and meal.shelter == old hunter.id
     }
   }
 
-  grazers = group.fish.filter(one => one.activity is :grazing(meal) and meal.shelter == frogfish.id)
+  grazers = group.fish.filter(one => one.activity is :grazing(meal) and meal.shelter == hunter.id)
   if not grazers.is_empty() and hunter.is_hungry() { hunter.trusted_for += seconds }
   is_luring = hunter.trusted_for > seconds_before_luring
   hunter.lure += ((if is_luring { 1 } else { 0 }) - hunter.lure) * (seconds * 1.5)

@@ -58,3 +58,17 @@ test "it takes a fooled grazer at the lure, but only once it has waited" {
   for _ in 0..30 { step(edit hunter, edit group, 0.1) }
   expect hunter.meals == 1 and group.fish[5].activity is :caught(_)
 }
+
+test "each frogfish hunts for itself, and is the one that's feared for its own catch" {
+  var group = Shoal(1, vec2(160, 100))
+  var hunters = [Frogfish { at: vec2(50, 50) }, Frogfish { id: 7, at: vec2(50, 65), radius: 4 }]
+  (group.fish[4].at, group.fish[5].at) = (hunters[0].bait(), vec2(56.6, 65))
+  group.fish[5].activity = :grazing(Meal { shelter: 7, at: hunters[1].bait() })
+  for _ in 0..130 {
+    for edit hunter in hunters { step(edit hunter, edit group, 0.1) }
+  }
+
+  expect group.events == [:caught(5, 7)] and not hunters[1].is_hungry()
+  expect hunters[0] == Frogfish { at: vec2(50, 50) }
+  expect group.society.verdict(4, 7) == :dangerous and group.society.verdict(4, 0) is none
+}

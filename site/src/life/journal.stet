@@ -30,7 +30,7 @@ pub fn Journal.record(
       (outcome, mood) = outcome_of(ended, target, shoal, lump_name(target, sponges, shown))
       (outcome + blame(ended, shoal), mood)
     }
-    :caught(id) => ("The frogfish swallowed {shoal[id].name}.", :alarming)
+    :caught(id, _) => ("The frogfish swallowed {shoal[id].name}.", :alarming)
     :joined(id) =>
       ("{shoal[id].name}, a {shoal[id].temperament.label} stranger, is joining the shoal.", :plain)
     else => return

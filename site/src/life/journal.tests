@@ -28,7 +28,10 @@ expect told(0, "aaaaahaha")
 test "the journal keeps only the latest entries" {
   var journal = Journal()
   shoal = Shoal(1, vec2(160, 100)).fish
-  for id in 0..5 { journal.record(:caught(id), shoal, [], :upright) }
+  for id in 0..5 {
+    journal.record(:caught(id, frogfish.id), shoal, [], :upright)
+  }
+
   journal.record(:hung_back(3), shoal, [], :upright)
   journal.record(:joined(5), shoal, [], :upright)
   expect journal.entries.map(entry => entry.text) == [

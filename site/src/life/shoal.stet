@@ -113,7 +113,7 @@ pub fn Shoal.lose(edit self, victim: FishId, killer: Lump) {
   outing.call_off(edit self, killer.id)
   @fish[victim].activity = :caught(Gulp { throat: killer.at })
   @society.replace_fish(victim)
-  @events.push(:caught(victim))
+  @events.push(:caught(victim, killer.id))
   for id in 0..shoal_size {
     is_in_sight = @fish[id].distance_to(@fish[victim].at) <= watching.sight_distance
     if not is_in_sight or not @fish[id].is_watchful() { continue }

@@ -126,10 +126,14 @@ fn step_by_the_rules(edit reef: Reef) -> List<Source> {
   expect_earned_beliefs(before, reef)
 }
 
+fn was_caught(group: Shoal, id: FishId) -> Bool {
+  group.events.any(event => event is :caught(victim, _) and victim == id)
+}
+
 // A bite is taken within the eater's reach, in a trusted lump's shelter, and never within 9 of any
 // other kind. A catch can change the eater's mind in the same tick, so that tick is left out.
 fn expect_careful_bites(before: Shoal, reef: Reef) {
-  if reef.shoal.events.any(event => event is :caught(_)) { return }
+  if reef.shoal.events.any(event => event is :caught(_, _)) { return }
   for event in reef.shoal.events {
     :bit(eater, at) = event else continue
     expect (before.fish[eater].at - at).length() < 3
@@ -145,9 +149,7 @@ fn expect_fair_ratings(before: Shoal, after: Shoal) {
   for a in before.fish {
     for b in before.fish {
       (was, now) = (before.society.rating(a.id, b.id), after.society.rating(a.id, b.id))
-      if was == now or after.events.has(:caught(a.id)) or after.events.has(:caught(b.id)) {
-        continue
-      }
+      if was == now or was_caught(after, a.id) or was_caught(after, b.id) { continue }
 
       expect a.activity is :inspecting(_) and a.activity == b.activity
       expect after.events.any(event => {
@@ -164,7 +166,7 @@ fn expect_fair_ratings(before: Shoal, after: Shoal) {
 fn expect_inspections_remembered(before: Shoal, after: Shoal) {
   for event in after.events {
     :concluded(_, ended) = event else continue
-    if after.events.any(other => other is :caught(id) and ended.includes(id)) { continue }
+    if after.events.any(other => other is :caught(id, _) and ended.includes(id)) { continue }
     for (rater, rated) in [(ended.mover, ended.waiter), (ended.waiter, ended.mover)] {
       expect after.society.bond(rater.fish, rated.fish)
         == before.society.bond(rater.fish, rated.fish)
@@ -212,7 +214,7 @@ fn expect_earned_beliefs(before: Shoal, reef: Reef) -> List<Source> {
     for subject in 0..most_lumps {
       now = reef.shoal.society.belief(pupil.id, subject)
       is_there = lumps.any(one => one.id == subject and one.is_still)
-      if not is_there or reef.shoal.events.has(:caught(pupil.id)) {
+      if not is_there or was_caught(reef.shoal, pupil.id) {
         expect now is none
       } else if now != remembered(before, pupil.id, subject) {
         learned = now else panic("a belief was lost before its time")
@@ -262,7 +264,7 @@ fn is_earned(learned: Belief, pupil: Fish, subject: LumpId, before: Shoal, reef:
         and (known.verdict, known.seconds_left) == (learned.verdict, learned.seconds_left)
     }
     :saw_caught(victim) => learned.verdict == :dangerous
-      and reef.shoal.events.has(:caught(victim))
+      and reef.shoal.events.has(:caught(victim, subject))
       and (reef.shoal.fish[victim].at - reef.hunter.at).length() < 16
       and (reef.shoal.fish[victim].at - reef.shoal.fish[pupil.id].at).length() <= 19
   }

@@ -22,7 +22,7 @@ pub fn Effects.follow(edit self, reef: Reef) {
     if effect_of(event, reef) is some(effect) { @playing.push(effect) }
 
     // Its number is about to go to a newcomer, far off the reef.
-    if event is :caught(victim) {
+    if event is :caught(victim, _) {
       @playing.retain(effect => not (effect.shape is :spark(from, to) and [from, to].has(victim)))
     }
   }
@@ -33,7 +33,7 @@ fn effect_of(event: Event, reef: Reef) -> Effect? {
     :hung_back(id) => (:ripple(reef.shoal.fish[id].at, 4.5), spots.alarm, 0.9)
     :bit(_, at) => (:dust(at), rgb(0.75, 0.9, 0.45), 1.3)
     :learned(watcher, reactor, verdict) => (:spark(reactor, watcher), spots.color_of(verdict), 0.55)
-    :caught(id) => (:ripple(reef.shoal.fish[id].at, watching.sight_distance), spots.alarm, 0.8)
+    :caught(id, _) => (:ripple(reef.shoal.fish[id].at, watching.sight_distance), spots.alarm, 0.8)
     :joined(_) => return none
     :concluded(id, ended) => {
       :judged(verdict) = ended.outcome else return none

@@ -22,7 +22,7 @@ test "dust spreads a little way from a bite, and fades" {
 
 test "a spark doesn't pass to the newcomer that takes an eaten fish's number" {
   var reef = Reef(1, 1.6), flourishes = Effects()
-  while not reef.shoal.events.any(event => event is :caught(_)) { reef.step() }
+  while not reef.shoal.events.any(event => event is :caught(_, _)) { reef.step() }
   victim = reef.shoal.fish.first_where(one => one.activity is :caught(_))?.id else panic("none is")
   other = (victim + 1) % 30
   lesson = each(Event.learned(victim, other, :harmless), Event.learned(other, victim, :harmless))

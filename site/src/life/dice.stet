@@ -11,6 +11,9 @@ pub fn Dice.between(edit self, low: F32, high: F32) -> F32 { mix(low, high, F32(
 
 pub fn Dice.chance(edit self, probability: F32) -> Bool { @between(0, 1) < probability }
 
+// A whole number from 0 up to `limit`, and not including it.
+pub fn Dice.below(edit self, limit: Int) -> Int { @rng.below(limit) }
+
 pub fn Dice.heading(edit self) -> Vec2 { direction(@between(0, tau)) }
 
 // A place in the rectangle between two corners.

@@ -10,6 +10,7 @@ import ./hunting
 import ./journal { Journal }
 import ./lump { Lump }
 import ./orientation { Orientation }
+import ./round { Round }
 import ./shoal { Shoal }
 import ./sponge { Hue, Sponge }
 import ./turf { Turf }
@@ -26,11 +27,13 @@ const elbow_room: F32 = 6
 
 pub type Refusal = crowded | full
 
+// `sponges` has all that look like sponges, and so includes any wild frogfish that's hidden.
 pub type Reef {
   pub readonly size: Vec2,
   pub readonly turf: Turf,
   pub readonly sponges: List<Sponge> = [],
   pub readonly hunter: Frogfish,
+  pub readonly round: Round? = none,
   pub readonly shoal: Shoal,
   pub readonly journal: Journal = Journal(),
   pub readonly ticks: Int = 0,
@@ -68,7 +71,10 @@ pub fn Reef.lived_in(seed: Int, aspect: F32) -> Reef {
 
 pub fn Reef.seconds(self) -> F32 { F32(@ticks) * tick_seconds }
 
-pub fn Reef.lumps(self) -> List<Lump> { @sponges.map(sponge => sponge.lump()) + [@hunter.lump()] }
+pub fn Reef.lumps(self) -> List<Lump> {
+  race = @round else return @sponges.map(sponge => sponge.lump()) + [@hunter.lump()]
+  @sponges.map(sponge => race.lump_at(sponge)) + [@hunter.lump()]
+}
 
 // The nearest fish to a place, if one is near enough to be pointed at.
 pub fn Reef.fish_near(self, at: Vec2) -> FishId? {
@@ -135,6 +141,23 @@ fn Reef.hiding_place(edit self) -> Vec2 {
   })
 
   best else panic("there are 24 places")
+}
+
+// ## The race
+
+// `seed` decides where the lumps go, and which are alive.
+pub fn Reef.start_round(edit self, seed: Int) {
+  for id in 1..=most_sponges { @shoal.lose_track_of(id) }
+
+  (@sponges, @round, @turf, @dice) = ([], none, Turf(@size), Dice(seed))
+  for id in 1..=round.lump_count {
+    // The lumps crowd less than two thirds of the floor that's tried, so this soon finds room.
+    var at = @roomy_place()
+    while @room_at(at) < elbow_room { at = @roomy_place() }
+    @add_sponge(id, at, @seconds())
+  }
+
+  @round = Round(@sponges, edit @dice)
 }
 
 // ## Sponges

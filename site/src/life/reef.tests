@@ -192,3 +192,36 @@ test "three sponges packed in a corner are each inspected, and never from off th
 
   expect reef.sponges[first_sponges..].all(sponge => inspected.has(sponge.id))
 }
+
+test "a round replaces the lumps and the weed, and leaves the fish and the frogfish" {
+  var reef = Reef.lived_in(1, 1.6)
+  before = copy reef
+  expect before.shoal.outings.any((target, _) => target != 0) and before.turf.heights.has(0)
+
+  reef.start_round(1)
+  expect reef.lumps().size == 11 and reef.turf.heights.all(height => height == 1)
+  expect reef.shoal.outings.all((target, _) => target == 0)
+  expect reef.shoal.society.records == before.shoal.society.records
+  expect Frogfish { ..reef.hunter, cover: before.hunter.cover } == before.hunter
+  for one in reef.shoal.fish {
+    expect (one.name, one.at) == (before.shoal.fish[one.id].name, before.shoal.fish[one.id].at)
+    expect reef.sponges.all(sponge => reef.shoal.society.verdict(one.id, sponge.id) is none)
+    expect reef.shoal.society.belief(one.id, 0) == before.shoal.society.belief(one.id, 0)
+  }
+}
+
+fn free_place(reef: Reef) -> Vec2 {
+  places = List.filled_by(140, k => vec2(F32(15 + k % 14 * 10), F32(15 + k / 14 * 7)))
+  places.max_by(place => reef.room_at(place)) else panic("there are 140 places")
+}
+
+test "a round leaves room for five more sponges, which the next one removes" {
+  var reef = Reef(1, 1.6)
+  reef.start_round(1)
+  for _ in 0..5 { reef.plant(free_place(reef)) }
+  expect reef.plant(free_place(reef)) fails Refusal.full
+
+  places = reef.sponges.map(sponge => sponge.at)
+  reef.start_round(2)
+  expect reef.sponges.size == 10 and reef.sponges.all(sponge => not places.has(sponge.at))
+}

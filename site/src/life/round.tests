@@ -1,0 +1,75 @@
+import shading { vec2 }
+import ../rules/inspection { Inspection, Volunteer }
+import ./reef { Reef }
+
+// The lumps that are alive, which only a test may ask.
+pub fn hidden_on(reef: Reef) -> List<Sponge> {
+  race = reef.round else return []
+  reef.sponges.filter(sponge => race.wild.any(one => one.body.id == sponge.id))
+}
+
+pub fn is_alive(reef: Reef, sponge: Sponge) -> Bool { hidden_on(reef).has(sponge) }
+
+// A new reef, in its first round.
+pub fn racing(seed: Int, aspect: F32 = 1.6) -> Reef {
+  var reef = Reef(1, aspect)
+  reef.start_round(seed)
+  reef
+}
+
+test "a round spreads ten lumps that touch nothing, wherever the frogfish is" (
+  seed: u32,
+  shape: u8,
+  led_to: (u8, u8),
+) {
+  var reef = Reef(1, F32(shape) / 100)
+  reef.lead_frogfish(vec2(F32(led_to.0), F32(led_to.1)))
+  for _ in 0..200 { reef.step() }
+
+  reef.start_round(seed)
+  expect reef.sponges.size == 10 and hidden_on(reef).size == 3
+  for one in reef.sponges {
+    expect one.at == lump.within_reef(one.at, reef.size)
+    expect reef.lumps().all(other => other.id == one.id or other.gap_to(one.at) > one.radius)
+  }
+}
+
+test "a hidden frogfish shows at the eighth pace and no sooner, however little is near it" {
+  var reef = racing(1)
+  is_alone = each(true, false)
+  for sponge in copy reef.sponges {
+    if is_alone and not is_alive(reef, sponge) { expect reef.uproot(sponge.at) }
+  }
+
+  for met in reef.lumps().filter(one => one.id != 0) {
+    var pair = Inspection(Volunteer { fish: 0, standard: 0 }, Volunteer { fish: 1, standard: 0 })
+    while pair.outcome == :underway { pair = pair.after(:advance, met.nature) }
+    expect pair.front() == 8
+    expect (pair.outcome == :judged(:dangerous)) == hidden_on(reef).any(one => one.id == met.id)
+  }
+}
+
+// In 200 rounds, a kind with one lump in each is alive 60 times, give or take 6.5. This allows
+// three times that.
+test "no place from left to right, no color and no size is alive more often than another" {
+  var reef = Reef(1, 1.6), by_place = [0; 10], by_size = [0; 10], by_hue = [0; 5]
+  for seed in 0..200 {
+    before = reef.sponges.map(one => one.at)
+    reef.start_round(seed)
+    expect reef.sponges.all(one => not before.has(one.at))
+    for rank, one in reef.sponges.sorted_by(one => one.at.x) {
+      if is_alive(reef, one) { by_place[rank] += 1 }
+    }
+
+    for rank, one in reef.sponges.sorted_by(one => one.radius) {
+      if is_alive(reef, one) { by_size[rank] += 1 }
+    }
+
+    for one in hidden_on(reef) { by_hue[Int(one.hue)] += 1 }
+  }
+
+  expect by_place.all(times => 40 <= times <= 80) and by_size.all(times => 40 <= times <= 80)
+
+  // Two lumps have each color, so that's 120 give or take 8.6.
+  expect by_hue.all(times => 94 <= times <= 146)
+}

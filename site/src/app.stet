@@ -11,6 +11,7 @@ import ./life/reef { Reef }
 import ./life/shoal { Shoal }
 import ./life/turf { Turf }
 import ./life/watching
+import ./life/wild { Wild }
 import ./page/captions { Journal, Masthead, PairTags }
 import ./page/card { FishCard }
 import ./page/commands
@@ -31,7 +32,7 @@ claim never uses Society.replace_fish except [Shoal.lose]
 claim never uses Society.clear_record except [Shoal.welcome_newcomer]
 claim never uses Shoal.lose except [hunting.step]
 claim never uses Turf.bite except [grazing.carry_on]
-claim never uses Frogfish.set_off except [Reef.lead_frogfish]
+claim never uses Frogfish.set_off except [Reef.lead_frogfish, Wild.set_off]
 
 // Nobody swaps the society for a blank one, or makes one up.
 claim never uses Society.new except [Reef.new]

@@ -96,16 +96,30 @@ pub fn Frogfish.strike_at(edit self, prey: Vec2) {
   (@since_strike, @still_for, @sprawl) = (0, 0, 1)
 }
 
-pub fn Frogfish.step(edit self, sponges: [Sponge], reef_size: Vec2, seconds: F32) {
-  // It stays put until it's set off, which is when the shoal forgets it.
-  claim if (old @goal) is none { @goal is none and identical(@at, old @at) }
-
+pub fn Frogfish.age(edit self, seconds: F32) {
   @sprawl += ((if @goal is none { 0 } else { 1 }) - @sprawl) * (seconds * 2.5)
   @hue_age += seconds
   @since_strike += seconds
   @digesting -= seconds
+}
+
+// This is the life of the viewer's own. It walks around any `others`, but they give it no cover.
+pub fn Frogfish.step(
+  edit self,
+  sponges: [Sponge],
+  reef_size: Vec2,
+  seconds: F32,
+  others: [Frogfish] = [],
+) {
+  // It stays put until it's set off, which is when the shoal forgets it.
+  claim if (old @goal) is none { @goal is none and identical(@at, old @at) }
+
+  @age(seconds)
   @cover = cover_at(@at, sponges)
-  if @goal is some(goal) { return @walk(goal, sponges, reef_size, seconds) }
+  if @goal is some(goal) {
+    obstacles = sponges.map(sponge => sponge.lump()) + others.map(other => other.lump())
+    return @walk(goal, obstacles, reef_size, seconds)
+  }
 
   @still_for += seconds
   @patience -= seconds
@@ -119,32 +133,41 @@ fn Frogfish.turn_toward(edit self, way: Vec2, most: F32) {
   @heading = modulo(@heading + clamp(turn, -most, most), tau)
 }
 
-// It heaves itself forward on one fin and then the other, and stops when it arrives or is blocked.
-fn Frogfish.walk(edit self, goal: Vec2, sponges: [Sponge], reef_size: Vec2, seconds: F32) {
+// It keeps to the reef, and stops when it arrives or is blocked.
+fn Frogfish.walk(edit self, goal: Vec2, obstacles: [Lump], reef_size: Vec2, seconds: F32) {
+  next = lump.within_reef(@heave_toward(goal, obstacles, seconds), reef_size)
+  if @move_to(next, goal, seconds) or @is_stuck() { (@goal, @patience) = (none, patience_seconds) }
+}
+
+// It heaves itself forward on one fin and then the other. Returns where that would take it.
+pub fn Frogfish.heave_toward(edit self, goal: Vec2, obstacles: [Lump], seconds: F32) -> Vec2 {
   var way = (goal - @at).normalize_or_zero()
-  for sponge in sponges {
-    if (sponge.at - @at).length() > (goal - @at).length() { continue }
-    way = steering.skirt(way * 9, @at, sponge.lump(), radius).normalize_or_zero()
+  for obstacle in obstacles {
+    if (obstacle.at - @at).length() > (goal - @at).length() { continue }
+    way = steering.skirt(way * 9, @at, obstacle, @radius).normalize_or_zero()
   }
 
   @turn_toward(way, 3.2 * seconds)
   @stride = modulo(@stride + 6.5 * seconds, tau)
   speed =
     walking_speed * (1 + sin(@stride * 2) * 0.45) * (0.25 + saturate(@forward().dot(way)) * 0.75)
-  before = @at
-  @at = lump.within_reef(clear_of(sponges, @at + way * (speed * seconds)), reef_size)
-
-  if (goal - before).length() - (goal - @at).length() < seconds { @stuck_for += seconds }
-  if (goal - @at).length() < 0.5 or @stuck_for > 2.5 {
-    (@goal, @patience) = (none, patience_seconds)
-  }
+  @clear_of(obstacles, @at + way * (speed * seconds))
 }
 
-fn clear_of(sponges: [Sponge], wanted: Vec2) -> Vec2 {
+// Returns whether it has arrived.
+pub fn Frogfish.move_to(edit self, next: Vec2, goal: Vec2, seconds: F32) -> Bool {
+  if (goal - @at).length() - (goal - next).length() < seconds { @stuck_for += seconds }
+  @at = next
+  (goal - @at).length() < 0.5
+}
+
+pub fn Frogfish.is_stuck(self) -> Bool { @stuck_for > 2.5 }
+
+fn Frogfish.clear_of(self, obstacles: [Lump], wanted: Vec2) -> Vec2 {
   var at = wanted
-  for sponge in sponges {
-    overlap = radius - sponge.lump().gap_to(at)
-    if overlap > 0 { at += (at - sponge.at).normalize_or_zero() * overlap }
+  for obstacle in obstacles {
+    overlap = @radius - obstacle.gap_to(at)
+    if overlap > 0 { at += (at - obstacle.at).normalize_or_zero() * overlap }
   }
 
   at

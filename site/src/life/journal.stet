@@ -36,6 +36,12 @@ pub fn Journal.record(
     else => return
   }
 
+  @write(text, tone)
+}
+
+pub fn Journal.record_find(edit self) { @write("You found a wild frogfish.", :safe) }
+
+fn Journal.write(edit self, text: Str, tone: Tone) {
   @written += 1
   @entries.push(Entry { number: @written, text, tone })
   if @entries.size > most_entries { _ = @entries.remove(0) }

@@ -71,9 +71,12 @@ pub fn Reef.lived_in(seed: Int, aspect: F32) -> Reef {
 
 pub fn Reef.seconds(self) -> F32 { F32(@ticks) * tick_seconds }
 
+// The wild frogfish that have been found, and haven't yet left.
+pub fn Reef.exposed(self) -> List<Frogfish> { @round.map(race => race.exposed()) else [] }
+
 pub fn Reef.lumps(self) -> List<Lump> {
-  race = @round else return @sponges.map(sponge => sponge.lump()) + [@hunter.lump()]
-  @sponges.map(sponge => race.lump_at(sponge)) + [@hunter.lump()]
+  met = @sponges.map(sponge => @round.map(race => race.lump_at(sponge)) else sponge.lump())
+  met + @exposed().map(one => one.lump()) + [@hunter.lump()]
 }
 
 // The nearest fish to a place, if one is near enough to be pointed at.
@@ -99,7 +102,8 @@ pub fn Reef.step(edit self, shown: Orientation = :upright) {
 
   @ticks += 1
   if @hunter.goal is none and @hunter.patience <= 0 { @lead_frogfish(@hiding_place()) }
-  @hunter.step(@sponges, @size, tick_seconds)
+  @hunter.step(@sponges, @size, tick_seconds, others: @exposed())
+  if edit @round is some(race) { race.step(@sponges, @hunter) }
   @shoal.step(@lumps(), edit @turf)
   hunting.step(edit @hunter, edit @shoal, tick_seconds)
   for event in @shoal.events { @journal.record(event, @shoal.fish, @sponges, shown) }
@@ -166,7 +170,7 @@ pub fn Reef.plant(edit self, wanted: Vec2) {
   at = lump.within_reef(wanted, @size)
   if @room_at(at) < elbow_room { fail Refusal.crowded }
   for id in 1..=most_sponges {
-    if @sponges.any(sponge => sponge.id == id) { continue }
+    if @sponges.any(sponge => sponge.id == id) or @exposed().any(one => one.id == id) { continue }
     @add_sponge(id, at, @seconds())
     return
   }
@@ -174,14 +178,16 @@ pub fn Reef.plant(edit self, wanted: Vec2) {
   fail Refusal.full
 }
 
-// Pulls up the sponge at a place. Returns false if there's none.
+// Pulls up the sponge at a place, or finds that it's alive. Returns false if there's none.
 pub fn Reef.uproot(edit self, at: Vec2) -> Bool {
   claim every sponge in old @sponges {
     @sponges.any(left => left.id == sponge.id) or @shoal.knows_nothing_of(sponge.id)
   }
 
   index = @sponges.find_where(sponge => sponge.lump().gap_to(at) < 0.5) else return false
-  @shoal.lose_track_of(@sponges.remove(index).id)
+  id = @sponges.remove(index).id
+  @shoal.lose_track_of(id)
+  if edit @round is some(race) and race.tug(id, edit @shoal, @size) { @journal.record_find() }
   true
 }
 

@@ -1,3 +1,4 @@
+import shading { direction }
 import ./outing { Outing }
 
 fn bare_reef() -> Reef {
@@ -224,4 +225,77 @@ test "a round leaves room for five more sponges, which the next one removes" {
   places = reef.sponges.map(sponge => sponge.at)
   reef.start_round(2)
   expect reef.sponges.size == 10 and reef.sponges.all(sponge => not places.has(sponge.at))
+}
+
+fn ticks_to_leave(edit reef: Reef, id: LumpId) -> Int {
+  var ticks = 0
+  while reef.exposed().first_where(one => one.id == id) is some(leaving) {
+    expect ticks < 60 * 60
+    was = copy leaving.at
+    reef.step()
+    ticks += 1
+    if reef.exposed().first_where(one => one.id == id) is some(now) {
+      expect (now.at - was).length() < 1
+    } else {
+      expect not (-8 < was.x < reef.size.x + 8 and -8 < was.y < reef.size.y + 8)
+    }
+  }
+
+  ticks
+}
+
+test "a frogfish that's pulled at sets off, is forgotten, and holds its place until it's gone" {
+  var reef = round.racing(1)
+  alive = round.hidden_on(reef)[0]
+  reef.shoal.society.see_catch(4, 5, alive.id)
+  for _ in 0..5 { reef.plant(free_place(reef)) }
+
+  expect reef.uproot(alive.at)
+  expect reef.journal.entries.last()?.text == "You found a wild frogfish."
+  expect not reef.sponges.has(alive) and reef.lumps().size == 16
+  expect reef.exposed().map(one => (one.id, one.at, one.goal is none))
+    == [(alive.id, alive.at, false)]
+  expect reef.shoal.society.verdict(4, alive.id) is none
+  expect not reef.uproot(alive.at)
+  expect reef.plant(free_place(reef)) fails Refusal.full
+
+  _ = ticks_to_leave(edit reef, alive.id)
+  reef.plant(free_place(reef))
+  expect reef.sponges.last()?.id == alive.id and round.hidden_on(reef).size == 2
+}
+
+// It may have waited for 16 seconds of its minute before it set off.
+test "a found frogfish walks off the reef within 44 seconds, however it's hemmed in" (
+  seed: u8,
+  shape: u8,
+  walls: [u8; 8],
+  leads: Bool,
+) {
+  set_time_limit(5m)
+  var reef = round.racing(seed, F32(shape) / 100)
+  alive = round.hidden_on(reef).min_by(one => (one.at - reef.size / 2).length())
+    else panic("three are hidden")
+  for sponge in copy reef.sponges {
+    if not round.is_alive(reef, sponge) { expect reef.uproot(sponge.at) }
+  }
+
+  for k, wall in walls {
+    reef.plant(alive.at + direction(F32(k) * 0.785) * (11.5 + F32(wall % 4))) catch _ {}
+  }
+
+  expect reef.uproot(alive.at)
+  if leads { reef.lead_frogfish(alive.at) }
+  expect ticks_to_leave(edit reef, alive.id) < 44 * 60
+}
+
+test "a frogfish that's ringed by sponges clambers over them" {
+  var reef = round.racing(1)
+  alive = round.hidden_on(reef)[0]
+  reef.sponges = [alive]
+  for id in 11..=15 {
+    reef.add_sponge(id, alive.at + direction(F32(id) * 1.257) * 11, 0)
+  }
+
+  expect reef.uproot(alive.at)
+  expect 2.5 * 60 < F64(ticks_to_leave(edit reef, alive.id)) < 20 * 60
 }

@@ -1,8 +1,12 @@
 // One round of the race to find wild frogfish. While one is hidden, the reef lists it among the
 // sponges, and only this module knows which it is.
+import shading { Vec2 }
+import ../rules/ids { LumpId }
 import ../rules/inspection { Nature, last_pace }
 import ./dice { Dice }
+import ./frogfish { Frogfish }
 import ./lump { Lump }
+import ./shoal { Shoal }
 import ./sponge { Sponge }
 import ./wild { Wild }
 
@@ -24,8 +28,33 @@ pub fn Round.new(lumps: [Sponge], edit luck: Dice) -> Round {
   Round { wild: alive }
 }
 
+fn Round.is_hiding(self, id: LumpId) -> Bool {
+  @wild.any(one => one.is_hidden() and one.body.id == id)
+}
+
+// Those that have been found, and are still on the reef.
+pub fn Round.exposed(self) -> List<Frogfish> {
+  @wild.filter(one => one.is_exposed()).map(one => one.body)
+}
+
 // What the shoal meets, where the reef shows this sponge.
 pub fn Round.lump_at(self, sponge: Sponge) -> Lump {
-  if not @wild.any(one => one.body.id == sponge.id) { return sponge.lump() }
+  if not @is_hiding(sponge.id) { return sponge.lump() }
   Lump { ..sponge.lump(), nature: Nature.frogfish(last_pace) }
+}
+
+// The viewer has tugged at a lump. Returns whether that was a find.
+pub fn Round.tug(edit self, id: LumpId, edit group: Shoal, reef_size: Vec2) -> Bool {
+  is_find = @is_hiding(id)
+  for edit one in @wild {
+    if one.body.id == id { one.startle(edit group, reef_size) }
+  }
+
+  is_find
+}
+
+// `tame` is the viewer's frogfish.
+pub fn Round.step(edit self, sponges: [Sponge], tame: Frogfish) {
+  lumps = sponges.map(sponge => sponge.lump()) + (@exposed() + [tame]).map(one => one.lump())
+  for edit one in @wild { one.step(lumps) }
 }

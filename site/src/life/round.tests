@@ -5,7 +5,7 @@ import ./reef { Reef }
 // The lumps that are alive, which only a test may ask.
 pub fn hidden_on(reef: Reef) -> List<Sponge> {
   race = reef.round else return []
-  reef.sponges.filter(sponge => race.wild.any(one => one.body.id == sponge.id))
+  reef.sponges.filter(sponge => race.wild.any(one => one.is_hidden() and one.body.id == sponge.id))
 }
 
 pub fn is_alive(reef: Reef, sponge: Sponge) -> Bool { hidden_on(reef).has(sponge) }

@@ -8,7 +8,7 @@ import ./shoal { Shoal }
 const seconds_before_luring: F32 = 5
 const seconds_before_striking: F32 = 11
 const digesting_seconds: F32 = 30
-const seconds_before_leaving: F32 = 16
+pub const seconds_before_leaving: F32 = 16
 
 // It can reach an inspector from this pace on.
 const striking_pace = 6

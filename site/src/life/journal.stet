@@ -4,7 +4,7 @@ import ../rules/ids { LumpId }
 import ../rules/inspection { Inspection }
 import ./event { Event }
 import ./fish { Fish }
-import ./frogfish
+import ./frogfish { Frogfish }
 import ./orientation { Orientation }
 import ./sponge { Sponge }
 
@@ -18,19 +18,25 @@ pub type Journal { pub readonly entries: List<Entry> = [], written: Int = 0 }
 
 pub fn Journal.new() -> Journal { Journal {} }
 
+// `exposed` has the wild frogfish that have been found. One that's hidden is among the sponges.
 pub fn Journal.record(
   edit self,
   event: Event,
   shoal: [Fish],
   sponges: [Sponge],
   shown: Orientation,
+  exposed: [Frogfish] = [],
 ) {
   (text, tone): (Text, Tone) = match event {
     :concluded(target, ended) => {
-      (outcome, mood) = outcome_of(ended, target, shoal, lump_name(target, sponges, shown))
+      name = lump_name(target, sponges, shown, exposed)
+      (outcome, mood) = outcome_of(ended, shoal, name, sponges.any(sponge => sponge.id == target))
       (outcome + blame(ended, shoal), mood)
     }
-    :caught(id, _) => ("The frogfish swallowed {shoal[id].name}.", :alarming)
+    :caught(id, killer) => {
+      eater = if killer == frogfish.id { "The frogfish" } else { "A wild frogfish" }
+      ("{eater} swallowed {shoal[id].name}.", :alarming)
+    }
     :joined(id) =>
       ("{shoal[id].name}, a {shoal[id].temperament.label} stranger, is joining the shoal.", :plain)
     else => return
@@ -47,8 +53,14 @@ fn Journal.write(edit self, text: Str, tone: Tone) {
   if @entries.size > most_entries { _ = @entries.remove(0) }
 }
 
-pub fn lump_name(id: LumpId, sponges: [Sponge], shown: Orientation) -> Text {
+pub fn lump_name(
+  id: LumpId,
+  sponges: [Sponge],
+  shown: Orientation,
+  exposed: [Frogfish] = [],
+) -> Text {
   if id == frogfish.id { return "the frogfish" }
+  if exposed.any(one => one.id == id) { return "a wild frogfish" }
   found = sponges.first_where(sponge => sponge.id == id) else panic("that sponge has gone")
   alike =
     sponges.filter(sponge => sponge.hue == found.hue).map(sponge => shown.to_window(sponge.at))
@@ -68,12 +80,11 @@ fn position_among(places: [Vec2], at: Vec2) -> Text {
   if in_order.first() == at { first } else if in_order.last() == at { last } else { "middle" }
 }
 
-fn outcome_of(ended: Inspection, target: LumpId, shoal: [Fish], name: Str) -> (Text, Tone) {
+fn outcome_of(ended: Inspection, shoal: [Fish], name: Str, is_sponge: Bool) -> (Text, Tone) {
   pair = "{shoal[ended.leader().fish].name} and {shoal[ended.follower().fish].name}"
   match ended.outcome {
-    :judged(:dangerous) => ("{pair} unmasked the frogfish.", :alarming)
-    :judged(:harmless) if target == frogfish.id =>
-      ("{pair} took the frogfish for a sponge.", :alarming)
+    :judged(:dangerous) => ("{pair} unmasked {name}.", :alarming)
+    :judged(:harmless) if not is_sponge => ("{pair} took {name} for a sponge.", :alarming)
     :judged(:harmless) => ("{pair} found {name} harmless.", :safe)
     else => ("{pair} turned back from {name}.", :plain)
   }

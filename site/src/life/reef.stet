@@ -103,10 +103,18 @@ pub fn Reef.step(edit self, shown: Orientation = :upright) {
   @ticks += 1
   if @hunter.goal is none and @hunter.patience <= 0 { @lead_frogfish(@hiding_place()) }
   @hunter.step(@sponges, @size, tick_seconds, others: @exposed())
-  if edit @round is some(race) { race.step(@sponges, @hunter) }
+  if edit @round is some(race) { race.step(@sponges, @hunter, edit @shoal, @size) }
   @shoal.step(@lumps(), edit @turf)
   hunting.step(edit @hunter, edit @shoal, tick_seconds)
-  for event in @shoal.events { @journal.record(event, @shoal.fish, @sponges, shown) }
+  if edit @round is some(race) {
+    race.hunt(edit @shoal)
+    @sponges.retain(sponge => not race.exposed().any(one => one.id == sponge.id))
+  }
+
+  for event in @shoal.events {
+    @journal.record(event, @shoal.fish, @sponges, shown, @exposed())
+  }
+
   if @ticks % 10 == 0 { @grow_weed(10 * tick_seconds) }
 }
 
@@ -162,6 +170,14 @@ pub fn Reef.start_round(edit self, seed: Int) {
   }
 
   @round = Round(@sponges, edit @dice)
+}
+
+// Hurries off a wild frogfish that has already been found. Returns false if there's none at the
+// place.
+pub fn Reef.shoo(edit self, at: Vec2) -> Bool {
+  id = @exposed().first_where(one => one.lump().gap_to(at) < 0.5)?.id else return false
+  if edit @round is some(race) { _ = race.tug(id, edit @shoal, @size) }
+  true
 }
 
 // ## Sponges

@@ -1,4 +1,7 @@
 import shading { direction }
+import ../rules/inspection { Move, Nature, Volunteer }
+import ../rules/records { Standing }
+import ./fish { Meal }
 import ./outing { Outing }
 
 fn bare_reef() -> Reef {
@@ -298,4 +301,165 @@ test "a frogfish that's ringed by sponges clambers over them" {
 
   expect reef.uproot(alive.at)
   expect 2.5 * 60 < F64(ticks_to_leave(edit reef, alive.id)) < 20 * 60
+}
+
+const pip = 0
+const kit = 8
+const dot = 12
+
+// Pip has the first turn and Dot the second. In `moves`, "a" advances and "h" holds. The last of
+// them is taken in a real tick.
+pub fn inspect_with_pip_and_dot(edit reef: Reef, id: LumpId, moves: Str) {
+  target = reef.lumps().first_where(one => one.id == id) else panic("there's no such lump")
+  approach = List
+      .filled_by(16, k => direction(F32(k) * 0.3927))
+      .max_by(side => reef.room_at(target.at + side * 17))
+    else panic("there are 16 sides")
+  turns = moves.bytes.map(letter => if letter == 'a' { Move.advance } else { Move.hold })
+  (asker, asked) =
+    (Volunteer { fish: pip, standard: -100 }, Volunteer { fish: dot, standard: -100 })
+  expect reef.shoal.society.pair_up(id, asker, asked)
+  for move in turns[..turns.size - 1] { _ = reef.shoal.society.take_turn(id, move, target.nature) }
+
+  pair = reef.shoal.society.pairs.get(id) else panic("it's over too soon")
+  trip = Outing { target, approach, left_lane: pip, move: turns.last(), seconds: 1 }
+  pace = if trip.move == :advance { pair.front() + 1 } else { pair.mover.pace }
+  reef.shoal.fish[pair.mover.fish].at = trip.place(pair.mover.fish, pace)
+  reef.shoal.fish[pair.waiter.fish].at = trip.place(pair.waiter.fish, pair.waiter.pace)
+  for swimmer in [pip, dot] { reef.shoal.fish[swimmer].activity = :inspecting(id) }
+  reef.shoal.outings[id] = trip
+  reef.step()
+}
+
+fn latest_lines(reef: Reef, count: Size) -> List<Text> {
+  reef.journal.entries[reef.journal.entries.size - count..].map(entry => entry.text)
+}
+
+// A round in which the left one of two yellow lumps is alive, and the right one isn't.
+pub fn with_left_yellow_alive() -> (Reef, Sponge, Sponge) {
+  for seed in 0..100 {
+    reef = round.racing(seed)
+    [left, right] = reef.sponges.filter(one => one.hue == :yellow).sorted_by(one => one.at.x)
+      else panic("two lumps have each color")
+    if right.at.x - left.at.x > 70
+        and round.is_alive(reef, left)
+        and not round.is_alive(reef, right) {
+      return (copy reef, left, right)
+    }
+  }
+
+  panic("no such round")
+}
+
+fn lure_at(reef: Reef, id: LumpId) -> Vec2? {
+  try reef.lumps().first_where(one => one.id == id)?.bait
+}
+
+test "a hidden frogfish passes for the left yellow sponge, until it's tapped with its lure out" {
+  (start, left, right) = with_left_yellow_alive()
+  var reef = copy start
+  inspect_with_pip_and_dot(edit reef, left.id, "aaaaaaahh")
+  expect reef.journal.entries.map(entry => (entry.text, entry.tone))
+    == [("Pip and Dot found the left yellow sponge harmless. Dot hung back.", :safe)]
+
+  while lure_at(reef, left.id) is none {
+    expect reef.ticks < 60 * 60
+    reef.step()
+  }
+
+  expect reef.sponges.has(left) and reef.uproot(left.at)
+  expect latest_lines(reef, 1) == ["You found a wild frogfish."]
+  expect journal.lump_name(right.id, reef.sponges, :upright) == "the yellow sponge"
+  while reef.exposed().any(one => one.id == left.id) {
+    expect reef.shoal.fish.all(one => reef.shoal.society.verdict(one.id, left.id) is none)
+    expect reef.shoal.births == 30 and reef.ticks < 2 * 60 * 60
+    reef.step()
+  }
+}
+
+test "a wild frogfish that's unmasked swallows an abandoned leader, and mine has no part in it" {
+  var reef = round.racing(1)
+  alive = round.hidden_on(reef)[0]
+  reef.hunter.patience = 999
+  reef.shoal.society.see_catch(dot, kit, 0)
+  inspect_with_pip_and_dot(edit reef, alive.id, "aaaaaaaha")
+  expect latest_lines(reef, 2) == [
+    "Pip and Dot unmasked a wild frogfish. Dot hung back when it mattered.",
+    "A wild frogfish swallowed Pip.",
+  ]
+
+  expect reef.shoal.society.records.standing(dot)
+    == Standing { reputation: -50, times_hung_back: 1 }
+  expect reef.hunter.is_hungry() and not reef.hunter.is_found_out
+  expect reef.shoal.fish
+      .filter(one => reef.shoal.society.verdict(one.id, 0) is not none)
+      .map(one => one.id)
+    == [dot]
+  expect not reef.sponges.has(alive) and not reef.exposed()[0].is_hungry()
+
+  // It waits for 16 seconds, unless it's tapped.
+  is_tapped = each(true, false)
+  for _ in 1..(if is_tapped { 5 } else { 16 }) * 60 { reef.step() }
+  expect reef.exposed()[0].goal is none and reef.exposed()[0].at == alive.at
+  expect reef.shoal.society.verdict(dot, alive.id) == :dangerous
+  if is_tapped { expect reef.shoo(alive.at) } else { reef.step() }
+  expect reef.exposed()[0].goal is not none and reef.shoal.society.verdict(dot, alive.id) is none
+  expect ticks_to_leave(edit reef, alive.id) < 44 * 60
+}
+
+// The fish has been fooled, and hangs just where the lure is dangled.
+fn hold_at_lure(edit reef: Reef, id: FishId, hunter: Frogfish) {
+  edit group = reef.shoal
+  if group.society.verdict(id, hunter.id) is none {
+    (asker, asked) =
+      (Volunteer { fish: id, standard: -100 }, Volunteer { fish: id + 1, standard: -100 })
+    expect group.society.pair_up(hunter.id, asker, asked)
+    for _ in 0..8 {
+      _ = group.society.take_turn(hunter.id, :advance, Nature.sponge())
+    }
+  }
+
+  // The others are too full to graze, and too tired to inspect.
+  for edit one in group.fish { (one.belly, one.rest) = (1, 9) }
+  group.fish[id].at = hunter.bait()
+  group.fish[id].activity = :grazing(Meal { shelter: hunter.id, at: hunter.bait() })
+}
+
+test "one of two trusted frogfish strikes, and the other stays hidden and strikes later" {
+  var reef = round.racing(1)
+  [first, second, _] = round.bodies_on(reef) else panic("there are three")
+  reef.hunter.patience = 999
+  while reef.exposed().is_empty() {
+    expect reef.ticks < 12 * 60
+    hold_at_lure(edit reef, kit, first)
+    if reef.ticks > 60 { hold_at_lure(edit reef, 20, second) }
+    reef.shoal.fish[dot].at = first.at - first.forward() * 8
+    reef.step()
+  }
+
+  expect reef.ticks >= 11 * 60 and latest_lines(reef, 1) == ["A wild frogfish swallowed Kit."]
+  expect reef.exposed().map(one => one.id) == [first.id]
+  expect reef.shoal.society.verdict(dot, first.id) == :dangerous
+  expect reef.shoal.society.verdict(20, second.id) == :harmless
+  expect reef.shoal.fish.all(one => reef.shoal.society.verdict(one.id, second.id) != :dangerous)
+
+  while reef.exposed().size == 1 {
+    expect reef.ticks < 13 * 60
+    hold_at_lure(edit reef, 20, second)
+    reef.step()
+  }
+
+  expect latest_lines(reef, 1) == ["A wild frogfish swallowed Tuck."]
+}
+
+test "a sponge that takes a departed frogfish's number is only a sponge" {
+  var reef = round.racing(1)
+  gone = round.bodies_on(reef)[0]
+  for sponge in round.hidden_on(reef) { expect reef.uproot(sponge.at) }
+  while not reef.exposed().is_empty() { reef.step() }
+  while not reef.sponges.any(sponge => sponge.id == gone.id) { reef.plant(free_place(reef)) }
+
+  departed = round.bodies_on(reef)
+  for _ in 0..3 * 60 * 60 { reef.step() }
+  expect round.bodies_on(reef) == departed and reef.sponges.any(sponge => sponge.id == gone.id)
 }

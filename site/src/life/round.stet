@@ -28,8 +28,8 @@ pub fn Round.new(lumps: [Sponge], edit luck: Dice) -> Round {
   Round { wild: alive }
 }
 
-fn Round.is_hiding(self, id: LumpId) -> Bool {
-  @wild.any(one => one.is_hidden() and one.body.id == id)
+fn Round.hidden_in(self, id: LumpId) -> Frogfish? {
+  @wild.first_where(one => one.is_hidden() and one.body.id == id)?.body
 }
 
 // Those that have been found, and are still on the reef.
@@ -39,13 +39,13 @@ pub fn Round.exposed(self) -> List<Frogfish> {
 
 // What the shoal meets, where the reef shows this sponge.
 pub fn Round.lump_at(self, sponge: Sponge) -> Lump {
-  if not @is_hiding(sponge.id) { return sponge.lump() }
-  Lump { ..sponge.lump(), nature: Nature.frogfish(last_pace) }
+  body = @hidden_in(sponge.id) else return sponge.lump()
+  Lump { ..sponge.lump(), nature: Nature.frogfish(last_pace), bait: body.lump().bait }
 }
 
 // The viewer has tugged at a lump. Returns whether that was a find.
 pub fn Round.tug(edit self, id: LumpId, edit group: Shoal, reef_size: Vec2) -> Bool {
-  is_find = @is_hiding(id)
+  is_find = @hidden_in(id) is not none
   for edit one in @wild {
     if one.body.id == id { one.startle(edit group, reef_size) }
   }
@@ -54,7 +54,17 @@ pub fn Round.tug(edit self, id: LumpId, edit group: Shoal, reef_size: Vec2) -> B
 }
 
 // `tame` is the viewer's frogfish.
-pub fn Round.step(edit self, sponges: [Sponge], tame: Frogfish) {
+pub fn Round.step(
+  edit self,
+  sponges: [Sponge],
+  tame: Frogfish,
+  edit group: Shoal,
+  reef_size: Vec2,
+) {
   lumps = sponges.map(sponge => sponge.lump()) + (@exposed() + [tame]).map(one => one.lump())
-  for edit one in @wild { one.step(lumps) }
+  for edit one in @wild { one.step(lumps, edit group, reef_size) }
+}
+
+pub fn Round.hunt(edit self, edit group: Shoal) {
+  for edit one in @wild { one.hunt(edit group) }
 }

@@ -8,6 +8,8 @@ pub fn hidden_on(reef: Reef) -> List<Sponge> {
   reef.sponges.filter(sponge => race.wild.any(one => one.is_hidden() and one.body.id == sponge.id))
 }
 
+pub fn bodies_on(reef: Reef) -> List<Frogfish> { (reef.round?.wild else []).map(one => one.body) }
+
 pub fn is_alive(reef: Reef, sponge: Sponge) -> Bool { hidden_on(reef).has(sponge) }
 
 // A new reef, in its first round.

@@ -1,9 +1,10 @@
 // A wild frogfish, which stands in for a sponge until it's found, and then leaves.
 import math { tau }
 import shading { Vec2, vec2 }
-import ./clock { tick_seconds }
+import ./clock { tick_seconds, ticks_per_second }
 import ./dice { Dice }
 import ./frogfish { Frogfish }
+import ./hunting
 import ./lump { Lump }
 import ./shoal { Shoal }
 import ./sponge { Sponge }
@@ -11,17 +12,17 @@ import ./sponge { Sponge }
 // It's gone once it's this far past the reef's edge.
 pub const offing: F32 = 12
 
-// If it's blocked, or has spent this long on detours, it clambers over whatever is in its way.
-const seconds_before_clambering: F32 = 20
+// If it's blocked, or is still making detours this long after it was found, it clambers over
+// whatever is in its way.
+const seconds_before_clambering: F32 = 35
 
 pub type Finder = viewer | shoal
 
-// `walked_for` is in seconds.
 pub type Wild {
   pub readonly body: Frogfish,
   pub readonly finder: Finder? = none,
   pub readonly is_gone: Bool = false,
-  walked_for: F32 = 0,
+  ticks_exposed: Size = 0,
 }
 
 pub fn Wild.new(disguise: Sponge, edit luck: Dice) -> Wild {
@@ -49,14 +50,27 @@ fn Wild.set_off(edit self, edit group: Shoal, reef_size: Vec2) {
   group.lose_track_of(@body.id)
 }
 
-pub fn Wild.step(edit self, lumps: [Lump]) {
+// Call this before each of the shoal's ticks.
+pub fn Wild.step(edit self, lumps: [Lump], edit group: Shoal, reef_size: Vec2) {
   if not @is_exposed() { return }
   @body.age(tick_seconds)
-  exit = @body.goal else return
+  @ticks_exposed += 1
+  seconds = F32(@ticks_exposed) / ticks_per_second
+  exit = @body.goal else {
+    if seconds >= hunting.seconds_before_leaving { @set_off(edit group, reef_size) }
+    return
+  }
 
-  @walked_for += tick_seconds
-  is_clambering = @body.is_stuck() or @walked_for > seconds_before_clambering
+  is_clambering = @body.is_stuck() or seconds > seconds_before_clambering
   obstacles = lumps.filter(other => other.id != @body.id and not is_clambering)
   next = @body.heave_toward(exit, obstacles, tick_seconds)
   @is_gone = @body.move_to(next, exit, tick_seconds)
+}
+
+// Call this after each of the shoal's ticks.
+pub fn Wild.hunt(edit self, edit group: Shoal) {
+  // Its number may since have gone to a sponge.
+  if @is_gone { return }
+  hunting.step(edit @body, edit group, tick_seconds)
+  if @is_hidden() and @body.is_found_out { @finder = :shoal }
 }

@@ -1,5 +1,6 @@
 import shading { Vec2, vec2 }
 import ../life/fish { Meal }
+import ../life/reef { inspect_with_pip_and_dot, with_left_yellow_alive }
 
 // The place is in the pixels of a window of 1280 by 800.
 fn grazing_near(reef: Reef, pixel: Vec2) -> Text {
@@ -33,4 +34,17 @@ test "a fish whose sponge is pulled up while the reef is paused isn't said to gr
   }
 
   panic("no fish is grazing by a sponge")
+}
+
+test "a card calls a hidden frogfish a sponge, and a found one a wild frogfish" {
+  (start, left, _) = with_left_yellow_alive()
+  var reef = copy start
+  grazer = Fish { ..reef.shoal.fish[0], activity: :grazing(Meal { shelter: left.id, at: left.at }) }
+  expect doing(reef, grazer, :upright) == "grazing by the left yellow sponge"
+  expect knowledge(reef, 0).starts_with("Has judged 0 of 11 lumps")
+
+  inspect_with_pip_and_dot(edit reef, left.id, "aaaaaaaa")
+  expect doing(reef, grazer, :upright) == "grazing by a wild frogfish"
+  expect doing(reef, Fish { ..grazer, activity: :inspecting(left.id) }, :upright)
+    == "inspecting a wild frogfish"
 }

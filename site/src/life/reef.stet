@@ -3,6 +3,7 @@
 import shading { Vec2, clamp, sqrt, vec2 }
 import ../rules/ids { FishId, LumpId, most_lumps }
 import ../rules/records { Records }
+import ../rules/score { Score }
 import ./clock { tick_seconds, ticks_per_second }
 import ./dice { Dice }
 import ./frogfish { Frogfish }
@@ -156,6 +157,9 @@ fn Reef.hiding_place(edit self) -> Vec2 {
 }
 
 // ## The race
+
+// It's none until the first round.
+pub fn Reef.score(self) -> Score? { @round.map(race => race.score()) }
 
 // `seed` decides where the lumps go, and which are alive.
 pub fn Reef.start_round(edit self, seed: Int) {

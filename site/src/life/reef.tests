@@ -203,6 +203,7 @@ test "a round replaces the lumps and the weed, and leaves the fish and the frogf
   expect before.shoal.outings.any((target, _) => target != 0) and before.turf.heights.has(0)
 
   reef.start_round(1)
+  expect before.score() is none and tally(reef) == (3, 0, 0, 0)
   expect reef.lumps().size == 11 and reef.turf.heights.all(height => height == 1)
   expect reef.shoal.outings.all((target, _) => target == 0)
   expect reef.shoal.society.records == before.shoal.society.records
@@ -303,6 +304,12 @@ test "a frogfish that's ringed by sponges clambers over them" {
   expect 2.5 * 60 < F64(ticks_to_leave(edit reef, alive.id)) < 20 * 60
 }
 
+// Hidden, the viewer's finds, the shoal's and the misses.
+fn tally(reef: Reef) -> (Int, Int, Int, Int) {
+  score = reef.score() else panic("no round has begun")
+  (score.hidden, score.yours, score.shoals, score.misses)
+}
+
 const pip = 0
 const kit = 8
 const dot = 12
@@ -368,7 +375,7 @@ test "a hidden frogfish passes for the left yellow sponge, until it's tapped wit
   }
 
   expect reef.sponges.has(left) and reef.uproot(left.at)
-  expect latest_lines(reef, 1) == ["You found a wild frogfish."]
+  expect latest_lines(reef, 1) == ["You found a wild frogfish."] and tally(reef) == (2, 1, 0, 0)
   expect journal.lump_name(right.id, reef.sponges, :upright) == "the yellow sponge"
   while reef.exposed().any(one => one.id == left.id) {
     expect reef.shoal.fish.all(one => reef.shoal.society.verdict(one.id, left.id) is none)
@@ -397,6 +404,8 @@ test "a wild frogfish that's unmasked swallows an abandoned leader, and mine has
     == [dot]
   expect not reef.sponges.has(alive) and not reef.exposed()[0].is_hungry()
 
+  expect tally(reef) == (2, 0, 1, 0)
+
   // It waits for 16 seconds, unless it's tapped.
   is_tapped = each(true, false)
   for _ in 1..(if is_tapped { 5 } else { 16 }) * 60 { reef.step() }
@@ -404,6 +413,7 @@ test "a wild frogfish that's unmasked swallows an abandoned leader, and mine has
   expect reef.shoal.society.verdict(dot, alive.id) == :dangerous
   if is_tapped { expect reef.shoo(alive.at) } else { reef.step() }
   expect reef.exposed()[0].goal is not none and reef.shoal.society.verdict(dot, alive.id) is none
+  expect tally(reef).1 == 0 and latest_lines(reef, 1) != ["You found a wild frogfish."]
   expect ticks_to_leave(edit reef, alive.id) < 44 * 60
 }
 
@@ -438,7 +448,7 @@ test "one of two trusted frogfish strikes, and the other stays hidden and strike
   }
 
   expect reef.ticks >= 11 * 60 and latest_lines(reef, 1) == ["A wild frogfish swallowed Kit."]
-  expect reef.exposed().map(one => one.id) == [first.id]
+  expect reef.exposed().map(one => one.id) == [first.id] and tally(reef) == (2, 0, 1, 0)
   expect reef.shoal.society.verdict(dot, first.id) == :dangerous
   expect reef.shoal.society.verdict(20, second.id) == :harmless
   expect reef.shoal.fish.all(one => reef.shoal.society.verdict(one.id, second.id) != :dangerous)
@@ -462,4 +472,35 @@ test "a sponge that takes a departed frogfish's number is only a sponge" {
   departed = round.bodies_on(reef)
   for _ in 0..3 * 60 * 60 { reef.step() }
   expect round.bodies_on(reef) == departed and reef.sponges.any(sponge => sponge.id == gone.id)
+}
+
+test "only pulling up one of the round's seven is a miss, and the score freezes at the last find" {
+  var reef = round.racing(1)
+  (alive, real, has_missed) = (round.hidden_on(reef), round.real_on(reef), each(true, false))
+  place = free_place(reef)
+  reef.plant(place)
+  expect reef.uproot(place) and not reef.uproot(reef.hunter.at) and tally(reef) == (3, 0, 0, 0)
+
+  // A sponge that's planted where one of the seven was takes its number too.
+  if has_missed {
+    expect reef.uproot(real[0].at)
+    reef.plant(real[0].at)
+    expect reef.sponges.last()?.id == real[0].id and reef.uproot(real[0].at)
+  }
+
+  expect reef.uproot(alive[0].at) and reef.uproot(alive[1].at) and reef.shoo(alive[1].at)
+  expect reef.score()?.winner() is none
+  for _ in 0..20 * 60 {
+    if reef.exposed().is_empty() { break }
+    reef.step()
+  }
+
+  inspect_with_pip_and_dot(edit reef, alive[2].id, "aaaaaaaa")
+  final = tally(reef)
+  expect final == (0, 2, 1, if has_missed { 1 } else { 0 })
+  expect reef.score()?.winner() == (if has_missed { :shoal } else { :viewer })
+  expect reef.uproot(real[1].at) and tally(reef) == final
+
+  reef.start_round(2)
+  expect tally(reef) == (3, 0, 0, 0) and reef.exposed().is_empty()
 }

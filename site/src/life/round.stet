@@ -3,6 +3,7 @@
 import shading { Vec2 }
 import ../rules/ids { LumpId }
 import ../rules/inspection { Nature, last_pace }
+import ../rules/score { Score }
 import ./dice { Dice }
 import ./frogfish { Frogfish }
 import ./lump { Lump }
@@ -13,7 +14,8 @@ import ./wild { Wild }
 pub const lump_count = 10
 const wild_count = 3
 
-pub type Round { wild: List<Wild> }
+// `decoys` has the round's own real sponges, until they're pulled up and their numbers are free.
+pub type Round { wild: List<Wild>, decoys: List<LumpId>, misses: Size = 0 }
   claim @wild.size == 3
 
 // The lumps are already in place, so nothing about one can depend on whether it's alive.
@@ -25,7 +27,18 @@ pub fn Round.new(lumps: [Sponge], edit luck: Dice) -> Round {
     alive.push(Wild(real.remove(luck.below(real.size)), edit luck))
   }
 
-  Round { wild: alive }
+  Round { wild: alive, decoys: real.map(sponge => sponge.id) }
+}
+
+pub fn Round.score(self) -> Score {
+  claim result.hidden + result.yours + result.shoals == 3
+
+  Score {
+    hidden: @wild.count(one => one.is_hidden()),
+    yours: @wild.count(one => one.finder == :viewer),
+    shoals: @wild.count(one => one.finder == :shoal),
+    misses: @misses,
+  }
 }
 
 fn Round.hidden_in(self, id: LumpId) -> Frogfish? {
@@ -45,6 +58,9 @@ pub fn Round.lump_at(self, sponge: Sponge) -> Lump {
 
 // The viewer has tugged at a lump. Returns whether that was a find.
 pub fn Round.tug(edit self, id: LumpId, edit group: Shoal, reef_size: Vec2) -> Bool {
+  if @decoys.has(id) and @score().hidden > 0 { @misses += 1 }
+  @decoys.retain(other => other != id)
+
   is_find = @hidden_in(id) is not none
   for edit one in @wild {
     if one.body.id == id { one.startle(edit group, reef_size) }

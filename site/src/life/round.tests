@@ -12,6 +12,8 @@ pub fn bodies_on(reef: Reef) -> List<Frogfish> { (reef.round?.wild else []).map(
 
 pub fn is_alive(reef: Reef, sponge: Sponge) -> Bool { hidden_on(reef).has(sponge) }
 
+pub fn real_on(reef: Reef) -> List<Sponge> { reef.sponges.filter(one => not is_alive(reef, one)) }
+
 // A new reef, in its first round.
 pub fn racing(seed: Int, aspect: F32 = 1.6) -> Reef {
   var reef = Reef(1, aspect)

@@ -1,6 +1,7 @@
 // A wild frogfish, which stands in for a sponge until it's found, and then leaves.
 import math { tau }
 import shading { Vec2, vec2 }
+import ../rules/score { Side }
 import ./clock { tick_seconds, ticks_per_second }
 import ./dice { Dice }
 import ./frogfish { Frogfish }
@@ -16,11 +17,9 @@ pub const offing: F32 = 12
 // whatever is in its way.
 const seconds_before_clambering: F32 = 35
 
-pub type Finder = viewer | shoal
-
 pub type Wild {
   pub readonly body: Frogfish,
-  pub readonly finder: Finder? = none,
+  pub readonly finder: Side? = none,
   pub readonly is_gone: Bool = false,
   ticks_exposed: Size = 0,
 }

@@ -504,3 +504,20 @@ test "only pulling up one of the round's seven is a miss, and the score freezes 
   reef.start_round(2)
   expect tally(reef) == (3, 0, 0, 0) and reef.exposed().is_empty()
 }
+
+test "a round goes just as it would with ten real sponges, until a lure comes out or one is found" (
+  seed: u8,
+) {
+  set_time_limit(5m)
+  var reef = round.racing(seed), twin = round.racing(seed)
+  twin.round = none
+  loop {
+    reef.step()
+    twin.step()
+    if tally(reef).0 < 3 { break }
+    expect reef.shoal.fish == twin.shoal.fish and reef.shoal.society == twin.shoal.society
+    expect (reef.sponges, reef.hunter, reef.journal) == (twin.sponges, twin.hunter, twin.journal)
+    expect reef.turf == twin.turf and reef.ticks < 10 * 60 * 60
+    if reef.lumps().any(one => one.id != 0 and one.bait is not none) { break }
+  }
+}

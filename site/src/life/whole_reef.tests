@@ -2,13 +2,15 @@
 import shading { Vec2, vec2 }
 import ../rules/belief { Belief, Source }
 import ../rules/ids { FishId, LumpId, most_lumps, shoal_size }
+import ../rules/score { Score }
 import ./fish { Fish }
 import ./reef { Reef }
+import ./round
 import ./shoal { Shoal }
 
 type Offset = Int where -6 <= it <= 6
 type Place = anywhere(x: u8, y: u8) | by_a_pair(which: u8) | by_the_frogfish(x: Offset, y: Offset)
-type Whim = plant(Place) | uproot(which: u8) | lead(Place) | watch
+type Whim = plant(Place) | uproot(which: u8) | lead(Place) | start_round(seed: u8) | watch
 
 fn Place.on(self, reef: Reef) -> Vec2 {
   match self {
@@ -32,6 +34,88 @@ test "the rules hold on the whole reef, whatever the viewer does" (
     meddle_by_the_rules(edit reef, whim)
     for _ in 0..(if whim == :watch { 800 } else { 200 }) { _ = step_by_the_rules(edit reef) }
   }
+}
+
+// The score as the ticket words it, kept by where each lump stood when the round began.
+data Scorer {
+  alive: List<Vec2>,
+  real: List<Vec2>,
+  yours: Int = 0,
+  shoals: Int = 0,
+  misses: Int = 0,
+}
+
+fn Scorer.new(reef: Reef) -> Scorer {
+  Scorer {
+    alive: round.hidden_on(reef).map(one => one.at),
+    real: round.real_on(reef).map(one => one.at),
+  }
+}
+
+fn Scorer.pull_at(edit self, at: Vec2) {
+  if @alive.has(at) { @yours += 1 }
+  if @real.has(at) and not @alive.is_empty() { @misses += 1 }
+  @alive.retain(place => place != at)
+  @real.retain(place => place != at)
+}
+
+fn Scorer.watch(edit self, reef: Reef) {
+  for event in reef.shoal.events {
+    culprit = match event {
+      :concluded(target, ended) if ended.outcome == :judged(:dangerous) => target
+      :caught(_, killer) => killer
+      else => continue
+    }
+
+    at = reef.lumps().first_where(one => one.id == culprit)?.at else panic("it has gone")
+    if @alive.has(at) { @shoals += 1 }
+    @alive.retain(place => place != at)
+  }
+}
+
+fn Scorer.expect_agreement(self, reef: Reef) {
+  expect reef.score()
+    == Score { hidden: @alive.size, yours: @yours, shoals: @shoals, misses: @misses }
+  expect round.hidden_on(reef).map(one => one.at) == @alive
+  expect Set.of(reef.lumps().map(one => one.id)).size == reef.lumps().size
+}
+
+test "the rules and the score hold through a race, whatever the viewer does" (
+  seed: u8,
+  shape: u8,
+  whims: [Whim; 8],
+) {
+  set_time_limit(10m)
+  var reef = round.racing(seed, F32(shape) / 100)
+  var scorer = Scorer(reef)
+  for whim in whims {
+    if whim is :uproot(which) { scorer.pull_at(reef.lumps()[which % reef.lumps().size].at) }
+    meddle_by_the_rules(edit reef, whim)
+    if whim is :start_round(_) { scorer = Scorer(reef) }
+    for _ in 0..(if whim == :watch { 1200 } else { 200 }) {
+      _ = step_by_the_rules(edit reef)
+      scorer.watch(reef)
+      scorer.expect_agreement(reef)
+    }
+  }
+}
+
+test "left alone, the shoal finds all three, and each leaves within a minute" {
+  set_time_limit(10m)
+  var reef = round.racing(each(1, 2, 3), each(F32(1.6), 0.49))
+  var scorer = Scorer(reef), found_at = Map<LumpId, Int>()
+  while not scorer.alive.is_empty() or not reef.exposed().is_empty() {
+    _ = step_by_the_rules(edit reef)
+    scorer.watch(reef)
+    scorer.expect_agreement(reef)
+    for one in reef.exposed() {
+      expect reef.ticks - found_at.get_or_insert(one.id, reef.ticks) < 60 * 60
+    }
+
+    expect reef.ticks < 20 * 60 * 60
+  }
+
+  expect reef.score()?.winner() == :shoal and reef.sponges.size == 7
 }
 
 type Corner = Int where 0 <= it < 4
@@ -68,12 +152,21 @@ test "the rules hold through five minutes of a frogfish's hunting" {
 // The viewer changes no rating and teaches nothing. Only a lump that goes or moves is forgotten.
 fn meddle_by_the_rules(edit reef: Reef, whim: Whim) {
   (before, swimmers) = (copy reef.shoal.society, copy reef.shoal.fish)
-  var gone: LumpId? = none
+  var gone = List<LumpId>()
   match whim {
     :plant(place) => reef.plant(place.on(reef)) catch _ {}
     :uproot(which) => {
       chosen = reef.lumps()[which % reef.lumps().size]
-      if reef.uproot(chosen.at) { gone = chosen.id }
+      if reef.exposed().any(one => one.id == chosen.id) {
+        gone.push(chosen.id)
+        expect reef.shoo(chosen.at)
+      } else if reef.uproot(chosen.at) {
+        gone.push(chosen.id)
+      }
+    }
+    :start_round(seed) => {
+      gone = reef.lumps().map(one => one.id).filter(id => id != 0)
+      reef.start_round(seed)
     }
     :lead(place) => {
       (hunter, wanted) = (copy reef.hunter, place.on(reef))
@@ -83,25 +176,26 @@ fn meddle_by_the_rules(edit reef: Reef, whim: Whim) {
         expect reef.hunter == hunter and reef.shoal.society == before
       } else {
         expect reef.hunter.goal == goal
-        gone = 0
+        gone.push(0)
       }
     }
     :watch => {}
   }
 
   for one in swimmers {
-    is_sent_home = one.activity is :inspecting(target) and target == gone
-    is_unsheltered = one.activity is :grazing(meal) and meal.shelter == gone
+    is_sent_home = one.activity is :inspecting(target) and gone.has(target)
+    is_unsheltered = one.activity is :grazing(meal) and gone.has(meal.shelter)
     expected = if is_unsheltered { Fish { ..one, activity: :cruising } } else { one }
     expect is_sent_home or reef.shoal.fish[one.id] == expected
   }
 
   after = reef.shoal.society
+  expect after.records == before.records
   for a in 0..shoal_size {
     for b in 0..shoal_size { expect after.bond(a, b) == before.bond(a, b) }
     for subject in 0..most_lumps {
       expect after.belief(a, subject)
-        == (if subject == gone { none } else { before.belief(a, subject) })
+        == (if gone.has(subject) { none } else { before.belief(a, subject) })
     }
   }
 }
@@ -109,7 +203,7 @@ fn meddle_by_the_rules(edit reef: Reef, whim: Whim) {
 // Returns the source of each belief that was gained or renewed.
 fn step_by_the_rules(edit reef: Reef) -> List<Source> {
   var before = copy reef.shoal
-  was_settled = reef.hunter.goal is none
+  settled = reef.lumps().filter(one => one.is_still).map(one => one.id)
   reef.step()
   expect_careful_bites(before, reef)
   expect_fair_ratings(before, reef.shoal)
@@ -121,8 +215,11 @@ fn step_by_the_rules(edit reef: Reef) -> List<Source> {
     expect (one.activity is :inspecting(_)) == reef.shoal.society.is_paired(one.id)
   }
 
-  // The frogfish sets off before any fish thinks, which frees its inspectors to look around.
-  if was_settled and reef.hunter.goal is not none { before.lose_track_of(0) }
+  // A frogfish sets off before any fish thinks, which frees its inspectors to look around.
+  for one in reef.lumps() {
+    if settled.has(one.id) and not one.is_still { before.lose_track_of(one.id) }
+  }
+
   expect_earned_beliefs(before, reef)
 }
 
@@ -236,8 +333,8 @@ fn remembered(group: Shoal, id: FishId, subject: LumpId) -> Belief? {
 }
 
 fn is_earned(learned: Belief, pupil: Fish, subject: LumpId, before: Shoal, reef: Reef) -> Bool {
-  // No sponge is ever feared.
-  if learned.verdict == :dangerous and subject != 0 { return false }
+  // No sponge is ever feared, and nor is a frogfish that still passes for one.
+  if learned.verdict == :dangerous and reef.sponges.any(one => one.id == subject) { return false }
 
   match learned.source {
     :inspected => pupil.activity == :inspecting(subject) and reef.shoal.events.any(event => {
@@ -265,7 +362,8 @@ fn is_earned(learned: Belief, pupil: Fish, subject: LumpId, before: Shoal, reef:
     }
     :saw_caught(victim) => learned.verdict == :dangerous
       and reef.shoal.events.has(:caught(victim, subject))
-      and (reef.shoal.fish[victim].at - reef.hunter.at).length() < 16
+      and reef.lumps()
+        .any(one => one.id == subject and reef.shoal.fish[victim].distance_to(one.at) < 16)
       and (reef.shoal.fish[victim].at - reef.shoal.fish[pupil.id].at).length() <= 19
   }
 }

@@ -16,6 +16,7 @@ canvas { position: fixed; inset: 0; width: 100%; height: 100%; touch-action: non
 
 .masthead p { margin: 0.1rem 0 0; font-size: 0.9rem; }
 .masthead .hint { color: #b5dcd6; font-size: 0.82rem; }
+.masthead .score span { margin-right: 0.3em; font-weight: 600; }
 .masthead b { color: #ffd98a; font-weight: 600; }
 
 .journal { position: fixed; left: 1rem; bottom: 1rem; margin: 0; padding: 0; max-width: calc(100% - 2rem); display: grid; justify-items: start; gap: 3px; list-style: none; font-size: 0.82rem; pointer-events: none; }

@@ -44,6 +44,8 @@ claim never uses Nature.unmasked_at except [Inspection.after]
 // Only the roster reads a fish's record.
 claim never uses Records.standing except [roster.rows]
 
+with stage.Seeds = stage.RandomSeeds {}
+
 view Page() {
   var keys = shortcuts.Listener()
 
@@ -69,10 +71,11 @@ view Page() {
 
 view ReefCanvas() {
   var pointers = gestures.Pointers.new()
+  live alive = if stage.world.round is none { "one of which is a" } else { "some of which are" }
 
   <canvas
     role="img"
-    aria-label="A reef from above, where pairs of little fish inspect sponges, one of which is a frogfish."
+    aria-label="A reef from above, where pairs of little fish inspect sponges, {@alive} frogfish."
     on.mount={stage.show_on(element)}
     on.pointerdown={if event.button == 0 { @pointers.press(event) }}
     on.pointermove={if @pointers.move(event) is not none { stage.drag(event) }}

@@ -404,3 +404,19 @@ test "a browser without WebGPU is told so" {
   wait(50ms)
   expect tab.is_visible("This reef needs a browser with WebGPU.")
 }
+
+// Pulling up all ten, from the nearest, spells out which were alive.
+fn first_round() -> List<Text> {
+  tab = open_reef()
+  tab.press("w")
+  List.filled_by(10, _ => {
+    tab.press("u")
+    tab.texts(css(".score"))[0]
+  })
+}
+
+test "two visits that start a round at the same moment get different rounds" {
+  set_time_limit(12m)
+  (first, second) = (first_round(), first_round())
+  expect first != second and [first, second].all(scores => scores[9].starts_with("Hidden 0, you 3"))
+}

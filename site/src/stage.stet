@@ -17,6 +17,17 @@ pub const seed = 1
 // it's eaten.
 pub type Subject = reef | frogfish | fish(name: Text)
 
+// The opening story is always the same, but no two rounds are. A test can choose their seeds.
+pub port Seeds {
+  next() -> Int
+}
+
+pub data RandomSeeds {}
+
+pub RandomSeeds is Seeds {
+  fn next(self) -> Int { Random.below(1_000_000_000_000) }
+}
+
 pub var has_gpu: Bool? = none
 pub var is_paused = Window.matches_media("(prefers-reduced-motion: reduce)")
 pub var is_hurried = false
@@ -58,7 +69,7 @@ pub fn tap(event: PointerEvent) {
   at = place_under(event)
   if @world.fish_near(at) is some(id) { return follow(@world.shoal.fish[id].name) }
   if @world.hunter.lump().gap_to(at) < 0.5 { return toggle_frogfish() }
-  if @world.uproot(at) { return }
+  if @world.shoo(at) or @world.uproot(at) { return }
   plant(at)
 }
 
@@ -73,6 +84,8 @@ pub fn uproot_by_frogfish() {
     else return toasts.show("There are no sponges left to pull up.")
   _ = @world.uproot(nearest)
 }
+
+pub fn start_round() { @world.start_round(Seeds.next()) }
 
 // `way` is a direction in the window.
 pub fn nudge_frogfish(way: Vec2) {

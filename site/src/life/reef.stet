@@ -156,6 +156,9 @@ fn Reef.hiding_place(edit self) -> Vec2 {
   best else panic("there are 24 places")
 }
 
+// The frogfish counts its cover at each step, but the viewer can change that during a pause.
+fn Reef.recount_cover(edit self) { @hunter.cover = frogfish.cover_at(@hunter.at, @sponges) }
+
 // ## The race
 
 // It's none until the first round.
@@ -174,6 +177,7 @@ pub fn Reef.start_round(edit self, seed: Int) {
   }
 
   @round = Round(@sponges, edit @dice)
+  @recount_cover()
 }
 
 // Hurries off a wild frogfish that has already been found. Returns false if there's none at the
@@ -192,6 +196,7 @@ pub fn Reef.plant(edit self, wanted: Vec2) {
   for id in 1..=most_sponges {
     if @sponges.any(sponge => sponge.id == id) or @exposed().any(one => one.id == id) { continue }
     @add_sponge(id, at, @seconds())
+    @recount_cover()
     return
   }
 
@@ -207,6 +212,7 @@ pub fn Reef.uproot(edit self, at: Vec2) -> Bool {
   index = @sponges.find_where(sponge => sponge.lump().gap_to(at) < 0.5) else return false
   id = @sponges.remove(index).id
   @shoal.lose_track_of(id)
+  @recount_cover()
   if edit @round is some(race) and race.tug(id, edit @shoal, @size) { @journal.record_find() }
   true
 }

@@ -4,15 +4,21 @@ import shading { vec2 }
 import ../lens { Shot }
 import ../life/frogfish { Frogfish }
 import ../life/shoal { Shoal }
+import ../rules/score { Score }
 import ../stage
 
 pub view Masthead() {
   live status = frogfish_status(stage.world.hunter)
+  live score = stage.world.score()
 
   <header class="masthead">
     <h1>"Is That Rock Alive"</h1>
     if stage.has_gpu == false {
       <p role="alert">"This reef needs a browser with WebGPU."</p>
+    } else if @score is some(score) {
+      <p>"Your frogfish {@status}."</p>
+      <Scoreboard score={score}/>
+      <p class="hint"><b>"Tap"</b>" the lumps that are alive."</p>
     } else {
       <p>"One of these sponges is a frogfish. It {@status}."</p>
       <p class="hint">
@@ -20,6 +26,16 @@ pub view Masthead() {
       </p>
     }
   </header>
+}
+
+view Scoreboard(score: Score) {
+  <p class="score" role="status">
+    <span>"Hidden {score.hidden}, you {score.yours}, shoal {score.shoals}, misses {score.misses}"</span>
+    if score.winner() is some(side) {
+      " "
+      <b>if side == :viewer { "You win." } else { "The shoal wins." }</b>
+    }
+  </p>
 }
 
 pub view Journal() {

@@ -10,6 +10,7 @@ pub type Action =
   | right
   | plant
   | uproot
+  | hide
   | find
   | overview
   | pause
@@ -28,6 +29,7 @@ pub const all: List<Command<Action>> = [
   Command { id: :right, label: "Walk it right", keys: "right" },
   Command { id: :plant, label: "Plant a sponge ahead of it", keys: "s" },
   Command { id: :uproot, label: "Pull up the sponge nearest it", keys: "u" },
+  Command { id: :hide, label: "Hide wild frogfish", keys: "w" },
   Command { id: :find, label: "Find the frogfish", keys: "f" },
   Command { id: :overview, label: "Show the whole reef", keys: "escape" },
   Command { id: :pause, label: "Pause", keys: "p" },
@@ -44,6 +46,7 @@ pub fn run(action: Action) {
     :right => stage.nudge_frogfish(vec2(1, 0))
     :plant => stage.plant_by_frogfish()
     :uproot => stage.uproot_by_frogfish()
+    :hide => stage.start_round()
     :find => stage.toggle_frogfish()
     :overview => stage.watch(:reef)
     :pause => stage.toggle_pause()

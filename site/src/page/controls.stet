@@ -6,6 +6,7 @@ import ./commands { Action }
 
 pub view Toolbar() {
   <div class="toolbar glass" role="group" aria-label="Controls">
+    <Tool action={:hide}><Icon name={icons.dices}/></Tool>
     <Tool action={:find} is_on={stage.subject == :frogfish}><Icon name={icons.scan_eye}/></Tool>
     <Tool action={:roster}><Icon name={icons.fish}/></Tool>
     <Tool action={:pause} is_on={stage.is_paused}><Icon name={icons.pause}/></Tool>

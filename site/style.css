@@ -50,3 +50,11 @@ dialog.guide { width: min(36rem, 100% - 2rem); max-width: none; }
 @media (height < 500px) {
   .journal li:not(:last-child) { display: none; }
 }
+
+/* In a race, the heading keeps clear of the lumps. */
+@media (max-width: 640px), (max-height: 500px) {
+  .masthead:has(.score) { top: 0.4rem; }
+  .masthead:has(.score)::before { bottom: -0.4rem; filter: blur(8px); }
+  .masthead:has(.score) h1 { font-size: 1.1rem; line-height: 1.2; }
+  .masthead:has(.score) p { margin: 0; font-size: 0.8rem; line-height: 1.3; }
+}

@@ -1,10 +1,14 @@
 // The race to find wild frogfish, as it's played on the page.
 import shading { Vec2, direction, vec2 }
-import test_tabs { BrowserTab, css, wait }
-import ./life/frogfish
+import test_tabs { BoundingBox, BrowserTab, TestColor, css, wait }
+import ./life/frogfish { Frogfish }
 import ./life/reef { Reef }
-import ./life/round
-import ./probes { drag_to, frames_until, open_meadow, open_reef, opening, play, play_until, tap }
+import ./life/round { Tell }
+import ./probes {
+  color_at, colors_around, drag_to, draw, is_clear_of_fish, is_sponge, frames_until, open_meadow,
+  open_reef, opening, play, play_until, tap,
+}
+import ./rules/ids { LumpId }
 import ./stage { Seeds }
 
 // Rounds are numbered from `first`.
@@ -117,7 +121,107 @@ test "a hidden frogfish gives mine its cover and its color, until U finds it" {
   play_until(tab, edit reef, now => now.hunter.blended_in() == 1)
   expect reef.hunter.hue == model.hue and tab.is_visible("Your frogfish could fool a nervous pair.")
 
+  // The shoal has unmasked one of the other two in the meantime.
+  expect score_on(tab) == ["Hidden 2, you 0, shoal 1, misses 0"]
   tab.press("u")
-  expect score_on(tab) == ["Hidden 2, you 1, shoal 0, misses 0"]
+  expect score_on(tab) == ["Hidden 1, you 1, shoal 1, misses 0"]
   expect tab.is_visible("Your frogfish looks odd, so far from any sponge.")
+}
+
+// ## The picture
+
+fn tells_on(reef: Reef) -> List<Tell> { reef.round.map(race => race.tells()) else [] }
+
+// A hidden one that has its eyes open, with no fish near it.
+fn lone_peeker(reef: Reef) -> Tell? {
+  tells_on(reef).first_where(
+    tell => tell.is_peeking and reef.shoal.fish.all(one => one.distance_to(tell.body.at) > 9)
+  )
+}
+
+// Two rings of pixels across the middle of a lump, on a phone that's upright.
+fn face_of(tab: BrowserTab, reef: Reef, center: Vec2) -> List<TestColor> {
+  List.filled_by(24, k => {
+    at = (center + direction(F32(k / 2) * 0.5236) * F32(1 + k % 2) * 1.3) * (390 / reef.size.x)
+    tab.color_at(css("canvas"), F64(at.x), F64(at.y))
+  })
+}
+
+fn is_white(color: TestColor) -> Bool { min(color.r, min(color.g, color.b)) > 230 }
+
+test "on a phone, a hidden frogfish plainly opens its eyes, and shuts them again" {
+  set_time_limit(12m)
+  (tab, start) = open_race(width: 390, height: 800)
+  var reef = copy start
+  play_until(tab, edit reef, now => lone_peeker(now) is not none)
+  peeker = lone_peeker(reef)?.body else panic("there's one by now")
+  draw(tab)
+  expect face_of(tab, reef, peeker.at).count(is_white) >= 3
+  real =
+    round.real_on(reef).filter(one => reef.shoal.fish.all(fish => fish.distance_to(one.at) > 7))
+  expect real.size >= 3 and real[..3].all(one => not face_of(tab, reef, one.at).any(is_white))
+
+  play_until(tab, edit reef, now => tells_on(now).all(tell => tell.body.id != peeker.id))
+  draw(tab)
+  expect not face_of(tab, reef, peeker.at).any(is_white)
+}
+
+// The tip of its lure, or where that would be.
+fn shows_lure(tab: BrowserTab, hunter: Frogfish) -> Bool {
+  tip = hunter.at + hunter.forward() * (hunter.radius * 1.45)
+  List
+    .filled_by(25, k => color_at(tab, tip + vec2(F32(k % 5) - 2, F32(k / 5) - 2) * 0.35))
+    .any(color => color.r > 220 and color.b > color.g + 15)
+}
+
+fn angler(reef: Reef) -> Frogfish? {
+  tells_on(reef)
+    .map(tell => tell.body)
+    .first_where(one => one.lure > 0.95 and is_clear_of_fish(reef, one.bait()))
+}
+
+test "a hidden frogfish that's trusted dangles a lure, and is drawn walking off once it's found" {
+  set_time_limit(12m)
+  (tab, start) = open_race()
+  var reef = copy start
+  play_until(tab, edit reef, now => angler(now) is not none)
+  hunter = angler(reef) else panic("there's one by now")
+  draw(tab)
+  expect shows_lure(tab, hunter)
+
+  tap_lump(tab, reef, hunter.at)
+  expect reef.uproot(hunter.at)
+  play_until(tab, edit reef, now => (walker(now, hunter.id).at - hunter.at).length() > 9)
+  draw(tab)
+  expect colors_around(tab, walker(reef, hunter.id).at, 1.2).count(is_sponge) >= 4
+  expect colors_around(tab, hunter.at, 1.2).count(is_sponge) <= 1
+}
+
+fn walker(reef: Reef, id: LumpId) -> Frogfish {
+  reef.exposed().first_where(one => one.id == id) else panic("it has gone")
+}
+
+fn is_inside(box: BoundingBox, width: Int, height: Int) -> Bool {
+  box.x >= 0.0
+    and box.y >= 0.0
+    and box.x + box.width <= F64(width)
+    and box.y + box.height <= F64(height)
+}
+
+test "the score, the verdict and all six buttons fit a phone, either way up" {
+  set_time_limit(12m)
+  (tab, _) = open_race(width: 390, height: 800)
+  for _ in 0..10 { tab.press("u") }
+  for (width, height) in [(390, 800), (800, 390), (320, 568), (667, 375)] {
+    tab.resize(width, height)
+    wait(200ms)
+    (words, buttons) =
+      (tab.bounding_boxes(css(".masthead p")), tab.bounding_boxes(css(".toolbar button")))
+    expect score_on(tab).size == 2 and buttons.size == 6
+    expect (words + buttons).all(box => is_inside(box, width, height))
+    expect words.all(line => not buttons.any(button => button.overlaps(line)))
+
+    // The heading stays above the middle of any of the round's lumps.
+    expect width < 390 or words.all(line => line.y + line.height < 80.0)
+  }
 }

@@ -57,7 +57,7 @@ pub fn Reef.new(seed: Int, aspect: F32) -> Reef {
     dice: Dice(seed + 1000),
   }
 
-  for id in 1..=first_sponges { reef.add_sponge(id, reef.roomy_place(), -10) }
+  for id in 1..=first_sponges { reef.add_sponge(id, reef.roomy_place(vec2(20, 19)), -10) }
 
   reef
 }
@@ -169,10 +169,13 @@ pub fn Reef.start_round(edit self, seed: Int) {
   for id in 1..=most_sponges { @shoal.lose_track_of(id) }
 
   (@sponges, @round, @turf, @dice) = ([], none, Turf(@size), Dice(seed))
+
+  // On a phone, the heading and the journal cover the reef's ends, and would hide a lump's eyes.
+  inset = if @size.x > @size.y { vec2(28, 21) } else { vec2(21, 28) }
   for id in 1..=round.lump_count {
-    // The lumps crowd less than two thirds of the floor that's tried, so this soon finds room.
-    var at = @roomy_place()
-    while @room_at(at) < elbow_room { at = @roomy_place() }
+    // The lumps crowd at most three quarters of the floor that's tried, so this soon finds room.
+    var at = @roomy_place(inset)
+    while @room_at(at) < elbow_room { at = @roomy_place(inset) }
     @add_sponge(id, at, @seconds())
   }
 
@@ -228,8 +231,7 @@ fn Reef.add_sponge(edit self, id: LumpId, at: Vec2, planted_at: F32) {
 fn Reef.room_at(self, at: Vec2) -> F32 { @lumps().map(other => other.gap_to(at)).min() else 999 }
 
 // Taking the best of a few tries spreads sponges out, without putting them in rows.
-fn Reef.roomy_place(edit self) -> Vec2 {
-  inset = vec2(20, 19)
+fn Reef.roomy_place(edit self, inset: Vec2) -> Vec2 {
   var best = @dice.place(inset, @size - inset)
   for _ in 0..14 {
     other = @dice.place(inset, @size - inset)

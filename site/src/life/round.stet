@@ -24,7 +24,8 @@ pub fn Round.new(lumps: [Sponge], edit luck: Dice) -> Round {
 
   var real: List<Sponge> = lumps, alive = List<Wild>()
   for _ in 0..wild_count {
-    alive.push(Wild(real.remove(luck.below(real.size)), edit luck))
+    disguise = real.remove(luck.below(real.size))
+    alive.push(Wild(disguise, luck.below(1_000_000_000)))
   }
 
   Round { wild: alive, decoys: real.map(sponge => sponge.id) }
@@ -48,6 +49,17 @@ fn Round.hidden_in(self, id: LumpId) -> Frogfish? {
 // Those that have been found, and are still on the reef.
 pub fn Round.exposed(self) -> List<Frogfish> {
   @wild.filter(one => one.is_exposed()).map(one => one.body)
+}
+
+// A hidden frogfish that has its eyes open, or its lure out.
+pub data Tell { body: Frogfish, is_peeking: Bool }
+
+pub fn Round.tells(self) -> List<Tell> {
+  claim every tell in result { tell.is_peeking or tell.body.lure > 0 }
+
+  @wild
+    .filter(one => one.is_hidden() and (one.is_peeking() or one.body.lure > 0))
+    .map(one => Tell { body: one.body, is_peeking: one.is_peeking() })
 }
 
 // What the shoal meets, where the reef shows this sponge.

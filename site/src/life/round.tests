@@ -77,3 +77,27 @@ test "no place from left to right, no color and no size is alive more often than
   // Two lumps have each color, so that's 120 give or take 8.6.
   expect by_hue.all(times => 94 <= times <= 146)
 }
+
+test "a hidden frogfish peeks for half a second, at uneven gaps of 3 to 6 seconds" (seed: u32) {
+  reef = racing(seed)
+  (alive, start) = (hidden_on(reef), reef.round else panic("it has begun"))
+  var race = copy start, group = Shoal(1, reef.size)
+  var open_at = Map<LumpId, List<Int>>()
+  expect race.tells().is_empty()
+  for tick in 1..=90 * 60 {
+    race.step(reef.sponges, reef.hunter, edit group, reef.size)
+    for tell in race.tells() {
+      expect tell.is_peeking and alive.any(one => (one.id, one.at) == (tell.body.id, tell.body.at))
+      open_at.get_or_insert(tell.body.id, []).push(tick)
+    }
+  }
+
+  expect open_at.size == 3
+  for _, ticks in open_at {
+    peeks = ticks.chunks(30).list()
+    expect peeks.all(peek => peek.last() == peek[0] + peek.size - 1)
+    gaps = List.filled_by(peeks.size - 1, k => peeks[k + 1][0] - peeks[k][0])
+    expect gaps.all(gap => 180 + 30 <= gap <= 360) and Set.of(gaps).size > 5
+    expect 4 <= peeks.count(peek => peek[0] <= 30 * 60) <= 10
+  }
+}

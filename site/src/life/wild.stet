@@ -17,18 +17,32 @@ pub const offing: F32 = 12
 // whatever is in its way.
 const seconds_before_clambering: F32 = 35
 
+// Its eyes are shut for 3 to 5.5 seconds at a time, so the gap is 3 to 6 from either end of a peek.
+const peek_ticks = ticks_per_second / 2
+const shortest_nap = 3 * ticks_per_second
+const longest_nap = 6 * ticks_per_second - peek_ticks
+
+// `until_peek` is in ticks, and is 0 or less while its eyes are open. It has its own `luck`, so its
+// peeks sway nothing else on the reef.
 pub type Wild {
   pub readonly body: Frogfish,
   pub readonly finder: Side? = none,
   pub readonly is_gone: Bool = false,
   ticks_exposed: Size = 0,
+  until_peek: Int,
+  luck: Dice,
 }
 
-pub fn Wild.new(disguise: Sponge, edit luck: Dice) -> Wild {
+pub fn Wild.new(disguise: Sponge, seed: Int) -> Wild {
   Sponge { id, at, radius, hue, shape, .. } = disguise
-  heading = luck.between(0, tau)
-  Wild { body: Frogfish { id, at, radius, shape, heading, hue, old_hue: hue } }
+  var luck = Dice(seed)
+  body = Frogfish { id, at, radius, shape, heading: luck.between(0, tau), hue, old_hue: hue }
+  Wild { body, until_peek: nap(edit luck), luck }
 }
+
+fn nap(edit luck: Dice) -> Int { shortest_nap + luck.below(longest_nap - shortest_nap + 1) }
+
+pub fn Wild.is_peeking(self) -> Bool { @until_peek <= 0 }
 
 pub fn Wild.is_hidden(self) -> Bool { @finder is none }
 
@@ -51,6 +65,11 @@ fn Wild.set_off(edit self, edit group: Shoal, reef_size: Vec2) {
 
 // Call this before each of the shoal's ticks.
 pub fn Wild.step(edit self, lumps: [Lump], edit group: Shoal, reef_size: Vec2) {
+  if @is_hidden() {
+    @until_peek -= 1
+    if @until_peek == -peek_ticks { @until_peek = nap(edit @luck) }
+  }
+
   if not @is_exposed() { return }
   @body.age(tick_seconds)
   @ticks_exposed += 1

@@ -1,4 +1,4 @@
-// The frogfish. Tucked up, it's a cluster of lobes like any sponge. As it gets to its feet, those
+// A frogfish. Tucked up, it's a cluster of lobes like any sponge. As it gets to its feet, those
 // melt into a body, and its fins, tail and eyes come out.
 import gpu
 import graphics { RenderPass }
@@ -6,6 +6,8 @@ import shading {
   Quad, Rgb, Rgba, Vec2, Vec3, cos, direction, mix, rgb, saturate, sin, smoothstep, vec2, vec3,
 }
 import ../life/frogfish { Frogfish }
+import ../life/round { Tell }
+import ../life/wild
 import ./hide { Hide, lobe_count }
 import ./sponges
 import ./water { Water }
@@ -22,16 +24,21 @@ const walking_lobes: [Vec3; lobe_count] = [
 ]
 
 // `showing` goes from 0.0 in full disguise to 1.0 on its feet, and `gape` to 1.0 in a strike.
-data Figure { body: Hide, forward: Vec2, stride: F32, showing: F32, gape: F32, lure: F32 }
+// The shapes below are those of the viewer's own, and are scaled by `size`.
+data Figure { body: Hide, forward: Vec2, size: F32, stride: F32, showing: F32, gape: F32, lure: F32 }
 
-fn Figure.new(hunter: Frogfish) -> Figure {
+fn Figure.new(hunter: Frogfish, reef_size: Vec2) -> Figure {
+  // A wide window shows past the reef's edge, where one that's leaving dwindles into the deep.
+  beyond = (hunter.at - hunter.at.max(Vec2.zero()).min(reef_size)).length()
+  size = hunter.radius / frogfish.radius * (1 - smoothstep(3, wild.offing, beyond) * 0.95)
+
   showing = max(hunter.sprawl, (1 - hunter.blended_in()).powi(2) * 0.85)
   forward = direction(hunter.heading + sin(hunter.stride) * 0.13 * hunter.sprawl)
   gape = smoothstep(0, 0.06, hunter.since_strike) * smoothstep(0.75, 0.25, hunter.since_strike)
   swell = 1 + gape * 0.3 + saturate(hunter.digesting / 30) * 0.12
-  var lobes = hide.cluster(44, frogfish.radius)
+  var lobes = hide.cluster(hunter.shape, frogfish.radius)
   for k, walking in walking_lobes {
-    lobe = lobes[k].mix(walking, showing) * swell
+    lobe = lobes[k].mix(walking, showing) * (swell * size)
     lobes[k] = Vec3.of(lobe.xy().rotate(forward), lobe.z)
   }
 
@@ -43,11 +50,15 @@ fn Figure.new(hunter: Frogfish) -> Figure {
     sharpness: mix(4, 1.7, showing),
   }
 
-  Figure { body, forward, stride: hunter.stride, showing, gape, lure: hunter.lure }
+  Figure { body, forward, size, stride: hunter.stride, showing, gape, lure: hunter.lure }
+}
+
+fn Figure.local(self, place: Vec2) -> Vec2 {
+  (place - @body.at).rotate(vec2(@forward.x, -@forward.y)) / @size
 }
 
 fn Figure.color_at(self, place: Vec2, sea: Water) -> Rgba {
-  local = (place - @body.at).rotate(vec2(@forward.x, -@forward.y))
+  local = @local(place)
   side: F32 = if local.y < 0 { -1 } else { 1 }
   mirrored = vec2(local.x, local.y.abs())
   skin = @body.color_at(place, sea, 1 - @showing)
@@ -137,13 +148,46 @@ fn distance_to_line(place: Vec2, start: Vec2, end: Vec2) -> F32 {
   (place - start.mix(end, along)).length()
 }
 
-pub fn draw(edit pass: RenderPass, hunter: Frogfish, sea: Water) {
-  figure = Figure(hunter)
-  sponges.draw_shadows(edit pass, gpu.Buffer.of([figure.body]))
+pub fn draw(edit pass: RenderPass, hunters: [Frogfish], sea: Water) {
+  figures = hunters.map(hunter => Figure(hunter, sea.reef_size))
+  sponges.draw_shadows(edit pass, gpu.Buffer.of(figures.map(figure => figure.body)))
   pass.draw_quads(
-    gpu.Buffer.of([figure]),
+    gpu.Buffer.of(figures),
     :premultiplied,
-    one => Quad.square(one.body.at, 10),
+    one => Quad.square(one.body.at, 10 * one.size),
+    (pixel, one) => one.color_at(pixel.position_2d(), sea),
+  )
+}
+
+// ## Tells
+
+// `peek` is 1.0 while its eyes are open, and otherwise 0.0.
+data Giveaway { figure: Figure, peek: F32 }
+
+// These eyes are far larger and whiter than a sponge's openings, so that they show on a phone.
+fn staring_eye(place: Vec2, sea: Water) -> Rgba {
+  offset = place - vec2(1.1, 1.6)
+  pupil = sea.coverage((offset - vec2(0.3, 0)).length() - 0.62)
+  white = sea.coverage(offset.length() - 1.35) * (1 - pupil)
+  premultiplied((rgb(4, 3.4, 3.2) * white).with_alpha(sea.coverage(offset.length() - 1.65)))
+}
+
+fn Giveaway.color_at(self, place: Vec2, sea: Water) -> Rgba {
+  local = @figure.local(place)
+  over(@figure.fishing_rod(local, sea), staring_eye(vec2(local.x, local.y.abs()), sea) * @peek)
+}
+
+// A hidden one has already been drawn, as a sponge. This only adds its eyes and its lure.
+pub fn draw_tells(edit pass: RenderPass, tells: [Tell], sea: Water) {
+  giveaways = tells.map(tell => Giveaway {
+    figure: Figure(tell.body, sea.reef_size),
+    peek: if tell.is_peeking { 1 } else { 0 },
+  })
+
+  pass.draw_quads(
+    gpu.Buffer.of(giveaways),
+    :premultiplied,
+    one => Quad.square(one.figure.body.at, 10 * one.figure.size),
     (pixel, one) => one.color_at(pixel.position_2d(), sea),
   )
 }

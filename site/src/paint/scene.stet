@@ -45,7 +45,8 @@ pub fn Scenery.draw(
     @draw_floor(edit pass, reef, water)
     corals.draw(edit pass, @branches, water)
     sponges.draw(edit pass, reef.sponges, water)
-    hunter.draw(edit pass, reef.hunter, water)
+    if reef.round is some(race) { hunter.draw_tells(edit pass, race.tells(), water) }
+    hunter.draw(edit pass, [reef.hunter] + reef.exposed(), water)
     fishes.draw_shadows(edit pass, reef.shoal.fish)
 
     // What's drawn after this is left unshaded, so that it stands out.

@@ -128,6 +128,54 @@ test "a hidden frogfish gives mine its cover and its color, until U finds it" {
   expect tab.is_visible("Your frogfish looks odd, so far from any sponge.")
 }
 
+// Returns how many frames it takes, and the victim's name.
+fn first_wild_catch(edit reef: Reef) -> (Int, Text) {
+  frames = frames_until(edit reef, now => not now.wild_prey.is_empty())
+  victim = reef.shoal.fish.first_where(one => one.activity is :caught(_)) else panic("none is")
+  (frames, victim.name)
+}
+
+test "the whole reef is shown when a wild frogfish swallows the fish that's being followed" {
+  set_time_limit(12m)
+  (tab, start) = open_race()
+  var reef = copy start
+  (frames, victim) = first_wild_catch(edit reef)
+  tab.click("Meet the shoal")
+  tab.click(victim)
+  play(tab, 100ms * (frames - 1))
+  expect tab.texts(css(".fish-card h2")) == [victim]
+  play(tab, 100ms)
+  expect tab.count(css(".fish-card")) == 0
+    and latest_line(tab) == "A wild frogfish swallowed {victim}."
+  expect tab.attribute("Find the frogfish", "aria-pressed") == "false"
+  expect not tab.is_visible("Your frogfish is digesting.")
+
+  // A tap hurries it off, and scores nothing.
+  score = score_on(tab)
+  eater = reef.exposed().first_where(one => not one.is_hungry()) else panic("one has eaten")
+  wait(5s)
+  tap_lump(tab, reef, eater.at)
+  expect score_on(tab) == score and latest_line(tab) == "A wild frogfish swallowed {victim}."
+  play(tab, 2s)
+  draw(tab)
+  expect colors_around(tab, eater.at, 1.2).count(is_sponge) <= 1
+}
+
+test "choosing a fish that a wild frogfish has swallowed shows the whole reef, and says so" {
+  set_time_limit(12m)
+  (tab, start) = open_race()
+  var reef = copy start
+  (frames, victim) = first_wild_catch(edit reef)
+  tab.click("Find the frogfish")
+  tab.click("Pause")
+  tab.click("Meet the shoal")
+  wait(100ms * (frames + 10))
+  tab.click(victim)
+  expect tab.is_visible("A wild frogfish has swallowed {victim}.")
+  expect tab.count(css(".fish-card")) == 0
+  expect tab.attribute("Find the frogfish", "aria-pressed") == "false"
+}
+
 // ## The picture
 
 fn tells_on(reef: Reef) -> List<Tell> { reef.round.map(race => race.tells()) else [] }

@@ -99,8 +99,14 @@ pub fn watch(chosen: Subject) { @subject = chosen }
 // The roster may have been open for a while, so the fish may be gone.
 pub fn follow(name: Str) {
   if @world.shoal.survivor(name) is not none { return watch(:fish(name)) }
-  toasts.show("The frogfish has swallowed {name}.")
-  watch(:frogfish)
+  eater = if @world.wild_prey.has(name) { "A wild frogfish" } else { "The frogfish" }
+  toasts.show("{eater} has swallowed {name}.")
+  watch(after_losing(name))
+}
+
+// Once a fish is eaten, the view turns to what ate it, unless that was a wild frogfish.
+fn after_losing(name: Str) -> Subject {
+  if @world.wild_prey.has(name) { :reef } else { :frogfish }
 }
 
 pub fn toggle_frogfish() {
@@ -159,9 +165,7 @@ task play {
 
 fn tick() {
   @world.step(shown: @shot.orientation)
-
-  // Once a fish is eaten, the view turns to what ate it.
-  if @subject is :fish(_) and @followed is none { @subject = :frogfish }
+  if @subject is :fish(name) and @followed is none { @subject = after_losing(name) }
 }
 
 fn aim_camera(seconds: F32) {

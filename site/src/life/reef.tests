@@ -404,7 +404,7 @@ test "a wild frogfish that's unmasked swallows an abandoned leader, and mine has
     == [dot]
   expect not reef.sponges.has(alive) and not reef.exposed()[0].is_hungry()
 
-  expect tally(reef) == (2, 0, 1, 0)
+  expect tally(reef) == (2, 0, 1, 0) and reef.wild_prey == Set.of(["Pip"])
 
   // It waits for 16 seconds, unless it's tapped.
   is_tapped = each(true, false)

@@ -273,3 +273,19 @@ test "the score, the verdict and all six buttons fit a phone, either way up" {
     expect width < 390 or words.all(line => line.y + line.height < 80.0)
   }
 }
+
+test "the field guide explains the race, and opens at its top on a phone, either way up" {
+  set_time_limit(12m)
+  (width, height) = each((390, 800), (800, 390))
+  tab = open_reef(width: width, height: height)
+  tab.click("Field guide")
+  for words in ["Hide wild frogfish", "opens its eyes", "waves a lure", "is a miss", "You win if"] {
+    expect tab.has_text(css("dialog"), words)
+  }
+
+  for part in [css("dialog"), css("dialog h2"), "Back to the reef"] {
+    expect is_inside(tab.bounding_box(part), width, height)
+  }
+
+  expect not tab.overflows_horizontally(css("dialog"))
+}

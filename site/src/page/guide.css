@@ -12,3 +12,6 @@
 .unsure { background: #c9d8d8; scale: 0.45; }
 .stone { background: #fff; }
 b { color: #ffd98a; }
+
+/* The button takes the focus, which would otherwise scroll a short window past the words. */
+footer { position: sticky; bottom: -1.5rem; margin: 0 0 -1.5rem; padding: 0.6rem 0 0.9rem; background: var(--background); }

@@ -39,6 +39,14 @@ pub view Guide(on.close) {
       <b>"Tap"</b>
       " the floor to plant a sponge, a sponge to pull it up, or a fish to follow it and see its grudges."
     </p>
+    <p>
+      <b>"Hide wild frogfish"</b>
+      " starts a race with the shoal. Three of ten new lumps are alive, and have just two tells: each "
+      <b>"opens its eyes"</b>
+      " for a moment every few seconds, and "
+      <b>"waves a lure"</b>
+      " once fish are feeding by it. Tap one to find it, before a pair unmasks it or it swallows a fish. Pulling up one of the seven real sponges is a miss. You win if your finds outnumber the shoal's finds and your misses together."
+    </p>
     <details>
       <summary>"Keys"</summary>
       <shortcuts.Sheet commands={commands.all}/>

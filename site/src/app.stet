@@ -8,6 +8,7 @@ import ./life/grazing
 import ./life/hunting
 import ./life/outing
 import ./life/reef { Reef }
+import ./life/round { Round }
 import ./life/shoal { Shoal }
 import ./life/turf { Turf }
 import ./life/watching
@@ -18,6 +19,7 @@ import ./page/commands
 import ./page/controls { Toolbar }
 import ./page/guide { Guide }
 import ./page/roster { Roster }
+import ./paint/scene { Scenery }
 import ./rules/inspection { Inspection, Nature }
 import ./rules/records { Records }
 import ./rules/society { Society }
@@ -40,6 +42,12 @@ claim never uses Society.new except [Reef.new]
 // Nothing but a real turn looks inside a lump.
 claim never uses Inspection.after except [Society.take_turn]
 claim never uses Nature.unmasked_at except [Inspection.after]
+
+// Only the shoal's lumps and the drawing of eyes and lures may ask which sponges are alive.
+claim never uses Round.lump_at except [Reef.lumps]
+claim never uses Round.tells except [Scenery.draw]
+claim never uses Round.tug except [Reef.uproot, Reef.shoo]
+claim never uses Round.new except [Reef.start_round]
 
 // Only the roster reads a fish's record.
 claim never uses Records.standing except [roster.rows]

@@ -45,3 +45,15 @@ test "it takes the color of the nearest sponge" {
   hunter.live([sponge_at(30, 50, :red), sponge_at(62, 50, :violet)], 6)
   expect hunter.hue == :violet and hunter.hue_change() == 1
 }
+
+test "it walks around another frogfish, which gives it no cover and no color" {
+  other = Frogfish { id: 3, at: vec2(50, 50), hue: :violet }
+  var hunter = Frogfish { at: vec2(25, 50) }
+  hunter.set_off(vec2(62, 50))
+  for _ in 0..12 * 60 {
+    hunter.step([], vec2(160, 100), 1.0 / 60.0, others: [other])
+    expect other.lump().gap_to(hunter.at) > radius - 0.1
+  }
+
+  expect (hunter.at - vec2(62, 50)).length() < 0.6 and hunter.cover == 0 and hunter.hue == :orange
+}

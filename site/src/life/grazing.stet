@@ -121,6 +121,10 @@ pub fn carry_on(edit group: Shoal, id: FishId, lumps: [Lump], edit weed: Turf, s
 
 // A shelter has gone or moved, so those that were grazing by it stop.
 pub fn call_off(edit swimmers: List<Fish>, gone: LumpId) {
+  claim swimmers.size == old swimmers.size and every i, one in swimmers {
+    one.activity == :cruising or identical(one.activity, old swimmers[i].activity)
+  }
+
   for edit one in swimmers {
     if one.activity is :grazing(meal) and meal.shelter == gone { one.activity = :cruising }
   }

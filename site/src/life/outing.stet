@@ -276,6 +276,9 @@ pub fn call_off_blocked(edit group: Shoal, lumps: [Lump]) {
 
 pub fn call_off(edit group: Shoal, target: LumpId) {
   claim every one in group.fish { one.activity != :inspecting(target) }
+  claim group.fish.size == old group.fish.size and every i, one in group.fish {
+    one.activity == :cruising or identical(one.activity, old group.fish[i].activity)
+  }
 
   group.society.call_off(target)
   disband(edit group, target)

@@ -46,6 +46,7 @@ pub type Reef {
   claim every i, sponge in @sponges {
     sponge.id != frogfish.id and every j, other in @sponges { i == j or sponge.id != other.id }
   }
+  claim @round is not some(race) or every sponge in @sponges { not race.is_exposing(sponge.id) }
 
 // `aspect` is the window's width over its height. The reef takes that shape, and keeps its area.
 pub fn Reef.new(seed: Int, aspect: F32) -> Reef {
@@ -97,7 +98,11 @@ pub fn Reef.step(edit self, shown: Orientation = :upright) {
       or any Shoal.lose_track_of(left, _) returned _ { identical(group, left) }
   }
 
-  claim before Shoal.lose_track_of(group, _) { identical(group, old @shoal) }
+  claim before Shoal.lose_track_of(group, _) {
+    identical(group, old @shoal)
+      or any Shoal.lose_track_of(left, _) returned _ { identical(group, left) }
+  }
+
   claim any Shoal.step(group, _, _) returned _ { Shoal.lose called or identical(@shoal, group) }
 
   // What the roster keeps never sways a fish.
@@ -111,7 +116,7 @@ pub fn Reef.step(edit self, shown: Orientation = :upright) {
   hunting.step(edit @hunter, edit @shoal, tick_seconds)
   if edit @round is some(race) {
     race.hunt(edit @shoal)
-    @sponges.retain(sponge => not race.exposed().any(one => one.id == sponge.id))
+    @sponges.retain(sponge => not race.is_exposing(sponge.id))
   }
 
   for event in @shoal.events {
@@ -171,6 +176,10 @@ pub fn Reef.score(self) -> Score? { @round.map(race => race.score()) }
 
 // `seed` decides where the lumps go, and which are alive.
 pub fn Reef.start_round(edit self, seed: Int) {
+  claim @shoal.has_only_forgotten(old @shoal)
+  claim every id: LumpId { id == frogfish.id or @shoal.knows_nothing_of(id) }
+  claim @score() == Score { hidden: 3, yours: 0, shoals: 0, misses: 0 }
+
   for id in 1..=most_sponges { @shoal.lose_track_of(id) }
 
   (@sponges, @round, @turf, @dice) = ([], none, Turf(@size), Dice(seed))
@@ -191,6 +200,8 @@ pub fn Reef.start_round(edit self, seed: Int) {
 // Hurries off a wild frogfish that has already been found. Returns false if there's none at the
 // place.
 pub fn Reef.shoo(edit self, at: Vec2) -> Bool {
+  claim @shoal.has_only_forgotten(old @shoal)
+
   id = @exposed().first_where(one => one.lump().gap_to(at) < 0.5)?.id else return false
   if edit @round is some(race) { _ = race.tug(id, edit @shoal, @size) }
   true
@@ -202,7 +213,8 @@ pub fn Reef.plant(edit self, wanted: Vec2) {
   at = lump.within_reef(wanted, @size)
   if @room_at(at) < elbow_room { fail Refusal.crowded }
   for id in 1..=most_sponges {
-    if @sponges.any(sponge => sponge.id == id) or @exposed().any(one => one.id == id) { continue }
+    if @sponges.any(sponge => sponge.id == id) { continue }
+    if @round is some(race) and race.is_exposing(id) { continue }
     @add_sponge(id, at, @seconds())
     @recount_cover()
     return
@@ -213,6 +225,7 @@ pub fn Reef.plant(edit self, wanted: Vec2) {
 
 // Pulls up the sponge at a place, or finds that it's alive. Returns false if there's none.
 pub fn Reef.uproot(edit self, at: Vec2) -> Bool {
+  claim @shoal.has_only_forgotten(old @shoal)
   claim every sponge in old @sponges {
     @sponges.any(left => left.id == sponge.id) or @shoal.knows_nothing_of(sponge.id)
   }
@@ -227,6 +240,7 @@ pub fn Reef.uproot(edit self, at: Vec2) -> Bool {
 
 fn Reef.add_sponge(edit self, id: LumpId, at: Vec2, planted_at: F32) {
   proved require id != frogfish.id and not @sponges.any(sponge => sponge.id == id)
+  proved require @round is not some(race) or not race.is_exposing(id)
 
   (radius, shape) = (@dice.between(4, 5.4), @dice.between(0, 1000).to_int_clamped(0, 1000))
   @sponges.push(Sponge { id, at, radius, hue: Hue.all[id % Hue.all.size], shape, planted_at })

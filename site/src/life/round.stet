@@ -17,10 +17,25 @@ const wild_count = 3
 // `decoys` has the round's own real sponges, until they're pulled up and their numbers are free.
 pub type Round { wild: List<Wild>, decoys: List<LumpId>, misses: Size = 0 }
   claim @wild.size == 3
+  // Each has a number of its own, which isn't that of the viewer's frogfish.
+  claim every i, one in @wild {
+    one.body.id != frogfish.id
+      and every j, other in @wild { i == j or one.body.id != other.body.id }
+  }
+  // Each is found once at most, so a find is never taken back or counted again.
+  claim every method {
+    every i, was in old @wild { was.is_hidden() or @wild[i].finder == was.finder }
+  }
+  // The score is frozen once none is hidden.
+  claim every method {
+    (old self).score().hidden > 0 or @score() == (old self).score()
+  }
 
 // The lumps are already in place, so nothing about one can depend on whether it's alive.
 pub fn Round.new(lumps: [Sponge], edit luck: Dice) -> Round {
   proved require lumps.size == lump_count
+  proved require every i, one in lumps { one.id == i + 1 }
+  claim result.score() == Score { hidden: 3, yours: 0, shoals: 0, misses: 0 }
 
   var real: List<Sponge> = lumps, alive = List<Wild>()
   for _ in 0..wild_count {
@@ -46,8 +61,14 @@ fn Round.hidden_in(self, id: LumpId) -> Frogfish? {
   @wild.first_where(one => one.is_hidden() and one.body.id == id)?.body
 }
 
+pub fn Round.is_exposing(self, id: LumpId) -> Bool {
+  @wild.any(one => one.is_exposed() and one.body.id == id)
+}
+
 // Those that have been found, and are still on the reef.
 pub fn Round.exposed(self) -> List<Frogfish> {
+  claim every body in result { @is_exposing(body.id) }
+
   @wild.filter(one => one.is_exposed()).map(one => one.body)
 }
 
@@ -64,20 +85,35 @@ pub fn Round.tells(self) -> List<Tell> {
 
 // What the shoal meets, where the reef shows this sponge.
 pub fn Round.lump_at(self, sponge: Sponge) -> Lump {
+  // Only its nature and its lure can differ from the sponge's, and it shows at the eighth pace.
+  claim identical(Lump { ..result, nature: Nature.sponge(), bait: none }, sponge.lump())
+  claim if @hidden_in(sponge.id) is some(body) {
+    identical(result.nature, Nature.frogfish(8)) and (result.bait is none or body.lure > 0.5)
+  } else {
+    identical(result, sponge.lump())
+  }
+
   body = @hidden_in(sponge.id) else return sponge.lump()
   Lump { ..sponge.lump(), nature: Nature.frogfish(last_pace), bait: body.lump().bait }
 }
 
 // The viewer has tugged at a lump. Returns whether that was a find.
 pub fn Round.tug(edit self, id: LumpId, edit group: Shoal, reef_size: Vec2) -> Bool {
+  claim group.has_only_forgotten(old group)
+
+  // A tug at a hidden one is the viewer's find, and one at a decoy is a miss while any is hidden.
+  spec was = (old self).score()
+  spec is_miss = (old @decoys).has(id) and was.hidden > 0
+  claim result == ((old self).hidden_in(id) is not none)
+  claim @score().yours == was.yours + (if result { 1 } else { 0 }) and @score().shoals == was.shoals
+  claim @misses == was.misses + (if is_miss { 1 } else { 0 }) and not @decoys.has(id)
+
   if @decoys.has(id) and @score().hidden > 0 { @misses += 1 }
   @decoys.retain(other => other != id)
 
-  is_find = @hidden_in(id) is not none
-  for edit one in @wild {
-    if one.body.id == id { one.startle(edit group, reef_size) }
-  }
-
+  index = @wild.find_where(one => one.body.id == id) else return false
+  is_find = @wild[index].is_hidden()
+  @wild[index].startle(edit group, reef_size)
   is_find
 }
 

@@ -89,9 +89,26 @@ pub spec fn Shoal.knows_nothing_of(self, subject: LumpId) -> Bool {
     and every id: FishId { @society.belief(id, subject) is none }
 }
 
+// No rating or record has changed, and no fish has a belief that it didn't have before.
+pub spec fn Shoal.has_only_forgotten(self, before: Shoal) -> Bool {
+  are_bonds_kept = every a: FishId {
+    every b: FishId { @society.bond(a, b) == before.society.bond(a, b) }
+  }
+
+  are_bonds_kept and @society.records == before.society.records and every id: FishId {
+    every subject: LumpId {
+      @society.belief(id, subject) is none
+        or @society.belief(id, subject) == before.society.belief(id, subject)
+    }
+  }
+}
+
 // A lump has gone or moved.
 pub fn Shoal.lose_track_of(edit self, gone: LumpId) {
-  claim @knows_nothing_of(gone)
+  claim @knows_nothing_of(gone) and @has_only_forgotten(old self)
+  claim every other: LumpId {
+    not (old self).knows_nothing_of(other) or @knows_nothing_of(other)
+  }
 
   outing.call_off(edit self, gone)
   @society.forget_lump(gone)

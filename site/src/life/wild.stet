@@ -32,6 +32,10 @@ pub type Wild {
   until_peek: Int,
   luck: Dice,
 }
+  // It's found once at most. It doesn't set off until then, and doesn't move until it sets off.
+  claim every method { (old @finder) is none or @finder == old @finder }
+  claim @finder is not none or (@body.goal is none and not @is_gone)
+  claim every method { (old @body.goal) is not none or identical(@body.at, old @body.at) }
 
 pub fn Wild.new(disguise: Sponge, seed: Int) -> Wild {
   Sponge { id, at, radius, hue, shape, .. } = disguise
@@ -57,6 +61,9 @@ pub fn Wild.startle(edit self, edit group: Shoal, reef_size: Vec2) {
 
 // It makes for the nearest edge.
 fn Wild.set_off(edit self, edit group: Shoal, reef_size: Vec2) {
+  proved require not @is_hidden()
+  claim @body.goal is not none and group.knows_nothing_of(@body.id)
+
   (at, far) = (@body.at, reef_size + vec2(offing, offing))
   exits = [vec2(-offing, at.y), vec2(far.x, at.y), vec2(at.x, -offing), vec2(at.x, far.y)]
   @body.set_off(exits.min_by(exit => (exit - at).length()) else panic("there are four exits"))
@@ -87,6 +94,8 @@ pub fn Wild.step(edit self, lumps: [Lump], edit group: Shoal, reef_size: Vec2) {
 
 // Call this after each of the shoal's ticks.
 pub fn Wild.hunt(edit self, edit group: Shoal) {
+  claim Shoal.lose called or identical(group, old group)
+
   // Its number may since have gone to a sponge.
   if @is_gone { return }
   hunting.step(edit @body, edit group, tick_seconds)

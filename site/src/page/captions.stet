@@ -30,10 +30,14 @@ pub view Masthead() {
 
 view Scoreboard(score: Score) {
   <p class="score" role="status">
-    <span>"Hidden {score.hidden}, you {score.yours}, shoal {score.shoals}, misses {score.misses}"</span>
+    <span>
+      "Hidden {score.hidden}, you {score.yours}, shoal {score.shoals}, misses {score.misses}"
+    </span>
     if score.winner() is some(side) {
       " "
-      <b>if side == :viewer { "You win." } else { "The shoal wins." }</b>
+      <b>
+        if side == :viewer { "You win." } else { "The shoal wins." }
+      </b>
     }
   </p>
 }

@@ -25,7 +25,15 @@ const walking_lobes: [Vec3; lobe_count] = [
 
 // `showing` goes from 0.0 in full disguise to 1.0 on its feet, and `gape` to 1.0 in a strike.
 // The shapes below are those of the viewer's own, and are scaled by `size`.
-data Figure { body: Hide, forward: Vec2, size: F32, stride: F32, showing: F32, gape: F32, lure: F32 }
+data Figure {
+  body: Hide,
+  forward: Vec2,
+  size: F32,
+  stride: F32,
+  showing: F32,
+  gape: F32,
+  lure: F32,
+}
 
 fn Figure.new(hunter: Frogfish, reef_size: Vec2) -> Figure {
   // A wide window shows past the reef's edge, where one that's leaving dwindles into the deep.

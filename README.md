@@ -110,24 +110,38 @@ That the list has every lump, that the fish is where it bites, and that fish do 
 only tested.
 
 **Nothing tells a hidden frogfish from a sponge, but its eyes, its lure and the fish that go for
-that.**
+that.** The reef lists it as a sponge, so the same code names it and draws it. Which sponges are
+alive is private to round.stet, and the compiler refuses any call that asks, except to list the
+shoal's lumps, to draw eyes and lures, or to pull one up. It's proved that a hidden one never moves,
+that its lump differs from the sponge's only in its lure and in showing at the eighth pace, and that
+the painter only hears of it while its eyes are open or its lure is out. These are only tested: that
+a round goes just as it would with ten real sponges until a lure comes out or one is found, that no
+place, color or size is alive more often than another, and when and how the eyes open.
 
-**Each wild frogfish is found once at most, so hidden, yours and the shoal's add up to three.**
+**Each wild frogfish is found once at most, so hidden, yours and the shoal's add up to three.** This
+is proved, and so is that the score is frozen once none is hidden, and who has then won. It's proved
+that pulling at a lump is your find just if it's hidden, and a miss just if it's on the round's list
+of real sponges while any is hidden. These are only tested: that the list starts as the seven, that
+a tap pulls at the right lump, when the shoal scores, that the heading shows the score, and that a
+found one waits 16 seconds and is gone within a minute.
 
 **Starting a round, a find of yours and a miss never change a rating or a record, or give any fish a
-verdict.**
+verdict.** This is proved, as is that a new round leaves no verdict, pair or grazer at any lump but
+your frogfish.
 
 **Where the proofs stop.** They take the code's own measure of distance on trust. Nor do they rule
 out code that puts back an earlier copy of the society. So site/src/life/whole_reef.tests runs whole
-reefs under a viewer who plants, uproots and leads at random. At every tick it traces each belief to
-its source, checks each rating, pair and bite, and checks that a finished inspection is remembered.
+reefs under a viewer who plants, uproots, leads and starts rounds at random. At every tick it traces
+each belief to its source, checks each rating, pair and bite, and checks that a finished inspection
+is remembered. In a race it also keeps a score of its own.
 
 The proofs are about calls that return. Motion, courage, most of hunting, the sponges' names, the
 tags, the turning of the reef, the page and the picture are only tested. site/src/app.tests looks in
 the picture for weed, sand, sponges, corals, each kind of fish, threads, grudges, beads, stepping
-stones, and the frogfish with its lure and its strike. Those tests follow one seeded story, so a
-change to the simulation can upset them. Sparks and dust are only tested for where they're put, and
-starfish not at all. The frame rate hasn't been measured on a real GPU.
+stones, and the frogfish with its lure and its strike, and site/src/race.tests for a wild one's
+eyes, lure and walk. Those tests follow one seeded story, so a change to the simulation can upset
+them. Sparks and dust are only tested for where they're put, and starfish not at all. The frame rate
+hasn't been measured on a real GPU.
 
 ## Where the brief was silent
 
@@ -149,11 +163,20 @@ starfish not at all. The frame rate hasn't been measured on a real GPU.
 - A fish that changes its mind while it's still fleeing teaches nobody until it has calmed down.
 - Sponges that share a color are "left", "middle" and "right", or "upper", "middle" and "lower" if
   their centers are spread more in height than in width. That goes by the window, and a tie goes by
-  the other direction. The frogfish doesn't count. A line in the journal keeps the words it had.
+  the other direction. A frogfish only counts if it's wild and hidden. A line in the journal keeps
+  the words it had.
 - A pair's name tag shows once both have reached their lanes. It's hidden while it would overlap the
   heading, the buttons, the journal or the card.
 - The roster shows the shoal as it was when it was opened. Choosing a fish that has been eaten since
-  says so, and turns to the frogfish. A fish that's caught keeps its row until the newcomer arrives.
+  says so, and turns to the frogfish, or to the whole reef if a wild one ate it. A fish that's
+  caught keeps its row until the newcomer arrives.
+- A found frogfish that's still waiting shows to a pair from the second pace. It goes on hunting, so
+  it may yet take a grazer that trusts it, which scores nothing more.
+- A found frogfish makes for the nearest edge, and clambers over whatever hems it in. A tap on one
+  that's already walking does nothing, and U passes over it. Yours walks around it.
+- A round's lumps stand at least 28 from the reef's ends and 21 from its sides, so that a phone's
+  heading and journal don't cover their eyes. There are two of each color.
+- The heading tells of your frogfish's cover as soon as a sponge comes or goes, even during a pause.
 - The reef takes the window's shape when the page loads, and opens two minutes into its story. It
   starts paused for anyone who has asked for reduced motion.
 - Whenever turning the reef a quarter would show it larger, it's shown turned clockwise, and its
@@ -164,8 +187,8 @@ starfish not at all. The frame rate hasn't been measured on a real GPU.
 
 | In site/src | |
 |-|-|
-| rules/ | Trust, records, inspections and beliefs, with their claims. Start with society.stet |
-| life/ | The simulation, on the CPU. Start with reef.stet |
+| rules/ | Trust, records, inspections, beliefs and the score, with their claims. Start with society.stet |
+| life/ | The simulation, on the CPU. Start with reef.stet, and for the race round.stet |
 | paint/ | The shaders. Start with scene.stet |
 | page/ | The journal, the fish's card, the roster, the guide and the keys |
 | lens.stet | Which part of the reef the window shows, and which way up |

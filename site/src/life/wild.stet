@@ -35,7 +35,9 @@ pub type Wild {
   // It's found once at most. It doesn't set off until then, and doesn't move until it sets off.
   claim every method { (old @finder) is none or @finder == old @finder }
   claim @finder is not none or (@body.goal is none and not @is_gone)
-  claim every method { (old @body.goal) is not none or identical(@body.at, old @body.at) }
+  claim every method {
+    (old @body.goal) is not none or identical(@body.at, old @body.at)
+  }
 
 pub fn Wild.new(disguise: Sponge, seed: Int) -> Wild {
   Sponge { id, at, radius, hue, shape, .. } = disguise

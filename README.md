@@ -10,6 +10,7 @@ of sand spread around the lumps that they judge harmless. Sometimes they judge w
   Left to itself, it hunts on its own.
 - **Tap** the floor to plant a sponge, or a sponge to pull it up.
 - **Tap a fish** to follow it, and see whom it trusts, whom it resents and what it believes.
+- **Hold** a press on open floor, or press C, to drop a crumb for the fish.
 - **Hide wild frogfish**, or press W, to race the shoal to find three of them among ten new lumps.
 - The other buttons find your frogfish, list the shoal, pause, hurry, and open a field guide with
   the keys.
@@ -31,7 +32,23 @@ You find one by trying to pull it up, and the shoal finds one when a pair unmask
 a fish. Pulling up one of the round's seven sponges is a miss. A found one drops its disguise, and
 sets off at once if you found it, or else after 16 seconds or at a tap. It's off the reef within a
 minute, and holds one of the 15 places for sponges until then. When none is hidden the score
-freezes, and you win if your finds outnumber the shoal's finds and your misses together.
+freezes, and you win if your finds outnumber the shoal's finds and your misses together. The
+hint then says how to race again.
+
+## Crumbs
+
+A press that's held on open floor for half a second, without dragging, drops a crumb there, or at
+the nearest place on the reef if it's beyond the edge. One that's held on a lump or a fish is still
+a tap. C drops a crumb at the middle of the window, unless a lump is there. Both work in a pause.
+
+A crumb tempts cruising and grazing fish within 19 of it, hungry or not, and each goes for the
+nearest that tempts it. The first to get there eats it, which fills its belly. **A crumb doesn't
+tempt a fish if it's within 9 of a lump that the fish hasn't judged harmless,** since no fish feeds
+there.
+
+A crumb stays where it fell, and dissolves after 20 seconds of the reef's time. There are five at
+most, and a sixth replaces the oldest. One is lost when a lump is planted on it or walks over it,
+and a new round clears them all. Crumbs take none of the places for sponges, and never score.
 
 ## The rules
 
@@ -128,6 +145,12 @@ found one waits 16 seconds and is gone within a minute.
 **Starting a round, a find of yours and a miss never change a rating or a record, or give any fish a
 verdict.** This is proved, as is that a new round leaves no verdict, pair or grazer at any lump but
 your frogfish.
+
+**Each crumb is eaten once at most, by one fish that has really swum to it.**
+
+**Dropping or eating a crumb never changes a rating or a record, or breaks up a pair.**
+
+**Until a crumb is dropped, the reef's story is just as it was before there were crumbs.**
 
 **Where the proofs stop.** They take the code's own measure of distance on trust. Nor do they rule
 out code that puts back an earlier copy of the society. So site/src/life/whole_reef.tests runs whole

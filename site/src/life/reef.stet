@@ -5,6 +5,7 @@ import ../rules/ids { FishId, LumpId, most_lumps }
 import ../rules/records { Records }
 import ../rules/score { Score }
 import ./clock { tick_seconds, ticks_per_second }
+import ./crumbs
 import ./dice { Dice }
 import ./frogfish { Frogfish }
 import ./hunting
@@ -182,6 +183,7 @@ pub fn Reef.start_round(edit self, seed: Int) {
 
   for id in 1..=most_sponges { @shoal.lose_track_of(id) }
 
+  @shoal.crumbs.clear()
   (@sponges, @round, @turf, @dice) = ([], none, Turf(@size), Dice(seed))
 
   // On a phone, the heading and the journal cover the reef's ends, and would hide a lump's eyes.
@@ -207,6 +209,16 @@ pub fn Reef.shoo(edit self, at: Vec2) -> Bool {
   true
 }
 
+// ## Crumbs
+
+// Returns false if there's a lump in the way.
+pub fn Reef.drop_crumb(edit self, wanted: Vec2) -> Bool {
+  at = wanted.max(Vec2.zero()).min(@size)
+  if not crumbs.has_room(at, @lumps()) { return false }
+  @shoal.crumbs.drop(at, @shoal.ticks)
+  true
+}
+
 // ## Sponges
 
 pub fn Reef.plant(edit self, wanted: Vec2) {
@@ -217,6 +229,7 @@ pub fn Reef.plant(edit self, wanted: Vec2) {
     if @round is some(race) and race.is_exposing(id) { continue }
     @add_sponge(id, at, @seconds())
     @recount_cover()
+    @shoal.crumbs.spoil(@lumps(), @shoal.ticks)
     return
   }
 

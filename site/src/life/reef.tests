@@ -10,6 +10,21 @@ fn bare_reef() -> Reef {
   reef
 }
 
+// The frogfish stays in its corner, and no fish is near the reef's middle.
+pub fn quiet_reef() -> Reef {
+  var reef = bare_reef()
+  reef.hunter.patience = 999
+  banish_fish(edit reef)
+  reef
+}
+
+// Puts all the fish but these along the reef's left end.
+pub fn banish_fish(edit reef: Reef, sparing: [Int] = []) {
+  for edit one in reef.shoal.fish {
+    if not sparing.has(one.id) { one.at = vec2(8, F32(6 + one.id * 3)) }
+  }
+}
+
 test "a reef of any shape starts with sponges that don't touch" (seed: u8, shape: u8) {
   reef = Reef(seed, F32(shape) / 50)
   expect reef.sponges.size == first_sponges

@@ -3,6 +3,7 @@ import shading { Vec2, direction, noise, vec2 }
 import ../rules/ids { FishId, LumpId, shoal_size }
 import ../rules/society { Society }
 import ./clock { tick_seconds, ticks_per_second }
+import ./crumbs { Crumbs }
 import ./dice { Dice }
 import ./event { Event }
 import ./fish { Fish, Gulp, Urge }
@@ -26,6 +27,7 @@ pub data Shoal {
   reef_size: Vec2,
   luck: Dice,
   outings: Map<LumpId, Outing> = Map(),
+  crumbs: Crumbs = Crumbs(),
   events: List<Event> = [],
   births: Size = shoal_size,
   ticks: Size = 0,
@@ -60,6 +62,8 @@ pub fn Shoal.step(edit self, given: [Lump], edit weed: Turf) {
     @fish[id].swim(urge, tick_seconds)
     if @fish[id].uneaten() == 0 { @welcome_newcomer(id) }
   }
+
+  @crumbs.spoil(lumps, @ticks)
 }
 
 // The fish with this name, unless it has been caught. A name is never used twice.

@@ -20,6 +20,8 @@ pub fn Crumbs.drop(edit self, at: Vec2, now: Size) {
   @dropped += 1
 }
 
+pub fn Crumbs.eat(edit self, eaten: Crumb) { @lying.retain(crumb => crumb.number != eaten.number) }
+
 // Takes away those that have dissolved by now, and those that are under a lump.
 pub fn Crumbs.spoil(edit self, lumps: [Lump], now: Size) {
   @lying.retain(crumb => now - crumb.dropped_at < lifetime_ticks and has_room(crumb.at, lumps))

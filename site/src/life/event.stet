@@ -8,5 +8,6 @@ pub type Event =
   | concluded(LumpId, Inspection)
   | learned(watcher: FishId, reactor: FishId, verdict: Verdict)
   | bit(FishId, Vec2)
+  | ate_crumb(FishId, Vec2)
   | caught(victim: FishId, killer: LumpId)
   | joined(FishId)

@@ -3,6 +3,7 @@ import math { tau }
 import shading { Vec2, clamp, direction, modulo }
 import extra/space
 import ../rules/ids { FishId, LumpId }
+import ./crumbs { Crumb }
 import ./dice { Dice }
 import ./lump { Lump }
 
@@ -28,7 +29,13 @@ pub data Meal { shelter: LumpId, at: Vec2, spent: F32 = 0, chewed: F32 = 0 }
 pub data Fright { threat: LumpId, from: Vec2, seconds_left: F32 = 1.5 }
 pub data Gulp { throat: Vec2, seconds_left: F32 = gulp_seconds }
 
-pub type Activity = cruising | inspecting(LumpId) | grazing(Meal) | bolting(Fright) | caught(Gulp)
+pub type Activity =
+  | cruising
+  | inspecting(LumpId)
+  | grazing(Meal)
+  | fetching(Crumb)
+  | bolting(Fright)
+  | caught(Gulp)
 
 // `stroke` is how far the tail is through its beat, and `bend` is how hard the body is turning.
 // `belly` runs from 0.0 to 1.0, and `rest` is the seconds until it will inspect again.
@@ -76,6 +83,10 @@ pub fn Fish.reacting_to(self) -> LumpId? {
 }
 
 pub fn Fish.looks_afraid(self) -> Bool { @activity is :bolting(_) }
+
+pub fn Fish.is_fetching(self, crumb: Crumb) -> Bool {
+  @activity is :fetching(wanted) and wanted.number == crumb.number
+}
 
 // An inspector has eyes only for its lump.
 pub fn Fish.is_watchful(self) -> Bool { @activity is not :inspecting(_) | :caught(_) }

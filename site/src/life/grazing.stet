@@ -15,7 +15,7 @@ const chewing_seconds: F32 = 0.9
 const mouthful: F32 = 0.085
 
 // A fish's mouth is this far ahead of its middle.
-const mouth_offset: F32 = 2
+pub const mouth_offset: F32 = 2
 
 spec fn is_safe_to_feed(known: Society, eater: FishId, place: Vec2, lumps: [Lump]) -> Bool {
   is_sheltered = any one in lumps {
@@ -42,7 +42,12 @@ pub fn dares_feed(known: Society, eater: FishId, place: Vec2, lumps: [Lump]) -> 
     known.verdict(eater, other.id) == :harmless and other.gap_to(place) < shelter_distance
   })
 
-  is_trusted_near and not lumps.any(other => {
+  is_trusted_near and not has_doubts(known, eater, place, lumps)
+}
+
+// Whether the place is too near a lump that the fish hasn't judged harmless.
+pub fn has_doubts(known: Society, eater: FishId, place: Vec2, lumps: [Lump]) -> Bool {
+  lumps.any(other => {
     known.verdict(eater, other.id) != :harmless and other.gap_to(place) < wary_distance
   })
 }

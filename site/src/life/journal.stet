@@ -37,6 +37,7 @@ pub fn Journal.record(
       eater = if killer == frogfish.id { "The frogfish" } else { "A wild frogfish" }
       ("{eater} swallowed {shoal[id].name}.", :alarming)
     }
+    :ate_crumb(id, _) => ("{shoal[id].name} ate a crumb.", :plain)
     :joined(id) =>
       ("{shoal[id].name}, a {shoal[id].temperament.label} stranger, is joining the shoal.", :plain)
     else => return

@@ -7,6 +7,7 @@ import ../rules/score { Score }
 import ./clock { tick_seconds, ticks_per_second }
 import ./crumbs
 import ./dice { Dice }
+import ./fetching
 import ./frogfish { Frogfish }
 import ./hunting
 import ./journal { Journal }
@@ -184,6 +185,7 @@ pub fn Reef.start_round(edit self, seed: Int) {
   for id in 1..=most_sponges { @shoal.lose_track_of(id) }
 
   @shoal.crumbs.clear()
+  fetching.call_off(edit @shoal.fish, @shoal.crumbs.lying)
   (@sponges, @round, @turf, @dice) = ([], none, Turf(@size), Dice(seed))
 
   // On a phone, the heading and the journal cover the reef's ends, and would hide a lump's eyes.
@@ -216,6 +218,7 @@ pub fn Reef.drop_crumb(edit self, wanted: Vec2) -> Bool {
   at = wanted.max(Vec2.zero()).min(@size)
   if not crumbs.has_room(at, @lumps()) { return false }
   @shoal.crumbs.drop(at, @shoal.ticks)
+  fetching.call_off(edit @shoal.fish, @shoal.crumbs.lying)
   true
 }
 
@@ -230,6 +233,7 @@ pub fn Reef.plant(edit self, wanted: Vec2) {
     @add_sponge(id, at, @seconds())
     @recount_cover()
     @shoal.crumbs.spoil(@lumps(), @shoal.ticks)
+    fetching.call_off(edit @shoal.fish, @shoal.crumbs.lying)
     return
   }
 

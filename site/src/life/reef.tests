@@ -25,6 +25,16 @@ pub fn banish_fish(edit reef: Reef, sparing: [Int] = []) {
   }
 }
 
+// The fish is half fed, and is cruising at full speed.
+pub fn set_cruising(edit reef: Reef, id: FishId, at: Vec2, heading: F32 = 0) {
+  edit one = reef.shoal.fish[id]
+  (one.at, one.heading, one.velocity) = (at, heading, direction(heading) * 8.5)
+  (one.activity, one.belly) = (:cruising, 0.5)
+}
+
+// For a test in another file to stage a scene.
+pub fn staged_shoal(edit reef: Reef) -> edit Shoal { reef.shoal }
+
 test "a reef of any shape starts with sponges that don't touch" (seed: u8, shape: u8) {
   reef = Reef(seed, F32(shape) / 50)
   expect reef.sponges.size == first_sponges
@@ -325,9 +335,9 @@ fn tally(reef: Reef) -> (Int, Int, Int, Int) {
   (score.hidden, score.yours, score.shoals, score.misses)
 }
 
-const pip = 0
-const kit = 8
-const dot = 12
+pub const pip = 0
+pub const kit = 8
+pub const dot = 12
 
 // Pip has the first turn and Dot the second. In `moves`, "a" advances and "h" holds. The last of
 // them is taken in a real tick.

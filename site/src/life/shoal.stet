@@ -6,6 +6,7 @@ import ./clock { tick_seconds, ticks_per_second }
 import ./crumbs { Crumbs }
 import ./dice { Dice }
 import ./event { Event }
+import ./fetching
 import ./fish { Fish, Gulp, Urge }
 import ./grazing
 import ./lump { Lump }
@@ -64,6 +65,7 @@ pub fn Shoal.step(edit self, given: [Lump], edit weed: Turf) {
   }
 
   @crumbs.spoil(lumps, @ticks)
+  fetching.carry_on(edit self, lumps)
 }
 
 // The fish with this name, unless it has been caught. A name is never used twice.
@@ -170,6 +172,7 @@ fn Shoal.urge(self, me: Fish, lumps: [Lump]) -> Urge {
     :cruising => @cruise(me, lumps)
     :inspecting(target) => outing.urge(self, me, target, lumps)
     :grazing(meal) => grazing.urge(self, me, meal, lumps)
+    :fetching(crumb) => fetching.urge(self, me, crumb, lumps)
     :bolting(fright) => watching.urge(self, me, fright, lumps)
     :caught(gulp) => Urge { wanted: (gulp.throat - me.at) * 6, agility: 30 }
   }

@@ -29,6 +29,7 @@ fn doing(reef: Reef, one: Fish, shown: Orientation) -> Text {
     :cruising => "cruising"
     :inspecting(lump) => "inspecting {journal.lump_name(lump, reef.sponges, shown, exposed)}"
     :grazing(meal) => "grazing by {journal.lump_name(meal.shelter, reef.sponges, shown, exposed)}"
+    :fetching(_) => "going for a crumb"
     :bolting(_) => "bolting"
     :caught(_) => "caught"
   }

@@ -1,6 +1,8 @@
 import shading { Vec2, vec2 }
 import ../life/fish { Meal }
-import ../life/reef { inspect_with_pip_and_dot, with_left_yellow_alive }
+import ../life/reef {
+  inspect_with_pip_and_dot, pip, quiet_reef, set_cruising, with_left_yellow_alive,
+}
 
 // The place is in the pixels of a window of 1280 by 800.
 fn grazing_near(reef: Reef, pixel: Vec2) -> Text {
@@ -34,6 +36,14 @@ test "a fish whose sponge is pulled up while the reef is paused isn't said to gr
   }
 
   panic("no fish is grazing by a sponge")
+}
+
+test "a card says when its fish is going for a crumb" {
+  var reef = quiet_reef()
+  set_cruising(edit reef, pip, vec2(70, 60))
+  expect reef.drop_crumb(vec2(80, 60))
+  reef.step()
+  expect doing(reef, reef.shoal.fish[pip], :upright) == "going for a crumb"
 }
 
 test "a card calls a hidden frogfish a sponge, and a found one a wild frogfish" {

@@ -1,0 +1,77 @@
+// Going for a crumb, which the first fish to get there eats.
+import ../rules/ids { FishId, shoal_size }
+import ./crumbs { Crumb }
+import ./fish { Fish, Urge }
+import ./grazing { mouth_offset }
+import ./lump { Lump }
+import ./shoal { Shoal, wary_distance }
+import ./steering
+
+const tempting_distance: F32 = 19
+const fetching_speed: F32 = 11
+
+// A fish has got there once its mouth is this near.
+const snapping_distance: F32 = 1
+
+// Call this once the fish have swum.
+pub fn carry_on(edit group: Shoal, lumps: [Lump]) {
+  for crumb in copy group.crumbs.lying { serve(edit group, crumb, lumps) }
+  for id in 0..shoal_size { tempt(edit group, id, lumps) }
+}
+
+// If several get there in the same tick, it goes to the nearest.
+fn serve(edit group: Shoal, crumb: Crumb, lumps: [Lump]) {
+  arrivals = group.fish.filter(one => {
+    one.is_fetching(crumb)
+      and mouth_gap(one, crumb) < snapping_distance
+      and not grazing.has_doubts(group.society, one.id, crumb.at, lumps)
+  })
+
+  eater = arrivals.min_by(one => mouth_gap(one, crumb))?.id else return
+  group.crumbs.eat(crumb)
+  group.fish[eater].belly = 1
+  group.events.push(:ate_crumb(eater, crumb.at))
+}
+
+fn mouth_gap(one: Fish, crumb: Crumb) -> F32 {
+  (one.at + one.forward() * mouth_offset - crumb.at).length()
+}
+
+// A fish that has set out isn't put off if a detour takes it a little farther away.
+fn tempt(edit group: Shoal, id: FishId, lumps: [Lump]) {
+  me = group.fish[id]
+  if me.activity is not :cruising | :grazing(_) | :fetching(_) { return }
+  tempting = group.crumbs.lying.filter(crumb => {
+    (me.distance_to(crumb.at) <= tempting_distance or me.is_fetching(crumb))
+      and not grazing.has_doubts(group.society, id, crumb.at, lumps)
+  })
+
+  if tempting.min_by(crumb => me.distance_to(crumb.at)) is some(nearest) {
+    group.fish[id].activity = :fetching(nearest)
+  } else if me.activity is :fetching(_) {
+    group.fish[id].activity = :cruising
+  }
+}
+
+// The viewer may take a crumb away during a pause, and those that were going for it stop at once.
+pub fn call_off(edit swimmers: List<Fish>, lying: [Crumb]) {
+  for edit one in swimmers {
+    if one.activity is :fetching(_) and not lying.any(crumb => one.is_fetching(crumb)) {
+      one.activity = :cruising
+    }
+  }
+}
+
+// It swims over a lump that it trusts, as a pair does. It goes around any other, but closely enough
+// to reach every crumb that it dares to eat.
+pub fn urge(group: Shoal, me: Fish, crumb: Crumb, lumps: [Lump]) -> Urge {
+  toward = (crumb.at - me.at).normalize_or_zero()
+  var wanted = steering.arrive(me.at, crumb.at - toward * mouth_offset, fetching_speed)
+    + steering.give_way(me, group.fish) * 0.5
+  for obstacle in lumps {
+    if group.society.verdict(me.id, obstacle.id) == :harmless { continue }
+    wanted = steering.skirt(wanted, me.at, obstacle, wary_distance - mouth_offset)
+  }
+
+  Urge { wanted, agility: 6, facing: if me.distance_to(crumb.at) < 6 { toward } else { none } }
+}

@@ -3,6 +3,8 @@ import shading { Vec2, vec2 }
 import ../rules/belief { Belief, Source }
 import ../rules/ids { FishId, LumpId, most_lumps, shoal_size }
 import ../rules/score { Score }
+import ./crumbs { Crumb }
+import ./dice { Dice }
 import ./fish { Fish }
 import ./reef { Reef }
 import ./round
@@ -139,6 +141,64 @@ test "the rules hold with sponges packed into any corner, on a reef of any shape
   for _ in 0..60 * 60 { _ = step_by_the_rules(edit reef) }
 }
 
+// A viewer who's busy with crumbs, and drops most of them where some fish will notice.
+type Feeding = by_a_fish(which: u8, x: Offset, y: Offset) | at(Place) | other(Whim)
+
+test "the rules hold while crumbs are dropped, whatever else the viewer does" (
+  seed: u8,
+  is_racing: Bool,
+  feedings: [(Feeding, u8); 16],
+) {
+  set_time_limit(10m)
+  var reef = if is_racing { round.racing(seed) } else { Reef.lived_in(seed, 1.6) }
+  for (feeding, ticks) in feedings {
+    match feeding {
+      :by_a_fish(which, x, y) =>
+        drop_by_the_rules(edit reef, reef.shoal.fish[which % 30].at + vec2(F32(x), F32(y)) * 2)
+      :at(place) => drop_by_the_rules(edit reef, place.on(reef))
+      :other(whim) => meddle_by_the_rules(edit reef, whim)
+    }
+
+    for _ in 0..ticks { _ = step_by_the_rules(edit reef) }
+  }
+}
+
+test "the rules hold through three minutes of crumbs all over the reef, and many are eaten" {
+  set_time_limit(10m)
+  var reef = Reef.lived_in(1, 1.6), luck = Dice(1), eaten = 0, concluded = 0
+  for tick in 0..3 * 60 * 60 {
+    if tick % 60 == 0 {
+      drop_by_the_rules(edit reef, luck.place(vec2(-5, -5), vec2(165, 105)))
+    }
+
+    _ = step_by_the_rules(edit reef)
+    eaten += reef.shoal.events.count(event => event is :ate_crumb(_, _))
+    concluded += reef.shoal.events.count(event => event is :concluded(_, _))
+  }
+
+  expect eaten > 40 and concluded > 10
+}
+
+// A drop adds one crumb unless there's a lump there. It only stops fish that lose their crumb.
+fn drop_by_the_rules(edit reef: Reef, wanted: Vec2) {
+  (before, score) = (copy reef.shoal, reef.score())
+  at = vec2(wanted.x.clamp(0, reef.size.x), wanted.y.clamp(0, reef.size.y))
+  is_free = reef.lumps().all(one => one.gap_to(at) >= 0.5)
+  expect reef.drop_crumb(wanted) == is_free
+
+  all = before.crumbs.lying.map(crumb => crumb.at) + (if is_free { [at] } else { [] })
+  expect crumbs.crumbs_on(reef) == all[max(all.size - 5, 0)..]
+  expect reef.shoal.society == before.society and reef.score() == score
+  for one in before.fish {
+    expect reef.shoal.fish[one.id]
+      == (if has_lost_crumb(one, reef) { Fish { ..one, activity: :cruising } } else { one })
+  }
+}
+
+fn has_lost_crumb(one: Fish, reef: Reef) -> Bool {
+  one.activity is :fetching(crumb) and not reef.shoal.crumbs.lying.has(crumb)
+}
+
 test "the rules hold through five minutes of a frogfish's hunting" {
   set_time_limit(10m)
   var reef = Reef(1, 1.6), lessons = List<Source>()
@@ -185,7 +245,12 @@ fn meddle_by_the_rules(edit reef: Reef, whim: Whim) {
   for one in swimmers {
     is_sent_home = one.activity is :inspecting(target) and gone.has(target)
     is_unsheltered = one.activity is :grazing(meal) and gone.has(meal.shelter)
-    expected = if is_unsheltered { Fish { ..one, activity: :cruising } } else { one }
+    expected = if is_unsheltered or has_lost_crumb(one, reef) {
+      Fish { ..one, activity: :cruising }
+    } else {
+      one
+    }
+
     expect is_sent_home or reef.shoal.fish[one.id] == expected
   }
 
@@ -206,6 +271,7 @@ fn step_by_the_rules(edit reef: Reef) -> List<Source> {
   settled = reef.lumps().filter(one => one.is_still).map(one => one.id)
   reef.step()
   expect_careful_bites(before, reef)
+  expect_fair_crumbs(before, reef)
   expect_fair_ratings(before, reef.shoal)
   expect_inspections_remembered(before, reef.shoal)
   expect_willing_pairs(before, reef.shoal)
@@ -238,6 +304,39 @@ fn expect_careful_bites(before: Shoal, reef: Reef) {
     expect trusted.any(other => other.gap_to(at) < 13)
     expect reef.lumps()
       .all(other => trusted.any(one => one.id == other.id) or other.gap_to(at) >= 9)
+  }
+}
+
+// A crumb only goes if it's 20 seconds old, is under a lump, or is eaten by one fish that swam to
+// it with no doubts about any lump within 9. A catch can change that fish's mind in the same tick.
+fn expect_fair_crumbs(before: Shoal, reef: Reef) {
+  (after, lumps) = (reef.shoal, reef.lumps())
+  fresh = before.crumbs.lying.filter(
+    crumb => after.ticks - crumb.dropped_at < 1200 and lumps.all(one => one.gap_to(crumb.at) >= 0.5)
+  )
+
+  var eaten = List<Crumb>()
+  for event in after.events {
+    :ate_crumb(id, at) = event else continue
+    :fetching(crumb) = before.fish[id].activity else panic("it wasn't going for one")
+    expect crumb.at == at and fresh.has(crumb) and not eaten.has(crumb)
+    expect after.fish[id].distance_to(at) < 3 and after.fish[id].distance_to(before.fish[id].at) < 1
+    expect after.fish[id].belly == 1
+    expect after.events.any(other => other is :caught(_, _))
+      or lumps.all(one => one.gap_to(at) >= 9 or after.society.verdict(id, one.id) == :harmless)
+    eaten.push(crumb)
+  }
+
+  expect after.crumbs.lying == fresh.filter(crumb => not eaten.has(crumb))
+  for one in after.fish {
+    is_fed = after.events.any(
+      event => event is :ate_crumb(id, _) | :bit(id, _) | :joined(id) and id == one.id
+    )
+
+    expect is_fed or one.belly <= before.fish[one.id].belly
+    :fetching(crumb) = one.activity else continue
+    expect after.crumbs.lying.has(crumb)
+    expect one.distance_to(crumb.at) <= 19 or before.fish[one.id].activity == one.activity
   }
 }
 

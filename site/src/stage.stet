@@ -85,6 +85,12 @@ pub fn uproot_by_frogfish() {
   _ = @world.uproot(nearest)
 }
 
+fn drop_crumb(at: Vec2) {
+  if not @world.drop_crumb(at) { toasts.show("There's no room for a crumb just there.") }
+}
+
+pub fn drop_crumb_in_middle() { drop_crumb(@shot.place_at(vec2(0.5, 0.5))) }
+
 pub fn start_round() { @world.start_round(Seeds.next()) }
 
 // `way` is a direction in the window.

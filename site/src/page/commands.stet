@@ -10,6 +10,7 @@ pub type Action =
   | right
   | plant
   | uproot
+  | crumb
   | hide
   | find
   | overview
@@ -29,6 +30,7 @@ pub const all: List<Command<Action>> = [
   Command { id: :right, label: "Walk it right", keys: "right" },
   Command { id: :plant, label: "Plant a sponge ahead of it", keys: "s" },
   Command { id: :uproot, label: "Pull up the sponge nearest it", keys: "u" },
+  Command { id: :crumb, label: "Drop a crumb in the middle of the window", keys: "c" },
   Command { id: :hide, label: "Hide wild frogfish", keys: "w" },
   Command { id: :find, label: "Find the frogfish", keys: "f" },
   Command { id: :overview, label: "Show the whole reef", keys: "escape" },
@@ -46,6 +48,7 @@ pub fn run(action: Action) {
     :right => stage.nudge_frogfish(vec2(1, 0))
     :plant => stage.plant_by_frogfish()
     :uproot => stage.uproot_by_frogfish()
+    :crumb => stage.drop_crumb_in_middle()
     :hide => stage.start_round()
     :find => stage.toggle_frogfish()
     :overview => stage.watch(:reef)

@@ -32,7 +32,7 @@ fn effect_of(event: Event, reef: Reef) -> Effect? {
   (shape, color, seconds): (Shape, Rgb, F32) = match event {
     :hung_back(id) => (:ripple(reef.shoal.fish[id].at, 4.5), spots.alarm, 0.9)
     :bit(_, at) => (:dust(at), rgb(0.75, 0.9, 0.45), 1.3)
-    :ate_crumb(_, at) => (:dust(at), spots.pearl, 1.3)
+    :ate_crumb(_, at) => (:dust(at), spots.crust, 1.3)
     :learned(watcher, reactor, verdict) => (:spark(reactor, watcher), spots.color_of(verdict), 0.55)
     :caught(id, _) => (:ripple(reef.shoal.fish[id].at, watching.sight_distance), spots.alarm, 0.8)
     :joined(_) => return none

@@ -1,6 +1,7 @@
 // Marks on the floor that show what the fish think, and how far each inspector has dared to go.
 import math { tau }
 import shading { direction, smoothstep }
+import ../life/crumbs { Crumb }
 import ../life/frogfish { Frogfish }
 import ../life/lump { Lump }
 import ../life/outing { Outing }
@@ -45,6 +46,18 @@ pub fn trail(hunter: Frogfish) -> List<Spot> {
   })
 
   dots + [Spot { at: goal, color, thickness: 0.14, radius: 1.4, glow: 0.2 }]
+}
+
+// A lumpy morsel, in a ring that makes it easy to find on a small screen.
+pub fn morsel(crumb: Crumb) -> List<Spot> {
+  color = spots.crust
+  lobes = List.filled_by(3, k => Spot {
+    at: crumb.at + direction(F32(crumb.number % 7) + F32(k) * 2.2) * 0.55,
+    color,
+    thickness: 0.55 + F32(k) * 0.15,
+  })
+
+  [Spot { at: crumb.at, color, thickness: 0.13, radius: 2.3, glow: 0.2 }] + lobes
 }
 
 // A bead for each fish, around a lump. They're sorted, so the ring fills clockwise as news spreads.

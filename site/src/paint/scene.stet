@@ -52,6 +52,7 @@ pub fn Scenery.draw(
     // What's drawn after this is left unshaded, so that it stands out.
     pass.fill_with_alpha(:multiply, at => water.sunlight(at.position_2d()).opaque())
     draw_thoughts(edit pass, reef, followed, water)
+    spots.draw(edit pass, reef.shoal.crumbs.lying.flat_map(marks.morsel), water)
     fishes.draw(edit pass, reef.shoal.fish, water)
     spots.draw(edit pass, flourishes.spots(reef), water)
   })

@@ -7,6 +7,7 @@ import ./water { Water }
 
 pub const mint = rgb(0.04, 1.5, 0.6)
 pub const alarm = rgb(3, 0.14, 0.1)
+pub const crust = rgb(3, 0.95, 0.12)
 pub const pearl = rgb(1.5, 1.7, 1.8)
 
 pub table color_of(verdict: Verdict) -> Rgb {

@@ -5,7 +5,7 @@
 
 html, body { margin: 0; height: 100%; overflow: hidden; background: #04222e; }
 main { color: #eefaf6; }
-canvas { position: fixed; inset: 0; width: 100%; height: 100%; touch-action: none; }
+canvas { position: fixed; inset: 0; width: 100%; height: 100%; touch-action: none; -webkit-user-select: none; user-select: none; }
 
 .masthead { position: fixed; top: 1rem; left: 1.25rem; pointer-events: none; text-shadow: 0 1px 6px #001a24; }
 .masthead::before { content: ""; position: absolute; inset: -2.5rem -1.5rem -0.8rem -3rem; z-index: -1; border-radius: 2rem; background: #03202ee0; filter: blur(16px); }

@@ -81,13 +81,31 @@ view ReefCanvas() {
   var pointers = gestures.Pointers.new()
   live alive = if stage.world.round is none { "one of which is a" } else { "some of which are" }
 
+  // A second finger makes it neither a hold nor a tap.
+  fn press(event: PointerEvent) {
+    @pointers.press(event)
+    if @pointers.count() == 1 { stage.hold(event) } else { stage.hold.stop() }
+  }
+
   <canvas
     role="img"
     aria-label="A reef from above, where pairs of little fish inspect sponges, {@alive} frogfish."
     on.mount={stage.show_on(element)}
-    on.pointerdown={if event.button == 0 { @pointers.press(event) }}
-    on.pointermove={if @pointers.move(event) is not none { stage.drag(event) }}
-    on.pointerup={if @pointers.lift(event) { stage.tap(event) }}
-    on.pointercancel={@pointers.cancel(event)}
+    on.pointerdown={if event.button == 0 { press(event) }}
+    on.pointermove={
+      if @pointers.move(event) is not none {
+        stage.hold.stop()
+        stage.drag(event)
+      }
+    }
+    on.pointerup={
+      stage.hold.stop()
+      if @pointers.lift(event) { stage.tap(event) }
+    }
+    on.pointercancel={
+      stage.hold.stop()
+      @pointers.cancel(event)
+    }
+    on.contextmenu={if @pointers.count() > 0 { event.prevent_default() }}
   ></canvas>
 }

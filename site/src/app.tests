@@ -9,9 +9,9 @@ import ./paint/marks
 import ./paint/spots
 import ./paint/threads { Thread }
 import ./probes {
-  color_at, colors_around, drag_to, draw, frames_until, is_clear_of_fish, is_gold, is_in_view,
-  is_mint, is_red, is_sand, is_sponge, is_weed, looks, open_meadow, open_reef, opening, play,
-  play_until, tap,
+  color_at, colors_around, count_lumps, drag_to, draw, frames_until, is_clear_of_fish, is_gold,
+  is_in_view, is_mint, is_red, is_sand, is_sponge, is_weed, looks, open_meadow, open_reef, opening,
+  play, play_until, tap,
 }
 
 with test_tabs
@@ -92,15 +92,6 @@ test "a tap plants a sponge in the weed, and another pulls it up and leaves bare
   tap(tab, place)
   draw(tab)
   expect colors_around(tab, place, 2).all(is_sand)
-}
-
-// A fish's card says how many lumps there are.
-fn count_lumps(tab: BrowserTab, reef: Reef) -> Int {
-  tab.click("Meet the shoal")
-  tab.click(reef.shoal.fish[0].name)
-  words = tab.texts(css(".fish-card p"))[1].words().list()
-  tab.click("Stop following")
-  words[4].to_int() else panic("the card gives no count")
 }
 
 test "only the main button plants a sponge" {

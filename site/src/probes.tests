@@ -62,11 +62,34 @@ pub fn tap(tab: BrowserTab, place: Vec2) {
   tab.pointer_up()
 }
 
+pub fn hold(tab: BrowserTab, place: Vec2, time: Duration = 600ms) {
+  tab.point_at(css("canvas"), F64(place.x) * 5.0, F64(place.y) * 5.0)
+  tab.pointer_down()
+  wait(time)
+  tab.pointer_up()
+}
+
 pub fn drag_to(tab: BrowserTab, place: Vec2, from: Vec2 = vec2(80, 96)) {
   tab.point_at(css("canvas"), F64(from.x) * 5.0, F64(from.y) * 5.0)
   tab.pointer_down()
   tab.point_at(css("canvas"), F64(place.x) * 5.0, F64(place.y) * 5.0)
   tab.pointer_up()
+}
+
+// A fish's card says how many lumps there are.
+pub fn count_lumps(tab: BrowserTab, reef: Reef) -> Int {
+  tab.click("Meet the shoal")
+  tab.click(reef.shoal.fish[0].name)
+  words = tab.texts(css(".fish-card p"))[1].words().list()
+  tab.click("Stop following")
+  words[4].to_int() else panic("the card gives no count")
+}
+
+pub fn roster_on(tab: BrowserTab) -> List<Text> {
+  tab.click("Meet the shoal")
+  cells = tab.texts(css(".roster tbody td"))
+  tab.click("Close")
+  cells
 }
 
 // ## Choosing where to look
@@ -116,6 +139,10 @@ pub fn is_sponge(color: TestColor) -> Bool {
 
 pub fn is_gold(color: TestColor) -> Bool {
   color.r > 190 and color.g > 160 and color.r > color.b + 55
+}
+
+pub fn is_crust(color: TestColor) -> Bool {
+  color.r > 240 and 205 < color.g < 240 and color.b < 140
 }
 
 pub fn is_mint(color: TestColor) -> Bool { color.g > 200 and color.g > color.r + 60 }

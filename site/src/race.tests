@@ -5,8 +5,8 @@ import ./life/frogfish { Frogfish }
 import ./life/reef { Reef }
 import ./life/round { Tell }
 import ./probes {
-  color_at, colors_around, drag_to, draw, is_clear_of_fish, is_sponge, frames_until, open_meadow,
-  open_reef, opening, play, play_until, tap,
+  color_at, colors_around, drag_to, draw, hold, is_clear_of_fish, is_sponge, frames_until,
+  open_meadow, open_reef, opening, play, play_until, roster_on, tap,
 }
 import ./rules/ids { LumpId }
 import ./stage { Seeds }
@@ -35,13 +35,6 @@ fn open_race(width: Int = 800, height: Int = 500) -> (BrowserTab, Reef) {
 fn score_on(tab: BrowserTab) -> List<Text> { tab.texts(css(".score > *")) }
 
 fn latest_line(tab: BrowserTab) -> Text { tab.texts(css(".journal li")).last() else "" }
-
-fn roster_on(tab: BrowserTab) -> List<Text> {
-  tab.click("Meet the shoal")
-  cells = tab.texts(css(".roster tbody td"))
-  tab.click("Close")
-  cells
-}
 
 test "a round starts while the reef is paused, calls off the pairs and leaves the roster" {
   set_time_limit(12m)
@@ -99,10 +92,21 @@ test "taps find the living lumps and miss the others, and the last find settles 
   expect score_on(tab) == ["Hidden 3, you 0, shoal 0, misses 0"]
 }
 
-// A fish may be over part of it, and would take the tap.
-fn tap_lump(tab: BrowserTab, reef: Reef, center: Vec2) {
+test "a press that's held on a hidden frogfish is a find, and drops no crumb" {
+  set_time_limit(12m)
+  (tab, reef) = open_race()
+  alive = round.hidden_on(reef)
+  hold(tab, bare_part(reef, alive[0].at), 1s)
+  expect score_on(tab) == ["Hidden 2, you 1, shoal 0, misses 0"]
+  expect not tab.is_visible("There's no room for a crumb just there.")
+}
+
+fn tap_lump(tab: BrowserTab, reef: Reef, center: Vec2) { tap(tab, bare_part(reef, center)) }
+
+// A fish may be over part of a lump, and would take the tap.
+fn bare_part(reef: Reef, center: Vec2) -> Vec2 {
   places = List.filled_by(8, k => center + direction(F32(k) * 0.785) * 3.5)
-  tap(tab, places.first_where(at => reef.fish_near(at) is none) else panic("fish cover it"))
+  places.first_where(at => reef.fish_near(at) is none) else panic("fish cover it")
 }
 
 test "a hidden frogfish gives mine its cover and its color, until U finds it" {

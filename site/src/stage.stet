@@ -6,12 +6,15 @@ import shading { Vec2, vec2 }
 import widgets/toasts
 import ./lens { Lens }
 import ./life/clock { tick_seconds }
+import ./life/crumbs
 import ./life/reef { Reef, Refusal }
 import ./paint/effects { Effects }
 import ./paint/scene { Scenery }
 import ./rules/ids { FishId }
 
 pub const seed = 1
+
+const hold_time = 500ms
 
 // What the window is showing. A fish goes by its name, since its number passes to a stranger once
 // it's eaten.
@@ -65,12 +68,37 @@ table excuse(refusal: Refusal) -> Str {
   :full    => "The reef is full. Tap a sponge to pull it up."
 }
 
-pub fn tap(event: PointerEvent) {
+// What a pointer is on.
+type Target = fish(name: Text) | frogfish | lump(at: Vec2) | floor(at: Vec2)
+
+fn target_of(event: PointerEvent) -> Target {
   at = place_under(event)
-  if @world.fish_near(at) is some(id) { return follow(@world.shoal.fish[id].name) }
-  if @world.hunter.lump().gap_to(at) < 0.5 { return toggle_frogfish() }
-  if @world.shoo(at) or @world.uproot(at) { return }
-  plant(at)
+  if @world.fish_near(at) is some(id) { return :fish(@world.shoal.fish[id].name) }
+  if @world.hunter.lump().gap_to(at) < 0.5 { return :frogfish }
+  if crumbs.has_room(at, @world.lumps()) { :floor(at) } else { :lump(at) }
+}
+
+// What the latest press landed on, once it has been held. That may since have swum or walked off.
+var held: Target? = none
+
+// Call this as a press begins, and stop it if the press moves or ends.
+pub action hold(event: PointerEvent) {
+  restart if running
+
+  @held = none
+  target = target_of(event)
+  await sleep(hold_time)
+  @held = target
+  if target is :floor(_) { drop_crumb(place_under(event)) }
+}
+
+pub fn tap(event: PointerEvent) {
+  match @held else target_of(event) {
+    :fish(name) => follow(name)
+    :frogfish => toggle_frogfish()
+    :lump(at) => _ = @world.shoo(at) or @world.uproot(at)
+    :floor(at) => if @held is none { plant(at) }
+  }
 }
 
 fn plant(at: Vec2) {

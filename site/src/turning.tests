@@ -5,7 +5,7 @@ import ./life/journal
 import ./life/reef { Reef }
 import ./life/sponge { Sponge }
 import ./page/roster
-import ./probes { draw, is_sponge, open_meadow, open_reef, opening, play, play_until }
+import ./probes { draw, is_crust, is_sponge, open_meadow, open_reef, opening, play, play_until }
 import ./rules/ids { LumpId }
 
 with test_tabs
@@ -86,6 +86,36 @@ test "a phone that's turned shows the reef turned, and it's upright again when t
   tall = reshape(tab, reef, 390, 800)
   draw(tab)
   expect shows_lump(tab, tall, place)
+}
+
+fn shows_crumb_at(tab: BrowserTab, pixel: Vec2) -> Bool {
+  pixels = List.filled_by(8, k => pixel + direction(F32(k) * 0.785) * 2)
+  pixels.count(at => is_crust(tab.color_at(css("canvas"), F64(at.x), F64(at.y)))) >= 3
+}
+
+test "on a phone that's turned, a crumb drops under the finger, or at the edge if that's beyond it" {
+  set_time_limit(12m)
+  tab = open_reef(width: 390, height: 800)
+  reef = opening(width: 390, height: 800)
+  wide = reshape(tab, reef, 800, 390)
+  place = wide.pixel_of(open_meadow(reef))
+  draw(tab)
+  expect not shows_crumb_at(tab, place)
+  hold_finger(tab, place)
+  draw(tab)
+  expect shows_crumb_at(tab, place)
+
+  // The reef now has 100 pixels of open water at each side.
+  _ = reshape(tab, reef, 1000, 390)
+  hold_finger(tab, vec2(20, 200))
+  draw(tab)
+  expect shows_crumb_at(tab, vec2(100, 200)) and not shows_crumb_at(tab, vec2(20, 200))
+}
+
+fn hold_finger(tab: BrowserTab, pixel: Vec2) {
+  tab.finger_down(css("canvas"), F64(pixel.x), F64(pixel.y))
+  wait(600ms)
+  tab.finger_up()
 }
 
 // A tap on the frogfish finds it, so it tells whether the page has it where the test does.

@@ -2,7 +2,6 @@
 // one thing changed that the fish could go by.
 import shading { Vec2, vec2 }
 import ../rules/ids { LumpId, most_lumps }
-import ../rules/inspection { Nature }
 import ./frogfish { Frogfish }
 import ./lump { Lump }
 import ./shoal { Shoal }

@@ -7,7 +7,7 @@ html, body { margin: 0; height: 100%; overflow: hidden; background: #04222e; }
 main { color: #eefaf6; }
 canvas { position: fixed; inset: 0; width: 100%; height: 100%; touch-action: none; -webkit-user-select: none; user-select: none; }
 
-.masthead { position: fixed; top: 1rem; left: 1.25rem; pointer-events: none; text-shadow: 0 1px 6px #001a24; }
+.masthead { position: fixed; top: 1rem; left: 1.25rem; max-width: calc(100% - 18.5rem); pointer-events: none; text-shadow: 0 1px 6px #001a24; }
 .masthead::before { content: ""; position: absolute; inset: -2.5rem -1.5rem -0.8rem -3rem; z-index: -1; border-radius: 2rem; background: #03202ee0; filter: blur(16px); }
 .masthead h1 { margin: 0; font-size: 1.7rem; font-style: italic; font-weight: 500; }
 
@@ -16,6 +16,7 @@ canvas { position: fixed; inset: 0; width: 100%; height: 100%; touch-action: non
 
 .masthead p { margin: 0.1rem 0 0; font-size: 0.9rem; }
 .masthead .hint { color: #b5dcd6; font-size: 0.82rem; }
+.masthead .hint span { white-space: nowrap; }
 .masthead .score span { margin-right: 0.3em; font-weight: 600; }
 .masthead b { color: #ffd98a; font-weight: 600; }
 
@@ -39,7 +40,7 @@ dialog.guide { width: min(36rem, 100% - 2rem); max-width: none; }
 .toolbar button[aria-pressed="true"] { color: #04222e; background: #ffd98a; }
 
 @media (max-width: 640px) {
-  .masthead { top: 0.6rem; left: 0.8rem; right: 0.8rem; }
+  .masthead { top: 0.6rem; left: 0.8rem; right: 0.8rem; max-width: none; }
   .masthead h1 { font-size: 1.35rem; }
   .masthead p, .masthead .hint { font-size: 0.78rem; }
   .toolbar { inset: auto auto 0.5rem 50%; translate: -50% 0; }

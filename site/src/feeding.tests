@@ -4,8 +4,8 @@ import test_tabs { BrowserTab, css, wait }
 import ./life/fish { Fish }
 import ./life/reef { Reef }
 import ./probes {
-  colors_around, count_lumps, draw, hold, is_crust, open_meadow, open_reef, opening, play,
-  play_until, roster_on, tap,
+  colors_around, count_lumps, draw, hold, is_crust, is_inside, open_meadow, open_reef, opening,
+  play, play_until, roster_on, tap,
 }
 import ./life/lump
 
@@ -190,4 +190,23 @@ fn is_neglected(reef: Reef, place: Vec2) -> Bool {
   if not later.drop_crumb(place) { return false }
   for _ in 1..20 * 60 { later.step() }
   not later.shoal.crumbs.lying.is_empty()
+}
+
+test "the hint and the guide tell of crumbs, and the heading is clear of the buttons on a phone" {
+  set_time_limit(12m)
+  tab = open_reef(width: 390, height: 800)
+  expect tab.texts(css(".hint"))
+    == ["Drag to walk it. Tap to plant a sponge, or to follow a fish. Hold to drop a crumb."]
+  for (width, height) in [(390, 800), (800, 390), (320, 568), (667, 375), (641, 360)] {
+    tab.resize(width, height)
+    wait(200ms)
+    heading = tab.bounding_box(css(".masthead"))
+    expect is_inside(heading, width, height) and not tab.overflows_horizontally(css(".hint"))
+    expect not heading.overlaps(tab.bounding_box(css(".toolbar")))
+  }
+
+  tab.click("Field guide")
+  expect tab.has_text(css("dialog"), "Hold a press on open floor to drop a crumb.")
+  tab.click("Keys")
+  expect tab.has_text(css("dialog"), "Drop a crumb in the middle of the window")
 }

@@ -1,6 +1,6 @@
 // Helpers for the tests of the page.
 import shading { Vec2, direction, vec2 }
-import test_tabs { BrowserTab, TestColor, css, open_blank_tab, wait }
+import test_tabs { BoundingBox, BrowserTab, TestColor, css, open_blank_tab, wait }
 import ./life/fish { Temperament }
 import ./life/reef { Reef }
 import ./stage
@@ -90,6 +90,13 @@ pub fn roster_on(tab: BrowserTab) -> List<Text> {
   cells = tab.texts(css(".roster tbody td"))
   tab.click("Close")
   cells
+}
+
+pub fn is_inside(box: BoundingBox, width: Int, height: Int) -> Bool {
+  box.x >= 0.0
+    and box.y >= 0.0
+    and box.x + box.width <= F64(width)
+    and box.y + box.height <= F64(height)
 }
 
 // ## Choosing where to look

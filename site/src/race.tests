@@ -1,12 +1,12 @@
 // The race to find wild frogfish, as it's played on the page.
 import shading { Vec2, direction, vec2 }
-import test_tabs { BoundingBox, BrowserTab, TestColor, css, wait }
+import test_tabs { BrowserTab, TestColor, css, wait }
 import ./life/frogfish { Frogfish }
 import ./life/reef { Reef }
 import ./life/round { Tell }
 import ./probes {
-  color_at, colors_around, drag_to, draw, hold, is_clear_of_fish, is_sponge, frames_until,
-  open_meadow, open_reef, opening, play, play_until, roster_on, tap,
+  color_at, colors_around, drag_to, draw, hold, is_clear_of_fish, is_inside, is_sponge,
+  frames_until, open_meadow, open_reef, opening, play, play_until, roster_on, tap,
 }
 import ./rules/ids { LumpId }
 import ./stage { Seeds }
@@ -92,13 +92,22 @@ test "taps find the living lumps and miss the others, and the last find settles 
   expect score_on(tab) == ["Hidden 3, you 0, shoal 0, misses 0"]
 }
 
-test "a press that's held on a hidden frogfish is a find, and drops no crumb" {
+test "a press that's held on a hidden frogfish is a find, and the last find changes the hint" {
   set_time_limit(12m)
   (tab, reef) = open_race()
   alive = round.hidden_on(reef)
   hold(tab, bare_part(reef, alive[0].at), 1s)
   expect score_on(tab) == ["Hidden 2, you 1, shoal 0, misses 0"]
   expect not tab.is_visible("There's no room for a crumb just there.")
+
+  for one in alive[1..] {
+    expect tab.texts(css(".hint")) == ["Tap the lumps that are alive."]
+    tap_lump(tab, reef, one.at)
+  }
+
+  expect tab.texts(css(".hint")) == ["Hide wild frogfish to race again."]
+  tab.press("w")
+  expect tab.texts(css(".hint")) == ["Tap the lumps that are alive."]
 }
 
 fn tap_lump(tab: BrowserTab, reef: Reef, center: Vec2) { tap(tab, bare_part(reef, center)) }
@@ -251,13 +260,6 @@ test "a hidden frogfish that's trusted dangles a lure, and is drawn walking off 
 
 fn walker(reef: Reef, id: LumpId) -> Frogfish {
   reef.exposed().first_where(one => one.id == id) else panic("it has gone")
-}
-
-fn is_inside(box: BoundingBox, width: Int, height: Int) -> Bool {
-  box.x >= 0.0
-    and box.y >= 0.0
-    and box.x + box.width <= F64(width)
-    and box.y + box.height <= F64(height)
 }
 
 test "the score, the verdict and all six buttons fit a phone, either way up" {

@@ -18,11 +18,16 @@ pub view Masthead() {
     } else if @score is some(score) {
       <p>"Your frogfish {@status}."</p>
       <Scoreboard score={score}/>
-      <p class="hint"><b>"Tap"</b>" the lumps that are alive."</p>
+      if score.hidden > 0 {
+        <p class="hint"><b>"Tap"</b>" the lumps that are alive."</p>
+      } else {
+        <p class="hint"><b>"Hide wild frogfish"</b>" to race again."</p>
+      }
     } else {
       <p>"One of these sponges is a frogfish. It {@status}."</p>
       <p class="hint">
-        <b>"Drag"</b>" to walk it. "<b>"Tap"</b>" to plant a sponge, or to follow a fish."
+        <b>"Drag"</b>" to walk it. "<b>"Tap"</b>" to plant a sponge, or to follow a fish. "
+        <span><b>"Hold"</b>" to drop a crumb."</span>
       </p>
     }
   </header>

@@ -40,6 +40,10 @@ pub view Guide(on.close) {
       " the floor to plant a sponge, a sponge to pull it up, or a fish to follow it and see its grudges."
     </p>
     <p>
+      <b>"Hold"</b>
+      " a press on open floor to drop a crumb. Fish nearby will go for it, unless it's by a lump that they don't trust, and the first there eats it. A crumb dissolves after 20 seconds, and there are five at most."
+    </p>
+    <p>
       <b>"Hide wild frogfish"</b>
       " starts a race with the shoal. Three of ten new lumps are alive, and have just two tells: each "
       <b>"opens its eyes"</b>

@@ -1,6 +1,6 @@
 // Marks on the floor that show what the fish think, and how far each inspector has dared to go.
 import math { tau }
-import shading { direction, smoothstep }
+import shading { black, direction, smoothstep }
 import ../life/crumbs { Crumb }
 import ../life/frogfish { Frogfish }
 import ../life/lump { Lump }
@@ -48,7 +48,7 @@ pub fn trail(hunter: Frogfish) -> List<Spot> {
   dots + [Spot { at: goal, color, thickness: 0.14, radius: 1.4, glow: 0.2 }]
 }
 
-// A lumpy morsel, in a ring that makes it easy to find on a small screen.
+// A lumpy morsel, ringed and set on a shadow, so that it's easy to find on a phone, even on sand.
 pub fn morsel(crumb: Crumb) -> List<Spot> {
   color = spots.crust
   lobes = List.filled_by(3, k => Spot {
@@ -57,7 +57,8 @@ pub fn morsel(crumb: Crumb) -> List<Spot> {
     thickness: 0.55 + F32(k) * 0.15,
   })
 
-  [Spot { at: crumb.at, color, thickness: 0.13, radius: 2.3, glow: 0.2 }] + lobes
+  shadow = Spot { at: crumb.at, color: black, thickness: 2.6, opacity: 0.85 }
+  [shadow, Spot { at: crumb.at, color, thickness: 0.13, radius: 2.3 }] + lobes
 }
 
 // A bead for each fish, around a lump. They're sorted, so the ring fills clockwise as news spreads.

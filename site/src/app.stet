@@ -3,6 +3,8 @@ import browser
 import extra/gestures
 import widgets/shortcuts
 import widgets/toasts
+import ./life/crumbs { Crumbs }
+import ./life/fetching
 import ./life/frogfish { Frogfish }
 import ./life/grazing
 import ./life/hunting
@@ -34,10 +36,15 @@ claim never uses Society.replace_fish except [Shoal.lose]
 claim never uses Society.clear_record except [Shoal.welcome_newcomer]
 claim never uses Shoal.lose except [hunting.step]
 claim never uses Turf.bite except [grazing.carry_on]
+claim never uses Crumbs.eat except [fetching.serve]
+claim never uses Crumbs.drop except [Reef.drop_crumb]
 claim never uses Frogfish.set_off except [Reef.lead_frogfish, Wild.set_off]
 
 // Nobody swaps the society for a blank one, or makes one up.
 claim never uses Society.new except [Reef.new]
+
+// Nor does anyone start the crumbs' numbers again.
+claim never uses Crumbs.new except [Reef.new]
 
 // Nothing but a real turn looks inside a lump.
 claim never uses Inspection.after except [Society.take_turn]

@@ -1,5 +1,6 @@
 // Going for a crumb, which the first fish to get there eats.
 import ../rules/ids { FishId, shoal_size }
+import ../rules/society { Society }
 import ./crumbs { Crumb }
 import ./fish { Fish, Urge }
 import ./grazing { mouth_offset }
@@ -13,14 +14,54 @@ const fetching_speed: F32 = 11
 // A fish has got there once its mouth is this near.
 const snapping_distance: F32 = 1
 
+// No rating, record, belief or pair has changed, and no inspector has been drawn away.
+pub spec fn is_undisturbed(group: Shoal, before: Shoal) -> Bool {
+  identical(group.society, before.society)
+    and identical(group.outings, before.outings)
+    and group.fish.size == before.fish.size
+    and every i, was in before.fish {
+      was.activity is :cruising | :grazing(_) | :fetching(_)
+        or identical(group.fish[i].activity, was.activity)
+    }
+}
+
 // Call this once the fish have swum.
 pub fn carry_on(edit group: Shoal, lumps: [Lump]) {
+  claim is_undisturbed(group, old group)
+
+  // With no crumb, and no fish going for one, nothing happens and no luck is drawn.
+  spec is_idle = (old group.crumbs.lying).is_empty()
+    and every one in old group.fish { one.activity is not :fetching(_) }
+  claim if is_idle { identical(group, old group) }
+
   for crumb in copy group.crumbs.lying { serve(edit group, crumb, lumps) }
   for id in 0..shoal_size { tempt(edit group, id, lumps) }
 }
 
+// It has swum up to the crumb, and has judged every lump within 9 of that harmless.
+spec fn may_eat(known: Society, one: Fish, crumb: Crumb, lumps: [Lump]) -> Bool {
+  one.is_fetching(crumb) and mouth_gap(one, crumb) < 1 and every other in lumps {
+    known.verdict(one.id, other.id) == :harmless or not (other.gap_to(crumb.at) < 9)
+  }
+}
+
 // If several get there in the same tick, it goes to the nearest.
 fn serve(edit group: Shoal, crumb: Crumb, lumps: [Lump]) {
+  proved require group.crumbs.has(crumb)
+
+  // If any fish may eat it, then it's gone and just one of those is fed. Otherwise nothing happens.
+  claim if any one in old group.fish { may_eat(old group.society, one, crumb, lumps) } {
+    not group.crumbs.has(crumb) and any one in old group.fish {
+      may_eat(old group.society, one, crumb, lumps)
+        and group.fish.size == old group.fish.size
+        and every i, now in group.fish {
+          if i == one.id { now.belly == 1 } else { identical(now, old group.fish[i]) }
+        }
+    }
+  } else {
+    identical(group, old group)
+  }
+
   arrivals = group.fish.filter(one => {
     one.is_fetching(crumb)
       and mouth_gap(one, crumb) < snapping_distance

@@ -215,6 +215,9 @@ pub fn Reef.shoo(edit self, at: Vec2) -> Bool {
 
 // Returns false if there's a lump in the way.
 pub fn Reef.drop_crumb(edit self, wanted: Vec2) -> Bool {
+  claim fetching.is_undisturbed(@shoal, old @shoal)
+  claim identical(self, Reef { ..old self, shoal: @shoal })
+
   at = wanted.max(Vec2.zero()).min(@size)
   if not crumbs.has_room(at, @lumps()) { return false }
   @shoal.crumbs.drop(at, @shoal.ticks)

@@ -27,8 +27,8 @@ pub data Shoal {
   society: Society,
   reef_size: Vec2,
   luck: Dice,
+  crumbs: Crumbs,
   outings: Map<LumpId, Outing> = Map(),
-  crumbs: Crumbs = Crumbs(),
   events: List<Event> = [],
   births: Size = shoal_size,
   ticks: Size = 0,
@@ -41,7 +41,7 @@ pub fn Shoal.new(seed: Int, reef_size: Vec2) -> Shoal {
     newborn.push(Fish(id, id, at, edit luck))
   }
 
-  Shoal { fish: newborn, society: Society(), reef_size, luck }
+  Shoal { fish: newborn, society: Society(), reef_size, luck, crumbs: Crumbs() }
 }
 
 pub fn Shoal.step(edit self, given: [Lump], edit weed: Turf) {

@@ -55,8 +55,8 @@ and a new round clears them all. Crumbs take none of the places for sponges, and
 Ratings, pairs and beliefs are whole numbers and cases in site/src/rules, kept in a `Society`. One
 layer of proofs says what each of its methods does. A second, in site/src/life, says when the
 simulation may call them, and for which fish. The claims at the top of site/src/app.stet have the
-compiler refuse any other call that would pair, take a turn, teach, replace a fish, clear a record
-or bite.
+compiler refuse any other call that would pair, take a turn, teach, replace a fish, clear a record,
+bite, or drop or eat a crumb.
 
 **A fish rates a partner only from inspections they shared, and hanging back never improves that
 rating.** This is proved. Every fish starts as a stranger. A rating changes only when those two
@@ -121,10 +121,10 @@ lanes whose every station is on the reef, with that 0.6 to spare. A sponge that'
 until there's such a way. That the lanes then stay put, that the fish stay on the reef between
 stations, and that sponges packed in a corner do get inspected, are only tested.
 
-**A fish doesn't feed near a lump that it hasn't judged harmless.** It's proved that every bite is
-within 13 of a lump that the eater trusts, and 9 or more from any other in the list that it's given.
-That the list has every lump, that the fish is where it bites, and that fish do get to feed, are
-only tested.
+**A fish doesn't feed near a lump that it hasn't judged harmless.** It's proved that every bite of
+weed is within 13 of a lump that the eater trusts, and that no weed or crumb is eaten within 9 of
+any other in the list that it's given. That the list has every lump, that the fish is where it
+bites, and that fish do get to feed, are only tested.
 
 **Nothing tells a hidden frogfish from a sponge, but its eyes, its lure and the fish that go for
 that.** The reef lists it as a sponge, so the same code names it and draws it. Which sponges are
@@ -146,25 +146,36 @@ found one waits 16 seconds and is gone within a minute.
 verdict.** This is proved, as is that a new round leaves no verdict, pair or grazer at any lump but
 your frogfish.
 
-**Each crumb is eaten once at most, by one fish that has really swum to it.**
+**Each crumb is eaten once at most, by one fish that has really swum to it.** It's proved that only
+a crumb that's there can be eaten, that it's then gone for good, and that it fills the belly of just
+one fish, which was going for it and has its mouth within 1 of it. It's also proved that there are
+five at most, and that none ever moves. These are only tested: that the fish got there by swimming,
+where its mouth is, which fish are tempted and by which crumb, and when a crumb is replaced, lost or
+dissolved.
 
-**Dropping or eating a crumb never changes a rating or a record, or breaks up a pair.**
+**Dropping or eating a crumb never changes a rating or a record, or breaks up a pair.** This is
+proved, as is that neither changes a belief or draws away a fish that's inspecting or bolting, and
+that a drop leaves the lumps and the score alone.
 
-**Until a crumb is dropped, the reef's story is just as it was before there were crumbs.**
+**Until a crumb is dropped, the reef's story is just as it was before there were crumbs.** It's
+proved that the step in which fish are tempted and fed changes nothing while there's no crumb and no
+fish is going for one. That the whole story is the same is only tested, against figures that were
+taken from the older program.
 
 **Where the proofs stop.** They take the code's own measure of distance on trust. Nor do they rule
 out code that puts back an earlier copy of the society. So site/src/life/whole_reef.tests runs whole
-reefs under a viewer who plants, uproots, leads and starts rounds at random. At every tick it traces
-each belief to its source, checks each rating, pair and bite, and checks that a finished inspection
-is remembered. In a race it also keeps a score of its own.
+reefs under a viewer who plants, uproots, leads, drops crumbs and starts rounds at random. At every
+tick it traces each belief to its source, checks each rating, pair, bite and crumb, and checks that
+a finished inspection is remembered. In a race it also keeps a score of its own.
 
 The proofs are about calls that return. Motion, courage, most of hunting, the sponges' names, the
 tags, the turning of the reef, the page and the picture are only tested. site/src/app.tests looks in
 the picture for weed, sand, sponges, corals, each kind of fish, threads, grudges, beads, stepping
-stones, and the frogfish with its lure and its strike, and site/src/race.tests for a wild one's
-eyes, lure and walk. Those tests follow one seeded story, so a change to the simulation can upset
-them. Sparks and dust are only tested for where they're put, and starfish not at all. The frame rate
-hasn't been measured on a real GPU.
+stones, and the frogfish with its lure and its strike, site/src/race.tests for a wild one's eyes,
+lure and walk, and site/src/feeding.tests for crumbs. Those tests follow one seeded story, so a
+change to the simulation can upset them. Sparks and dust are only tested for where they're put, and
+starfish not at all. The frame rate hasn't been measured on a real GPU, nor a held press tried on a
+real phone.
 
 ## Where the brief was silent
 
@@ -199,6 +210,15 @@ hasn't been measured on a real GPU.
   that's already walking does nothing, and U passes over it. Yours walks around it.
 - A round's lumps stand at least 28 from the reef's ends and 21 from its sides, so that a phone's
   heading and journal don't cover their eyes. There are two of each color.
+- A crumb falls after half a second, under the finger and while that's still down. Dragging on from
+  there walks the frogfish, and a second finger calls off the hold. A press that's held on a fish or
+  a lump taps that one when it's let go, even if it has moved off.
+- A crumb may lie at the reef's very edge. It can't lie within half a unit of a lump, where a tap
+  would hit that lump.
+- A fish that's going for a crumb turns to a nearer one, and doesn't give up if a detour takes it
+  beyond 19. It swims over lumps that it trusts, and around others. It still watches and takes
+  fright, but isn't asked to inspect, and teaches nobody. If two get there in the same tick, the
+  nearer eats.
 - The heading tells of your frogfish's cover as soon as a sponge comes or goes, even during a pause.
 - The reef takes the window's shape when the page loads, and opens two minutes into its story. It
   starts paused for anyone who has asked for reduced motion.
@@ -211,7 +231,7 @@ hasn't been measured on a real GPU.
 | In site/src | |
 |-|-|
 | rules/ | Trust, records, inspections, beliefs and the score, with their claims. Start with society.stet |
-| life/ | The simulation, on the CPU. Start with reef.stet, and for the race round.stet |
+| life/ | The simulation, on the CPU. Start with reef.stet, for the race round.stet, and for crumbs fetching.stet |
 | paint/ | The shaders. Start with scene.stet |
 | page/ | The journal, the fish's card, the roster, the guide and the keys |
 | lens.stet | Which part of the reef the window shows, and which way up |
@@ -219,4 +239,4 @@ hasn't been measured on a real GPU.
 
 The page uses Stet's look, icons, dialogs, toasts, tooltips, shortcuts, data table and gestures. It
 leaves out extra/zoomable, since a drag here leads the frogfish and can't also pan, and a close-up
-is drawn by the shaders at full sharpness.
+is drawn by the shaders at full sharpness. Gestures has no long press, so stage.stet times the hold.

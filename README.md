@@ -52,130 +52,167 @@ and a new round clears them all. Crumbs take none of the places for sponges, and
 
 ## The rules
 
-Ratings, pairs and beliefs are whole numbers and cases in site/src/rules, kept in a `Society`. One
-layer of proofs says what each of its methods does. A second, in site/src/life, says when the
-simulation may call them, and for which fish. The claims at the top of site/src/app.stet have the
-compiler refuse any other call that would pair, take a turn, teach, replace a fish, clear a record,
-bite, or drop or eat a crumb.
+Each rule says which part of it is proved, and which is only tested. The gaps that several rules
+share are under "Where the proofs stop". For scale, a fish is about 4 long. A distance from a lump
+is measured from its edge.
+
+### Trust and pairs
 
 **A fish rates a partner only from inspections they shared, and hanging back never improves that
-rating.** This is proved. Every fish starts as a stranger. A rating changes only when those two
-finish an inspection together, or when one of them is caught and a stranger takes its place. It
-falls for a partner that hung back, even one that then caught up, and rises for one that kept up,
-until it reaches -100 or 100. To hang back is to let a turn pass when you aren't in the lead. How
-far it moves is only tested.
+rating.** To hang back is to let a turn pass when you aren't in the lead.
+
+- Proved: every fish starts as a stranger. A rating changes only when those two finish an inspection
+  together, or when one of them is caught and a stranger takes its place. It falls for a partner
+  that hung back, even one that then caught up, and rises for one that kept up, until it reaches
+  -100 or 100.
+- Only tested: how far it moves.
 
 **Hanging back never raises a fish's reputation, keeping up never lowers it, and nothing else
 changes it.** A reputation is the sum of the ratings from all of a fish's partners, living or
-swallowed. A swallowed partner's rating and counts stay as they last stood, with the fatal
-inspection included, and a newcomer starts at 0, 0 and 0. It's proved that a fish's record moves
-only when it finishes an inspection, and then by just as much as its partner's opinion of it, until
-it's cleared for a newcomer. That it's only cleared once the fish has been swallowed, and that the
-roster's row shows it, are only tested.
+swallowed. With the counts of times that it kept up and hung back, that's the fish's record. A
+swallowed partner's share stays as it last stood, with the fatal inspection included, and a newcomer
+starts at 0, 0 and 0.
 
-**What the roster keeps of a swallowed fish never sways a living one.** The compiler refuses any
-call but the roster's that asks for a record's figures. That records make no difference in any other
-way is only tested, on two reefs side by side, one of which has them wiped. Cards, threads and "Best
+- Proved: until it's cleared for a newcomer, a record changes only when its fish finishes an
+  inspection, and by just as much as the partner's opinion does.
+- Only tested: that it's cleared only once the fish has been swallowed.
+
+**What the roster keeps of a swallowed fish never sways a living one.** Cards, threads and "Best
 friend" show only the living.
 
-**Every pair has exactly two members, who both accepted.** This is proved. A pair forms only when
-one is proposed, and a proposal succeeds just when two different fish are both free, nobody else is
-at that lump, and each rates the other at its own standard or better. Neither the asker nor the
-asked ever goes with a partner that it rates lower than its hunger demands. No fish is in two pairs.
-A pair ends only when it finishes, is called off, or loses its lump or a fish, and that leaves every
-other pair as it was. Of the willing fish in a list, the one that's picked is the one that the asker
-rates highest. These are only tested: which fish go in that list, that the one picked is the one
-proposed, how much a hunger demands, when an outing is called off, and that the two fish seen
-swimming out are the pair's members.
+- Proved: only the roster asks for a record's figures.
+- Only tested: that a reef goes just the same with its records wiped.
 
-**No fish knows what a lump is without inspecting it or seeing another's reaction.** It's proved
-that:
+**Every pair has exactly two members, who both accepted.** A fish accepts a partner that it rates
+highly enough, and a hungrier fish is less choosy.
 
-- A belief comes only from the fish's own inspection, from seeing a fish caught, or from a fish that
-  holds it and is showing it, by feeding if it's "harmless" and by fleeing if it's "dangerous". The
-  watcher is within 19 of that fish, and hearsay is no fresher than its source.
-- Each of the society's seconds ages every belief, and one that isn't renewed is gone after 70.
-  That such a second passes every 60 ticks is only tested.
-- A lump is forgotten when it's pulled up or sets off, and no fish goes on inspecting it or grazing
-  by it. The frogfish's own step and its hunting never move it once it has settled. No two lumps
-  share a number.
-- What a lump really is only gets looked at in a real pair's turn. It's sealed, so code outside
-  inspection.stet can't read it or compare it. Until a pair is close enough to tell, a turn at a
-  frogfish ends just as it would at a sponge.
-- The reef and the hunting code do know the frogfish. In a tick with no catch, they change nothing
-  in the shoal themselves, but for having it forget a lump that sets off.
+- Proved: a pair forms just when it's proposed, two different fish are free and accept each other,
+  and no other pair is at that lump. No fish is in two pairs. A pair ends only when it finishes, is
+  called off, or loses its lump or a fish, and that leaves the other pairs alone. Of the willing
+  fish that it considers, the asker picks the one that it rates highest.
+- Only tested: which fish it considers, that it proposes to the one that it picked, how choosy a
+  hunger makes it, when a pair is called off, and that the two fish seen swimming out are the pair.
 
-A lump also has a number, a place in a list, a size and perhaps a lure, which the shoal's code can
-read. It's only tested that the number, the place and the frogfish's exact size make no difference,
-and that a lure means nothing to a fish that hasn't judged the lump. Fish do see that a lump is
-walking, and one that's fooled goes for the lure.
+### Inspecting and feeding
 
-**Inspectors advance by turns.** It's proved that turns alternate, that no lump is judged harmless
-before the fifth of eight paces, that a sponge never raises the alarm, and that a frogfish raises it
-just when a fish reaches the pace at which it shows, so it never fools a pair that goes all the way.
-A turn counts only once both fish are within 0.6 of their stations. Where those stations lie, that
-they're clear of other lumps, and that the reef hands over each sponge as a sponge, are only tested.
+**No fish knows what a lump is without inspecting it or seeing another's reaction.** Fish do see
+that a lump is walking, and one that's fooled goes for the lure.
 
-**Every turn of an inspection is taken on the reef.** It's proved that a pair only sets out along
-lanes whose every station is on the reef, with that 0.6 to spare. A sponge that's hemmed in waits
-until there's such a way. That the lanes then stay put, that the fish stay on the reef between
-stations, and that sponges packed in a corner do get inspected, are only tested.
+- Proved:
+  - A fish gets a belief only by inspecting, by seeing a fish caught, or from a fish that holds that
+    belief and shows it. Grazing shows "harmless", and fleeing shows "dangerous". The watcher is
+    within 19 of the fish that it sees, and hearsay is no fresher than its source.
+  - A belief that isn't renewed is gone after 70 seconds.
+  - A lump is forgotten when it's pulled up or sets off, and no fish goes on inspecting it or
+    grazing by it. Once the frogfish has settled, neither waiting nor hunting moves it. No two lumps
+    share a number, so what's known of one isn't taken for another.
+  - What a lump really is gets looked at only in a real pair's turn. Until the pair is close enough
+    to tell, a turn at a frogfish ends just as it would at a sponge.
+  - The code that knows the frogfish doesn't tip the shoal off. Unless there's a catch, all it does
+    to the shoal is to have it forget a lump that sets off.
+- Only tested: that the fish can't spot a frogfish by its number, its place in their list of lumps
+  or its exact size, that a lure means nothing to a fish that hasn't judged the lump, and that the
+  fish count their seconds at the reef's rate.
 
-**A fish doesn't feed near a lump that it hasn't judged harmless.** It's proved that every bite of
-weed is within 13 of a lump that the eater trusts, and that no weed or crumb is eaten within 9 of
-any other in the list that it's given. That the list has every lump, that the fish is where it
-bites, and that fish do get to feed, are only tested.
+**Inspectors advance by turns.** Each swims along its own lane, which has a stepping stone for each
+pace.
+
+- Proved: turns alternate, and one counts only once both fish are within 0.6 of their stones. No
+  lump is judged harmless before the fifth of eight paces. A sponge never raises the alarm. A
+  frogfish raises it just when a fish reaches the pace at which its disguise fails, so it never
+  fools a pair that goes all the way.
+- Only tested: where the stones lie, and that they're clear of other lumps.
+
+**Every turn of an inspection is taken on the reef.** A sponge that's hemmed in waits until there's
+a way to it.
+
+- Proved: a pair only sets out along lanes whose every stone is on the reef, with 0.6 to spare.
+- Only tested: that the lanes then stay put, that the fish stay on the reef between stones, and that
+  sponges packed in a corner do get inspected.
+
+**A fish doesn't feed near a lump that it hasn't judged harmless.**
+
+- Proved: no weed or crumb is eaten within 9 of such a lump, and every bite of weed is within 13 of
+  a lump that the eater trusts.
+- Only tested: that the fish is where it bites, and that fish do get to feed.
+
+**A frogfish only catches a leader whose partner hung back, or a fish that's grazing by it.**
+
+- Proved: whoever is caught is one of those two.
+- Only tested: that the leader was inspecting this frogfish and not another, and that the fish was
+  within its reach.
+
+### The race
 
 **Nothing tells a hidden frogfish from a sponge, but its eyes, its lure and the fish that go for
-that.** The reef lists it as a sponge, so the same code names it and draws it. Which sponges are
-alive is private to round.stet, and the compiler refuses any call that asks, except to list the
-shoal's lumps, to draw eyes and lures, or to pull one up. It's proved that a hidden one never moves,
-that its lump differs from the sponge's only in its lure and in showing at the eighth pace, and that
-the painter only hears of it while its eyes are open or its lure is out. These are only tested: that
-a round goes just as it would with ten real sponges until a lure comes out or one is found, that no
-place, color or size is alive more often than another, and when and how the eyes open.
+that.** The reef lists it as a sponge, so the same code names it and draws it.
 
-**Each wild frogfish is found once at most, so hidden, yours and the shoal's add up to three.** This
-is proved, and so is that the score is frozen once none is hidden, and who has then won. It's proved
-that pulling at a lump is your find just if it's hidden, and a miss just if it's on the round's list
-of real sponges while any is hidden. These are only tested: that the list starts as the seven, that
-a tap pulls at the right lump, when the shoal scores, that the heading shows the score, and that a
-found one waits 16 seconds and is gone within a minute.
+- Proved: which lumps are alive is asked only to tell the shoal what it meets, to draw eyes and
+  lures, or to pull one up. To the shoal, a hidden one differs from its sponge only in its lure and
+  in showing at the eighth pace. The drawing code is told of it only while its eyes are open or its
+  lure is out. It doesn't set off until it's found.
+- Only tested: that the sponge that's drawn for it stays put, that a round goes just as it would
+  with ten real sponges until a lure comes out or one is found, that no place, color or size is
+  alive more often than another, and when and how the eyes open.
+
+**Each wild frogfish is found once at most, so hidden, yours and the shoal's add up to three.**
+
+- Proved: all of that. Pulling at a hidden one is your find, pulling at one of the round's real
+  sponges is a miss while any is hidden, and no other pull scores. Once none is hidden, the score is
+  frozen, and the winner is the one that "The race" says.
+- Only tested: that the round's real sponges are just its seven, when the shoal scores, and that a
+  found one waits 16 seconds and is gone within a minute.
 
 **Starting a round, a find of yours and a miss never change a rating or a record, or give any fish a
-verdict.** This is proved, as is that a new round leaves no verdict, pair or grazer at any lump but
-your frogfish.
+verdict.**
 
-**Each crumb is eaten once at most, by one fish that has really swum to it.** It's proved that only
-a crumb that's there can be eaten, that it's then gone for good, and that it fills the belly of just
-one fish, which was going for it and has its mouth within 1 of it. It's also proved that there are
-five at most, and that none ever moves. These are only tested: that the fish got there by swimming,
-where its mouth is, which fish are tempted and by which crumb, and when a crumb is replaced, lost or
-dissolved.
+- Proved: all of that, and that a new round leaves no verdict, pair or grazer at any lump but your
+  frogfish.
 
-**Dropping or eating a crumb never changes a rating or a record, or breaks up a pair.** This is
-proved, as is that neither changes a belief or draws away a fish that's inspecting or bolting, and
-that a drop leaves the lumps and the score alone.
+### Crumbs
 
-**Until a crumb is dropped, the reef's story is just as it was before there were crumbs.** It's
-proved that the step in which fish are tempted and fed changes nothing while there's no crumb and no
-fish is going for one. That the whole story is the same is only tested, against figures that were
-taken from the older program.
+**Each crumb is eaten once at most, by one fish that has really swum to it.**
 
-**Where the proofs stop.** They take the code's own measure of distance on trust. Nor do they rule
-out code that puts back an earlier copy of the society. So site/src/life/whole_reef.tests runs whole
-reefs under a viewer who plants, uproots, leads, drops crumbs and starts rounds at random. At every
-tick it traces each belief to its source, checks each rating, pair, bite and crumb, and checks that
-a finished inspection is remembered. In a race it also keeps a score of its own.
+- Proved: only a crumb that's there can be eaten, and eating takes it away. That fills the belly of
+  one fish, which was going for it and has its mouth within 1 of it. There are five crumbs at most,
+  and none ever moves.
+- Only tested: that the fish got there by swimming, where its mouth is, that the others that went
+  for the crumb gain nothing, which fish are tempted and by which crumb, and when a crumb is
+  replaced, lost or dissolved.
 
-The proofs are about calls that return. Motion, courage, most of hunting, the sponges' names, the
-tags, the turning of the reef, the page and the picture are only tested. site/src/app.tests looks in
-the picture for weed, sand, sponges, corals, each kind of fish, threads, grudges, beads, stepping
-stones, and the frogfish with its lure and its strike, site/src/race.tests for a wild one's eyes,
-lure and walk, and site/src/feeding.tests for crumbs. Those tests follow one seeded story, so a
-change to the simulation can upset them. Sparks and dust are only tested for where they're put, and
-starfish not at all. The frame rate hasn't been measured on a real GPU, nor a held press tried on a
-real phone.
+**Dropping or eating a crumb never changes a rating or a record, or breaks up a pair.**
+
+- Proved: all of that. Neither changes a belief, or draws away a fish that's inspecting or bolting,
+  and a drop leaves the lumps and the score alone.
+
+**Until a crumb is dropped, the reef's story is just as it was before there were crumbs.**
+
+- Proved: the step that tempts and feeds fish changes nothing while there's no crumb and no fish is
+  going for one.
+- Only tested: that the whole story is the same, against figures from the older program.
+
+### Where the proofs stop
+
+- **The proofs trust the list of lumps that the reef hands to the shoal.** It's only tested that
+  every lump is in it, each sponge as a sponge and each frogfish as a frogfish.
+- **They don't rule out code that puts back an earlier copy** of the ratings, the beliefs, the score
+  or the crumbs. So it's only tested that nothing, such as an eaten crumb, comes back that way.
+- They take the code's own measure of distance on trust, and are about calls that return.
+- **The page and the picture are only tested.** That includes what a tap or a held press lands on,
+  and that the heading, the cards and the roster show the right figures. So are motion, courage, the
+  rest of hunting, the sponges' names, the tags and the turning of the reef.
+
+To cover the first two, site/src/life/whole_reef.tests runs whole reefs under a viewer who plants,
+uproots, leads, drops crumbs and starts rounds at random. At every tick it traces each belief to its
+source, checks each rating, pair, bite and crumb, and checks that a finished inspection is
+remembered. In a race it also keeps a score of its own.
+
+site/src/app.tests looks in the picture for weed, sand, sponges, corals, each kind of fish, threads,
+grudges, beads, stepping stones, and the frogfish with its lure and its strike. site/src/race.tests
+looks for a wild one's eyes, lure and walk, and site/src/feeding.tests for crumbs. Those tests
+follow one seeded story, so a change to the simulation can upset them. Sparks and dust are only
+tested for where they're put, and starfish not at all. The frame rate hasn't been measured on a real
+GPU, nor a held press tried on a real phone.
 
 ## Where the brief was silent
 
@@ -191,9 +228,7 @@ real phone.
   off if a lump walks up to its lanes, or is planted in them.
 - Conduct counts double when the lump is unmasked as the frogfish. Nobody is rated for an inspection
   that's called off, as when the lump walks away.
-- A pair that keeps together always escapes a strike. A leader left two paces ahead may not. It's
-  proved that the frogfish only catches a leader whose partner hung back, or a fish that's grazing
-  in its shelter.
+- A pair that keeps together always escapes a strike. A leader left two paces ahead may not.
 - A fish that changes its mind while it's still fleeing teaches nobody until it has calmed down.
 - Sponges that share a color are "left", "middle" and "right", or "upper", "middle" and "lower" if
   their centers are spread more in height than in width. That goes by the window, and a tie goes by
@@ -236,6 +271,13 @@ real phone.
 | page/ | The journal, the fish's card, the roster, the guide and the keys |
 | lens.stet | Which part of the reef the window shows, and which way up |
 | stage.stet | The page's state, and the loop that steps and draws |
+
+Ratings, pairs and beliefs are whole numbers and cases in site/src/rules, kept in a `Society`. One
+layer of proofs says what each of its methods does. A second, in site/src/life, says when the
+simulation may call them, and for which fish. The claims at the top of site/src/app.stet have the
+compiler refuse any other call that would pair, take a turn, teach, replace a fish, clear a record,
+bite, or drop or eat a crumb. A lump's nature is sealed, so code outside inspection.stet can't
+read it or compare it, and which sponges are alive is private to round.stet.
 
 The page uses Stet's look, icons, dialogs, toasts, tooltips, shortcuts, data table and gestures. It
 leaves out extra/zoomable, since a drag here leads the frogfish and can't also pan, and a close-up

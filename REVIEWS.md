@@ -65,3 +65,67 @@ of W starts under `CountedSeeds`, in site/src/race.tests.
 - **Should a tap in a race prefer a lump to a fish that's over it?** Today the fish gets it. While a
   hidden frogfish's lure was out, a tap on its very middle would have chosen a fish at 6 of 114
   moments, and so scored no find.
+
+## 2027-01-09, a second review, at d1ae129
+
+Four more bugs, all on the page. The code hasn't changed since the review above, so its five still
+stand. I found no panic.
+
+**What I tried.** I looked where that review didn't. In Chromium, at sizes from 320 by 568 to 1400 by
+500: presses of 0.1 to 0.6 seconds on a moving fish, a finger that wobbles, a pinch, following each
+of the 30 fish at four sizes, cards against the simulation as it runs, sorting the roster, a window
+that's stretched after it loads, and losing the GPU in a race. In the simulation: eight hours left
+alone on each of two shapes of reef, hundreds of leads of the frogfish in and out of races, and an
+hour with walls of sponges at both ends, which kept a fish off the reef for 45 seconds at most.
+Nothing was tried on a real phone or a real GPU.
+
+As above, the page is opened paused, places are in pixels, and rounds go by `CountedSeeds`.
+
+### Bugs, worst first
+
+1. **A tap on a swimming fish can plant a sponge, or pull one up and score a miss.**
+   - Input: open at 800 by 500, and unpause. At once, press on the middle of Tansy at (348, 282), and
+     let go after 0.4 seconds. With Hurry on, an ordinary tap of 0.1 seconds does the same.
+   - Right: Tansy is followed. README.md says "Tap a fish to follow it", and that a press that's held
+     on a fish taps it "even if it has moved off". Unhurried, presses of 0.1, 0.3 and 0.6 seconds at
+     that place all follow Tansy.
+   - Seen: there's no card, and a sponge is planted. In the simulation, 31% of 6,000 such presses on
+     a fish's middle would have ended on open floor, and 8% of those that last 0.3 seconds.
+   - In a race: start round 1, turn on Hurry, unpause, and at once tap Dot at (156, 409) for 0.1
+     seconds. The sponge under Dot is pulled up, and the score says "misses 1".
+
+2. **The card hides the fish that it's following.**
+   - Input: open at 390 by 800, choose Sable in the roster, and wait for the close-up.
+   - Right: Sable is in view, since that's what following is for.
+   - Seen: Sable is at (195, 611), behind the card, and can't be made out. At 800 by 390, the card
+     hides Wren, along with Fern and the sponge that they're inspecting. As the page opens, it covers
+     2 of the 30 fish when each is followed at 390 by 800, 2 at 640 by 360, 4 at 800 by 390, and 1
+     (Wren) at 1280 by 800.
+
+3. **On a phone, the journal's line about a catch is gone before it can be read.**
+   - Input: open at 390 by 800, and play for 68.6 seconds, until Kit is caught.
+   - Right: "The frogfish swallowed Kit." stays long enough to read. It's the reef's chief event, and
+     in a race it's the page's only word on why the shoal scored.
+   - Seen: it shows for 0.2 seconds. A tenth of a second after that, the one line says "Vesper, a
+     steady stranger, is joining the shoal." In eight simulated hours, none of 71 catches was the
+     newest line for more than 0.35 seconds. In 11 of them an inspection ended in the same tick, so
+     its line, which is the one that says who hung back, was never the newest at all.
+   - The owner did ask for one line in a window under 500 high, where the same would happen. But
+     README.md gives no such rule for an upright phone.
+
+4. **A tap on the blank page still plays the race while the GPU is away.**
+   - Input: open at 800 by 500, start round 1, and play for 2 seconds. Call
+     `tab.lose_gpu(missing_for: 5s)`, wait 3.5 seconds, and tap (336, 150).
+   - Right: nothing happens. The reef has stopped, and the page is black, with no buttons and no
+     score. It says only "This reef needs a browser with WebGPU."
+   - Seen: once the reef is back, the score says "misses 1", for a sponge that couldn't be seen. And
+     in a browser with no WebGPU at all, a tap at (348, 282) opens Tansy's card.
+
+### For the owner to decide
+
+- **Should a pinch walk the frogfish?** Two fingers that spread, as if to zoom, set it off, which
+  spoils its disguise and has the shoal forget it. README.md only says that a second finger calls off
+  a hold.
+- **Should a round's lumps keep clear of the journal in a small desktop window too?** At 800 by 500
+  it has four lines, and they lie across the lump of round 1 at (150, 398). This is like the first
+  bug of the review above, but README.md only promises it for a phone.

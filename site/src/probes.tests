@@ -3,7 +3,7 @@ import shading { Vec2, direction, vec2 }
 import test_tabs { BoundingBox, BrowserTab, TestColor, css, open_blank_tab, wait }
 import ./life/fish { Temperament }
 import ./life/reef { Reef }
-import ./stage
+import ./stage { Seeds }
 
 // ## Driving the page
 
@@ -25,6 +25,27 @@ pub fn open_reef(width: Int = 800, height: Int = 500) -> BrowserTab {
   tab
 }
 
+// Rounds are numbered from `first`.
+pub shared type CountedSeeds { pub first: Int = 1, pub drawn: Int = 0 }
+
+pub CountedSeeds is Seeds {
+  fn next(edit self) -> Int {
+    @drawn += 1
+    @first + @drawn - 1
+  }
+}
+
+// The page and the test's own reef, both in their first round.
+pub fn open_race(width: Int = 800, height: Int = 500) -> (BrowserTab, Reef) {
+  tab = open_reef(width: width, height: height)
+  var reef = opening(width: width, height: height)
+  tab.press("w")
+  reef.start_round(1)
+  (tab, reef)
+}
+
+pub fn score_on(tab: BrowserTab) -> List<Text> { tab.texts(css(".score > *")) }
+
 // Drawing is slow in a test, so it's only turned on for the frames that are looked at.
 pub fn draw(tab: BrowserTab) {
   tab.set_gpu_drawing(true)
@@ -42,6 +63,14 @@ pub fn play(tab: BrowserTab, time: Duration) {
 // for.
 pub fn play_until(tab: BrowserTab, edit reef: Reef, is_ready: fn(Reef) -> Bool) {
   play(tab, 100ms * frames_until(edit reef, is_ready))
+}
+
+// Plays for this many tenths of a second of the reef's time, most of them in a hurry.
+pub fn skip_ahead(tab: BrowserTab, tenths: Int) {
+  tab.click("Hurry")
+  play(tab, 100ms * (tenths / 4))
+  tab.click("Hurry")
+  play(tab, 100ms * (tenths % 4))
 }
 
 // Plays the test's own reef, a tenth of a second at a time.
@@ -109,6 +138,12 @@ pub fn open_meadow(reef: Reef) -> Vec2 {
   things = reef.lumps().map(lump => lump.at) + reef.shoal.fish.map(one => one.at)
   places.max_by(place => things.map(thing => (thing - place).length()).min() else 0)
     else panic("there are no places")
+}
+
+// A fish may be over part of a lump, and would take the tap.
+pub fn bare_part(reef: Reef, center: Vec2) -> Vec2 {
+  places = List.filled_by(8, k => center + direction(F32(k) * 0.785) * 3.5)
+  places.first_where(at => reef.fish_near(at) is none) else panic("fish cover it")
 }
 
 pub fn is_in_view(reef: Reef, place: Vec2) -> Bool {

@@ -5,34 +5,14 @@ import ./life/frogfish { Frogfish }
 import ./life/reef { Reef }
 import ./life/round { Tell }
 import ./probes {
-  color_at, colors_around, drag_to, draw, hold, is_clear_of_fish, is_inside, is_sponge,
-  frames_until, open_meadow, open_reef, opening, play, play_until, roster_on, tap,
+  CountedSeeds, bare_part, open_race, score_on, color_at, colors_around, drag_to, draw, hold,
+  is_clear_of_fish, is_inside, is_sponge, frames_until, open_meadow, open_reef, opening, play,
+  play_until, roster_on, tap,
 }
 import ./rules/ids { LumpId }
 import ./stage { Seeds }
 
-// Rounds are numbered from `first`.
-shared type CountedSeeds { first: Int = 1, drawn: Int = 0 }
-
-CountedSeeds is Seeds {
-  fn next(edit self) -> Int {
-    @drawn += 1
-    @first + @drawn - 1
-  }
-}
-
 with test_tabs, Seeds = CountedSeeds {}
-
-// The page and the test's own reef, both in their first round.
-fn open_race(width: Int = 800, height: Int = 500) -> (BrowserTab, Reef) {
-  tab = open_reef(width: width, height: height)
-  var reef = opening(width: width, height: height)
-  tab.press("w")
-  reef.start_round(1)
-  (tab, reef)
-}
-
-fn score_on(tab: BrowserTab) -> List<Text> { tab.texts(css(".score > *")) }
 
 fn latest_line(tab: BrowserTab) -> Text { tab.texts(css(".journal li")).last() else "" }
 
@@ -111,12 +91,6 @@ test "a press that's held on a hidden frogfish is a find, and the last find chan
 }
 
 fn tap_lump(tab: BrowserTab, reef: Reef, center: Vec2) { tap(tab, bare_part(reef, center)) }
-
-// A fish may be over part of a lump, and would take the tap.
-fn bare_part(reef: Reef, center: Vec2) -> Vec2 {
-  places = List.filled_by(8, k => center + direction(F32(k) * 0.785) * 3.5)
-  places.first_where(at => reef.fish_near(at) is none) else panic("fish cover it")
-}
 
 test "a hidden frogfish gives mine its cover and its color, until U finds it" {
   set_time_limit(12m)

@@ -1,12 +1,15 @@
 // A tap acts on what the press began on, however the reef changes before it's let go.
-import shading { Vec2, direction, vec2 }
+import shading { Vec2, direction, floor, vec2 }
 import test_tabs { BrowserTab, css, wait }
+import ./life/dice { Dice }
 import ./life/reef { Reef }
 import ./life/round
 import ./probes {
-  CountedSeeds, bare_part, colors_around, draw, frames_until, hold, is_crust, open_race, open_reef,
-  opening, play, play_until, score_on, skip_ahead,
+  CountedSeeds, bare_part, colors_around, count_lumps, draw, frames_until, hold, is_crust,
+  open_race, open_reef, opening, play, play_until, score_on, skip_ahead,
 }
+import ./rules/ids { LumpId }
+import ./rules/score { Score }
 import ./stage { Seeds }
 
 with test_tabs, Seeds = CountedSeeds {}
@@ -95,4 +98,78 @@ test "a press on a fish that's being swallowed says so, and plants nothing" {
   tab.pointer_up()
   expect tab.count(css(".toast")) == 1
     and tab.is_visible("The frogfish has swallowed {victim.name}.")
+}
+
+// ## Presses of every kind
+
+// What a press that began at `place` on the reef as it `was` should do to the reef as it is now.
+// Returns the fish that it should follow.
+fn let_go(edit reef: Reef, was: Reef, place: Vec2, is_same_round: Bool) -> Text? {
+  nearest = was.shoal.fish.min_by(one => one.distance_to(place)) else panic("there are 30")
+  if nearest.distance_to(place) < 3.2 { return nearest.name }
+  if was.hunter.lump().gap_to(place) < 0.5 { return none }
+  if was.exposed().first_where(one => one.lump().gap_to(place) < 0.5) is some(found) {
+    if is_same_round { hurry_off(edit reef, found.id) }
+  } else if was.sponges.first_where(one => one.lump().gap_to(place) < 0.5) is some(sponge) {
+    if reef.sponges.has(sponge) {
+      expect reef.uproot(sponge.at)
+    } else if is_same_round {
+      hurry_off(edit reef, sponge.id)
+    }
+  } else {
+    reef.plant(place) catch _ {}
+  }
+
+  none
+}
+
+fn hurry_off(edit reef: Reef, id: LumpId) {
+  if reef.exposed().first_where(one => one.id == id) is some(found) { expect reef.shoo(found.at) }
+}
+
+// A whole pixel that's on or beside a fish or a lump, and clear of the buttons.
+fn somewhere_busy(reef: Reef, edit luck: Dice) -> Vec2 {
+  loop {
+    things = if luck.chance(0.4) {
+      reef.shoal.fish.map(one => one.at)
+    } else {
+      reef.lumps().map(one => one.at)
+    }
+
+    at = things[luck.below(things.size)] + direction(luck.between(0, 6.28)) * luck.between(0, 7)
+    if 2 < at.x < 158 and 15 < at.y < 98 { return (at * 5).map(floor) / 5 }
+  }
+}
+
+test "every press acts on what it began on, whatever swims, walks, goes or starts meanwhile" {
+  set_time_limit(12m)
+  (tab, start) = open_race()
+  var reef = copy start, luck = Dice(1), rounds = 1
+  tab.click("Hurry")
+  for _ in 0..80 {
+    (was, place, tenths) = (copy reef, somewhere_busy(reef, edit luck), luck.below(5))
+    press(tab, place)
+    tab.press("p")
+    wait(100ms * tenths)
+    tab.press("p")
+    for _ in 0..tenths * 24 { reef.step() }
+
+    is_same_round = luck.chance(0.85)
+    if not is_same_round {
+      tab.press("w")
+      rounds += 1
+      reef.start_round(rounds)
+    } else if luck.chance(0.2)
+        and reef.sponges.min_by(one => one.lump().gap_to(reef.hunter.at))?.at is some(nearest) {
+      tab.press("u")
+      expect reef.uproot(nearest)
+    }
+
+    tab.pointer_up()
+    expect followed_on(tab) == let_go(edit reef, was, place, is_same_round)
+    Score { hidden, yours, shoals, misses } = reef.score() else panic("it has begun")
+    expect score_on(tab)[0] == "Hidden {hidden}, you {yours}, shoal {shoals}, misses {misses}"
+    if tab.is_visible("Dismiss") { tab.click("Dismiss") }
+    expect count_lumps(tab, reef) == reef.lumps().size
+  }
 }

@@ -44,7 +44,7 @@ a tap. C drops a crumb at the middle of the window, unless a lump is there. Both
 A crumb tempts cruising and grazing fish within 19 of it, hungry or not, and each goes for the
 nearest that tempts it. The first to get there eats it, which fills its belly. **A crumb doesn't
 tempt a fish if it's within 9 of a lump that the fish hasn't judged harmless,** since no fish feeds
-there.
+there. So a fish that's wary of a lump leaves a crumb beside it alone.
 
 A crumb stays where it fell, and dissolves after 20 seconds of the reef's time. There are five at
 most, and a sixth replaces the oldest. One is lost when a lump is planted on it or walks over it,
@@ -191,6 +191,18 @@ verdict.**
   going for one.
 - Only tested: that the whole story is the same, against figures from the older program.
 
+### Taps
+
+**A tap acts on what the press began on, however long it lasts, and changes nothing on the reef if
+that has gone. So a press that begins on a fish never plants or pulls up a sponge, and never
+scores.**
+
+- Proved: a press within 3.2 of any fish is on a fish, even over a lump, and a tap on a fish changes
+  nothing on the reef. Nor does a tap on a lump that has gone. What's under the pointer is only
+  looked up as a press begins, and nothing but a tap, S or U plants or pulls up one sponge.
+- Only tested: that the page keeps that answer until the press is let go, which fish or lump it is,
+  that no later lump is taken for it, and what a tap does to a lump that's still there.
+
 ### Where the proofs stop
 
 - **The proofs trust the list of lumps that the reef hands to the shoal.** It's only tested that
@@ -198,8 +210,8 @@ verdict.**
 - **They don't rule out code that puts back an earlier copy** of the ratings, the beliefs, the score
   or the crumbs. So it's only tested that nothing, such as an eaten crumb, comes back that way.
 - They take the code's own measure of distance on trust, and are about calls that return.
-- **The page and the picture are only tested.** That includes what a tap or a held press lands on,
-  and that the heading, the cards and the roster show the right figures. So are motion, courage, the
+- **The page and the picture are only tested.** That includes where on the reef a press lands, and
+  that the heading, the cards and the roster show the right figures. So are motion, courage, the
   rest of hunting, the sponges' names, the tags and the turning of the reef.
 
 To cover the first two, site/src/life/whole_reef.tests runs whole reefs under a viewer who plants,
@@ -246,8 +258,9 @@ GPU, nor a held press tried on a real phone.
 - A round's lumps stand at least 28 from the reef's ends and 21 from its sides, so that a phone's
   heading and journal don't cover their eyes. There are two of each color.
 - A crumb falls after half a second, under the finger and while that's still down. Dragging on from
-  there walks the frogfish, and a second finger calls off the hold. A press that's held on a fish or
-  a lump taps that one when it's let go, even if it has moved off.
+  there walks the frogfish, and a second finger calls off the hold. A pinch counts as a drag.
+- A press that begins on a fish over a lump goes to the fish. If that fish is being swallowed, or is
+  swallowed before the press ends, the page says so, as it does for the roster.
 - A crumb may lie at the reef's very edge. It can't lie within half a unit of a lump, where a tap
   would hit that lump.
 - A fish that's going for a crumb turns to a nearer one, and doesn't give up if a detour takes it

@@ -12,6 +12,7 @@ import ./life/outing
 import ./life/reef { Reef }
 import ./life/round { Round }
 import ./life/shoal { Shoal }
+import ./life/target { Target }
 import ./life/turf { Turf }
 import ./life/watching
 import ./life/wild { Wild }
@@ -55,6 +56,13 @@ claim never uses Round.lump_at except [Reef.lumps]
 claim never uses Round.tells except [Scenery.draw]
 claim never uses Round.tug except [Reef.uproot, Reef.shoo]
 claim never uses Round.new except [Reef.start_round]
+
+// What's under the pointer is only looked up as a press begins, and only a tap on that or a key
+// plants or pulls.
+claim never uses target.under except [stage.hold]
+claim never uses Reef.plant except [Target.tap, stage.plant_by_frogfish]
+claim never uses Reef.uproot except [Target.tap, stage.uproot_by_frogfish]
+claim never uses Reef.shoo except [Target.tap]
 
 // Only the roster reads a fish's record.
 claim never uses Records.standing except [roster.rows]
@@ -107,7 +115,7 @@ view ReefCanvas() {
     }
     on.pointerup={
       stage.hold.stop()
-      if @pointers.lift(event) { stage.tap(event) }
+      if @pointers.lift(event) { stage.tap() }
     }
     on.pointercancel={
       stage.hold.stop()

@@ -6,8 +6,8 @@ import shading { Vec2, vec2 }
 import widgets/toasts
 import ./lens { Lens }
 import ./life/clock { tick_seconds }
-import ./life/crumbs
 import ./life/reef { Reef, Refusal }
+import ./life/target { Target }
 import ./paint/effects { Effects }
 import ./paint/scene { Scenery }
 import ./rules/ids { FishId }
@@ -68,44 +68,34 @@ table excuse(refusal: Refusal) -> Str {
   :full    => "The reef is full. Tap a sponge to pull it up."
 }
 
-// What a pointer is on.
-type Target = fish(name: Text) | frogfish | lump(at: Vec2) | floor(at: Vec2)
-
-fn target_of(event: PointerEvent) -> Target {
-  at = place_under(event)
-  if @world.fish_near(at) is some(id) { return :fish(@world.shoal.fish[id].name) }
-  if @world.hunter.lump().gap_to(at) < 0.5 { return :frogfish }
-  if crumbs.has_room(at, @world.lumps()) { :floor(at) } else { :lump(at) }
-}
-
-// What the latest press landed on, once it has been held. That may since have swum or walked off.
-var held: Target? = none
+// What the latest press began on, until it's let go or drops a crumb.
+var pressed: Target? = none
 
 // Call this as a press begins, and stop it if the press moves or ends.
 pub action hold(event: PointerEvent) {
   restart if running
 
-  @held = none
-  target = target_of(event)
+  @pressed = target.under(place_under(event), @world)
   await sleep(hold_time)
-  @held = target
-  if target is :floor(_) { drop_crumb(place_under(event)) }
-}
-
-pub fn tap(event: PointerEvent) {
-  match @held else target_of(event) {
-    :fish(name) => follow(name)
-    :frogfish => toggle_frogfish()
-    :lump(at) => _ = @world.shoo(at) or @world.uproot(at)
-    :floor(at) => if @held is none { plant(at) }
+  if @pressed is some(:floor(_)) {
+    @pressed = none
+    drop_crumb(place_under(event))
   }
 }
 
-fn plant(at: Vec2) {
-  @world.plant(at) catch refusal { toasts.show(excuse(refusal)) }
+// Call this as a press is let go. It isn't told where, so it can only act on what the press began
+// on.
+pub fn tap() {
+  chosen = @pressed.take() else return
+  chosen.tap(edit @world) catch refusal { toasts.show(excuse(refusal)) }
+  if chosen is :fish(name) { follow(name) }
+  if chosen is :frogfish { toggle_frogfish() }
 }
 
-pub fn plant_by_frogfish() { plant(@world.hunter.at + @world.hunter.forward() * 13) }
+pub fn plant_by_frogfish() {
+  ahead = @world.hunter.at + @world.hunter.forward() * 13
+  @world.plant(ahead) catch refusal { toasts.show(excuse(refusal)) }
+}
 
 pub fn uproot_by_frogfish() {
   nearest = @world.sponges.min_by(sponge => sponge.lump().gap_to(@world.hunter.at))?.at

@@ -1,6 +1,7 @@
 // A tap acts on what the press began on, however the reef changes before it's let go.
 import shading { Vec2, direction, floor, vec2 }
 import test_tabs { BrowserTab, css, wait }
+import ./lens { Lens }
 import ./life/dice { Dice }
 import ./life/reef { Reef }
 import ./life/round
@@ -30,6 +31,8 @@ test "a press on Tansy follows her, however long it lasts and however fast she s
   hold(tab, place, time)
   expect followed_on(tab) == "Tansy" and tab.has_text(css(".fish-card"), "of 9 lumps")
 
+  // A picture is slow, so it's only taken once a crumb would have had time to fall.
+  if time < 500ms { return }
   tab.press("escape")
   tab.click("Pause")
   draw(tab)
@@ -124,7 +127,7 @@ fn let_go(edit reef: Reef, was: Reef, place: Vec2, is_same_round: Bool) -> Text?
 }
 
 fn hurry_off(edit reef: Reef, id: LumpId) {
-  if reef.exposed().first_where(one => one.id == id) is some(found) { expect reef.shoo(found.at) }
+  if reef.exposed().any(one => one.id == id) { reef.shoo(id) }
 }
 
 // A whole pixel that's on or beside a fish or a lump, and clear of the buttons.
@@ -137,7 +140,7 @@ fn somewhere_busy(reef: Reef, edit luck: Dice) -> Vec2 {
     }
 
     at = things[luck.below(things.size)] + direction(luck.between(0, 6.28)) * luck.between(0, 7)
-    if 2 < at.x < 158 and 15 < at.y < 98 { return (at * 5).map(floor) / 5 }
+    if 2 < at.x < 158 and 15 < at.y < 98 { return (at * 5).map(floor) }
   }
 }
 
@@ -147,8 +150,9 @@ test "every press acts on what it began on, whatever swims, walks, goes or start
   var reef = copy start, luck = Dice(1), rounds = 1
   tab.click("Hurry")
   for _ in 0..80 {
-    (was, place, tenths) = (copy reef, somewhere_busy(reef, edit luck), luck.below(5))
-    press(tab, place)
+    (was, pixel, tenths) = (copy reef, somewhere_busy(reef, edit luck), luck.below(5))
+    tab.point_at(css("canvas"), F64(pixel.x), F64(pixel.y))
+    tab.pointer_down()
     tab.press("p")
     wait(100ms * tenths)
     tab.press("p")
@@ -165,6 +169,8 @@ test "every press acts on what it began on, whatever swims, walks, goes or start
       expect reef.uproot(nearest)
     }
 
+    // This is rounded just as on the page, or a planted sponge would soon part the two stories.
+    place = Lens { center: reef.size / 2 }.shot(reef.size, 1.6).place_at(pixel / vec2(800, 500))
     tab.pointer_up()
     expect followed_on(tab) == let_go(edit reef, was, place, is_same_round)
     Score { hidden, yours, shoals, misses } = reef.score() else panic("it has begun")

@@ -85,9 +85,10 @@ pub fn Reef.lumps(self) -> List<Lump> {
   met + @exposed().map(one => one.lump()) + [@hunter.lump()]
 }
 
-// The nearest fish to a place, if one is near enough to be pointed at.
+// The nearest fish to a place, if one is near enough to be pointed at. One that's being swallowed
+// can still be seen, so it counts.
 pub fn Reef.fish_near(self, at: Vec2) -> FishId? {
-  near = @shoal.fish.filter(one => one.distance_to(at) < 3.2 and one.activity is not :caught(_))
+  near = @shoal.fish.filter(one => one.distance_to(at) < 3.2)
   near.min_by(one => one.distance_to(at))?.id
 }
 
@@ -201,14 +202,12 @@ pub fn Reef.start_round(edit self, seed: Int) {
   @recount_cover()
 }
 
-// Hurries off a wild frogfish that has already been found. Returns false if there's none at the
-// place.
-pub fn Reef.shoo(edit self, at: Vec2) -> Bool {
+// Hurries off a wild frogfish that has already been found.
+pub fn Reef.shoo(edit self, id: LumpId) {
+  require @exposed().any(one => one.id == id)
   claim @shoal.has_only_forgotten(old @shoal)
 
-  id = @exposed().first_where(one => one.lump().gap_to(at) < 0.5)?.id else return false
   if edit @round is some(race) { _ = race.tug(id, edit @shoal, @size) }
-  true
 }
 
 // ## Crumbs

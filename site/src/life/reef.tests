@@ -335,6 +335,10 @@ fn tally(reef: Reef) -> (Int, Int, Int, Int) {
   (score.hidden, score.yours, score.shoals, score.misses)
 }
 
+pub fn send_fish_away(edit reef: Reef) {
+  for edit one in reef.shoal.fish { one.at = vec2(F32(one.id) * 5, 2) }
+}
+
 pub const pip = 0
 pub const kit = 8
 pub const dot = 12
@@ -436,7 +440,7 @@ test "a wild frogfish that's unmasked swallows an abandoned leader, and mine has
   for _ in 1..(if is_tapped { 5 } else { 16 }) * 60 { reef.step() }
   expect reef.exposed()[0].goal is none and reef.exposed()[0].at == alive.at
   expect reef.shoal.society.verdict(dot, alive.id) == :dangerous
-  if is_tapped { expect reef.shoo(alive.at) } else { reef.step() }
+  if is_tapped { reef.shoo(alive.id) } else { reef.step() }
   expect reef.exposed()[0].goal is not none and reef.shoal.society.verdict(dot, alive.id) is none
   expect tally(reef).1 == 0 and latest_lines(reef, 1) != ["You found a wild frogfish."]
   expect ticks_to_leave(edit reef, alive.id) < 44 * 60
@@ -513,7 +517,8 @@ test "only pulling up one of the round's seven is a miss, and the score freezes 
     expect reef.sponges.last()?.id == real[0].id and reef.uproot(real[0].at)
   }
 
-  expect reef.uproot(alive[0].at) and reef.uproot(alive[1].at) and reef.shoo(alive[1].at)
+  expect reef.uproot(alive[0].at) and reef.uproot(alive[1].at)
+  reef.shoo(alive[1].id)
   expect reef.score()?.winner() is none
   for _ in 0..20 * 60 {
     if reef.exposed().is_empty() { break }

@@ -219,7 +219,7 @@ fn meddle_by_the_rules(edit reef: Reef, whim: Whim) {
       chosen = reef.lumps()[which % reef.lumps().size]
       if reef.exposed().any(one => one.id == chosen.id) {
         gone.push(chosen.id)
-        expect reef.shoo(chosen.at)
+        reef.shoo(chosen.id)
       } else if reef.uproot(chosen.at) {
         gone.push(chosen.id)
       }

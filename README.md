@@ -203,6 +203,18 @@ scores.**
 - Only tested: that the page keeps that answer until the press is let go, which fish or lump it is,
   that no later lump is taken for it, and what a tap does to a lump that's still there.
 
+### What stays in view
+
+**Every catch can be read in the journal, if that's showing, and so can who hung back.** A catch's
+line, and that of an inspection that it ends, are each held in turn for three seconds of your own
+time, paused or hurried. Other lines may be skipped meanwhile, and then the journal catches up.
+
+- Proved: the lines about catches take their turns in order, and a turn ends just when three seconds
+  have been counted. The line whose turn it is is among those given to the page, and is the one for
+  a journal of one line. When no turn is due, that's the newest.
+- Only tested: which lines are about catches, that the page counts your seconds and shows those
+  lines, and that the card doesn't lie across them.
+
 ### Where the proofs stop
 
 - **The proofs trust the list of lumps that the reef hands to the shoal.** It's only tested that
@@ -248,6 +260,9 @@ GPU, nor a held press tried on a real phone.
   the words it had.
 - A pair's name tag shows once both have reached their lanes. It's hidden while it would overlap the
   heading, the buttons, the journal or the card.
+- In a window that's 640 wide or less, the card replaces the journal. A catch's turn goes by even
+  while the card or a dialog hides the journal, but one that's under way when the journal comes back
+  starts again.
 - The roster shows the shoal as it was when it was opened. Choosing a fish that has been eaten since
   says so, and turns to the frogfish, or to the whole reef if a wild one ate it. A fish that's
   caught keeps its row until the newcomer arrives.

@@ -24,7 +24,8 @@ canvas { position: fixed; inset: 0; width: 100%; height: 100%; touch-action: non
 .journal li { margin: 0; padding: 0.15rem 0.7rem 0.15rem 0.6rem; opacity: 0.75; transition: opacity 1s; }
 .journal li::before { content: ""; display: inline-block; width: 0.5em; height: 0.5em; margin: 0 0.6em 0.1em 0; border-radius: 50%; background: #9db8bd; }
 .journal li:nth-last-child(2) { opacity: 0.88; }
-.journal li:last-child { opacity: 1; }
+.journal li:last-child, .journal li.headline { opacity: 1; }
+main:has(.fish-card) .journal { max-width: calc(100% - 19rem); }
 .journal .tone-safe::before { background: #3cf0b4; }
 .journal .tone-alarming::before { background: #ff6458; }
 
@@ -45,11 +46,11 @@ dialog.guide { width: min(36rem, 100% - 2rem); max-width: none; }
   .masthead p, .masthead .hint { font-size: 0.78rem; }
   .toolbar { inset: auto auto 0.5rem 50%; translate: -50% 0; }
   .journal { left: 0.5rem; bottom: 4rem; font-size: 0.75rem; }
-  .journal li:not(:last-child), main:has(.fish-card) .journal { display: none; }
+  .journal li:not(.headline), main:has(.fish-card) .journal { display: none; }
 }
 
 @media (height < 500px) {
-  .journal li:not(:last-child) { display: none; }
+  .journal li:not(.headline) { display: none; }
 }
 
 /* In a race, the heading keeps clear of the lumps. */

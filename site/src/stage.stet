@@ -2,10 +2,12 @@
 import browser
 import gpu
 import graphics
+import page
 import shading { Vec2, vec2 }
 import widgets/toasts
 import ./lens { Lens }
 import ./life/clock { tick_seconds }
+import ./life/reading { Reading }
 import ./life/reef { Reef, Refusal }
 import ./life/target { Target }
 import ./paint/effects { Effects }
@@ -41,6 +43,7 @@ pub var frames = 0
 
 var screen: HTMLCanvasElement? = none
 pub var world = Reef.lived_in(seed, window_aspect())
+pub var reading = Reading(@world.journal)
 var view_finder = Lens { center: @world.size / 2 }
 pub var shot = @view_finder.shot(@world.size, window_aspect())
 
@@ -171,8 +174,10 @@ task play {
     now = await Window.next_frame()
 
     // A hidden tab gets no frames, so the gap is limited.
-    seconds = F32(min(now - last_frame, 100.0) / 1000.0)
+    ms = min(now - last_frame, 100.0)
+    seconds = F32(ms / 1000.0)
     last_frame = now
+    @reading.pass(@world.journal, ms.to_int_clamped(0, 100), is_journal_in_view())
     unspent += seconds * pace()
     while unspent >= tick_seconds {
       tick()
@@ -185,6 +190,11 @@ task play {
     scenery.draw(canvas, @world, flourishes, @followed, @shot)
     @frames += 1
   }
+}
+
+// In a narrow window the card takes its place, and a dialog may cover it in any.
+fn is_journal_in_view() -> Bool {
+  page.rect(".journal") is some(box) and box.height > 0.0 and not page.exists("dialog")
 }
 
 fn tick() {

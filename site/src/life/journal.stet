@@ -8,17 +8,23 @@ import ./frogfish { Frogfish }
 import ./orientation { Orientation }
 import ./sponge { Sponge }
 
-const most_entries = 4
+pub const most_entries = 4
 
 pub type Tone = plain | safe | alarming
 pub data Entry { key number: Int, text: Text, tone: Tone }
 
-// The oldest comes first.
-pub type Journal { pub readonly entries: List<Entry> = [], written: Int = 0 }
+// `entries` has the last few lines. `catch_lines` has every line about a catch, or about an
+// inspection that ended in one. In both, the oldest comes first.
+pub type Journal {
+  pub readonly entries: List<Entry> = [],
+  pub readonly catch_lines: List<Entry> = [],
+  written: Int = 0,
+}
 
 pub fn Journal.new() -> Journal { Journal {} }
 
 // `exposed` has the wild frogfish that have been found. One that's hidden is among the sponges.
+// `same_tick` has all that happened along with the event.
 pub fn Journal.record(
   edit self,
   event: Event,
@@ -26,6 +32,7 @@ pub fn Journal.record(
   sponges: [Sponge],
   shown: Orientation,
   exposed: [Frogfish] = [],
+  same_tick: [Event] = [],
 ) {
   (text, tone): (Text, Tone) = match event {
     :concluded(target, ended) => {
@@ -44,6 +51,15 @@ pub fn Journal.record(
   }
 
   @write(text, tone)
+  if tells_of_catch(event, same_tick) { @catch_lines.push(Entry { number: @written, text, tone }) }
+}
+
+fn tells_of_catch(event: Event, same_tick: [Event]) -> Bool {
+  match event {
+    :caught(_, _) => true
+    :concluded(target, _) => same_tick.any(other => other is :caught(_, killer) and killer == target)
+    else => false
+  }
 }
 
 pub fn Journal.record_find(edit self) { @write("You found a wild frogfish.", :safe) }

@@ -123,7 +123,7 @@ pub fn Reef.step(edit self, shown: Orientation = :upright) {
   }
 
   for event in @shoal.events {
-    @journal.record(event, @shoal.fish, @sponges, shown, @exposed())
+    @journal.record(event, @shoal.fish, @sponges, shown, @exposed(), @shoal.events)
     if event is :caught(victim, killer) and killer != frogfish.id {
       @wild_prey.add(@shoal.fish[victim].name)
     }

@@ -48,10 +48,13 @@ view Scoreboard(score: Score) {
 }
 
 pub view Journal() {
-  live entries = stage.world.journal.entries
+  live entries = stage.reading.lines(stage.world.journal)
+  live headline = stage.reading.headline(stage.world.journal)
 
   <ol class="journal" aria-label="What has just happened">
-    for entry in @entries { <li class="glass tone-{entry.tone.name}">{entry.text}</li> }
+    for entry in @entries {
+      <li class="glass tone-{entry.tone.name}" class.headline={entry == @headline}>{entry.text}</li>
+    }
   </ol>
 }
 

@@ -1,0 +1,93 @@
+// The page's words and buttons keep clear of what the viewer needs to see.
+import shading { Vec2, vec2 }
+import test_tabs { BoundingBox, BrowserTab, css, wait }
+import ./lens { Lens, Shot }
+import ./life/reef { Reef }
+import ./page/captions
+import ./probes { CountedSeeds, is_inside, open_reef, opening }
+import ./rules/ids { FishId }
+import ./stage { Seeds }
+
+with test_tabs, Seeds = CountedSeeds {}
+
+// A page, and a reef of the test's own that keeps in step with it.
+type Visit { tab: BrowserTab, reef: Reef, width: Int, height: Int }
+
+fn Visit.new(width: Int, height: Int) -> Visit {
+  tab = open_reef(width: width, height: height)
+  Visit { tab, reef: opening(width: width, height: height), width, height }
+}
+
+fn Visit.window(self) -> Vec2 { vec2(F32(@width), F32(@height)) }
+
+// The whole reef, as large as it will go.
+fn Visit.plain_shot(self) -> Shot {
+  Lens { center: @reef.size / 2 }.shot(@reef.size, F32(@width) / F32(@height))
+}
+
+// Some places on the reef, and the pixels where the page has them. These come from the pairs' tags,
+// which move with the camera, and are laid out even while they're hidden.
+fn Visit.landmarks(self) -> List<(Vec2, Vec2)> {
+  captions.tag_anchors(@reef.shoal, @plain_shot()).map(((lump, place)) => {
+    style = @tab.attribute(css("#tag-{lump}"), "style") else panic("a tag has a place")
+    (place, vec2(percent_in(style, "left: "), percent_in(style, "top: ")) / 100 * @window())
+  })
+}
+
+fn percent_in(style: Str, property: Str) -> F32 {
+  rest = style.cut_text(property).1 else panic("a tag has both coordinates")
+  F32(rest.cut('%').0.to_float() else panic("a coordinate is a percentage"))
+}
+
+fn Visit.plain_pixel(self, place: Vec2) -> Vec2 { @plain_shot().share_of_window(place) * @window() }
+
+// The box around a circle on the reef, given one landmark and how far the page has zoomed in.
+fn Visit.box_of(self, center: Vec2, radius: F32, landmark: (Vec2, Vec2), zoom: F32) -> BoundingBox {
+  middle = landmark.1 + (@plain_pixel(center) - @plain_pixel(landmark.0)) * zoom
+  reach = F64((@plain_pixel(center + vec2(radius, 0)) - @plain_pixel(center)).length() * zoom)
+  BoundingBox {
+    x: F64(middle.x) - reach,
+    y: F64(middle.y) - reach,
+    width: reach * 2.0,
+    height: reach * 2.0,
+  }
+}
+
+fn Visit.covers(self) -> List<BoundingBox> {
+  @tab.bounding_boxes(css(".masthead, .toolbar, .journal, .fish-card"))
+}
+
+// ## The fish that's followed
+
+// The ring that's drawn around a fish that's followed. It's none while no pair has a tag.
+fn Visit.ring_around(self, id: FishId) -> BoundingBox? {
+  @box_of(@reef.shoal.fish[id].at, 3.2, try @landmarks().first(), 1.9)
+}
+
+fn Visit.is_in_view(self, box: BoundingBox) -> Bool {
+  is_inside(box, @width, @height) and not @covers().any(cover => cover.overlaps(box))
+}
+
+fn Visit.follow(self, name: Str) {
+  @tab.click("Meet the shoal")
+  @tab.click(name)
+}
+
+test "Sable and Wren are in view while they're followed, and a tap on either plants nothing" {
+  set_time_limit(12m)
+  (name, width, height) = each(("Sable", 390, 800), ("Wren", 800, 390), ("Wren", 1280, 800))
+  visit = Visit(width, height)
+  visit.follow(name)
+  wait(3s)
+  id = visit.reef.shoal.survivor(name) else panic("it hasn't been caught")
+  ring = visit.ring_around(id) else panic("a pair has a tag")
+  expect visit.is_in_view(ring)
+
+  // Only a tap that lands on the fish brings its card back.
+  visit.tab.press("escape")
+  visit.tab.point_at(css("canvas"), ring.x + ring.width / 2.0, ring.y + ring.height / 2.0)
+  visit.tab.pointer_down()
+  visit.tab.pointer_up()
+  expect visit.tab.texts(css(".fish-card h2")) == [name]
+  expect visit.tab.has_text(css(".fish-card"), "of 9 lumps")
+}

@@ -91,3 +91,46 @@ test "Sable and Wren are in view while they're followed, and a tap on either pla
   expect visit.tab.texts(css(".fish-card h2")) == [name]
   expect visit.tab.has_text(css(".fish-card"), "of 9 lumps")
 }
+
+test "each of the 30 fish is in view once its close-up has settled" {
+  set_time_limit(25m)
+  (width, height) = each((360, 640), (390, 800), (640, 360), (800, 390), (1280, 800))
+  visit = Visit(width, height)
+  hidden = visit.reef.shoal.fish.filter(one => {
+    visit.follow(one.name)
+    wait(2500ms)
+    not visit.is_in_view(visit.ring_around(one.id) else panic("a pair has a tag"))
+  })
+
+  expect hidden.map(one => one.name) == []
+}
+
+test "a fish that's followed stays in view as it swims, in a hurry and on a phone that's turned" {
+  set_time_limit(25m)
+  (opened, turned) =
+    each(((390, 800), (390, 800)), ((390, 800), (640, 360)), ((800, 500), (641, 360)))
+  var visit = Visit(opened.0, opened.1), looks = 0
+  visit.resize(turned.0, turned.1)
+  visit.tab.click("Hurry")
+  for id in 0..4 {
+    visit.follow(visit.reef.shoal.fish[id].name)
+    wait(2500ms)
+    visit.tab.click("Pause")
+    for _ in 0..40 {
+      wait(100ms)
+      for _ in 0..24 { visit.reef.step() }
+      expect visit.is_in_view(visit.ring_around(id) else continue)
+      looks += 1
+    }
+
+    visit.tab.click("Pause")
+  }
+
+  expect looks > 80
+}
+
+fn Visit.resize(edit self, width: Int, height: Int) {
+  (@width, @height) = (width, height)
+  @tab.resize(width, height)
+  wait(200ms)
+}

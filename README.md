@@ -215,6 +215,13 @@ time, paused or hurried. Other lines may be skipped meanwhile, and then the jour
 - Only tested: which lines are about catches, that the page counts your seconds and shows those
   lines, and that the card doesn't lie across them.
 
+The rest of this section holds in any window of at least 640 by 360, either way up, and is only
+tested.
+
+**Once a close-up has settled, the fish that you're following is in view,** clear of the card, the
+heading, the journal and the buttons. That takes two seconds. The close-up goes past the reef's edge
+if it has to, and keeps up with a fish that's bolting or hurried.
+
 ### Where the proofs stop
 
 - **The proofs trust the list of lumps that the reef hands to the shoal.** It's only tested that
@@ -296,7 +303,7 @@ GPU, nor a held press tried on a real phone.
 | rules/ | Trust, records, inspections, beliefs and the score, with their claims. Start with society.stet |
 | life/ | The simulation, on the CPU. Start with reef.stet, for the race round.stet, and for crumbs fetching.stet |
 | paint/ | The shaders. Start with scene.stet |
-| page/ | The journal, the fish's card, the roster, the guide and the keys |
+| page/ | The journal, the fish's card, the roster, the guide and the keys, and where they cover the reef |
 | lens.stet | Which part of the reef the window shows, and which way up |
 | stage.stet | The page's state, and the loop that steps and draws |
 

@@ -38,3 +38,36 @@ test "a turned close-up centers its subject, and a tap lands on what's shown the
   expect (shot.share_of_window(vec2(100, 40)) - vec2(0.5, 0.5)).length() < 0.001
   expect (shot.place_at(shot.share_of_window(vec2(110, 45))) - vec2(110, 45)).length() < 0.001
 }
+
+type Percent = Int where 0 <= it <= 100
+
+fn share(percents: (Percent, Percent)) -> Vec2 { vec2(F32(percents.0), F32(percents.1)) / 100 }
+
+test "two seconds into a close-up, a fish is well within the clearing, wherever it darts" (
+  window: (Side, Side),
+  corner: (Percent, Percent),
+  darts: [(Percent, Percent); 5],
+  frames_a_second: Percent,
+) {
+  top_left = share(corner) * 0.6
+  clear = Clearing { top_left, bottom_right: top_left + vec2(0.4, 0.4) }
+  (aspect, rate) = (F32(window.0) / F32(window.1), frames_a_second + 10)
+  var lens = Lens { center: reef_size / 2 }
+  for frame in 0..rate * 5 {
+    // A newcomer starts 40 beyond the reef.
+    at = share(darts[frame / rate]) * (reef_size + vec2(80, 80)) - vec2(40, 40)
+    lens.track(at, 1 / F32(rate))
+    lens.keep_in_view(at, clear, reef_size, aspect, 1 / F32(rate))
+    if frame < rate * 2 { continue }
+    for offset in [vec2(-5, -5), vec2(5, 5)] {
+      shown = lens.shot(reef_size, aspect).share_of_window(at + offset)
+      expect shown == shown.max(clear.top_left).min(clear.bottom_right)
+    }
+  }
+
+  // With no fish, it shows the whole reef again.
+  lens.track(none, 100)
+  lens.keep_in_view(none, clear, reef_size, aspect, 100)
+  whole = Lens { center: reef_size / 2 }.shot(reef_size, aspect)
+  expect (lens.shot(reef_size, aspect).camera.top_left - whole.camera.top_left).length() < 0.01
+}

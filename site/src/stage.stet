@@ -2,7 +2,6 @@
 import browser
 import gpu
 import graphics
-import page
 import shading { Vec2, vec2 }
 import widgets/toasts
 import ./lens { Lens }
@@ -10,6 +9,7 @@ import ./life/clock { tick_seconds }
 import ./life/reading { Reading }
 import ./life/reef { Reef, Refusal }
 import ./life/target { Target }
+import ./page/covers
 import ./paint/effects { Effects }
 import ./paint/scene { Scenery }
 import ./rules/ids { FishId }
@@ -121,7 +121,10 @@ pub fn nudge_frogfish(way: Vec2) {
 
 pub fn drag(event: PointerEvent) { @world.lead_frogfish(place_under(event)) }
 
-pub fn watch(chosen: Subject) { @subject = chosen }
+pub fn watch(chosen: Subject) {
+  if chosen != @subject { @view_finder.loosen() }
+  @subject = chosen
+}
 
 // The roster may have been open for a while, so the fish may be gone.
 pub fn follow(name: Str) {
@@ -177,7 +180,7 @@ task play {
     ms = min(now - last_frame, 100.0)
     seconds = F32(ms / 1000.0)
     last_frame = now
-    @reading.pass(@world.journal, ms.to_int_clamped(0, 100), is_journal_in_view())
+    @reading.pass(@world.journal, ms.to_int_clamped(0, 100), covers.is_journal_in_view())
     unspent += seconds * pace()
     while unspent >= tick_seconds {
       tick()
@@ -192,23 +195,14 @@ task play {
   }
 }
 
-// In a narrow window the card takes its place, and a dialog may cover it in any.
-fn is_journal_in_view() -> Bool {
-  page.rect(".journal") is some(box) and box.height > 0.0 and not page.exists("dialog")
-}
-
 fn tick() {
   @world.step(shown: @shot.orientation)
   if @subject is :fish(name) and @followed is none { @subject = after_losing(name) }
 }
 
 fn aim_camera(seconds: F32) {
-  target: Vec2? = match @subject {
-    :reef => none
-    :frogfish => @world.hunter.at
-    :fish(_) => @followed.map(id => @world.shoal.fish[id].at)
-  }
-
-  @view_finder.track(target, seconds)
+  fish = @followed.map(id => @world.shoal.fish[id].at)
+  @view_finder.track(if @subject == :frogfish { @world.hunter.at } else { fish }, seconds)
+  @view_finder.keep_in_view(fish, covers.clearing(), @world.size, window_aspect(), seconds)
   @shot = @view_finder.shot(@world.size, window_aspect())
 }

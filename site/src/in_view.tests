@@ -3,15 +3,17 @@ import shading { Vec2, vec2 }
 import test_tabs { BoundingBox, BrowserTab, css, wait }
 import ./lens { Lens, Shot }
 import ./life/reef { Reef }
+import ./life/round
+import ./life/sponge { Sponge }
 import ./page/captions
-import ./probes { CountedSeeds, is_inside, open_reef, opening }
-import ./rules/ids { FishId }
+import ./probes { CountedSeeds, draw, is_inside, open_reef, opening, play_until }
+import ./rules/ids { FishId, LumpId }
 import ./stage { Seeds }
 
 with test_tabs, Seeds = CountedSeeds {}
 
 // A page, and a reef of the test's own that keeps in step with it.
-type Visit { tab: BrowserTab, reef: Reef, width: Int, height: Int }
+type Visit { tab: BrowserTab, reef: Reef, width: Int, height: Int, rounds: Int = 0 }
 
 fn Visit.new(width: Int, height: Int) -> Visit {
   tab = open_reef(width: width, height: height)
@@ -133,4 +135,53 @@ fn Visit.resize(edit self, width: Int, height: Int) {
   (@width, @height) = (width, height)
   @tab.resize(width, height)
   wait(200ms)
+}
+
+// ## The eyes of a round's lumps
+
+fn Visit.start_rounds(edit self, count: Int) {
+  for _ in 0..count {
+    @tab.press("w")
+    @rounds += 1
+    @reef.start_round(@rounds)
+  }
+}
+
+// Where a lump would have eyes, whichever way it faced. The pair reach 3.6 from the middle of a
+// lump of radius 4.7.
+fn Visit.eyes_of(self, lump: Sponge, landmark: (Vec2, Vec2), zoom: F32) -> BoundingBox {
+  @box_of(lump.at, lump.radius * 3.6 / 4.7, landmark, zoom)
+}
+
+fn is_peeking_alone(reef: Reef, id: LumpId) -> Bool {
+  reef.round is some(race) and race.tells().any(tell => {
+    tell.is_peeking
+      and tell.body.id == id
+      and reef.shoal.fish.all(one => one.distance_to(tell.body.at) > 6)
+  })
+}
+
+test "in round 14 on a small phone, each hidden frogfish shows both eyes as it peeks" {
+  set_time_limit(25m)
+  var visit = Visit(640, 360)
+  visit.start_rounds(14)
+  for body in round.bodies_on(visit.reef).sorted_by(one => -one.at.y) {
+    play_until(visit.tab, edit visit.reef, now => is_peeking_alone(now, body.id))
+    draw(visit.tab)
+    for side in [F32(-1.6), 1.6] {
+      white = body.at + vec2(0.3, side).rotate(body.forward()) * (body.radius / 4.7)
+      pixel = visit.plain_pixel(white)
+      color = visit.tab.color_at(css("canvas"), F64(pixel.x), F64(pixel.y))
+      expect min(color.r, min(color.g, color.b)) > 200
+      expect visit.is_in_view(visit.box_of(white, 1, (white, pixel), 1))
+    }
+  }
+}
+
+test "in a small desktop window, the journal is clear of the lumps of round 1" {
+  set_time_limit(12m)
+  var visit = Visit(800, 500)
+  visit.start_rounds(1)
+  landmark = (Vec2.zero(), Vec2.zero())
+  expect visit.reef.sponges.all(lump => visit.is_in_view(visit.eyes_of(lump, landmark, 1)))
 }

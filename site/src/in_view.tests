@@ -15,8 +15,9 @@ with test_tabs, Seeds = CountedSeeds {}
 // A page, and a reef of the test's own that keeps in step with it.
 type Visit { tab: BrowserTab, reef: Reef, width: Int, height: Int, rounds: Int = 0 }
 
-fn Visit.new(width: Int, height: Int) -> Visit {
-  tab = open_reef(width: width, height: height)
+// A touch screen has larger buttons.
+fn Visit.new(width: Int, height: Int, has_touch: Bool = false) -> Visit {
+  tab = open_reef(width: width, height: height, has_touch: has_touch)
   Visit { tab, reef: opening(width: width, height: height), width, height }
 }
 
@@ -184,4 +185,67 @@ test "in a small desktop window, the journal is clear of the lumps of round 1" {
   visit.start_rounds(1)
   landmark = (Vec2.zero(), Vec2.zero())
   expect visit.reef.sponges.all(lump => visit.is_in_view(visit.eyes_of(lump, landmark, 1)))
+}
+
+fn lumps_of_200_rounds(start: Reef) -> List<Sponge> {
+  var reef = copy start, lumps = List<Sponge>()
+  for seed in 1..=200 {
+    reef.start_round(seed)
+    lumps += reef.sponges
+  }
+
+  lumps
+}
+
+// Plays a hurried round, and settles it halfway. At each frame that has two landmarks, none of the
+// lumps may have its eyes in the same strip of the window as any words or buttons, however wide
+// those grow. Returns the least zoom.
+fn Visit.expect_eyes_in_view(edit self, lumps: [Sponge], looks: Int) -> F32 {
+  var zooms = List<F32>()
+  @start_rounds(1)
+  for key in ["h", "p"] { @tab.press(key) }
+  while zooms.size < looks {
+    wait(100ms)
+    for _ in 0..24 { @reef.step() }
+    [first, .., last] = @landmarks() else continue
+    zoom = (last.1 - first.1).length() / (@plain_pixel(last.0) - @plain_pixel(first.0)).length()
+    zooms.push(zoom)
+
+    strips = @covers().map(box => BoundingBox { ..box, x: 0.0, width: F64(@width) })
+    covered = lumps.count(lump => strips.any(strip => strip.overlaps(@eyes_of(lump, first, zoom))))
+    expect covered == 0 and strips.size == 3
+    if zooms.size == looks / 2 { @settle_round() }
+  }
+
+  for key in ["h", "p"] { @tab.press(key) }
+  zooms.min() else panic("it has looked")
+}
+
+fn Visit.settle_round(edit self) {
+  while @reef.score()?.hidden != 0 {
+    nearest = @reef.sponges.min_by(one => one.lump().gap_to(@reef.hunter.at))?.at
+      else panic("one is hidden")
+    @tab.press("u")
+    expect @reef.uproot(nearest)
+  }
+}
+
+test "nothing lies where any lump of 200 rounds would have eyes, and the reef fills the window" {
+  set_time_limit(25m)
+  (width, height) = each((360, 640), (640, 360), (800, 390), (800, 500), (1280, 800))
+  var visit = Visit(width, height)
+  expect visit.expect_eyes_in_view(lumps_of_200_rounds(visit.reef), 30).is_near(1, 0.001)
+}
+
+// A square reef has its lumps nearest to the top and the bottom of a wide window, and a long one to
+// those of a tall window.
+test "nor does it on a touch screen, whatever shape the window has taken since it opened" {
+  set_time_limit(25m)
+  (width, height) = each((700, 700), (360, 900))
+  var visit = Visit(width, height, has_touch: true)
+  lumps = lumps_of_200_rounds(visit.reef)
+  for window in [(640, 360), (641, 360), (360, 640), (641, 500), (640, 640), (800, 800)] {
+    visit.resize(window.0, window.1)
+    expect visit.expect_eyes_in_view(lumps, 6) > 0.8
+  }
 }

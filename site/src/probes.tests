@@ -13,8 +13,9 @@ pub fn opening(width: Int = 800, height: Int = 500) -> Reef {
 }
 
 // The page starts paused for someone who has asked for less motion.
-pub fn open_reef(width: Int = 800, height: Int = 500) -> BrowserTab {
+pub fn open_reef(width: Int = 800, height: Int = 500, has_touch: Bool = false) -> BrowserTab {
   tab = open_blank_tab()
+  if has_touch { tab.add_touch_screen() }
   tab.set_reduced_motion(true)
   tab.add_gpu()
   tab.resize(width, height)

@@ -222,6 +222,11 @@ tested.
 heading, the journal and the buttons. That takes two seconds. The close-up goes past the reef's edge
 if it has to, and keeps up with a fish that's bolting or hurried.
 
+**While the whole reef is shown, the heading, the journal and the buttons never cover the part of a
+round's lump where eyes would be.** They keep to strips at the window's top and bottom. Where those
+would still reach a place that a round may use, as when the window has changed shape, the reef is
+shown a little smaller.
+
 ### Where the proofs stop
 
 - **The proofs trust the list of lumps that the reef hands to the shoal.** It's only tested that
@@ -277,8 +282,8 @@ GPU, nor a held press tried on a real phone.
   it may yet take a grazer that trusts it, which scores nothing more.
 - A found frogfish makes for the nearest edge, and clambers over whatever hems it in. A tap on one
   that's already walking does nothing, and U passes over it. Yours walks around it.
-- A round's lumps stand at least 28 from the reef's ends and 21 from its sides, so that a phone's
-  heading and journal don't cover their eyes. There are two of each color.
+- A round's lumps stand at least 28 from the reef's ends and 21 from its sides, which leaves room
+  for the page's words. There are two of each color.
 - A crumb falls after half a second, under the finger and while that's still down. Dragging on from
   there walks the frogfish, and a second finger calls off the hold. A pinch counts as a drag.
 - A press that begins on a fish over a lump goes to the fish. If that fish is being swallowed, or is
@@ -294,7 +299,10 @@ GPU, nor a held press tried on a real phone.
   starts paused for anyone who has asked for reduced motion.
 - Whenever turning the reef a quarter would show it larger, it's shown turned clockwise, and its
   story goes on. Words stay upright, and taps, drags and arrow keys go where they point on the
-  screen. In a window under 500 high, the journal shows only its newest line.
+  screen.
+- The journal shows just one line in a window that's 640 wide or less, or under 500 high. From the
+  first round on, it also does in one that's under 800 high, and under 500 the heading drops its
+  title. The one line is the newest, unless a catch's is being held.
 
 ## The code
 

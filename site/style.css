@@ -44,19 +44,38 @@ dialog.guide { width: min(36rem, 100% - 2rem); max-width: none; }
   .masthead { top: 0.6rem; left: 0.8rem; right: 0.8rem; max-width: none; }
   .masthead h1 { font-size: 1.35rem; }
   .masthead p, .masthead .hint { font-size: 0.78rem; }
-  .toolbar { inset: auto auto 0.5rem 50%; translate: -50% 0; }
-  .journal { left: 0.5rem; bottom: 4rem; font-size: 0.75rem; }
+  .foot { position: fixed; inset: auto 0.5rem 0.3rem; display: grid; align-items: end; gap: 3px; pointer-events: none; }
+  .toolbar { position: static; justify-self: center; pointer-events: auto; }
+  .journal { position: static; max-width: none; font-size: 0.75rem; line-height: 1.2; }
   .journal li:not(.headline), main:has(.fish-card) .journal { display: none; }
+}
+
+@media (560px <= width <= 640px) and (orientation: landscape) {
+  .foot { grid-template-columns: 1fr auto; }
+  .toolbar { grid-column: 2; }
 }
 
 @media (height < 500px) {
   .journal li:not(.headline) { display: none; }
 }
 
-/* In a race, the heading keeps clear of the lumps. */
-@media (max-width: 640px), (max-height: 500px) {
+/* In a race, the words keep to the reef's rim, clear of the lumps. Where they still reach too far,
+   the camera stands back. */
+.masthead:has(.score)::before { bottom: 0; filter: blur(6px); }
+
+@media (max-width: 640px), (height < 800px) {
   .masthead:has(.score) { top: 0.4rem; }
-  .masthead:has(.score)::before { bottom: -0.4rem; filter: blur(8px); }
   .masthead:has(.score) h1 { font-size: 1.1rem; line-height: 1.2; }
   .masthead:has(.score) p { margin: 0; font-size: 0.8rem; line-height: 1.3; }
+  main:has(.score) .journal li:not(.headline) { display: none; }
+}
+
+/* It always has room for its line to wrap, so that the camera holds still. */
+@media (max-width: 640px) {
+  main:has(.score) .journal { min-height: calc(2lh + 0.3rem + 2px); align-content: end; }
+}
+
+/* The title is then only for screen readers. */
+@media (height < 500px) {
+  .masthead:has(.score) h1 { position: absolute; clip-path: inset(50%); }
 }

@@ -82,8 +82,10 @@ view Page() {
     <Masthead/>
     if stage.has_gpu == true {
       <PairTags/>
-      <Journal/>
-      <Toolbar/>
+      <div class="foot">
+        <Journal/>
+        <Toolbar/>
+      </div>
     }
     if stage.followed is some(id) { <FishCard id={id}/> }
     if commands.open_panel == :roster { <Roster on.close={commands.close_panel()}/> }

@@ -6,7 +6,7 @@ import ./life/reef { Reef }
 import ./life/round
 import ./life/sponge { Sponge }
 import ./page/captions
-import ./probes { CountedSeeds, draw, is_inside, open_reef, opening, play_until }
+import ./probes { CountedSeeds, bare_part, draw, is_inside, open_reef, opening, play_until }
 import ./rules/ids { FishId, LumpId }
 import ./stage { Seeds }
 
@@ -60,6 +60,12 @@ fn Visit.covers(self) -> List<BoundingBox> {
   @tab.bounding_boxes(css(".masthead, .toolbar, .journal, .fish-card"))
 }
 
+fn Visit.tap(self, box: BoundingBox) {
+  @tab.point_at(css("canvas"), box.x + box.width / 2.0, box.y + box.height / 2.0)
+  @tab.pointer_down()
+  @tab.pointer_up()
+}
+
 // ## The fish that's followed
 
 // The ring that's drawn around a fish that's followed. It's none while no pair has a tag.
@@ -88,9 +94,7 @@ test "Sable and Wren are in view while they're followed, and a tap on either pla
 
   // Only a tap that lands on the fish brings its card back.
   visit.tab.press("escape")
-  visit.tab.point_at(css("canvas"), ring.x + ring.width / 2.0, ring.y + ring.height / 2.0)
-  visit.tab.pointer_down()
-  visit.tab.pointer_up()
+  visit.tap(ring)
   expect visit.tab.texts(css(".fish-card h2")) == [name]
   expect visit.tab.has_text(css(".fish-card"), "of 9 lumps")
 }
@@ -214,20 +218,20 @@ fn Visit.expect_eyes_in_view(edit self, lumps: [Sponge], looks: Int) -> F32 {
     strips = @covers().map(box => BoundingBox { ..box, x: 0.0, width: F64(@width) })
     covered = lumps.count(lump => strips.any(strip => strip.overlaps(@eyes_of(lump, first, zoom))))
     expect covered == 0 and strips.size == 3
-    if zooms.size == looks / 2 { @settle_round() }
+    if zooms.size == looks / 2 { @settle_round(first, zoom) }
   }
 
   for key in ["h", "p"] { @tab.press(key) }
   zooms.min() else panic("it has looked")
 }
 
-fn Visit.settle_round(edit self) {
-  while @reef.score()?.hidden != 0 {
-    nearest = @reef.sponges.min_by(one => one.lump().gap_to(@reef.hunter.at))?.at
-      else panic("one is hidden")
-    @tab.press("u")
-    expect @reef.uproot(nearest)
+fn Visit.settle_round(edit self, landmark: (Vec2, Vec2), zoom: F32) {
+  for alive in round.hidden_on(@reef) {
+    @tap(@box_of(bare_part(@reef, alive.at), 0, landmark, zoom))
+    expect @reef.uproot(alive.at)
   }
+
+  expect @tab.is_visible("Hide wild frogfish to race again.")
 }
 
 test "nothing lies where any lump of 200 rounds would have eyes, and the reef fills the window" {

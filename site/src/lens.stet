@@ -17,7 +17,14 @@ pub data Clearing { top_left: Vec2, bottom_right: Vec2 }
 
 // `shift` moves the camera to keep a fish in the clear. `slack` is how far out of that the fish may
 // still be, and runs out within two seconds, so that a close-up begins with a glide.
-pub data Lens { center: Vec2, zoom: F32 = 1, shift: Vec2 = Vec2.zero(), slack: F32 = full_slack }
+// `distance` is over 1.0 if the camera stands back from the whole reef.
+pub data Lens {
+  center: Vec2,
+  zoom: F32 = 1,
+  distance: F32 = 1,
+  shift: Vec2 = Vec2.zero(),
+  slack: F32 = full_slack,
+}
 
 fn ease_over(seconds: F32) -> F32 { 1 - exp(seconds * -2.5) }
 
@@ -53,10 +60,18 @@ pub fn Lens.keep_in_view(
   @shift += stray.normalize_or_zero() * max(stray.length() - @slack, 0)
 }
 
+// Stands just far enough back that all of the whole reef but its `rim` is between the clearing's
+// top and its bottom. In a tiny window, it gives up once that's down to half of the height.
+pub fn Lens.stand_back(edit self, rim: Vec2, clear: Clearing, reef_size: Vec2, aspect: F32) {
+  corner = Lens { center: reef_size / 2 }.shot(reef_size, aspect).share_of_window(rim)
+  room = min(0.5 - clear.top_left.y, clear.bottom_right.y - 0.5)
+  @distance = max((corner.y - 0.5).abs() / max(room, 0.25), 1)
+}
+
 // `aspect` is the picture's width over its height. Zoomed out, it has the whole reef in its middle,
 // and a close-up only strays outside that by its shift.
 pub fn Lens.camera(self, reef_size: Vec2, aspect: F32) -> Camera2d {
-  whole = vec2(aspect, 1) * max(reef_size.y, reef_size.x / aspect)
+  whole = vec2(aspect, 1) * (max(reef_size.y, reef_size.x / aspect) * @distance)
   (corner, size) = ((reef_size - whole) / 2, whole / @zoom)
   top_left = (@center - size / 2).min(corner + whole - size).max(corner) + @shift
   Camera2d { top_left, size }

@@ -71,3 +71,19 @@ test "two seconds into a close-up, a fish is well within the clearing, wherever 
   whole = Lens { center: reef_size / 2 }.shot(reef_size, aspect)
   expect (lens.shot(reef_size, aspect).camera.top_left - whole.camera.top_left).length() < 0.01
 }
+
+test "the camera stands back just as far as brings all but the reef's rim into the clear" (
+  window: (Side, Side),
+  covered: (Percent, Percent),
+) {
+  (top, bottom) = (share(covered).x / 4, 1 - share(covered).y / 4)
+  (rim, aspect) = (vec2(23, 16), F32(window.0) / F32(window.1))
+  clear = Clearing { top_left: vec2(0, top), bottom_right: vec2(1, bottom) }
+  var lens = Lens { center: vec2(10, 10) }
+  lens.stand_back(rim, clear, reef_size, aspect)
+
+  heights = [rim, reef_size - rim].map(at => lens.shot(reef_size, aspect).share_of_window(at).y)
+  spare =
+    heights.map(height => min(height - top, bottom - height)).min() else panic("there are two")
+  expect spare > -0.0001 and lens.distance >= 1 and (lens.distance == 1 or spare < 0.0001)
+}

@@ -83,7 +83,7 @@ fn step_for_catches(edit reef: Reef) -> List<Text> {
 test "every catch of a hurried race can be read, and the journal is otherwise up to date" {
   set_time_limit(25m)
   (width, height, number, count) =
-    each((390, 800, 7, 2), (390, 800, 13, 2), (800, 500, 18, 3), (800, 500, 14, 2))
+    each((390, 800, 7, 2), (390, 800, 13, 2), (1280, 800, 18, 3), (1280, 800, 14, 2))
   tab = open_reef(width: width, height: height)
   var reef = opening(width: width, height: height)
   for seed in 1..=number {

@@ -11,6 +11,7 @@ import ./life/reef { Reef, Refusal }
 import ./life/target { Target }
 import ./page/covers
 import ./paint/effects { Effects }
+import ./paint/hunter { eye_reach }
 import ./paint/scene { Scenery }
 import ./rules/ids { FishId }
 
@@ -201,8 +202,14 @@ fn tick() {
 }
 
 fn aim_camera(seconds: F32) {
+  (clear, aspect) = (covers.clearing(), window_aspect())
+  if @world.round is not none and not covers.has_card() {
+    rim = @world.round_inset() - vec2(eye_reach, eye_reach)
+    @view_finder.stand_back(rim, clear, @world.size, aspect)
+  }
+
   fish = @followed.map(id => @world.shoal.fish[id].at)
   @view_finder.track(if @subject == :frogfish { @world.hunter.at } else { fish }, seconds)
-  @view_finder.keep_in_view(fish, covers.clearing(), @world.size, window_aspect(), seconds)
-  @shot = @view_finder.shot(@world.size, window_aspect())
+  @view_finder.keep_in_view(fish, clear, @world.size, aspect, seconds)
+  @shot = @view_finder.shot(@world.size, aspect)
 }

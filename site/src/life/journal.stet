@@ -57,7 +57,8 @@ pub fn Journal.record(
 fn tells_of_catch(event: Event, same_tick: [Event]) -> Bool {
   match event {
     :caught(_, _) => true
-    :concluded(target, _) => same_tick.any(other => other is :caught(_, killer) and killer == target)
+    :concluded(target, _) =>
+      same_tick.any(other => other is :caught(_, killer) and killer == target)
     else => false
   }
 }

@@ -177,6 +177,11 @@ fn Reef.recount_cover(edit self) { @hunter.cover = frogfish.cover_at(@hunter.at,
 // It's none until the first round.
 pub fn Reef.score(self) -> Score? { @round.map(race => race.score()) }
 
+// A round's lumps stand this far in from the reef's edges, which leaves room for the page's words.
+pub fn Reef.round_inset(self) -> Vec2 {
+  if @size.x > @size.y { vec2(28, 21) } else { vec2(21, 28) }
+}
+
 // `seed` decides where the lumps go, and which are alive.
 pub fn Reef.start_round(edit self, seed: Int) {
   claim @shoal.has_only_forgotten(old @shoal)
@@ -189,8 +194,7 @@ pub fn Reef.start_round(edit self, seed: Int) {
   fetching.call_off(edit @shoal.fish, @shoal.crumbs.lying)
   (@sponges, @round, @turf, @dice) = ([], none, Turf(@size), Dice(seed))
 
-  // On a phone, the heading and the journal cover the reef's ends, and would hide a lump's eyes.
-  inset = if @size.x > @size.y { vec2(28, 21) } else { vec2(21, 28) }
+  inset = @round_inset()
   for id in 1..=round.lump_count {
     // The lumps crowd at most three quarters of the floor that's tried, so this soon finds room.
     var at = @roomy_place(inset)

@@ -11,8 +11,11 @@ fn box_of(selector: Str) -> Rect? {
 // In a narrow window the card takes its place, and a dialog may cover it in any.
 pub fn is_journal_in_view() -> Bool { box_of(".journal") is not none and not page.exists("dialog") }
 
+pub fn has_card() -> Bool { page.exists(".fish-card") }
+
 // The heading, the buttons and the journal each take a whole strip of the window, at its top or its
-// bottom, so that the camera doesn't stir as their words change. The card may take one at its right.
+// bottom, so that the camera doesn't stir as their words change. The card may take one at its
+// right.
 pub fn clearing() -> Clearing {
   (width, height) = (F64(max(Window.size().0, 1)), F64(max(Window.size().1, 1)))
   var top = 0.0, right = width, bottom = height

@@ -172,6 +172,9 @@ pub fn draw(edit pass: RenderPass, hunters: [Frogfish], sea: Water) {
 // `peek` is 1.0 while its eyes are open, and otherwise 0.0.
 data Giveaway { figure: Figure, peek: F32 }
 
+// The largest lump's eyes are well within this distance of its middle.
+pub const eye_reach: F32 = 5
+
 // These eyes are far larger and whiter than a sponge's openings, so that they show on a phone.
 fn staring_eye(place: Vec2, sea: Water) -> Rgba {
   offset = place - vec2(1.1, 1.6)

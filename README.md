@@ -227,6 +227,9 @@ round's lump where eyes would be.** They keep to strips at the window's top and 
 would still reach a place that a round may use, as when the window has changed shape, the reef is
 shown a little smaller.
 
+**No notice covers a button,** or the journal. Notices show at the top of the window, where they may
+cover the heading, and not at all while the roster or the guide is open.
+
 ### Where the proofs stop
 
 - **The proofs trust the list of lumps that the reef hands to the shoal.** It's only tested that

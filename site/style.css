@@ -33,6 +33,12 @@ main:has(.fish-card) .journal { max-width: calc(100% - 19rem); }
 .tag.above { translate: -50% -100%; }
 .tag.crowded { visibility: hidden; }
 
+/* Notices keep to the top, to the left of the buttons and the card. They're about the reef, so
+   they don't show over a dialog, which has buttons of its own. */
+.toasts { --toasts-inset: 0 19.25rem auto auto; max-width: calc(100% - 19.75rem); }
+.toast { padding-block: 0.3rem; font-size: 0.85rem; }
+main:has(dialog) .toast { display: none; }
+
 dialog { --background: #062733; --card: #062733; --popover: #062733; --row-background: #062733; color: #eefaf6; background: #062733; }
 dialog h2, .fish-card h2 { font: italic 500 1.4rem var(--font-heading); }
 dialog.roster { width: min(46rem, 100% - 2rem); max-width: none; }
@@ -44,6 +50,7 @@ dialog.guide { width: min(36rem, 100% - 2rem); max-width: none; }
   .masthead { top: 0.6rem; left: 0.8rem; right: 0.8rem; max-width: none; }
   .masthead h1 { font-size: 1.35rem; }
   .masthead p, .masthead .hint { font-size: 0.78rem; }
+  .toasts { --toasts-inset: 0 0.5rem auto auto; width: 24rem; max-width: calc(100% - 1rem); }
   .foot { position: fixed; inset: auto 0.5rem 0.3rem; display: grid; align-items: end; gap: 3px; pointer-events: none; }
   .toolbar { position: static; justify-self: center; pointer-events: auto; }
   .journal { position: static; max-width: none; font-size: 0.75rem; line-height: 1.2; }

@@ -13,6 +13,5 @@
 .stone { background: #fff; }
 b { color: #ffd98a; }
 
-/* The button takes the focus, which would otherwise scroll a short window past the words. It
-   keeps to the left, where a toast can't cover it. */
+/* The button takes the focus, which would otherwise scroll a short window past the words. */
 footer { justify-content: start; position: sticky; bottom: -1.5rem; margin: 0 0 -1.5rem; padding: 0.6rem 0 0.9rem; background: var(--background); }

@@ -265,9 +265,10 @@ test "choosing a fish that was eaten while the roster was open doesn't follow it
   (listed, births) = (copy reef.shoal.fish, copy reef.shoal.births)
   frames = frames_until(edit reef, now => now.shoal.births > births)
   eaten = listed.first_where(one => reef.shoal.fish[one.id].name != one.name) else panic("none was")
+  tab.click("Hurry")
   tab.click("Pause")
   tab.click("Meet the shoal")
-  wait(100ms * (frames + 1))
+  wait(100ms * (frames / 4 + 1))
   tab.click(eaten.name)
   expect tab.texts(css(".fish-card h2")) == []
   expect tab.is_visible("The frogfish has swallowed {eaten.name}.")

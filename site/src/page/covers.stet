@@ -28,7 +28,7 @@ pub fn clearing() -> Clearing {
   }
 
   if box_of(".fish-card") is some(card) {
-    if card.x > width / 2.0 { right = card.x } else { bottom = min(bottom, card.y) }
+    if card.x > width / 4.0 { right = card.x } else { bottom = min(bottom, card.y) }
   }
 
   Clearing {

@@ -198,10 +198,11 @@ that has gone. So a press that begins on a fish never plants or pulls up a spong
 scores.**
 
 - Proved: a press within 3.2 of any fish is on a fish, even over a lump, and a tap on a fish changes
-  nothing on the reef. Nor does a tap on a lump that has gone. What's under the pointer is only
-  looked up as a press begins, and nothing but a tap, S or U plants or pulls up one sponge.
-- Only tested: that the page keeps that answer until the press is let go, which fish or lump it is,
-  that no later lump is taken for it, and what a tap does to a lump that's still there.
+  nothing on the reef. Nor does a tap on a lump that has gone. Nothing but a tap or the code for S
+  and U plants or pulls up a single sponge.
+- Only tested: that the page looks under the pointer as the press begins and keeps that answer,
+  which fish or lump it is, that no later lump is taken for it, and what a tap does to the floor or
+  to a lump that's still there.
 
 ### What stays in view
 
@@ -210,8 +211,8 @@ line, and that of an inspection that it ends, are each held in turn for three se
 time, paused or hurried. Other lines may be skipped meanwhile, and then the journal catches up.
 
 - Proved: the lines about catches take their turns in order, and a turn ends just when three seconds
-  have been counted. The line whose turn it is is among those given to the page, and is the one for
-  a journal of one line. When no turn is due, that's the newest.
+  have been counted. The held line is always among those given to the page. A journal of one line is
+  given that one, or the newest if none is held.
 - Only tested: which lines are about catches, that the page counts your seconds and shows those
   lines, and that the card doesn't lie across them.
 
@@ -248,10 +249,11 @@ remembered. In a race it also keeps a score of its own.
 
 site/src/app.tests looks in the picture for weed, sand, sponges, corals, each kind of fish, threads,
 grudges, beads, stepping stones, and the frogfish with its lure and its strike. site/src/race.tests
-looks for a wild one's eyes, lure and walk, and site/src/feeding.tests for crumbs. Those tests
-follow one seeded story, so a change to the simulation can upset them. Sparks and dust are only
-tested for where they're put, and starfish not at all. The frame rate hasn't been measured on a real
-GPU, nor a held press tried on a real phone.
+looks for a wild one's eyes, lure and walk, and site/src/feeding.tests for crumbs. Beside them,
+tapping.tests, reading.tests, in_view.tests and notices.tests check taps and what stays in view.
+Those tests follow one seeded story, so a change to the simulation can upset them. Sparks and dust
+are only tested for where they're put, and starfish not at all. The frame rate hasn't been measured
+on a real GPU, nor a held press tried on a real phone.
 
 ## Where the brief was silent
 
@@ -290,7 +292,8 @@ GPU, nor a held press tried on a real phone.
 - A crumb falls after half a second, under the finger and while that's still down. Dragging on from
   there walks the frogfish, and a second finger calls off the hold. A pinch counts as a drag.
 - A press that begins on a fish over a lump goes to the fish. If that fish is being swallowed, or is
-  swallowed before the press ends, the page says so, as it does for the roster.
+  swallowed before the press ends, the page says so, as it does for the roster. A tap on the floor
+  plants where the press began, if there's still room.
 - A crumb may lie at the reef's very edge. It can't lie within half a unit of a lump, where a tap
   would hit that lump.
 - A fish that's going for a crumb turns to a nearer one, and doesn't give up if a detour takes it
@@ -315,7 +318,7 @@ GPU, nor a held press tried on a real phone.
 | life/ | The simulation, on the CPU. Start with reef.stet, for the race round.stet, and for crumbs fetching.stet |
 | paint/ | The shaders. Start with scene.stet |
 | page/ | The journal, the fish's card, the roster, the guide and the keys, and where they cover the reef |
-| lens.stet | Which part of the reef the window shows, and which way up |
+| lens.stet | Which part of the reef the window shows, which way up, and how it keeps clear of the words |
 | stage.stet | The page's state, and the loop that steps and draws |
 
 Ratings, pairs and beliefs are whole numbers and cases in site/src/rules, kept in a `Society`. One

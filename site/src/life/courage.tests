@@ -1,21 +1,21 @@
-import ../rules/inspection { Move, Nature, Volunteer }
+import ../rules/inspection { Nature }
+import ../rules/rehearsal { take_turns }
+import ../rules/society { Society }
 
-fn after(moves: [Move]) -> Inspection {
-  var pair = Inspection(Volunteer { fish: 0, standard: 0 }, Volunteer { fish: 1, standard: 0 })
-  for move in moves { pair = pair.after(move, Nature.sponge()) }
-
-  pair
+fn after(moves: Str) -> Inspection {
+  var known = Society()
+  take_turns(edit known, 1, 0, 1, moves, Nature.sponge())
 }
 
 test "a fish is braver near the lump beside a partner that it trusts" {
-  pair = after([Move.advance; 6])
+  pair = after("aaaaaa")
   expect chance_of_advancing(pair, :steady, 60) > chance_of_advancing(pair, :steady, 0)
   expect chance_of_advancing(pair, :steady, 0) > chance_of_advancing(pair, :steady, -60)
 }
 
 test "a fish matches its partner's courage" (temperament: Temperament) {
-  matched = after([:advance, :advance, :advance, :advance, :advance, :advance])
-  let_down = after([:advance, :hold, :advance, :hold, :advance, :advance])
+  matched = after("aaaaaa")
+  let_down = after("ahahaa")
   expect chance_of_advancing(matched, temperament, 0)
     > chance_of_advancing(let_down, temperament, 0)
 }

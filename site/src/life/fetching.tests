@@ -1,10 +1,11 @@
 import shading { Vec2, direction, vec2 }
 import ../rules/ids { LumpId }
-import ../rules/inspection { Nature, Volunteer }
+import ../rules/inspection { Nature }
+import ../rules/rehearsal { inspect, take_turns }
 import ./crumbs { crumbs_on }
 import ./fish { Meal }
 import ./outing { Outing }
-import ./reef { Reef, banish_fish, dot, kit, pip, quiet_reef, set_cruising, staged_shoal }
+import ./reef { Reef, banish_fish, dot, kit, pip, quiet_reef, set_cruising, staged_shoal, tuck }
 
 fn lines(reef: Reef) -> List<Text> { reef.journal.entries.map(entry => entry.text) }
 
@@ -26,18 +27,6 @@ fn play_until_eaten(edit reef: Reef, cast: [Int], seconds: Int) {
   }
 
   panic("no crumb was eaten")
-}
-
-// The fish and Tuck have judged the lump harmless, or the fish has seen Tuck caught by it.
-fn convince(edit reef: Reef, id: FishId, subject: LumpId, is_harmless: Bool) {
-  edit known = staged_shoal(edit reef).society
-  if not is_harmless { return known.see_catch(id, 20, subject) }
-  expect known.pair_up(
-    subject,
-    Volunteer { fish: id, standard: -100 },
-    Volunteer { fish: 20, standard: -100 },
-  )
-  for _ in 0..8 { _ = known.take_turn(subject, :advance, Nature.sponge()) }
 }
 
 test "Pip goes for a crumb that's 10 ahead, hungry or not, and it fills Pip's belly" {
@@ -86,9 +75,7 @@ test "Kit eats a crumb behind a pair, which keeps to its lanes and finishes its 
   reef.plant(vec2(110, 60))
   trip = Outing { target: reef.lumps()[0], approach: vec2(-1, 0), left_lane: pip }
   edit group = staged_shoal(edit reef)
-  (asker, asked) =
-    (Volunteer { fish: pip, standard: -100 }, Volunteer { fish: dot, standard: -100 })
-  expect group.society.pair_up(1, asker, asked)
+  _ = take_turns(edit group.society, 1, pip, dot, "", Nature.sponge())
   group.outings[1] = trip
   for id in [pip, dot] {
     (group.fish[id].at, group.fish[id].activity) = (trip.place(id, 0), :inspecting(1))
@@ -117,7 +104,7 @@ test "a crumb tempts a cruiser or a grazer within 19, and never a fish that's bo
   (distance, doing) = (each(F32(18.8), 19.2), each("cruising", "grazing", "bolting"))
   var reef = quiet_reef()
   reef.plant(vec2(60, 60))
-  convince(edit reef, kit, 1, true)
+  inspect(edit staged_shoal(edit reef).society, 1, kit, tuck, "aaaaaaaa")
   set_cruising(edit reef, kit, vec2(70, 60), heading: 1.5708)
   edit me = staged_shoal(edit reef).fish[kit]
   if doing == "grazing" {
@@ -151,7 +138,9 @@ test "a crumb within 9 of a lump only tempts a fish that has judged that lump ha
   (gap, opinion) = (each(F32(8.8), 9.2), each("none", "harmless", "dangerous"))
   var reef = quiet_reef()
   reef.plant(vec2(110, 60))
-  if opinion != "none" { convince(edit reef, kit, 1, opinion == "harmless") }
+  edit known = staged_shoal(edit reef).society
+  if opinion == "harmless" { inspect(edit known, 1, kit, tuck, "aaaaaaaa") }
+  if opinion == "dangerous" { known.see_catch(kit, tuck, 1) }
   place = vec2(110 - reef.sponges[0].radius - gap, 60)
   set_cruising(edit reef, kit, place - vec2(12, 0))
 
@@ -224,7 +213,10 @@ fn fetch_among(sponges: [(u8, Bool)], side: u8, heading: u8) {
       continue
     }
 
-    if is_trusted { convince(edit reef, kit, reef.sponges.size, true) }
+    id = copy reef.sponges.size
+    if is_trusted {
+      inspect(edit staged_shoal(edit reef).society, id, kit, tuck, "aaaaaaaa")
+    }
   }
 
   start = List

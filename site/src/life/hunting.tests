@@ -1,35 +1,27 @@
 import shading { vec2 }
-import ../rules/inspection { Move, Nature, Volunteer }
+import ../rules/inspection { Nature }
+import ../rules/rehearsal { take_turns }
 import ./fish { Meal }
 
 // Fish 1 and 2 have just unmasked a frogfish at the given pace, with fish 3 looking on from nearby
 // and the rest far away.
-fn after_inspection(moves: [Move], shows_from: u8, digesting: F32 = 0) -> (Frogfish, Shoal) {
+fn after_inspection(moves: Str, shows_from: u8, digesting: F32 = 0) -> (Frogfish, Shoal) {
   var hunter = Frogfish { at: vec2(50, 50), patience: 100, digesting }
   var group = Shoal(1, vec2(160, 100))
   for edit one in group.fish {
     one.at = if one.id <= 3 { vec2(60, 50) } else { vec2(140, 50) }
   }
 
-  _ = group.society.pair_up(
-    0,
-    Volunteer { fish: 1, standard: 0 },
-    Volunteer { fish: 2, standard: 0 },
-  )
-  for move in moves {
-    group.events = [:concluded(0, group.society.take_turn(0, move, Nature.frogfish(shows_from)))]
-  }
-
+  ended = take_turns(edit group.society, 0, 1, 2, moves, Nature.frogfish(shows_from))
+  group.events = [:concluded(0, ended)]
   step(edit hunter, edit group, 0.01)
   (hunter, group)
 }
 
-const left_alone: List<Move> = [
-  :advance, :advance, :advance, :advance, :advance, :hold, :advance, :hold, :advance,
-]
+const left_alone = "aaaaahaha"
 
 test "it snaps at a pair that keeps together, and misses" {
-  (hunter, group) = after_inspection([Move.advance; 7], 7)
+  (hunter, group) = after_inspection("aaaaaaa", 7)
   expect hunter.is_found_out and hunter.since_strike == 0 and hunter.meals == 0
   expect group.society.rating(1, 2) == 40 and group.society.verdict(3, 0) is none
 }

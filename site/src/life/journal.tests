@@ -1,19 +1,16 @@
 import shading { vec2 }
-import ../rules/inspection { Nature, Volunteer }
+import ../rules/inspection { Nature }
+import ../rules/rehearsal { take_turns }
 import ./reef { Reef }
 import ./shoal { Shoal }
 
-// Pip has the first turn and Wren the second. In `moves`, "a" advances and "h" holds.
+// Pip has the first turn and Wren the second.
 fn told(target: LumpId, moves: Str) -> Text {
   nature = if target == frogfish.id { Nature.frogfish(7) } else { Nature.sponge() }
-  var pair = Inspection(Volunteer { fish: 0, standard: 0 }, Volunteer { fish: 1, standard: 0 })
-  for letter in moves.chars {
-    pair = pair.after(if letter == 'a' { :advance } else { :hold }, nature)
-  }
-
-  var journal = Journal()
+  var group = Shoal(1, vec2(160, 100)), journal = Journal()
+  pair = take_turns(edit group.society, target, 0, 1, moves, nature)
   sponge = Sponge { id: 4, at: vec2(0, 0), radius: 4, hue: :violet, shape: 0, planted_at: 0 }
-  journal.record(:concluded(target, pair), Shoal(1, vec2(160, 100)).fish, [sponge], :upright)
+  journal.record(:concluded(target, pair), group.fish, [sponge], :upright)
   journal.entries[0].text
 }
 

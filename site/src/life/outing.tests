@@ -1,5 +1,9 @@
 import shading { vec2 }
 import ../rules/inspection { Nature }
+import ../rules/rehearsal { inspect }
+
+// The fish have met before at this lump.
+const elsewhere = 9
 
 fn rock() -> Lump {
   Lump { id: 1, at: vec2(50, 50), radius: 5, nature: Nature.sponge() }
@@ -16,23 +20,13 @@ fn three_by_the_rock() -> Shoal {
   group
 }
 
-// The first fish has the first turn, at some other lump.
-fn share_a_past(edit group: Shoal, a: FishId, b: FishId, moves: [Move]) {
-  _ = group.society.pair_up(
-    9,
-    Volunteer { fish: a, standard: -100 },
-    Volunteer { fish: b, standard: -100 },
-  )
-  for move in moves { _ = group.society.take_turn(9, move, Nature.sponge()) }
-}
-
 fn partners_at_the_rock(group: Shoal) -> List<FishId> {
   group.fish.filter(one => one.activity == :inspecting(rock().id)).map(one => one.id)
 }
 
 test "a fish asks the nearest stranger, unless it has a friend" {
   var strangers = three_by_the_rock(), friends = three_by_the_rock()
-  share_a_past(edit friends, 0, 2, [Move.advance; 8])
+  inspect(edit friends.society, elsewhere, 0, 2, "aaaaaaaa")
   propose(edit strangers, 0, [rock()])
   propose(edit friends, 0, [rock()])
   expect partners_at_the_rock(strangers) == [0, 1] and partners_at_the_rock(friends) == [0, 2]
@@ -42,7 +36,7 @@ test "a fish asks the nearest stranger, unless it has a friend" {
 test "a fish fetches a distant partner only if it trusts that one itself" {
   (reliable, shirker) = each((5, 0), (0, 5))
   var group = three_by_the_rock()
-  share_a_past(edit group, reliable, shirker, [:advance, :hold, :hold])
+  inspect(edit group.society, elsewhere, reliable, shirker, "ahh")
   (group.fish[1].rest, group.fish[2].rest, group.fish[5].at) = (5, 5, vec2(115, 50))
   (group.fish[0].belly, group.fish[5].belly) = (0, 0)
   propose(edit group, 0, [rock()])
@@ -51,8 +45,8 @@ test "a fish fetches a distant partner only if it trusts that one itself" {
 
 test "nobody goes with a fish that has let them down, until they're hungry enough" {
   var group = three_by_the_rock()
-  share_a_past(edit group, 1, 0, [:advance, :hold, :hold])
-  share_a_past(edit group, 2, 0, [:advance, :hold, :hold])
+  inspect(edit group.society, elsewhere, 1, 0, "ahh")
+  inspect(edit group.society, elsewhere, 2, 0, "ahh")
   propose(edit group, 0, [rock()])
   expect partners_at_the_rock(group).is_empty()
 
@@ -63,8 +57,8 @@ test "nobody goes with a fish that has let them down, until they're hungry enoug
 
 test "a fish won't ask those that have let it down, until it's hungry enough" {
   var group = three_by_the_rock()
-  share_a_past(edit group, 0, 1, [:advance, :hold, :hold])
-  share_a_past(edit group, 0, 2, [:advance, :hold, :hold])
+  inspect(edit group.society, elsewhere, 0, 1, "ahh")
+  inspect(edit group.society, elsewhere, 0, 2, "ahh")
   (group.fish[1].belly, group.fish[2].belly) = (0, 0)
   propose(edit group, 0, [rock()])
   expect partners_at_the_rock(group).is_empty()
@@ -88,7 +82,7 @@ test "a pair that never reaches its places takes no turn, and is called off" {
 
 test "a fish's courage goes by its own rating of its partner, and not the partner's of it" {
   var group = three_by_the_rock()
-  for _ in 0..5 { share_a_past(edit group, 0, 1, [:advance, :hold, :hold]) }
+  for _ in 0..5 { inspect(edit group.society, elsewhere, 0, 1, "ahh") }
   (group.fish[0].temperament, group.fish[1].temperament) = (:timid, :timid)
 
   wronged = Inspection(volunteer(group.fish[0]), volunteer(group.fish[1]))

@@ -1,6 +1,6 @@
 import shading { direction }
-import ../rules/inspection { Move, Nature, Volunteer }
 import ../rules/records { Standing }
+import ../rules/rehearsal { inspect, moves_in, take_turns }
 import ./fish { Meal }
 import ./outing { Outing }
 
@@ -342,23 +342,18 @@ pub fn send_fish_away(edit reef: Reef) {
 pub const pip = 0
 pub const kit = 8
 pub const dot = 12
+pub const tuck = 20
 
-// Pip has the first turn and Dot the second. In `moves`, "a" advances and "h" holds. The last of
-// them is taken in a real tick.
+// Pip has the first turn and Dot the second. The last of the moves is taken in a real tick.
 pub fn inspect_with_pip_and_dot(edit reef: Reef, id: LumpId, moves: Str) {
   target = reef.lumps().first_where(one => one.id == id) else panic("there's no such lump")
   approach = List
       .filled_by(16, k => direction(F32(k) * 0.3927))
       .max_by(side => reef.room_at(target.at + side * 17))
     else panic("there are 16 sides")
-  turns = moves.bytes.map(letter => if letter == 'a' { Move.advance } else { Move.hold })
-  (asker, asked) =
-    (Volunteer { fish: pip, standard: -100 }, Volunteer { fish: dot, standard: -100 })
-  expect reef.shoal.society.pair_up(id, asker, asked)
-  for move in turns[..turns.size - 1] { _ = reef.shoal.society.take_turn(id, move, target.nature) }
-
-  pair = reef.shoal.society.pairs.get(id) else panic("it's over too soon")
-  trip = Outing { target, approach, left_lane: pip, move: turns.last(), seconds: 1 }
+  pair = take_turns(edit reef.shoal.society, id, pip, dot, moves[..moves.size - 1], target.nature)
+  expect pair.outcome == :underway
+  trip = Outing { target, approach, left_lane: pip, move: moves_in(moves).last(), seconds: 1 }
   pace = if trip.move == :advance { pair.front() + 1 } else { pair.mover.pace }
   reef.shoal.fish[pair.mover.fish].at = trip.place(pair.mover.fish, pace)
   reef.shoal.fish[pair.waiter.fish].at = trip.place(pair.waiter.fish, pair.waiter.pace)
@@ -450,12 +445,7 @@ test "a wild frogfish that's unmasked swallows an abandoned leader, and mine has
 fn hold_at_lure(edit reef: Reef, id: FishId, hunter: Frogfish) {
   edit group = reef.shoal
   if group.society.verdict(id, hunter.id) is none {
-    (asker, asked) =
-      (Volunteer { fish: id, standard: -100 }, Volunteer { fish: id + 1, standard: -100 })
-    expect group.society.pair_up(hunter.id, asker, asked)
-    for _ in 0..8 {
-      _ = group.society.take_turn(hunter.id, :advance, Nature.sponge())
-    }
+    inspect(edit group.society, hunter.id, id, id + 1, "aaaaaaaa")
   }
 
   // The others are too full to graze, and too tired to inspect.
@@ -471,7 +461,7 @@ test "one of two trusted frogfish strikes, and the other stays hidden and strike
   while reef.exposed().is_empty() {
     expect reef.ticks < 12 * 60
     hold_at_lure(edit reef, kit, first)
-    if reef.ticks > 60 { hold_at_lure(edit reef, 20, second) }
+    if reef.ticks > 60 { hold_at_lure(edit reef, tuck, second) }
     reef.shoal.fish[dot].at = first.at - first.forward() * 8
     reef.step()
   }
@@ -479,12 +469,12 @@ test "one of two trusted frogfish strikes, and the other stays hidden and strike
   expect reef.ticks >= 11 * 60 and latest_lines(reef, 1) == ["A wild frogfish swallowed Kit."]
   expect reef.exposed().map(one => one.id) == [first.id] and tally(reef) == (2, 0, 1, 0)
   expect reef.shoal.society.verdict(dot, first.id) == :dangerous
-  expect reef.shoal.society.verdict(20, second.id) == :harmless
+  expect reef.shoal.society.verdict(tuck, second.id) == :harmless
   expect reef.shoal.fish.all(one => reef.shoal.society.verdict(one.id, second.id) != :dangerous)
 
   while reef.exposed().size == 1 {
     expect reef.ticks < 13 * 60
-    hold_at_lure(edit reef, 20, second)
+    hold_at_lure(edit reef, tuck, second)
     reef.step()
   }
 

@@ -1,5 +1,6 @@
 import shading { vec2 }
-import ../rules/inspection { Inspection, Volunteer }
+import ../rules/rehearsal { take_turns }
+import ../rules/society { Society }
 import ./reef { Reef }
 
 // The lumps that are alive, which only a test may ask.
@@ -46,8 +47,8 @@ test "a hidden frogfish shows at the eighth pace and no sooner, however little i
   }
 
   for met in reef.lumps().filter(one => one.id != 0) {
-    var pair = Inspection(Volunteer { fish: 0, standard: 0 }, Volunteer { fish: 1, standard: 0 })
-    while pair.outcome == :underway { pair = pair.after(:advance, met.nature) }
+    var known = Society()
+    pair = take_turns(edit known, met.id, 0, 1, "aaaaaaaa", met.nature)
     expect pair.front() == 8
     expect (pair.outcome == :judged(:dangerous)) == hidden_on(reef).any(one => one.id == met.id)
   }

@@ -1,4 +1,5 @@
-import ../rules/inspection { Move, Nature, Volunteer }
+import ../rules/inspection { Nature }
+import ../rules/rehearsal { inspect }
 
 const reef_size = vec2(160, 100)
 
@@ -129,13 +130,7 @@ test "a shoal forgets a warning after 70 seconds of ticks" {
 
 test "a fish drifts toward a partner that it trusts, and not toward one that only trusts it" {
   var shoal = Shoal(1, reef_size)
-  _ = shoal.society.pair_up(
-    1,
-    Volunteer { fish: 0, standard: 0 },
-    Volunteer { fish: 1, standard: 0 },
-  )
-  for move in [Move.advance, :hold, :hold] { _ = shoal.society.take_turn(1, move, Nature.sponge()) }
-
+  inspect(edit shoal.society, 1, 0, 1, "ahh")
   (shoal.fish[0].at, shoal.fish[1].at) = (vec2(40, 50), vec2(80, 50))
   expect shoal.loyalty(shoal.fish[1]).x < -1 and shoal.loyalty(shoal.fish[0]) == Vec2.zero()
 }

@@ -1,24 +1,16 @@
 import shading { vec2 }
-import ../rules/inspection { Nature, Volunteer }
+import ../rules/inspection { Nature }
+import ../rules/rehearsal { inspect }
 import ./fish { Meal }
 
 fn rock() -> Lump {
   Lump { id: 1, at: vec2(50, 50), radius: 5, nature: Nature.sponge() }
 }
 
-fn find_harmless(edit group: Shoal) {
-  _ = group.society.pair_up(
-    1,
-    Volunteer { fish: 0, standard: 0 },
-    Volunteer { fish: 1, standard: 0 },
-  )
-  for _ in 0..8 { _ = group.society.take_turn(1, :advance, Nature.sponge()) }
-}
-
 // Fish 0 has found the rock harmless, and is feeding beside it. Fish 2 is that far from it.
 fn watching_a_grazer(distance: F32) -> Shoal {
   var group = Shoal(1, vec2(160, 100))
-  find_harmless(edit group)
+  inspect(edit group.society, rock().id, 0, 1, "aaaaaaaa")
   group.fish[0].at = vec2(58, 50)
   group.fish[0].activity = :grazing(Meal { shelter: 1, at: vec2(57, 50) })
   group.fish[2].at = vec2(58 + distance, 50)
@@ -48,7 +40,7 @@ test "a fish that's still fleeing reassures nobody, even if it has since been re
   for _ in 0..69 { group.society.pass_second() }
 
   // The grazer's verdict is made fresh, since it's as old as the warning.
-  find_harmless(edit group)
+  inspect(edit group.society, rock().id, 0, 1, "aaaaaaaa")
   group.fish[3].bolt_from(rock())
   group.society.pass_second()
   look_around(edit group, 3, [rock()])

@@ -1,38 +1,13 @@
 import shading { vec2 }
 import ../life/frogfish { Frogfish }
-import ../life/reef { Reef }
+import ../life/reef { Reef, dot, kit, pip }
 import ../life/turf { Turf }
-import ../rules/inspection { Inspection, Move, Nature, Pace, Volunteer }
+import ../rules/inspection { Inspection, Move, Nature, Pace }
+import ../rules/rehearsal { anyone, inspect, nature_of, take_turns }
 import ../rules/trust { Conduct }
 
-const pip = 0
-const kit = 8
-const dot = 12
-
-const together = [Move.advance; 8]
-const second_hangs_back: List<Move> = [:advance, :hold, :hold]
-
-// The first fish has the first turn. Returns the inspection if it's over by the last of the moves.
-fn take_turns(
-  edit group: Shoal,
-  a: FishId,
-  b: FishId,
-  moves: [Move],
-  nature: Nature,
-) -> Inspection? {
-  (asker, asked) = (Volunteer { fish: a, standard: -100 }, Volunteer { fish: b, standard: -100 })
-  if not group.society.pair_up(0, asker, asked) { return none }
-  for move in moves {
-    pair = group.society.take_turn(0, move, nature)
-    if pair.outcome != :underway { return pair }
-  }
-
-  none
-}
-
-fn inspect(edit group: Shoal, a: FishId, b: FishId, moves: [Move]) {
-  expect take_turns(edit group, a, b, moves, Nature.sponge()) is not none
-}
+const together = "aaaaaaaa"
+const second_hangs_back = "ahh"
 
 fn seize(edit group: Shoal, victim: FishId) {
   group.lose(victim, Frogfish { at: vec2(80, 50) }.lump())
@@ -53,8 +28,8 @@ fn figures(group: Shoal, id: FishId) -> (Int, Int, Int) {
 
 test "a row gives what a fish's partners think of it, and whom it trusts most" {
   var group = Shoal(1, vec2(160, 100))
-  for _ in 0..3 { inspect(edit group, 0, 1, [Move.advance; 8]) }
-  inspect(edit group, 2, 0, [:advance, :hold, :hold])
+  for _ in 0..3 { inspect(edit group.society, 0, 0, 1, together) }
+  inspect(edit group.society, 0, 2, 0, second_hangs_back)
 
   found = rows(group)
   expect (found[0].reputation, found[0].kept_up, found[0].hung_back) == (60 - 25, 3, 1)
@@ -64,10 +39,10 @@ test "a row gives what a fish's partners think of it, and whom it trusts most" {
 
 test "a fish that abandons its partner to the frogfish keeps that on its record" {
   var group = Shoal(1, vec2(160, 100))
-  inspect(edit group, pip, dot, together)
+  inspect(edit group.society, 0, pip, dot, together)
   expect figures(group, dot) == (20, 1, 0)
 
-  _ = take_turns(edit group, pip, dot, [:advance, :hold, :advance], Nature.frogfish(2))
+  inspect(edit group.society, 0, pip, dot, "aha", shows_from: 2)
   swallow(edit group, pip)
   expect figures(group, dot) == (-30, 1, 1)
   expect card.partners(group, dot).is_empty() and rows(group)[dot].best_friend == ""
@@ -77,16 +52,16 @@ test "a fish that abandons its partner to the frogfish keeps that on its record"
 
 test "hanging back with a new partner lowers a reputation further" {
   var group = Shoal(1, vec2(160, 100))
-  for _ in 0..2 { inspect(edit group, pip, dot, second_hangs_back) }
+  for _ in 0..2 { inspect(edit group.society, 0, pip, dot, second_hangs_back) }
   expect figures(group, dot) == (-50, 0, 2)
-  inspect(edit group, kit, dot, second_hangs_back)
+  inspect(edit group.society, 0, kit, dot, second_hangs_back)
   expect figures(group, dot) == (-75, 0, 3)
 }
 
 test "a record outlasts a partner and its replacement, and isn't passed on" {
   var group = Shoal(1, vec2(160, 100))
-  for _ in 0..3 { inspect(edit group, kit, pip, together) }
-  inspect(edit group, dot, kit, second_hangs_back)
+  for _ in 0..3 { inspect(edit group.society, 0, kit, pip, together) }
+  inspect(edit group.society, 0, dot, kit, second_hangs_back)
   expect figures(group, kit) == (35, 3, 1)
   for _ in 0..2 {
     swallow(edit group, dot)
@@ -99,7 +74,7 @@ test "a record outlasts a partner and its replacement, and isn't passed on" {
 
 test "a fish's own row stands while it's in the frogfish's jaws" {
   var group = Shoal(1, vec2(160, 100))
-  inspect(edit group, pip, dot, second_hangs_back)
+  inspect(edit group.society, 0, pip, dot, second_hangs_back)
   seize(edit group, dot)
   expect rows(group)[dot].name == "Dot" and figures(group, dot) == (-25, 0, 1)
 }
@@ -146,14 +121,20 @@ test "a row adds up what all of a fish's partners last thought of it, living or 
   var group = Shoal(1, vec2(160, 100)), opinions: Opinions = Map()
   for deed in deeds {
     match deed {
+      :outing(a, b, _, _, _) | :called_off(a, b, _) if a == b =>
+        expect not group.society.pair_up(0, anyone(a), anyone(b))
       :outing(a, b, turns, shows_from, times) => for _ in 0..times {
-        nature = if shows_from is some(pace) { Nature.frogfish(pace) } else { Nature.sponge() }
-        if take_turns(edit group, a, b, turns, nature) is some(ended) {
-          remember(edit opinions, group, ended)
+        nature = nature_of(shows_from)
+        var pair = take_turns(edit group.society, 0, a, b, "", Nature.sponge())
+        for move in turns {
+          if pair.outcome == :underway { pair = group.society.take_turn(0, move, nature) }
         }
+
+        remember(edit opinions, group, pair)
       }
       :called_off(a, b, turn) => {
-        _ = take_turns(edit group, a, b, [turn], Nature.sponge())
+        _ = take_turns(edit group.society, 0, a, b, "", Nature.sponge())
+        _ = group.society.take_turn(0, turn, Nature.sponge())
         group.lose_track_of(0)
       }
       :meal(victim) => swallow(edit group, victim)

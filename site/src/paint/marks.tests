@@ -1,14 +1,10 @@
 import shading { vec2 }
-import ../rules/inspection { Nature, Volunteer }
+import ../rules/inspection { Nature }
+import ../rules/rehearsal { inspect }
 
 test "a lump has a bead for each fish, colored by what that fish believes" {
   var group = Shoal(1, vec2(160, 100))
-  _ = group.society.pair_up(
-    3,
-    Volunteer { fish: 1, standard: 0 },
-    Volunteer { fish: 2, standard: 0 },
-  )
-  for _ in 0..8 { _ = group.society.take_turn(3, :advance, Nature.sponge()) }
+  inspect(edit group.society, 3, 1, 2, "aaaaaaaa")
   group.society.see_catch(20, 21, 3)
 
   ring = beads(group, Lump { id: 3, at: vec2(50, 50), radius: 4, nature: Nature.sponge() })

@@ -1,22 +1,12 @@
 import shading { vec2 }
-import ../rules/ids { FishId }
-import ../rules/inspection { Move, Nature, Volunteer }
-
-fn inspect(edit group: Shoal, a: FishId, b: FishId, moves: [Move]) {
-  _ = group.society.pair_up(
-    0,
-    Volunteer { fish: a, standard: -100 },
-    Volunteer { fish: b, standard: -100 },
-  )
-  for move in moves { _ = group.society.take_turn(0, move, Nature.sponge()) }
-}
+import ../rules/rehearsal { inspect }
 
 test "a thread joins fish that trust each other, and each end shows its own fish's rating" {
   var group = Shoal(1, vec2(160, 100))
-  inspect(edit group, 2, 5, [Move.advance; 8])
-  inspect(edit group, 2, 5, [Move.advance; 8])
-  inspect(edit group, 2, 5, [:advance, :hold, :hold])
-  inspect(edit group, 7, 8, [:advance, :hold, :hold])
+  inspect(edit group.society, 0, 2, 5, "aaaaaaaa")
+  inspect(edit group.society, 0, 2, 5, "aaaaaaaa")
+  inspect(edit group.society, 0, 2, 5, "ahh")
+  inspect(edit group.society, 0, 7, 8, "ahh")
 
   [thread] = between(group) else panic("there should be one thread")
   expect (thread.from, thread.from_trust) == (group.fish[2].at, 0.15)
@@ -25,7 +15,7 @@ test "a thread joins fish that trust each other, and each end shows its own fish
 
 test "one fish's threads show its own ratings, and its grudges" {
   var group = Shoal(1, vec2(160, 100))
-  inspect(edit group, 7, 8, [:advance, :hold, :hold])
+  inspect(edit group.society, 0, 7, 8, "ahh")
   expect held_by(group, 7).map(one => (one.to, one.is_grudge)) == [(group.fish[8].at, true)]
   expect held_by(group, 8).map(one => (one.to, one.is_grudge)) == [(group.fish[7].at, false)]
 }

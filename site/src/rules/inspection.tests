@@ -1,10 +1,12 @@
-// Plays the moves in order, where "a" advances and "h" holds. Fish 3 has the first turn.
+import ./rehearsal { moves_in, nature_of }
+
+// Plays the moves on an inspection alone, with no society. Fish 3 has the first turn.
 fn play(moves: Str, nature: Nature) -> Inspection {
   var inspection =
     Inspection(Volunteer { fish: 3, standard: 0 }, Volunteer { fish: 7, standard: 0 })
-  for letter in moves.chars {
+  for move in moves_in(moves) {
     if inspection.outcome != :underway { panic("the inspection ended early") }
-    inspection = inspection.after(if letter == 'a' { :advance } else { :hold }, nature)
+    inspection = inspection.after(move, nature)
   }
 
   inspection
@@ -42,7 +44,7 @@ test "a partner that never had a turn is untried" {
 }
 
 test "every inspection ends within 16 turns" (moves: [Move; 16], shows_from: Pace?) {
-  nature = if shows_from is some(pace) { Nature.frogfish(pace) } else { Nature.sponge() }
+  nature = nature_of(shows_from)
   var inspection = play("", nature)
   for move in moves {
     if inspection.outcome == :underway { inspection = inspection.after(move, nature) }

@@ -1,6 +1,7 @@
 import shading { vec2 }
-import ./reef { Reef, Refusal, banish_fish, quiet_reef }
+import ./reef { Reef, Refusal }
 import ./round
+import ./scenes { banish_fish, quiet_reef }
 
 pub fn crumbs_on(reef: Reef) -> List<Vec2> { reef.shoal.crumbs.lying.map(crumb => crumb.at) }
 

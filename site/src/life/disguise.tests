@@ -4,8 +4,8 @@ import shading { Vec2, vec2 }
 import ../rules/ids { LumpId, most_lumps }
 import ./frogfish { Frogfish }
 import ./lump { Lump }
+import ./scenes { sponge_at }
 import ./shoal { Shoal }
-import ./sponge { Sponge }
 import ./turf { Turf }
 
 const reef_size = vec2(160, 100)
@@ -23,16 +23,15 @@ fn World.motion(self) -> List<(Vec2, F32, F32)> {
   @group.fish.map(one => (one.at, one.heading, one.belly))
 }
 
-fn sponge_at(id: LumpId, at: Vec2) -> Lump {
-  Sponge { id, at, radius: frogfish.radius, hue: :red, shape: 0, planted_at: 0 }.lump()
-}
+// A sponge that's just the frogfish's size.
+fn lookalike(id: LumpId, at: Vec2) -> Lump { sponge_at(id, at, radius: frogfish.radius).lump() }
 
 // It shows from the fifth pace.
 fn settled_frogfish(at: Vec2) -> Lump { Frogfish { at, still_for: 99 }.lump() }
 
 test "the reef's own frogfish passes for any sponge, until a pair is close enough to tell" {
   (seed, id) = each((1, 1), (2, 8), (3, 15))
-  var calm = World(seed, [sponge_at(id, vec2(80, 50))])
+  var calm = World(seed, [lookalike(id, vec2(80, 50))])
   var hunted = World(seed, [settled_frogfish(vec2(80, 50))])
   while calm.motion() == hunted.motion() {
     expect calm.group.ticks < 30_000
@@ -48,7 +47,7 @@ test "a lump's number makes no difference, whether it's unjudged, trusted or fea
   set_time_limit(5m)
   var worlds = List.filled_by(most_lumps, id => {
     hunter = Lump { ..settled_frogfish(vec2(105, 50)), id }
-    World(2, [sponge_at((id + 1) % most_lumps, vec2(65, 50)), hunter])
+    World(2, [lookalike((id + 1) % most_lumps, vec2(65, 50)), hunter])
   })
 
   var bites = 0, warnings = 0
@@ -64,7 +63,7 @@ test "a lump's number makes no difference, whether it's unjudged, trusted or fea
 
 // It's where it hides best, between two sponges.
 fn huddle() -> List<Lump> {
-  [sponge_at(1, vec2(65, 50)), sponge_at(2, vec2(95, 50)), settled_frogfish(vec2(80, 50))]
+  [lookalike(1, vec2(65, 50)), lookalike(2, vec2(95, 50)), settled_frogfish(vec2(80, 50))]
 }
 
 // The frogfish always comes last in the reef's list.
@@ -84,7 +83,7 @@ test "a lump's place in the list makes no difference, even among close neighbors
 // Every frogfish is the same size. The least change in that would grow with time, so each tick
 // starts the two shoals from the same place.
 test "the frogfish's exact size makes no difference" {
-  lumps = [Lump { ..sponge_at(1, vec2(65, 50)), radius: 5 }, settled_frogfish(vec2(90, 50))]
+  lumps = [sponge_at(1, vec2(65, 50)).lump(), settled_frogfish(vec2(90, 50))]
   resized = [lumps[0], Lump { ..lumps[1], radius: frogfish.radius + 0.000002 }]
   var world = World(2, lumps), warnings = 0, bites = 0
   for _ in 0..90 * 60 {

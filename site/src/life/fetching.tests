@@ -5,7 +5,8 @@ import ../rules/rehearsal { inspect, take_turns }
 import ./crumbs { crumbs_on }
 import ./fish { Meal }
 import ./outing { Outing }
-import ./reef { Reef, banish_fish, dot, kit, pip, quiet_reef, set_cruising, staged_shoal, tuck }
+import ./reef { Reef, staged_shoal }
+import ./scenes { banish_fish, dot, kit, pip, quiet_reef, set_cruising, sponge_at, tuck }
 
 fn lines(reef: Reef) -> List<Text> { reef.journal.entries.map(entry => entry.text) }
 
@@ -111,9 +112,7 @@ test "a crumb tempts a cruiser or a grazer within 19, and never a fish that's bo
     me.activity = :grazing(Meal { shelter: 1, at: vec2(70, 62) })
   }
 
-  if doing == "bolting" {
-    me.bolt_from(Lump { id: 0, at: vec2(70, 0), radius: 5, nature: Nature.sponge() })
-  }
+  if doing == "bolting" { me.bolt_from(sponge_at(0, vec2(70, 0)).lump()) }
 
   expect reef.drop_crumb(vec2(70 + distance, 60))
   reef.step()

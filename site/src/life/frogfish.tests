@@ -1,15 +1,12 @@
 import shading { vec2 }
-
-fn sponge_at(x: F32, y: F32, hue: Hue) -> Sponge {
-  Sponge { id: 1, at: vec2(x, y), radius: 5, hue, shape: 0, planted_at: 0 }
-}
+import ./scenes { sponge_at }
 
 fn Frogfish.live(edit self, sponges: [Sponge], seconds: Int) {
   for _ in 0..seconds * 60 { @step(sponges, vec2(160, 100), 1.0 / 60.0) }
 }
 
 test "it walks around a sponge to where it's led" {
-  sponge = sponge_at(50, 50, :rose)
+  sponge = sponge_at(1, vec2(50, 50), hue: :rose)
   var hunter = Frogfish { at: vec2(25, 50) }
   hunter.set_off(vec2(80, 50))
   for _ in 0..12 {
@@ -23,18 +20,25 @@ test "it walks around a sponge to where it's led" {
 test "it always comes to rest, even if it's led into a sponge or off the reef" (x: u8, y: u8) {
   var hunter = Frogfish { at: vec2(25, 50) }
   hunter.set_off(vec2(F32(x), F32(y)))
-  hunter.live([sponge_at(50, 50, :rose), sponge_at(50, 62, :red), sponge_at(14, 14, :red)], 40)
+  hunter.live(
+    [
+      sponge_at(1, vec2(50, 50), hue: :rose),
+      sponge_at(1, vec2(50, 62)),
+      sponge_at(1, vec2(14, 14)),
+    ],
+    40,
+  )
   expect hunter.goal is none and hunter.at == lump.within_reef(hunter.at, vec2(160, 100))
 }
 
 test "its disguise improves with stillness and with company, and is lost when it moves" {
   var hunter = Frogfish { at: vec2(50, 50) }
   expect hunter.shows_from() == 2
-  hunter.live([sponge_at(120, 50, :red)], 13)
+  hunter.live([sponge_at(1, vec2(120, 50))], 13)
   expect hunter.shows_from() == 5
-  hunter.live([sponge_at(62, 50, :red)], 1)
+  hunter.live([sponge_at(1, vec2(62, 50))], 1)
   expect hunter.shows_from() == 7
-  hunter.live([sponge_at(62, 50, :red), sponge_at(38, 50, :red)], 1)
+  hunter.live([sponge_at(1, vec2(62, 50)), sponge_at(1, vec2(38, 50))], 1)
   expect hunter.shows_from() == 8
   hunter.set_off(vec2(50, 80))
   expect hunter.shows_from() == 2
@@ -42,7 +46,7 @@ test "its disguise improves with stillness and with company, and is lost when it
 
 test "it takes the color of the nearest sponge" {
   var hunter = Frogfish { at: vec2(50, 50) }
-  hunter.live([sponge_at(30, 50, :red), sponge_at(62, 50, :violet)], 6)
+  hunter.live([sponge_at(1, vec2(30, 50)), sponge_at(1, vec2(62, 50), hue: :violet)], 6)
   expect hunter.hue == :violet and hunter.hue_change() == 1
 }
 

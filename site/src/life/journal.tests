@@ -2,6 +2,7 @@ import shading { vec2 }
 import ../rules/inspection { Nature }
 import ../rules/rehearsal { take_turns }
 import ./reef { Reef }
+import ./scenes { sponge_at }
 import ./shoal { Shoal }
 
 // Pip has the first turn and Wren the second.
@@ -9,7 +10,7 @@ fn told(target: LumpId, moves: Str) -> Text {
   nature = if target == frogfish.id { Nature.frogfish(7) } else { Nature.sponge() }
   var group = Shoal(1, vec2(160, 100)), journal = Journal()
   pair = take_turns(edit group.society, target, 0, 1, moves, nature)
-  sponge = Sponge { id: 4, at: vec2(0, 0), radius: 4, hue: :violet, shape: 0, planted_at: 0 }
+  sponge = sponge_at(4, vec2(0, 0), hue: :violet)
   journal.record(:concluded(target, pair), group.fish, [sponge], :upright)
   journal.entries[0].text
 }
@@ -40,15 +41,7 @@ test "the journal keeps only the latest entries" {
 }
 
 fn named(places: [Vec2]) -> List<Text> {
-  sponges = List.filled_by(places.size, k => Sponge {
-    id: k + 1,
-    at: places[k],
-    radius: 4,
-    hue: :red,
-    shape: 0,
-    planted_at: 0,
-  })
-
+  sponges = List.filled_by(places.size, k => sponge_at(k + 1, places[k]))
   sponges.map(sponge => lump_name(sponge.id, sponges, :upright).words().list()[1])
 }
 

@@ -1,13 +1,9 @@
 import shading { vec2 }
-import ../rules/inspection { Nature }
 import ../rules/rehearsal { inspect }
+import ./scenes { rock }
 
 // The fish have met before at this lump.
 const elsewhere = 9
-
-fn rock() -> Lump {
-  Lump { id: 1, at: vec2(50, 50), radius: 5, nature: Nature.sponge() }
-}
 
 // Fish 0, 1 and 2 are in a row beside the rock, and the rest are too far away to ask.
 fn three_by_the_rock() -> Shoal {

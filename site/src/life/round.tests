@@ -1,7 +1,8 @@
 import shading { vec2 }
 import ../rules/rehearsal { take_turns }
 import ../rules/society { Society }
-import ./reef { Reef }
+import ./reef { Reef, Refusal, forget_round }
+import ./scenes { free_place, inspect_with_pip_and_dot }
 
 // The lumps that are alive, which only a test may ask.
 pub fn hidden_on(reef: Reef) -> List<Sponge> {
@@ -14,6 +15,12 @@ pub fn bodies_on(reef: Reef) -> List<Frogfish> { (reef.round?.wild else []).map(
 pub fn is_alive(reef: Reef, sponge: Sponge) -> Bool { hidden_on(reef).has(sponge) }
 
 pub fn real_on(reef: Reef) -> List<Sponge> { reef.sponges.filter(one => not is_alive(reef, one)) }
+
+// Hidden, the viewer's finds, the shoal's and the misses.
+pub fn tally(reef: Reef) -> (Int, Int, Int, Int) {
+  score = reef.score() else panic("no round has begun")
+  (score.hidden, score.yours, score.shoals, score.misses)
+}
 
 // A new reef, in its first round.
 pub fn racing(seed: Int, aspect: F32 = 1.6) -> Reef {
@@ -37,6 +44,35 @@ test "a round spreads ten lumps that touch nothing, wherever the frogfish is" (
     expect one.at == lump.within_reef(one.at, reef.size)
     expect reef.lumps().all(other => other.id == one.id or other.gap_to(one.at) > one.radius)
   }
+}
+
+test "a round replaces the lumps and the weed, and leaves the fish and the frogfish" {
+  var reef = Reef.lived_in(1, 1.6)
+  before = copy reef
+  expect before.shoal.outings.any((target, _) => target != 0) and before.turf.heights.has(0)
+
+  reef.start_round(1)
+  expect before.score() is none and tally(reef) == (3, 0, 0, 0)
+  expect reef.lumps().size == 11 and reef.turf.heights.all(height => height == 1)
+  expect reef.shoal.outings.all((target, _) => target == 0)
+  expect reef.shoal.society.records == before.shoal.society.records
+  expect Frogfish { ..reef.hunter, cover: before.hunter.cover } == before.hunter
+  for one in reef.shoal.fish {
+    expect (one.name, one.at) == (before.shoal.fish[one.id].name, before.shoal.fish[one.id].at)
+    expect reef.sponges.all(sponge => reef.shoal.society.verdict(one.id, sponge.id) is none)
+    expect reef.shoal.society.belief(one.id, 0) == before.shoal.society.belief(one.id, 0)
+  }
+}
+
+test "a round leaves room for five more sponges, which the next one removes" {
+  var reef = Reef(1, 1.6)
+  reef.start_round(1)
+  for _ in 0..5 { reef.plant(free_place(reef)) }
+  expect reef.plant(free_place(reef)) fails Refusal.full
+
+  places = reef.sponges.map(sponge => sponge.at)
+  reef.start_round(2)
+  expect reef.sponges.size == 10 and reef.sponges.all(sponge => not places.has(sponge.at))
 }
 
 test "a hidden frogfish shows at the eighth pace and no sooner, however little is near it" {
@@ -100,5 +136,54 @@ test "a hidden frogfish peeks for half a second, at uneven gaps of 3 to 6 second
     gaps = List.filled_by(peeks.size - 1, k => peeks[k + 1][0] - peeks[k][0])
     expect gaps.all(gap => 180 + 30 <= gap <= 360) and Set.of(gaps).size > 5
     expect 4 <= peeks.count(peek => peek[0] <= 30 * 60) <= 10
+  }
+}
+
+test "only pulling up one of the round's seven is a miss, and the score freezes at the last find" {
+  var reef = racing(1)
+  (alive, real, has_missed) = (hidden_on(reef), real_on(reef), each(true, false))
+  place = free_place(reef)
+  reef.plant(place)
+  expect reef.uproot(place) and not reef.uproot(reef.hunter.at) and tally(reef) == (3, 0, 0, 0)
+
+  // A sponge that's planted where one of the seven was takes its number too.
+  if has_missed {
+    expect reef.uproot(real[0].at)
+    reef.plant(real[0].at)
+    expect reef.sponges.last()?.id == real[0].id and reef.uproot(real[0].at)
+  }
+
+  expect reef.uproot(alive[0].at) and reef.uproot(alive[1].at)
+  reef.shoo(alive[1].id)
+  expect reef.score()?.winner() is none
+  for _ in 0..20 * 60 {
+    if reef.exposed().is_empty() { break }
+    reef.step()
+  }
+
+  inspect_with_pip_and_dot(edit reef, alive[2].id, "aaaaaaaa")
+  final = tally(reef)
+  expect final == (0, 2, 1, if has_missed { 1 } else { 0 })
+  expect reef.score()?.winner() == (if has_missed { :shoal } else { :viewer })
+  expect reef.uproot(real[1].at) and tally(reef) == final
+
+  reef.start_round(2)
+  expect tally(reef) == (3, 0, 0, 0) and reef.exposed().is_empty()
+}
+
+test "a round goes just as it would with ten real sponges, until a lure comes out or one is found" (
+  seed: u8,
+) {
+  set_time_limit(5m)
+  var reef = racing(seed), twin = racing(seed)
+  forget_round(edit twin)
+  loop {
+    reef.step()
+    twin.step()
+    if tally(reef).0 < 3 { break }
+    expect reef.shoal.fish == twin.shoal.fish and reef.shoal.society == twin.shoal.society
+    expect (reef.sponges, reef.hunter, reef.journal) == (twin.sponges, twin.hunter, twin.journal)
+    expect reef.turf == twin.turf and reef.ticks < 10 * 60 * 60
+    if reef.lumps().any(one => one.id != 0 and one.bait is not none) { break }
   }
 }

@@ -1,13 +1,12 @@
 import ../rules/inspection { Nature }
 import ../rules/rehearsal { inspect }
+import ./scenes { sponge_at }
 
 const reef_size = vec2(160, 100)
 
-fn sponge_at(id: LumpId, at: Vec2) -> Lump { Lump { id, at, radius: 5, nature: Nature.sponge() } }
-
 test "the fish stay on the reef, and keep swimming" {
   var shoal = Shoal(3, reef_size), weed = Turf(reef_size)
-  lumps = [sponge_at(1, vec2(12, 12)), sponge_at(2, vec2(80, 50))]
+  lumps = [sponge_at(1, vec2(12, 12)).lump(), sponge_at(2, vec2(80, 50)).lump()]
   for _ in 0..1800 {
     shoal.step(lumps, edit weed)
     expect shoal.fish.all(one => -2 < one.at.x < 162 and -2 < one.at.y < 102)
@@ -18,7 +17,11 @@ test "the fish stay on the reef, and keep swimming" {
 
 test "a pair is really close to a lump when it reaches a verdict" {
   var shoal = Shoal(5, reef_size), weed = Turf(reef_size), verdicts = 0
-  lumps = [sponge_at(0, vec2(12, 12)), sponge_at(1, vec2(80, 50)), sponge_at(2, vec2(92, 50))]
+  lumps = [
+    sponge_at(0, vec2(12, 12)).lump(),
+    sponge_at(1, vec2(80, 50)).lump(),
+    sponge_at(2, vec2(92, 50)).lump(),
+  ]
   for _ in 0..10_800 {
     shoal.step(lumps, edit weed)
     for event in shoal.events {
@@ -34,7 +37,7 @@ test "a pair is really close to a lump when it reaches a verdict" {
 
 test "the fish that are out inspecting are exactly those that the society has paired" {
   var shoal = Shoal(6, reef_size), weed = Turf(reef_size)
-  lumps = [sponge_at(1, vec2(50, 50)), sponge_at(2, vec2(110, 50))]
+  lumps = [sponge_at(1, vec2(50, 50)).lump(), sponge_at(2, vec2(110, 50)).lump()]
   for tick in 1..3600 {
     shoal.step(lumps, edit weed)
     if tick % 500 == 0 { shoal.lose_track_of(1) }
@@ -47,7 +50,7 @@ test "the fish that are out inspecting are exactly those that the society has pa
 
 test "a clearing spreads around a lump once it's judged harmless, and nowhere else" {
   var shoal = Shoal(7, reef_size), weed = Turf(reef_size)
-  lumps = [sponge_at(1, vec2(80, 50))]
+  lumps = [sponge_at(1, vec2(80, 50)).lump()]
   while not shoal.events.any(event => event is :concluded(_, ended) and ended.outcome != :gave_up) {
     expect weed.heights.all(height => height == 1) and shoal.ticks < 3600
     shoal.step(lumps, edit weed)
@@ -64,7 +67,7 @@ fn ring(center: Vec2, radius: F32) -> List<Vec2> {
 
 test "until a pair is close enough to tell, the shoal treats a frogfish just like a sponge" {
   seed = each(1, 2, 3)
-  sponge = sponge_at(1, vec2(80, 50))
+  sponge = sponge_at(1, vec2(80, 50)).lump()
   frogfish = Lump { ..sponge, nature: Nature.frogfish(6) }
   var calm = Shoal(seed, reef_size), calm_weed = Turf(reef_size)
   var hunted = Shoal(seed, reef_size), hunted_weed = Turf(reef_size)
@@ -79,8 +82,8 @@ test "until a pair is close enough to tell, the shoal treats a frogfish just lik
 
 test "a fish learns only from its own inspection, or from a reaction that it can see" {
   var shoal = Shoal(8, reef_size), weed = Turf(reef_size), lessons = 0
-  frogfish = Lump { ..sponge_at(0, vec2(110, 50)), nature: Nature.frogfish(4) }
-  lumps = [frogfish, sponge_at(1, vec2(50, 50))]
+  frogfish = Lump { ..sponge_at(0, vec2(110, 50)).lump(), nature: Nature.frogfish(4) }
+  lumps = [frogfish, sponge_at(1, vec2(50, 50)).lump()]
   for _ in 0..5000 {
     before = copy shoal
     shoal.step(lumps, edit weed)
@@ -104,7 +107,7 @@ test "a fish learns only from its own inspection, or from a reaction that it can
 
 test "onlookers mostly keep out of a pair's way" {
   var shoal = Shoal(4, reef_size), weed = Turf(reef_size), underway = 0, crowded = 0
-  lumps = [sponge_at(1, vec2(50, 50)), sponge_at(2, vec2(110, 50))]
+  lumps = [sponge_at(1, vec2(50, 50)).lump(), sponge_at(2, vec2(110, 50)).lump()]
   for _ in 0..20_000 {
     shoal.step(lumps, edit weed)
     for _, trip in shoal.outings {

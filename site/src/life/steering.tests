@@ -1,8 +1,4 @@
-import ../rules/inspection { Nature }
-
-fn rock() -> Lump {
-  Lump { id: 1, at: vec2(50, 50), radius: 5, nature: Nature.sponge() }
-}
+import ./scenes { rock }
 
 test "a fish headed straight at a lump goes around it, and keeps its distance" {
   var at = vec2(20, 50)

@@ -1,10 +1,11 @@
 import shading { vec2 }
 import ./round
+import ./scenes { banish_fish, inspect_with_pip_and_dot }
 
 // A round whose fish are all out of the way.
 fn quiet_round() -> Reef {
   var world = round.racing(1)
-  reef.send_fish_away(edit world)
+  banish_fish(edit world)
   world
 }
 
@@ -25,7 +26,7 @@ test "a tap on a hidden frogfish that the shoal has just unmasked hurries it off
   var world = quiet_round()
   alive = round.hidden_on(world)[0]
   pressed = under(alive.at + vec2(3, 0), world)
-  reef.inspect_with_pip_and_dot(edit world, alive.id, "aaaaaaaa")
+  inspect_with_pip_and_dot(edit world, alive.id, "aaaaaaaa")
   before = copy world
   expect world.exposed().map(one => one.goal is none) == [true]
 

@@ -1,11 +1,7 @@
 import shading { vec2 }
-import ../rules/inspection { Nature }
 import ../rules/rehearsal { inspect }
 import ./fish { Meal }
-
-fn rock() -> Lump {
-  Lump { id: 1, at: vec2(50, 50), radius: 5, nature: Nature.sponge() }
-}
+import ./scenes { rock }
 
 // Fish 0 has found the rock harmless, and is feeding beside it. Fish 2 is that far from it.
 fn watching_a_grazer(distance: F32) -> Shoal {

@@ -1,6 +1,6 @@
 import shading { Vec2, vec2 }
 import ../life/fish { Meal }
-import ../life/reef {
+import ../life/scenes {
   inspect_with_pip_and_dot, pip, quiet_reef, set_cruising, with_left_yellow_alive,
 }
 

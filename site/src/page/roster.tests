@@ -1,6 +1,7 @@
 import shading { vec2 }
 import ../life/frogfish { Frogfish }
-import ../life/reef { Reef, dot, kit, pip }
+import ../life/reef { Reef }
+import ../life/scenes { dot, kit, pip }
 import ../life/turf { Turf }
 import ../rules/inspection { Inspection, Move, Nature, Pace }
 import ../rules/rehearsal { anyone, inspect, nature_of, take_turns }

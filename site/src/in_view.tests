@@ -1,39 +1,26 @@
 // The page's words and buttons keep clear of what the viewer needs to see.
 import shading { Vec2, vec2 }
-import test_tabs { BoundingBox, BrowserTab, css, wait }
-import ./lens { Lens, Shot }
+import test_tabs { BoundingBox, css }
+import ./lens { Lens }
 import ./life/reef { Reef }
 import ./life/round
 import ./life/sponge { Sponge }
 import ./page/captions
-import ./probes { CountedSeeds, bare_part, draw, is_inside, open_reef, opening, play_until }
+import ./probes { bare_part }
 import ./rules/ids { FishId, LumpId }
 import ./stage { Seeds }
+import ./visit { CountedSeeds, Visit, frame }
 
 with test_tabs, Seeds = CountedSeeds {}
 
-// A page, and a reef of the test's own that keeps in step with it.
-type Visit { tab: BrowserTab, reef: Reef, width: Int, height: Int, rounds: Int = 0 }
-
-// A touch screen has larger buttons.
-fn Visit.new(width: Int, height: Int, has_touch: Bool = false) -> Visit {
-  tab = open_reef(width: width, height: height, has_touch: has_touch)
-  Visit { tab, reef: opening(width: width, height: height), width, height }
-}
-
-fn Visit.window(self) -> Vec2 { vec2(F32(@width), F32(@height)) }
-
-// The whole reef, as large as it will go.
-fn Visit.plain_shot(self) -> Shot {
-  Lens { center: @reef.size / 2 }.shot(@reef.size, F32(@width) / F32(@height))
-}
-
 // Some places on the reef, and the pixels where the page has them. These come from the pairs' tags,
 // which move with the camera, and are laid out even while they're hidden.
-fn Visit.landmarks(self) -> List<(Vec2, Vec2)> {
-  captions.tag_anchors(@reef.shoal, @plain_shot()).map(((lump, place)) => {
-    style = @tab.attribute(css("#tag-{lump}"), "style") else panic("a tag has a place")
-    (place, vec2(percent_in(style, "left: "), percent_in(style, "top: ")) / 100 * @window())
+fn landmarks(visit: Visit) -> List<(Vec2, Vec2)> {
+  (size, window) = (visit.reef.size, visit.fit().window)
+  whole = Lens { center: size / 2 }.shot(size, window.x / window.y)
+  captions.tag_anchors(visit.reef.shoal, whole).map(((lump, place)) => {
+    style = visit.tab.attribute(css("#tag-{lump}"), "style") else panic("a tag has a place")
+    (place, vec2(percent_in(style, "left: "), percent_in(style, "top: ")) / 100 * window)
   })
 }
 
@@ -42,12 +29,17 @@ fn percent_in(style: Str, property: Str) -> F32 {
   F32(rest.cut('%').0.to_float() else panic("a coordinate is a percentage"))
 }
 
-fn Visit.plain_pixel(self, place: Vec2) -> Vec2 { @plain_shot().share_of_window(place) * @window() }
-
 // The box around a circle on the reef, given one landmark and how far the page has zoomed in.
-fn Visit.box_of(self, center: Vec2, radius: F32, landmark: (Vec2, Vec2), zoom: F32) -> BoundingBox {
-  middle = landmark.1 + (@plain_pixel(center) - @plain_pixel(landmark.0)) * zoom
-  reach = F64((@plain_pixel(center + vec2(radius, 0)) - @plain_pixel(center)).length() * zoom)
+fn box_of(
+  visit: Visit,
+  center: Vec2,
+  radius: F32,
+  landmark: (Vec2, Vec2),
+  zoom: F32,
+) -> BoundingBox {
+  fit = visit.fit()
+  middle = landmark.1 + (fit.pixel_of(center) - fit.pixel_of(landmark.0)) * zoom
+  reach = F64(radius * fit.scale() * zoom)
   BoundingBox {
     x: F64(middle.x) - reach,
     y: F64(middle.y) - reach,
@@ -56,57 +48,44 @@ fn Visit.box_of(self, center: Vec2, radius: F32, landmark: (Vec2, Vec2), zoom: F
   }
 }
 
-fn Visit.covers(self) -> List<BoundingBox> {
-  @tab.bounding_boxes(css(".masthead, .toolbar, .journal, .fish-card"))
-}
-
-fn Visit.tap(self, box: BoundingBox) {
-  @tab.point_at(css("canvas"), box.x + box.width / 2.0, box.y + box.height / 2.0)
-  @tab.pointer_down()
-  @tab.pointer_up()
+fn tap_middle(visit: Visit, box: BoundingBox) {
+  visit.point_at_pixel(vec2(F32(box.x + box.width / 2.0), F32(box.y + box.height / 2.0)))
+  visit.tab.pointer_down()
+  visit.tab.pointer_up()
 }
 
 // ## The fish that's followed
 
 // The ring that's drawn around a fish that's followed. It's none while no pair has a tag.
-fn Visit.ring_around(self, id: FishId) -> BoundingBox? {
-  @box_of(@reef.shoal.fish[id].at, 3.2, try @landmarks().first(), 1.9)
-}
-
-fn Visit.is_in_view(self, box: BoundingBox) -> Bool {
-  is_inside(box, @width, @height) and not @covers().any(cover => cover.overlaps(box))
-}
-
-fn Visit.follow(self, name: Str) {
-  @tab.click("Meet the shoal")
-  @tab.click(name)
+fn ring_around(visit: Visit, id: FishId) -> BoundingBox? {
+  box_of(visit, visit.reef.shoal.fish[id].at, 3.2, try landmarks(visit).first(), 1.9)
 }
 
 test "Sable and Wren are in view while they're followed, and a tap on either plants nothing" {
   set_time_limit(12m)
   (name, width, height) = each(("Sable", 390, 800), ("Wren", 800, 390), ("Wren", 1280, 800))
-  visit = Visit(width, height)
+  var visit = Visit(width: width, height: height)
   visit.follow(name)
-  wait(3s)
+  visit.wait(3s)
   id = visit.reef.shoal.survivor(name) else panic("it hasn't been caught")
-  ring = visit.ring_around(id) else panic("a pair has a tag")
+  ring = ring_around(visit, id) else panic("a pair has a tag")
   expect visit.is_in_view(ring)
 
   // Only a tap that lands on the fish brings its card back.
   visit.tab.press("escape")
-  visit.tap(ring)
-  expect visit.tab.texts(css(".fish-card h2")) == [name]
+  tap_middle(visit, ring)
+  expect visit.followed() == name
   expect visit.tab.has_text(css(".fish-card"), "of 9 lumps")
 }
 
 test "each of the 30 fish is in view once its close-up has settled" {
   set_time_limit(25m)
   (width, height) = each((360, 640), (390, 800), (640, 360), (800, 390), (1280, 800))
-  visit = Visit(width, height)
-  hidden = visit.reef.shoal.fish.filter(one => {
+  var visit = Visit(width: width, height: height)
+  hidden = (copy visit.reef.shoal.fish).filter(one => {
     visit.follow(one.name)
-    wait(2500ms)
-    not visit.is_in_view(visit.ring_around(one.id) else panic("a pair has a tag"))
+    visit.wait(2500ms)
+    not visit.is_in_view(ring_around(visit, one.id) else panic("a pair has a tag"))
   })
 
   expect hidden.map(one => one.name) == []
@@ -116,46 +95,31 @@ test "a fish that's followed stays in view as it swims, in a hurry and on a phon
   set_time_limit(25m)
   (opened, turned) =
     each(((390, 800), (390, 800)), ((390, 800), (640, 360)), ((800, 500), (641, 360)))
-  var visit = Visit(opened.0, opened.1), looks = 0
+  var visit = Visit(width: opened.0, height: opened.1), looks = 0
   visit.resize(turned.0, turned.1)
-  visit.tab.click("Hurry")
+  visit.toggle_hurry()
   for id in 0..4 {
     visit.follow(visit.reef.shoal.fish[id].name)
-    wait(2500ms)
-    visit.tab.click("Pause")
+    visit.wait(2500ms)
+    visit.toggle_pause()
     for _ in 0..40 {
-      wait(100ms)
-      for _ in 0..24 { visit.reef.step() }
-      expect visit.is_in_view(visit.ring_around(id) else continue)
+      visit.wait(frame)
+      expect visit.is_in_view(ring_around(visit, id) else continue)
       looks += 1
     }
 
-    visit.tab.click("Pause")
+    visit.toggle_pause()
   }
 
   expect looks > 80
 }
 
-fn Visit.resize(edit self, width: Int, height: Int) {
-  (@width, @height) = (width, height)
-  @tab.resize(width, height)
-  wait(200ms)
-}
-
 // ## The eyes of a round's lumps
-
-fn Visit.start_rounds(edit self, count: Int) {
-  for _ in 0..count {
-    @tab.press("w")
-    @rounds += 1
-    @reef.start_round(@rounds)
-  }
-}
 
 // Where a lump would have eyes, whichever way it faced. The pair reach 3.6 from the middle of a
 // lump of radius 4.7.
-fn Visit.eyes_of(self, lump: Sponge, landmark: (Vec2, Vec2), zoom: F32) -> BoundingBox {
-  @box_of(lump.at, lump.radius * 3.6 / 4.7, landmark, zoom)
+fn eyes_of(visit: Visit, lump: Sponge, landmark: (Vec2, Vec2), zoom: F32) -> BoundingBox {
+  box_of(visit, lump.at, lump.radius * 3.6 / 4.7, landmark, zoom)
 }
 
 fn is_peeking_alone(reef: Reef, id: LumpId) -> Bool {
@@ -168,27 +132,25 @@ fn is_peeking_alone(reef: Reef, id: LumpId) -> Bool {
 
 test "in round 14 on a small phone, each hidden frogfish shows both eyes as it peeks" {
   set_time_limit(25m)
-  var visit = Visit(640, 360)
-  visit.start_rounds(14)
+  var visit = Visit(width: 640, height: 360)
+  for _ in 0..14 { visit.start_round() }
   for body in round.bodies_on(visit.reef).sorted_by(one => -one.at.y) {
-    play_until(visit.tab, edit visit.reef, now => is_peeking_alone(now, body.id))
-    draw(visit.tab)
+    visit.play_until(now => is_peeking_alone(now, body.id))
+    visit.draw()
     for side in [F32(-1.6), 1.6] {
       white = body.at + vec2(0.3, side).rotate(body.forward()) * (body.radius / 4.7)
-      pixel = visit.plain_pixel(white)
-      color = visit.tab.color_at(css("canvas"), F64(pixel.x), F64(pixel.y))
+      (pixel, color) = (visit.fit().pixel_of(white), visit.color_at(white))
       expect min(color.r, min(color.g, color.b)) > 200
-      expect visit.is_in_view(visit.box_of(white, 1, (white, pixel), 1))
+      expect visit.is_in_view(box_of(visit, white, 1, (white, pixel), 1))
     }
   }
 }
 
 test "in a small desktop window, the journal is clear of the lumps of round 1" {
   set_time_limit(12m)
-  var visit = Visit(800, 500)
-  visit.start_rounds(1)
+  visit = Visit.racing()
   landmark = (Vec2.zero(), Vec2.zero())
-  expect visit.reef.sponges.all(lump => visit.is_in_view(visit.eyes_of(lump, landmark, 1)))
+  expect visit.reef.sponges.all(lump => visit.is_in_view(eyes_of(visit, lump, landmark, 1)))
 }
 
 fn lumps_of_200_rounds(start: Reef) -> List<Sponge> {
@@ -204,41 +166,45 @@ fn lumps_of_200_rounds(start: Reef) -> List<Sponge> {
 // Plays a hurried round, and settles it halfway. At each frame that has two landmarks, none of the
 // lumps may have its eyes in the same strip of the window as any words or buttons, however wide
 // those grow. Returns the least zoom.
-fn Visit.expect_eyes_in_view(edit self, lumps: [Sponge], looks: Int) -> F32 {
+fn expect_eyes_in_view(edit visit: Visit, lumps: [Sponge], looks: Int) -> F32 {
   var zooms = List<F32>()
-  @start_rounds(1)
-  for key in ["h", "p"] { @tab.press(key) }
+  visit.start_round()
+  visit.toggle_hurry(by_key: true)
+  visit.toggle_pause(by_key: true)
   while zooms.size < looks {
-    wait(100ms)
-    for _ in 0..24 { @reef.step() }
-    [first, .., last] = @landmarks() else continue
-    zoom = (last.1 - first.1).length() / (@plain_pixel(last.0) - @plain_pixel(first.0)).length()
+    visit.wait(frame)
+    [first, .., last] = landmarks(visit) else continue
+    zoom = (last.1 - first.1).length()
+      / (visit.fit().pixel_of(last.0) - visit.fit().pixel_of(first.0)).length()
     zooms.push(zoom)
 
-    strips = @covers().map(box => BoundingBox { ..box, x: 0.0, width: F64(@width) })
-    covered = lumps.count(lump => strips.any(strip => strip.overlaps(@eyes_of(lump, first, zoom))))
+    strips =
+      visit.covers().map(box => BoundingBox { ..box, x: 0.0, width: F64(visit.fit().window.x) })
+    covered =
+      lumps.count(lump => strips.any(strip => strip.overlaps(eyes_of(visit, lump, first, zoom))))
     expect covered == 0 and strips.size == 3
-    if zooms.size == looks / 2 { @settle_round(first, zoom) }
+    if zooms.size == looks / 2 { settle_round(edit visit, first, zoom) }
   }
 
-  for key in ["h", "p"] { @tab.press(key) }
+  visit.toggle_hurry(by_key: true)
+  visit.toggle_pause(by_key: true)
   zooms.min() else panic("it has looked")
 }
 
-fn Visit.settle_round(edit self, landmark: (Vec2, Vec2), zoom: F32) {
-  for alive in round.hidden_on(@reef) {
-    @tap(@box_of(bare_part(@reef, alive.at), 0, landmark, zoom))
-    expect @reef.uproot(alive.at)
+fn settle_round(edit visit: Visit, landmark: (Vec2, Vec2), zoom: F32) {
+  for alive in round.hidden_on(visit.reef) {
+    tap_middle(visit, box_of(visit, bare_part(visit.reef, alive.at), 0, landmark, zoom))
+    expect visit.reef.uproot(alive.at)
   }
 
-  expect @tab.is_visible("Hide wild frogfish to race again.")
+  expect visit.tab.is_visible("Hide wild frogfish to race again.")
 }
 
 test "nothing lies where any lump of 200 rounds would have eyes, and the reef fills the window" {
   set_time_limit(25m)
   (width, height) = each((360, 640), (640, 360), (800, 390), (800, 500), (1280, 800))
-  var visit = Visit(width, height)
-  expect visit.expect_eyes_in_view(lumps_of_200_rounds(visit.reef), 30).is_near(1, 0.001)
+  var visit = Visit(width: width, height: height)
+  expect expect_eyes_in_view(edit visit, lumps_of_200_rounds(visit.reef), 30).is_near(1, 0.001)
 }
 
 // A square reef has its lumps nearest to the top and the bottom of a wide window, and a long one to
@@ -246,10 +212,10 @@ test "nothing lies where any lump of 200 rounds would have eyes, and the reef fi
 test "nor does it on a touch screen, whatever shape the window has taken since it opened" {
   set_time_limit(25m)
   (width, height) = each((700, 700), (360, 900))
-  var visit = Visit(width, height, has_touch: true)
+  var visit = Visit(width: width, height: height, has_touch: true)
   lumps = lumps_of_200_rounds(visit.reef)
   for window in [(640, 360), (641, 360), (360, 640), (641, 500), (640, 640), (800, 800)] {
     visit.resize(window.0, window.1)
-    expect visit.expect_eyes_in_view(lumps, 6) > 0.8
+    expect expect_eyes_in_view(edit visit, lumps, 6) > 0.8
   }
 }

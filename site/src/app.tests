@@ -1,6 +1,7 @@
-import shading { vec2 }
-import test_tabs { BrowserTab, css, open_tab, wait }
+import shading { Vec2, vec2 }
+import test_tabs { css, open_tab, wait }
 import ./lens { Lens }
+import ./life/clock { ticks_per_second }
 import ./life/fish { Fish, Temperament }
 import ./life/reef { Reef }
 import ./page/commands
@@ -9,34 +10,37 @@ import ./paint/marks
 import ./paint/spots
 import ./paint/threads { Thread }
 import ./probes {
-  color_at, colors_around, count_lumps, drag_to, draw, frames_until, is_clear_of_fish, is_gold,
-  is_in_view, is_mint, is_red, is_sand, is_sponge, is_weed, looks, open_meadow, open_reef, opening,
-  play, play_until, tap,
+  is_clear_of_fish, is_gold, is_mint, is_open_floor, is_red, is_sand, is_sponge, is_weed, looks,
+  open_meadow, victim_on,
 }
+import ./visit { Visit, frame }
 
 with test_tabs
 
+const walking = "One of these sponges is a frogfish. It is walking on its fins."
+
 test "each fish is drawn where it is, in the colors of its temperament" {
   set_time_limit(12m)
-  (tab, reef) = (open_reef(), opening())
-  draw(tab)
-  alone = reef.shoal.fish.filter(
-    one => reef.shoal.fish.count(other => other.distance_to(one.at) < 5) == 1
+  var visit = Visit()
+  visit.draw()
+  alone = visit.reef.shoal.fish.filter(
+    one => visit.reef.shoal.fish.count(other => other.distance_to(one.at) < 5) == 1
   )
   for temperament in Temperament.all {
     one = alone.last_where(other => other.temperament == temperament) else panic("none is alone")
-    expect looks(color_at(tab, one.at + one.forward() * 0.8), temperament)
+    expect looks(visit.color_at(one.at + one.forward() * 0.8), temperament)
   }
 }
 
 test "sand shows where the weed has been grazed" {
   set_time_limit(12m)
-  (tab, reef) = (open_reef(), opening())
-  draw(tab)
+  var visit = Visit()
+  visit.draw()
   places = List.filled_by(6000, k => vec2(F32(30 + k % 100), F32(20 + k / 100)))
-  barest =
-    places.filter(place => is_in_view(reef, place)).sorted_by(place => reef.turf.height_at(place))
-  expect List.filled_by(10, k => color_at(tab, barest[k * 5])).count(is_sand) >= 8
+  barest = places
+    .filter(place => is_open_floor(visit.reef, place))
+    .sorted_by(place => visit.reef.turf.height_at(place))
+  expect List.filled_by(10, k => visit.color_at(barest[k * 5])).count(is_sand) >= 8
 }
 
 // A thread that crosses open weed, between fish that have kept up with each other at least twice.
@@ -52,109 +56,107 @@ fn bright_thread(reef: Reef) -> Thread? {
 
 test "a gold thread runs between friends" {
   set_time_limit(12m)
-  tab = open_reef()
-  var reef = opening()
-  play_until(tab, edit reef, now => bright_thread(now) is not none)
-  draw(tab)
-  thread = bright_thread(reef) else panic("there's one by now")
+  var visit = Visit()
+  visit.play_until(now => bright_thread(now) is not none)
+  visit.draw()
+  thread = bright_thread(visit.reef) else panic("there's one by now")
 
   // A thread bows, so this looks along a line that crosses it.
   (middle, aside) =
     (thread.from.mix(thread.to, 0.5), (thread.to - thread.from).perpendicular() * 0.08)
   steps = (aside.length() * 15).to_int_clamped(1, 200)
   crossing =
-    List.filled_by(steps, k => color_at(tab, middle + aside * (F32(k * 2) / F32(steps) - 1)))
+    List.filled_by(steps, k => visit.color_at(middle + aside * (F32(k * 2) / F32(steps) - 1)))
   expect 1 <= crossing.count(is_gold) <= 9
 }
 
 test "beads show what the shoal believes, and stepping stones show an inspection" {
   set_time_limit(12m)
-  (tab, reef) = (open_reef(), opening())
-  draw(tab)
-  shown = marks.on_floor(reef.shoal, reef.lumps())
-    .filter(spot => spot.radius == 0 and spot.thickness > 0.3 and is_clear_of_fish(reef, spot.at))
+  var visit = Visit()
+  visit.draw()
+  shown = marks.on_floor(visit.reef.shoal, visit.reef.lumps()).filter(
+    spot => spot.radius == 0 and spot.thickness > 0.3 and is_clear_of_fish(visit.reef, spot.at)
+  )
   bead = shown.first_where(spot => spot.color == spots.mint) else panic("no lump is trusted")
   stone = shown.first_where(spot => spot.color == spots.pearl) else panic("no pair is under way")
-  expect is_mint(color_at(tab, bead.at))
-  expect color_at(tab, stone.at).r > 220 and color_at(tab, stone.at).b > 220
+  expect is_mint(visit.color_at(bead.at))
+  expect visit.color_at(stone.at).r > 220 and visit.color_at(stone.at).b > 220
 }
 
 test "a tap plants a sponge in the weed, and another pulls it up and leaves bare sand" {
   set_time_limit(12m)
-  tab = open_reef()
-  draw(tab)
-  place = open_meadow(opening())
-  expect colors_around(tab, place, 2).all(is_weed)
-  tap(tab, place)
-  play(tab, 1s)
-  draw(tab)
-  expect colors_around(tab, place, 2).count(is_sponge) >= 4
-  tap(tab, place)
-  draw(tab)
-  expect colors_around(tab, place, 2).all(is_sand)
+  var visit = Visit()
+  visit.draw()
+  place = open_meadow(visit.reef)
+  expect visit.colors_around(place, 2).all(is_weed)
+  visit.tap(place)
+  visit.play(1s)
+  visit.draw()
+  expect visit.shows_lump(place)
+  visit.tap(place)
+  visit.draw()
+  expect visit.colors_around(place, 2).all(is_sand)
 }
 
 test "only the main button plants a sponge" {
   set_time_limit(12m)
-  (tab, reef) = (open_reef(), opening())
-  tab.right_click(css("canvas"))
-  expect count_lumps(tab, reef) == 9
-  tab.click(css("canvas"))
-  expect count_lumps(tab, reef) == 10
+  var visit = Visit()
+  visit.tab.right_click(css("canvas"))
+  expect visit.count_lumps() == 9
+  visit.tab.click(css("canvas"))
+  expect visit.count_lumps() == 10
 }
 
 test "a drag walks the frogfish there, and plants nothing" {
   set_time_limit(12m)
-  (tab, reef) = (open_reef(), opening())
-  place = open_meadow(reef)
-  drag_to(tab, place)
-  draw(tab)
-  expect colors_around(tab, reef.hunter.at, 1.5).count(is_sponge) >= 4
-  expect colors_around(tab, place, 3).count(is_sponge) <= 1
+  var visit = Visit()
+  (start, place) = (copy visit.reef.hunter.at, open_meadow(visit.reef))
+  visit.drag_to(place)
+  visit.draw()
+  expect visit.shows_lump(start, radius: 1.5)
+  expect visit.shows_no_lump(place, radius: 3)
 
   // A ring in the frogfish's color marks where it's going.
-  expect colors_around(tab, place, 1.4).count(is_sponge) >= 4
+  expect visit.shows_lump(place, radius: 1.4)
 
-  // The test's own reef tells it how long the walk takes.
-  var rehearsal = copy reef
-  rehearsal.lead_frogfish(place)
-  while rehearsal.hunter.goal is not none { rehearsal.step() }
-  play(tab, 1s * ((rehearsal.ticks - reef.ticks) / 60 + 3))
-  draw(tab)
-  expect colors_around(tab, place, 1.5).count(is_sponge) >= 4
-  expect colors_around(tab, reef.hunter.at, 1.5).count(is_sponge) <= 1
+  visit.play_until(now => now.hunter.still_for > 2.5)
+  visit.draw()
+  expect visit.shows_lump(place, radius: 1.5)
+  expect visit.shows_no_lump(start, radius: 1.5)
 }
 
 test "a frogfish at the bottom edge ignores the down arrow and a short drag, but not the up arrow" {
   set_time_limit(12m)
-  tab = open_reef()
-  walking = "One of these sponges is a frogfish. It is walking on its fins."
-  var reef = opening()
-  drag_to(tab, vec2(100, 99))
-  reef.lead_frogfish(vec2(100, 99))
-  play_until(tab, edit reef, now => now.hunter.still_for > 1)
-  expect reef.hunter.at.y > 87.5
+  var visit = Visit()
+  visit.drag_to(vec2(100, 99))
+  visit.play_until(now => now.hunter.still_for > 1)
+  expect visit.reef.hunter.at.y > 87.5
 
-  tab.press("down")
-  drag_to(tab, reef.hunter.at + vec2(3, -2), from: reef.hunter.at)
-  expect not tab.is_visible(walking)
-  tab.press("up")
-  expect tab.is_visible(walking)
+  visit.tab.press("down")
+  visit.drag_to(visit.reef.hunter.at + vec2(3, -2), from: visit.reef.hunter.at)
+  expect not visit.tab.is_visible(walking)
+  visit.tab.press("up")
+  expect visit.tab.is_visible(walking)
 }
 
 test "the page tells what has happened, who is inspecting, and what the frogfish is up to" {
   set_time_limit(12m)
-  (tab, reef) = (open_reef(), opening())
-  expect tab.texts(css(".journal li")) == reef.journal.entries.map(entry => entry.text)
-  expect tab.count(css(".journal li")) == 4
-  expect tab.count(css(".tag")) == reef.shoal.outings.size > 0
-  for one in reef.shoal.fish {
-    is_named = tab.texts(css(".tag")).any(tag => tag.split_text(" & ").has(one.name))
-    expect is_named == reef.shoal.society.is_paired(one.id)
+  var visit = Visit()
+  expect visit.journal() == visit.reef.journal.entries.map(entry => entry.text)
+  expect visit.tab.count(css(".journal li")) == 4
+  expect visit.tab.count(css(".tag")) == visit.reef.shoal.outings.size > 0
+  for one in visit.reef.shoal.fish {
+    is_named = visit.tab.texts(css(".tag")).any(tag => tag.split_text(" & ").has(one.name))
+    expect is_named == visit.reef.shoal.society.is_paired(one.id)
   }
 
-  drag_to(tab, vec2(80, 50))
-  expect tab.is_visible("One of these sponges is a frogfish. It is walking on its fins.")
+  visit.drag_to(vec2(80, 50))
+  expect visit.tab.is_visible(walking)
+}
+
+// Where to look for a place while the camera is close on `subject`, as a place on the whole reef.
+fn in_close_up(reef: Reef, subject: Vec2, place: Vec2) -> Vec2 {
+  (place - Lens { center: subject, zoom: 1.9 }.camera(reef.size, 1.6).top_left) * 1.9
 }
 
 // A fish, and the one that it thinks least of.
@@ -168,226 +170,215 @@ fn deepest_grudge(reef: Reef) -> (Fish, Fish) {
 
 test "tapping a fish shows how it rates its partners, and draws its grudge in red" {
   set_time_limit(12m)
-  (tab, reef) = (open_reef(), opening())
-  society = reef.shoal.society
-  (one, shirker) = deepest_grudge(reef)
-  tap(tab, one.at)
-  expect tab.texts(css(".fish-card h2")) == [one.name]
+  var visit = Visit()
+  society = visit.reef.shoal.society
+  (one, shirker) = deepest_grudge(visit.reef)
+  visit.tap(one.at)
+  expect visit.followed() == one.name
 
   bond = society.bond(one.id, shirker.id)
-  expect tab.texts(css(".fish-card li button")).size
-    == reef.shoal.fish.count(other => not society.bond(one.id, other.id).is_stranger())
-  expect tab.texts(css(".fish-card .grudge button")).has(shirker.name)
-  expect tab.texts(css(".fish-card .grudge b")).has("{bond.rating}")
-  expect tab.texts(css(".fish-card .grudge small"))
+  expect visit.tab.texts(css(".fish-card li button")).size
+    == visit.reef.shoal.fish.count(other => not society.bond(one.id, other.id).is_stranger())
+  expect visit.tab.texts(css(".fish-card .grudge button")).has(shirker.name)
+  expect visit.tab.texts(css(".fish-card .grudge b")).has("{bond.rating}")
+  expect visit.tab.texts(css(".fish-card .grudge small"))
     .has("kept up {bond.times_kept_up}, hung back {bond.times_hung_back}")
 
   // The grudge is a dashed line that may bow, so this looks at a patch on the way to the shirker.
-  wait(4s)
-  draw(tab)
-  camera = Lens { center: one.at, zoom: 1.9 }.camera(reef.size, 1.6)
+  visit.wait(4s)
+  visit.draw()
   way = (shirker.at - one.at).normalize_or_zero()
   patch = List.filled_by(
     60,
     k => one.at + way * (4 + F32(k / 20) * 0.6) + way.perpendicular() * (F32(k % 20) * 0.15 - 1.5),
   )
-  expect patch.any(place => is_red(color_at(tab, (place - camera.top_left) * 1.9)))
+  expect patch.any(place => is_red(visit.color_at(in_close_up(visit.reef, one.at, place))))
 
-  tab.click("Stop following")
-  expect tab.count(css(".fish-card")) == 0
+  visit.tab.click("Stop following")
+  expect visit.followed() is none
 }
 
 test "the frogfish can be found, and is drawn larger in the middle of the window" {
   set_time_limit(12m)
-  (tab, reef) = (open_reef(), opening())
-  tab.click("Find the frogfish")
-  wait(4s)
-  draw(tab)
-  camera = Lens { center: reef.hunter.at, zoom: 1.9 }.camera(reef.size, 1.6)
-  shown_at = (reef.hunter.at - camera.top_left) * 1.9
-  expect colors_around(tab, shown_at, 4.5).count(is_sponge) >= 4
+  var visit = Visit()
+  visit.tab.click("Find the frogfish")
+  visit.wait(4s)
+  visit.draw()
+  shown_at = in_close_up(visit.reef, visit.reef.hunter.at, visit.reef.hunter.at)
+  expect visit.shows_lump(shown_at, radius: 4.5)
 }
 
 test "a strike shows a gaping mouth, and a red ripple spreads from it" {
   set_time_limit(12m)
-  tab = open_reef()
-  var reef = opening()
-  play_until(tab, edit reef, now => 0.12 < now.hunter.since_strike < 0.25)
-  draw(tab)
+  var visit = Visit()
+  visit.play_until(now => 0.12 < now.hunter.since_strike < 0.25)
+  visit.draw()
 
   // The ripple crosses the mouth, so only part of that is dark.
-  throat = List.filled_by(8, k => reef.hunter.at + reef.hunter.forward() * (4.6 + F32(k) * 0.4))
-  expect throat.map(place => color_at(tab, place)).any(color => color.g < color.r < 110)
+  hunter = copy visit.reef.hunter
+  throat = List.filled_by(8, k => hunter.at + hunter.forward() * (4.6 + F32(k) * 0.4))
+  expect throat.map(place => visit.color_at(place)).any(color => color.g < color.r < 110)
 
-  play_until(tab, edit reef, now => now.hunter.since_strike > 0.55)
-  draw(tab)
-  behind = List.filled_by(40, k => reef.hunter.at - reef.hunter.forward() * (8.5 + F32(k) * 0.15))
-  expect behind.any(place => color_at(tab, place).r > 190 and color_at(tab, place).g < 160)
+  visit.play_until(now => now.hunter.since_strike > 0.55)
+  visit.draw()
+  behind = List.filled_by(40, k => hunter.at - hunter.forward() * (8.5 + F32(k) * 0.15))
+  expect behind.any(place => visit.color_at(place).r > 190 and visit.color_at(place).g < 160)
 }
 
 test "a frogfish that's trusted dangles a pink lure" {
   set_time_limit(12m)
-  tab = open_reef()
-  var reef = opening()
-  play_until(
-    tab,
-    edit reef,
-    now => now.hunter.lure > 0.98 and is_clear_of_fish(now, now.hunter.bait()),
-  )
-  draw(tab)
-  expect tab.is_visible("One of these sponges is a frogfish. It is waving its lure.")
-  near_tip = List.filled_by(25, k => vec2(F32(k % 5) - 2, F32(k / 5) - 2) * 0.35)
-  expect near_tip
-    .map(offset => color_at(tab, reef.hunter.bait() - reef.hunter.forward() * 0.5 + offset))
+  var visit = Visit()
+  visit.play_until(now => now.hunter.lure > 0.98 and is_clear_of_fish(now, now.hunter.bait()))
+  visit.draw()
+  expect visit.tab.is_visible("One of these sponges is a frogfish. It is waving its lure.")
+  tip = visit.reef.hunter.bait() - visit.reef.hunter.forward() * 0.5
+  expect List
+    .filled_by(25, k => visit.color_at(tip + vec2(F32(k % 5) - 2, F32(k / 5) - 2) * 0.35))
     .any(color => color.r > 220 and color.b > color.g + 15)
 }
 
 test "the roster ranks the shoal by reputation, and leads to any fish" {
   set_time_limit(12m)
-  (tab, reef) = (open_reef(), opening())
-  best = roster.rows(reef.shoal).sorted_by(row => -row.reputation)[0]
-  tab.click("Meet the shoal")
-  expect tab.has_text(
+  var visit = Visit()
+  best = roster.rows(visit.reef.shoal).sorted_by(row => -row.reputation)[0]
+  visit.tab.click("Meet the shoal")
+  expect visit.tab.has_text(
     css(".roster p"),
     "the sum of the ratings from all of a fish's partners, living or swallowed",
   )
-  expect tab.texts(css(".roster tbody td"))[..5]
+  expect visit.tab.texts(css(".roster tbody td"))[..5]
     == [best.name, best.temperament, "+{best.reputation}", "{best.kept_up}", "{best.hung_back}"]
 
-  tab.click(best.name)
-  expect tab.count(css(".roster")) == 0 and tab.texts(css(".fish-card h2")) == [best.name]
+  visit.tab.click(best.name)
+  expect visit.tab.count(css(".roster")) == 0 and visit.followed() == best.name
 }
 
 test "choosing a fish that was eaten while the roster was open doesn't follow its replacement" {
   set_time_limit(12m)
-  tab = open_reef()
-  var reef = opening()
-  (listed, births) = (copy reef.shoal.fish, copy reef.shoal.births)
-  frames = frames_until(edit reef, now => now.shoal.births > births)
-  eaten = listed.first_where(one => reef.shoal.fish[one.id].name != one.name) else panic("none was")
-  tab.click("Hurry")
-  tab.click("Pause")
-  tab.click("Meet the shoal")
-  wait(100ms * (frames / 4 + 1))
-  tab.click(eaten.name)
-  expect tab.texts(css(".fish-card h2")) == []
-  expect tab.is_visible("The frogfish has swallowed {eaten.name}.")
-  expect tab.attribute("Find the frogfish", "aria-pressed") == "true"
+  var visit = Visit()
+  (time, later) = visit.foresee(now => now.shoal.births > visit.reef.shoal.births)
+  eaten = copy visit.reef.shoal.fish.first_where(one => later.shoal.fish[one.id].name != one.name)
+    else panic("none was")
+  visit.toggle_hurry()
+  visit.toggle_pause()
+  visit.tab.click("Meet the shoal")
+  visit.wait(frame * (time.ms() / frame.ms() / 4 + 1))
+  visit.tab.click(eaten.name)
+  expect visit.followed() is none
+  expect visit.tab.is_visible("The frogfish has swallowed {eaten.name}.")
+  expect visit.tab.attribute("Find the frogfish", "aria-pressed") == "true"
 }
 
 test "the view turns to the frogfish when it eats the fish that's being followed" {
   set_time_limit(12m)
-  tab = open_reef()
-  var reef = opening()
-  frames = frames_until(edit reef, now => now.shoal.fish.any(one => one.activity is :caught(_)))
-  victim = reef.shoal.fish.first_where(one => one.activity is :caught(_)) else panic("none is")
-  tab.click("Meet the shoal")
-  tab.click(victim.name)
-  play(tab, 100ms * (frames - 2))
-  expect tab.texts(css(".fish-card h2")) == [victim.name]
-  play(tab, 400ms)
-  expect tab.count(css(".fish-card")) == 0
-  expect tab.attribute("Find the frogfish", "aria-pressed") == "true"
+  var visit = Visit()
+  (time, later) = visit.foresee(now => victim_on(now) is not none)
+  victim = victim_on(later) else panic("none is")
+  visit.follow(victim.name)
+  visit.play(time - frame * 2)
+  expect visit.followed() == victim.name
+  visit.play(frame * 4)
+  expect visit.followed() is none
+  expect visit.tab.attribute("Find the frogfish", "aria-pressed") == "true"
 }
 
 test "the keys walk the frogfish, plant sponges and open the guide" {
   set_time_limit(12m)
-  tab = open_reef()
-  tab.press("left")
-  expect tab.is_visible("One of these sponges is a frogfish. It is walking on its fins.")
-  tab.press("s")
-  tab.press("s")
-  expect tab.is_visible("There's no room for a sponge just there.")
-  tab.press("?")
-  expect tab.texts(css("dialog h2")) == ["Field guide"]
-  tab.click("Back to the reef")
-  expect tab.count(css("dialog")) == 0
+  var visit = Visit()
+  visit.tab.press("left")
+  expect visit.tab.is_visible(walking)
+  visit.tab.press("s")
+  visit.tab.press("s")
+  expect visit.tab.is_visible("There's no room for a sponge just there.")
+  visit.tab.press("?")
+  expect visit.tab.texts(css("dialog h2")) == ["Field guide"]
+  visit.tab.click("Back to the reef")
+  expect visit.tab.count(css("dialog")) == 0
 }
 
 test "the keys alone can pull up every sponge, and plant another" {
   set_time_limit(12m)
-  (tab, reef) = (open_reef(), opening())
+  var visit = Visit()
   for left in reverse 0..8 {
-    tab.press("u")
-    expect count_lumps(tab, reef) == left + 1
+    visit.tab.press("u")
+    expect visit.count_lumps() == left + 1
   }
 
-  tab.press("u")
-  expect tab.is_visible("There are no sponges left to pull up.")
-  tab.press("s")
-  expect count_lumps(tab, reef) == 2
+  visit.tab.press("u")
+  expect visit.tab.is_visible("There are no sponges left to pull up.")
+  visit.tab.press("s")
+  expect visit.count_lumps() == 2
 }
 
 test "the sponge that a key pulls up is the one nearest the frogfish" {
   set_time_limit(12m)
-  (tab, reef) = (open_reef(), opening())
-  sponges = reef.sponges.sorted_by(sponge => sponge.lump().gap_to(reef.hunter.at))
-  tab.press("u")
-  draw(tab)
-  expect colors_around(tab, sponges[0].at, 2).count(is_sponge) <= 1
-  expect colors_around(tab, sponges[1].at, 2).count(is_sponge) >= 4
+  var visit = Visit()
+  sponges = visit.reef.sponges.sorted_by(sponge => sponge.lump().gap_to(visit.reef.hunter.at))
+  visit.tab.press("u")
+  visit.draw()
+  expect visit.shows_no_lump(sponges[0].at)
+  expect visit.shows_lump(sponges[1].at)
 }
 
 test "holding P down unpauses the reef once" {
   set_time_limit(12m)
-  tab = open_reef()
-  tab.key_down("p")
-  tab.key_repeat("p")
-  expect tab.attribute("Pause", "aria-pressed") == "false"
+  var visit = Visit()
+  visit.tab.key_down("p")
+  visit.tab.key_repeat("p")
+  expect visit.tab.attribute("Pause", "aria-pressed") == "false"
 }
 
 test "a key that's held keeps the frogfish walking, and repeats nothing else" {
   set_time_limit(12m)
-  tab = open_reef()
-  walking = "One of these sponges is a frogfish. It is walking on its fins."
+  var visit = Visit()
   for command in commands.all {
-    tab.key_down(command.keys)
+    visit.tab.key_down(command.keys)
     if command.id is :up | :down | :left | :right {
-      play(tab, 5s)
-      expect not tab.is_visible(walking)
-      tab.key_repeat(command.keys)
-      expect tab.is_visible(walking)
+      visit.play(5s)
+      expect not visit.tab.is_visible(walking)
+      visit.tab.key_repeat(command.keys)
+      expect visit.tab.is_visible(walking)
     } else {
-      pressed = tab.screen()
-      tab.key_repeat(command.keys)
-      expect tab.screen() == pressed
+      pressed = visit.tab.screen()
+      visit.tab.key_repeat(command.keys)
+      expect visit.tab.screen() == pressed
     }
 
-    tab.key_up(command.keys)
-    tab.press("escape")
+    visit.tab.key_up(command.keys)
+    visit.tab.press("escape")
   }
 }
 
 test "the reef stands still while it's paused, and Hurry runs it four times as fast" {
   set_time_limit(12m)
-  tab = open_reef()
-  var reef = opening()
-  wait(10s)
-  expect tab.texts(css(".journal li")) == reef.journal.entries.map(entry => entry.text)
+  var visit = Visit()
+  start = copy visit.reef.ticks
+  visit.wait(10s)
+  expect visit.journal() == visit.reef.journal.entries.map(entry => entry.text)
 
-  tab.click("Hurry")
-  play(tab, 10s)
-  for _ in 0..40 * 60 { reef.step() }
-  expect tab.texts(css(".journal li")) == reef.journal.entries.map(entry => entry.text)
+  visit.toggle_hurry()
+  visit.play(10s)
+  expect visit.reef.ticks - start == 40 * ticks_per_second
+  expect visit.journal() == visit.reef.journal.entries.map(entry => entry.text)
 }
 
 test "the reef is drawn again as it was, after the browser takes its GPU away" {
   set_time_limit(12m)
-  (tab, reef) = (open_reef(), opening())
-  place = open_meadow(reef)
-  tap(tab, place)
-  play(tab, 1s)
-  tab.lose_gpu()
-  wait(10s)
-  draw(tab)
-  expect colors_around(tab, place, 2).count(is_sponge) >= 4
+  var visit = Visit()
+  place = open_meadow(visit.reef)
+  visit.tap(place)
+  visit.play(1s)
+  visit.tab.lose_gpu()
+  visit.wait(10s)
+  visit.draw()
+  expect visit.shows_lump(place)
 }
 
 test "corals fringe the reef" {
   set_time_limit(12m)
-  tab = open_reef()
-  draw(tab)
-  edge = List.filled_by(40, k => color_at(tab, vec2(158, F32(20 + k * 2))))
+  var visit = Visit()
+  visit.draw()
+  edge = List.filled_by(40, k => visit.color_at(vec2(158, F32(20 + k * 2))))
   expect edge.count(color => color.r > 100 and color.r > color.g) >= 4
 }
 
@@ -399,11 +390,11 @@ test "a browser without WebGPU is told so" {
 
 // Pulling up all ten, from the nearest, spells out which were alive.
 fn first_round() -> List<Text> {
-  tab = open_reef()
-  tab.press("w")
+  visit = Visit()
+  visit.tab.press("w")
   List.filled_by(10, _ => {
-    tab.press("u")
-    tab.texts(css(".score"))[0]
+    visit.tab.press("u")
+    visit.score()[0]
   })
 }
 

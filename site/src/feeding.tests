@@ -1,58 +1,46 @@
 // Dropping crumbs, as it's done on the page.
 import shading { Vec2, direction, vec2 }
-import test_tabs { BrowserTab, css, wait }
+import test_tabs { css }
 import ./life/fish { Fish }
-import ./life/reef { Reef }
-import ./probes {
-  colors_around, count_lumps, draw, hold, is_crust, is_inside, open_meadow, open_reef, opening,
-  play, play_until, roster_on, tap,
-}
 import ./life/lump
+import ./life/reef { Reef }
+import ./probes { open_meadow }
+import ./visit { Visit }
 
 with test_tabs
 
 const no_room = "There's no room for a crumb just there."
 
-fn shows_crumb(tab: BrowserTab, place: Vec2) -> Bool {
-  colors_around(tab, place, 0.5).count(is_crust) >= 3
-}
-
-fn point(tab: BrowserTab, place: Vec2) {
-  tab.point_at(css("canvas"), F64(place.x) * 5.0, F64(place.y) * 5.0)
-}
-
 test "C drops a crumb in the middle of the window, which outlasts a minute's pause" {
   set_time_limit(12m)
-  tab = open_reef()
-  tab.press("c")
-  wait(1m)
-  draw(tab)
-  expect shows_crumb(tab, vec2(80, 50)) and not tab.is_visible(no_room)
+  var visit = Visit()
+  visit.tab.press("c")
+  visit.wait(1m)
+  visit.draw()
+  expect visit.shows_crumb(vec2(80, 50)) and not visit.tab.is_visible(no_room)
 }
 
 // A close-up stays on the reef, so the frogfish is first walked away from the edge.
 test "a long drag drops no crumb, and C finds no room while my frogfish is in the middle" {
   set_time_limit(12m)
-  tab = open_reef()
-  var reef = opening()
+  var visit = Visit()
   (from, to) = (vec2(80, 50), vec2(110, 58))
-  point(tab, from)
-  tab.pointer_down()
-  point(tab, to)
-  wait(2s)
-  tab.pointer_up()
-  draw(tab)
-  expect tab.has_text(css(".masthead"), "It is walking on its fins.")
-  expect not shows_crumb(tab, from) and not shows_crumb(tab, to)
+  visit.press(from)
+  visit.point_at(to)
+  visit.wait(2s)
+  visit.tab.pointer_up()
+  visit.draw()
+  expect visit.tab.has_text(css(".masthead"), "It is walking on its fins.")
+  expect not visit.shows_crumb(from) and not visit.shows_crumb(to)
 
-  reef.lead_frogfish(to)
-  play_until(tab, edit reef, now => now.hunter.goal is none)
-  tab.press("f")
-  wait(4s)
-  tab.press("c")
-  expect tab.is_visible(no_room)
-  draw(tab)
-  expect not shows_crumb(tab, vec2(80, 50))
+  visit.reef.lead_frogfish(to)
+  visit.play_until(now => now.hunter.goal is none)
+  visit.tab.press("f")
+  visit.wait(4s)
+  visit.tab.press("c")
+  expect visit.tab.is_visible(no_room)
+  visit.draw()
+  expect not visit.shows_crumb(vec2(80, 50))
 }
 
 fn ahead_of(one: Fish) -> Vec2 { one.at + one.forward() * 10 }
@@ -69,73 +57,68 @@ fn loner(reef: Reef) -> Fish? {
 
 test "a press that's held ahead of a lone fish drops one crumb, which it goes for and eats" {
   set_time_limit(12m)
-  tab = open_reef()
-  var reef = opening()
-  for sponge in copy reef.sponges {
-    tab.press("u")
-    expect reef.uproot(sponge.at)
+  var visit = Visit()
+  for sponge in copy visit.reef.sponges {
+    visit.tab.press("u")
+    expect visit.reef.uproot(sponge.at)
   }
 
-  play_until(tab, edit reef, now => loner(now) is not none and now.hunter.goal is none)
-  one = loner(reef) else panic("there's one by now")
-  roster = roster_on(tab)
-  hold(tab, ahead_of(one), 3s)
-  expect count_lumps(tab, reef) == 1 and not tab.has_text(css(".masthead"), "walking")
+  visit.play_until(now => loner(now) is not none and now.hunter.goal is none)
+  one = loner(visit.reef) else panic("there's one by now")
+  roster = visit.roster()
+  visit.hold(ahead_of(one), time: 3s)
+  expect visit.count_lumps() == 1 and not visit.tab.has_text(css(".masthead"), "walking")
 
-  tap(tab, one.at)
-  play(tab, 200ms)
-  expect tab.has_text(css(".fish-card"), "fish, going for a crumb.")
-  play(tab, 1800ms)
-  expect tab.texts(css(".journal li")).filter(line => line.contains("crumb"))
-    == ["{one.name} ate a crumb."]
-  expect tab.has_text(css(".fish-card"), "fish, cruising.") and roster_on(tab) == roster
+  visit.tap(one.at)
+  visit.play(200ms)
+  expect visit.tab.has_text(css(".fish-card"), "fish, going for a crumb.")
+  visit.play(1800ms)
+  expect visit.journal().filter(line => line.contains("crumb")) == ["{one.name} ate a crumb."]
+  expect visit.tab.has_text(css(".fish-card"), "fish, cruising.") and visit.roster() == roster
 }
 
 test "a press that's let go within half a second still plants a sponge" {
   set_time_limit(12m)
-  (tab, reef) = (open_reef(), opening())
-  hold(tab, open_meadow(reef), 450ms)
-  wait(1s)
-  expect count_lumps(tab, reef) == 10 and not tab.is_visible(no_room)
+  var visit = Visit()
+  visit.hold(open_meadow(visit.reef), time: 450ms)
+  visit.wait(1s)
+  expect visit.count_lumps() == 10 and not visit.tab.is_visible(no_room)
 }
 
 test "a press that's held on a fish follows it, even once it has swum off" {
   set_time_limit(12m)
-  (tab, reef) = (open_reef(), opening())
-  one = reef.shoal.fish.first_where(other => other.activity == :cruising and 25 < other.at.y < 80)
-    else panic("none is cruising")
-  var later = copy reef
-  for _ in 0..60 { later.step() }
-  expect later.fish_near(one.at) != one.id
-
-  tab.click("Pause")
-  point(tab, one.at)
-  tab.pointer_down()
-  wait(800ms)
-  draw(tab)
-  expect not shows_crumb(tab, one.at) and not tab.has_text(css(".journal"), "crumb")
-  tab.pointer_up()
-  expect tab.texts(css(".fish-card h2")) == [one.name]
-  expect tab.has_text(css(".fish-card"), "of 9 lumps")
+  var visit = Visit()
+  one = copy visit.reef.shoal.fish.first_where(
+    other => other.activity == :cruising and 25 < other.at.y < 80
+  ) else panic("none is cruising")
+  visit.toggle_pause()
+  visit.press(one.at)
+  visit.wait(800ms)
+  visit.draw()
+  expect not visit.shows_crumb(one.at) and not visit.tab.has_text(css(".journal"), "crumb")
+  expect visit.reef.fish_near(one.at) != one.id
+  visit.tab.pointer_up()
+  expect visit.followed() == one.name
+  expect visit.tab.has_text(css(".fish-card"), "of 9 lumps")
 }
 
 test "a second finger or an interrupted touch drops no crumb, and one finger does" {
   set_time_limit(12m)
-  tab = open_reef()
-  tab.finger_down(css("canvas"), 400.0, 250.0)
-  tab.finger_down(css("canvas"), 450.0, 250.0, finger: 2)
-  wait(1s)
-  for finger in [1, 2] { tab.finger_up(finger: finger) }
-  tab.finger_down(css("canvas"), 400.0, 250.0)
-  tab.cancel_touch()
-  wait(1s)
+  var visit = Visit()
+  (first, second, third) = (vec2(80, 50), vec2(90, 50), vec2(85, 60))
+  visit.finger_down(first)
+  visit.finger_down(second, finger: 2)
+  visit.wait(1s)
+  for finger in [1, 2] { visit.tab.finger_up(finger: finger) }
+  visit.finger_down(first)
+  visit.tab.cancel_touch()
+  visit.wait(1s)
 
   // It falls while the finger is still down.
-  tab.finger_down(css("canvas"), 425.0, 300.0)
-  wait(550ms)
-  draw(tab)
-  expect [vec2(80, 50), vec2(90, 50), vec2(85, 60)].map(place => shows_crumb(tab, place))
-    == [false, false, true]
+  visit.finger_down(third)
+  visit.wait(550ms)
+  visit.draw()
+  expect [first, second, third].map(place => visit.shows_crumb(place)) == [false, false, true]
 }
 
 // The places on a grid that are clear of every lump and fish, and of the page's words.
@@ -150,38 +133,38 @@ fn open_places(reef: Reef) -> List<Vec2> {
 
 test "a sixth crumb replaces the first, a tap plants on the second, and W clears the rest" {
   set_time_limit(12m)
-  (tab, reef) = (open_reef(), opening())
-  places = open_places(reef)[..6]
-  for place in places { hold(tab, place) }
-  draw(tab)
-  expect places.map(at => shows_crumb(tab, at)) == [false, true, true, true, true, true]
+  var visit = Visit()
+  places = open_places(visit.reef)[..6]
+  for place in places { visit.hold(place) }
+  visit.draw()
+  expect places.map(at => visit.shows_crumb(at)) == [false, true, true, true, true, true]
 
-  tap(tab, places[1])
-  draw(tab)
-  expect places.map(at => shows_crumb(tab, at)) == [false, false, true, true, true, true]
-  expect count_lumps(tab, reef) == 10
+  visit.tap(places[1])
+  visit.draw()
+  expect places.map(at => visit.shows_crumb(at)) == [false, false, true, true, true, true]
+  expect visit.count_lumps() == 10
 
-  tab.press("w")
-  draw(tab)
-  expect not places.any(at => shows_crumb(tab, at))
-  expect tab.texts(css(".score")) == ["Hidden 3, you 0, shoal 0, misses 0"]
+  visit.tab.press("w")
+  visit.draw()
+  expect not places.any(at => visit.shows_crumb(at))
+  expect visit.score() == ["Hidden 3, you 0, shoal 0, misses 0"]
 }
 
 test "a crumb that nobody eats lasts 5 seconds in a hurry, and goes without a word" {
   set_time_limit(12m)
-  (tab, reef) = (open_reef(), opening())
+  var visit = Visit()
   place = List
       .filled_by(16, k => vec2(80, 50) + direction(F32(k) * 0.3927) * vec2(78, 48))
-      .first_where(at => at.y > 25 and at.x > 70 and is_neglected(reef, at))
+      .first_where(at => at.y > 25 and at.x > 70 and is_neglected(visit.reef, at))
     else panic("the fish go everywhere")
-  hold(tab, place)
-  tab.click("Hurry")
-  play(tab, 4700ms)
-  draw(tab)
-  expect shows_crumb(tab, place)
-  play(tab, 400ms)
-  draw(tab)
-  expect not shows_crumb(tab, place) and not tab.has_text(css(".journal"), "crumb")
+  visit.hold(place)
+  visit.toggle_hurry()
+  visit.play(4700ms)
+  visit.draw()
+  expect visit.shows_crumb(place)
+  visit.play(400ms)
+  visit.draw()
+  expect not visit.shows_crumb(place) and not visit.tab.has_text(css(".journal"), "crumb")
 }
 
 // Whether a crumb that's dropped here now would be left alone for its whole life.
@@ -194,19 +177,18 @@ fn is_neglected(reef: Reef, place: Vec2) -> Bool {
 
 test "the hint and the guide tell of crumbs, and the heading is clear of the buttons on a phone" {
   set_time_limit(12m)
-  tab = open_reef(width: 390, height: 800)
-  expect tab.texts(css(".hint"))
+  var visit = Visit(width: 390, height: 800)
+  expect visit.tab.texts(css(".hint"))
     == ["Drag to walk it. Tap to plant a sponge, or to follow a fish. Hold to drop a crumb."]
   for (width, height) in [(390, 800), (800, 390), (320, 568), (667, 375), (641, 360)] {
-    tab.resize(width, height)
-    wait(200ms)
-    heading = tab.bounding_box(css(".masthead"))
-    expect is_inside(heading, width, height) and not tab.overflows_horizontally(css(".hint"))
-    expect not heading.overlaps(tab.bounding_box(css(".toolbar")))
+    visit.resize(width, height)
+    heading = visit.tab.bounding_box(css(".masthead"))
+    expect visit.is_in_window(heading) and not visit.tab.overflows_horizontally(css(".hint"))
+    expect not heading.overlaps(visit.tab.bounding_box(css(".toolbar")))
   }
 
-  tab.click("Field guide")
-  expect tab.has_text(css("dialog"), "Hold a press on open floor to drop a crumb.")
-  tab.click("Keys")
-  expect tab.has_text(css("dialog"), "Drop a crumb in the middle of the window")
+  visit.tab.click("Field guide")
+  expect visit.tab.has_text(css("dialog"), "Hold a press on open floor to drop a crumb.")
+  visit.tab.click("Keys")
+  expect visit.tab.has_text(css("dialog"), "Drop a crumb in the middle of the window")
 }

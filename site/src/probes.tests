@@ -1,7 +1,7 @@
 // Helpers for the tests of the page.
 import shading { Vec2, direction, vec2 }
 import test_tabs { BoundingBox, BrowserTab, TestColor, css, open_blank_tab, wait }
-import ./life/fish { Temperament }
+import ./life/fish { Fish, Temperament }
 import ./life/reef { Reef }
 import ./stage { Seeds }
 
@@ -147,13 +147,19 @@ pub fn bare_part(reef: Reef, center: Vec2) -> Vec2 {
   places.first_where(at => reef.fish_near(at) is none) else panic("fish cover it")
 }
 
-pub fn is_in_view(reef: Reef, place: Vec2) -> Bool {
+// No lump or fish hides the floor there.
+pub fn is_open_floor(reef: Reef, place: Vec2) -> Bool {
   reef.lumps().all(lump => lump.gap_to(place) > 3.5)
     and reef.shoal.fish.all(one => one.distance_to(place) > 5)
 }
 
 pub fn is_clear_of_fish(reef: Reef, place: Vec2) -> Bool {
   reef.shoal.fish.all(one => one.distance_to(place) > 3)
+}
+
+// A fish that's being swallowed.
+pub fn victim_on(reef: Reef) -> Fish? {
+  reef.shoal.fish.first_where(one => one.activity is :caught(_))
 }
 
 // ## Reading the picture

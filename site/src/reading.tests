@@ -1,19 +1,17 @@
 // Whether a catch can be read on the page.
-import test_tabs { BrowserTab, css, wait }
+import test_tabs { css }
 import ./life/reef { Reef }
-import ./page/card
-import ./probes { CountedSeeds, frames_until, open_reef, opening, skip_ahead }
+import ./probes { busiest_fish, victim_on }
 import ./stage { Seeds }
+import ./visit { CountedSeeds, Visit, frame }
 
 with test_tabs, Seeds = CountedSeeds {}
 
-fn lines_on(tab: BrowserTab) -> List<Text> { tab.texts(css(".journal li")) }
-
-// What the journal shows in each of the next tenths of a second.
-fn watch(tab: BrowserTab, tenths: Int) -> List<List<Text>> {
-  List.filled_by(tenths, _ => {
-    wait(100ms)
-    lines_on(tab)
+// What the journal shows in each of the next frames, which are a tenth of a second apart.
+fn watch(edit visit: Visit, frames: Int) -> List<List<Text>> {
+  List.filled_by(frames, _ => {
+    visit.wait(frame)
+    visit.journal()
   })
 }
 
@@ -28,28 +26,14 @@ fn longest_showing(seen: [List<Text>], line: Str) -> Int {
   longest
 }
 
-fn has_catch(reef: Reef) -> Bool { reef.shoal.fish.any(one => one.activity is :caught(_)) }
-
-// Plays the page and the test's own reef to 0.4 seconds before the first catch, and pauses.
-fn open_before_catch(width: Int, height: Int) -> (BrowserTab, Reef) {
-  tab = open_reef(width: width, height: height)
-  var reef = opening(width: width, height: height), rehearsal = copy reef
-  tenths = frames_until(edit rehearsal, now => has_catch(now)) - 4
-  skip_ahead(tab, tenths)
-  for _ in 0..tenths * 6 { reef.step() }
-
-  (tab, reef)
-}
-
 test "on a phone, a catch and who hung back stay for three seconds, and then the journal catches up" {
   set_time_limit(25m)
   (width, height, pace) = each((390, 800, 1), (390, 800, 4), (800, 390, 1))
-  (tab, start) = open_before_catch(width, height)
-  var reef = copy start
-  if pace == 4 { tab.click("Hurry") }
-  tab.click("Pause")
-  seen = watch(tab, 104)
-  for _ in 0..104 * 6 * pace { reef.step() }
+  var visit = Visit(width: width, height: height)
+  visit.skip_ahead(visit.foresee(now => victim_on(now) is not none).0 - 400ms)
+  if pace == 4 { visit.toggle_hurry() }
+  visit.toggle_pause()
+  seen = watch(edit visit, 104)
 
   if width == 390 {
     expect longest_showing(seen, "The frogfish swallowed Kit.") >= 30
@@ -60,13 +44,12 @@ test "on a phone, a catch and who hung back stay for three seconds, and then the
     expect blame.ends_with(" hung back when it mattered.") and longest_showing(seen, blame) >= 30
   }
 
-  expect seen.all(lines => lines.size == 1) and seen.last() == [reef.journal.entries[3].text]
+  expect seen.all(lines => lines.size == 1) and seen.last() == [visit.reef.journal.entries[3].text]
 }
 
-// Steps the reef, and returns the new lines that tell of a catch, or of the victim's inspection.
-fn step_for_catches(edit reef: Reef) -> List<Text> {
-  written = reef.journal.entries.last()?.number else 0
-  reef.step()
+// The lines after number `written` that tell of a catch in the latest tick, or of the victim's
+// inspection.
+fn lines_about_catches(reef: Reef, written: Int) -> List<Text> {
   victims = reef.shoal.events.filter_map(event => if event is :caught(id, _) {
     reef.shoal.fish[id].name
   } else {
@@ -78,33 +61,34 @@ fn step_for_catches(edit reef: Reef) -> List<Text> {
     .map(entry => entry.text)
 }
 
+fn lines_written(reef: Reef) -> Int { reef.journal.entries.last()?.number else 0 }
+
 // Between them, these rounds have leaders caught, and catches that come less than three seconds
 // apart, in journals of one line and of four.
 test "every catch of a hurried race can be read, and the journal is otherwise up to date" {
   set_time_limit(25m)
   (width, height, number, count) =
     each((390, 800, 7, 2), (390, 800, 13, 2), (1280, 800, 18, 3), (1280, 800, 14, 2))
-  tab = open_reef(width: width, height: height)
-  var reef = opening(width: width, height: height)
-  for seed in 1..=number {
-    tab.press("w")
-    reef.start_round(seed)
-  }
+  var visit = Visit(width: width, height: height)
+  for _ in 0..number { visit.start_round() }
 
-  tab.click("Hurry")
-  tab.click("Pause")
+  visit.toggle_hurry()
+  visit.toggle_pause()
   var seen = List<List<Text>>(), owed = List<Text>(), tenths_since_catch = 999
+  var written = lines_written(visit.reef)
   while owed.size < count or tenths_since_catch < 70 {
     tenths_since_catch += 1
-    for _ in 0..24 {
-      for line in step_for_catches(edit reef) {
+    visit.wait_and_watch(frame, now => {
+      for line in lines_about_catches(now, written) {
         owed.push(line)
         tenths_since_catch = 0
       }
-    }
 
-    seen += watch(tab, 1)
-    latest = reef.journal.entries.map(entry => entry.text)[if width == 390 { 3 } else { 0 }..]
+      written = lines_written(now)
+    })
+
+    seen.push(visit.journal())
+    latest = visit.reef.journal.entries.map(entry => entry.text)[if width == 390 { 3 } else { 0 }..]
     expect seen.last()?.size == latest.size and (tenths_since_catch < 70 or seen.last() == latest)
   }
 
@@ -113,16 +97,12 @@ test "every catch of a hurried race can be read, and the journal is otherwise up
 
 test "the card never lies across the journal" {
   set_time_limit(12m)
-  (tab, reef) = (open_reef(), opening())
-  busiest =
-    reef.shoal.fish.max_by(one => card.partners(reef.shoal, one.id).size) else panic("there are 30")
-  tab.click("Meet the shoal")
-  tab.click(busiest.name)
+  var visit = Visit()
+  visit.follow(busiest_fish(visit.reef).name)
   for (width, height) in [(641, 360), (667, 375), (641, 500), (800, 390), (1280, 800)] {
-    tab.resize(width, height)
-    wait(200ms)
-    lines = tab.bounding_boxes(css(".journal li"))
+    visit.resize(width, height)
+    lines = visit.tab.bounding_boxes(css(".journal li"))
     expect not lines.is_empty()
-    expect lines.all(line => line.x + line.width <= tab.bounding_box(css(".fish-card")).x)
+    expect lines.all(line => line.x + line.width <= visit.tab.bounding_box(css(".fish-card")).x)
   }
 }

@@ -1,9 +1,10 @@
 // The names that hang over the pairs.
-import test_tabs { BoundingBox, BrowserTab, css, wait }
+import test_tabs { BoundingBox, css }
+import ./fit { Fit }
 import ./life/outing { Outing }
 import ./life/reef { Reef }
-import ./probes { open_reef, opening, play_until }
 import ./rules/ids { LumpId }
+import ./visit { Visit, frame }
 
 with test_tabs
 
@@ -32,14 +33,10 @@ fn half_gathered(reef: Reef) -> LumpId? {
   })
 }
 
-fn words_on(tab: BrowserTab) -> List<BoundingBox> {
-  tab.bounding_boxes(css(".masthead, .toolbar, .journal, .fish-card"))
-}
-
-fn covers_words(tab: BrowserTab) -> Bool {
-  if tab.texts(css(".tag")).is_empty() { return false }
-  words = words_on(tab)
-  tab.bounding_boxes(css(".tag")).any(tag => words.any(box => box.overlaps(tag)))
+fn covers_words(visit: Visit) -> Bool {
+  if visit.tab.texts(css(".tag")).is_empty() { return false }
+  words = visit.covers()
+  visit.tab.bounding_boxes(css(".tag")).any(tag => words.any(box => box.overlaps(tag)))
 }
 
 fn has_gathered(reef: Reef, target: LumpId) -> Bool {
@@ -48,62 +45,59 @@ fn has_gathered(reef: Reef, target: LumpId) -> Bool {
 
 test "a pair has no tag until both have reached their lanes" {
   set_time_limit(12m)
-  tab = open_reef()
-  var reef = opening()
-  play_until(tab, edit reef, now => half_gathered(now) is not none)
-  target = half_gathered(reef) else panic("there's one by now")
-  expect not tab.texts(css(".tag")).has(names_at(reef, target))
-  play_until(tab, edit reef, now => has_gathered(now, target))
-  expect tab.texts(css(".tag")).has(names_at(reef, target))
+  var visit = Visit()
+  visit.play_until(now => half_gathered(now) is not none)
+  target = half_gathered(visit.reef) else panic("there's one by now")
+  expect not visit.tab.texts(css(".tag")).has(names_at(visit.reef, target))
+  visit.play_until(now => has_gathered(now, target))
+  expect visit.tab.texts(css(".tag")).has(names_at(visit.reef, target))
 }
 
 test "no tag covers any words while a fish is followed for two minutes on a phone" {
   set_time_limit(12m)
-  (tab, reef) = (open_reef(width: 390, height: 800), opening(width: 390, height: 800))
-  tab.click("Meet the shoal")
-  tab.click(reef.shoal.fish[0].name)
-  tab.click("Pause")
+  var visit = Visit(width: 390, height: 800)
+  name = copy visit.reef.shoal.fish[0].name
+  visit.follow(name)
+  visit.toggle_pause()
   var tagged = 0
   for _ in 0..1200 {
-    wait(100ms)
-    expect not covers_words(tab)
-    if not tab.texts(css(".tag")).is_empty() { tagged += 1 }
+    visit.wait(frame)
+    expect not covers_words(visit)
+    if not visit.tab.texts(css(".tag")).is_empty() { tagged += 1 }
   }
 
-  expect tagged > 300 and tab.texts(css(".fish-card h2")) == [reef.shoal.fish[0].name]
+  expect tagged > 300 and visit.followed() == name
 }
 
 // A box that's larger than any tag of the pair's, while the whole reef is shown.
-fn room_for_tag(trip: Outing, pixels_per_unit: F32) -> BoundingBox {
-  (start, reach) = (trip.place(0, 0) * pixels_per_unit, F64(pixels_per_unit) * 4.5 + 20.0)
+fn room_for_tag(trip: Outing, fit: Fit) -> BoundingBox {
+  (start, reach) = (fit.pixel_of(trip.place(0, 0)), F64(fit.scale()) * 4.5 + 20.0)
   BoundingBox { x: F64(start.x) - 80.0, y: F64(start.y) - reach, width: 160.0, height: reach * 2.0 }
 }
 
 test "at every frame, a tag shows just if its pair is at its lanes and it has room" {
   set_time_limit(25m)
   (width, height) = each((390, 800), (800, 390), (1280, 800))
-  tab = open_reef(width: width, height: height)
-  var reef = opening(width: width, height: height), in_the_open = 0
-  tab.click("Pause")
-  for frame in 0..600 {
+  var visit = Visit(width: width, height: height)
+  var in_the_open = 0
+  visit.toggle_pause()
+  for tenths in 0..600 {
     // After twenty seconds of the whole reef, it looks closely at one inspector after another.
-    if frame >= 200
-        and frame % 50 == 0
-        and reef.shoal.fish.first_where(one => one.activity is :inspecting(_)) is some(one) {
-      tab.click("Meet the shoal")
-      tab.click(one.name)
+    if tenths >= 200
+        and tenths % 50 == 0
+        and visit.reef.shoal.fish.first_where(one => one.activity is :inspecting(_)) is some(one) {
+      visit.follow(one.name)
     }
 
-    wait(100ms)
-    for _ in 0..6 { reef.step() }
-    (shown, words) = (tab.texts(css(".tag")), words_on(tab))
-    gathered = reef.shoal.outings.filter((target, _) => has_gathered(reef, target))
-    expect shown.all(tag => gathered.any((target, _) => names_at(reef, target) == tag))
-    expect not covers_words(tab)
+    visit.wait(frame)
+    (shown, words) = (visit.tab.texts(css(".tag")), visit.covers())
+    gathered = visit.reef.shoal.outings.filter((target, _) => has_gathered(visit.reef, target))
+    expect shown.all(tag => gathered.any((target, _) => names_at(visit.reef, target) == tag))
+    expect not covers_words(visit)
     for target, trip in gathered {
-      room = room_for_tag(trip, F32(width) / reef.size.x)
-      if frame >= 200 or words.any(box => box.overlaps(room)) { continue }
-      expect shown.has(names_at(reef, target))
+      room = room_for_tag(trip, visit.fit())
+      if tenths >= 200 or words.any(box => box.overlaps(room)) { continue }
+      expect shown.has(names_at(visit.reef, target))
       in_the_open += 1
     }
   }

@@ -13,7 +13,7 @@ import ./probes {
   is_clear_of_fish, is_gold, is_mint, is_open_floor, is_red, is_sand, is_sponge, is_weed, looks,
   open_meadow, victim_on,
 }
-import ./visit { Visit, frame }
+import ./visit { Visit, frame, open_page }
 
 with test_tabs
 
@@ -360,6 +360,17 @@ test "the reef stands still while it's paused, and Hurry runs it four times as f
   visit.play(10s)
   expect visit.reef.ticks - start == 40 * ticks_per_second
   expect visit.journal() == visit.reef.journal.entries.map(entry => entry.text)
+}
+
+test "the reef runs by itself for someone who hasn't asked for less motion" {
+  set_time_limit(12m)
+  tab = open_page(800, 500, has_touch: false, wants_less_motion: false)
+  expect tab.attribute("Pause", "aria-pressed") == "false"
+  expect tab.texts(css(".journal li")).last()
+    == "Hob and Miso found the left rose sponge harmless. Miso hung back."
+  wait(7s)
+  expect tab.texts(css(".journal li")).last()
+    == "Yuzu and Lark found the upper yellow sponge harmless. Lark hung back."
 }
 
 test "the reef is drawn again as it was, after the browser takes its GPU away" {

@@ -121,6 +121,33 @@ test "a second finger or an interrupted touch drops no crumb, and one finger doe
   expect [first, second, third].map(place => visit.shows_crumb(place)) == [false, false, true]
 }
 
+test "dragging on from a hold leaves its crumb where it fell, and walks the frogfish" {
+  set_time_limit(12m)
+  var visit = Visit()
+  (held, let_go) = (visit.place_at(400, 250), visit.place_at(500, 300))
+  visit.press(held)
+  visit.wait(600ms)
+  visit.point_at(let_go)
+  visit.tab.pointer_up()
+  visit.draw()
+  expect visit.shows_crumb(held) and not visit.shows_crumb(let_go)
+  expect visit.tab.has_text(css(".masthead"), "is walking on its fins") and visit.count_lumps() == 9
+}
+
+test "a pinch walks the frogfish, and neither drops a crumb nor plants a sponge" {
+  set_time_limit(12m)
+  var visit = Visit()
+  places = [F32(400), 450, 500].map(x => visit.place_at(x, 250))
+  visit.finger_down(places[0])
+  visit.finger_down(places[1], finger: 2)
+  visit.finger_move(places[2], finger: 2)
+  visit.wait(1s)
+  for finger in [1, 2] { visit.tab.finger_up(finger: finger) }
+  visit.draw()
+  expect not places.any(place => visit.shows_crumb(place))
+  expect visit.tab.has_text(css(".masthead"), "is walking on its fins") and visit.count_lumps() == 9
+}
+
 // The places on a grid that are clear of every lump and fish, and of the page's words.
 fn open_places(reef: Reef) -> List<Vec2> {
   List

@@ -106,3 +106,21 @@ test "the card never lies across the journal" {
     expect lines.all(line => line.x + line.width <= visit.tab.bounding_box(css(".fish-card")).x)
   }
 }
+
+fn lines_in_each(edit visit: Visit, windows: [(Int, Int)]) -> List<Int> {
+  windows.map(((width, height)) => {
+    visit.resize(width, height)
+    visit.journal().size
+  })
+}
+
+test "the journal has one line in a narrow or short window, and needs a taller one in a race" {
+  set_time_limit(12m)
+  var visit = Visit(width: 1280, height: 800)
+  expect lines_in_each(edit visit, [(1280, 799), (1280, 500), (641, 800)]) == [4, 4, 4]
+  expect lines_in_each(edit visit, [(1280, 499), (640, 800)]) == [1, 1]
+
+  visit.start_round()
+  expect lines_in_each(edit visit, [(1280, 800), (641, 800)]) == [4, 4]
+  expect lines_in_each(edit visit, [(1280, 799), (1280, 500), (640, 800)]) == [1, 1, 1]
+}

@@ -201,6 +201,11 @@ pub fn Visit.finger_down(self, place: Vec2, finger: Int = 1) {
   @tab.finger_down(css("canvas"), F64(pixel.x), F64(pixel.y), finger: finger)
 }
 
+pub fn Visit.finger_move(self, place: Vec2, finger: Int = 1) {
+  pixel = @fit().pixel_of(place)
+  @tab.finger_move(css("canvas"), F64(pixel.x), F64(pixel.y), finger: finger)
+}
+
 // ## The page's words
 
 // Chooses a fish in the roster.

@@ -59,7 +59,7 @@ claim never uses Round.new except [Reef.start_round]
 
 // What's under the pointer is only looked up as a press begins, and only a tap on that or a key
 // plants or pulls.
-claim never uses target.under except [stage.hold]
+claim never uses target.under except [stage.begin_press]
 claim never uses Reef.plant except [Target.tap, stage.plant_by_frogfish]
 claim never uses Reef.uproot except [Target.tap, stage.uproot_by_frogfish]
 claim never uses Reef.shoo except [Target.tap]
@@ -101,7 +101,7 @@ view ReefCanvas() {
   // A second finger makes it neither a hold nor a tap.
   fn press(event: PointerEvent) {
     @pointers.press(event)
-    if @pointers.count() == 1 { stage.hold(event) } else { stage.hold.stop() }
+    if @pointers.count() == 1 { stage.begin_press(event) } else { stage.hold.stop() }
   }
 
   <canvas

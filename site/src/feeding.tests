@@ -60,7 +60,7 @@ test "a press that's held ahead of a lone fish drops one crumb, which it goes fo
   var visit = Visit()
   for sponge in copy visit.reef.sponges {
     visit.tab.press("u")
-    expect visit.reef.uproot(sponge.at)
+    visit.reef.uproot(sponge.id)
   }
 
   visit.play_until(now => loner(now) is not none and now.hunter.goal is none)

@@ -194,7 +194,7 @@ fn expect_eyes_in_view(edit visit: Visit, lumps: [Sponge], looks: Int) -> F32 {
 fn settle_round(edit visit: Visit, landmark: (Vec2, Vec2), zoom: F32) {
   for alive in round.hidden_on(visit.reef) {
     tap_middle(visit, box_of(visit, bare_part(visit.reef, alive.at), 0, landmark, zoom))
-    expect visit.reef.uproot(alive.at)
+    visit.reef.uproot(alive.id)
   }
 
   expect visit.tab.is_visible("Hide wild frogfish to race again.")

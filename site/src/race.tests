@@ -211,7 +211,7 @@ test "a hidden frogfish that's trusted dangles a lure, and is drawn walking off 
   expect shows_lure(visit, hunter)
 
   tap_lump(visit, hunter.at)
-  expect visit.reef.uproot(hunter.at)
+  visit.reef.uproot(hunter.id)
   visit.play_until(now => (walker(now, hunter.id).at - hunter.at).length() > 9)
   visit.draw()
   expect visit.shows_lump(walker(visit.reef, hunter.id).at, radius: 1.2)

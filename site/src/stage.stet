@@ -75,11 +75,15 @@ table excuse(refusal: Refusal) -> Str {
 // What the latest press began on, until it's let go or drops a crumb.
 var pressed: Target? = none
 
-// Call this as a press begins, and stop it if the press moves or ends.
+pub fn begin_press(event: PointerEvent) {
+  @pressed = target.under(place_under(event), @world)
+  hold(event)
+}
+
+// A press on open floor that lasts drops a crumb. Stop this if the press moves or ends.
 pub action hold(event: PointerEvent) {
   restart if running
 
-  @pressed = target.under(place_under(event), @world)
   await sleep(hold_time)
   if @pressed is some(:floor(_)) {
     @pressed = none
@@ -102,9 +106,9 @@ pub fn plant_by_frogfish() {
 }
 
 pub fn uproot_by_frogfish() {
-  nearest = @world.sponges.min_by(sponge => sponge.lump().gap_to(@world.hunter.at))?.at
+  nearest = @world.sponges.min_by(sponge => sponge.lump().gap_to(@world.hunter.at))?.id
     else return toasts.show("There are no sponges left to pull up.")
-  _ = @world.uproot(nearest)
+  @world.uproot(nearest)
 }
 
 fn drop_crumb(at: Vec2) {

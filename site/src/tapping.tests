@@ -103,7 +103,7 @@ fn let_go(edit reef: Reef, was: Reef, place: Vec2, is_same_round: Bool) -> Text?
     if is_same_round { hurry_off(edit reef, found.id) }
   } else if was.sponges.first_where(one => one.lump().gap_to(place) < 0.5) is some(sponge) {
     if reef.sponges.has(sponge) {
-      expect reef.uproot(sponge.at)
+      reef.uproot(sponge.id)
     } else if is_same_round {
       hurry_off(edit reef, sponge.id)
     }
@@ -150,10 +150,10 @@ test "every press acts on what it began on, whatever swims, walks, goes or start
     if not is_same_round {
       visit.start_round()
     } else if luck.chance(0.2)
-        and visit.reef.sponges.min_by(one => one.lump().gap_to(visit.reef.hunter.at))?.at
+        and visit.reef.sponges.min_by(one => one.lump().gap_to(visit.reef.hunter.at))?.id
           is some(nearest) {
       visit.tab.press("u")
-      expect visit.reef.uproot(nearest)
+      visit.reef.uproot(nearest)
     }
 
     // This is rounded just as on the page, or a planted sponge would soon part the two stories.

@@ -52,5 +52,4 @@ pub fn Crumbs.spoil(edit self, lumps: [Lump], now: Size) {
 
 pub fn Crumbs.clear(edit self) { @lying.clear() }
 
-// There's room just where a tap would miss every lump.
-pub fn has_room(at: Vec2, lumps: [Lump]) -> Bool { not lumps.any(one => one.gap_to(at) < 0.5) }
+pub fn has_room(at: Vec2, lumps: [Lump]) -> Bool { not lumps.any(one => one.covers(at)) }

@@ -16,7 +16,7 @@ test "a crumb drops where it's asked for, or at the nearest place on the reef" {
 
 test "there's no room for a crumb on any lump, and one that's refused replaces nothing" {
   var reef = round.racing(1)
-  expect reef.uproot(round.hidden_on(reef)[0].at)
+  reef.uproot(round.hidden_on(reef)[0].id)
   for k in 0..5 { expect reef.drop_crumb(vec2(F32(k), 0)) }
 
   before = crumbs_on(reef)
@@ -61,11 +61,7 @@ test "crumbs take none of the places for sponges, and outlast a sponge that's re
 test "a frogfish, mine or wild, walks over a crumb without a pause, and it's lost" {
   is_wild = each(true, false)
   var reef = if is_wild { round.racing(1) } else { quiet_reef() }
-  if is_wild {
-    expect reef.uproot(round.hidden_on(reef)[0].at)
-  } else {
-    reef.lead_frogfish(vec2(148, 80))
-  }
+  if is_wild { reef.uproot(round.hidden_on(reef)[0].id) } else { reef.lead_frogfish(vec2(148, 80)) }
 
   walker = copy (reef.exposed().first() else reef.hunter)
   way = ((walker.goal else panic("it has set off")) - walker.at).normalize_or_zero()

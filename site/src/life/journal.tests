@@ -81,10 +81,12 @@ test "every sponge has a name of its own, which says where it is among those of 
   shown: Orientation,
 ) {
   var reef = Reef(1, 1.6)
-  for sponge in copy reef.sponges { _ = reef.uproot(sponge.at) }
+  for sponge in copy reef.sponges { reef.uproot(sponge.id) }
   for (column, row) in taps {
     at = vec2(F32(column), F32(row)) * 12 + vec2(12, 12)
-    if not reef.uproot(at) {
+    if reef.sponges.first_where(one => one.lump().covers(at))?.id is some(id) {
+      reef.uproot(id)
+    } else {
       reef.plant(at) catch _ {}
     }
 

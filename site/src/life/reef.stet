@@ -246,19 +246,18 @@ pub fn Reef.plant(edit self, wanted: Vec2) {
   fail Refusal.full
 }
 
-// Pulls up the sponge at a place, or finds that it's alive. Returns false if there's none.
-pub fn Reef.uproot(edit self, at: Vec2) -> Bool {
+// Pulls up a sponge, or finds that it's alive.
+pub fn Reef.uproot(edit self, id: LumpId) {
+  require @sponges.any(sponge => sponge.id == id)
   claim @shoal.has_only_forgotten(old @shoal)
   claim every sponge in old @sponges {
     @sponges.any(left => left.id == sponge.id) or @shoal.knows_nothing_of(sponge.id)
   }
 
-  index = @sponges.find_where(sponge => sponge.lump().gap_to(at) < 0.5) else return false
-  id = @sponges.remove(index).id
+  @sponges.retain(sponge => sponge.id != id)
   @shoal.lose_track_of(id)
   @recount_cover()
   if edit @round is some(race) and race.tug(id, edit @shoal, @size) { @journal.record_find() }
-  true
 }
 
 fn Reef.add_sponge(edit self, id: LumpId, at: Vec2, planted_at: F32) {

@@ -38,22 +38,13 @@ test "a sponge needs room, and the reef has room for only so many" {
   expect reef.plant(vec2(140, 80)) fails Refusal.full
 }
 
-test "pulling up a sponge leaves the others" {
-  var reef = bare_reef()
-  reef.plant(vec2(20, 20))
-  reef.plant(vec2(60, 20))
-  expect not reef.uproot(vec2(40, 20))
-  expect reef.uproot(vec2(22, 21))
-  expect reef.sponges.map(sponge => sponge.at) == [vec2(60, 20)]
-}
-
 test "a new sponge inherits nothing that was known of one that was pulled up" {
   var reef = Reef.lived_in(1, 1.6)
   known = reef.sponges.first_where(sponge => {
     reef.shoal.fish.any(one => reef.shoal.society.verdict(one.id, sponge.id) == :harmless)
   }) else panic("no sponge is trusted")
 
-  expect reef.uproot(known.at)
+  reef.uproot(known.id)
   reef.plant(known.at)
   expect reef.sponges.last()?.id == known.id
   expect reef.shoal.fish.all(one => reef.shoal.society.verdict(one.id, known.id) is none)

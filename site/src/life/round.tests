@@ -3,6 +3,7 @@ import ../rules/rehearsal { take_turns }
 import ../rules/society { Society }
 import ./reef { Reef, Refusal, forget_round }
 import ./scenes { free_place, inspect_with_pip_and_dot }
+import ./target { Target }
 
 // The lumps that are alive, which only a test may ask.
 pub fn hidden_on(reef: Reef) -> List<Sponge> {
@@ -79,7 +80,7 @@ test "a hidden frogfish shows at the eighth pace and no sooner, however little i
   var reef = racing(1)
   is_alone = each(true, false)
   for sponge in copy reef.sponges {
-    if is_alone and not is_alive(reef, sponge) { expect reef.uproot(sponge.at) }
+    if is_alone and not is_alive(reef, sponge) { reef.uproot(sponge.id) }
   }
 
   for met in reef.lumps().filter(one => one.id != 0) {
@@ -142,18 +143,20 @@ test "a hidden frogfish peeks for half a second, at uneven gaps of 3 to 6 second
 test "only pulling up one of the round's seven is a miss, and the score freezes at the last find" {
   var reef = racing(1)
   (alive, real, has_missed) = (hidden_on(reef), real_on(reef), each(true, false))
-  place = free_place(reef)
-  reef.plant(place)
-  expect reef.uproot(place) and not reef.uproot(reef.hunter.at) and tally(reef) == (3, 0, 0, 0)
+  reef.plant(free_place(reef))
+  reef.uproot(reef.sponges[10].id)
+  Target.frogfish.tap(edit reef)
+  expect tally(reef) == (3, 0, 0, 0)
 
   // A sponge that's planted where one of the seven was takes its number too.
   if has_missed {
-    expect reef.uproot(real[0].at)
+    reef.uproot(real[0].id)
     reef.plant(real[0].at)
-    expect reef.sponges.last()?.id == real[0].id and reef.uproot(real[0].at)
+    expect reef.sponges.last()?.id == real[0].id
+    reef.uproot(real[0].id)
   }
 
-  expect reef.uproot(alive[0].at) and reef.uproot(alive[1].at)
+  for one in alive[..2] { reef.uproot(one.id) }
   reef.shoo(alive[1].id)
   expect reef.score()?.winner() is none
   for _ in 0..20 * 60 {
@@ -165,7 +168,8 @@ test "only pulling up one of the round's seven is a miss, and the score freezes 
   final = tally(reef)
   expect final == (0, 2, 1, if has_missed { 1 } else { 0 })
   expect reef.score()?.winner() == (if has_missed { :shoal } else { :viewer })
-  expect reef.uproot(real[1].at) and tally(reef) == final
+  reef.uproot(real[1].id)
+  expect tally(reef) == final
 
   reef.start_round(2)
   expect tally(reef) == (3, 0, 0, 0) and reef.exposed().is_empty()

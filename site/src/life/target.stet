@@ -23,13 +23,12 @@ pub fn under(place: Vec2, world: Reef) -> Target {
   claim (result is :fish(_)) == any one in world.shoal.fish { one.distance_to(place) < 3.2 }
 
   if world.fish_near(place) is some(id) { return :fish(world.shoal.fish[id].name) }
-  if world.hunter.lump().gap_to(place) < 0.5 { return :frogfish }
-  if world.exposed().first_where(one => one.lump().gap_to(place) < 0.5) is some(found) {
+  if world.hunter.lump().covers(place) { return :frogfish }
+  if world.exposed().first_where(one => one.lump().covers(place)) is some(found) {
     return :lump(of_frogfish(found))
   }
 
-  sponge =
-    world.sponges.first_where(one => one.lump().gap_to(place) < 0.5) else return :floor(place)
+  sponge = world.sponges.first_where(one => one.lump().covers(place)) else return :floor(place)
   :lump(of_sponge(sponge))
 }
 
@@ -51,8 +50,8 @@ pub fn Target.tap(self, edit world: Reef) {
     :floor(at) => world.plant(at)
     :lump(pressed) => if world.exposed().any(one => of_frogfish(one) == pressed) {
       world.shoo(pressed.id)
-    } else if world.sponges.first_where(one => of_sponge(one) == pressed)?.at is some(middle) {
-      _ = world.uproot(middle)
+    } else if world.sponges.any(one => of_sponge(one) == pressed) {
+      world.uproot(pressed.id)
     }
   }
 }

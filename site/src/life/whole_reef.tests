@@ -6,6 +6,7 @@ import ../rules/score { Score }
 import ./crumbs { Crumb }
 import ./dice { Dice }
 import ./fish { Fish }
+import ./frogfish
 import ./reef { Reef }
 import ./round
 import ./shoal { Shoal }
@@ -136,7 +137,7 @@ test "the rules hold with sponges packed into any corner, on a reef of any shape
   inward = (vec2(1, 1) - side * 2) * vec2(F32(spacing.0), F32(spacing.1))
 
   // With no other sponges, the shoal comes to these soon.
-  for sponge in copy reef.sponges { _ = reef.uproot(sponge.at) }
+  for sponge in copy reef.sponges { reef.uproot(sponge.id) }
   for step in [vec2(0, 0), vec2(1, 0), vec2(0, 1)] { reef.plant(heart + inward * step) }
   for _ in 0..60 * 60 { _ = step_by_the_rules(edit reef) }
 }
@@ -220,8 +221,9 @@ fn meddle_by_the_rules(edit reef: Reef, whim: Whim) {
       if reef.exposed().any(one => one.id == chosen.id) {
         gone.push(chosen.id)
         reef.shoo(chosen.id)
-      } else if reef.uproot(chosen.at) {
+      } else if chosen.id != frogfish.id {
         gone.push(chosen.id)
+        reef.uproot(chosen.id)
       }
     }
     :start_round(seed) => {

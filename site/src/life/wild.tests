@@ -11,6 +11,7 @@ import ./scenes {
   dot, free_place, inspect_with_pip_and_dot, keep_frogfish_still, kit, sponge_at, tuck,
   with_left_yellow_alive,
 }
+import ./target
 
 fn ticks_to_leave(edit reef: Reef, id: LumpId) -> Int {
   var ticks = 0
@@ -35,13 +36,14 @@ test "a frogfish that's pulled at sets off, is forgotten, and holds its place un
   staged_shoal(edit reef).society.see_catch(4, 5, alive.id)
   for _ in 0..5 { reef.plant(free_place(reef)) }
 
-  expect reef.uproot(alive.at)
+  reef.uproot(alive.id)
   expect reef.journal.entries.last()?.text == "You found a wild frogfish."
   expect not reef.sponges.has(alive) and reef.lumps().size == 16
   expect reef.exposed().map(one => (one.id, one.at, one.goal is none))
     == [(alive.id, alive.at, false)]
   expect reef.shoal.society.verdict(4, alive.id) is none
-  expect not reef.uproot(alive.at)
+  target.under(alive.at, reef).tap(edit reef)
+  expect tally(reef) == (2, 1, 0, 0) and reef.lumps().size == 16
   expect reef.plant(free_place(reef)) fails Refusal.full
 
   _ = ticks_to_leave(edit reef, alive.id)
@@ -61,14 +63,14 @@ test "a found frogfish walks off the reef within 44 seconds, however it's hemmed
   alive = round.hidden_on(reef).min_by(one => (one.at - reef.size / 2).length())
     else panic("three are hidden")
   for sponge in copy reef.sponges {
-    if not round.is_alive(reef, sponge) { expect reef.uproot(sponge.at) }
+    if not round.is_alive(reef, sponge) { reef.uproot(sponge.id) }
   }
 
   for k, wall in walls {
     reef.plant(alive.at + direction(F32(k) * 0.785) * (11.5 + F32(wall % 4))) catch _ {}
   }
 
-  expect reef.uproot(alive.at)
+  reef.uproot(alive.id)
   if leads { reef.lead_frogfish(alive.at) }
   expect ticks_to_leave(edit reef, alive.id) < 44 * 60
 }
@@ -78,7 +80,7 @@ test "a frogfish that's ringed by sponges clambers over them" {
   alive = round.hidden_on(reef)[0]
   ring = List.filled_by(5, k => sponge_at(11 + k, alive.at + direction(F32(11 + k) * 1.257) * 11))
   stage_sponges(edit reef, [alive] + ring)
-  expect reef.uproot(alive.at)
+  reef.uproot(alive.id)
   expect 2.5 * 60 < F64(ticks_to_leave(edit reef, alive.id)) < 20 * 60
 }
 
@@ -102,7 +104,8 @@ test "a hidden frogfish passes for the left yellow sponge, until it's tapped wit
     reef.step()
   }
 
-  expect reef.sponges.has(left) and reef.uproot(left.at)
+  expect reef.sponges.has(left)
+  reef.uproot(left.id)
   expect latest_lines(reef, 1) == ["You found a wild frogfish."] and tally(reef) == (2, 1, 0, 0)
   expect journal.lump_name(right.id, reef.sponges, :upright) == "the yellow sponge"
   while reef.exposed().any(one => one.id == left.id) {
@@ -188,7 +191,7 @@ test "one of two trusted frogfish strikes, and the other stays hidden and strike
 test "a sponge that takes a departed frogfish's number is only a sponge" {
   var reef = round.racing(1)
   gone = round.bodies_on(reef)[0]
-  for sponge in round.hidden_on(reef) { expect reef.uproot(sponge.at) }
+  for sponge in round.hidden_on(reef) { reef.uproot(sponge.id) }
   while not reef.exposed().is_empty() { reef.step() }
   while not reef.sponges.any(sponge => sponge.id == gone.id) { reef.plant(free_place(reef)) }
 

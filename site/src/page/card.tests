@@ -3,11 +3,16 @@ import ../life/fish { Meal }
 import ../life/scenes {
   inspect_with_pip_and_dot, pip, quiet_reef, set_cruising, with_left_yellow_alive,
 }
+import ../life/sponge { Sponge }
 
 // The place is in the pixels of a window of 1280 by 800.
-fn grazing_near(reef: Reef, pixel: Vec2) -> Text {
-  sponge = reef.sponges.first_where(one => (one.at * 8 - pixel).length() < 2)
+fn sponge_near(reef: Reef, pixel: Vec2) -> Sponge {
+  reef.sponges.first_where(one => (one.at * 8 - pixel).length() < 2)
     else panic("there's no sponge there")
+}
+
+fn grazing_near(reef: Reef, pixel: Vec2) -> Text {
+  sponge = sponge_near(reef, pixel)
   meal = Meal { shelter: sponge.id, at: sponge.at }
   doing(reef, Fish { ..reef.shoal.fish[0], activity: :grazing(meal) }, :upright)
 }
@@ -19,7 +24,7 @@ test "a card says which of two sponges of one color is meant, until one is pulle
   expect grazing_near(reef, vec2(1074, 162)) == "grazing by the upper yellow sponge"
   expect grazing_near(reef, vec2(1119, 418)) == "grazing by the lower yellow sponge"
   expect grazing_near(reef, vec2(326, 631)) == "grazing by the red sponge"
-  expect reef.uproot(vec2(483, 235) / 8)
+  reef.uproot(sponge_near(reef, vec2(483, 235)).id)
   expect grazing_near(reef, vec2(874, 315)) == "grazing by the rose sponge"
 }
 
@@ -30,7 +35,7 @@ test "a fish whose sponge is pulled up while the reef is paused isn't said to gr
     sponge = reef.sponges.first_where(other => other.id == meal.shelter) else continue
     expect doing(reef, one, :upright)
       == "grazing by {journal.lump_name(sponge.id, reef.sponges, :upright)}"
-    expect reef.uproot(sponge.at)
+    reef.uproot(sponge.id)
     expect doing(reef, reef.shoal.fish[one.id], :upright) == "cruising"
     return
   }

@@ -109,7 +109,8 @@ test "a hidden frogfish gives mine its cover and its color, until U finds it" {
 
 // How long it will be until a wild frogfish catches a fish, and that fish's name.
 fn first_wild_catch(visit: Visit) -> (Duration, Text) {
-  (time, later) = visit.foresee(now => not now.wild_prey.is_empty())
+  (time, later) =
+    visit.foresee(now => victim_on(now) is some(one) and now.journal.eater_of(one.name) == :wild)
   (time, victim_on(later)?.name else panic("one is being swallowed"))
 }
 

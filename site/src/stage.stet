@@ -6,6 +6,7 @@ import shading { Vec2, vec2 }
 import widgets/toasts
 import ./lens { Lens }
 import ./life/clock { tick_seconds }
+import ./life/journal { Eater }
 import ./life/reading { Reading }
 import ./life/reef { Reef, Refusal }
 import ./life/target { Target }
@@ -134,14 +135,17 @@ pub fn watch(chosen: Subject) {
 // The roster may have been open for a while, so the fish may be gone.
 pub fn follow(name: Str) {
   if @world.shoal.survivor(name) is not none { return watch(:fish(name)) }
-  eater = if @world.wild_prey.has(name) { "A wild frogfish" } else { "The frogfish" }
-  toasts.show("{eater} has swallowed {name}.")
+  toasts.show("{eater_of(name).subject} has swallowed {name}.")
   watch(after_losing(name))
+}
+
+fn eater_of(name: Str) -> Eater {
+  @world.journal.eater_of(name) else panic("a fish only goes by being caught")
 }
 
 // Once a fish is eaten, the view turns to what ate it, unless that was a wild frogfish.
 fn after_losing(name: Str) -> Subject {
-  if @world.wild_prey.has(name) { :reef } else { :frogfish }
+  if eater_of(name) == :wild { :reef } else { :frogfish }
 }
 
 pub fn toggle_frogfish() {

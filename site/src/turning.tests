@@ -78,7 +78,7 @@ fn finds_frogfish(visit: Visit) -> Bool {
 
 fn name_in_window(visit: Visit, id: LumpId) -> Text {
   shown = visit.reef.sponges.map(one => Sponge { ..one, at: visit.fit().pixel_of(one.at) })
-  journal.lump_name(id, shown, :upright)
+  journal.sponge_name(id, shown, :upright)
 }
 
 fn is_one_of_several(reef: Reef, id: LumpId) -> Bool {

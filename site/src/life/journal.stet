@@ -1,11 +1,13 @@
 // The last few things that happened, in words.
 import shading { Vec2 }
-import ../rules/ids { LumpId }
+import ../rules/ids { FishId, LumpId }
 import ../rules/inspection { Inspection }
 import ./event { Event }
 import ./fish { Fish }
-import ./frogfish { Frogfish }
+import ./frogfish
 import ./orientation { Orientation }
+import ./reef { Reef }
+import ./shoal { Shoal }
 import ./sponge { Sponge }
 
 pub const most_entries = 4
@@ -13,72 +15,98 @@ pub const most_entries = 4
 pub type Tone = plain | safe | alarming
 pub data Entry { key number: Int, text: Text, tone: Tone }
 
-// `entries` has the last few lines. `catch_lines` has every line about a catch, or about an
-// inspection that ended in one. In both, the oldest comes first.
+// Each is called this at the start of a sentence.
+pub table Eater | subject: Str {
+  tame          | "The frogfish"
+  wild          | "A wild frogfish"
+}
+
+// The victim goes by its name, since its number passes to a stranger.
+pub data Catch { victim: Text, eater: Eater }
+
+// A line that's ready for the journal. `about` is the catch that it tells of, or that ended the
+// inspection that it tells of.
+pub data News { text: Text, tone: Tone, about: Catch? = none }
+
+// `entries` has the last few lines, and `catch_lines` has every line that's about a catch. In both,
+// the oldest comes first.
 pub type Journal {
   pub readonly entries: List<Entry> = [],
   pub readonly catch_lines: List<Entry> = [],
+  eaters: Map<Text, Eater> = Map(),
   written: Int = 0,
 }
 
 pub fn Journal.new() -> Journal { Journal {} }
 
-// `exposed` has the wild frogfish that have been found. One that's hidden is among the sponges.
-// `same_tick` has all that happened along with the event.
-pub fn Journal.record(
-  edit self,
-  event: Event,
-  shoal: [Fish],
-  sponges: [Sponge],
-  shown: Orientation,
-  exposed: [Frogfish] = [],
-  same_tick: [Event] = [],
-) {
-  (text, tone): (Text, Tone) = match event {
+pub fn Journal.record(edit self, news: News) {
+  @written += 1
+  entry = Entry { number: @written, text: news.text, tone: news.tone }
+  @entries.push(entry)
+  if @entries.size > most_entries { _ = @entries.remove(0) }
+  if news.about is some(caught) {
+    @catch_lines.push(entry)
+    @eaters[caught.victim] = caught.eater
+  }
+}
+
+pub fn Journal.record_find(edit self) {
+  @record(News { text: "You found a wild frogfish.", tone: :safe })
+}
+
+// It's none unless the fish has been caught.
+pub fn Journal.eater_of(self, name: Str) -> Eater? { @eaters.get(name) }
+
+// ## The words
+
+// What there is to tell of an event of the reef's latest tick.
+pub fn news_of(event: Event, world: Reef, shown: Orientation) -> News? {
+  shoal = world.shoal.fish
+  match event {
     :concluded(target, ended) => {
-      name = lump_name(target, sponges, shown, exposed)
-      (outcome, mood) = outcome_of(ended, shoal, name, sponges.any(sponge => sponge.id == target))
-      (outcome + blame(ended, shoal), mood)
+      is_sponge = world.sponges.any(sponge => sponge.id == target)
+      (outcome, tone) = outcome_of(ended, shoal, lump_name(target, world, shown), is_sponge)
+      News { text: outcome + blame(ended, shoal), tone, about: catch_by(target, world.shoal) }
     }
     :caught(id, killer) => {
-      eater = if killer == frogfish.id { "The frogfish" } else { "A wild frogfish" }
-      ("{eater} swallowed {shoal[id].name}.", :alarming)
+      about = catch_of(id, killer, world.shoal)
+      News { text: "{about.eater.subject} swallowed {about.victim}.", tone: :alarming, about }
     }
-    :ate_crumb(id, _) => ("{shoal[id].name} ate a crumb.", :plain)
-    :joined(id) =>
-      ("{shoal[id].name}, a {shoal[id].temperament.label} stranger, is joining the shoal.", :plain)
-    else => return
-  }
-
-  @write(text, tone)
-  if tells_of_catch(event, same_tick) { @catch_lines.push(Entry { number: @written, text, tone }) }
-}
-
-fn tells_of_catch(event: Event, same_tick: [Event]) -> Bool {
-  match event {
-    :caught(_, _) => true
-    :concluded(target, _) =>
-      same_tick.any(other => other is :caught(_, killer) and killer == target)
-    else => false
+    :ate_crumb(id, _) => News { text: "{shoal[id].name} ate a crumb.", tone: :plain }
+    :joined(id) => {
+      text = "{shoal[id].name}, a {shoal[id].temperament.label} stranger, is joining the shoal."
+      News { text, tone: :plain }
+    }
+    else => none
   }
 }
 
-pub fn Journal.record_find(edit self) { @write("You found a wild frogfish.", :safe) }
-
-fn Journal.write(edit self, text: Str, tone: Tone) {
-  @written += 1
-  @entries.push(Entry { number: @written, text, tone })
-  if @entries.size > most_entries { _ = @entries.remove(0) }
+fn catch_of(victim: FishId, killer: LumpId, group: Shoal) -> Catch {
+  Catch {
+    victim: group.fish[victim].name,
+    eater: if killer == frogfish.id { :tame } else { :wild },
+  }
 }
 
-pub fn lump_name(
-  id: LumpId,
-  sponges: [Sponge],
-  shown: Orientation,
-  exposed: [Frogfish] = [],
-) -> Text {
+// What the lump has caught in the latest tick.
+fn catch_by(target: LumpId, group: Shoal) -> Catch? {
+  for event in group.events {
+    if event is :caught(victim, killer) and killer == target {
+      return catch_of(victim, killer, group)
+    }
+  }
+
+  none
+}
+
+// A wild frogfish that's still hidden is named as the sponge that it passes for.
+pub fn lump_name(id: LumpId, world: Reef, shown: Orientation) -> Text {
   if id == frogfish.id { return "the frogfish" }
-  if exposed.any(one => one.id == id) { return "a wild frogfish" }
+  if world.exposed().any(one => one.id == id) { return "a wild frogfish" }
+  sponge_name(id, world.sponges, shown)
+}
+
+pub fn sponge_name(id: LumpId, sponges: [Sponge], shown: Orientation) -> Text {
   found = sponges.first_where(sponge => sponge.id == id) else panic("that sponge has gone")
   alike =
     sponges.filter(sponge => sponge.hue == found.hue).map(sponge => shown.to_window(sponge.at))

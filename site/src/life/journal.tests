@@ -1,17 +1,21 @@
 import shading { vec2 }
 import ../rules/inspection { Nature }
 import ../rules/rehearsal { take_turns }
-import ./reef { Reef }
+import ./reef { stage_sponges, staged_shoal }
 import ./scenes { sponge_at }
-import ./shoal { Shoal }
+
+// Writes the event down as the reef would.
+pub fn tell(edit log: Journal, event: Event, world: Reef) {
+  if news_of(event, world, :upright) is some(news) { log.record(news) }
+}
 
 // Pip has the first turn and Wren the second.
 fn told(target: LumpId, moves: Str) -> Text {
   nature = if target == frogfish.id { Nature.frogfish(7) } else { Nature.sponge() }
-  var group = Shoal(1, vec2(160, 100)), journal = Journal()
-  pair = take_turns(edit group.society, target, 0, 1, moves, nature)
-  sponge = sponge_at(4, vec2(0, 0), hue: :violet)
-  journal.record(:concluded(target, pair), group.fish, [sponge], :upright)
+  var world = Reef(1, 1.6), journal = Journal()
+  stage_sponges(edit world, [sponge_at(4, vec2(0, 0), hue: :violet)])
+  pair = take_turns(edit staged_shoal(edit world).society, target, 0, 1, moves, nature)
+  tell(edit journal, :concluded(target, pair), world)
   journal.entries[0].text
 }
 
@@ -25,24 +29,25 @@ expect told(0, "aaaaahaha")
 
 test "the journal keeps only the latest entries" {
   var journal = Journal()
-  shoal = Shoal(1, vec2(160, 100)).fish
-  for id in 0..5 {
-    journal.record(:caught(id, frogfish.id), shoal, [], :upright)
-  }
+  world = Reef(1, 1.6)
+  for id in 0..5 { tell(edit journal, :caught(id, frogfish.id), world) }
 
-  journal.record(:hung_back(3), shoal, [], :upright)
-  journal.record(:joined(5), shoal, [], :upright)
+  tell(edit journal, :hung_back(3), world)
+  tell(edit journal, :joined(5), world)
   expect journal.entries.map(entry => entry.text) == [
     "The frogfish swallowed Moss.",
     "The frogfish swallowed Juno.",
     "The frogfish swallowed Bix.",
     "Tansy, a timid stranger, is joining the shoal.",
   ]
+
+  // It still knows what ate the first.
+  expect journal.eater_of("Pip") == :tame and journal.eater_of("Tansy") is none
 }
 
 fn named(places: [Vec2]) -> List<Text> {
   sponges = List.filled_by(places.size, k => sponge_at(k + 1, places[k]))
-  sponges.map(sponge => lump_name(sponge.id, sponges, :upright).words().list()[1])
+  sponges.map(sponge => sponge_name(sponge.id, sponges, :upright).words().list()[1])
 }
 
 expect named([vec2(60, 20), vec2(20, 30), vec2(40, 50)]) == ["right", "left", "middle"]
@@ -80,23 +85,23 @@ test "every sponge has a name of its own, which says where it is among those of 
   taps: [(Cell, Cell); 30],
   shown: Orientation,
 ) {
-  var reef = Reef(1, 1.6)
-  for sponge in copy reef.sponges { reef.uproot(sponge.id) }
+  var world = Reef(1, 1.6)
+  for sponge in copy world.sponges { world.uproot(sponge.id) }
   for (column, row) in taps {
     at = vec2(F32(column), F32(row)) * 12 + vec2(12, 12)
-    if reef.sponges.first_where(one => one.lump().covers(at))?.id is some(id) {
-      reef.uproot(id)
+    if world.sponges.first_where(one => one.lump().covers(at))?.id is some(id) {
+      world.uproot(id)
     } else {
-      reef.plant(at) catch _ {}
+      world.plant(at) catch _ {}
     }
 
-    expect Set.of(reef.lumps().map(one => lump_name(one.id, reef.sponges, shown))).size
-      == reef.lumps().size
-    for sponge in reef.sponges {
-      alike = reef.sponges
+    expect Set.of(world.lumps().map(one => lump_name(one.id, world, shown))).size
+      == world.lumps().size
+    for sponge in world.sponges {
+      alike = world.sponges
         .filter(other => other.hue == sponge.hue)
         .map(other => in_window(other.at, shown))
-      words = lump_name(sponge.id, reef.sponges, shown).words().list()
+      words = lump_name(sponge.id, world, shown).words().list()
       expect words.size == (if alike.size == 1 { 3 } else { 4 })
       expect words[0] == "the" and words[words.size - 2..] == [sponge.hue.name, "sponge"]
       expect alike.size == 1 or is_apt(words[1], in_window(sponge.at, shown), alike)

@@ -1,15 +1,14 @@
-import shading { vec2 }
-import ./shoal { Shoal }
+import ./reef { Reef }
 
 // What may happen between two frames, a tenth of a second apart.
 type Step = nothing | chatter(lines: u8) | catches(count: u8)
 
 fn write(edit log: Journal, step: Step) {
-  fish = Shoal(1, vec2(160, 100)).fish
+  world = Reef(1, 1.6)
   match step {
     :nothing => {}
-    :chatter(lines) => for _ in 0..lines % 7 { log.record(:joined(0), fish, [], :upright) }
-    :catches(count) => for _ in 0..count % 7 { log.record(:caught(0, 0), fish, [], :upright) }
+    :chatter(lines) => for _ in 0..lines % 7 { journal.tell(edit log, :joined(0), world) }
+    :catches(count) => for _ in 0..count % 7 { journal.tell(edit log, :caught(0, 0), world) }
   }
 }
 

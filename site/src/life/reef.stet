@@ -31,14 +31,12 @@ const elbow_room: F32 = 6
 pub type Refusal = crowded | full
 
 // `sponges` has all that look like sponges, and so includes any wild frogfish that's hidden.
-// `wild_prey` has the names of the fish that wild ones have swallowed.
 pub type Reef {
   pub readonly size: Vec2,
   pub readonly turf: Turf,
   pub readonly sponges: List<Sponge> = [],
   pub readonly hunter: Frogfish,
   pub readonly round: Round? = none,
-  pub readonly wild_prey: Set<Text> = Set(),
   pub readonly shoal: Shoal,
   pub readonly journal: Journal = Journal(),
   pub readonly ticks: Int = 0,
@@ -123,10 +121,7 @@ pub fn Reef.step(edit self, shown: Orientation = :upright) {
   }
 
   for event in @shoal.events {
-    @journal.record(event, @shoal.fish, @sponges, shown, @exposed(), @shoal.events)
-    if event is :caught(victim, killer) and killer != frogfish.id {
-      @wild_prey.add(@shoal.fish[victim].name)
-    }
+    if journal.news_of(event, self, shown) is some(news) { @journal.record(news) }
   }
 
   if @ticks % 10 == 0 { @grow_weed(10 * tick_seconds) }

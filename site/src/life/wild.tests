@@ -107,7 +107,7 @@ test "a hidden frogfish passes for the left yellow sponge, until it's tapped wit
   expect reef.sponges.has(left)
   reef.uproot(left.id)
   expect latest_lines(reef, 1) == ["You found a wild frogfish."] and tally(reef) == (2, 1, 0, 0)
-  expect journal.lump_name(right.id, reef.sponges, :upright) == "the yellow sponge"
+  expect journal.lump_name(right.id, reef, :upright) == "the yellow sponge"
   while reef.exposed().any(one => one.id == left.id) {
     expect reef.shoal.fish.all(one => reef.shoal.society.verdict(one.id, left.id) is none)
     expect reef.shoal.births == 30 and reef.ticks < 2 * 60 * 60
@@ -135,7 +135,9 @@ test "a wild frogfish that's unmasked swallows an abandoned leader, and mine has
     == [dot]
   expect not reef.sponges.has(alive) and not reef.exposed()[0].is_hungry()
 
-  expect tally(reef) == (2, 0, 1, 0) and reef.wild_prey == Set.of(["Pip"])
+  expect tally(reef) == (2, 0, 1, 0)
+  expect reef.shoal.fish.filter_map(one => reef.journal.eater_of(one.name)) == [:wild]
+  expect reef.journal.eater_of("Pip") == :wild
 
   // It waits for 16 seconds, unless it's tapped.
   is_tapped = each(true, false)

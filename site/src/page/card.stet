@@ -24,11 +24,10 @@ pub fn partners(group: Shoal, id: FishId) -> List<Partner> {
 }
 
 fn doing(reef: Reef, one: Fish, shown: Orientation) -> Text {
-  exposed = reef.exposed()
   match one.activity {
     :cruising => "cruising"
-    :inspecting(lump) => "inspecting {journal.lump_name(lump, reef.sponges, shown, exposed)}"
-    :grazing(meal) => "grazing by {journal.lump_name(meal.shelter, reef.sponges, shown, exposed)}"
+    :inspecting(lump) => "inspecting {journal.lump_name(lump, reef, shown)}"
+    :grazing(meal) => "grazing by {journal.lump_name(meal.shelter, reef, shown)}"
     :fetching(_) => "going for a crumb"
     :bolting(_) => "bolting"
     :caught(_) => "caught"

@@ -33,8 +33,7 @@ test "a fish whose sponge is pulled up while the reef is paused isn't said to gr
   for one in copy reef.shoal.fish {
     :grazing(meal) = one.activity else continue
     sponge = reef.sponges.first_where(other => other.id == meal.shelter) else continue
-    expect doing(reef, one, :upright)
-      == "grazing by {journal.lump_name(sponge.id, reef.sponges, :upright)}"
+    expect doing(reef, one, :upright) == "grazing by {journal.lump_name(sponge.id, reef, :upright)}"
     reef.uproot(sponge.id)
     expect doing(reef, reef.shoal.fish[one.id], :upright) == "cruising"
     return

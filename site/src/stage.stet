@@ -7,10 +7,10 @@ import widgets/toasts
 import ./lens { Lens }
 import ./life/clock { tick_seconds }
 import ./life/journal { Eater }
-import ./life/reading { Reading }
 import ./life/reef { Reef, Refusal }
 import ./life/target { Target }
 import ./page/covers
+import ./page/reading { Reading }
 import ./paint/effects { Effects }
 import ./paint/hunter { eye_reach }
 import ./paint/scene { Scenery }

@@ -1,4 +1,4 @@
-import ./reef { Reef }
+import ../life/reef { Reef }
 
 // What may happen between two frames, a tenth of a second apart.
 type Step = nothing | chatter(lines: u8) | catches(count: u8)

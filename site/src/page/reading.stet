@@ -1,6 +1,6 @@
 // Which of the journal's lines are on show. The reef may write faster than anyone can read, so each
 // line about a catch is held in its turn, by the viewer's own clock.
-import ./journal { Entry, Journal, most_entries }
+import ../life/journal { Entry, Journal, most_entries }
 
 const reading_ms = 3000
 

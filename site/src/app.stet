@@ -41,6 +41,11 @@ claim never uses Crumbs.eat except [fetching.serve]
 claim never uses Crumbs.drop except [Reef.drop_crumb]
 claim never uses Frogfish.set_off except [Reef.lead_frogfish, Wild.set_off]
 
+// A crumb only goes in a step, or in a way that stops the fish that were going for it.
+claim never uses Crumbs.drop except [fetching.drop]
+claim never uses Crumbs.spoil except [fetching.bury, Shoal.step]
+claim never uses Crumbs.clear except [fetching.clear]
+
 // Nobody swaps the society for a blank one, or makes one up.
 claim never uses Society.new except [Reef.new]
 

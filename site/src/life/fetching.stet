@@ -1,4 +1,5 @@
 // Going for a crumb, which the first fish to get there eats.
+import shading { Vec2 }
 import ../rules/ids { FishId, shoal_size }
 import ../rules/society { Society }
 import ./crumbs { Crumb }
@@ -94,15 +95,6 @@ fn tempt(edit group: Shoal, id: FishId, lumps: [Lump]) {
   }
 }
 
-// The viewer may take a crumb away during a pause, and those that were going for it stop at once.
-pub fn call_off(edit swimmers: List<Fish>, lying: [Crumb]) {
-  for edit one in swimmers {
-    if one.activity is :fetching(_) and not lying.any(crumb => one.is_fetching(crumb)) {
-      one.activity = :cruising
-    }
-  }
-}
-
 // It swims over a lump that it trusts, as a pair does. It goes around any other, but closely enough
 // to reach every crumb that it dares to eat.
 pub fn urge(group: Shoal, me: Fish, crumb: Crumb, lumps: [Lump]) -> Urge {
@@ -115,4 +107,31 @@ pub fn urge(group: Shoal, me: Fish, crumb: Crumb, lumps: [Lump]) -> Urge {
   }
 
   Urge { wanted, agility: 6, facing: if me.distance_to(crumb.at) < 6 { toward } else { none } }
+}
+
+// ## What the viewer does to crumbs
+// Each of these may take one away during a pause, and those that were going for it stop at once.
+
+pub fn drop(edit group: Shoal, at: Vec2) {
+  group.crumbs.drop(at, group.ticks)
+  call_off(edit group.fish, group.crumbs.lying)
+}
+
+// Takes away those that are under a lump.
+pub fn bury(edit group: Shoal, lumps: [Lump]) {
+  group.crumbs.spoil(lumps, group.ticks)
+  call_off(edit group.fish, group.crumbs.lying)
+}
+
+pub fn clear(edit group: Shoal) {
+  group.crumbs.clear()
+  call_off(edit group.fish, group.crumbs.lying)
+}
+
+fn call_off(edit swimmers: List<Fish>, lying: [Crumb]) {
+  for edit one in swimmers {
+    if one.activity is :fetching(_) and not lying.any(crumb => one.is_fetching(crumb)) {
+      one.activity = :cruising
+    }
+  }
 }

@@ -43,10 +43,20 @@ pub type Reef {
   dice: Dice,
 }
   // No two lumps share a number, so what's known of one is never taken for another.
-  claim every i, sponge in @sponges {
-    sponge.id != frogfish.id and every j, other in @sponges { i == j or sponge.id != other.id }
+  claim are_numbered_apart(@sponges, @round)
+  // If the sponges change between steps, the cover is counted again. `set_sponges` sees to that.
+  claim every method except [step] {
+    identical(@sponges, old @sponges) or @hunter.cover == frogfish.cover_at(@hunter.at, @sponges)
   }
-  claim @round is not some(race) or every sponge in @sponges { not race.is_exposing(sponge.id) }
+
+spec fn are_numbered_apart(sponges: [Sponge], current: Round?) -> Bool {
+  are_distinct = every i, sponge in sponges {
+    sponge.id != frogfish.id and every j, other in sponges { i == j or sponge.id != other.id }
+  }
+
+  are_distinct
+    and (current is not some(race) or every sponge in sponges { not race.is_exposing(sponge.id) })
+}
 
 // `aspect` is the window's width over its height. The reef takes that shape, and keeps its area.
 pub fn Reef.new(seed: Int, aspect: F32) -> Reef {
@@ -60,7 +70,11 @@ pub fn Reef.new(seed: Int, aspect: F32) -> Reef {
     dice: Dice(seed + 1000),
   }
 
-  for id in 1..=first_sponges { reef.add_sponge(id, reef.roomy_place(vec2(20, 19)), -10) }
+  for id in 1..=first_sponges {
+    invariant every sponge in reef.sponges { sponge.id < id }
+
+    reef.add_sponge(id, reef.roomy_place(vec2(20, 19)), -10)
+  }
 
   reef
 }
@@ -164,9 +178,6 @@ fn Reef.hiding_place(edit self) -> Vec2 {
   best else panic("there are 24 places")
 }
 
-// The frogfish counts its cover at each step, but the viewer can change that during a pause.
-fn Reef.recount_cover(edit self) { @hunter.cover = frogfish.cover_at(@hunter.at, @sponges) }
-
 // ## The race
 
 // It's none until the first round.
@@ -185,9 +196,9 @@ pub fn Reef.start_round(edit self, seed: Int) {
 
   for id in 1..=most_sponges { @shoal.lose_track_of(id) }
 
-  @shoal.crumbs.clear()
-  fetching.call_off(edit @shoal.fish, @shoal.crumbs.lying)
-  (@sponges, @round, @turf, @dice) = ([], none, Turf(@size), Dice(seed))
+  fetching.clear(edit @shoal)
+  @set_sponges([])
+  (@round, @turf, @dice) = (none, Turf(@size), Dice(seed))
 
   inset = @round_inset()
   for id in 1..=round.lump_count {
@@ -198,7 +209,6 @@ pub fn Reef.start_round(edit self, seed: Int) {
   }
 
   @round = Round(@sponges, edit @dice)
-  @recount_cover()
 }
 
 // Hurries off a wild frogfish that has already been found.
@@ -218,8 +228,7 @@ pub fn Reef.drop_crumb(edit self, wanted: Vec2) -> Bool {
 
   at = wanted.max(Vec2.zero()).min(@size)
   if not crumbs.has_room(at, @lumps()) { return false }
-  @shoal.crumbs.drop(at, @shoal.ticks)
-  fetching.call_off(edit @shoal.fish, @shoal.crumbs.lying)
+  fetching.drop(edit @shoal, at)
   true
 }
 
@@ -232,9 +241,7 @@ pub fn Reef.plant(edit self, wanted: Vec2) {
     if @sponges.any(sponge => sponge.id == id) { continue }
     if @round is some(race) and race.is_exposing(id) { continue }
     @add_sponge(id, at, @seconds())
-    @recount_cover()
-    @shoal.crumbs.spoil(@lumps(), @shoal.ticks)
-    fetching.call_off(edit @shoal.fish, @shoal.crumbs.lying)
+    fetching.bury(edit @shoal, @lumps())
     return
   }
 
@@ -249,9 +256,8 @@ pub fn Reef.uproot(edit self, id: LumpId) {
     @sponges.any(left => left.id == sponge.id) or @shoal.knows_nothing_of(sponge.id)
   }
 
-  @sponges.retain(sponge => sponge.id != id)
+  @set_sponges(@sponges.filter(sponge => sponge.id != id))
   @shoal.lose_track_of(id)
-  @recount_cover()
   if edit @round is some(race) and race.tug(id, edit @shoal, @size) { @journal.record_find() }
 }
 
@@ -260,7 +266,16 @@ fn Reef.add_sponge(edit self, id: LumpId, at: Vec2, planted_at: F32) {
   proved require @round is not some(race) or not race.is_exposing(id)
 
   (radius, shape) = (@dice.between(4, 5.4), @dice.between(0, 1000).to_int_clamped(0, 1000))
-  @sponges.push(Sponge { id, at, radius, hue: Hue.all[id % Hue.all.size], shape, planted_at })
+  added = Sponge { id, at, radius, hue: Hue.all[id % Hue.all.size], shape, planted_at }
+  @set_sponges(@sponges + [added])
+}
+
+// The frogfish counts its cover at each step, but the viewer can change the sponges during a pause.
+fn Reef.set_sponges(edit self, take sponges: List<Sponge>) {
+  proved require are_numbered_apart(sponges, @round)
+
+  @sponges = sponges
+  @hunter.cover = frogfish.cover_at(@hunter.at, @sponges)
 }
 
 // The distance to the edge of the nearest lump.

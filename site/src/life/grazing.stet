@@ -29,13 +29,6 @@ spec fn is_safe_to_feed(known: Society, eater: FishId, place: Vec2, lumps: [Lump
 
 // A fish won't feed near any lump that it has doubts about, even under the shelter of another.
 pub fn dares_feed(known: Society, eater: FishId, place: Vec2, lumps: [Lump]) -> Bool {
-  claim if result {
-    every other in lumps {
-      not (other.gap_to(place) < wary_distance) or known.verdict(eater, other.id) == :harmless
-    }
-  }
-
-  // It refuses nothing else that a trusted lump shelters.
   claim result == is_safe_to_feed(known, eater, place, lumps)
 
   is_trusted_near = lumps.any(other => {

@@ -1,4 +1,7 @@
-// The reef's story when nobody drops a crumb, against figures taken before there were crumbs.
+// The reef's story while it's left alone. These figures guard against a change that alters it by
+// accident, as by drawing luck in another order, or by letting the code for crumbs stir a fish when
+// there's no crumb. The page's tests look for names and places from this story, so if you mean to
+// change it, take new figures and expect to mend those tests too.
 import ./reef { Reef }
 
 // Any change to a fish's path or to the luck that it draws soon shows in where the fish are.
@@ -8,7 +11,7 @@ fn fingerprint(reef: Reef) -> (Text, Text, Int) {
   (places.to_fixed(2), bellies.to_fixed(3), reef.journal.entries.last()?.number else 0)
 }
 
-test "with no crumb, the opening and a round go just as they did before there were crumbs" {
+test "with no crumb, the opening and a round always tell the same story" {
   set_time_limit(5m)
   var reef = Reef.lived_in(1, 1.6)
   for _ in 0..3 * 60 * 60 { reef.step() }

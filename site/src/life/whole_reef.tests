@@ -39,7 +39,7 @@ test "the rules hold on the whole reef, whatever the viewer does" (
   }
 }
 
-// The score as the ticket words it, kept by where each lump stood when the round began.
+// The score as README.md words it, kept by where each lump stood when the round began.
 data Scorer {
   alive: List<Vec2>,
   real: List<Vec2>,

@@ -6,6 +6,7 @@ import ../life/frogfish { Frogfish }
 import ../life/shoal { Shoal }
 import ../rules/score { Score }
 import ../stage
+import ./covers
 
 pub view Masthead() {
   live status = frogfish_status(stage.world.hunter)
@@ -95,10 +96,7 @@ fn tags(group: Shoal, shot: Shot) -> List<Tag> {
 
 // Whether the tag, as it's laid out now, is clear of the page's other words and its buttons.
 fn has_room(tag: Tag) -> Bool {
-  box = page.rect("#tag-{tag.lump}") else return false
-  not [".masthead", ".toolbar", ".journal", ".fish-card"].any(
-    selector => page.rect(selector) is some(other) and other.overlaps(box)
-  )
+  page.rect("#tag-{tag.lump}") is some(box) and covers.is_clear(box)
 }
 
 pub view PairTags() {

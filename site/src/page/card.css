@@ -1,4 +1,5 @@
-.fish-card { position: fixed; top: 4.5rem; right: 1rem; width: 16.5rem; max-height: calc(100% - 5.5rem); overflow: auto; padding: 0.6rem 0.9rem 0.8rem; font-size: 0.85rem; }
+/* style.css says where the card goes. */
+.fish-card { overflow: auto; padding: 0.6rem 0.9rem 0.8rem; font-size: 0.85rem; }
 header { display: flex; align-items: center; justify-content: space-between; }
 h2 { margin: 0; }
 p { margin: 0.25rem 0; color: #c4e4df; }
@@ -11,7 +12,3 @@ li small { grid-column: 1 / -1; color: #93b7b5; }
 .gauge span { position: absolute; inset-block: 0; left: 50%; border-radius: 0 3px 3px 0; background: #ffc24a; transition: width 0.6s; }
 .grudge b { color: #ff8d83; }
 .grudge .gauge span { left: auto; right: 50%; border-radius: 3px 0 0 3px; background: #ff6458; }
-
-@media (max-width: 640px) {
-  .fish-card { inset: auto 0.5rem 4rem; width: auto; max-height: 30%; }
-}
